@@ -1,0 +1,14 @@
+// Every time is shown by the village's clocks, since an absent owner may be in another time zone.
+import tzdata
+import zone { Zone }
+
+pub const clocks: Zone = tzdata.load("Europe/London") else panic("England has a time zone")
+
+// Such as "Mon 1 Mar, 09:30".
+pub fn day_and_time(moment: Moment) -> Text { clocks.format("%a %-d %b, %H:%M", moment) }
+
+pub fn whole_minute(moment: Moment) -> Moment {
+  claim result <= moment
+
+  moment - Duration.from_ms(moment.ms().floor_mod(60_000))
+}

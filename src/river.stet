@@ -1,0 +1,50 @@
+// The gauge readings, which wardens type in and everyone who is signed in can see.
+import calls
+import server/backend { Tx, User }
+import ../share/levels { Level, metres }
+import ../share/village_time
+import ./access
+import ./state { Reading, State }
+
+pub data ListedReading { key id: Text, taken_at: Moment, level: Level, recorded_by: Text }
+
+// Anything older is more likely to be a mistyped date than news of the river.
+const oldest_reading = 720h
+
+// Gives the newest first.
+export query readings(_: User, db: State) -> List<ListedReading> {
+  db.readings.all().reversed().map(row => listed(db, row.key(), row.value()))
+}
+
+fn listed(db: State, taken_at: Moment, reading: Reading) -> ListedReading {
+  ListedReading {
+    id: reading.id,
+    taken_at,
+    level: reading.level,
+    recorded_by: db.name_of(reading.recorded_by),
+  }
+}
+
+// With no `taken_at` it was taken just now, by the server's clock, since a phone's may be wrong.
+export mutation record(edit db: State, edit tx: Tx, level: Level, taken_at: Moment?) {
+  access.check_warden(tx.role)
+  minute = village_time.whole_minute(taken_at else tx.now)
+  check_time(db, minute, tx.now)
+  reading = Reading { id: tx.new_id(), level, recorded_by: tx.user_id, recorded_at: tx.now }
+  db.readings.insert(minute, reading)
+}
+
+fn check_time(db: State, minute: Moment, now: Moment) {
+  if minute > now {
+    fail calls.invalid("That time hasn't come yet. Check the date and the time.")
+  }
+
+  if minute < now - oldest_reading {
+    fail calls.invalid("That's over 30 days ago. Check the date.")
+  }
+
+  if db.readings.get(minute) is some(other) {
+    (name, when) = (db.name_of(other.recorded_by), village_time.day_and_time(minute))
+    fail calls.invalid("{name} has already recorded {metres(other.level)} for {when}.")
+  }
+}

@@ -1,0 +1,41 @@
+// The rules that every change has to follow, whichever mutation, job or sign-up made it. If one is
+// broken, nothing is saved. Each `proved require` has the prover show that no change breaks it.
+part of state
+
+pub State is saved_state.Stored {
+  keeps_members = true
+  keeps_jobs = true
+  staff_role = Role.coordinator.rank()
+
+  fn rules(before: State, after: State, edit tx: saved_state.Tx) {
+    // A new table won't compile until it's listed here.
+    State { people: _, readings: _ } = after
+
+    kept_names = tx.keeps_rule(
+      "only a coordinator can change a name, or someone else's details",
+      names_are_kept(before, after, tx),
+    )
+    proved require kept_names
+
+    kept_recording = tx.keeps_rule(
+      "only a warden records a reading, in their own name, and not for the future",
+      readings_are_by_wardens(before, after, tx),
+    )
+    proved require kept_recording
+  }
+}
+
+// Owners choose wardens by name, so a warden mustn't be able to take another's.
+fn names_are_kept(before: State, after: State, tx: saved_state.Tx) -> Bool {
+  roles.is_coordinator(tx.role)
+    or after.people.all_changes(before.people, (id, old_person, new_person) => {
+      id == tx.user_id and (old_person is none or old_person?.name == new_person?.name)
+    })
+}
+
+fn readings_are_by_wardens(before: State, after: State, tx: saved_state.Tx) -> Bool {
+  after.readings.all_changes(before.readings, (taken_at, _, new_reading) => {
+    reading = new_reading else return true
+    roles.is_warden(tx.role) and reading.recorded_by == tx.user_id and taken_at <= tx.now
+  })
+}
