@@ -8,6 +8,7 @@ import server/store
 import ../share/levels { Level }
 import ./roles
 import ./roles { Role }
+import ./threat
 
 // A form shows the message that follows each `where`.
 pub type UserName = Text
@@ -38,3 +39,33 @@ pub const store_options: saved_state.Options = saved_state.Options {
 }
 
 pub fn State.name_of(self, person_id: Str) -> Text { @people.get(person_id)?.name else "" }
+
+pub fn State.threatens(self, home_level: Level) -> Bool {
+  claim result == threat.follows_rule(@readings.entries().map(((_, it)) => it.level), home_level)
+
+  threat.is_threatened(@last_two_readings().reversed().map(((_, it)) => it.level), home_level)
+}
+
+// The latest comes first.
+pub fn State.last_two_readings(self) -> List<(Moment, Reading)> {
+  spec all = @readings.entries()
+  claim result.size == min(2, all.size)
+  claim if all.size >= 1 { identical(result[0], all[all.size - 1]) }
+  claim if all.size >= 2 { identical(result[1], all[all.size - 2]) }
+
+  found = @readings.all().reversed().limit(2).to_list()
+
+  // The walk skips no row, so it begins with the last entry, and goes on to the one before.
+  if found.size >= 1 {
+    prove found[0].0 >= all[all.size - 1].0
+    prove found[0].0 == all[all.size - 1].0
+  }
+
+  if found.size >= 2 {
+    prove all[all.size - 2].0 < all[all.size - 1].0
+    prove found[1].0 >= all[all.size - 2].0
+    prove found[1].0 == all[all.size - 2].0
+  }
+
+  found
+}

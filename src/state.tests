@@ -44,3 +44,16 @@ test "only a warden records a reading, in their own name, and not for the future
   expect not is_allowed("una", db => db.readings.put(now, reading_by("tom", 1.00)))
   expect not is_allowed("tom", db => db.readings.put(now + 1m, reading_by("tom", 1.00)))
 }
+
+test "a reading that's typed in late counts from when it was taken" {
+  var db = village()
+  db.readings.insert(march(1, "11:40"), reading_by("tom", 1.50))
+  db.readings.insert(march(1, "10:00"), reading_by("tom", 1.00))
+  expect db.threatens(2.00) and not db.threatens(2.01)
+
+  db.readings.insert(march(1, "11:20"), reading_by("tom", 1.80))
+  expect db.threatens(1.80) and not db.threatens(1.81)
+
+  db.readings.insert(march(1, "09:00"), reading_by("tom", 3.00))
+  expect not db.threatens(1.81)
+}
