@@ -1,17 +1,17 @@
 // A user's own account.
 import ../../src/account
-import ./layout { Field, Layout }
+import ./layout { Field, Shell }
 
-view AccountScreen() at "/account" in Layout {
+view AccountScreen() at "/account" in Shell {
   live me = await Server.account.me()
   var is_changed = false
 
   <title>"Your account"</title>
-  <nav class="row">
-    <a href="/">"Back"</a>
-    if @me.role is :coordinator { <a href="/people">"People"</a> }
-  </nav>
-  <h1>"Your account"</h1>
+  <header>
+    <hgroup><h1>{@me.name}</h1><p>"You're signed in as a {@me.role.name}."</p></hgroup>
+    // This waits for unfinished saves itself, and holds even if the tab is closed meanwhile.
+    <button on.click={Server.sign_out("/")}>"Sign out"</button>
+  </header>
   <form
     class="card"
     on.submit={

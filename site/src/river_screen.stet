@@ -2,9 +2,9 @@
 import ../../share/levels { metres }
 import ../../share/village_time
 import ../../src/river
-import ./layout { Layout }
+import ./layout { Shell }
 
-view RiverScreen() at "/" in Layout {
+view RiverScreen() at "/" in Shell {
   live readings = await Server.river.readings()
 
   <h1>"The river"</h1>
@@ -13,5 +13,4 @@ view RiverScreen() at "/" in Layout {
       <li>"{metres(reading.level)} on {village_time.day_and_time(reading.taken_at)}"</li>
     }
   </ul>
-  <button on.click={Server.sign_out("/")}>"Sign out"</button>
 }
