@@ -1,4 +1,5 @@
 // Every time is shown by the village's clocks, since an absent owner may be in another time zone.
+import time
 import tzdata
 import zone { Zone }
 
@@ -6,6 +7,8 @@ pub const clocks: Zone = tzdata.load("Europe/London") else panic("England has a 
 
 // Such as "Mon 1 Mar, 09:30".
 pub fn day_and_time(moment: Moment) -> Text { clocks.format("%a %-d %b, %H:%M", moment) }
+
+pub fn date(moment: Moment) -> time.Date { clocks.to_local(moment).date }
 
 pub fn whole_minute(moment: Moment) -> Moment {
   claim result <= moment

@@ -12,6 +12,10 @@
 .brand { font-family: var(--font-heading); color: var(--primary-text) }
 .account { flex-wrap: nowrap; color: inherit; text-decoration: none }
 
+.river-top { display: flex; flex-wrap: wrap; gap: 1rem }
+.river-top > * { flex: 1 1 20rem; max-width: none }
+.pair { display: grid; grid-template-columns: 1fr 1fr; gap: 1rem }
+
 .sign-in { width: 100%; max-width: 24rem; margin-inline: auto }
 .signed-out { visibility: hidden }
 .sign-in-again { width: 26rem; border: 0; background: none; box-shadow: none }

@@ -1,19 +1,39 @@
 // The gauge readings, which wardens type in and everyone who is signed in can see.
 import calls
-import server/backend { Tx, User }
-import ../share/levels { Level, metres }
+import fields
+import server/backend { Now, Tx, User }
+import ../share/levels { Height, Level, metres }
+import ../share/spans { Span }
 import ../share/village_time
 import ./access
 import ./state { Reading, State }
 
 pub data ListedReading { key id: Text, taken_at: Moment, level: Level, recorded_by: Text }
+pub ListedReading is fields.Fields
+
+pub data Latest { taken_at: Moment, level: Level, recorded_by: Text, change: Change? }
+
+// How the river has moved since the reading before. A fall is a negative rise.
+pub data Change { rise: Height, since: Moment }
 
 // Anything older is more likely to be a mistyped date than news of the river.
 const oldest_reading = 720h
 
-// Gives the newest first.
-export query readings(_: User, db: State) -> List<ListedReading> {
-  db.readings.all().reversed().map(row => listed(db, row.key(), row.value()))
+export query latest(_: User, db: State) -> Latest? {
+  last_two = db.last_two_readings()
+  (taken_at, reading) = try last_two.first()
+  Latest {
+    taken_at,
+    level: reading.level,
+    recorded_by: db.name_of(reading.recorded_by),
+    change: last_two.get(1)
+      .map(((since, earlier)) => Change { rise: reading.level - earlier.level, since }),
+  }
+}
+
+// Gives them in the order that they were taken.
+export query readings(_: User, db: State, now: Now, span: Span) -> List<ListedReading> {
+  db.readings.all().from(now - span.length).map(row => listed(db, row.key(), row.value()))
 }
 
 fn listed(db: State, taken_at: Moment, reading: Reading) -> ListedReading {

@@ -7,7 +7,7 @@ import ./people { warden }
 with scenarios
 
 fn levels_listed(client: TestClient) -> List<Text> {
-  client.send(Server.river.readings()).map(reading => "{reading.level}")
+  client.send(Server.river.readings(:week)).map(reading => "{reading.level}")
 }
 
 test "readings are listed by when they were taken, and not by when they were typed" {
@@ -16,7 +16,7 @@ test "readings are listed by when they were taken, and not by when they were typ
     tom.send(Server.river.record(1.20, march(1, "08:00")))
     tom.send(Server.river.record(1.50, none))
     tom.send(Server.river.record(1.10, march(1, "07:00")))
-    expect levels_listed(joined("ann")) == ["1.50", "1.20", "1.10"]
+    expect levels_listed(joined("ann")) == ["1.10", "1.20", "1.50"]
   })
 }
 

@@ -1,16 +1,32 @@
 // The first screen, which shows what the river is doing.
-import ../../share/levels { metres }
-import ../../share/village_time
+import ../../share/spans { Span }
+import ../../src/account
 import ../../src/river
+import ./latest_level { LatestLevel }
 import ./layout { Shell }
+import ./reading_form { ReadingForm }
+import ./readings_table { ReadingsTable }
 
-view RiverScreen() at "/" in Shell {
-  live readings = await Server.river.readings()
+view RiverScreen(edit span: Span = :two_days) at "/" in Shell {
+  live me = await Server.account.me()
+  live latest = await Server.river.latest()
+  live readings = await Server.river.readings(@span)
 
+  <title>"The river"</title>
   <h1>"The river"</h1>
-  <ul class="list">
-    for reading in @readings {
-      <li>"{metres(reading.level)} on {village_time.day_and_time(reading.taken_at)}"</li>
-    }
-  </ul>
+  <div class="river-top">
+    <LatestLevel latest={@latest}/>
+    if @me.role is not :householder { <ReadingForm last_level={@latest?.level}/> }
+  </div>
+  <section>
+    <header>
+      <h2>"Readings"</h2>
+      <div class="segmented" role="group" aria-label="How far back">
+        for choice in Span.all {
+          <button aria-pressed={choice == @span} on.click={@span = choice}>{choice.label}</button>
+        }
+      </div>
+    </header>
+    <ReadingsTable readings={@readings}/>
+  </section>
 }

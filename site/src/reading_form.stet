@@ -1,0 +1,90 @@
+// Where a warden types in what the gauge says.
+import calls
+import time
+import zone { LocalTime }
+import widgets/dialog
+import widgets/toasts
+import ../../share/levels { Height, Level, metres }
+import ../../share/village_time
+import ../../src/river
+import ./clock
+import ./layout { Field }
+
+// A slip of the finger can open every key box, so a step this large is asked about first.
+const surprising_step: Height = 0.50
+
+pub view ReadingForm(last_level: Level?) {
+  var is_earlier = false
+  var is_repeated_hour = false
+
+  // Returns false if the warden thought better of it.
+  fn record(level: Level, day: time.Date?, at: time.TimeOfDay?, pass: Pass?) -> Bool {
+    taken_at = if day is some(date) and at is some(time) {
+      some(moment_of(LocalTime { date, time }, pass))
+    } else {
+      none
+    }
+
+    if not await is_meant(level, last_level) { return false }
+    await Server.river.record(level, taken_at)
+    toasts.show("Recorded {metres(level)}.", kind: :success)
+    true
+  }
+
+  fn moment_of(wall: LocalTime, pass: Pass?) -> Moment {
+    found = village_time.clocks.to_moment(wall)
+    @is_repeated_hour = found is :ambiguous(_, _)
+    match (found, pass) {
+      (:unique(moment), _) => moment
+      (:ambiguous(first, _), some(:first)) => first
+      (:ambiguous(_, second), some(:second)) => second
+      (:ambiguous(_, _), none) => fail calls.invalid("That time came twice. Say which you mean.")
+      (:skipped(_, _), _) => fail calls.invalid("The clocks went forward past that time.")
+    }
+  }
+
+  <form
+    class="card"
+    on.submit={
+      if await record(form) {
+        form.reset()
+        (@is_earlier, @is_repeated_hour) = (false, false)
+      }
+    }
+  >
+    <h2>"Record a reading"</h2>
+    <Field label="Level in metres" name="level" inputmode="decimal" autocomplete="off" required/>
+    <label><input type="checkbox" checked={edit @is_earlier}/> "I took it earlier"</label>
+    if @is_earlier {
+      <div class="pair">
+        <Field label="Day" name="day" type="date" value={village_time.date(clock.now)} required/>
+        <Field label="Time" name="at" type="time" required/>
+      </div>
+      if @is_repeated_hour { <PassChoice/> }
+    }
+    <button class="primary">"Record reading"</button>
+  </form>
+}
+
+// Which time round the hour it was, on the night when the clocks go back.
+type Pass = first | second
+
+view PassChoice() {
+  <fieldset name="pass">
+    <label><input type="radio" name="pass" value="first"/> "Before the clocks went back"</label>
+    <label><input type="radio" name="pass" value="second"/> "After the clocks went back"</label>
+  </fieldset>
+}
+
+fn is_meant(level: Level, last_level: Level?) -> Bool {
+  last = last_level else return true
+  step: Height = level - last
+  if step.abs() < surprising_step { return true }
+  direction = if step > 0 { "above" } else { "below" }
+  await dialog.confirm(
+    "Is {metres(level)} right?",
+    detail: "That's {metres(step.abs())} {direction} the latest reading.",
+    accept: "Yes, record it",
+    decline: "Go back",
+  )
+}
