@@ -114,3 +114,33 @@ test "times go by the village's clocks, even in the hour that comes twice" {
     expect tab.texts(css("tbody td:first-child")) == ["Sun 31 Oct, 01:30", "Sun 31 Oct, 01:45"]
   })
 }
+
+// The chart runs for 48 hours up to 09:00, and from 1.00 m at its foot to 3.00 m at its top.
+test "the chart joins the readings in the order that they were taken" {
+  play(() => {
+    tom = warden("tom")
+    tom.send(Server.river.record(2.80, march(1, "09:00") - 12h))
+    tom.send(Server.river.record(2.00, march(1, "09:00")))
+    tom.send(Server.river.record(1.10, march(1, "09:00") - 36h))
+    tom.send(Server.river.record(4.00, march(1, "09:00") - 49h))
+    tab = tom.open_tab("/")
+    expect tab.texts(css(".level-tick")) == ["1.00", "1.50", "2.00", "2.50", "3.00"]
+    expect tab.texts(css(".time-tick")) == ["Sun 28 Feb", "Mon 1 Mar"]
+    expect drawn_points(tab) == [(25, 95), (75, 10), (100, 50)]
+    expect tab.attribute(css(".chart > svg"), "aria-label")
+      == "Chart of the river, whose highest reading was 2.80 m on Sun 28 Feb, 21:00"
+  })
+}
+
+// The corners of the chart's line, to the nearest percent.
+fn drawn_points(tab: BrowserTab) -> List<(Int, Int)> {
+  points = tab.attribute(css(".chart polyline"), "points") else panic("there's no line")
+  points.split(' ').list().map(point => {
+    (x, y) = point.cut(',')
+    (nearest(x), nearest(y else ""))
+  })
+}
+
+fn nearest(number: Str) -> Int {
+  number.to_float()?.round().to_int() else panic("not a number")
+}

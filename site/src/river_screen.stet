@@ -6,6 +6,7 @@ import ./latest_level { LatestLevel }
 import ./layout { Shell }
 import ./reading_form { ReadingForm }
 import ./readings_table { ReadingsTable }
+import ./river_chart { RiverChart }
 
 view RiverScreen(edit span: Span = :two_days) at "/" in Shell {
   live me = await Server.account.me()
@@ -20,13 +21,17 @@ view RiverScreen(edit span: Span = :two_days) at "/" in Shell {
   </div>
   <section>
     <header>
-      <h2>"Readings"</h2>
+      <h2>"Level at the gauge, in metres"</h2>
       <div class="segmented" role="group" aria-label="How far back">
         for choice in Span.all {
           <button aria-pressed={choice == @span} on.click={@span = choice}>{choice.label}</button>
         }
       </div>
     </header>
+    <RiverChart readings={@readings} span={@span}/>
+  </section>
+  <section>
+    <h2>"Readings"</h2>
     <ReadingsTable readings={@readings}/>
   </section>
 }

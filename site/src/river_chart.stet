@@ -1,0 +1,61 @@
+// The chart of the river. Its parts are placed by percentages, so its text stays the same size on
+// any screen.
+import ../../share/levels { Height, metres }
+import ../../share/spans { Span }
+import ../../share/village_time { day_and_time }
+import ../../src/river { ListedReading }
+import ./chart_scale { Scale }
+import ./clock
+
+// The readings are in the order that they were taken.
+pub view RiverChart(readings: List<ListedReading>, span: Span) {
+  // This device's clock may be behind the server's.
+  live end = max(clock.now, readings.last()?.taken_at else clock.now)
+  live shown = readings.filter(reading => reading.taken_at >= @end - span.length)
+  live scale = Scale(span, @end, @shown.map(reading => Height.units(reading.level.units)))
+
+  <div class="chart">
+    <svg role="img" aria-label={description(@shown)}>
+      <Grid scale={@scale}/>
+      <Water readings={@shown} scale={@scale}/>
+      for reading in @shown {
+        <circle
+          cx="{@scale.x(reading.taken_at)}%"
+          cy="{@scale.y(reading.level)}%"
+          r={if span is :two_days { 4.5 } else { 2.5 }}
+          data-tip="{metres(reading.level)} on {day_and_time(reading.taken_at)}"
+        />
+      }
+    </svg>
+  </div>
+}
+
+view Grid(scale: Scale) {
+  for tick in scale.level_ticks() {
+    <line class="grid" x1="0" x2="100%" y1="{tick.position}%" y2="{tick.position}%"/>
+    <text class="level-tick" x="-8" y="{tick.position}%">{tick.label}</text>
+  }
+  for tick in scale.time_ticks() {
+    <line class="grid" x1="{tick.position}%" x2="{tick.position}%" y1="0" y2="100%"/>
+    <text class="time-tick" x="{tick.position}%" y="100%" dy="20">{tick.label}</text>
+  }
+}
+
+view Water(readings: List<ListedReading>, scale: Scale) {
+  live points = readings.map(it => "{scale.x(it.taken_at)},{scale.y(it.level)}").join(" ")
+
+  if readings.first() is some(first) and readings.last() is some(last) {
+    <svg viewBox="0 0 100 100" preserveAspectRatio="none">
+      <polygon points="{scale.x(first.taken_at)},100 {@points} {scale.x(last.taken_at)},100"/>
+      <polyline points={@points}/>
+    </svg>
+  } else {
+    <text class="nothing" x="50%" y="50%">"No readings in this period"</text>
+  }
+}
+
+fn description(readings: [ListedReading]) -> Text {
+  peak =
+    readings.max_by(reading => reading.level) else return "Chart of the river, with no readings"
+  "Chart of the river, whose highest reading was {metres(peak.level)} on {day_and_time(peak.taken_at)}"
+}
