@@ -14,6 +14,7 @@
 
 .river-top { display: flex; flex-wrap: wrap; gap: 1rem }
 .river-top > * { flex: 1 1 20rem; max-width: none }
+.struck { text-decoration: line-through; color: var(--muted-foreground) }
 .pair { display: grid; grid-template-columns: 1fr 1fr; gap: 1rem }
 
 .sign-in { width: 100%; max-width: 24rem; margin-inline: auto }

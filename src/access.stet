@@ -1,8 +1,40 @@
 // Who may see and do what. Queries and mutations get their rows from these functions, and don't
 // test the user themselves.
 import calls
+import server/backend { Tx, User }
 import ./roles
+import ./state { Reading, State }
 
-pub fn check_warden(rank: Int) {
-  if not roles.is_warden(rank) { fail calls.forbidden("Only a flood warden can do that.") }
+// Who is asking. Only this module can make one, so an export can't ask as someone else.
+pub check Caller { pub readonly id: Text, pub readonly rank: Int }
+
+pub fn reader(user: User) -> Caller { Caller { id: user.id, rank: user.role } }
+
+// A mutation asks as the Tx's user, since that's whom the rules are about.
+pub fn writer(tx: Tx) -> Caller { Caller { id: tx.user_id, rank: tx.role } }
+
+pub fn Caller.check_warden(self) {
+  if not roles.is_warden(@rank) { fail calls.forbidden("Only a flood warden can do that.") }
+}
+
+// ## Readings
+// Everyone who is signed in may see them all.
+
+pub fn Caller.may_strike_out(self, reading: Reading) -> Bool {
+  roles.is_coordinator(@rank) or (roles.is_warden(@rank) and reading.recorded_by == @id)
+}
+
+pub fn Caller.reading_to_strike_out(self, db: State, taken_at: Moment, id: Str) -> Reading {
+  @check_warden()
+  if db.struck_readings.has(id) {
+    fail calls.invalid("That reading has already been struck out.")
+  }
+
+  reading = db.readings.get(taken_at) else fail calls.not_found("There's no such reading.")
+  if reading.id != id { fail calls.not_found("There's no such reading.") }
+  if not @may_strike_out(reading) {
+    fail calls.forbidden("Only the warden who recorded it, or a coordinator, can strike it out.")
+  }
+
+  reading
 }

@@ -15,6 +15,9 @@ test "each route keeps users apart" with scenarios {
     :shared("/_calls/river/latest"),
     :shared("/_calls/river/readings"),
     :shared_reply("/_calls/river/record"),  // A refusal names the warden who has that minute.
+
+    // The same request can't work twice for these, so river.tests tries who may send them.
+    :untested("/_calls/river/record /_calls/river/strike_out"),
   ])
 }
 
@@ -44,7 +47,10 @@ fn set_up_users(name: Str) -> Customer {
     people: [warden("warden-{name}"), copy user],
     staff: [copy admin],
     staff_only: ["/_calls/people/*"],
-    refused: [(signed_out, "/_calls/account/me"), (user, "/_calls/river/record")],
+    refused: [
+      (signed_out, "/_calls/account/me"),
+      (user, "/_calls/river/record /_calls/river/strike_out"),
+    ],
     leavers: [(leaver, admin.new_call(Server.people.set_disabled(leaver_id, true)))],
   }
 }

@@ -6,9 +6,17 @@ import ../share/levels { Height, Level, metres }
 import ../share/spans { Span }
 import ../share/village_time
 import ./access
-import ./state { Reading, State }
+import ./state { Reading, State, StruckReading }
 
-pub data ListedReading { key id: Text, taken_at: Moment, level: Level, recorded_by: Text }
+pub data ListedReading {
+  key id: Text,
+  taken_at: Moment,
+  level: Level,
+  recorded_by: Text,
+  struck_by: Text? = none,
+  may_strike_out: Bool = false,
+}
+
 pub ListedReading is fields.Fields
 
 pub data Latest { taken_at: Moment, level: Level, recorded_by: Text, change: Change? }
@@ -31,9 +39,23 @@ export query latest(_: User, db: State) -> Latest? {
   }
 }
 
-// Gives them in the order that they were taken.
-export query readings(_: User, db: State, now: Now, span: Span) -> List<ListedReading> {
-  db.readings.all().from(now - span.length).map(row => listed(db, row.key(), row.value()))
+// Gives them in the order that they were taken, including those that have been struck out.
+export query readings(user: User, db: State, now: Now, span: Span) -> List<ListedReading> {
+  (caller, start) = (access.reader(user), now - span.length)
+  standing = db.readings.all().from(start).to_list().map(((taken_at, reading)) => ListedReading {
+    ..listed(db, taken_at, reading),
+    may_strike_out: caller.may_strike_out(reading),
+  })
+
+  struck = db.struck_readings.all()
+    .values()
+    .filter(it => it.taken_at >= start)
+    .map(it => ListedReading {
+      ..listed(db, it.taken_at, it.reading),
+      struck_by: db.name_of(it.struck_by),
+    })
+
+  (struck + standing).sorted_by(reading => reading.taken_at)
 }
 
 fn listed(db: State, taken_at: Moment, reading: Reading) -> ListedReading {
@@ -47,11 +69,18 @@ fn listed(db: State, taken_at: Moment, reading: Reading) -> ListedReading {
 
 // With no `taken_at` it was taken just now, by the server's clock, since a phone's may be wrong.
 export mutation record(edit db: State, edit tx: Tx, level: Level, taken_at: Moment?) {
-  access.check_warden(tx.role)
+  access.writer(tx).check_warden()
   minute = village_time.whole_minute(taken_at else tx.now)
   check_time(db, minute, tx.now)
   reading = Reading { id: tx.new_id(), level, recorded_by: tx.user_id, recorded_at: tx.now }
   db.readings.insert(minute, reading)
+}
+
+// A reading never changes, so its id is enough to say what the warden saw.
+export mutation strike_out(edit db: State, edit tx: Tx, taken_at: Moment, id: Text) {
+  reading = access.writer(tx).reading_to_strike_out(db, taken_at, id)
+  db.readings.remove(taken_at)
+  db.struck_readings.insert(id, StruckReading { taken_at, reading, struck_by: tx.user_id })
 }
 
 fn check_time(db: State, minute: Moment, now: Moment) {

@@ -1,6 +1,6 @@
 import tasks
 import server/scenarios { TestClient, anonymous, kill, start, wait }
-import ./account { joined }
+import ./account { joined, signed_in }
 import ./main { march, play }
 import ./people { warden }
 
@@ -63,5 +63,41 @@ test "a reading is saved once, even if it's sent again after the server is kille
     start([])
     same_call.send(Server.river.record(1.20, none))
     expect levels_listed(tom) == ["1.20"]
+  })
+}
+
+pub fn strike_out_latest(client: TestClient) {
+  latest = client.send(Server.river.readings(:week)).last() else panic("there are no readings")
+  client.send(Server.river.strike_out(latest.taken_at, latest.id))
+}
+
+test "only its warden or a coordinator is offered to strike out a reading, and only they can" {
+  play(() => {
+    tom = warden("tom")
+    callers = [
+      (joined("ann"), false),
+      (warden("una"), false),
+      (signed_in("admin"), true),
+      (copy tom, true),
+    ]
+    for (caller, is_allowed) in callers {
+      wait(1m)
+      tom.send(Server.river.record(1.20, none))
+      expect caller.send(Server.river.readings(:week)).last()?.may_strike_out == is_allowed
+      expect (strike_out_latest(caller) fails e and e.kind is :forbidden) != is_allowed
+    }
+  })
+}
+
+test "a screen that's behind can't strike out the correction in place of the mistake" {
+  play(() => {
+    tom = warden("tom")
+    tom.send(Server.river.record(4.10, march(1, "08:00")))
+    mistake = copy tom.send(Server.river.readings(:week))[0]
+    strike_out_latest(tom)
+    tom.send(Server.river.record(1.40, march(1, "08:00")))
+    expect signed_in("admin").send(Server.river.strike_out(mistake.taken_at, mistake.id)) fails e
+      and e.message == "That reading has already been struck out."
+    expect tom.send(Server.river.latest())?.level == 1.40
   })
 }

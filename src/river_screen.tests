@@ -132,6 +132,19 @@ test "the chart joins the readings in the order that they were taken" {
   })
 }
 
+test "a reading that's struck out stays in the list, but leaves the chart and the headline" {
+  play(() => {
+    tom = warden("tom")
+    tom.send(Server.river.record(1.40, march(1, "07:00")))
+    tom.send(Server.river.record(4.15, march(1, "08:00")))
+    tab = tom.open_tab("/")
+    tab.click("Strike out 4.15 m on Mon 1 Mar, 08:00")
+    tab.click("Strike it out")
+    expect tab.texts(css(".struck")) == ["4.15 m"] and tab.is_visible("(struck out by tom)")
+    expect tab.texts(css(".latest .level")) == ["1.40 m"] and drawn_points(tab).size == 1
+  })
+}
+
 // The corners of the chart's line, to the nearest percent.
 fn drawn_points(tab: BrowserTab) -> List<(Int, Int)> {
   points = tab.attribute(css(".chart polyline"), "points") else panic("there's no line")

@@ -9,7 +9,7 @@ pub State is saved_state.Stored {
 
   fn rules(before: State, after: State, edit tx: saved_state.Tx) {
     // A new table won't compile until it's listed here.
-    State { people: _, readings: _ } = after
+    State { people: _, readings: _, struck_readings: _ } = after
 
     kept_names = tx.keeps_rule(
       "only a coordinator can change a name, or someone else's details",
@@ -22,6 +22,12 @@ pub State is saved_state.Stored {
       readings_are_by_wardens(before, after, tx),
     )
     proved require kept_recording
+
+    kept_readings = tx.keeps_rule(
+      "a reading is never altered or lost, but its warden or a coordinator can strike it out",
+      readings_are_kept(before, after, tx),
+    )
+    proved require kept_readings
   }
 }
 
@@ -38,4 +44,16 @@ fn readings_are_by_wardens(before: State, after: State, tx: saved_state.Tx) -> B
     reading = new_reading else return true
     roles.is_warden(tx.role) and reading.recorded_by == tx.user_id and taken_at <= tx.now
   })
+}
+
+fn readings_are_kept(before: State, after: State, tx: saved_state.Tx) -> Bool {
+  after.struck_readings.all_old_rows(before.struck_readings, _ => false)
+    and after.readings.all_changes(before.readings, (taken_at, old_reading, new_reading) => {
+      reading = old_reading else return true
+      is_theirs = roles.is_warden(tx.role) and reading.recorded_by == tx.user_id
+      struck = StruckReading { taken_at, reading, struck_by: tx.user_id }
+      new_reading is none
+        and (is_theirs or roles.is_coordinator(tx.role))
+        and after.struck_readings.get(reading.id) == struck
+    })
 }

@@ -18,11 +18,14 @@ pub data Person { name: UserName }
 
 pub data Reading { id: Text, level: Level, recorded_by: Text, recorded_at: Moment }
 
+pub data StruckReading { taken_at: Moment, reading: Reading, struck_by: Text }
+
 pub type State {
   pub people: store.Table<Text, Person> = store.Table(),  // by account id
 
   // By the minute when each was taken. So they're always in that order, and two can't tie.
   pub readings: store.Table<Moment, Reading> = store.Table(),
+  pub struck_readings: store.Table<Text, StruckReading> = store.Table(),  // by the reading's id
 }
 
 pub State is store.Tables

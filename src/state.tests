@@ -20,6 +20,8 @@ fn village() -> State {
   var db = State {}
   db.people.insert("tom", Person { name: "Tom" })
   db.readings.insert(eleven, reading_by("tom", 2.00))
+  mistake = StruckReading { taken_at: eleven, reading: reading_by("tom", 9.00), struck_by: "tom" }
+  db.struck_readings.insert("mistake", mistake)
   db
 }
 
@@ -43,6 +45,22 @@ test "only a warden records a reading, in their own name, and not for the future
   expect not is_allowed("ann", db => db.readings.put(now, reading_by("ann", 1.00)))
   expect not is_allowed("una", db => db.readings.put(now, reading_by("tom", 1.00)))
   expect not is_allowed("tom", db => db.readings.put(now + 1m, reading_by("tom", 1.00)))
+}
+
+fn strike_out(edit db: State, struck_by: Str) {
+  reading = db.readings.get(eleven) else panic("the village has that reading")
+  db.readings.remove(eleven)
+  db.struck_readings.put(reading.id, StruckReading { taken_at: eleven, reading, struck_by })
+}
+
+test "a reading is never altered or lost, but its warden or a coordinator can strike it out" {
+  expect is_allowed("tom", db => strike_out(edit db, "tom"))
+  expect is_allowed("cat", db => strike_out(edit db, "cat"))
+  expect not is_allowed("una", db => strike_out(edit db, "una"))
+  expect not is_allowed("cat", db => strike_out(edit db, "tom"))
+  expect not is_allowed("tom", db => db.readings.remove(eleven))
+  expect not is_allowed("tom", db => db.readings.put(eleven, reading_by("tom", 1.00)))
+  expect not is_allowed("cat", db => db.struck_readings.remove("mistake"))
 }
 
 test "a reading that's typed in late counts from when it was taken" {

@@ -43,6 +43,7 @@ pub view ReadingForm(last_level: Level?) {
     }
   }
 
+  // allow(unchecked-edit): The form only adds a reading, and suggests today's date for it.
   <form
     class="card"
     on.submit={

@@ -28,7 +28,7 @@ view RiverScreen(edit span: Span = :two_days) at "/" in Shell {
         }
       </div>
     </header>
-    <RiverChart readings={@readings} span={@span}/>
+    <RiverChart readings={@readings.filter(it => it.struck_by is none)} span={@span}/>
   </section>
   <section>
     <h2>"Readings"</h2>
