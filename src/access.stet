@@ -3,7 +3,7 @@
 import calls
 import server/backend { Tx, User }
 import ./roles
-import ./state { Reading, State }
+import ./state { Home, Reading, State }
 
 // Who is asking. Only this module can make one, so an export can't ask as someone else.
 pub check Caller { pub readonly id: Text, pub readonly rank: Int }
@@ -37,4 +37,18 @@ pub fn Caller.reading_to_strike_out(self, db: State, taken_at: Moment, id: Str) 
   }
 
   reading
+}
+
+// ## An owner's homes
+
+pub fn Caller.own_homes(self, db: State) -> List<(Text, Home)> {
+  claim every (_, home) in result { home.owner_id == @id }
+
+  db.homes.all().to_list().filter(((_, home)) => home.owner_id == @id)
+}
+
+// Someone else's home gets the same answer as one that doesn't exist.
+pub fn Caller.own_home(self, db: State, id: Str) -> Home {
+  if db.homes.get(id) is some(home) and home.owner_id == @id { return home }
+  fail calls.not_found("That home isn't one of yours. It may have been removed.")
 }

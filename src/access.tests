@@ -12,6 +12,7 @@ test "each route keeps users apart" with scenarios {
   access_test.run(play, set_up_users, [
     :shared("/_calls/account/join"),
     :shared("/_calls/reset/*"),
+    :shared("/_calls/wardens/others"),
     :shared("/_calls/river/latest"),
     :shared("/_calls/river/readings"),
     :shared_reply("/_calls/river/record"),  // A refusal names the warden who has that minute.

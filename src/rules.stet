@@ -9,7 +9,7 @@ pub State is saved_state.Stored {
 
   fn rules(before: State, after: State, edit tx: saved_state.Tx) {
     // A new table won't compile until it's listed here.
-    State { people: _, readings: _, struck_readings: _ } = after
+    State { people: _, readings: _, struck_readings: _, homes: _, key_boxes: _ } = after
 
     kept_names = tx.keeps_rule(
       "only a coordinator can change a name, or someone else's details",
@@ -28,6 +28,19 @@ pub State is saved_state.Stored {
       readings_are_kept(before, after, tx),
     )
     proved require kept_readings
+
+    kept_homes = tx.keeps_rule(
+      "only its owner can change a home or its code",
+      homes_are_their_owners(before, after, tx),
+    )
+    proved require kept_homes
+  }
+
+  fn invariants(before: State, after: State, edit checks: saved_state.Checks) {
+    State { homes, key_boxes, .. } = after
+    are_paired = homes.all_changes(before.homes, (id, _, _) => homes.has(id) == key_boxes.has(id))
+      and key_boxes.all_changes(before.key_boxes, (id, _, _) => homes.has(id) == key_boxes.has(id))
+    checks.guard_rule("each home has a key box, which goes when it does", are_paired)
   }
 }
 
@@ -55,5 +68,14 @@ fn readings_are_kept(before: State, after: State, tx: saved_state.Tx) -> Bool {
       new_reading is none
         and (is_theirs or roles.is_coordinator(tx.role))
         and after.struck_readings.get(reading.id) == struck
+    })
+}
+
+fn homes_are_their_owners(before: State, after: State, tx: saved_state.Tx) -> Bool {
+  after.homes.all_old_rows(before.homes, home => home.owner_id == tx.user_id)
+    and after.homes.all_new_values(before.homes, home => home.owner_id, id => id == tx.user_id)
+    and after.key_boxes.all_changes(before.key_boxes, (id, old_box, new_box) => {
+      owner_id = before.homes.get(id)?.owner_id else copy tx.user_id
+      old_box?.code == new_box?.code or owner_id == tx.user_id
     })
 }

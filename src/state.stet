@@ -6,6 +6,7 @@ import server/members
 import server/saved_state
 import server/store
 import ../share/levels { Level }
+import ./key_box { KeyBox }
 import ./roles
 import ./roles { Role }
 import ./threat
@@ -14,11 +15,26 @@ import ./threat
 pub type UserName = Text
   where not it.is_blank() and it.char_count() <= 100, "Enter a name of up to 100 characters."
 
+pub type Address = Text
+  where not it.is_blank() and it.char_count() <= 80, "Enter an address of up to 80 characters."
+
+pub type Directions = Text where it.char_count() <= 1_000, "Keep this to 1,000 characters."
+
 pub data Person { name: UserName }
 
 pub data Reading { id: Text, level: Level, recorded_by: Text, recorded_at: Moment }
 
 pub data StruckReading { taken_at: Moment, reading: Reading, struck_by: Text }
+
+// What an owner says about their home. `level` is the reading that threatens it.
+pub data HomeDetails {
+  address: Address,
+  level: Level,
+  directions: Directions = "",
+  warden_ids: List<Text> = [],
+}
+
+pub data Home { owner_id: Text, details: HomeDetails }
 
 pub type State {
   pub people: store.Table<Text, Person> = store.Table(),  // by account id
@@ -26,6 +42,9 @@ pub type State {
   // By the minute when each was taken. So they're always in that order, and two can't tie.
   pub readings: store.Table<Moment, Reading> = store.Table(),
   pub struck_readings: store.Table<Text, StruckReading> = store.Table(),  // by the reading's id
+
+  pub homes: store.Table<Text, Home> = store.Table(),        // by id
+  pub key_boxes: store.Table<Text, KeyBox> = store.Table(),  // by the home's id
 }
 
 pub State is store.Tables
@@ -42,6 +61,10 @@ pub const store_options: saved_state.Options = saved_state.Options {
 }
 
 pub fn State.name_of(self, person_id: Str) -> Text { @people.get(person_id)?.name else "" }
+
+pub fn State.key_box(self, home_id: Str) -> KeyBox {
+  @key_boxes.get(home_id) else panic("every home has a key box")
+}
 
 pub fn State.threatens(self, home_level: Level) -> Bool {
   claim result == threat.follows_rule(@readings.entries().map(((_, it)) => it.level), home_level)

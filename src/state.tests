@@ -16,12 +16,21 @@ fn reading_by(person_id: Str, level: Level) -> Reading {
   Reading { id: "reading at {level}", level, recorded_by: person_id, recorded_at: now }
 }
 
+// Each home trusts Tom, and Bo, who is no longer a warden.
+fn add_home(edit db: State, id: Str, owner_id: Str, level: Level) {
+  details = HomeDetails { address: "Mill Cottage", level, warden_ids: ["tom", "bo"] }
+  db.homes.put(id, Home { owner_id, details })
+  db.key_boxes.put(id, KeyBox { code: key_box.sealed(owner_id, "4821"), saved_at: now })
+}
+
 fn village() -> State {
   var db = State {}
   db.people.insert("tom", Person { name: "Tom" })
   db.readings.insert(eleven, reading_by("tom", 2.00))
   mistake = StruckReading { taken_at: eleven, reading: reading_by("tom", 9.00), struck_by: "tom" }
   db.struck_readings.insert("mistake", mistake)
+  add_home(edit db, "mill", "ann", 2.00)
+  add_home(edit db, "hill", "ann", 2.01)
   db
 }
 
@@ -61,6 +70,33 @@ test "a reading is never altered or lost, but its warden or a coordinator can st
   expect not is_allowed("tom", db => db.readings.remove(eleven))
   expect not is_allowed("tom", db => db.readings.put(eleven, reading_by("tom", 1.00)))
   expect not is_allowed("cat", db => db.struck_readings.remove("mistake"))
+}
+
+fn set_code(edit db: State, code: key_box.Code) {
+  _ = db.key_boxes.update("mill", box => { box.code = key_box.sealed("ann", code) })
+}
+
+fn trust_una(edit db: State) {
+  _ = db.homes.update("mill", home => home.details.warden_ids.push("una"))
+}
+
+fn remove_mill(edit db: State) {
+  db.homes.remove("mill")
+  db.key_boxes.remove("mill")
+}
+
+test "only its owner can change a home or its code" {
+  who = each("ann", "tom", "una", "cat")
+  expect is_allowed(who, db => add_home(edit db, "new", "ann", 1.00)) == (who == "ann")
+  expect is_allowed(who, db => add_home(edit db, "mill", who, 1.00)) == (who == "ann")
+  expect is_allowed(who, trust_una) == (who == "ann")
+  expect is_allowed(who, db => set_code(edit db, "7350")) == (who == "ann")
+  expect is_allowed(who, remove_mill) == (who == "ann")
+}
+
+test "a home and its key box go together" {
+  expect not is_allowed("ann", db => db.homes.remove("mill"))
+  expect not is_allowed("ann", db => db.key_boxes.remove("mill"))
 }
 
 test "a reading that's typed in late counts from when it was taken" {

@@ -1,0 +1,78 @@
+// A householder's own homes. Nothing here sends a code to anyone, even to its owner.
+import calls { Edit, Seen }
+import server/backend { Tx, User }
+import ./access
+import ./key_box { Code, KeyBox }
+import ./state { Home, HomeDetails, State }
+import ./wardens
+
+pub data OwnHome { key id: Text, details: HomeDetails, code_saved_at: Moment }
+
+// This keeps one account from flooding the wardens' lists.
+const most_homes = 5
+
+export query mine(user: User, db: State) -> List<OwnHome> {
+  access.reader(user).own_homes(db).map(((id, home)) => shown(db, id, home))
+}
+
+export query one(user: User, db: State, id: Text) -> OwnHome {
+  shown(db, id, access.reader(user).own_home(db, id))
+}
+
+fn shown(db: State, id: Str, home: Home) -> OwnHome {
+  OwnHome { id, details: home.details, code_saved_at: db.key_box(id).saved_at }
+}
+
+export mutation add(edit db: State, edit tx: Tx, details: HomeDetails, code: Code) -> Text {
+  if access.writer(tx).own_homes(db).size >= most_homes {
+    fail calls.invalid("One account can have up to {most_homes} homes.")
+  }
+
+  check_choice(tx, details.warden_ids, [])
+  id = tx.new_id()
+  db.homes.insert(id, Home { owner_id: tx.user_id, details })
+  db.key_boxes.insert(id, KeyBox { code: key_box.sealed(tx.user_id, code), saved_at: tx.now })
+  id
+}
+
+export mutation update(
+  edit db: State,
+  edit tx: Tx,
+  id: Text,
+  change: Edit<HomeDetails>,
+) -> HomeDetails {
+  home = access.writer(tx).own_home(db, id)
+  details = change.over(home.details)
+  check_choice(tx, details.warden_ids, home.details.warden_ids)
+  db.homes.put(id, Home { ..home, details })
+  details
+}
+
+// Someone who has stood down may stay on the list, so that they don't hold up another change.
+fn check_choice(tx: Tx, chosen: [Text], chosen_before: [Text]) {
+  if Set.of(chosen).size != chosen.size { fail calls.invalid("Choose each warden only once.") }
+  for id in chosen {
+    if id == tx.user_id { fail calls.invalid("Choose wardens other than yourself.") }
+    is_serving = tx.members.get(id) is some(member) and wardens.is_serving(member)
+    if not is_serving and not chosen_before.has(id) {
+      fail calls.invalid("Someone you chose is no longer a warden. Untick them, and save again.")
+    }
+  }
+}
+
+pub type CodeOutcome = saved | unchanged
+
+export mutation set_code(edit db: State, edit tx: Tx, id: Text, code: Code) -> CodeOutcome {
+  _ = access.writer(tx).own_home(db, id)
+  (box, new_code) = (db.key_box(id), key_box.sealed(tx.user_id, code))
+  if new_code == box.code { return :unchanged }
+  db.key_boxes.put(id, KeyBox { ..box, code: new_code, saved_at: tx.now })
+  :saved
+}
+
+export mutation remove(edit db: State, edit tx: Tx, seen: Seen<OwnHome>) {
+  id = seen.value.id
+  seen.check_unchanged(shown(db, id, access.writer(tx).own_home(db, id)))
+  db.homes.remove(id)
+  db.key_boxes.remove(id)
+}
