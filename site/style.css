@@ -17,6 +17,17 @@
 .struck { text-decoration: line-through; color: var(--muted-foreground) }
 .pair { display: grid; grid-template-columns: 1fr 1fr; gap: 1rem }
 
+/* A home's card has an edge in the color of its danger. */
+.home { border-inline-start: 5px solid var(--success) }
+.home[data-danger=threatened] { border-inline-start-color: var(--destructive) }
+.home[data-danger=easing] { border-inline-start-color: var(--warning) }
+.home h2 { margin: 0; font: 700 1.4rem / 1.2 var(--font-heading); overflow-wrap: anywhere }
+.home-form { max-width: 40rem }
+.facts { display: flex; flex-wrap: wrap; gap: 1rem 3rem; margin: 0 }
+.facts dt { font-size: .875rem; color: var(--muted-foreground) }
+.facts dd { margin: 0; font-weight: 600 }
+.code { font-family: ui-monospace, monospace; letter-spacing: .15em }
+
 .sign-in { width: 100%; max-width: 24rem; margin-inline: auto }
 .signed-out { visibility: hidden }
 .sign-in-again { width: 26rem; border: 0; background: none; box-shadow: none }

@@ -4,15 +4,22 @@ import server/backend { Tx, User }
 import ./access
 import ./key_box { Code, KeyBox }
 import ./state { Home, HomeDetails, State }
+import ./threat { Danger }
 import ./wardens
 
 pub data OwnHome { key id: Text, details: HomeDetails, code_saved_at: Moment }
 
+// A home, with what can change harmlessly while its owner is deciding to remove it.
+pub data ListedHome { home: OwnHome, danger: Danger }
+
 // This keeps one account from flooding the wardens' lists.
 const most_homes = 5
 
-export query mine(user: User, db: State) -> List<OwnHome> {
-  access.reader(user).own_homes(db).map(((id, home)) => shown(db, id, home))
+export query mine(user: User, db: State) -> List<ListedHome> {
+  access.reader(user).own_homes(db).map(((id, home)) => ListedHome {
+    home: shown(db, id, home),
+    danger: db.danger(home.details.level),
+  })
 }
 
 export query one(user: User, db: State, id: Text) -> OwnHome {

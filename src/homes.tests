@@ -37,7 +37,7 @@ test "nobody else can open, change or remove a home, even its warden or a coordi
       expect other.send(Server.homes.remove(Seen.of(seen))) fails e and e.kind is :not_found
     }
 
-    expect ann.send(Server.homes.mine()) == [seen]
+    expect ann.send(Server.homes.one(id)) == seen
   })
 }
 

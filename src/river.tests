@@ -6,6 +6,14 @@ import ./people { warden }
 
 with scenarios
 
+// Records each level in turn, a minute apart.
+pub fn read_gauge(reader: TestClient, taken: [Level]) {
+  for level in taken {
+    wait(1m)
+    reader.send(Server.river.record(level, none))
+  }
+}
+
 fn levels_listed(client: TestClient) -> List<Text> {
   client.send(Server.river.readings(:week)).map(reading => "{reading.level}")
 }

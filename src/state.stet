@@ -9,7 +9,7 @@ import ../share/levels { Level }
 import ./key_box { KeyBox }
 import ./roles
 import ./roles { Role }
-import ./threat
+import ./threat { Danger }
 
 // A form shows the message that follows each `where`.
 pub type UserName = Text
@@ -70,6 +70,12 @@ pub fn State.threatens(self, home_level: Level) -> Bool {
   claim result == threat.follows_rule(@readings.entries().map(((_, it)) => it.level), home_level)
 
   threat.is_threatened(@last_two_readings().reversed().map(((_, it)) => it.level), home_level)
+}
+
+pub fn State.danger(self, home_level: Level) -> Danger {
+  if not @threatens(home_level) { return :clear }
+  is_up = @last_two_readings().first() is some((_, latest)) and latest.level >= home_level
+  if is_up { :threatened } else { :easing }
 }
 
 // The latest comes first.

@@ -1,6 +1,9 @@
 // When the river threatens a home. Each list of levels here is in the order that they were taken.
 import ../share/levels { Level }
 
+// A home that's `easing` is still threatened, though the latest reading was below its level.
+pub type Danger = clear | threatened | easing
+
 // The rule in the spec's words: some reading reached the home's level, and since then no two in a
 // row have fallen below it.
 pub spec fn follows_rule(levels: [Level], home_level: Level) -> Bool {

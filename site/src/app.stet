@@ -4,6 +4,8 @@ import calls { CallError }
 import site
 import ./layout { Layout }
 import ./account_screen
+import ./home_forms
+import ./homes_screen
 import ./people_screen
 import ./reset_screens
 import ./river_screen

@@ -38,6 +38,7 @@ pub view Shell(children: view()) in Layout {
       <a class="brand" href="/"><Icon name={icons.key_round}/>"Keys When the River Rises"</a>
       <nav>
         <a href="/" aria-current={current("")}><Icon name={icons.waves}/>"River"</a>
+        <a href="/homes" aria-current={current("homes")}><Icon name={icons.house}/>"My home"</a>
         if @me.role is :coordinator {
           <a href="/people" aria-current={current("people")}><Icon name={icons.users}/>"People"</a>
         }
@@ -57,4 +58,12 @@ fn current(section: Str) -> Str? {
 
 // An input and its label. If what's typed is refused, Stet puts the reason after the label, inside
 // the div.
-pub view Field(label: Str, ...input) {<div><label>{label} <input .../></label></div>}
+pub view Field(label: Str, hint: Str = "", ...input) {
+  <div>
+    <label>
+      {label}
+      <input .../>
+      if not hint.is_empty() { <small>{hint}</small> }
+    </label>
+  </div>
+}

@@ -1,0 +1,11 @@
+// How a home stands with the river, in the same words and colors on every screen.
+import icons { Icon }
+import ../../src/threat { Danger }
+
+pub view DangerBadge(danger: Danger) {
+  match danger {
+    :clear => <span class="badge success"><Icon name={icons.lock}/>"Locked"</span>
+    :threatened => <span class="badge danger"><Icon name={icons.lock_open}/>"Threatened"</span>
+    :easing => <span class="badge warning"><Icon name={icons.lock_open}/>"Easing"</span>
+  }
+}

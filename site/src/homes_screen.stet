@@ -1,0 +1,79 @@
+// A householder's own homes.
+import icons { Icon }
+import ../../share/levels { metres }
+import ../../share/village_time
+import ../../src/homes { ListedHome }
+import ../../src/wardens { Warden }
+import ./code_dialog { CodeDialog }
+import ./danger { DangerBadge }
+import ./layout { Shell }
+
+view HomesScreen() at "/homes" in Shell {
+  live listed = await Server.homes.mine()
+  live serving = await Server.wardens.others()
+
+  <title>"My home"</title>
+  <header>
+    <h1>
+      if @listed.size > 1 { "My homes" } else { "My home" }
+    </h1>
+    if not @listed.is_empty() { <a class="button ghost" href="/homes/new">"Add another"</a> }
+  </header>
+  if @listed.is_empty() {
+    <div class="empty">
+      <Icon name={icons.house}/>
+      <p>"Add your home, and wardens you trust can fit its barriers if you're away in a flood."</p>
+      <a class="button primary" href="/homes/new">"Add your home"</a>
+    </div>
+  }
+  for it in @listed key it.home.id { <HomeCard listed={it} serving={@serving}/> }
+}
+
+view HomeCard(listed: ListedHome, serving: List<Warden>) {
+  live home = listed.home
+  live address = @home.details.address
+  live chosen = serving.filter(warden => @home.details.warden_ids.has(warden.id))
+  var is_changing_code = false
+
+  <article class="card stack home" data-danger={listed.danger.name}>
+    <header class="row">
+      <h2>{@address}</h2>
+      <DangerBadge danger={listed.danger}/>
+    </header>
+    <p class="standing">{standing(listed)}</p>
+    if @chosen.is_empty() {
+      <p class="alert warning">"Nobody could get in during a flood. Choose a warden you trust."</p>
+    }
+    <dl class="facts">
+      <div><dt>"Threatened at"</dt><dd>{metres(@home.details.level)}</dd></div>
+      <div>
+        <dt>"Your wardens"</dt>
+        for warden in @chosen { <dd>{warden.name}</dd> }
+        if @chosen.is_empty() { <dd>"None"</dd> }
+      </div>
+      <div><dt>"Code last saved"</dt><dd>{village_time.long_date(@home.code_saved_at)}</dd></div>
+    </dl>
+    <footer class="row">
+      <button aria-label="Change code for {@address}" on.click={@is_changing_code = true}>
+        <Icon name={icons.key_round}/>
+        "Change code"
+      </button>
+      <a class="button" href="/homes/{@home.id}/edit" aria-label="Edit {@address}">
+        <Icon name={icons.pencil}/>
+        "Edit"
+      </a>
+    </footer>
+    if @is_changing_code {
+      <CodeDialog home={@home} on.close={@is_changing_code = false}/>
+    }
+  </article>
+}
+
+fn standing(listed: ListedHome) -> Text {
+  level = metres(listed.home.details.level)
+  match listed.danger {
+    :clear => "Nobody can see your code until a reading reaches {level}."
+    :threatened => "The river has reached {level}, so your wardens can see your code."
+    :easing => "The latest reading was below {level}. One more like it will lock your code again."
+  }
+}

@@ -1,0 +1,74 @@
+import test_tabs { css }
+import server/scenarios { wait }
+import ../share/levels
+import ./account { joined, signed_in }
+import ./homes { add_mill_cottage }
+import ./main { play }
+import ./people { invited, warden }
+import ./river { read_gauge }
+
+with scenarios, test_tabs
+
+test "a householder adds a home, changes its wardens and its code, and removes it" {
+  play(() => {
+    _ = (warden("tom"), warden("una"))
+    tab = joined("ann").open_tab("/homes")
+    tab.click("Add your home")
+    tab.type("Address", "Mill Cottage")
+    tab.type(css("[inputmode=decimal]"), "2.1")
+    tab.click("tom")
+    tab.type(css("[name=code]"), "4821")
+    tab.click("Add home")
+    expect tab.texts(css(".facts dd")) == ["2.10 m", "tom", "1 March 2027"]
+
+    wait(24h)
+    tab.click("Edit Mill Cottage")
+    tab.click("tom")
+    tab.click("una")
+    tab.click("Save")
+    tab.click("Change code for Mill Cottage")
+    tab.type(css("[name=code]"), "4821")
+    tab.click("Save code")
+    expect tab.is_visible("That's the code that's already saved.")
+    tab.type(css("[name=code]"), "7350")
+    tab.click("Save code")
+    expect tab.texts(css(".facts dd")) == ["2.10 m", "una", "2 March 2027"]
+
+    tab.click("Edit Mill Cottage")
+    tab.click("Remove this home")
+    tab.click("Remove it")
+    expect tab.address() == "/homes" and tab.is_visible("Add your home")
+  })
+}
+
+test "an owner watches their home open and lock as the readings come in" {
+  play(() => {
+    (ann, (tom, tom_id)) = (joined("ann"), invited("tom", :warden))
+    _ = add_mill_cottage(ann, [tom_id])
+    tab = ann.open_tab("/homes")
+    steps: List<(levels.Level, Text)> = [
+      (1.99, "Locked"), (2.00, "Threatened"), (1.99, "Easing"), (2.30, "Threatened"),
+      (1.90, "Easing"), (1.95, "Locked"),
+    ]
+
+    for (level, badge) in steps {
+      read_gauge(tom, [level])
+      wait(15s)
+      expect tab.texts(css(".home .badge")) == [badge]
+    }
+  })
+}
+
+test "an owner is warned when their only warden stands down, and can untick them" {
+  play(() => {
+    (ann, (_, tom_id)) = (joined("ann"), invited("tom", :warden))
+    id = add_mill_cottage(ann, [tom_id])
+    signed_in("admin").send(Server.people.set_role(tom_id, :householder))
+    tab = ann.open_tab("/homes")
+    expect tab.is_visible("Nobody could get in during a flood. Choose a warden you trust.")
+    tab.click("Edit Mill Cottage")
+    tab.click("A former warden")
+    tab.click("Save")
+    expect ann.send(Server.homes.one(id)).details.warden_ids.is_empty()
+  })
+}
