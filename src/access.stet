@@ -52,3 +52,22 @@ pub fn Caller.own_home(self, db: State, id: Str) -> Home {
   if db.homes.get(id) is some(home) and home.owner_id == @id { return home }
   fail calls.not_found("That home isn't one of yours. It may have been removed.")
 }
+
+// ## The homes that trust a warden
+
+fn Caller.is_trusted_with(self, home: Home) -> Bool {
+  roles.is_warden(@rank) and home.details.warden_ids.has(@id)
+}
+
+// Trust is tested first, so that a stranger can't use the refusal to find a home's level.
+pub fn Caller.threatened_home(self, db: State, id: Str) -> Home {
+  not_trusted = "That home isn't on your list. Its owner may have changed their wardens."
+  @check_warden()
+  home = db.homes.get(id) else fail calls.not_found(not_trusted)
+  if not @is_trusted_with(home) { fail calls.not_found(not_trusted) }
+  if not db.threatens(home.details.level) {
+    fail calls.forbidden("The river doesn't threaten that home now, so it's locked.")
+  }
+
+  home
+}

@@ -2,8 +2,11 @@ import server/access_test { Customer }
 import server/scenarios { anonymous }
 import server/two_worlds
 import ./account { joined, signed_in }
+import ./homes { details }
 import ./main { play }
-import ./people { invited, warden }
+import ./people { invited }
+import ./river { read_gauge }
+import ./call_outs
 
 // This fails if a user can see or change what's another's, or use what's only for staff. It finds
 // each export by itself. What the app is meant to share is listed here.
@@ -13,6 +16,8 @@ test "each route keeps users apart" with scenarios {
     :shared("/_calls/account/join"),
     :shared("/_calls/reset/*"),
     :shared("/_calls/wardens/others"),
+    // Anyone may choose any.
+    :shared_input("/_calls/homes/add /_calls/homes/update", "warden_ids"),
     :shared("/_calls/river/latest"),
     :shared("/_calls/river/readings"),
     :shared_reply("/_calls/river/record"),  // A refusal names the warden who has that minute.
@@ -38,20 +43,24 @@ test "only a coordinator can tell what someone's email address is" with scenario
   })
 }
 
+const only_for_wardens = "/_calls/call_outs/* /_calls/river/record /_calls/river/strike_out"
+
 // This is called for each of two users, on one server. If the test can't make an export work, it
 // prints a line to add here, and a release waits for that.
 fn set_up_users(name: Str) -> Customer {
   (user, signed_out, admin) = (joined(name), joined("old-{name}"), signed_in("admin"))
   expect signed_out.post("/_calls/sign_out", "").status() == 204
-  (leaver, leaver_id) = invited("left-{name}", :warden)
+  ((tom, tom_id), (leaver, leaver_id)) =
+    (invited("warden-{name}", :warden), invited("left-{name}", :warden))
+  trusting = details("{name} cottage", 2.00, [tom_id, leaver_id])
+  home_id = user.send(Server.homes.add(trusting, "{name}-4821"))
+  read_gauge(tom, [2.20])
+  _ = tom.send(Server.call_outs.reveal_code(home_id))
   Customer {
-    people: [warden("warden-{name}"), copy user],
+    people: [copy user, tom],
     staff: [copy admin],
     staff_only: ["/_calls/people/*"],
-    refused: [
-      (signed_out, "/_calls/account/me"),
-      (user, "/_calls/river/record /_calls/river/strike_out"),
-    ],
+    refused: [(signed_out, "/_calls/account/me"), (user, only_for_wardens)],
     leavers: [(leaver, admin.new_call(Server.people.set_disabled(leaver_id, true)))],
   }
 }

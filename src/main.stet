@@ -10,10 +10,15 @@ import server/compression
 import server/config
 import server/earlier_pages
 import server/http
+import server/private_rows
 import server/saved_state
+import ./opening
 import ./people
 import ./routes
 import ./state { database }
+
+// No other code can look inside a saved code, so no query, email or log line can show one.
+claim never uses private_rows.read_as except [opening.open_key_box]
 
 fn main() {
   system.private_file_modes()  // so that this machine's other users can't read what it saves

@@ -9,7 +9,7 @@ pub State is saved_state.Stored {
 
   fn rules(before: State, after: State, edit tx: saved_state.Tx) {
     // A new table won't compile until it's listed here.
-    State { people: _, readings: _, struck_readings: _, homes: _, key_boxes: _ } = after
+    State { people: _, readings: _, struck_readings: _, homes: _, key_boxes: _, viewings } = after
 
     kept_names = tx.keeps_rule(
       "only a coordinator can change a name, or someone else's details",
@@ -34,6 +34,18 @@ pub State is saved_state.Stored {
       homes_are_their_owners(before, after, tx),
     )
     proved require kept_homes
+
+    kept_opening = tx.keeps_rule(
+      "a code is only viewed by a chosen warden, in their own name, while its home is threatened",
+      viewings_are_allowed(before, after, tx),
+    )
+    proved require kept_opening
+
+    kept_viewings = tx.keeps_rule(
+      "a viewing is never changed or removed",
+      viewings.all_old_rows(before.viewings, _ => false),
+    )
+    proved require kept_viewings
   }
 
   fn invariants(before: State, after: State, edit checks: saved_state.Checks) {
@@ -78,4 +90,16 @@ fn homes_are_their_owners(before: State, after: State, tx: saved_state.Tx) -> Bo
       owner_id = before.homes.get(id)?.owner_id else copy tx.user_id
       old_box?.code == new_box?.code or owner_id == tx.user_id
     })
+}
+
+fn viewings_are_allowed(before: State, after: State, tx: saved_state.Tx) -> Bool {
+  after.viewings.all_changes(before.viewings, ((owner_id, _), _, new_viewing) => {
+    viewing = new_viewing else return true
+    home = before.homes.get(viewing.home_id) else return false
+    roles.is_warden(tx.role)
+      and home.details.warden_ids.has(tx.user_id)
+      and before.threatens(home.details.level)
+      and (owner_id, viewing.warden_id, viewing.viewed_at) == (home.owner_id, tx.user_id, tx.now)
+      and before.key_boxes.get(viewing.home_id)?.code == viewing.code
+  })
 }

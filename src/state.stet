@@ -3,6 +3,7 @@
 part rules
 
 import server/members
+import server/private_rows { Private }
 import server/saved_state
 import server/store
 import ../share/levels { Level }
@@ -36,6 +37,19 @@ pub data HomeDetails {
 
 pub data Home { owner_id: Text, details: HomeDetails }
 
+// A viewing keeps the address, so that it still makes sense if the home is removed. It keeps the
+// code, so that its owner can be reminded for as long as they use that. And it keeps the reading
+// that had reached the home's level, so that a warden can't cover a look by striking that out.
+pub data Viewing {
+  home_id: Text,
+  address: Address,
+  code: Private<Text>,
+  warden_id: Text,
+  viewed_at: Moment,
+  reading: Reading,
+  reading_taken_at: Moment,
+}
+
 pub type State {
   pub people: store.Table<Text, Person> = store.Table(),  // by account id
 
@@ -43,8 +57,9 @@ pub type State {
   pub readings: store.Table<Moment, Reading> = store.Table(),
   pub struck_readings: store.Table<Text, StruckReading> = store.Table(),  // by the reading's id
 
-  pub homes: store.Table<Text, Home> = store.Table(),        // by id
-  pub key_boxes: store.Table<Text, KeyBox> = store.Table(),  // by the home's id
+  pub homes: store.Table<Text, Home> = store.Table(),                // by id
+  pub key_boxes: store.Table<Text, KeyBox> = store.Table(),          // by the home's id
+  pub viewings: store.Table<(Text, Text), Viewing> = store.Table(),  // by the home's owner, and id
 }
 
 pub State is store.Tables

@@ -23,6 +23,18 @@ fn add_home(edit db: State, id: Str, owner_id: Str, level: Level) {
   db.key_boxes.put(id, KeyBox { code: key_box.sealed(owner_id, "4821"), saved_at: now })
 }
 
+fn viewing_by(warden_id: Str, home_id: Str) -> Viewing {
+  Viewing {
+    home_id,
+    address: "Mill Cottage",
+    code: key_box.sealed("ann", "4821"),
+    warden_id,
+    viewed_at: now,
+    reading: reading_by("tom", 2.00),
+    reading_taken_at: eleven,
+  }
+}
+
 fn village() -> State {
   var db = State {}
   db.people.insert("tom", Person { name: "Tom" })
@@ -31,6 +43,7 @@ fn village() -> State {
   db.struck_readings.insert("mistake", mistake)
   add_home(edit db, "mill", "ann", 2.00)
   add_home(edit db, "hill", "ann", 2.01)
+  db.viewings.insert(("ann", "old"), viewing_by("tom", "mill"))
   db
 }
 
@@ -97,6 +110,31 @@ test "only its owner can change a home or its code" {
 test "a home and its key box go together" {
   expect not is_allowed("ann", db => db.homes.remove("mill"))
   expect not is_allowed("ann", db => db.key_boxes.remove("mill"))
+}
+
+fn may_add(person_id: Str, viewing: Viewing, owner_id: Str = "ann") -> Bool {
+  is_allowed(person_id, db => db.viewings.insert((owner_id, "new"), viewing))
+}
+
+test "a code is only viewed by a chosen warden, while its home is threatened" {
+  who = each("ann", "bo", "tom", "una", "cat")
+  expect may_add(who, viewing_by(who, "mill")) == (who == "tom")
+  expect not may_add(who, viewing_by(who, "hill"))
+}
+
+test "a viewing says truly who saw which code and when, and goes to the home's owner" {
+  true_one = viewing_by("tom", "mill")
+  expect not may_add("tom", Viewing { ..true_one, warden_id: "una" })
+  expect not may_add("tom", Viewing { ..true_one, viewed_at: eleven })
+  expect not may_add("tom", Viewing { ..true_one, code: key_box.sealed("ann", "0000") })
+  expect not may_add("tom", true_one, owner_id: "tom")
+}
+
+test "a viewing is never changed or removed" {
+  who = each("ann", "tom", "cat")
+  edited = Viewing { ..viewing_by("tom", "mill"), address: "Elsewhere" }
+  expect not is_allowed(who, db => db.viewings.remove(("ann", "old")))
+  expect not is_allowed(who, db => db.viewings.put(("ann", "old"), edited))
 }
 
 test "a reading that's typed in late counts from when it was taken" {

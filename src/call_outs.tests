@@ -1,0 +1,128 @@
+import server/scenarios { TestClient, anonymous, kill, start }
+import ../share/levels
+import ./account { joined, signed_in }
+import ./homes { add_mill_cottage, change_home }
+import ./main { march, play }
+import ./people { invited, warden }
+import ./river { read_gauge, strike_out_latest }
+
+with scenarios
+
+// Ann's Mill Cottage is threatened at 2.00 m, has the code 4821, and trusts Tom.
+pub data Village { ann: TestClient, tom: TestClient, tom_id: Text, mill: Text }
+
+pub fn village() -> Village {
+  (ann, (tom, tom_id)) = (joined("ann"), invited("tom", :warden))
+  mill = add_mill_cottage(ann, [tom_id])
+  Village { ann, tom, tom_id, mill }
+}
+
+// Returns the code, or else the refusal.
+pub fn ask_for_code(caller: TestClient, home_id: Str) -> Text {
+  caller.send(Server.call_outs.reveal_code(home_id)) catch refusal { refusal.message }
+}
+
+const locked = "The river doesn't threaten that home now, so it's locked."
+const not_trusted = "That home isn't on your list. Its owner may have changed their wardens."
+
+test "a code opens when a reading reaches the level, and locks after two in a row below it" {
+  play(() => {
+    Village { tom, mill, .. } = village()
+    expect ask_for_code(tom, mill) == locked
+    steps: List<(levels.Level, Text)> = [
+      (1.99, locked),
+      (2.00, "4821"),
+      (1.99, "4821"),
+      (2.10, "4821"),
+      (1.50, "4821"),
+      (1.99, locked),
+    ]
+
+    for (level, answer) in steps {
+      read_gauge(tom, [level])
+      expect ask_for_code(tom, mill) == answer
+    }
+  })
+}
+
+test "readings that are typed in late count from when they were taken" {
+  play(() => {
+    Village { tom, mill, .. } = village()
+    steps: List<(levels.Level, Text, Text)> = [
+      (2.20, "06:00", "4821"),
+      (1.20, "04:00", "4821"),
+      (1.30, "05:00", "4821"),  // Both of those were before the river rose.
+      (1.80, "08:00", "4821"),
+      (1.90, "07:00", locked),
+      (2.50, "06:30", locked),  // That peak has passed.
+      (2.05, "07:30", "4821"),  // The two low readings weren't in a row after all.
+    ]
+
+    for (level, taken_at, answer) in steps {
+      tom.send(Server.river.record(level, march(1, taken_at)))
+      expect ask_for_code(tom, mill) == answer
+    }
+  })
+}
+
+test "in a flood, a code stays shut to everyone whom its owner didn't choose" {
+  play(() => {
+    Village { ann, tom, mill, .. } = village()
+    read_gauge(tom, [3.00])
+    expect ask_for_code(warden("una"), mill) == not_trusted
+    expect ask_for_code(signed_in("admin"), mill) == not_trusted
+    expect ask_for_code(tom, "no such home") == not_trusted
+    expect ask_for_code(joined("bo"), mill) == "Only a flood warden can do that."
+    expect ask_for_code(ann, mill) == "Only a flood warden can do that."
+    expect anonymous().send(Server.call_outs.reveal_code(mill)) fails e and e.kind is :signed_out
+  })
+}
+
+test "a warden loses the code as soon as they're unticked or stood down, or the level is raised" {
+  play(() => {
+    Village { ann, tom, tom_id, mill } = village()
+    read_gauge(tom, [2.20])
+    change_home(ann, mill, home => { home.level = 2.21 })
+    expect ask_for_code(tom, mill) == locked
+    change_home(ann, mill, home => { home.level = 2.20 })
+    expect ask_for_code(tom, mill) == "4821"
+    change_home(ann, mill, home => home.warden_ids.clear())
+    expect ask_for_code(tom, mill) == not_trusted
+    change_home(ann, mill, home => home.warden_ids.push(tom_id))
+    signed_in("admin").send(Server.people.set_role(tom_id, :householder))
+    expect ask_for_code(tom, mill) == "Only a flood warden can do that."
+  })
+}
+
+test "a reading that's struck out counts for nothing, whether it was high or low" {
+  play(() => {
+    Village { tom, mill, .. } = village()
+    read_gauge(tom, [1.40, 4.10])
+    strike_out_latest(tom)
+    expect ask_for_code(tom, mill) == locked
+    read_gauge(tom, [2.10, 1.90, 0.21])
+    strike_out_latest(tom)
+    expect ask_for_code(tom, mill) == "4821"
+  })
+}
+
+test "repeating an old request doesn't fetch the code again" {
+  play(() => {
+    Village { tom, mill, .. } = village()
+    read_gauge(tom, [2.20])
+    same_call = tom.with_header("idempotency-key", "k1")
+    expect ask_for_code(same_call, mill) == "4821"
+    expect same_call.send(Server.call_outs.reveal_code(mill)) fails e and e.code == "maybe_saved"
+  })
+}
+
+test "a home stays open through a restart, and gives its newest code" {
+  play(() => {
+    Village { ann, tom, mill, .. } = village()
+    read_gauge(tom, [2.20, 1.90])
+    _ = ann.send(Server.homes.set_code(mill, "c 7350"))
+    kill()
+    start([])
+    expect ask_for_code(tom, mill) == "C7350"
+  })
+}

@@ -1,0 +1,55 @@
+// The one place where a code is taken out of its key box. A claim in main.stet keeps it so.
+import server/backend { Tx }
+import server/private_rows
+import server/private_rows { Private }
+import ./access
+import ./roles
+import ./state { Home, State, Viewing }
+import ./threat
+
+// Returns a home's code, and records the viewing in the same change.
+pub fn open_key_box(edit db: State, edit tx: Tx, home_id: Str) -> Text {
+  spec home = (old db).homes.row(home_id)
+  spec levels = (old db).readings.entries().map(((_, reading)) => reading.level)
+
+  // This says when a warden is let in as well as when they aren't, since refusing them all would
+  // keep every other rule and flood the house.
+  claim succeeds
+    == (roles.is_warden(old tx.role)
+      and home is some(it)
+      and it.details.warden_ids.has(old tx.user_id)
+      and threat.follows_rule(levels, it.details.level))
+
+  // Whoever gets a code is on its owner's list of viewings, with that very code.
+  claim if succeeds {
+    home is some(it) and any id: Text {
+      (old db).viewings.row((it.owner_id, id)) is none
+        and db.viewings.row((it.owner_id, id)) is some(viewing)
+        and (viewing.home_id, viewing.warden_id) == (home_id, old tx.user_id)
+        and viewing.code.read(private_rows.read_as(viewing.code.owner)) == result
+    }
+  }
+
+  threatened = access.writer(tx).threatened_home(db, home_id)
+  viewing = viewing_of(db, tx, home_id, threatened)
+  code = copy (viewing.code.read(private_rows.read_as(viewing.code.owner))
+    else panic("that's its owner"))
+  db.viewings.insert((threatened.owner_id, tx.new_id()), viewing)
+  code
+}
+
+fn viewing_of(db: State, tx: Tx, home_id: Str, home: Home) -> Viewing {
+  (taken_at, reading) = db.last_two_readings()
+      .first_where(((_, it)) => it.level >= home.details.level)
+    else panic("the home is threatened")
+
+  Viewing {
+    home_id,
+    address: home.details.address,
+    code: db.key_box(home_id).code,
+    warden_id: tx.user_id,
+    viewed_at: tx.now,
+    reading,
+    reading_taken_at: taken_at,
+  }
+}
