@@ -22,6 +22,11 @@
 .home[data-danger=threatened] { border-inline-start-color: var(--destructive) }
 .home[data-danger=easing] { border-inline-start-color: var(--warning) }
 .home h2 { margin: 0; font: 700 1.4rem / 1.2 var(--font-heading); overflow-wrap: anywhere }
+.home p { margin: 0 }
+.cards { display: grid; grid-template-columns: repeat(auto-fill, minmax(min(100%, 21rem), 1fr)); gap: 1rem }
+.cards:empty { display: none }
+.directions { white-space: pre-line; overflow-wrap: anywhere }
+.margin { flex: none; text-align: end }
 .home-form { max-width: 40rem }
 .facts { display: flex; flex-wrap: wrap; gap: 1rem 3rem; margin: 0 }
 .facts dt { font-size: .875rem; color: var(--muted-foreground) }

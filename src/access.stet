@@ -59,6 +59,12 @@ fn Caller.is_trusted_with(self, home: Home) -> Bool {
   roles.is_warden(@rank) and home.details.warden_ids.has(@id)
 }
 
+pub fn Caller.entrusted_homes(self, db: State) -> List<(Text, Home)> {
+  claim every (_, home) in result { home.details.warden_ids.has(@id) }
+
+  db.homes.all().to_list().filter(((_, home)) => @is_trusted_with(home))
+}
+
 // Trust is tested first, so that a stranger can't use the refusal to find a home's level.
 pub fn Caller.threatened_home(self, db: State, id: Str) -> Home {
   not_trusted = "That home isn't on your list. Its owner may have changed their wardens."

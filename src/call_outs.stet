@@ -1,7 +1,51 @@
 // What a warden does for the homes that trust them.
-import server/backend { Tx }
+import server/backend { Tx, User }
+import ../share/levels { Level }
+import ./access
 import ./opening
-import ./state { State }
+import ./state { Home, State }
+import ./threat { Danger }
+
+pub data CallOut {
+  key id: Text,
+  address: Text,
+  owner: Text,
+  level: Level,
+  danger: Danger,
+  entry: Entry?,
+}
+
+// What a warden is told only while the home is threatened.
+pub data Entry { directions: Text, code_saved_at: Moment }
+
+// Gives them in the order that the river would reach them.
+export query list(user: User, db: State) -> List<CallOut> {
+  caller = access.reader(user)
+  caller.check_warden()
+  caller.entrusted_homes(db)
+    .map(((id, home)) => call_out(db, id, home))
+    .sorted_by(it => (it.level, it.address[..]))
+}
+
+fn call_out(db: State, id: Str, home: Home) -> CallOut {
+  claim if succeeds {
+    (result.entry is not none) == db.threatens(home.details.level)
+  }
+
+  danger = db.danger(home.details.level)
+  CallOut {
+    id,
+    address: home.details.address,
+    owner: db.name_of(home.owner_id),
+    level: home.details.level,
+    danger,
+    entry: if danger is :clear { none } else { entry(db, id, home) },
+  }
+}
+
+fn entry(db: State, id: Str, home: Home) -> Entry {
+  Entry { directions: home.details.directions, code_saved_at: db.key_box(id).saved_at }
+}
 
 export mutation reveal_code(edit db: State, edit tx: Tx, home_id: Text) -> Text {
   // Otherwise the reply would be stored, and a repeat of the request could fetch the code again

@@ -4,6 +4,7 @@ import calls { CallError }
 import site
 import ./layout { Layout }
 import ./account_screen
+import ./call_outs_screen
 import ./home_forms
 import ./homes_screen
 import ./people_screen

@@ -38,6 +38,11 @@ pub view Shell(children: view()) in Layout {
       <a class="brand" href="/"><Icon name={icons.key_round}/>"Keys When the River Rises"</a>
       <nav>
         <a href="/" aria-current={current("")}><Icon name={icons.waves}/>"River"</a>
+        if @me.role is not :householder {
+          <a href="/call-outs" aria-current={current("call-outs")}>
+            <Icon name={icons.siren}/>"Call-outs"
+          </a>
+        }
         <a href="/homes" aria-current={current("homes")}><Icon name={icons.house}/>"My home"</a>
         if @me.role is :coordinator {
           <a href="/people" aria-current={current("people")}><Icon name={icons.users}/>"People"</a>

@@ -1,0 +1,72 @@
+// A warden's list of the homes that trust them, with the threatened ones first.
+import icons { Icon }
+import ../../share/levels { Height, metres }
+import ../../share/village_time { day_and_time }
+import ../../src/call_outs { CallOut, Entry }
+import ../../src/river { Latest }
+import ./code_reveal { CodeReveal }
+import ./danger { DangerBadge }
+import ./layout { Shell }
+
+view CallOutsScreen() at "/call-outs" in Shell {
+  live homes = await Server.call_outs.list()
+  live latest = await Server.river.latest()
+  live locked = @homes.filter(home => home.entry is none)
+
+  <title>"Call-outs"</title>
+  <header>
+    <hgroup>
+      <h1>"Call-outs"</h1>
+      if @latest is some(it) {
+        <p>"The gauge read {metres(it.level)} on {day_and_time(it.taken_at)}."</p>
+      }
+    </hgroup>
+  </header>
+  if @homes.is_empty() {
+    <p class="empty">
+      "Nobody has chosen you as their warden yet. Their homes will be listed here."
+    </p>
+  } else if @locked.size == @homes.size {
+    <p class="alert success">"None of the homes that trust you is threatened."</p>
+  }
+  <div class="cards">
+    for home in @homes {
+      if home.entry is some(entry) { <ThreatenedHome home={home} entry={entry}/> }
+    }
+  </div>
+  if not @locked.is_empty() {
+    <section>
+      <h2>"Locked"</h2>
+      <ul class="list locked">
+        for home in @locked { <LockedHome home={home} latest={@latest}/> }
+      </ul>
+    </section>
+  }
+}
+
+view ThreatenedHome(home: CallOut, entry: Entry) {
+  <article class="card stack home" data-danger={home.danger.name}>
+    <header>
+      <div class="row"><h2>{home.address}</h2> <DangerBadge danger={home.danger}/></div>
+      <p class="muted">"{home.owner} · threatened at {metres(home.level)}"</p>
+    </header>
+    if not entry.directions.is_blank() { <p class="directions">{entry.directions}</p> }
+
+    // The key hides a code that's on the screen if its owner saves another.
+    <CodeReveal home={home} key={entry.code_saved_at}/>
+  </article>
+}
+
+view LockedHome(home: CallOut, latest: Latest?) {
+  <li>
+    <Icon name={icons.lock}/>
+    <div>{home.address} <small>{home.owner}</small></div>
+    <div class="end margin">
+      "Opens at {metres(home.level)}"
+      if latest is some(it) {
+        margin: Height = home.level - it.level
+        <small>"{metres(margin)} to go"</small>
+      }
+    </div>
+  </li>
+}

@@ -1,0 +1,109 @@
+import test_tabs { BrowserTab, css }
+import server/scenarios { wait }
+import ./account { joined }
+import ./call_outs { Village, village }
+import ./homes { change_home, details }
+import ./main { play }
+import ./people { warden }
+import ./river { read_gauge }
+
+with scenarios, test_tabs
+
+pub fn reveal_mill(tab: BrowserTab) {
+  tab.click("Reveal code for Mill Cottage")
+  tab.click("Reveal it")
+}
+
+test "a warden sees the homes that trust them, lowest first, and how far the river has to go" {
+  play(() => {
+    (Village { tom, tom_id, .. }, bo) = (village(), joined("bo"))
+    _ = bo.send(Server.homes.add(details("The Forge", 2.60, [tom_id]), "1111"))
+    _ = bo.send(Server.homes.add(details("Weir House", 1.70, [tom_id]), "2222"))
+    _ = bo.send(Server.homes.add(details("The Rectory", 1.00, []), "3333"))
+    read_gauge(tom, [1.50])
+    tab = tom.open_tab("/call-outs")
+    expect tab.is_visible("None of the homes that trust you is threatened.")
+    expect tab.texts(css(".margin small")) == ["0.20 m to go", "0.50 m to go", "1.10 m to go"]
+
+    read_gauge(tom, [2.10, 1.85])
+    wait(15s)
+    expect tab.texts(css(".home h2")) == ["Weir House", "Mill Cottage"]
+    expect tab.texts(css(".home .badge")) == ["Threatened", "Easing"]
+    expect tab.texts(css(".margin small")) == ["0.75 m to go"]
+  })
+}
+
+test "a householder has no call-outs, and a new warden's are empty" {
+  play(() => {
+    tab = joined("ann").open_tab("/")
+    expect not tab.is_visible("Call-outs")
+    tab.visit("/call-outs")
+    expect tab.is_visible("Only a flood warden can do that.")
+    expect warden("una").open_tab("/call-outs").has_text(css("main"), "Nobody has chosen you")
+  })
+}
+
+test "the page isn't sent a code until it's asked for, nor directions while the home is locked" {
+  play(() => {
+    Village { tom, .. } = village()
+    tab = tom.open_tab("/call-outs")
+    expect not tab.received_text().contains("water butt")
+    read_gauge(tom, [2.10])
+    wait(15s)
+    expect tab.is_visible("The box is behind the water butt.")
+    expect not tab.received_text().contains(`"4821"`)
+    reveal_mill(tab)
+    expect tab.texts(css("output")) == ["4821"]
+  })
+}
+
+type Ending = hidden | left_open | river_falls | code_changes | unticked
+
+test "a code doesn't stay on the screen" {
+  ending = each(Ending.all)
+  play(() => {
+    Village { ann, tom, mill, .. } = village()
+    read_gauge(tom, [2.10])
+    tab = tom.open_tab("/call-outs")
+    reveal_mill(tab)
+    wait(5m)
+    expect tab.texts(css("output")) == ["4821"]
+    match ending {
+      :hidden => tab.click("Hide the code for Mill Cottage")
+      :left_open => wait(10m)
+      :river_falls => read_gauge(tom, [1.90, 1.80])
+      :code_changes => _ = ann.send(Server.homes.set_code(mill, "7350"))
+      :unticked => change_home(ann, mill, home => home.warden_ids.clear())
+    }
+
+    wait(15s)
+    expect tab.count(css("output")) == 0
+  })
+}
+
+test "a request that's overtaken by the owner unticking that warden is refused, and says why" {
+  play(() => {
+    Village { ann, tom, mill, .. } = village()
+    read_gauge(tom, [2.10])
+    tab = tom.open_tab("/call-outs")
+    tab.set_network(:late_request(5s), only: "/_calls/call_outs/reveal_code")
+    reveal_mill(tab)
+    change_home(ann, mill, home => home.warden_ids.clear())
+    wait(6s)
+    expect tab.has_text(css("body"), "That home isn't on your list.")
+    expect not tab.received_text().contains(`"4821"`)
+  })
+}
+
+test "if the code is lost on its way, the warden is told, and can ask again" {
+  play(() => {
+    Village { tom, .. } = village()
+    read_gauge(tom, [2.10])
+    tab = tom.open_tab("/call-outs")
+    tab.set_network(:lost_reply(1), only: "/_calls/call_outs/reveal_code")
+    reveal_mill(tab)
+    expect scenarios.becomes_true(45s, () => tab.has_text(css("body"), "The code didn't arrive"))
+    reveal_mill(tab)
+    expect tab.texts(css("output")) == ["4821"]
+  })
+}
