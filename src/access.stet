@@ -3,7 +3,7 @@
 import calls
 import server/backend { Tx, User }
 import ./roles
-import ./state { Home, Reading, State }
+import ./state { Home, Reading, State, Viewing }
 
 // Who is asking. Only this module can make one, so an export can't ask as someone else.
 pub check Caller { pub readonly id: Text, pub readonly rank: Int }
@@ -51,6 +51,10 @@ pub fn Caller.own_homes(self, db: State) -> List<(Text, Home)> {
 pub fn Caller.own_home(self, db: State, id: Str) -> Home {
   if db.homes.get(id) is some(home) and home.owner_id == @id { return home }
   fail calls.not_found("That home isn't one of yours. It may have been removed.")
+}
+
+pub fn Caller.own_viewings(self, db: State) -> List<((Text, Text), Viewing)> {
+  db.viewings.all().under(@id).to_list()
 }
 
 // ## The homes that trust a warden

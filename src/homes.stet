@@ -7,7 +7,7 @@ import ./state { Home, HomeDetails, State }
 import ./threat { Danger }
 import ./wardens
 
-pub data OwnHome { key id: Text, details: HomeDetails, code_saved_at: Moment }
+pub data OwnHome { key id: Text, details: HomeDetails, code_saved_at: Moment, needs_new_code: Bool }
 
 // A home, with what can change harmlessly while its owner is deciding to remove it.
 pub data ListedHome { home: OwnHome, danger: Danger }
@@ -27,7 +27,12 @@ export query one(user: User, db: State, id: Text) -> OwnHome {
 }
 
 fn shown(db: State, id: Str, home: Home) -> OwnHome {
-  OwnHome { id, details: home.details, code_saved_at: db.key_box(id).saved_at }
+  OwnHome {
+    id,
+    details: home.details,
+    code_saved_at: db.key_box(id).saved_at,
+    needs_new_code: db.needs_new_code(id, home),
+  }
 }
 
 export mutation add(edit db: State, edit tx: Tx, details: HomeDetails, code: Code) -> Text {
@@ -67,14 +72,15 @@ fn check_choice(tx: Tx, chosen: [Text], chosen_before: [Text]) {
   }
 }
 
-pub type CodeOutcome = saved | unchanged
+// A code that was `seen_before` is saved too, since it has to match what's on the box.
+pub type CodeOutcome = saved | seen_before | unchanged
 
 export mutation set_code(edit db: State, edit tx: Tx, id: Text, code: Code) -> CodeOutcome {
   _ = access.writer(tx).own_home(db, id)
   (box, new_code) = (db.key_box(id), key_box.sealed(tx.user_id, code))
   if new_code == box.code { return :unchanged }
   db.key_boxes.put(id, KeyBox { ..box, code: new_code, saved_at: tx.now })
-  :saved
+  if db.has_been_seen(tx.user_id, new_code) { :seen_before } else { :saved }
 }
 
 export mutation remove(edit db: State, edit tx: Tx, seen: Seen<OwnHome>) {

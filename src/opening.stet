@@ -30,6 +30,13 @@ pub fn open_key_box(edit db: State, edit tx: Tx, home_id: Str) -> Text {
     }
   }
 
+  // And its owner is then reminded to change it.
+  claim if succeeds {
+    home is some(it)
+      and db.key_boxes.row(home_id) is some(box)
+      and db.has_been_seen(it.owner_id, box.code)
+  }
+
   threatened = access.writer(tx).threatened_home(db, home_id)
   viewing = viewing_of(db, tx, home_id, threatened)
   code = copy (viewing.code.read(private_rows.read_as(viewing.code.owner))

@@ -9,6 +9,7 @@ import ./people
 import ./reset
 import ./river
 import ./state { database }
+import ./viewings
 import ./wardens
 
 // To keep one user from filling the server, add `calls_per_tenant` (`stet doc OVERLOAD`).
@@ -26,6 +27,7 @@ pub fn add(edit router: backend.Router) {
   people.add_routes(edit router)
   reset.add_routes(edit router)
   river.add_routes(edit router)
+  viewings.add_routes(edit router)
   wardens.add_routes(edit router)
   backend.add_sign_out(edit router, database)
   router.background(() => account_mail.send_codes(database))

@@ -81,6 +81,17 @@ pub fn State.key_box(self, home_id: Str) -> KeyBox {
   @key_boxes.get(home_id) else panic("every home has a key box")
 }
 
+// A code stays seen for good, on whichever of its owner's key boxes it's set.
+pub fn State.has_been_seen(self, owner_id: Str, code: Private<Text>) -> Bool {
+  claim result == any key: (Text, Text) { key.0 == owner_id and @viewings.row(key)?.code == code }
+
+  @viewings.all().under(owner_id).to_list().any(((_, viewing)) => viewing.code == code)
+}
+
+pub fn State.needs_new_code(self, home_id: Str, home: Home) -> Bool {
+  @has_been_seen(home.owner_id, @key_box(home_id).code)
+}
+
 pub fn State.threatens(self, home_level: Level) -> Bool {
   claim result == threat.follows_rule(@readings.entries().map(((_, it)) => it.level), home_level)
 

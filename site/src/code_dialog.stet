@@ -10,6 +10,7 @@ pub view CodeDialog(home: OwnHome, on.close) {
   fn save(code: Code) {
     match await Server.homes.set_code(home.id, code) {
       :saved => toasts.show("The new code is saved.", kind: :success)
+      :seen_before => toasts.show("Saved, but a warden has seen that code before.", kind: :warning)
       :unchanged => fail calls.invalid("That's the code that's already saved.", field: "code")
     }
 

@@ -128,9 +128,15 @@ view RemoveButton(home: OwnHome) {
   live decision = calls.deciding_on(home)
 
   fn remove() {
+    warning = if home.needs_new_code {
+      " A warden has seen it, so do change it on the box."
+    } else {
+      ""
+    }
+
     is_sure = await dialog.confirm(
       "Remove {home.details.address}?",
-      detail: "Its code will be erased, and no warden will be called to it in a flood.",
+      detail: "No warden will be called to it in a flood, or be able to see its code.{warning}",
       accept: "Remove it",
       is_destructive: true,
     )

@@ -3,14 +3,17 @@ import icons { Icon }
 import ../../share/levels { metres }
 import ../../share/village_time
 import ../../src/homes { ListedHome }
+import ../../src/viewings
 import ../../src/wardens { Warden }
 import ./code_dialog { CodeDialog }
 import ./danger { DangerBadge }
 import ./layout { Shell }
+import ./viewings_table { ViewingsTable }
 
 view HomesScreen() at "/homes" in Shell {
   live listed = await Server.homes.mine()
   live serving = await Server.wardens.others()
+  live looks = await Server.viewings.mine()
 
   <title>"My home"</title>
   <header>
@@ -27,6 +30,12 @@ view HomesScreen() at "/homes" in Shell {
     </div>
   }
   for it in @listed key it.home.id { <HomeCard listed={it} serving={@serving}/> }
+  if not @listed.is_empty() or not @looks.is_empty() {
+    <section>
+      <h2>"Who has looked"</h2>
+      <ViewingsTable viewings={@looks}/>
+    </section>
+  }
 }
 
 view HomeCard(listed: ListedHome, serving: List<Warden>) {
@@ -41,6 +50,7 @@ view HomeCard(listed: ListedHome, serving: List<Warden>) {
       <DangerBadge danger={listed.danger}/>
     </header>
     <p class="standing">{standing(listed)}</p>
+    if @home.needs_new_code { <Reminder is_threatened={listed.danger is not :clear}/> }
     if @chosen.is_empty() {
       <p class="alert warning">"Nobody could get in during a flood. Choose a warden you trust."</p>
     }
@@ -54,7 +64,11 @@ view HomeCard(listed: ListedHome, serving: List<Warden>) {
       <div><dt>"Code last saved"</dt><dd>{village_time.long_date(@home.code_saved_at)}</dd></div>
     </dl>
     <footer class="row">
-      <button aria-label="Change code for {@address}" on.click={@is_changing_code = true}>
+      <button
+        class.primary={@home.needs_new_code}
+        aria-label="Change code for {@address}"
+        on.click={@is_changing_code = true}
+      >
         <Icon name={icons.key_round}/>
         "Change code"
       </button>
@@ -67,6 +81,20 @@ view HomeCard(listed: ListedHome, serving: List<Warden>) {
       <CodeDialog home={@home} on.close={@is_changing_code = false}/>
     }
   </article>
+}
+
+view Reminder(is_threatened: Bool) {
+  <p class="alert warning">
+    <span>
+      if is_threatened {
+        <b>"A warden has seen your code."</b>
+        " Change it once the river has fallen and you're home."
+      } else {
+        <b>"Time to change your code."</b>
+        " A warden has seen it. Set a new one on the box, and then save it here."
+      }
+    </span>
+  </p>
 }
 
 fn standing(listed: ListedHome) -> Text {

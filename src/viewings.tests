@@ -1,0 +1,132 @@
+import calls { Seen }
+import tasks
+import test_tabs { BrowserTab, css }
+import server/scenarios { TestClient, wait }
+import ./account { joined, signed_in }
+import ./call_outs { Village, ask_for_code, village }
+import ./homes { add_mill_cottage, change_home, details }
+import ./main { play }
+import ./people { invited, warden }
+import ./river { read_gauge, strike_out_latest }
+
+with scenarios
+
+fn who_looked(owner: TestClient) -> List<Text> {
+  owner.send(Server.viewings.mine()).map(viewing => viewing.warden)
+}
+
+fn reminders(owner: TestClient) -> List<Bool> {
+  owner.send(Server.homes.mine()).map(listed => listed.home.needs_new_code)
+}
+
+fn column(tab: BrowserTab, number: Int) -> List<Text> {
+  tab.texts(css("tbody td:nth-child({number})"))
+}
+
+test "each look is recorded for that owner alone, and a refusal isn't a look" {
+  play(() => {
+    (Village { ann, tom, mill, .. }, bo) = (village(), joined("bo"))
+    _ = ask_for_code(tom, mill)
+    read_gauge(tom, [2.10])
+    _ = ask_for_code(warden("una"), mill)
+    expect who_looked(ann).is_empty() and reminders(ann) == [false]
+    _ = (ask_for_code(tom, mill), ask_for_code(tom, mill))
+    expect who_looked(ann) == ["tom", "tom"]
+    expect [bo, tom, signed_in("admin")].all(other => who_looked(other).is_empty())
+  })
+}
+
+test "the reminder lasts until a code is saved that no warden has seen" {
+  play(() => {
+    Village { ann, tom, mill, .. } = village()
+    read_gauge(tom, [2.10])
+    _ = ask_for_code(tom, mill)
+    read_gauge(tom, [1.50, 1.40])
+    change_home(ann, mill, home => home.warden_ids.clear())
+    expect ann.send(Server.homes.set_code(mill, "48 21")) is :unchanged and reminders(ann) == [true]
+    expect ann.send(Server.homes.set_code(mill, "7350")) is :saved and reminders(ann) == [false]
+    expect ann.send(Server.homes.set_code(mill, "4821")) is :seen_before
+      and reminders(ann) == [true]
+  })
+}
+
+test "a seen code needs changing on each of its owner's boxes, but not on a neighbour's" {
+  play(() => {
+    (Village { ann, tom, mill, .. }, bo) = (village(), joined("bo"))
+    _ = ann.send(Server.homes.add(details("The Barn", 3.00, []), "4821"))
+    _ = ann.send(Server.homes.add(details("The Forge", 3.00, []), "7350"))
+    _ = add_mill_cottage(bo, [])
+    read_gauge(tom, [2.10])
+    _ = ask_for_code(tom, mill)
+    expect reminders(ann) == [true, true, false] and reminders(bo) == [false]
+  })
+}
+
+test "removing a home hides no viewing, and adding it again brings the reminder back" {
+  play(() => {
+    Village { ann, tom, mill, .. } = village()
+    before_the_look = Seen.of(ann.send(Server.homes.one(mill)))
+    read_gauge(tom, [2.10])
+    _ = ask_for_code(tom, mill)
+    expect ann.send(Server.homes.remove(before_the_look)) fails e and e.code == "changed_elsewhere"
+    ann.send(Server.homes.remove(Seen.of(ann.send(Server.homes.one(mill)))))
+    expect who_looked(ann) == ["tom"]
+    _ = add_mill_cottage(ann, [])
+    expect reminders(ann) == [true]
+  })
+}
+
+test "if wardens look while the owner changes the code, she's reminded just if one saw the new one" {
+  play(() => {
+    (Village { ann, tom, mill, .. }, (una, una_id)) = (village(), invited("una", :warden))
+    change_home(ann, mill, home => home.warden_ids.push(una_id))
+    read_gauge(tom, [2.10])
+    answers = simulate(only: [], () => tasks.map_index(3, i => match i {
+      0 => ask_for_code(tom, mill)
+      1 => Text(ann.send(Server.homes.set_code(mill, "7350")).name)
+      else => ask_for_code(una, mill)
+    }))
+
+    expect who_looked(ann).sorted() == ["tom", "una"]
+    expect reminders(ann) == [answers.has("7350")]
+  })
+}
+
+test "a code never gets out unrecorded, even if the server crashes or its disk fails" {
+  play(() => {
+    Village { ann, tom, mill, .. } = village()
+    read_gauge(tom, [2.10])
+    reply = simulate(() => tom.post_call(Server.call_outs.reveal_code(mill)))
+    if reply.body.contains(`"4821"`) {
+      expect who_looked(ann) == ["tom"] and reminders(ann) == [true]
+    }
+  })
+}
+
+test "an owner sees who looked and why it was open, and clears the reminder" with test_tabs {
+  play(() => {
+    (Village { ann, tom, mill, .. }, (una, una_id)) = (village(), invited("una", :warden))
+    change_home(ann, mill, home => home.warden_ids.push(una_id))
+    tab = ann.open_tab("/homes")
+    expect tab.is_visible("Nobody has seen your code.")
+    read_gauge(una, [2.10, 1.95])
+    _ = ask_for_code(tom, mill)
+    read_gauge(una, [1.90, 4.10])
+    _ = ask_for_code(una, mill)
+    strike_out_latest(una)
+    wait(15s)
+
+    expect column(tab, 1) == ["una", "tom"]
+    expect column(tab, 2) == ["1 Mar 2027, 09:04", "1 Mar 2027, 09:02"]
+    expect column(tab, 4)
+      == ["4.10 m (Mon 1 Mar, 09:04, their own) Later struck out", "2.10 m (Mon 1 Mar, 09:01)"]
+    expect column(tab, 5) == ["Still in use", "Still in use"]
+    expect tab.is_visible("Time to change your code.")
+
+    tab.click("Change code for Mill Cottage")
+    tab.type(css("[name=code]"), "7350")
+    tab.click("Save code")
+    expect column(tab, 5) == ["No longer saved", "No longer saved"]
+    expect not tab.is_visible("Time to change your code.")
+  })
+}
