@@ -14,6 +14,10 @@
 
 .river-top { display: flex; flex-wrap: wrap; gap: 1rem }
 .river-top > * { flex: 1 1 20rem; max-width: none }
+.attention { display: flex; flex-wrap: wrap; gap: .25rem .75rem; align-items: center; max-width: none }
+.attention > span { flex: 1 1 14rem }
+.attention > a { color: inherit; font-weight: 600 }
+.own-homes { align-content: start }
 .struck { text-decoration: line-through; color: var(--muted-foreground) }
 .pair { display: grid; grid-template-columns: 1fr 1fr; gap: 1rem }
 

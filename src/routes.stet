@@ -11,6 +11,7 @@ import ./river
 import ./state { database }
 import ./viewings
 import ./wardens
+import ./watch
 
 // To keep one user from filling the server, add `calls_per_tenant` (`stet doc OVERLOAD`).
 pub fn config() -> http.Config {
@@ -29,6 +30,7 @@ pub fn add(edit router: backend.Router) {
   river.add_routes(edit router)
   viewings.add_routes(edit router)
   wardens.add_routes(edit router)
+  watch.add_routes(edit router)
   backend.add_sign_out(edit router, database)
   router.background(() => account_mail.send_codes(database))
   router.background(() => account_mail.send_links(database))

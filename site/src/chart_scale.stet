@@ -1,6 +1,6 @@
 // Where times and levels go on the river's chart. Positions are percentages, from the top left.
 import time
-import ../../share/levels { Height }
+import ../../share/levels { Height, Level }
 import ../../share/spans { Span }
 import ../../share/village_time { clocks }
 
@@ -13,7 +13,7 @@ const steps = [10, 20, 50, 100, 200, 500]
 const most_gaps = 6
 
 // Fits all the levels between round numbers, with some room above and below.
-pub fn Scale.new(span: Span, end: Moment, shown: [Height]) -> Scale {
+pub fn Scale.new(span: Span, end: Moment, shown: [Level]) -> Scale {
   lowest = max(0, (shown.min()?.units else 0) - 5)
   highest = (shown.max()?.units else 195) + 5
   step = steps.first_where(it => highest.ceil_div(it) - lowest / it <= most_gaps) else 1000

@@ -1,5 +1,3 @@
-import ../../share/levels { Level }
-
 fn noon(day: Str) -> Moment { time.parse("{day}T12:00:00Z") else panic("that isn't a day") }
 
 fn labels(ticks: [Tick]) -> List<Text> { ticks.map(tick => tick.label) }
@@ -11,7 +9,7 @@ test "the grid lines are at round levels" {
 }
 
 test "every level fits, with a few grid lines" (shown: List<Level>) {
-  scale = Scale(:week, noon("2027-03-01"), shown.map(level => Height.units(level.units)))
+  scale = Scale(:week, noon("2027-03-01"), shown)
   expect shown.all(level => 0.0 < scale.y(level) <= 100.0)
   expect 2 <= scale.level_ticks().size <= 7
 }

@@ -6,6 +6,8 @@ import widgets/dialog
 import widgets/toasts
 import widgets/tooltips
 import ../../src/account
+import ../../src/watch
+import ./attention { Attention }
 import ./sign_in { SignInAgain }
 
 // Goes around every screen.
@@ -29,6 +31,7 @@ pub view Porch(children: view()) in Layout { <main class="flow narrow">children(
 // Goes around the screens that need one.
 pub view Shell(children: view()) in Layout {
   live me = await Server.account.me()
+  live homes = await Server.watch.homes()
 
   // In a flood, several people are changing what each screen shows.
   task live { await Server.follow_changes() }
@@ -53,12 +56,17 @@ pub view Shell(children: view()) in Layout {
         <span class="wide-only">{@me.name}</span>
       </a>
     </header>
-    <main class="flow">children()</main>
+    <main class="flow">
+      <Attention homes={@homes} section={section()}/>
+      children()
+    </main>
   </div>
 }
 
-fn current(section: Str) -> Str? {
-  if (router.segments().first() else "") == section { "page" } else { none }
+fn section() -> Text { router.segments().first() else "" }
+
+fn current(name: Str) -> Str? {
+  if section() == name { "page" } else { none }
 }
 
 // An input and its label. If what's typed is refused, Stet puts the reason after the label, inside

@@ -8,6 +8,11 @@ text { font-size: .8rem; fill: var(--muted-foreground) }
 .time-tick, .nothing { text-anchor: middle }
 .nothing { font-size: 1rem }
 
+.home-level { stroke: var(--muted-foreground); stroke-dasharray: 5 4 }
+.home-level.threatened { stroke: var(--destructive); stroke-width: 1.5 }
+.home-label { fill: var(--foreground); stroke: var(--background); stroke-width: 3; paint-order: stroke }
+.home-label.threatened { fill: var(--destructive); font-weight: 600 }
+
 polygon { fill: var(--water); opacity: .2 }
 polyline {
   fill: none;

@@ -1,23 +1,26 @@
 // The chart of the river. Its parts are placed by percentages, so its text stays the same size on
 // any screen.
-import ../../share/levels { Height, metres }
+import ../../share/levels { metres }
 import ../../share/spans { Span }
 import ../../share/village_time { day_and_time }
 import ../../src/river { ListedReading }
+import ../../src/watch { WatchedHome }
+import ./chart_labels { labels_for }
 import ./chart_scale { Scale }
 import ./clock
 
-// The readings are in the order that they were taken.
-pub view RiverChart(readings: List<ListedReading>, span: Span) {
+// The readings are in the order that they were taken, and the lowest home comes first.
+pub view RiverChart(readings: List<ListedReading>, homes: List<WatchedHome>, span: Span) {
   // This device's clock may be behind the server's.
   live end = max(clock.now, readings.last()?.taken_at else clock.now)
   live shown = readings.filter(reading => reading.taken_at >= @end - span.length)
-  live scale = Scale(span, @end, @shown.map(reading => Height.units(reading.level.units)))
+  live scale = Scale(span, @end, @shown.map(it => it.level) + homes.map(it => it.level))
 
   <div class="chart">
     <svg role="img" aria-label={description(@shown)}>
       <Grid scale={@scale}/>
       <Water readings={@shown} scale={@scale}/>
+      <HomeLevels homes={homes} scale={@scale}/>
       for reading in @shown {
         <circle
           cx="{@scale.x(reading.taken_at)}%"
@@ -51,6 +54,31 @@ view Water(readings: List<ListedReading>, scale: Scale) {
     </svg>
   } else {
     <text class="nothing" x="50%" y="50%">"No readings in this period"</text>
+  }
+}
+
+view HomeLevels(homes: List<WatchedHome>, scale: Scale) {
+  for home in homes {
+    y = scale.y(home.level)
+    <line
+      class="home-level"
+      class.threatened={home.danger is not :clear}
+      x1="0"
+      x2="100%"
+      y1="{y}%"
+      y2="{y}%"
+    />
+  }
+  for label in labels_for(homes, scale) key label.lowest.id {
+    <text
+      class="home-label"
+      class.threatened={label.lowest.danger is not :clear}
+      x="6"
+      y="{scale.y(label.highest.level)}%"
+      dy="-5"
+    >
+      {label.text()}
+    </text>
   }
 }
 

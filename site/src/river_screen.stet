@@ -2,8 +2,10 @@
 import ../../share/spans { Span }
 import ../../src/account
 import ../../src/river
+import ../../src/watch
 import ./latest_level { LatestLevel }
 import ./layout { Shell }
+import ./own_homes { OwnHomes }
 import ./reading_form { ReadingForm }
 import ./readings_table { ReadingsTable }
 import ./river_chart { RiverChart }
@@ -12,12 +14,17 @@ view RiverScreen(edit span: Span = :two_days) at "/" in Shell {
   live me = await Server.account.me()
   live latest = await Server.river.latest()
   live readings = await Server.river.readings(@span)
+  live homes = await Server.watch.homes()
 
   <title>"The river"</title>
   <h1>"The river"</h1>
   <div class="river-top">
     <LatestLevel latest={@latest}/>
-    if @me.role is not :householder { <ReadingForm last_level={@latest?.level}/> }
+    if @me.role is :householder {
+      <OwnHomes homes={@homes}/>
+    } else {
+      <ReadingForm last_level={@latest?.level}/>
+    }
   </div>
   <section>
     <header>
@@ -28,7 +35,11 @@ view RiverScreen(edit span: Span = :two_days) at "/" in Shell {
         }
       </div>
     </header>
-    <RiverChart readings={@readings.filter(it => it.struck_by is none)} span={@span}/>
+    <RiverChart
+      readings={@readings.filter(it => it.struck_by is none)}
+      homes={@homes}
+      span={@span}
+    />
   </section>
   <section>
     <h2>"Readings"</h2>
