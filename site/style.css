@@ -22,14 +22,15 @@
 .pair { display: grid; grid-template-columns: 1fr 1fr; gap: 1rem }
 
 /* A home's card has an edge in the color of its danger. */
-.home { border-inline-start: 5px solid var(--success) }
+.home { --gap: .75rem; display: flex; flex-direction: column; border-inline-start: 5px solid var(--success) }
 .home[data-danger=threatened] { border-inline-start-color: var(--destructive) }
 .home[data-danger=easing] { border-inline-start-color: var(--warning) }
 .home h2 { margin: 0; font: 700 1.4rem / 1.2 var(--font-heading); overflow-wrap: anywhere }
-.home p { margin: 0 }
+.home :is(p, h3) { margin: 0 }
 .cards { display: grid; grid-template-columns: repeat(auto-fill, minmax(min(100%, 21rem), 1fr)); gap: 1rem }
 .cards:empty { display: none }
 .directions { white-space: pre-line; overflow-wrap: anywhere }
+.progress { flex: 1; padding-top: .75rem; border-top: 1px solid var(--border) }
 .margin { flex: none; text-align: end }
 .home-form { max-width: 40rem }
 .facts { display: flex; flex-wrap: wrap; gap: 1rem 3rem; margin: 0 }

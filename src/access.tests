@@ -43,7 +43,8 @@ test "only a coordinator can tell what someone's email address is" with scenario
   })
 }
 
-const only_for_wardens = "/_calls/call_outs/* /_calls/river/record /_calls/river/strike_out"
+const only_for_wardens =
+  "/_calls/call_outs/* /_calls/reports/* /_calls/river/record /_calls/river/strike_out"
 
 // This is called for each of two users, on one server. If the test can't make an export work, it
 // prints a line to add here, and a release waits for that.

@@ -3,6 +3,7 @@ import server/backend { Tx, User }
 import ../share/levels { Level }
 import ./access
 import ./opening
+import ./reports { ListedReport }
 import ./state { Home, State }
 import ./threat { Danger }
 
@@ -16,7 +17,7 @@ pub data CallOut {
 }
 
 // What a warden is told only while the home is threatened.
-pub data Entry { directions: Text, code_saved_at: Moment }
+pub data Entry { directions: Text, code_saved_at: Moment, reports: List<ListedReport> }
 
 // Gives them in the order that the river would reach them.
 export query list(user: User, db: State) -> List<CallOut> {
@@ -44,7 +45,13 @@ fn call_out(db: State, id: Str, home: Home) -> CallOut {
 }
 
 fn entry(db: State, id: Str, home: Home) -> Entry {
-  Entry { directions: home.details.directions, code_saved_at: db.key_box(id).saved_at }
+  // Barriers that were fitted for an earlier flood will have been taken down.
+  began = db.threatened_since(home.details.level) else panic("the home is threatened")
+  Entry {
+    directions: home.details.directions,
+    code_saved_at: db.key_box(id).saved_at,
+    reports: reports.latest(db, id).filter(report => report.made_at >= began),
+  }
 }
 
 export mutation reveal_code(edit db: State, edit tx: Tx, home_id: Text) -> Text {

@@ -3,6 +3,7 @@ import calls { Edit, Seen }
 import server/backend { Tx, User }
 import ./access
 import ./key_box { Code, KeyBox }
+import ./reports { ListedReport }
 import ./state { Home, HomeDetails, State }
 import ./threat { Danger }
 import ./wardens
@@ -10,7 +11,7 @@ import ./wardens
 pub data OwnHome { key id: Text, details: HomeDetails, code_saved_at: Moment, needs_new_code: Bool }
 
 // A home, with what can change harmlessly while its owner is deciding to remove it.
-pub data ListedHome { home: OwnHome, danger: Danger }
+pub data ListedHome { home: OwnHome, danger: Danger, reports: List<ListedReport> }
 
 // This keeps one account from flooding the wardens' lists.
 const most_homes = 5
@@ -19,6 +20,7 @@ export query mine(user: User, db: State) -> List<ListedHome> {
   access.reader(user).own_homes(db).map(((id, home)) => ListedHome {
     home: shown(db, id, home),
     danger: db.danger(home.details.level),
+    reports: reports.latest(db, id),
   })
 }
 
@@ -88,4 +90,5 @@ export mutation remove(edit db: State, edit tx: Tx, seen: Seen<OwnHome>) {
   seen.check_unchanged(shown(db, id, access.writer(tx).own_home(db, id)))
   db.homes.remove(id)
   db.key_boxes.remove(id)
+  for key in db.reports.all().under(id).keys() { db.reports.remove(key) }
 }

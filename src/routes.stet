@@ -6,6 +6,7 @@ import ./account_mail
 import ./call_outs
 import ./homes
 import ./people
+import ./reports
 import ./reset
 import ./river
 import ./state { database }
@@ -26,6 +27,7 @@ pub fn add(edit router: backend.Router) {
   call_outs.add_routes(edit router)
   homes.add_routes(edit router)
   people.add_routes(edit router)
+  reports.add_routes(edit router)
   reset.add_routes(edit router)
   river.add_routes(edit router)
   viewings.add_routes(edit router)

@@ -9,7 +9,15 @@ pub State is saved_state.Stored {
 
   fn rules(before: State, after: State, edit tx: saved_state.Tx) {
     // A new table won't compile until it's listed here.
-    State { people: _, readings: _, struck_readings: _, homes: _, key_boxes: _, viewings } = after
+    State {
+      people: _,
+      readings: _,
+      struck_readings: _,
+      homes: _,
+      key_boxes: _,
+      viewings,
+      reports: _,
+    } = after
 
     kept_names = tx.keeps_rule(
       "only a coordinator can change a name, or someone else's details",
@@ -46,6 +54,12 @@ pub State is saved_state.Stored {
       viewings.all_old_rows(before.viewings, _ => false),
     )
     proved require kept_viewings
+
+    kept_reports = tx.keeps_rule(
+      "only a chosen warden reports on a home, in their own name",
+      reports_are_by_wardens(before, after, tx),
+    )
+    proved require kept_reports
   }
 
   fn invariants(before: State, after: State, edit checks: saved_state.Checks) {
@@ -101,5 +115,15 @@ fn viewings_are_allowed(before: State, after: State, tx: saved_state.Tx) -> Bool
       and before.threatens(home.details.level)
       and (owner_id, viewing.warden_id, viewing.viewed_at) == (home.owner_id, tx.user_id, tx.now)
       and before.key_boxes.get(viewing.home_id)?.code == viewing.code
+  })
+}
+
+fn reports_are_by_wardens(before: State, after: State, tx: saved_state.Tx) -> Bool {
+  after.reports.all_changes(before.reports, ((home_id, _), _, new_report) => {
+    report = new_report else return true
+    home = before.homes.get(home_id) else return false
+    roles.is_warden(tx.role)
+      and home.details.warden_ids.has(tx.user_id)
+      and report.warden_id == tx.user_id
   })
 }

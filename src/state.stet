@@ -21,6 +21,9 @@ pub type Address = Text
 
 pub type Directions = Text where it.char_count() <= 1_000, "Keep this to 1,000 characters."
 
+pub type Problem = Text
+  where not it.is_blank() and it.char_count() <= 500, "Say what happened, in up to 500 characters."
+
 pub data Person { name: UserName }
 
 pub data Reading { id: Text, level: Level, recorded_by: Text, recorded_at: Moment }
@@ -50,6 +53,9 @@ pub data Viewing {
   reading_taken_at: Moment,
 }
 
+pub type News = on_my_way | fitted | problem(Problem)
+pub data Report { warden_id: Text, made_at: Moment, news: News }
+
 pub type State {
   pub people: store.Table<Text, Person> = store.Table(),  // by account id
 
@@ -60,6 +66,7 @@ pub type State {
   pub homes: store.Table<Text, Home> = store.Table(),                // by id
   pub key_boxes: store.Table<Text, KeyBox> = store.Table(),          // by the home's id
   pub viewings: store.Table<(Text, Text), Viewing> = store.Table(),  // by the home's owner, and id
+  pub reports: store.Table<(Text, Text), Report> = store.Table(),    // by the home's id, and id
 }
 
 pub State is store.Tables
@@ -102,6 +109,19 @@ pub fn State.danger(self, home_level: Level) -> Danger {
   if not @threatens(home_level) { return :clear }
   is_up = @last_two_readings().first() is some((_, latest)) and latest.level >= home_level
   if is_up { :threatened } else { :easing }
+}
+
+// When the reading was taken that began the present threat, if there is one.
+pub fn State.threatened_since(self, home_level: Level) -> Moment? {
+  var began: Moment? = none, was_next_low = false
+  for row in @readings.all().reversed() {
+    is_low = row.value().level < home_level
+    if is_low and was_next_low { break }
+    if not is_low { began = row.key() }
+    was_next_low = is_low
+  }
+
+  began
 }
 
 // The latest comes first.

@@ -137,6 +137,13 @@ test "a viewing is never changed or removed" {
   expect not is_allowed(who, db => db.viewings.put(("ann", "old"), edited))
 }
 
+test "only a chosen warden reports on a home, in their own name" {
+  who = each("ann", "bo", "tom", "una", "cat")
+  own = Report { warden_id: who, made_at: now, news: :fitted }
+  expect is_allowed(who, db => db.reports.put(("mill", "1"), own)) == (who == "tom")
+  expect is_allowed("tom", db => db.reports.put(("mill", "1"), own)) == (who == "tom")
+}
+
 test "a reading that's typed in late counts from when it was taken" {
   var db = village()
   db.readings.insert(march(1, "11:40"), reading_by("tom", 1.50))

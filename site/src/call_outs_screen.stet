@@ -7,6 +7,7 @@ import ../../src/river { Latest }
 import ./code_reveal { CodeReveal }
 import ./danger { DangerBadge }
 import ./layout { Shell }
+import ./reports { ReportButtons, ReportList }
 
 view CallOutsScreen() at "/call-outs" in Shell {
   live homes = await Server.call_outs.list()
@@ -46,14 +47,23 @@ view CallOutsScreen() at "/call-outs" in Shell {
 
 view ThreatenedHome(home: CallOut, entry: Entry) {
   <article class="card stack home" data-danger={home.danger.name}>
-    <header>
-      <div class="row"><h2>{home.address}</h2> <DangerBadge danger={home.danger}/></div>
-      <p class="muted">"{home.owner} · threatened at {metres(home.level)}"</p>
-    </header>
+    <div class="row">
+      <DangerBadge danger={home.danger}/>
+      <small class="muted">"at {metres(home.level)}"</small>
+    </div>
+    <div><h2>{home.address}</h2> <p class="muted">{home.owner}</p></div>
     if not entry.directions.is_blank() { <p class="directions">{entry.directions}</p> }
+    <div class="progress">
+      if entry.reports.is_empty() {
+        <p class="muted">"Nobody has reported going yet."</p>
+      } else {
+        <ReportList reports={entry.reports}/>
+      }
+    </div>
 
     // The key hides a code that's on the screen if its owner saves another.
     <CodeReveal home={home} key={entry.code_saved_at}/>
+    <ReportButtons home={home}/>
   </article>
 }
 

@@ -8,6 +8,7 @@ import ../../src/wardens { Warden }
 import ./code_dialog { CodeDialog }
 import ./danger { DangerBadge }
 import ./layout { Shell }
+import ./reports { ReportList }
 import ./viewings_table { ViewingsTable }
 
 view HomesScreen() at "/homes" in Shell {
@@ -45,10 +46,10 @@ view HomeCard(listed: ListedHome, serving: List<Warden>) {
   var is_changing_code = false
 
   <article class="card stack home" data-danger={listed.danger.name}>
-    <header class="row">
+    <div class="row">
       <h2>{@address}</h2>
       <DangerBadge danger={listed.danger}/>
-    </header>
+    </div>
     <p class="standing">{standing(listed)}</p>
     if @home.needs_new_code { <Reminder is_threatened={listed.danger is not :clear}/> }
     if @chosen.is_empty() {
@@ -63,7 +64,13 @@ view HomeCard(listed: ListedHome, serving: List<Warden>) {
       </div>
       <div><dt>"Code last saved"</dt><dd>{village_time.long_date(@home.code_saved_at)}</dd></div>
     </dl>
-    <footer class="row">
+    if not listed.reports.is_empty() {
+      <div class="progress stack">
+        <h3>"Latest from your wardens"</h3>
+        <ReportList reports={listed.reports}/>
+      </div>
+    }
+    <div class="row">
       <button
         class.primary={@home.needs_new_code}
         aria-label="Change code for {@address}"
@@ -76,7 +83,7 @@ view HomeCard(listed: ListedHome, serving: List<Warden>) {
         <Icon name={icons.pencil}/>
         "Edit"
       </a>
-    </footer>
+    </div>
     if @is_changing_code {
       <CodeDialog home={@home} on.close={@is_changing_code = false}/>
     }

@@ -1,0 +1,5 @@
+.reports { display: grid; gap: .5rem; margin: 0; padding: 0; list-style: none }
+.reports li { display: flex; gap: .6rem; overflow-wrap: anywhere }
+.reports li > :global(svg) { flex: none; margin-top: .15rem }
+.report-buttons { display: flex; flex-wrap: wrap; gap: .5rem }
+.report-buttons button { flex: 1 1 auto; min-height: 2.75rem; padding-inline: .5rem }

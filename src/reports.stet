@@ -1,0 +1,24 @@
+// What wardens report from a threatened home, for its owner and for each other.
+import server/backend { Tx }
+import ./access
+import ./state { News, Report, State }
+
+pub data ListedReport { key id: Text, warden: Text, made_at: Moment, news: News }
+
+export mutation add(edit db: State, edit tx: Tx, home_id: Text, news: News) {
+  _ = access.writer(tx).threatened_home(db, home_id)
+  db.reports.insert((home_id, tx.new_id()), Report { warden_id: tx.user_id, made_at: tx.now, news })
+}
+
+const most_listed = 6
+
+// Gives the latest first. Check that the caller may see this home before calling it.
+pub fn latest(db: State, home_id: Str) -> List<ListedReport> {
+  rows = db.reports.all().under(home_id).reversed().limit(most_listed).to_list()
+  rows.map((((_, id), report)) => ListedReport {
+    id,
+    warden: db.name_of(report.warden_id),
+    made_at: report.made_at,
+    news: report.news,
+  })
+}

@@ -1,0 +1,70 @@
+import calls { Seen }
+import test_tabs { BrowserTab, css }
+import server/scenarios { wait }
+import ./account { signed_in }
+import ./call_outs { Village, village }
+import ./homes { change_home }
+import ./main { play }
+import ./people { invited, warden }
+import ./river { read_gauge }
+
+with scenarios, test_tabs
+
+fn reports_shown(tab: BrowserTab) -> List<Text> {
+  wait(15s)
+  tab.texts(css(".reports p"))
+}
+
+test "an owner and their other warden follow what's being done" {
+  play(() => {
+    (Village { ann, tom, mill, .. }, (una, una_id)) = (village(), invited("una", :warden))
+    change_home(ann, mill, home => home.warden_ids.push(una_id))
+    read_gauge(tom, [2.10])
+    (anns, toms, unas) =
+      (ann.open_tab("/homes"), tom.open_tab("/call-outs"), una.open_tab("/call-outs"))
+    expect unas.is_visible("Nobody has reported going yet.")
+    toms.click("On my way")
+    expect reports_shown(unas) == ["tom set off"]
+
+    toms.click("Problem")
+    toms.type("What happened?", "The back barrier is missing.")
+    toms.click("Send report")
+    unas.click("Barriers fitted")
+    expect reports_shown(anns) == [
+      "una fitted the barriers",
+      "tom had a problem: The back barrier is missing.",
+      "tom set off",
+    ]
+  })
+}
+
+test "barriers that were fitted in the last flood aren't taken to be up in this one" {
+  play(() => {
+    Village { ann, tom, mill, .. } = village()
+    read_gauge(tom, [2.10])
+    tom.send(Server.reports.add(mill, :fitted))
+    tab = tom.open_tab("/call-outs")
+    read_gauge(tom, [1.90, 2.20, 1.90, 2.00, 1.90])
+    expect reports_shown(tab) == ["tom fitted the barriers"]
+    read_gauge(tom, [1.80, 2.30])
+    expect reports_shown(tab).is_empty() and tab.is_visible("Nobody has reported going yet.")
+    expect reports_shown(ann.open_tab("/homes")) == ["tom fitted the barriers"]
+  })
+}
+
+test "only a chosen warden can report, and only while the home is threatened" {
+  play(() => {
+    Village { ann, tom, mill, .. } = village()
+    fitted = Server.reports.add(mill, :fitted)
+    expect tom.send(fitted) fails e and e.message.starts_with("The river doesn't threaten")
+    read_gauge(tom, [2.10])
+    expect ann.send(fitted) fails e and e.kind is :forbidden
+    for other in [warden("una"), signed_in("admin")] {
+      expect other.send(fitted) fails e and e.kind is :not_found
+    }
+
+    tom.send(fitted)
+    ann.send(Server.homes.remove(Seen.of(ann.send(Server.homes.one(mill)))))
+    expect tom.send(fitted) fails e and e.kind is :not_found
+  })
+}
