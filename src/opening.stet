@@ -3,11 +3,13 @@ import server/backend { Tx }
 import server/private_rows
 import server/private_rows { Private }
 import ./access
+import ./emails
+import ./outbox
 import ./roles
 import ./state { Home, State, Viewing }
 import ./threat
 
-// Returns a home's code, and records the viewing in the same change.
+// Returns a home's code, and in the same change records the viewing and tells its owner.
 pub fn open_key_box(edit db: State, edit tx: Tx, home_id: Str) -> Text {
   spec home = (old db).homes.row(home_id)
   spec levels = (old db).readings.entries().map(((_, reading)) => reading.level)
@@ -42,6 +44,7 @@ pub fn open_key_box(edit db: State, edit tx: Tx, home_id: Str) -> Text {
   code = copy (viewing.code.read(private_rows.read_as(viewing.code.owner))
     else panic("that's its owner"))
   db.viewings.insert((threatened.owner_id, tx.new_id()), viewing)
+  outbox.add(edit tx, emails.viewed(threatened, db.name_of(tx.user_id), tx.now))
   code
 }
 

@@ -1,13 +1,18 @@
 // What wardens report from a threatened home, for its owner and for each other.
 import server/backend { Tx }
 import ./access
+import ./emails
+import ./outbox
 import ./state { News, Report, State }
 
 pub data ListedReport { key id: Text, warden: Text, made_at: Moment, news: News }
 
 export mutation add(edit db: State, edit tx: Tx, home_id: Text, news: News) {
-  _ = access.writer(tx).threatened_home(db, home_id)
+  home = access.writer(tx).threatened_home(db, home_id)
   db.reports.insert((home_id, tx.new_id()), Report { warden_id: tx.user_id, made_at: tx.now, news })
+  if emails.reported(home, db.name_of(tx.user_id), news) is some(email) {
+    outbox.add(edit tx, email)
+  }
 }
 
 const most_listed = 6

@@ -1,10 +1,14 @@
 // The server's routes.
 import server/backend
 import server/http
+import server/jobs
+import ../share/village_time
 import ./account
 import ./account_mail
+import ./alerts
 import ./call_outs
 import ./homes
+import ./outbox
 import ./people
 import ./reports
 import ./reset
@@ -36,6 +40,10 @@ pub fn add(edit router: backend.Router) {
   backend.add_sign_out(edit router, database)
   router.background(() => account_mail.send_codes(database))
   router.background(() => account_mail.send_links(database))
+  router.background(() => outbox.send_all())
+  router.background(
+    () => jobs.daily(database, "reminders", village_time.clocks, alerts.remind_owners, hour: 9)
+  )
 }
 
 // Says who sent each request.

@@ -7,6 +7,10 @@ pub State is saved_state.Stored {
   keeps_jobs = true
   staff_role = Role.coordinator.rank()
 
+  fn add_to_change(before: State, edit after: State, edit tx: saved_state.Tx) {
+    alerts.after_change(before, edit after, edit tx)
+  }
+
   fn rules(before: State, after: State, edit tx: saved_state.Tx) {
     // A new table won't compile until it's listed here.
     State {
@@ -17,6 +21,7 @@ pub State is saved_state.Stored {
       key_boxes: _,
       viewings,
       reports: _,
+      last_calls: _,
     } = after
 
     kept_names = tx.keeps_rule(

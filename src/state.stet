@@ -7,6 +7,7 @@ import server/private_rows { Private }
 import server/saved_state
 import server/store
 import ../share/levels { Level }
+import ./alerts
 import ./key_box { KeyBox }
 import ./roles
 import ./roles { Role }
@@ -67,6 +68,9 @@ pub type State {
   pub key_boxes: store.Table<Text, KeyBox> = store.Table(),          // by the home's id
   pub viewings: store.Table<(Text, Text), Viewing> = store.Table(),  // by the home's owner, and id
   pub reports: store.Table<(Text, Text), Report> = store.Table(),    // by the home's id, and id
+
+  // When an owner's own change last sent a warden a call-out, by the owner and the warden.
+  pub last_calls: store.Table<(Text, Text), Moment> = store.Table(),
 }
 
 pub State is store.Tables

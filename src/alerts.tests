@@ -1,0 +1,112 @@
+import server/scenarios { Checkpoint, checkpoint, kill, start, wait }
+import ./account { joined, signed_in }
+import ./call_outs { Village, ask_for_code, village }
+import ./homes { change_home, details }
+import ./main { play }
+import ./people { invited, warden }
+import ./river { read_gauge }
+import ./reports
+
+with scenarios
+
+// The first sentence of each email that they've been sent.
+fn inbox(name: Str, since: Checkpoint) -> List<Text> {
+  wait(10s)
+  since.outgoing_calls("MAIL {name}@example.com")
+    .map(call => Text(call.body.lines()[0].cut_text(". ").0))
+}
+
+test "each chosen warden gets one email when a reading opens homes, and nobody else does" {
+  play(() => {
+    (Village { ann, tom, tom_id, .. }, _) = (village(), warden("una"))
+    (_, val_id) = invited("val", :warden)
+    _ = ann.send(Server.homes.add(details("The Barn", 1.90, [tom_id, val_id]), "7350"))
+    signed_in("admin").send(Server.people.set_role(val_id, :householder))
+    since = checkpoint()
+    read_gauge(tom, [1.50, 2.10, 2.20, 1.80, 2.30])
+    expect inbox("tom", since) == ["The river has begun to threaten 2 homes that trust you."]
+    expect inbox("una", since).is_empty() and inbox("val", since).is_empty()
+  })
+}
+
+test "an absent owner is told each step of a flood, and no email has the code" {
+  play(() => {
+    Village { tom, mill, .. } = village()
+    since = checkpoint()
+    read_gauge(tom, [2.10])
+    wait(1m)
+    tom.send(Server.reports.add(mill, :on_my_way))
+    _ = ask_for_code(tom, mill)
+    wait(1m)
+    tom.send(Server.reports.add(mill, :fitted))
+    read_gauge(tom, [1.90, 1.80, 1.70])
+    expect inbox("ann", since) == [
+      "The river has reached 2.00 m, so the wardens you chose for Mill Cottage can now see its code.",
+      "tom saw the code for Mill Cottage on Mon 1 Mar, 09:02",
+      "tom fitted the barriers at Mill Cottage.",
+      "The river no longer threatens Mill Cottage, but a warden has seen its code",
+    ]
+
+    expect since.outgoing_calls("MAIL").all(call => not call.body.contains("4821"))
+  })
+}
+
+test "an owner whose code nobody saw is told that, and isn't reminded" {
+  play(() => {
+    Village { tom, .. } = village()
+    read_gauge(tom, [2.10, 1.90])
+    since = checkpoint()
+    read_gauge(tom, [1.80])
+    wait(168h)
+    expect inbox("ann", since) == ["The river no longer threatens Mill Cottage"]
+  })
+}
+
+test "an owner is reminded each Saturday after the flood, until they change the code" {
+  play(() => {
+    Village { tom, mill, .. } = village()
+    read_gauge(tom, [2.10])
+    _ = ask_for_code(tom, mill)
+    wait(1m)
+    since = checkpoint()
+    wait(168h)
+    expect inbox("ann", since).is_empty()
+    read_gauge(signed_in("tom"), [1.90, 1.80])
+    wait(168h)
+    expect inbox("ann", since).size == 2
+    _ = signed_in("ann").send(Server.homes.set_code(mill, "7350"))
+    wait(168h)
+    expect inbox("ann", since).size == 2
+  })
+}
+
+test "a warden who is chosen during a flood is called, but only once an hour by one owner" {
+  play(() => {
+    (Village { ann, tom, mill, .. }, (_, una_id)) = (village(), invited("una", :warden))
+    read_gauge(tom, [2.10])
+    since = checkpoint()
+    for (pause, emails_so_far) in [(0m, 1), (58m, 1), (2m, 2)] {
+      wait(pause)
+      change_home(ann, mill, home => home.warden_ids.clear())
+      change_home(ann, mill, home => home.warden_ids.push(una_id))
+      expect inbox("una", since).size == emails_so_far
+    }
+  })
+}
+
+test "an owner is still told of a viewing if mail is down, and the server then restarts" {
+  play(() => {
+    Village { tom, mill, .. } = village()
+    read_gauge(tom, [2.10])
+    wait(1m)
+    scenarios.set_peer("smtp", :down)
+    expect ask_for_code(tom, mill) == "4821"
+    wait(1m)
+    kill()
+    scenarios.set_peer("smtp", :ok)
+    since = checkpoint()
+    start([])
+    wait(15m)
+    expect inbox("ann", since) == ["tom saw the code for Mill Cottage on Mon 1 Mar, 09:02"]
+  })
+}

@@ -1,0 +1,62 @@
+// What each email says. A subject has nothing that a user typed, and a warden's email has no
+// address, since it would say which houses may be empty.
+import ../share/levels { metres }
+import ../share/village_time { day_and_time }
+import ./outbox { Email }
+import ./state { Home, News }
+
+pub fn call_out(warden_id: Str, homes: Int) -> Email {
+  Email {
+    to_id: warden_id,
+    subject: "Flood call-out",
+    text: "The river has begun to threaten {homes.with_noun("home that trusts", "homes that trust")} you.",
+    screen: :call_outs,
+  }
+}
+
+fn to_owner(home: Home, subject: Str, text: Str) -> Email {
+  Email { to_id: home.owner_id, subject, text, screen: :homes }
+}
+
+pub fn threatened(home: Home) -> Email {
+  (address, level) = (home.details.address, metres(home.details.level))
+  to_owner(
+    home,
+    "The river threatens your home",
+    "The river has reached {level}, so the wardens you chose for {address} can now see its code.",
+  )
+}
+
+pub fn viewed(home: Home, warden: Str, at: Moment) -> Email {
+  to_owner(
+    home,
+    "A warden has seen your key box code",
+    "{warden} saw the code for {home.details.address} on {day_and_time(at)}. Please change it once the river has fallen.",
+  )
+}
+
+// That a warden has set off is for the other wardens, and isn't worth an email.
+pub fn reported(home: Home, warden: Str, news: News) -> Email? {
+  address = home.details.address
+  match news {
+    :on_my_way => none
+    :fitted => to_owner(home, "Your barriers are up", "{warden} fitted the barriers at {address}.")
+    :problem(_) => to_owner(home, "A warden had a problem", "{warden} had a problem at {address}.")
+  }
+}
+
+pub fn locked(home: Home) -> Email {
+  to_owner(
+    home,
+    "Your key box code is locked again",
+    "The river no longer threatens {home.details.address}. No warden has seen the code that's saved.",
+  )
+}
+
+pub fn reminder(home: Home) -> Email {
+  to_owner(
+    home,
+    "Time to change your key box code",
+    "The river no longer threatens {home.details.address}, but a warden has seen its code. Please set a new one on the box, and then save it on the flood board.",
+  )
+}

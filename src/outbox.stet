@@ -1,0 +1,53 @@
+// Sends the board's emails. Each is queued in the change that causes it, so a crash can't lose it.
+import error
+import json { Json }
+import smtp
+import server/jobs
+import server/mail
+import server/saved_state { Tx }
+import ./mail_settings { Mailer }
+import ./state { database }
+
+// The screen that an email links to.
+pub type Screen = homes | call_outs
+pub Screen is Json
+
+pub data Email { to_id: Text, subject: Text, text: Text, screen: Screen }
+pub Email is Json { is_saved = true }
+
+data Outbox {}
+
+Outbox is jobs.Queue {
+  name = "outbox"
+  Value = Email
+}
+
+pub fn add(edit tx: Tx, email: Email) { Outbox {}.add(edit tx, email.to_id, email) }
+
+// Runs until the server stops. account_mail logs what's wrong with the settings, if anything is.
+pub fn send_all() {
+  (mailer, site_url) = (mail_settings.mailer(), mail_settings.site_url()) catch _ { return }
+  Outbox {}.run_calls(database, :one_peer, job => send(mailer, site_url, job))
+}
+
+fn send(mailer: Mailer, site_url: Href, job: jobs.Job<Email>) {
+  Email { to_id, subject, text, screen } = job.value
+  member = database.members().get(to_id) else return
+  if member.disabled { return }
+  address =
+    smtp.Address.parse_international(member.name) else fail jobs.give_up(error.other("bad address"))
+
+  link: Href = match screen {
+    :homes => "{site_url}/homes"
+    :call_outs => "{site_url}/call-outs"
+  }
+
+  message = smtp.Mail {
+    sender: smtp.Mailbox { name: "Flood board", address: mailer.sender },
+    to: [smtp.Mailbox { name: "", address }],
+    subject,
+    text: "{text}\n\n{link}\n",
+  }
+
+  jobs.require_sent(mail.try_send_smtp(mailer.relay, job.idempotency_key, message))
+}
