@@ -3,6 +3,8 @@
 //
 // Nothing here sets a password or an address, since whoever can do that can sign in as anyone, and
 // read what's private to them. People choose their own passwords, by a link that's mailed to them.
+import calls { Edit }
+import fields
 import server/backend { After, Staff, Tx }
 import server/members
 import server/password_reset
@@ -28,7 +30,7 @@ pub fn add_first_coordinator() {
 
 pub data Person {
   key id: Text,
-  name: Text,
+  name: UserName,
   email: Text,
   role: Role,
   is_invited: Bool,
@@ -36,10 +38,12 @@ pub data Person {
   may_change: Bool,
 }
 
+pub Person is fields.Fields
+
 export query list(staff: Staff) -> List<Person> {
   database.members().list().items.map(member => Person {
     id: member.id,
-    name: database.state().name_of(member.id),
+    name: database.state().people.get(member.id)?.name else "Someone",
     email: member.name,
     role: roles.with_rank(member.role),
     is_invited: member.invited,
@@ -64,6 +68,13 @@ Invitation is backend.Change {
     members.set_role(edit tx, member.id, @role.rank(), members.as_staff(staff), database)
     db.people.put(member.id, state.Person { name: @name })
   }
+}
+
+export mutation rename(_: Staff, edit db: State, id: Text, change: Edit<UserName>) -> UserName {
+  var person = db.people.get(id) else fail calls.not_found("That person has been removed.")
+  person.name = change.over(person.name)
+  db.people.put(id, person)
+  person.name
 }
 
 // Removes someone who hasn't accepted, which ends their link and frees their address.

@@ -1,4 +1,4 @@
-import test_tabs { open_tab }
+import test_tabs { css, open_tab }
 import server/scenarios { TestClient, anonymous, checkpoint }
 import ./account { mailed_code, signed_in }
 import ./main { play }
@@ -25,6 +25,7 @@ test "a coordinator invites a warden, demotes them, and disables them" with scen
   play(() => {
     (office, since) = (signed_in("admin").open_tab("/account"), checkpoint())
     office.click("People")
+    office.click("Invite someone")
     office.type("Their name", "ann")
     office.type("Their email", "ann@example.com")
     office.type("Their role", "warden")
@@ -33,9 +34,12 @@ test "a coordinator invites a warden, demotes them, and disables them" with scen
 
     ann = signed_in("ann")
     expect ann.send(Server.account.me()).role is :warden
-    office.click("Make ann@example.com householder")
+    office.click("Change ann@example.com")
+    office.click("Make householder")
     expect ann.send(Server.account.me()).role is :householder
-    office.click("Disable ann@example.com")
+    office.click("Change ann@example.com")
+    office.click("Disable")
+    office.click("Disable them")
     expect ann.send(Server.account.me()) fails e and e.kind is :signed_out
   })
 }
@@ -45,6 +49,8 @@ test "a warden can't see the list of people, give a role or disable anyone" with
     (tom, (_, ann_id)) = (warden("tom"), invited("ann"))
     inviting = Server.people.invite("cy", "cy@example.com", :warden)
     expect tom.send(inviting) fails e and e.kind is :forbidden
+    expect tom.send(Server.people.rename(ann_id, Edit.of("ann", "tom"))) fails e
+      and e.kind is :forbidden
     expect tom.send(Server.people.list()) fails e and e.kind is :forbidden
     expect tom.send(Server.people.set_role(ann_id, :warden)) fails e and e.kind is :forbidden
     expect tom.send(Server.people.set_disabled(ann_id, true)) fails e and e.kind is :forbidden
@@ -57,5 +63,19 @@ test "a coordinator can disable another, even the first, but not themselves" wit
     ann.send(Server.people.set_disabled(id_of(ann, "admin"), true))
     expect first.send(Server.people.list()) fails e and e.kind is :signed_out
     expect ann.send(Server.people.set_disabled(ann_id, true)) fails e and e.kind is :forbidden
+  })
+}
+
+test "the first coordinator gives themselves a name, and is listed above the rest"
+    with scenarios, test_tabs {
+  play(() => {
+    _ = (invited("ann"), warden("tom"))
+    office = signed_in("admin").open_tab("/people")
+    office.click("Change admin@example.com")
+    expect not office.is_visible("Make warden")
+    office.click("Rename")
+    office.type("Their name", "Peg Archer")
+    office.click("Save")
+    expect office.texts(css("tbody td:first-child")) == ["Peg Archer", "tom", "ann"]
   })
 }
