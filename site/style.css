@@ -12,12 +12,11 @@
 .brand { font-family: var(--font-heading); color: var(--primary-text) }
 .account { flex-wrap: nowrap; color: inherit; text-decoration: none }
 
-.river-top { display: flex; flex-wrap: wrap; gap: 1rem }
-.river-top > * { flex: 1 1 20rem; max-width: none }
+.side-by-side { display: flex; flex-wrap: wrap; gap: 1rem }
+.side-by-side > * { flex: 1 1 20rem; max-width: none; align-content: start }
 .attention { display: flex; flex-wrap: wrap; gap: .25rem .75rem; align-items: center; max-width: none }
 .attention > span { flex: 1 1 14rem }
 .attention > a { color: inherit; font-weight: 600 }
-.own-homes { align-content: start }
 .struck { text-decoration: line-through; color: var(--muted-foreground) }
 .pair { display: grid; grid-template-columns: 1fr 1fr; gap: 1rem }
 
@@ -36,6 +35,7 @@
 .facts { display: flex; flex-wrap: wrap; gap: 1rem 3rem; margin: 0 }
 .facts dt { font-size: .875rem; color: var(--muted-foreground) }
 .facts dd { margin: 0; font-weight: 600 }
+.phone { font-weight: 400; white-space: nowrap }
 .code { font-family: ui-monospace, monospace; letter-spacing: .15em }
 
 .sign-in { width: 100%; max-width: 24rem; margin-inline: auto }

@@ -18,6 +18,7 @@ test "each route keeps users apart" with scenarios {
     :shared("/_calls/wardens/others"),
     // Anyone may choose any.
     :shared_input("/_calls/homes/add /_calls/homes/update", "warden_ids"),
+    :shared("/_calls/river/gauge"),
     :shared("/_calls/river/latest"),
     :shared("/_calls/river/readings"),
     :shared_reply("/_calls/river/record"),  // A refusal names the warden who has that minute.
@@ -60,7 +61,7 @@ fn set_up_users(name: Str) -> Customer {
   Customer {
     people: [copy user, tom],
     staff: [copy admin],
-    staff_only: ["/_calls/people/*"],
+    staff_only: ["/_calls/people/*", "/_calls/river/name_gauge"],
     refused: [(signed_out, "/_calls/account/me"), (user, only_for_wardens)],
     leavers: [(leaver, admin.new_call(Server.people.set_disabled(leaver_id, true)))],
   }

@@ -1,18 +1,25 @@
 // Joining, signing in, and a user's own account.
-import calls
-import server/backend { Password, Session, User }
+import calls { Edit }
+import server/backend { Password, Session, Tx, User }
 import ../share/joining { anyone_may_join }
 import ./account_mail
 import ./roles
 import ./roles { Role }
-import ./state { database, State }
+import ./state { database, Phone, State }
 
 pub type UserName = state.UserName
 
-pub data Me { name: Text, role: Role }
+pub data Me { name: Text, phone: Phone, role: Role }
 
 export query me(user: User, db: State) -> Me {
-  Me { name: db.name_of(user.id), role: roles.with_rank(user.role) }
+  Me { name: db.name_of(user.id), phone: db.phone_of(user.id), role: roles.with_rank(user.role) }
+}
+
+export mutation set_phone(edit db: State, edit tx: Tx, change: Edit<Phone>) -> Phone {
+  var person = db.people.get(tx.user_id) else panic("joining saves a person")
+  person.phone = change.over(person.phone)
+  db.people.put(tx.user_id, person)
+  person.phone
 }
 
 // The page calls this twice: the first call mails a code, and the second brings it. Without that, a

@@ -17,7 +17,12 @@ pub data CallOut {
 }
 
 // What a warden is told only while the home is threatened.
-pub data Entry { directions: Text, code_saved_at: Moment, reports: List<ListedReport> }
+pub data Entry {
+  directions: Text,
+  owner_phone: Text,
+  code_saved_at: Moment,
+  reports: List<ListedReport>,
+}
 
 // Gives them in the order that the river would reach them.
 export query list(user: User, db: State) -> List<CallOut> {
@@ -49,6 +54,7 @@ fn entry(db: State, id: Str, home: Home) -> Entry {
   began = db.threatened_since(home.details.level) else panic("the home is threatened")
   Entry {
     directions: home.details.directions,
+    owner_phone: db.phone_of(home.owner_id),
     code_saved_at: db.key_box(id).saved_at,
     reports: reports.latest(db, id).filter(report => report.made_at >= began),
   }

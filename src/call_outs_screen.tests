@@ -1,3 +1,4 @@
+import calls { Edit }
 import test_tabs { BrowserTab, css }
 import server/scenarios { wait }
 import ./account { joined }
@@ -105,5 +106,26 @@ test "if the code is lost on its way, the warden is told, and can ask again" {
     expect scenarios.becomes_true(45s, () => tab.has_text(css("body"), "The code didn't arrive"))
     reveal_mill(tab)
     expect tab.texts(css("output")) == ["4821"]
+  })
+}
+
+test "an owner can always ring their warden, who gets the owner's number only in a flood" {
+  play(() => {
+    Village { ann, tom, .. } = village()
+    _ = tom.send(Server.account.set_phone(Edit.of("", "07700 900456")))
+    anns = ann.open_tab("/account")
+    anns.type("Your number", "ask next door")
+    anns.click("Save number")
+    expect anns.is_visible("Enter just the number, such as 07700 900123.")
+    anns.type("Your number", "+44 (0)7700 900123")
+    anns.click("Save number")
+    anns.click("My home")
+    expect anns.attribute(css(".phone"), "href") == "tel:07700900456"
+
+    toms = tom.open_tab("/call-outs")
+    expect not toms.received_text().contains("900123")
+    read_gauge(tom, [2.10])
+    wait(15s)
+    expect toms.attribute(css(".phone"), "href") == "tel:+447700900123"
   })
 }

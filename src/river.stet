@@ -1,12 +1,12 @@
 // The gauge readings, which wardens type in and everyone who is signed in can see.
-import calls
+import calls { Edit }
 import fields
-import server/backend { Now, Tx, User }
+import server/backend { Now, Staff, Tx, User }
 import ../share/levels { Height, Level, metres }
 import ../share/spans { Span }
 import ../share/village_time
 import ./access
-import ./state { Reading, State, StruckReading }
+import ./state { GaugeName, Reading, State, StruckReading }
 
 pub data ListedReading {
   key id: Text,
@@ -26,6 +26,13 @@ pub data Change { rise: Height, since: Moment }
 
 // Anything older is more likely to be a mistyped date than news of the river.
 const oldest_reading = 720h
+
+export query gauge(_: User, db: State) -> GaugeName { db.gauge }
+
+export mutation name_gauge(_: Staff, edit db: State, change: Edit<GaugeName>) -> GaugeName {
+  db.gauge = change.over(db.gauge)
+  db.gauge
+}
 
 export query latest(_: User, db: State) -> Latest? {
   last_two = db.last_two_readings()

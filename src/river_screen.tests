@@ -1,6 +1,7 @@
+import calls { Edit }
 import test_tabs { BrowserTab, css, open_blank_tab }
 import server/scenarios { wait }
-import ./account { joined, sign_in_by_form }
+import ./account { joined, sign_in_by_form, signed_in }
 import ./main { march, play }
 import ./people { warden }
 import ./river
@@ -39,6 +40,20 @@ test "a neighbour sees each reading arrive, and the latest is the last one taken
     expect not ann.is_visible("The river may have changed since")
     wait(13h)
     expect ann.is_visible("The river may have changed since")
+  })
+}
+
+test "a coordinator names the gauge, and a warden can't" {
+  play(() => {
+    (office, tom) = (signed_in("admin").open_tab("/"), warden("tom"))
+    office.click("Name the gauge")
+    office.type("River and place", "The Avon at Mill Bridge")
+    office.click("Save")
+    tab = tom.open_tab("/")
+    expect tab.texts(css("h1")) == ["The Avon at Mill Bridge"]
+      and not tab.is_visible("Name the gauge")
+    renaming = Server.river.name_gauge(Edit.of("The Avon at Mill Bridge", "The Styx"))
+    expect tom.send(renaming) fails e and e.kind is :forbidden
   })
 }
 

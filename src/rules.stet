@@ -14,6 +14,7 @@ pub State is saved_state.Stored {
   fn rules(before: State, after: State, edit tx: saved_state.Tx) {
     // A new table won't compile until it's listed here.
     State {
+      gauge: _,
       people: _,
       readings: _,
       struck_readings: _,
@@ -77,8 +78,9 @@ pub State is saved_state.Stored {
 
 // Owners choose wardens by name, so a warden mustn't be able to take another's.
 fn names_are_kept(before: State, after: State, tx: saved_state.Tx) -> Bool {
-  roles.is_coordinator(tx.role)
-    or after.people.all_changes(before.people, (id, old_person, new_person) => {
+  if roles.is_coordinator(tx.role) { return true }
+  after.gauge == before.gauge
+    and after.people.all_changes(before.people, (id, old_person, new_person) => {
       id == tx.user_id and (old_person is none or old_person?.name == new_person?.name)
     })
 }

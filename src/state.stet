@@ -17,6 +17,12 @@ import ./threat { Danger }
 pub type UserName = Text
   where not it.is_blank() and it.char_count() <= 100, "Enter a name of up to 100 characters."
 
+pub type Phone = Text
+  where it.size <= 25 and it.bytes.all(byte => byte is '0'..='9' | ' ' | '+' | '-' | '(' | ')'),
+    "Enter just the number, such as 07700 900123."
+
+pub type GaugeName = Text where it.char_count() <= 60, "Keep the name to 60 characters."
+
 pub type Address = Text
   where not it.is_blank() and it.char_count() <= 80, "Enter an address of up to 80 characters."
 
@@ -25,7 +31,7 @@ pub type Directions = Text where it.char_count() <= 1_000, "Keep this to 1,000 c
 pub type Problem = Text
   where not it.is_blank() and it.char_count() <= 500, "Say what happened, in up to 500 characters."
 
-pub data Person { name: UserName }
+pub data Person { name: UserName, phone: Phone = "" }
 
 pub data Reading { id: Text, level: Level, recorded_by: Text, recorded_at: Moment }
 
@@ -58,6 +64,7 @@ pub type News = on_my_way | fitted | problem(Problem)
 pub data Report { warden_id: Text, made_at: Moment, news: News }
 
 pub type State {
+  pub gauge: GaugeName = "",
   pub people: store.Table<Text, Person> = store.Table(),  // by account id
 
   // By the minute when each was taken. So they're always in that order, and two can't tie.
@@ -87,6 +94,8 @@ pub const store_options: saved_state.Options = saved_state.Options {
 }
 
 pub fn State.name_of(self, person_id: Str) -> Text { @people.get(person_id)?.name else "" }
+
+pub fn State.phone_of(self, person_id: Str) -> Phone { @people.get(person_id)?.phone else "" }
 
 pub fn State.key_box(self, home_id: Str) -> KeyBox {
   @key_boxes.get(home_id) else panic("every home has a key box")

@@ -60,6 +60,7 @@ test "only a coordinator can change a name" {
   expect is_allowed("ann", db => db.people.put("ann", Person { name: "Ann" }))
   expect is_allowed("cat", db => db.people.put("tom", Person { name: "Thomas" }))
   expect not is_allowed(each("tom", "una"), db => db.people.put("tom", Person { name: "Una" }))
+  expect not is_allowed("tom", db => { db.gauge = "The Styx" })
 }
 
 test "only a warden records a reading, in their own name, and not for the future" {

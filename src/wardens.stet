@@ -4,7 +4,7 @@ import server/members { Member }
 import ./roles
 import ./state { database }
 
-pub data Warden { key id: Text, name: Text }
+pub data Warden { key id: Text, name: Text, phone: Text }
 
 // Someone who hasn't accepted their invitation couldn't come yet.
 pub fn is_serving(member: Member) -> Bool {
@@ -13,9 +13,13 @@ pub fn is_serving(member: Member) -> Bool {
 
 // Leaves out the caller, who can't be their own warden.
 export query others(user: User) -> List<Warden> {
-  database.members()
-    .list().items
+  (everyone, db) = (database.members().list().items, database.state())
+  everyone
     .filter(member => is_serving(member) and member.id != user.id)
-    .map(member => Warden { id: member.id, name: database.state().name_of(member.id) })
+    .map(member => Warden {
+      id: member.id,
+      name: db.name_of(member.id),
+      phone: db.phone_of(member.id),
+    })
     .sorted_by(warden => warden.name.lower_ascii())
 }

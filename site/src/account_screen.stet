@@ -1,26 +1,60 @@
 // A user's own account.
-import ../../src/account
+import editing { Draft }
+import widgets/toasts
+import ../../src/account { Me }
 import ./layout { Field, Shell }
 
 view AccountScreen() at "/account" in Shell {
   live me = await Server.account.me()
-  var is_changed = false
 
   <title>"Your account"</title>
   <header>
-    <hgroup><h1>{@me.name}</h1><p>"You're signed in as a {@me.role.name}."</p></hgroup>
+    <hgroup>
+      <h1>{@me.name}</h1>
+      <p>"You're a {@me.role.name}. A coordinator can correct your name."</p>
+    </hgroup>
+
     // This waits for unfinished saves itself, and holds even if the tab is closed meanwhile.
     <button on.click={Server.sign_out("/")}>"Sign out"</button>
   </header>
+  <div class="side-by-side"><PhoneForm me={@me}/> <PasswordForm/></div>
+}
+
+view PhoneForm(me: Me) {
+  var draft = Draft.of(me.phone)
+
+  <form
+    class="card"
+    edits={edit @draft}
+    key={1}
+    on.submit={
+      await Server.account.set_phone(form)
+      toasts.show("Your number is saved.", kind: :success)
+    }
+  >
+    <h2>"Phone"</h2>
+    <Field label="Your number" type="tel" autocomplete="tel" value={edit @draft}/>
+    <p class="muted">
+      if me.role is :householder {
+        "Your wardens see it only while your home is threatened."
+      } else {
+        "Anyone who has an account can see a warden's number."
+      }
+    </p>
+    <button>"Save number"</button>
+  </form>
+}
+
+view PasswordForm() {
   <form
     class="card"
     on.submit={
-      @is_changed = false
       await Server.account.change_password(form)
       form.reset()
-      @is_changed = true
+      toasts.show("Your password has been changed.", kind: :success)
     }
   >
+    <h2>"Password"</h2>
     <Field
       label="Current password"
       name="old_password"
@@ -35,9 +69,6 @@ view AccountScreen() at "/account" in Shell {
       required
       autocomplete="new-password"
     />
-    <button class="primary">"Change password"</button>
-    <p role="status">
-      if @is_changed { "Your password has been changed." }
-    </p>
+    <button>"Change password"</button>
   </form>
 }

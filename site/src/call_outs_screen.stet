@@ -7,6 +7,7 @@ import ../../src/river { Latest }
 import ./code_reveal { CodeReveal }
 import ./danger { DangerBadge }
 import ./layout { Shell }
+import ./phone_link { PhoneLink }
 import ./reports { ReportButtons, ReportList }
 
 view CallOutsScreen() at "/call-outs" in Shell {
@@ -51,7 +52,11 @@ view ThreatenedHome(home: CallOut, entry: Entry) {
       <DangerBadge danger={home.danger}/>
       <small class="muted">"at {metres(home.level)}"</small>
     </div>
-    <div><h2>{home.address}</h2> <p class="muted">{home.owner}</p></div>
+    <div>
+      <h2>{home.address}</h2> <p class="muted">
+        "{home.owner} " <PhoneLink phone={entry.owner_phone}/>
+      </p>
+    </div>
     if not entry.directions.is_blank() { <p class="directions">{entry.directions}</p> }
     <div class="progress">
       if entry.reports.is_empty() {

@@ -8,6 +8,7 @@ import ../../src/wardens { Warden }
 import ./code_dialog { CodeDialog }
 import ./danger { DangerBadge }
 import ./layout { Shell }
+import ./phone_link { PhoneLink }
 import ./reports { ReportList }
 import ./viewings_table { ViewingsTable }
 
@@ -59,7 +60,9 @@ view HomeCard(listed: ListedHome, serving: List<Warden>) {
       <div><dt>"Threatened at"</dt><dd>{metres(@home.details.level)}</dd></div>
       <div>
         <dt>"Your wardens"</dt>
-        for warden in @chosen { <dd>{warden.name}</dd> }
+        for warden in @chosen {
+          <dd>"{warden.name} " <PhoneLink phone={warden.phone}/></dd>
+        }
         if @chosen.is_empty() { <dd>"None"</dd> }
       </div>
       <div><dt>"Code last saved"</dt><dd>{village_time.long_date(@home.code_saved_at)}</dd></div>

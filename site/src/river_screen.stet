@@ -3,6 +3,7 @@ import ../../share/spans { Span }
 import ../../src/account
 import ../../src/river
 import ../../src/watch
+import ./gauge_name { GaugeHeading }
 import ./latest_level { LatestLevel }
 import ./layout { Shell }
 import ./own_homes { OwnHomes }
@@ -12,13 +13,14 @@ import ./river_chart { RiverChart }
 
 view RiverScreen(edit span: Span = :two_days) at "/" in Shell {
   live me = await Server.account.me()
+  live gauge = await Server.river.gauge()
   live latest = await Server.river.latest()
   live readings = await Server.river.readings(@span)
   live homes = await Server.watch.homes()
 
   <title>"The river"</title>
-  <h1>"The river"</h1>
-  <div class="river-top">
+  <GaugeHeading name={@gauge} may_change={@me.role is :coordinator}/>
+  <div class="side-by-side">
     <LatestLevel latest={@latest}/>
     if @me.role is :householder {
       <OwnHomes homes={@homes}/>
