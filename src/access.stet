@@ -59,14 +59,14 @@ pub fn Caller.own_viewings(self, db: State) -> List<((Text, Text), Viewing)> {
 
 // ## The homes that trust a warden
 
-fn Caller.is_trusted_with(self, home: Home) -> Bool {
-  roles.is_warden(@rank) and home.details.warden_ids.has(@id)
+fn Caller.is_trusted_with(self, db: State, home: Home) -> Bool {
+  roles.is_warden(@rank) and home.details.warden_ids.has(@id) and not db.has_left(home.owner_id)
 }
 
 pub fn Caller.entrusted_homes(self, db: State) -> List<(Text, Home)> {
   claim every (_, home) in result { home.details.warden_ids.has(@id) }
 
-  db.homes.all().to_list().filter(((_, home)) => @is_trusted_with(home))
+  db.homes.all().to_list().filter(((_, home)) => @is_trusted_with(db, home))
 }
 
 // Trust is tested first, so that a stranger can't use the refusal to find a home's level.
@@ -74,7 +74,7 @@ pub fn Caller.threatened_home(self, db: State, id: Str) -> Home {
   not_trusted = "That home isn't on your list. Its owner may have changed their wardens."
   @check_warden()
   home = db.homes.get(id) else fail calls.not_found(not_trusted)
-  if not @is_trusted_with(home) { fail calls.not_found(not_trusted) }
+  if not @is_trusted_with(db, home) { fail calls.not_found(not_trusted) }
   if not db.threatens(home.details.level) {
     fail calls.forbidden("The river doesn't threaten that home now, so it's locked.")
   }

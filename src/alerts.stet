@@ -46,7 +46,8 @@ fn new_call_outs(before: State, after: State) -> Map<Text, Int> {
 
 fn wardens_called(db: State, home_id: Str) -> List<Text> {
   home = db.homes.get(home_id) else return []
-  if db.threatens(home.details.level) { home.details.warden_ids } else { [] }
+  is_open = db.threatens(home.details.level) and not db.has_left(home.owner_id)
+  if is_open { home.details.warden_ids } else { [] }
 }
 
 // Anyone can join, so without this they could fill a warden's inbox by editing a home over and

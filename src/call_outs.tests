@@ -94,6 +94,20 @@ test "a warden loses the code as soon as they're unticked or stood down, or the 
   })
 }
 
+test "the home of someone who has left is off the wardens' lists, and stays shut" {
+  play(() => {
+    (Village { tom, mill, .. }, admin) = (village(), signed_in("admin"))
+    ann_id = people.id_of(admin, "ann")
+    admin.send(Server.people.set_disabled(ann_id, true))
+    since = scenarios.checkpoint()
+    read_gauge(tom, [2.20, 2.30])
+    expect tom.send(Server.call_outs.list()).is_empty() and ask_for_code(tom, mill) == not_trusted
+    expect since.outgoing_calls("MAIL").is_empty()
+    admin.send(Server.people.set_disabled(ann_id, false))
+    expect ask_for_code(tom, mill) == "4821"
+  })
+}
+
 test "a reading that's struck out counts for nothing, whether it was high or low" {
   play(() => {
     Village { tom, mill, .. } = village()

@@ -87,14 +87,16 @@ export mutation set_role(staff: Staff, edit _db: State, edit tx: Tx, id: Text, r
   members.set_role(edit tx, id, role.rank(), members.as_staff(staff), database)
 }
 
-// For someone who has left. They're signed out and can't sign in, and their rows stay.
+// For someone who has left. They're signed out and can't sign in. Their homes stay, but open to
+// nobody, since they could no longer see who looked or take back their trust.
 export mutation set_disabled(
   staff: Staff,
-  edit _db: State,
+  edit db: State,
   edit tx: Tx,
   id: Text,
   is_disabled: Bool,
 ) {
+  _ = db.people.update(id, person => { person.has_left = is_disabled })
   if is_disabled {
     members.disable(edit tx, id, members.as_staff(staff), database)
   } else {

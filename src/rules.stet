@@ -119,6 +119,7 @@ fn viewings_are_allowed(before: State, after: State, tx: saved_state.Tx) -> Bool
     home = before.homes.get(viewing.home_id) else return false
     roles.is_warden(tx.role)
       and home.details.warden_ids.has(tx.user_id)
+      and not before.has_left(home.owner_id)
       and before.threatens(home.details.level)
       and (owner_id, viewing.warden_id, viewing.viewed_at) == (home.owner_id, tx.user_id, tx.now)
       and before.key_boxes.get(viewing.home_id)?.code == viewing.code

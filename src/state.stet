@@ -31,7 +31,8 @@ pub type Directions = Text where it.char_count() <= 1_000, "Keep this to 1,000 c
 pub type Problem = Text
   where not it.is_blank() and it.char_count() <= 500, "Say what happened, in up to 500 characters."
 
-pub data Person { name: UserName, phone: Phone = "" }
+// `has_left` is set while their account is disabled, so that the rules can see that.
+pub data Person { name: UserName, phone: Phone = "", has_left: Bool = false }
 
 pub data Reading { id: Text, level: Level, recorded_by: Text, recorded_at: Moment }
 
@@ -96,6 +97,8 @@ pub const store_options: saved_state.Options = saved_state.Options {
 pub fn State.name_of(self, person_id: Str) -> Text { @people.get(person_id)?.name else "" }
 
 pub fn State.phone_of(self, person_id: Str) -> Phone { @people.get(person_id)?.phone else "" }
+
+pub fn State.has_left(self, person_id: Str) -> Bool { @people.get(person_id)?.has_left else false }
 
 pub fn State.key_box(self, home_id: Str) -> KeyBox {
   @key_boxes.get(home_id) else panic("every home has a key box")

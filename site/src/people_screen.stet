@@ -58,7 +58,7 @@ view PersonMenu(person: Person, on.rename) {
     id = copy person.id
     is_sure = await dialog.confirm(
       "Disable {person.name}?",
-      detail: "They'll be signed out, and can't sign in until you enable them again.",
+      detail: "They won't be able to sign in, and their homes won't open to any warden, until you enable them again.",
       accept: "Disable them",
       is_destructive: true,
     )
