@@ -1,11 +1,12 @@
 import server/access_test { Customer }
-import server/scenarios { anonymous }
+import server/scenarios { Reply, TestClient, anonymous }
 import server/two_worlds
 import ./account { joined, signed_in }
 import ./homes { details }
 import ./main { play }
-import ./people { invited }
+import ./people { invited, warden }
 import ./river { read_gauge }
+import ./state { HomeDetails }
 import ./call_outs
 
 // This fails if a user can see or change what's another's, or use what's only for staff. It finds
@@ -28,9 +29,8 @@ test "each route keeps users apart" with scenarios {
   ])
 }
 
-// The test above lets a `:shared` route send anything. This one plays a scene twice, changing only
-// a secret, and fails if any route then sends an outsider something different. Copy it for each
-// thing that your app hides, such as a private title or a bid.
+// The test above lets a `:shared` route send anything. The rest play a scene twice, changing only
+// a secret, and fail if any route then sends an outsider something different.
 test "only a coordinator can tell what someone's email address is" with scenarios {
   set_time_limit(5m)
   two_worlds.run(play, worlds => {
@@ -42,6 +42,46 @@ test "only a coordinator can tell what someone's email address is" with scenario
       () => admin.post_call(Server.people.invite("Ann", "amy@example.com", :householder)),
     )
   })
+}
+
+test "nobody else can tell where a home is or what its level is, even in a flood" with scenarios {
+  set_time_limit(5m)
+  two_worlds.run(play, worlds => {
+    (ann, (tom, tom_id)) = (joined("ann"), invited("tom", :warden))
+    outsiders = [joined("bo"), warden("una"), signed_in("admin")]
+    read_gauge(tom, [2.20])
+    added = worlds.secretly_either(
+      owner: ann,
+      outsiders: outsiders,
+      () => ann.post_call(Server.homes.add(details("Mill Cottage", 2.00, [tom_id]), "4821")),
+      () => ann.post_call(Server.homes.add(details("The Old Barn", 2.10, [tom_id]), "7350")),
+    )
+
+    for outsider in outsiders { guess_code(outsider, added) }
+  })
+}
+
+test "until the river rises, a chosen warden can't tell a home's code or directions"
+    with scenarios {
+  set_time_limit(5m)
+  two_worlds.run(play, worlds => {
+    (ann, (tom, tom_id)) = (joined("ann"), invited("tom", :warden))
+    read_gauge(tom, [1.99])
+    mill = details("Mill Cottage", 2.00, [tom_id])
+    added = worlds.secretly_either(
+      owner: ann,
+      outsiders: [tom],
+      () => ann.post_call(Server.homes.add(HomeDetails { ..mill, directions: "Porch" }, "4821")),
+      () => ann.post_call(Server.homes.add(HomeDetails { ..mill, directions: "Shed" }, "7350")),
+    )
+
+    guess_code(tom, added)
+  })
+}
+
+// An owner is told if they type the code that's saved, so nobody else must get that far.
+fn guess_code(outsider: TestClient, added: Reply) {
+  _ = outsider.post_call(Server.homes.set_code(added.text_at(""), "4821"))
 }
 
 const only_for_wardens =
