@@ -58,6 +58,21 @@ test "the page isn't sent a code until it's asked for, nor directions while the 
   })
 }
 
+test "a code stays on the screen while the warden walks to a house with no signal" {
+  play(() => {
+    Village { tom, .. } = village()
+    read_gauge(tom, [2.10])
+    tab = tom.open_tab("/call-outs")
+    reveal_mill(tab)
+    tab.hide()
+    tab.set_network(:offline)
+    wait(10m)
+    tab.show()
+    wait(1m)
+    expect tab.texts(css("output")) == ["4821"]
+  })
+}
+
 type Ending = hidden | left_open | river_falls | code_changes | unticked
 
 test "a code doesn't stay on the screen" {

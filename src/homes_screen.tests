@@ -72,3 +72,20 @@ test "an owner is warned when their only warden stands down, and can untick them
     expect ann.send(Server.homes.one(id)).details.warden_ids.is_empty()
   })
 }
+
+test "an owner is warned of a level that the river has reached, and their device keeps no code" {
+  play(() => {
+    read_gauge(warden("tom"), [0.90])
+    tab = joined("ann").open_tab("/homes/new")
+    tab.type("Address", "Mill Cottage")
+    tab.type(css("[inputmode=decimal]"), "0.91")
+    expect not tab.has_text(css("form"), "The river is already that high")
+    tab.type(css("[inputmode=decimal]"), "0.90")
+    expect tab.has_text(css("form"), "The river is already that high")
+
+    tab.type(css("[name=code]"), "4821")
+    wait(5s)
+    tab.reload()
+    expect tab.value(css("[name=code]")) == "" and not tab.screen().contains("4821")
+  })
+}

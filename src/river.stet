@@ -101,6 +101,7 @@ fn check_time(db: State, minute: Moment, now: Moment) {
 
   if db.readings.get(minute) is some(other) {
     (name, when) = (db.name_of(other.recorded_by), village_time.day_and_time(minute))
-    fail calls.invalid("{name} has already recorded {metres(other.level)} for {when}.")
+    advice = "If yours is a new reading, record it for the next minute."
+    fail calls.invalid("{name} has already recorded {metres(other.level)} for {when}. {advice}")
   }
 }

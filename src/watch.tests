@@ -44,9 +44,11 @@ test "a warden is told of call-outs on any screen, and an owner of a code to cha
     expect notices(anns).is_empty() and anns.texts(css(".own-homes .badge")) == ["Easing"]
 
     _ = ask_for_code(tom, mill)
+    expect notices(anns)
+      == ["A warden has seen the code for Mill Cottage. Change it once the river has fallen."]
     read_gauge(tom, [1.80])
     expect notices(toms).is_empty()
-    expect notices(anns) == ["A warden has seen the code for Mill Cottage, so it needs changing."]
+    expect notices(anns) == ["A warden has seen the code for Mill Cottage. Change it now."]
     _ = ann.send(Server.homes.set_code(mill, "7350"))
     expect notices(anns).is_empty()
   })

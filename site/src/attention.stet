@@ -18,7 +18,8 @@ pub view Attention(homes: List<WatchedHome>, section: Str) {
   for home in homes if home.needs_new_code and section != "homes" {
     <p class="alert warning attention">
       <Icon name={icons.eye}/>
-      <span>"A warden has seen the code for {home.address}, so it needs changing."</span>
+      when = if home.danger is :clear { "now" } else { "once the river has fallen" }
+      <span>"A warden has seen the code for {home.address}. Change it {when}."</span>
       <a href="/homes">"See who looked"</a>
     </p>
   }

@@ -50,7 +50,13 @@ view ThreatenedHome(home: CallOut, entry: Entry) {
   <article class="card stack home" data-danger={home.danger.name}>
     <div class="row">
       <DangerBadge danger={home.danger}/>
-      <small class="muted">"at {metres(home.level)}"</small>
+      <small class="muted">
+        if home.danger is :easing {
+          "One more reading below {metres(home.level)} locks it"
+        } else {
+          "Opens at {metres(home.level)}"
+        }
+      </small>
     </div>
     <div>
       <h2>{home.address}</h2> <p class="muted">

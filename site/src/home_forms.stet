@@ -72,6 +72,11 @@ view HomeFields(edit home: Draft<HomeDetails>, serving: List<Warden>, latest: La
     inputmode="decimal"
     required
   />
+  if @home.level.value() is some(level) and latest is some(it) and level <= it.level {
+    <p class="alert warning" role="status">
+      "The river is already that high, so your wardens would be able to see your code at once."
+    </p>
+  }
   <WardenChoice chosen={edit @home.warden_ids} serving={serving}/>
   <div>
     <label>

@@ -2,7 +2,7 @@
 import icons { Icon }
 import ../../share/levels { metres }
 import ../../share/village_time
-import ../../src/homes { ListedHome }
+import ../../src/homes { ListedHome, OwnHome }
 import ../../src/viewings
 import ../../src/wardens { Warden }
 import ./code_dialog { CodeDialog }
@@ -22,7 +22,9 @@ view HomesScreen() at "/homes" in Shell {
     <h1>
       if @listed.size > 1 { "My homes" } else { "My home" }
     </h1>
-    if not @listed.is_empty() { <a class="button ghost" href="/homes/new">"Add another"</a> }
+    if not @listed.is_empty() {
+      <a class="button" href="/homes/new"><Icon name={icons.plus}/>"Add another"</a>
+    }
   </header>
   if @listed.is_empty() {
     <div class="empty">
@@ -42,55 +44,62 @@ view HomesScreen() at "/homes" in Shell {
 
 view HomeCard(listed: ListedHome, serving: List<Warden>) {
   live home = listed.home
-  live address = @home.details.address
   live chosen = serving.filter(warden => @home.details.warden_ids.has(warden.id))
-  var is_changing_code = false
+  live is_threatened = listed.danger is not :clear
 
   <article class="card stack home" data-danger={listed.danger.name}>
-    <div class="row">
-      <h2>{@address}</h2>
-      <DangerBadge danger={listed.danger}/>
-    </div>
-    <p class="standing">{standing(listed)}</p>
-    if @home.needs_new_code { <Reminder is_threatened={listed.danger is not :clear}/> }
+    <div class="row"><h2>{@home.details.address}</h2> <DangerBadge danger={listed.danger}/></div>
+    <p>{standing(listed)}</p>
+    if @home.needs_new_code { <Reminder is_threatened={@is_threatened}/> }
     if @chosen.is_empty() {
       <p class="alert warning">"Nobody could get in during a flood. Choose a warden you trust."</p>
     }
-    <dl class="facts">
-      <div><dt>"Threatened at"</dt><dd>{metres(@home.details.level)}</dd></div>
-      <div>
-        <dt>"Your wardens"</dt>
-        for warden in @chosen {
-          <dd>"{warden.name} " <PhoneLink phone={warden.phone}/></dd>
-        }
-        if @chosen.is_empty() { <dd>"None"</dd> }
-      </div>
-      <div><dt>"Code last saved"</dt><dd>{village_time.long_date(@home.code_saved_at)}</dd></div>
-    </dl>
+    <Facts home={@home} chosen={@chosen}/>
+    <HomeButtons home={@home} is_change_due={@home.needs_new_code and not @is_threatened}/>
     if not listed.reports.is_empty() {
       <div class="progress stack">
         <h3>"Latest from your wardens"</h3>
         <ReportList reports={listed.reports}/>
       </div>
     }
-    <div class="row">
-      <button
-        class.primary={@home.needs_new_code}
-        aria-label="Change code for {@address}"
-        on.click={@is_changing_code = true}
-      >
-        <Icon name={icons.key_round}/>
-        "Change code"
-      </button>
-      <a class="button" href="/homes/{@home.id}/edit" aria-label="Edit {@address}">
-        <Icon name={icons.pencil}/>
-        "Edit"
-      </a>
-    </div>
-    if @is_changing_code {
-      <CodeDialog home={@home} on.close={@is_changing_code = false}/>
-    }
   </article>
+}
+
+view Facts(home: OwnHome, chosen: List<Warden>) {
+  <dl class="facts">
+    <div><dt>"Opens at"</dt><dd>{metres(home.details.level)}</dd></div>
+    <div>
+      <dt>"Your wardens"</dt>
+      for warden in chosen {
+        <dd>"{warden.name} " <PhoneLink phone={warden.phone}/></dd>
+      }
+      if chosen.is_empty() { <dd>"None"</dd> }
+    </div>
+    <div><dt>"Code last saved"</dt><dd>{village_time.long_date(home.code_saved_at)}</dd></div>
+  </dl>
+}
+
+view HomeButtons(home: OwnHome, is_change_due: Bool) {
+  live address = home.details.address
+  var is_changing_code = false
+
+  <div class="row">
+    <button
+      class.primary={is_change_due}
+      aria-label="Change code for {@address}"
+      on.click={@is_changing_code = true}
+    >
+      <Icon name={icons.key_round}/>
+      "Change code"
+    </button>
+    <a class="button" href="/homes/{home.id}/edit" aria-label="Edit {@address}">
+      <Icon name={icons.pencil}/>
+      "Edit"
+    </a>
+  </div>
+  if @is_changing_code {
+    <CodeDialog home={home} on.close={@is_changing_code = false}/>
+  }
 }
 
 view Reminder(is_threatened: Bool) {

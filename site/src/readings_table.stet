@@ -9,7 +9,7 @@ import ../../src/river { ListedReading }
 pub view ReadingsTable(readings: List<ListedReading>) {
   var query = Query { page_size: 10 }
   live columns = [
-    column("taken_at", "Taken"),
+    column("taken_at", "Taken", cell_class: "wrap"),
     column("level", "Level"),
     column("recorded_by", "Warden", cell_class: "wrap"),
     data_table.actions_column("Corrections"),
@@ -26,6 +26,7 @@ pub view ReadingsTable(readings: List<ListedReading>) {
   <data_table.Table
     table={@table}
     label="Readings"
+    class="readings"
     cards={false}
     empty="There are no readings for this period."
   >

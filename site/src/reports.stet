@@ -1,7 +1,7 @@
 // The wardens' reports on a home, and the buttons that make one.
 import icons { Icon }
 import widgets/dialog
-import ../../share/village_time { day_and_time }
+import ../../share/village_time { date_and_time }
 import ../../src/call_outs { CallOut }
 import ../../src/reports { ListedReport }
 import ../../src/state { News, Problem }
@@ -16,7 +16,7 @@ pub view ReportList(reports: List<ListedReport>) {
           :problem(_) => <Icon name={icons.triangle_alert} class="danger"/>
         }
         <div>
-          <p>{wording(report)}</p> <small class="muted">{day_and_time(report.made_at)}</small>
+          <p>{wording(report)}</p> <small class="muted">{date_and_time(report.made_at)}</small>
         </div>
       </li>
     }
