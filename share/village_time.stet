@@ -15,9 +15,3 @@ pub fn date_and_time(moment: Moment) -> Text { clocks.format("%-d %b %Y, %H:%M",
 pub fn long_date(moment: Moment) -> Text { clocks.format("%-d %B %Y", moment) }
 
 pub fn date(moment: Moment) -> time.Date { clocks.to_local(moment).date }
-
-pub fn whole_minute(moment: Moment) -> Moment {
-  claim result <= moment
-
-  moment - Duration.from_ms(moment.ms().floor_mod(60_000))
-}

@@ -77,7 +77,7 @@ fn listed(db: State, taken_at: Moment, reading: Reading) -> ListedReading {
 // With no `taken_at` it was taken just now, by the server's clock, since a phone's may be wrong.
 export mutation record(edit db: State, edit tx: Tx, level: Level, taken_at: Moment?) {
   access.writer(tx).check_warden()
-  minute = village_time.whole_minute(taken_at else tx.now)
+  minute = (taken_at else tx.now).round_down(1m)
   check_time(db, minute, tx.now)
   reading = Reading { id: tx.new_id(), level, recorded_by: tx.user_id, recorded_at: tx.now }
   db.readings.insert(minute, reading)

@@ -1,4 +1,5 @@
 import tasks
+import time
 import server/scenarios { TestClient, anonymous, kill, start, wait }
 import ./account { joined, signed_in }
 import ./main { march, play }
@@ -58,6 +59,15 @@ test "when three wardens record the same minute at once, it counts as one readin
     expect replies.count(
       reply => reply.contains("has already recorded 1.20 m for Mon 1 Mar, 08:00")
     ) == 2
+  })
+}
+
+test "a time that's a fraction of a millisecond later is still the same minute" {
+  play(() => {
+    tom = warden("tom")
+    tom.send(Server.river.record(1.20, march(1, "08:00")))
+    expect tom.send(Server.river.record(1.20, time.parse("2027-03-01T08:00:00.000500Z"))) fails e
+      and e.message.starts_with("tom has already recorded")
   })
 }
 

@@ -69,7 +69,13 @@ pub State is saved_state.Stored {
   }
 
   fn invariants(before: State, after: State, edit checks: saved_state.Checks) {
-    State { homes, key_boxes, .. } = after
+    State { readings, homes, key_boxes, .. } = after
+    are_on_the_minute = readings.all_changes(before.readings, (taken_at, _, _) => {
+      taken_at.round_down(1m) == taken_at
+    })
+
+    checks.guard_rule("each minute has at most one reading", are_on_the_minute)
+
     are_paired = homes.all_changes(before.homes, (id, _, _) => homes.has(id) == key_boxes.has(id))
       and key_boxes.all_changes(before.key_boxes, (id, _, _) => homes.has(id) == key_boxes.has(id))
     checks.guard_rule("each home has a key box, which goes when it does", are_paired)

@@ -72,6 +72,10 @@ test "only a warden records a reading, in their own name, and not for the future
   expect not is_allowed("tom", db => db.readings.put(now + 1m, reading_by("tom", 1.00)))
 }
 
+test "each minute has at most one reading" {
+  expect not is_allowed("tom", db => db.readings.put(eleven + 1ms, reading_by("tom", 1.00)))
+}
+
 fn strike_out(edit db: State, struck_by: Str) {
   reading = db.readings.get(eleven) else panic("the village has that reading")
   db.readings.remove(eleven)
