@@ -1,7 +1,6 @@
 // The one place where a code is taken out of its key box. A claim in main.stet keeps it so.
 import server/backend { Tx }
 import server/private_rows
-import server/private_rows { Private }
 import ./access
 import ./emails
 import ./outbox
@@ -42,17 +41,16 @@ pub fn open_key_box(edit db: State, edit tx: Tx, home_id: Str) -> Text {
 
   threatened = access.writer(tx).threatened_home(db, home_id)
   viewing = viewing_of(db, tx, home_id, threatened)
-  code = copy (viewing.code.read(private_rows.read_as(viewing.code.owner))
-    else panic("that's its owner"))
+  reader = private_rows.read_as(viewing.code.owner)
+  code = copy (viewing.code.read(reader) else panic("the reader is for its owner"))
   db.viewings.insert((threatened.owner_id, tx.new_id()), viewing)
   outbox.add(edit tx, emails.viewed(threatened, db.name_of(tx.user_id), tx.now))
   code
 }
 
 fn viewing_of(db: State, tx: Tx, home_id: Str, home: Home) -> Viewing {
-  (taken_at, reading) = db.last_two_readings()
-      .first_where(((_, it)) => it.level >= home.details.level)
-    else panic("the home is threatened")
+  high_readings = db.last_two_readings().filter(((_, it)) => it.level >= home.details.level)
+  (taken_at, reading) = high_readings.first() else panic("the home is threatened")
 
   Viewing {
     home_id,

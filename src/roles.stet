@@ -16,3 +16,9 @@ pub fn with_rank(rank: Int) -> Role {
 
 pub fn is_warden(rank: Int) -> Bool { rank >= Role.warden.rank() }
 pub fn is_coordinator(rank: Int) -> Bool { rank >= Role.coordinator.rank() }
+
+// The rules and the code both call those, so only this would notice a mistake in them.
+claim every role: Role {
+  is_warden(role.rank()) == (role is not :householder)
+    and is_coordinator(role.rank()) == (role is :coordinator)
+}

@@ -1,5 +1,6 @@
 // What the server saves. Rows are held in memory, and each change is synced to a log on disk before
 // the reply is sent. rules.stet has the rules that every change has to follow.
+part gauge
 part rules
 
 import server/members
@@ -113,53 +114,4 @@ pub fn State.has_been_seen(self, owner_id: Str, code: Private<Text>) -> Bool {
 
 pub fn State.needs_new_code(self, home_id: Str, home: Home) -> Bool {
   @has_been_seen(home.owner_id, @key_box(home_id).code)
-}
-
-pub fn State.threatens(self, home_level: Level) -> Bool {
-  claim result == threat.follows_rule(@readings.entries().map(((_, it)) => it.level), home_level)
-
-  threat.is_threatened(@last_two_readings().reversed().map(((_, it)) => it.level), home_level)
-}
-
-pub fn State.danger(self, home_level: Level) -> Danger {
-  if not @threatens(home_level) { return :clear }
-  is_up = @last_two_readings().first() is some((_, latest)) and latest.level >= home_level
-  if is_up { :threatened } else { :easing }
-}
-
-// When the reading was taken that began the present threat, if there is one.
-pub fn State.threatened_since(self, home_level: Level) -> Moment? {
-  var began: Moment? = none, was_next_low = false
-  for row in @readings.all().reversed() {
-    is_low = row.value().level < home_level
-    if is_low and was_next_low { break }
-    if not is_low { began = row.key() }
-    was_next_low = is_low
-  }
-
-  began
-}
-
-// The latest comes first.
-pub fn State.last_two_readings(self) -> List<(Moment, Reading)> {
-  spec all = @readings.entries()
-  claim result.size == min(2, all.size)
-  claim if all.size >= 1 { identical(result[0], all[all.size - 1]) }
-  claim if all.size >= 2 { identical(result[1], all[all.size - 2]) }
-
-  found = @readings.all().reversed().limit(2).to_list()
-
-  // The walk skips no row, so it begins with the last entry, and goes on to the one before.
-  if found.size >= 1 {
-    prove found[0].0 >= all[all.size - 1].0
-    prove found[0].0 == all[all.size - 1].0
-  }
-
-  if found.size >= 2 {
-    prove all[all.size - 2].0 < all[all.size - 1].0
-    prove found[1].0 >= all[all.size - 2].0
-    prove found[1].0 == all[all.size - 2].0
-  }
-
-  found
 }

@@ -168,3 +168,12 @@ test "a reading that's typed in late counts from when it was taken" {
   db.readings.insert(march(1, "09:00"), reading_by("tom", 3.00))
   expect not db.threatens(1.81)
 }
+
+test "a threat dates from the first high reading after two low ones" (are_high: List<Bool>) {
+  var db = State {}, began: Moment? = none
+  for i, is_high in are_high {
+    db.readings.insert(eleven + 1m * i, reading_by("tom", if is_high { 2.00 } else { 1.99 }))
+    began = if db.threatens(2.00) { began else eleven + 1m * i } else { none }
+    expect db.threatened_since(2.00) == began
+  }
+}
