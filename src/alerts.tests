@@ -25,6 +25,10 @@ test "each chosen warden gets one email when a reading opens homes, and nobody e
     since = checkpoint()
     read_gauge(tom, [1.50, 2.10, 2.20, 1.80, 2.30])
     expect inbox("tom", since) == ["The river has begun to threaten 2 homes that trust you."]
+    expect since.outgoing_calls("MAIL tom@example.com")[0].body
+      .contains("https://app.example/call-outs")
+    expect since.outgoing_calls("MAIL ann@example.com")[0].body
+      .contains("https://app.example/homes")
     expect inbox("una", since).is_empty() and inbox("val", since).is_empty()
   })
 }

@@ -30,7 +30,10 @@ test "a warden sees the homes that trust them, lowest first, and how far the riv
     wait(15s)
     expect tab.texts(css(".home h2")) == ["Weir House", "Mill Cottage"]
     expect tab.texts(css(".home .badge")) == ["Threatened", "Easing"]
-    expect tab.texts(css(".margin small")) == ["0.75 m to go"]
+    expect tab.texts(css(".home small"))
+      == ["Opens at 1.70 m", "One more reading below 2.00 m locks it"]
+    expect tab.is_visible("The gauge read 1.85 m on Mon 1 Mar, 09:03.")
+    expect tab.texts(css(".locked li")) == ["The Forge bo Opens at 2.60 m 0.75 m to go"]
   })
 }
 

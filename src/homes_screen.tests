@@ -41,6 +41,12 @@ test "a householder adds a home, changes its wardens and its code, and removes i
   })
 }
 
+table explanation(badge: Str) -> Str {
+  "Locked" => "Nobody can see your code until a reading reaches 2.00 m."
+  "Easing" => "The latest reading was below 2.00 m. One more like it will lock your code again."
+  else     => "The river has reached 2.00 m, so your wardens can see your code."
+}
+
 test "an owner watches their home open and lock as the readings come in" {
   play(() => {
     (ann, (tom, tom_id)) = (joined("ann"), invited("tom", :warden))
@@ -54,7 +60,7 @@ test "an owner watches their home open and lock as the readings come in" {
     for (level, badge) in steps {
       read_gauge(tom, [level])
       wait(15s)
-      expect tab.texts(css(".home .badge")) == [badge]
+      expect tab.texts(css(".home .badge")) == [badge] and tab.is_visible(explanation(badge))
     }
   })
 }

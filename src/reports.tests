@@ -66,5 +66,6 @@ test "only a chosen warden can report, and only while the home is threatened" {
     tom.send(fitted)
     ann.send(Server.homes.remove(Seen.of(ann.send(Server.homes.one(mill)))))
     expect tom.send(fitted) fails e and e.kind is :not_found
+    expect scenarios.stored_rows("reports").is_empty()
   })
 }

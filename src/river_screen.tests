@@ -71,12 +71,14 @@ test "the trend says when the river has fallen, or stayed as it was" {
 test "a longer span brings in older readings" {
   play(() => {
     tom = warden("tom")
+    tom.send(Server.river.record(9.10, march(1, "08:00") - 96h))
+    river.strike_out_latest(tom)
     tom.send(Server.river.record(1.10, march(1, "08:00") - 72h))
     tom.send(Server.river.record(1.20, march(1, "08:00")))
     tab = tom.open_tab("/")
     expect tab.texts(css("tbody td:nth-child(2)")) == ["1.20 m"]
     tab.click("Week")
-    expect tab.texts(css("tbody td:nth-child(2)")) == ["1.20 m", "1.10 m"]
+    expect tab.texts(css("tbody td:nth-child(2)")) == ["1.20 m", "1.10 m", "9.10 m"]
   })
 }
 
@@ -142,6 +144,8 @@ test "the chart joins the readings in the order that they were taken" {
     expect tab.texts(css(".level-tick")) == ["1.00", "1.50", "2.00", "2.50", "3.00"]
     expect tab.texts(css(".time-tick")) == ["Sun 28 Feb", "Mon 1 Mar"]
     expect drawn_points(tab) == [(25, 95), (75, 10), (100, 50)]
+    peak = css(`circle[data-tip="2.80 m on Sun 28 Feb, 21:00"]`)
+    expect tab.attribute(peak, "cx") == "75%" and tab.attribute(peak, "cy") == "10%"
     expect tab.attribute(css(".chart > svg"), "aria-label")
       == "Chart of the river, whose highest reading was 2.80 m on Sun 28 Feb, 21:00"
   })

@@ -111,7 +111,7 @@ test "an owner sees who looked and why it was open, and clears the reminder" wit
     expect tab.is_visible("Nobody has seen your code.")
     read_gauge(una, [2.10, 1.95])
     _ = ask_for_code(tom, mill)
-    read_gauge(una, [1.90, 4.10])
+    read_gauge(una, [2.05, 4.10])
     _ = ask_for_code(una, mill)
     strike_out_latest(una)
     wait(15s)
@@ -121,6 +121,10 @@ test "an owner sees who looked and why it was open, and clears the reminder" wit
     expect column(tab, 4)
       == ["4.10 m (Mon 1 Mar, 09:04, their own) Later struck out", "2.10 m (Mon 1 Mar, 09:01)"]
     expect column(tab, 5) == ["Still in use", "Still in use"]
+    expect column(tab, 3) == ["Mill Cottage", "Mill Cottage"]
+    expect tab.is_visible("A warden has seen your code.")
+    read_gauge(una, [1.90, 1.80])
+    wait(15s)
     expect tab.is_visible("Time to change your code.")
 
     tab.click("Change code for Mill Cottage")
