@@ -10,6 +10,10 @@
   who isn't sure of it types it again, and is told if it's the one that's saved.
 - **What if an owner changes their level or their wardens during a flood?** It takes effect at
   once, for the readings that are already there, even if that ends a warden's access.
+- **What about someone who moves away?** While their account is disabled, their homes open to nobody
+  and leave the wardens' lists, since they could no longer see who looked or take back their trust.
+- **What if the readings stop?** Access has no time limit, so a home stays open until two low ones
+  are recorded. The river's screen warns when the latest is over 12 hours old.
 
 ## Rules that must always hold
 1. A code opens only to a warden whom its owner has chosen, and who is still a warden.
@@ -28,3 +32,28 @@
 | A householder | The river. The wardens' names and phone numbers. Their own homes, with who looked and what the wardens reported | Add, change and remove their own homes. Set their own phone number |
 | A warden | Also the address, owner and level of each home that trusts them. While one is threatened, its directions, its owner's phone number and the wardens' reports too | Also record readings, and strike out their own. Reveal the code of a threatened home that trusts them, and report on it |
 | A coordinator | Also everyone's name, email address and role. No more of any home than a warden would | Also appoint wardens, invite, rename and disable people, name the gauge, and strike out anyone's reading |
+
+## Other rules
+- A level is from 0 to 20 metres, to the centimetre. A reading can be up to 30 days old, and the
+  page asks before recording one that's half a metre or more from the latest.
+- Every time is shown and typed by the UK's clocks, wherever the person is.
+- An account can have five homes. A home may have no wardens, and then its owner is warned.
+- Nobody is their own warden. A coordinator is a warden too, and can be chosen like any other.
+- A warden who stands down loses access at once. If they're appointed again, the owners who hadn't
+  unticked them still trust them.
+- Spaces and capitals make no difference to a code.
+- A code that was seen stays seen, on any of that owner's homes, even if they go back to it later.
+- Removing a home removes its code and reports. Its viewings stay, each with a sealed copy of the
+  code that was seen.
+- A viewing shows the reading that had opened the home, whether it was that warden's own, and
+  whether it was struck out later.
+- A revealed code leaves the warden's screen after 15 minutes, or as soon as the page learns that
+  they've lost access or that the code has changed. Each reveal is another viewing, even if its
+  reply is lost.
+- Reports are made only while a home is threatened. Its owner sees the latest six, and its wardens
+  see those of them that were made since this threat began.
+- Wardens are emailed when homes open to them, with no addresses. One owner's own edits email a
+  warden at most once an hour.
+- Owners are emailed when the river opens or locks their home, at each viewing, and when barriers
+  are fitted or there's a problem. While a seen code is still saved and the home is locked, they're
+  reminded at 09:00 each Saturday. No email has a code.
