@@ -5,11 +5,18 @@ import server/scenarios { TestClient, wait }
 import ./account { joined, signed_in }
 import ./call_outs { Village, ask_for_code, village }
 import ./homes { add_mill_cottage, change_home, details }
-import ./main { play }
+import ./main { march, play }
 import ./people { invited, warden }
 import ./river { read_gauge, strike_out_latest }
 
 with scenarios
+
+// Ann's Mill Cottage trusts Una as well as Tom.
+fn village_with_una() -> (Village, TestClient) {
+  (it, (una, una_id)) = (village(), invited("una", :warden))
+  change_home(it.ann, it.mill, home => home.warden_ids.push(una_id))
+  (it, una)
+}
 
 fn who_looked(owner: TestClient) -> List<Text> {
   owner.send(Server.viewings.mine()).map(viewing => viewing.warden)
@@ -78,8 +85,7 @@ test "removing a home hides no viewing, and adding it again brings the reminder 
 
 test "if wardens look while the owner changes the code, she's reminded just if one saw the new one" {
   play(() => {
-    (Village { ann, tom, mill, .. }, (una, una_id)) = (village(), invited("una", :warden))
-    change_home(ann, mill, home => home.warden_ids.push(una_id))
+    (Village { ann, tom, mill, .. }, una) = village_with_una()
     read_gauge(tom, [2.10])
     answers = simulate(only: [], () => tasks.map_index(3, i => match i {
       0 => ask_for_code(tom, mill)
@@ -105,8 +111,7 @@ test "a code never gets out unrecorded, even if the server crashes or its disk f
 
 test "an owner sees who looked and why it was open, and clears the reminder" with test_tabs {
   play(() => {
-    (Village { ann, tom, mill, .. }, (una, una_id)) = (village(), invited("una", :warden))
-    change_home(ann, mill, home => home.warden_ids.push(una_id))
+    (Village { ann, tom, mill, .. }, una) = village_with_una()
     tab = ann.open_tab("/homes")
     expect tab.is_visible("Nobody has seen your code.")
     read_gauge(una, [2.10, 1.95])
@@ -132,5 +137,25 @@ test "an owner sees who looked and why it was open, and clears the reminder" wit
     tab.click("Save code")
     expect column(tab, 5) == ["No longer saved", "No longer saved"]
     expect not tab.is_visible("Time to change your code.")
+  })
+}
+
+// ## The readings that a viewing shows
+
+// Types in each level, with the time that morning when it was taken.
+fn record(reader: TestClient, taken: [(Level, Str)]) {
+  for (level, clock) in taken { reader.send(Server.river.record(level, march(1, clock))) }
+}
+
+// What the owner's page says of each viewing's readings, with the latest viewing first.
+fn readings_shown(owner: TestClient) -> List<Text> { column(owner.open_tab("/homes"), 4) }
+
+test "a warden's own later reading isn't named as the one that opened the home" with test_tabs {
+  play(() => {
+    (Village { ann, tom, mill, .. }, una) = village_with_una()
+    record(una, [(1.80, "06:00"), (2.10, "07:00")])
+    record(tom, [(2.22, "08:00")])
+    _ = ask_for_code(tom, mill)
+    expect readings_shown(ann).map(it => it.first_bytes(25)) == ["2.10 m (Mon 1 Mar, 07:00)"]
   })
 }
