@@ -15,8 +15,30 @@ pub fn State.danger(self, home_level: Level) -> Danger {
 
 // When the reading was taken that began the present threat, if there is one.
 pub fn State.threatened_since(self, home_level: Level) -> Moment? {
+  spec all = @readings.entries()
+  spec levels = all.map(((_, it)) => it.level)
+  claim (result is not none) == threat.follows_rule(levels, home_level)
+  claim if result is some(taken_at) {
+    any at in 0..all.size {
+      all[at].0 == taken_at and threat.began_threat(levels, home_level, at)
+    }
+  }
+
   var began: Moment? = none, was_next_low = false
+  spec var left = all.size
   for row in @readings.all().reversed() {
+    // The walk has passed the readings from `left` on, and `began` is the earliest high one of
+    // them.
+    invariant 0 <= left <= all.size
+    invariant every i in 0..all.size { _rest.rows_left().has(all[i].0) == (i < left) }
+    invariant was_next_low == (left < all.size and levels[left] < home_level)
+    invariant not threat.has_low_pair(levels, home_level, left, all.size)
+    invariant began == all[left..].first_where(((_, it)) => it.level >= home_level)?.0
+
+    prove left > 0
+    prove row.key() >= all[left - 1].0
+    prove row.key() == all[left - 1].0
+    spec left -= 1
     is_low = row.value().level < home_level
     if is_low and was_next_low { break }
     if not is_low { began = row.key() }

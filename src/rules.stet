@@ -55,6 +55,12 @@ pub State is saved_state.Stored {
     )
     proved require kept_opening
 
+    kept_causes = tx.keeps_rule(
+      "a viewing names the reading that began the threat",
+      viewings_name_their_readings(before, after),
+    )
+    proved require kept_causes
+
     kept_viewings = tx.keeps_rule(
       "a viewing is never changed or removed",
       viewings.all_old_rows(before.viewings, _ => false),
@@ -129,6 +135,15 @@ fn viewings_are_allowed(before: State, after: State, tx: saved_state.Tx) -> Bool
       and before.threatens(home.details.level)
       and (owner_id, viewing.warden_id, viewing.viewed_at) == (home.owner_id, tx.user_id, tx.now)
       and before.key_boxes.get(viewing.home_id)?.code == viewing.code
+  })
+}
+
+fn viewings_name_their_readings(before: State, after: State) -> Bool {
+  after.viewings.all_changes(before.viewings, (_, _, new_viewing) => {
+    viewing = new_viewing else return true
+    home = before.homes.get(viewing.home_id) else return false
+    before.threatened_since(home.details.level) == viewing.reading_taken_at
+      and before.readings.get(viewing.reading_taken_at) == viewing.reading
   })
 }
 

@@ -51,7 +51,10 @@ fn village() -> State {
 
 // Returns whether the rules let this person make this edit to the village.
 fn is_allowed(person_id: Str, make_edit: fn(edit State)) -> Bool {
-  before = village()
+  is_allowed_in(village(), person_id, make_edit)
+}
+
+fn is_allowed_in(before: State, person_id: Str, make_edit: fn(edit State)) -> Bool {
   var after = copy before, tx = saved_state.fake_tx(person_id, now, role_of(person_id).rank())
   make_edit(edit after)
   saved_state.run_rules(before, after, edit tx)
@@ -140,6 +143,25 @@ test "a viewing says truly who saw which code and when, and goes to the home's o
   expect not may_add("tom", Viewing { ..true_one, viewed_at: eleven })
   expect not may_add("tom", Viewing { ..true_one, code: key_box.sealed("ann", "0000") })
   expect not may_add("tom", true_one, owner_id: "tom")
+}
+
+test "a viewing names the reading that began the threat" {
+  var before = village()
+  (earlier, later) = (reading_by("una", 2.10), reading_by("tom", 2.00))
+  before.readings.insert(march(1, "10:00"), earlier)
+  true_one = Viewing {
+    ..viewing_by("tom", "mill"),
+    reading: earlier,
+    reading_taken_at: march(1, "10:00"),
+  }
+
+  (viewing, is_true) = each(
+    (true_one, true),
+    (Viewing { ..true_one, reading: later, reading_taken_at: eleven }, false),
+    (Viewing { ..true_one, reading: later }, false),
+  )
+
+  expect is_allowed_in(before, "tom", db => db.viewings.insert(("ann", "new"), viewing)) == is_true
 }
 
 test "a viewing is never changed or removed" {

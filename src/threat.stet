@@ -14,6 +14,22 @@ pub spec fn follows_rule(levels: [Level], home_level: Level) -> Bool {
   }
 }
 
+// Whether the reading at `began` began the present threat. It's the first to reach the home's level
+// since the last two in a row below it, or the first ever to reach it if there's no such pair.
+pub spec fn began_threat(levels: [Level], home_level: Level, began: Int) -> Bool {
+  0 <= began < levels.size
+    and levels[began] >= home_level
+    and not has_low_pair(levels, home_level, began, levels.size)
+    and every earlier in 0..began {
+      levels[earlier] < home_level or has_low_pair(levels, home_level, earlier, began)
+    }
+}
+
+// Whether two in a row are below the home's level, among the readings in `start..end`.
+pub spec fn has_low_pair(levels: [Level], home_level: Level, start: Int, end: Int) -> Bool {
+  any i in start + 1..end { levels[i - 1] < home_level and levels[i] < home_level }
+}
+
 // However long the history is, the rule comes down to its last two readings.
 pub fn is_threatened(levels: [Level], home_level: Level) -> Bool {
   claim result == follows_rule(levels, home_level)
@@ -37,4 +53,16 @@ pub proof fn does_no_harm(levels: [Level], next: Level, home_level: Level) {
   claim if next < home_level and not follows_rule(levels, home_level) {
     not follows_rule(levels + [next], home_level)
   }
+}
+
+// What would wrong a warden, or hide one who let themselves in.
+pub proof fn blames_the_right_reading(levels: [Level], home_level: Level, began: Int, other: Int) {
+  require began_threat(levels, home_level, began)
+
+  // The home wasn't already open when that reading was taken, and it has been open ever since.
+  claim not follows_rule(levels[..began], home_level)
+  claim every count in began + 1..=levels.size { follows_rule(levels[..count], home_level) }
+
+  // No other reading could be named in its place.
+  claim if began_threat(levels, home_level, other) { other == began }
 }
