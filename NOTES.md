@@ -25,6 +25,10 @@
 6. Only its owner can change a home, its code, its level or its wardens.
 7. Only a warden can record a reading, in their own name, and never for a time that's still to come.
 8. A reading is never altered or lost. One that's struck out stays listed, with who struck it out.
+9. The reading that a viewing says opened a home is the one that began that threat. Of the readings
+   that stood when the warden looked, it's the first to reach the level that the home then had since
+   the last two in a row below it, or the first ever to reach it if there's no such pair.
+10. Which readings a viewing shows never changes, whatever is recorded, struck out or edited.
 
 | Who | May see | May do |
 |-|-|-|
@@ -45,8 +49,10 @@
 - A code that was seen stays seen, on any of that owner's homes, even if they go back to it later.
 - Removing a home removes its code and reports. Its viewings stay, each with a sealed copy of the
   code that was seen.
-- A viewing shows the reading that had opened the home, whether it was that warden's own, and
-  whether it was struck out later.
+- A viewing shows "Opened by" and also "Latest high reading", since a false one can hold a home
+  open. If they're the same reading, it's shown once, as "Opened by". Each has its level and time,
+  and says whether it was that warden's own and whether it was struck out later.
+- A viewing that was saved without "Opened by" shows only its "Latest high reading".
 - A revealed code leaves the warden's screen after 15 minutes, or as soon as the page learns that
   they've lost access or that the code has changed. Each reveal is another viewing, even if its
   reply is lost.

@@ -50,7 +50,8 @@ pub fn open_key_box(edit db: State, edit tx: Tx, home_id: Str) -> Text {
 
 fn viewing_of(db: State, tx: Tx, home_id: Str, home: Home) -> Viewing {
   high_readings = db.last_two_readings().filter(((_, it)) => it.level >= home.details.level)
-  (taken_at, reading) = high_readings.first() else panic("the home is threatened")
+  (taken_at, latest_high) = high_readings.first() else panic("the home is threatened")
+  began = db.threatened_since(home.details.level) else panic("the home is threatened")
 
   Viewing {
     home_id,
@@ -58,7 +59,8 @@ fn viewing_of(db: State, tx: Tx, home_id: Str, home: Home) -> Viewing {
     code: db.key_box(home_id).code,
     warden_id: tx.user_id,
     viewed_at: tx.now,
-    reading,
-    reading_taken_at: taken_at,
+    latest_high,
+    latest_high_taken_at: taken_at,
+    opened_by: (began, db.readings.get(began) else panic("a reading began the threat")),
   }
 }

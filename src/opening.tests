@@ -1,5 +1,5 @@
 // Compares the readings that an owner is shown with a plain model. This calls the exports with no
-// server, so that it can try thousands of mornings.
+// server, so that it can try many more mornings than a scene could.
 import calls { Edit }
 import server/backend
 import server/saved_state
@@ -10,7 +10,7 @@ import ./main { march }
 import ./river
 import ./roles { Role }
 import ./state { HomeDetails }
-import ./viewings { OpeningReading }
+import ./viewings { ShownReading, ShownReadings }
 
 // With so few hours and heights, readings often come late, tie with the level or replace another.
 type Hour = Int where 1 <= it <= 8
@@ -25,14 +25,10 @@ type Warden = tom | una
 type Step = record(Warden, Hour, Mark) | strike_out(Hour) | set_level(Mark)
 
 // The model has the readings that stand, in the order that they were taken, and Tom's viewings.
-type Model {
-  standing: List<OpeningReading> = [],
-  viewings: List<OpeningReading> = [],
-  level: Level,
-}
+type Model { standing: List<ShownReading> = [], viewings: List<ShownReadings> = [], level: Level }
 
 // The first to reach the level since the last two in a row below it, or else the first ever.
-fn Model.opened_by(self) -> OpeningReading? {
+fn Model.opened_by(self) -> ShownReading? {
   var start = 0
   for i in 1..@standing.size {
     if @standing[i - 1].level < @level and @standing[i].level < @level { start = i + 1 }
@@ -54,7 +50,7 @@ fn take_step(edit db: State, edit model: Model, step: Step, now: Moment) {
       if db.readings.has(taken_at) { return }
       var tx = tx_of(warden.name, :warden, now)
       river.record(edit db, edit tx, level, taken_at)
-      model.standing.push(OpeningReading { level, taken_at, is_their_own, is_struck_out: false })
+      model.standing.push(ShownReading { level, taken_at, is_their_own, is_struck_out: false })
       model.standing.sort_by(it => it.taken_at)
     }
     :strike_out(hour) => {
@@ -63,8 +59,9 @@ fn take_step(edit db: State, edit model: Model, step: Step, now: Moment) {
       var tx = tx_of("cat", :coordinator, now)
       river.strike_out(edit db, edit tx, taken_at, reading.id)
       model.standing.retain(it => it.taken_at != taken_at)
-      for edit it in model.viewings {
-        if it.taken_at == taken_at { it.is_struck_out = true }
+      for edit viewing in model.viewings {
+        mark_if_struck_out(edit viewing.opened_by, taken_at)
+        mark_if_struck_out(edit viewing.latest_high, taken_at)
       }
     }
     :set_level(mark) => {
@@ -75,10 +72,14 @@ fn take_step(edit db: State, edit model: Model, step: Step, now: Moment) {
   }
 }
 
+fn mark_if_struck_out(edit reading: ShownReading?, struck_at: Moment) {
+  if edit reading is some(it) and it.taken_at == struck_at { it.is_struck_out = true }
+}
+
 fn mill(level: Level) -> HomeDetails { homes.details("Mill Cottage", level, ["tom"]) }
 
 // Tom tries for the code after every step, and each time Ann reads back all of her viewings.
-test "each viewing keeps the reading that began its threat, whatever happens next" (
+test "each viewing keeps its threat's first and latest high readings, whatever happens next" (
   steps: List<Step>,
 ) {
   var db = State {}, model = Model { level: 2.00 }, now = march(1, "09:00")
@@ -90,11 +91,13 @@ test "each viewing keeps the reading that began its threat, whatever happens nex
     var tx = tx_of("tom", :warden, now)
     if model.opened_by() is some(opened_by) {
       expect open_key_box(edit db, edit tx, "mill") == "4821"
-      model.viewings.push(opened_by)
+      latest = model.standing.last_where(it => it.level >= model.level)
+      latest_high = if latest == opened_by { none } else { copy latest }
+      model.viewings.push(ShownReadings { opened_by, latest_high })
     } else {
       expect open_key_box(edit db, edit tx, "mill") fails e and e.kind is :forbidden
     }
 
-    expect viewings.mine(backend.fake_user("ann"), db).map(it => it.reading) == model.viewings
+    expect viewings.mine(backend.fake_user("ann"), db).map(it => it.readings) == model.viewings
   }
 }

@@ -142,8 +142,8 @@ fn viewings_name_their_readings(before: State, after: State) -> Bool {
   after.viewings.all_changes(before.viewings, (_, _, new_viewing) => {
     viewing = new_viewing else return true
     home = before.homes.get(viewing.home_id) else return false
-    before.threatened_since(home.details.level) == viewing.reading_taken_at
-      and before.readings.get(viewing.reading_taken_at) == viewing.reading
+    (began, reading) = viewing.opened_by else return false
+    before.threatened_since(home.details.level) == began and before.readings.get(began) == reading
   })
 }
 

@@ -51,15 +51,22 @@ pub data Home { owner_id: Text, details: HomeDetails }
 
 // A viewing keeps the address, so that it still makes sense if the home is removed. It keeps the
 // code, so that its owner can be reminded for as long as they use that. And it keeps the reading
-// that had reached the home's level, so that a warden can't cover a look by striking that out.
+// that began the threat and the latest to reach the home's level, so that a warden can't cover a
+// look by striking out one that opened the home or held it open.
 pub data Viewing {
   home_id: Text,
   address: Address,
   code: Private<Text>,
   warden_id: Text,
   viewed_at: Moment,
-  reading: Reading,
-  reading_taken_at: Moment,
+  latest_high: Reading,
+  latest_high_taken_at: Moment,
+  opened_by: (Moment, Reading)? = none,  // The earliest viewings were saved without it.
+}
+
+pub Viewing is store.Row {
+  latest_high as "reading"
+  latest_high_taken_at as "reading_taken_at"
 }
 
 pub type News = on_my_way | fitted | problem(Problem)

@@ -30,8 +30,9 @@ fn viewing_by(warden_id: Str, home_id: Str) -> Viewing {
     code: key_box.sealed("ann", "4821"),
     warden_id,
     viewed_at: now,
-    reading: reading_by("tom", 2.00),
-    reading_taken_at: eleven,
+    latest_high: reading_by("tom", 2.00),
+    latest_high_taken_at: eleven,
+    opened_by: (eleven, reading_by("tom", 2.00)),
   }
 }
 
@@ -146,22 +147,13 @@ test "a viewing says truly who saw which code and when, and goes to the home's o
 }
 
 test "a viewing names the reading that began the threat" {
+  (ten, earlier, later) = (march(1, "10:00"), reading_by("una", 2.10), reading_by("tom", 2.00))
   var before = village()
-  (earlier, later) = (reading_by("una", 2.10), reading_by("tom", 2.00))
-  before.readings.insert(march(1, "10:00"), earlier)
-  true_one = Viewing {
-    ..viewing_by("tom", "mill"),
-    reading: earlier,
-    reading_taken_at: march(1, "10:00"),
-  }
-
-  (viewing, is_true) = each(
-    (true_one, true),
-    (Viewing { ..true_one, reading: later, reading_taken_at: eleven }, false),
-    (Viewing { ..true_one, reading: later }, false),
-  )
-
-  expect is_allowed_in(before, "tom", db => db.viewings.insert(("ann", "new"), viewing)) == is_true
+  before.readings.insert(ten, earlier)
+  opened_by = each(some((ten, earlier)), some((eleven, later)), some((ten, later)), none)
+  viewing = Viewing { ..viewing_by("tom", "mill"), opened_by }
+  expect is_allowed_in(before, "tom", db => db.viewings.insert(("ann", "new"), viewing))
+    == (opened_by == (ten, earlier))
 }
 
 test "a viewing is never changed or removed" {

@@ -3,21 +3,23 @@ import fields
 import server/backend { User }
 import ../share/levels { Level }
 import ./access
-import ./state { State, Viewing }
+import ./state { Reading, State, Viewing }
 
 pub data ListedViewing {
   key id: Text,
   viewed_at: Moment,
   warden: Text,
   address: Text,
-  reading: OpeningReading,
+  readings: ShownReadings,
   is_code_in_use: Bool,
 }
 
 pub ListedViewing is fields.Fields
 
-// The reading that had reached the home's level when the warden looked.
-pub data OpeningReading { level: Level, taken_at: Moment, is_their_own: Bool, is_struck_out: Bool }
+// If one reading was both, it's only given as `opened_by`.
+pub data ShownReadings { opened_by: ShownReading?, latest_high: ShownReading? }
+
+pub data ShownReading { level: Level, taken_at: Moment, is_their_own: Bool, is_struck_out: Bool }
 
 // Includes those of homes that have since been removed.
 export query mine(user: User, db: State) -> List<ListedViewing> {
@@ -28,16 +30,31 @@ export query mine(user: User, db: State) -> List<ListedViewing> {
     viewed_at: viewing.viewed_at,
     warden: db.name_of(viewing.warden_id),
     address: viewing.address,
-    reading: opening_reading(db, viewing),
+    readings: shown_readings(db, viewing),
     is_code_in_use: codes_in_use.has(viewing.code),
   })
 }
 
-fn opening_reading(db: State, viewing: Viewing) -> OpeningReading {
-  OpeningReading {
-    level: viewing.reading.level,
-    taken_at: viewing.reading_taken_at,
-    is_their_own: viewing.reading.recorded_by == viewing.warden_id,
-    is_struck_out: db.struck_readings.has(viewing.reading.id),
+fn shown_readings(db: State, viewing: Viewing) -> ShownReadings {
+  // Which readings these are depends on the viewing alone, and that never changes.
+  claim result.opened_by.map(it => (it.taken_at, it.level))
+    == viewing.opened_by.map(((taken_at, it)) => (taken_at, it.level))
+  claim (result.latest_high is none) == (viewing.opened_by?.0 == viewing.latest_high_taken_at)
+  claim if result.latest_high is some(it) {
+    (it.taken_at, it.level) == (viewing.latest_high_taken_at, viewing.latest_high.level)
+  }
+
+  latest_high = shown(db, viewing, viewing.latest_high_taken_at, viewing.latest_high)
+  opened_by = viewing.opened_by.map(((taken_at, reading)) => shown(db, viewing, taken_at, reading))
+  is_same = opened_by?.taken_at == latest_high.taken_at
+  ShownReadings { opened_by, latest_high: if is_same { none } else { latest_high } }
+}
+
+fn shown(db: State, viewing: Viewing, taken_at: Moment, reading: Reading) -> ShownReading {
+  ShownReading {
+    level: reading.level,
+    taken_at,
+    is_their_own: reading.recorded_by == viewing.warden_id,
+    is_struck_out: db.struck_readings.has(reading.id),
   }
 }

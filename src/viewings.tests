@@ -123,8 +123,10 @@ test "an owner sees who looked and why it was open, and clears the reminder" wit
 
     expect column(tab, 1) == ["una", "tom"]
     expect column(tab, 2) == ["1 Mar 2027, 09:04", "1 Mar 2027, 09:02"]
-    expect column(tab, 4)
-      == ["4.10 m (Mon 1 Mar, 09:04, their own) Later struck out", "2.10 m (Mon 1 Mar, 09:01)"]
+    expect column(tab, 4) == [
+      "Opened by 2.10 m (Mon 1 Mar, 09:01, their own) Latest high reading 4.10 m (Mon 1 Mar, 09:04, their own) Later struck out",
+      "Opened by 2.10 m (Mon 1 Mar, 09:01)",
+    ]
     expect column(tab, 5) == ["Still in use", "Still in use"]
     expect column(tab, 3) == ["Mill Cottage", "Mill Cottage"]
     expect tab.is_visible("A warden has seen your code.")
@@ -156,6 +158,8 @@ test "a warden's own later reading isn't named as the one that opened the home" 
     record(una, [(1.80, "06:00"), (2.10, "07:00")])
     record(tom, [(2.22, "08:00")])
     _ = ask_for_code(tom, mill)
-    expect readings_shown(ann).map(it => it.first_bytes(25)) == ["2.10 m (Mon 1 Mar, 07:00)"]
+    expect readings_shown(ann) == [
+      "Opened by 2.10 m (Mon 1 Mar, 07:00) Latest high reading 2.22 m (Mon 1 Mar, 08:00, their own)",
+    ]
   })
 }

@@ -2,14 +2,14 @@
 import extra/data_table { column }
 import ../../share/levels { metres }
 import ../../share/village_time { date_and_time, day_and_time }
-import ../../src/viewings { ListedViewing, OpeningReading }
+import ../../src/viewings { ListedViewing, ShownReading, ShownReadings }
 
 pub view ViewingsTable(viewings: List<ListedViewing>) {
   live columns = [
     column("warden", "Warden"),
     column("viewed_at", "When"),
     column("address", "Home", cell_class: "wrap"),
-    column("reading.level", "Opened by a reading of", sortable: false, cell_class: "wrap"),
+    column("readings", "Readings", cell_class: "wrap", has_data: false),
     column("is_code_in_use", "That code", cell_class: "card-top"),
   ]
   live table = data_table.table(viewings, it => it.id, @columns, default_sort: "-viewed_at")
@@ -20,7 +20,7 @@ pub view ViewingsTable(viewings: List<ListedViewing>) {
         "warden" => "{viewing.warden}"
         "viewed_at" => "{date_and_time(viewing.viewed_at)}"
         "address" => "{viewing.address}"
-        "reading.level" => <Reading reading={viewing.reading}/>
+        "readings" => <Readings readings={viewing.readings}/>
         else => if viewing.is_code_in_use {
           <span class="badge warning">"Still in use"</span>
         } else {
@@ -32,11 +32,22 @@ pub view ViewingsTable(viewings: List<ListedViewing>) {
   if @table.page_count > 1 { <data_table.Footer table={@table}/> }
 }
 
-view Reading(reading: OpeningReading) {
-  {metres(reading.level)}
+view Readings(readings: ShownReadings) {
+  <dl class="viewing-readings">
+    if readings.opened_by is some(it) { <Reading label="Opened by" reading={it}/> }
+    if readings.latest_high is some(it) { <Reading label="Latest high reading" reading={it}/> }
+  </dl>
+}
 
+view Reading(label: Str, reading: ShownReading) {
   whose = if reading.is_their_own { ", their own" } else { "" }
 
-  <small class="muted">" ({day_and_time(reading.taken_at)}{whose}) "</small>
-  if reading.is_struck_out { <span class="badge danger">"Later struck out"</span> }
+  <div>
+    <dt>{label}</dt>
+    <dd>
+      <b>{metres(reading.level)}</b>
+      " ({day_and_time(reading.taken_at)}{whose}) "
+      if reading.is_struck_out { <span class="badge danger">"Later struck out"</span> }
+    </dd>
+  </div>
 }
