@@ -163,3 +163,17 @@ test "a warden's own later reading isn't named as the one that opened the home" 
     ]
   })
 }
+
+test "on a small phone, a viewing's readings have the card's whole width" with test_tabs {
+  set_time_limit(2m)
+  play(() => {
+    Village { ann, tom, mill, .. } = village()
+    read_gauge(tom, [2.10, 14.10])
+    _ = ask_for_code(tom, mill)
+    strike_out_latest(tom)
+    tab = ann.open_tab("/homes")
+    tab.resize(320, 700)
+    expect tab.bounding_box(css("tbody dl")).width >= 280.0
+    expect not tab.overflows_horizontally(css("html"))
+  })
+}
