@@ -149,8 +149,10 @@ fn record(reader: TestClient, taken: [(Level, Str)]) {
   for (level, clock) in taken { reader.send(Server.river.record(level, march(1, clock))) }
 }
 
-// What the owner's page says of each viewing's readings, with the latest viewing first.
-fn readings_shown(owner: TestClient) -> List<Text> { column(owner.open_tab("/homes"), 4) }
+// Each reading on the owner's page, beginning with those of the latest viewing.
+fn readings_shown(owner: TestClient) -> List<Text> {
+  owner.open_tab("/homes").texts(css("tbody dl > div"))
+}
 
 test "a warden's own later reading isn't named as the one that opened the home" with test_tabs {
   play(() => {
@@ -159,7 +161,84 @@ test "a warden's own later reading isn't named as the one that opened the home" 
     record(tom, [(2.22, "08:00")])
     _ = ask_for_code(tom, mill)
     expect readings_shown(ann) == [
-      "Opened by 2.10 m (Mon 1 Mar, 07:00) Latest high reading 2.22 m (Mon 1 Mar, 08:00, their own)",
+      "Opened by 2.10 m (Mon 1 Mar, 07:00)",
+      "Latest high reading 2.22 m (Mon 1 Mar, 08:00, their own)",
+    ]
+  })
+}
+
+test "a reading that opened the home and is also the latest high one is shown once" with test_tabs {
+  play(() => {
+    Village { ann, tom, mill, .. } = village()
+    record(tom, [(1.90, "06:00"), (2.00, "07:00")])
+    _ = ask_for_code(tom, mill)
+    expect readings_shown(ann) == ["Opened by 2.00 m (Mon 1 Mar, 07:00, their own)"]
+  })
+}
+
+test "a single low reading doesn't begin the threat afresh" with test_tabs {
+  play(() => {
+    (Village { ann, tom, mill, .. }, una) = village_with_una()
+    record(una, [(2.10, "05:00"), (1.95, "06:00"), (2.05, "07:00"), (1.90, "08:00")])
+    _ = ask_for_code(tom, mill)
+    expect readings_shown(ann)
+      == ["Opened by 2.10 m (Mon 1 Mar, 05:00)", "Latest high reading 2.05 m (Mon 1 Mar, 07:00)"]
+  })
+}
+
+test "a threat that had ended isn't the one that opened the home" with test_tabs {
+  play(() => {
+    (Village { ann, tom, mill, .. }, una) = village_with_una()
+    record(una, [(2.30, "03:00"), (1.90, "04:00"), (1.80, "05:00")])
+    record(una, [(2.05, "06:00"), (2.15, "07:00")])
+    _ = ask_for_code(tom, mill)
+    expect readings_shown(ann)
+      == ["Opened by 2.05 m (Mon 1 Mar, 06:00)", "Latest high reading 2.15 m (Mon 1 Mar, 07:00)"]
+  })
+}
+
+test "a reading that's typed in late counts only for the viewings after it" with test_tabs {
+  play(() => {
+    (Village { ann, tom, mill, .. }, una) = village_with_una()
+    record(una, [(2.20, "07:00"), (2.05, "06:00")])
+    _ = ask_for_code(tom, mill)
+    record(una, [(2.01, "05:00")])
+    _ = ask_for_code(tom, mill)
+    expect readings_shown(ann) == [
+      "Opened by 2.01 m (Mon 1 Mar, 05:00)",
+      "Latest high reading 2.20 m (Mon 1 Mar, 07:00)",
+      "Opened by 2.05 m (Mon 1 Mar, 06:00)",
+      "Latest high reading 2.20 m (Mon 1 Mar, 07:00)",
+    ]
+  })
+}
+
+test "a false reading that held the home open is still shown once it's struck out" with test_tabs {
+  play(() => {
+    (Village { ann, tom, mill, .. }, una) = village_with_una()
+    record(una, [(2.10, "06:00"), (1.95, "07:00")])
+    record(tom, [(4.10, "08:00")])
+    _ = ask_for_code(tom, mill)
+    strike_out_latest(tom)
+    expect readings_shown(ann) == [
+      "Opened by 2.10 m (Mon 1 Mar, 06:00)",
+      "Latest high reading 4.10 m (Mon 1 Mar, 08:00, their own) Later struck out",
+    ]
+  })
+}
+
+test "the opening reading stays, though it's struck out and the level is raised" with test_tabs {
+  play(() => {
+    (Village { ann, tom, mill, .. }, una) = village_with_una()
+    record(tom, [(4.10, "06:00")])
+    record(una, [(2.05, "07:00")])
+    _ = ask_for_code(tom, mill)
+    his = copy tom.send(Server.river.readings(:week))[0]
+    tom.send(Server.river.strike_out(his.taken_at, his.id))
+    change_home(ann, mill, home => { home.level = 2.50 })
+    expect readings_shown(ann) == [
+      "Opened by 4.10 m (Mon 1 Mar, 06:00, their own) Later struck out",
+      "Latest high reading 2.05 m (Mon 1 Mar, 07:00)",
     ]
   })
 }
