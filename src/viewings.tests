@@ -1,11 +1,11 @@
 import calls { Seen }
 import tasks
 import test_tabs { BrowserTab, css }
-import server/scenarios { TestClient, wait }
+import server/scenarios { TestClient, kill, start, wait }
 import ./account { joined, signed_in }
 import ./call_outs { Village, ask_for_code, village }
 import ./homes { add_mill_cottage, change_home, details }
-import ./main { march, play }
+import ./main { march, play, play_on }
 import ./people { invited, warden }
 import ./river { read_gauge, strike_out_latest }
 
@@ -239,6 +239,35 @@ test "the opening reading stays, though it's struck out and the level is raised"
     expect readings_shown(ann) == [
       "Opened by 4.10 m (Mon 1 Mar, 06:00, their own) Later struck out",
       "Latest high reading 2.05 m (Mon 1 Mar, 07:00)",
+    ]
+  })
+}
+
+// The board wrote these files in a scene, before viewings had `opened_by`. Una recorded 1.80 m and
+// 2.10 m, and then Tom recorded 2.22 m and revealed the code.
+const earlier_data: [(Str, [u8])] = embed "../test/earlier_data/"
+
+test "a viewing that was saved with one reading gives it as the latest high one" with test_tabs {
+  play_on(earlier_data, () => {
+    ann = signed_in("ann")
+    tab = ann.open_tab("/homes")
+    expect (column(tab, 1), column(tab, 2)) == (["tom"], ["1 Mar 2027, 09:00"])
+    expect readings_shown(ann) == ["Latest high reading 2.22 m (Mon 1 Mar, 08:00, their own)"]
+    expect not tab.screen().contains("Opened by")
+    expect tab.is_visible("A warden has seen your code.") and reminders(ann) == [true]
+
+    // A new viewing is saved beside it, and both last through a restart. Its request has a key of
+    // its own, since this scene would otherwise repeat one from the scene that wrote the files.
+    wait(1m)
+    tom = signed_in("tom")
+    mill = copy tom.send(Server.call_outs.list())[0].id
+    expect ask_for_code(tom.with_header("idempotency-key", "k1"), mill) == "4821"
+    kill()
+    start([])
+    expect readings_shown(ann) == [
+      "Opened by 2.10 m (Mon 1 Mar, 07:00)",
+      "Latest high reading 2.22 m (Mon 1 Mar, 08:00, their own)",
+      "Latest high reading 2.22 m (Mon 1 Mar, 08:00, their own)",
     ]
   })
 }
