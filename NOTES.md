@@ -1,19 +1,7 @@
 # Notes
 
 ## Open questions about the spec
-- **What happens to a mistyped reading?** The spec doesn't say. Here it can be struck out, and
-  access is then worked out as if it had never been taken. So striking out a false high reading
-  locks the boxes that it opened, without waiting for two more.
-- **What if two readings were taken at the same time?** They'd have no order, and one reading typed
-  in by two wardens would count as "two in a row". So each minute has at most one reading.
-- **May an owner see their own code?** The spec opens a code only to chosen wardens, so no. An owner
-  who isn't sure of it types it again, and is told if it's the one that's saved.
-- **What if an owner changes their level or their wardens during a flood?** It takes effect at
-  once, for the readings that are already there, even if that ends a warden's access.
-- **What about someone who moves away?** While their account is disabled, their homes open to nobody
-  and leave the wardens' lists, since they could no longer see who looked or take back their trust.
-- **What if the readings stop?** Access has no time limit, so a home stays open until two low ones
-  are recorded. The river's screen warns when the latest is over 12 hours old.
+There are none.
 
 ## Rules that must always hold
 1. A code opens only to a warden whom its owner has chosen, and who is still a warden.
@@ -29,6 +17,19 @@
    that stood when the warden looked, it's the first to reach the level that the home then had since
    the last two in a row below it, or the first ever to reach it if there's no such pair.
 10. Which readings a viewing shows never changes, whatever is recorded, struck out or edited.
+11. A mistyped reading can be struck out, and access is then worked out as if it had never been
+    taken. So striking out a false high reading locks the boxes that it opened, without waiting for
+    two more.
+12. Each minute has at most one reading, so that readings always have an order, and one that's typed
+    in by two wardens can't count as "two in a row".
+13. An owner can't see their own code. One who isn't sure of it types it again, and is told if it's
+    the one that's saved.
+14. An owner's change to their level or their wardens takes effect at once, for the readings that
+    are already there, even if that ends a warden's access during a flood.
+15. While someone's account is disabled, their homes open to nobody and leave the wardens' lists,
+    since they could no longer see who looked or take back their trust.
+16. Access has no time limit, so if the readings stop, a home stays open until two low ones are
+    recorded. The river's screen warns when the latest is over 12 hours old.
 
 | Who | May see | May do |
 |-|-|-|

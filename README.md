@@ -28,7 +28,7 @@ The rest is only tested, by `stet test --scripts`, mostly in scenes that run the
 - everything on the page, including the chart, and turning a typed date and time into a moment
 
 ## Finding your way
-NOTES.md has the rules, and the questions that the spec left open. In src/, start with threat.stet (when a home is threatened), opening.stet (revealing a code), access.stet (who may see what) and rules.stet (what every change has to keep). The page starts in site/src/app.stet.
+NOTES.md has the rules. In src/, start with threat.stet (when a home is threatened), opening.stet (revealing a code), access.stet (who may see what) and rules.stet (what every change has to keep). The page starts in site/src/app.stet.
 
 The page uses Stet's look, data tables, dialogs, menus, toasts, tooltips and icons. It leaves out three parts that might have fitted:
 - MultiSelect, since a village has few wardens, and tick boxes show them all at once to people who seldom use the form
