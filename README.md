@@ -14,7 +14,8 @@ Any coordinator can demote or disable another. None can see a code unless its ow
 `stet prove` shows these for every input. The proofs are about calls that don't panic, and take Stet's store and sign-in on trust.
 - A home counts as threatened exactly from when a reading reaches its level until two in a row fall below, going by the times that the readings are saved under. Saving each under the time that it was taken, and leaving out one that's struck out, are only tested.
 - Only one function can take a code out of its key box, which the compiler checks. It gives the code exactly when the caller is a warden whom the owner chose, the home is threatened and the owner hasn't left. It also adds a viewing of that code in that warden's name, and the code then counts as seen.
-- No change alters or removes a viewing.
+- Each new viewing is saved with the reading that began the threat, going by the home's level and the readings that stood at that moment. By those, the home was locked before that reading and has been open ever since. Picking the latest high reading is only tested.
+- No change alters or removes a viewing, and the function that lists a viewing's readings takes their levels and times from that viewing alone. The marks "their own" and "Later struck out" are only tested.
 - Only its owner can change or remove a home, or change its code.
 - Only a warden records a reading, in their own name and not for the future. No change alters or loses one, and only its warden or a coordinator strikes it out.
 - Only a chosen warden reports on a home, and only a coordinator changes a name.
@@ -25,6 +26,7 @@ The rest is only tested, by `stet test --scripts`, mostly in scenes that run the
 - that the viewing is on disk before the code is sent, even through a crash, and that a repeated request doesn't fetch the code again
 - that no reply gives a home's address, level, directions or code to the wrong person, even by a refusal
 - showing owners their viewings and reminders, and every email
+- that a viewing which was saved without "Opened by" is still shown, from the data in test/earlier_data
 - everything on the page, including the chart, and turning a typed date and time into a moment
 
 ## Finding your way
