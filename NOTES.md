@@ -46,7 +46,8 @@ There are none.
 - Nobody is their own warden. A coordinator is a warden too, and can be chosen like any other.
 - A warden who stands down loses access at once. If they're appointed again, the owners who hadn't
   unticked them still trust them.
-- Spaces and capitals make no difference to a code.
+- Spaces of any kind, capitals, wide characters and marks that can't be seen make no difference to a
+  code. One that has nothing else in it is refused.
 - A code that was seen stays seen, on any of that owner's homes, even if they go back to it later.
 - Removing a home removes its code and reports. Its viewings stay, each with a sealed copy of the
   code that was seen.

@@ -90,6 +90,16 @@ test "typing the saved code again changes nothing, however it's spaced" {
   })
 }
 
+test "a code that has nothing to see in it is refused" {
+  play(() => {
+    ann = joined("ann")
+    id = add_mill_cottage(ann, [])
+    expect ann.send(Server.homes.set_code(id, "\u{200b}")) fails e and e.kind is :invalid
+    expect ann.send(Server.homes.add(details("The Barn", 2.00, []), "\u{200b}")) fails e
+      and e.kind is :invalid
+  })
+}
+
 test "an account can have five homes, and no more" {
   play(() => {
     ann = joined("ann")

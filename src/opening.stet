@@ -28,7 +28,7 @@ pub fn open_key_box(edit db: State, edit tx: Tx, home_id: Str) -> Text {
       (old db).viewings.row((it.owner_id, id)) is none
         and db.viewings.row((it.owner_id, id)) is some(viewing)
         and (viewing.home_id, viewing.warden_id) == (home_id, old tx.user_id)
-        and viewing.code.read(private_rows.read_as(viewing.code.owner)) == result
+        and viewing.code.read(private_rows.read_as(viewing.code.owner))?.text == result
     }
   }
 
@@ -42,7 +42,7 @@ pub fn open_key_box(edit db: State, edit tx: Tx, home_id: Str) -> Text {
   threatened = access.writer(tx).threatened_home(db, home_id)
   viewing = viewing_of(db, tx, home_id, threatened)
   reader = private_rows.read_as(viewing.code.owner)
-  code = copy (viewing.code.read(reader) else panic("the reader is for its owner"))
+  code = copy (viewing.code.read(reader) else panic("the reader is for its owner")).text
   db.viewings.insert((threatened.owner_id, tx.new_id()), viewing)
   outbox.add(edit tx, emails.viewed(threatened, db.name_of(tx.user_id), tx.now))
   code

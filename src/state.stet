@@ -9,7 +9,7 @@ import server/saved_state
 import server/store
 import ../share/levels { Level }
 import ./alerts
-import ./key_box { KeyBox }
+import ./key_box { KeyBox, PlainCode }
 import ./roles
 import ./roles { Role }
 import ./threat { Danger }
@@ -56,7 +56,7 @@ pub data Home { owner_id: Text, details: HomeDetails }
 pub data Viewing {
   home_id: Text,
   address: Address,
-  code: Private<Text>,
+  code: Private<PlainCode>,
   warden_id: Text,
   viewed_at: Moment,
   latest_high: Reading,
@@ -113,7 +113,7 @@ pub fn State.key_box(self, home_id: Str) -> KeyBox {
 }
 
 // A code stays seen for good, on whichever of its owner's key boxes it's set.
-pub fn State.has_been_seen(self, owner_id: Str, code: Private<Text>) -> Bool {
+pub fn State.has_been_seen(self, owner_id: Str, code: Private<PlainCode>) -> Bool {
   claim result == any key: (Text, Text) { key.0 == owner_id and @viewings.row(key)?.code == code }
 
   @viewings.all().under(owner_id).to_list().any(((_, viewing)) => viewing.code == code)

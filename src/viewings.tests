@@ -57,6 +57,35 @@ test "the reminder lasts until a code is saved that no warden has seen" {
   })
 }
 
+test "a seen code isn't passed off as a new one by an odd space, or by what can't be seen" {
+  play(() => {
+    Village { ann, tom, mill, .. } = village()
+    read_gauge(tom, [2.10])
+    _ = ask_for_code(tom, mill)
+    for same in ["48\u{a0}21", "4821\t", "\u{feff}48\u{200b}21", "\u{ff14}821"] {
+      expect ann.send(Server.homes.set_code(mill, same)) is :unchanged and reminders(ann) == [true]
+    }
+
+    _ = ann.send(Server.homes.set_code(mill, "7350"))
+    expect ann.send(Server.homes.set_code(mill, "48\u{a0}21")) is :seen_before
+      and reminders(ann) == [true]
+  })
+}
+
+// The board wrote these files in a scene, when only an ordinary space was left out of a code. Tom
+// saw 7350 with a non-breaking space in it, and Ann cleared the reminder with a narrow one.
+const spaced_code_data: [(Str, [u8])] = embed "../test/spaced_code_data/"
+
+test "a code that was saved or seen with an odd space in it is the same as one without" {
+  play_on(spaced_code_data, () => {
+    ann = signed_in("ann").with_header("idempotency-key", "k1")
+    mill = copy ann.send(Server.homes.mine())[0].home.id
+    expect reminders(ann) == [true]
+    expect ann.send(Server.homes.set_code(mill, "7350")) is :unchanged
+    expect ask_for_code(signed_in("tom").with_header("idempotency-key", "k2"), mill) == "7350"
+  })
+}
+
 test "a seen code needs changing on each of its owner's boxes, but not on a neighbour's" {
   play(() => {
     (Village { ann, tom, mill, .. }, bo) = (village(), joined("bo"))

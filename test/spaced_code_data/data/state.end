@@ -1,0 +1,2 @@
+
+1323173771 12853 11 3 8716
