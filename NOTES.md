@@ -8,7 +8,8 @@ There are none.
 2. A code opens only while the river threatens that home. That begins when a reading reaches the
    owner's level, and ends only when two readings in a row fall below it.
 3. Readings count in the order that they were taken, whatever order they were typed in.
-4. Every viewing is recorded, with who looked and when. Nobody can change or remove that record.
+4. Every viewing is recorded, with who looked and when. Nobody can change or remove that record, and
+   it keeps the name that the warden had then.
 5. An owner is reminded to change a code that was viewed, until they save one that wasn't.
 6. Only its owner can change a home, its code, its level or its wardens.
 7. Only a warden can record a reading, in their own name, and never for a time that's still to come.
@@ -55,6 +56,8 @@ There are none.
   open. If they're the same reading, it's shown once, as "Opened by". Each has its level and time,
   and says whether it was that warden's own and whether it was struck out later.
 - A viewing that was saved without "Opened by" shows only its "Latest high reading".
+- A viewing that was saved without the warden's name shows the one that they had when the board
+  began to save names, however they're renamed after that.
 - A revealed code leaves the warden's screen after 15 minutes, or as soon as the page learns that
   they've lost access or that the code has changed. Each reveal is another viewing, even if its
   reply is lost.

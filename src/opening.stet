@@ -58,6 +58,7 @@ fn viewing_of(db: State, tx: Tx, home_id: Str, home: Home) -> Viewing {
     address: home.details.address,
     code: db.key_box(home_id).code,
     warden_id: tx.user_id,
+    warden_name: db.name_of(tx.user_id),
     viewed_at: tx.now,
     latest_high,
     latest_high_taken_at: taken_at,

@@ -66,6 +66,7 @@ Invitation is backend.Change {
   fn save(self, staff: Staff, edit db: State, edit tx: Tx) {
     member = password_reset.invite(edit tx, @email, members.as_staff(staff), database)
     members.set_role(edit tx, member.id, @role.rank(), members.as_staff(staff), database)
+    db.keep_name_on_viewings(member.id)
     db.people.put(member.id, state.Person { name: @name })
   }
 }
@@ -73,6 +74,7 @@ Invitation is backend.Change {
 export mutation rename(_: Staff, edit db: State, id: Text, change: Edit<UserName>) -> UserName {
   var person = db.people.get(id) else fail calls.not_found("That person has been removed.")
   person.name = change.over(person.name)
+  db.keep_name_on_viewings(id)
   db.people.put(id, person)
   person.name
 }
@@ -80,6 +82,7 @@ export mutation rename(_: Staff, edit db: State, id: Text, change: Edit<UserName
 // Removes someone who hasn't accepted, which ends their link and frees their address.
 export mutation withdraw(staff: Staff, edit db: State, edit tx: Tx, id: Text) {
   members.withdraw_invitation(edit tx, id, members.as_staff(staff), database)
+  db.keep_name_on_viewings(id)
   db.people.remove(id)
 }
 

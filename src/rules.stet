@@ -16,6 +16,7 @@ pub State is saved_state.Stored {
     State {
       gauge: _,
       people: _,
+      earlier_names: _,
       readings: _,
       struck_readings: _,
       homes: _,
@@ -66,6 +67,13 @@ pub State is saved_state.Stored {
       viewings.all_old_rows(before.viewings, _ => false),
     )
     proved require kept_viewings
+
+    kept_viewers =
+      tx.keeps_rule("the name on a viewing never changes", viewings_keep_their_names(before, after))
+    proved require kept_viewers
+    if not tx.skips_proof {
+      proved require owners_see_the_same_names(before, after)
+    }
 
     kept_reports = tx.keeps_rule(
       "only a chosen warden reports on a home, in their own name",
@@ -134,6 +142,8 @@ fn viewings_are_allowed(before: State, after: State, tx: saved_state.Tx) -> Bool
       and not before.has_left(home.owner_id)
       and before.threatens(home.details.level)
       and (owner_id, viewing.warden_id, viewing.viewed_at) == (home.owner_id, tx.user_id, tx.now)
+      and (viewing.warden_name, viewing.address)
+        == (before.name_of(tx.user_id), home.details.address)
       and before.key_boxes.get(viewing.home_id)?.code == viewing.code
   })
 }
@@ -145,6 +155,27 @@ fn viewings_name_their_readings(before: State, after: State) -> Bool {
     (began, reading) = viewing.opened_by else return false
     before.threatened_since(home.details.level) == began and before.readings.get(began) == reading
   })
+}
+
+// Only someone who is joining has no row in `people`.
+spec fn owners_see_the_same_names(before: State, after: State) -> Bool {
+  every key: (Text, Text) {
+    if before.viewings.row(key) is some(viewing) and before.people.has(viewing.warden_id) {
+      after.name_on(viewing) == before.name_on(viewing)
+    }
+  }
+}
+
+// This tests the same, but only for the people who have changed.
+fn viewings_keep_their_names(before: State, after: State) -> Bool {
+  after.earlier_names.all_changes(before.earlier_names, (id, _, _) => keeps_name(before, after, id))
+    and after.people.all_changes(before.people, (id, _, _) => keeps_name(before, after, id))
+}
+
+fn keeps_name(before: State, after: State, id: Str) -> Bool {
+  not before.people.has(id)
+    or after.earlier_name_of(id) == before.earlier_name_of(id)
+    or not before.has_unnamed_viewing(id)
 }
 
 fn reports_are_by_wardens(before: State, after: State, tx: saved_state.Tx) -> Bool {

@@ -1,6 +1,7 @@
 // What the server saves. Rows are held in memory, and each change is synced to a log on disk before
 // the reply is sent. rules.stet has the rules that every change has to follow.
 part gauge
+part names
 part rules
 
 import server/members
@@ -49,10 +50,11 @@ pub data HomeDetails {
 
 pub data Home { owner_id: Text, details: HomeDetails }
 
-// A viewing keeps the address, so that it still makes sense if the home is removed. It keeps the
-// code, so that its owner can be reminded for as long as they use that. And it keeps the reading
-// that began the threat and the latest to reach the home's level, so that a warden can't cover a
-// look by striking out one that opened the home or held it open.
+// A viewing keeps the address, so that it still makes sense if the home is removed, and the
+// warden's name, so that renaming them can't blame someone else. It keeps the code, so that its
+// owner can be reminded for as long as they use that. And it keeps the reading that began the
+// threat and the latest to reach the home's level, so that a warden can't cover a look by striking
+// out one that opened the home or held it open.
 pub data Viewing {
   home_id: Text,
   address: Address,
@@ -61,7 +63,10 @@ pub data Viewing {
   viewed_at: Moment,
   latest_high: Reading,
   latest_high_taken_at: Moment,
-  opened_by: (Moment, Reading)? = none,  // The earliest viewings were saved without it.
+
+  // The earliest viewings were saved without these.
+  opened_by: (Moment, Reading)? = none,
+  warden_name: Text? = none,
 }
 
 pub Viewing is store.Row {
@@ -75,6 +80,9 @@ pub data Report { warden_id: Text, made_at: Moment, news: News }
 pub type State {
   pub gauge: GaugeName = "",
   pub people: store.Table<Text, Person> = store.Table(),  // by account id
+
+  // The name on a warden's viewings that were saved without one, once they've been renamed.
+  pub earlier_names: store.Table<Text, Text> = store.Table(),  // by account id
 
   // By the minute when each was taken. So they're always in that order, and two can't tie.
   pub readings: store.Table<Moment, Reading> = store.Table(),
@@ -101,8 +109,6 @@ pub const store_options: saved_state.Options = saved_state.Options {
     top_role: Role.coordinator.rank(),  // so that one who leaves can be removed by another
   },
 }
-
-pub fn State.name_of(self, person_id: Str) -> Text { @people.get(person_id)?.name else "" }
 
 pub fn State.phone_of(self, person_id: Str) -> Phone { @people.get(person_id)?.phone else "" }
 

@@ -29,6 +29,7 @@ fn viewing_by(warden_id: Str, home_id: Str) -> Viewing {
     address: "Mill Cottage",
     code: key_box.sealed("ann", "4821"),
     warden_id,
+    warden_name: if warden_id == "tom" { "Tom" } else { "" },
     viewed_at: now,
     latest_high: reading_by("tom", 2.00),
     latest_high_taken_at: eleven,
@@ -141,6 +142,8 @@ test "the code of someone who has left isn't viewed" {
 test "a viewing says truly who saw which code and when, and goes to the home's owner" {
   true_one = viewing_by("tom", "mill")
   expect not may_add("tom", Viewing { ..true_one, warden_id: "una" })
+  expect not may_add("tom", Viewing { ..true_one, warden_name: each(some("Una"), none) })
+  expect not may_add("tom", Viewing { ..true_one, address: "Elsewhere" })
   expect not may_add("tom", Viewing { ..true_one, viewed_at: eleven })
   expect not may_add("tom", Viewing { ..true_one, code: key_box.sealed("ann", "0000") })
   expect not may_add("tom", true_one, owner_id: "tom")
@@ -161,6 +164,24 @@ test "a viewing is never changed or removed" {
   edited = Viewing { ..viewing_by("tom", "mill"), address: "Elsewhere" }
   expect not is_allowed(who, db => db.viewings.remove(("ann", "old")))
   expect not is_allowed(who, db => db.viewings.put(("ann", "old"), edited))
+}
+
+fn rename_tom(edit db: State) { db.people.put("tom", Person { name: "Una" }) }
+
+test "the name on a viewing never changes, even if it was saved without one" {
+  var before = village()
+  before.viewings.put(("ann", "old"), Viewing { ..viewing_by("tom", "mill"), warden_name: none })
+  expect not is_allowed_in(before, "cat", rename_tom)
+  expect not is_allowed_in(before, "cat", db => db.people.remove("tom"))
+  expect not is_allowed_in(before, "cat", db => db.earlier_names.put("tom", "Una"))
+  expect is_allowed_in(before, "cat", db => {
+    db.keep_name_on_viewings("tom")
+    rename_tom(edit db)
+  })
+
+  before.keep_name_on_viewings("tom")
+  rename_tom(edit before)
+  expect not is_allowed_in(before, "cat", db => db.earlier_names.remove("tom"))
 }
 
 test "only a chosen warden reports on a home, in their own name" {

@@ -28,7 +28,7 @@ export query mine(user: User, db: State) -> List<ListedViewing> {
   caller.own_viewings(db).map((((_, id), viewing)) => ListedViewing {
     id,
     viewed_at: viewing.viewed_at,
-    warden: db.name_of(viewing.warden_id),
+    warden: db.name_on(viewing),
     address: viewing.address,
     readings: shown_readings(db, viewing),
     is_code_in_use: codes_in_use.has(viewing.code),

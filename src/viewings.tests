@@ -1,4 +1,4 @@
-import calls { Seen }
+import calls { Edit, Seen }
 import tasks
 import test_tabs { BrowserTab, css }
 import server/scenarios { TestClient, kill, start, wait }
@@ -168,6 +168,40 @@ test "an owner sees who looked and why it was open, and clears the reminder" wit
     tab.click("Save code")
     expect column(tab, 5) == ["No longer saved", "No longer saved"]
     expect not tab.is_visible("Time to change your code.")
+  })
+}
+
+// ## The name that a viewing shows
+
+// The key keeps this from repeating a request of the scene that wrote test/earlier_data.
+fn rename(name: Str, from: Str, to: Str) {
+  admin = signed_in("admin").with_header("idempotency-key", "{from}-{to}")
+  _ = admin.send(Server.people.rename(people.id_of(admin, name), Edit.of(from, to)))
+}
+
+test "renaming a warden doesn't change who looked, even if two swap names" {
+  play(() => {
+    (Village { ann, tom, mill, .. }, una) = village_with_una()
+    read_gauge(tom, [2.10])
+    _ = (ask_for_code(tom, mill), ask_for_code(una, mill))
+    rename("tom", "tom", "una")
+    rename("una", "una", "tom")
+    expect who_looked(ann) == ["tom", "una"]
+    rename("tom", "una", "Thomas")
+    _ = ask_for_code(tom, mill)
+    kill()
+    start([])
+    expect who_looked(ann) == ["tom", "una", "Thomas"]
+  })
+}
+
+test "a viewing that was saved without a name keeps the one that it showed" {
+  play_on(earlier_data, () => {
+    rename("tom", "tom", "una")
+    rename("tom", "una", "Thomas")
+    kill()
+    start([])
+    expect who_looked(signed_in("ann")) == ["tom"]
   })
 }
 
