@@ -56,6 +56,7 @@ There are none.
   open. If they're the same reading, it's shown once, as "Opened by". Each has its level and time,
   and says whether it was that warden's own and whether it was struck out later.
 - A viewing that was saved without "Opened by" shows only its "Latest high reading".
+- If a warden has been renamed since a viewing, it also says what they're "now called".
 - A viewing that was saved without the warden's name shows the one that they had when the board
   began to save names, however they're renamed after that.
 - A revealed code leaves the warden's screen after 15 minutes, or as soon as the page learns that

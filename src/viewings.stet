@@ -9,6 +9,7 @@ pub data ListedViewing {
   key id: Text,
   viewed_at: Moment,
   warden: Text,
+  renamed_to: Text?,
   address: Text,
   readings: ShownReadings,
   is_code_in_use: Bool,
@@ -29,10 +30,17 @@ export query mine(user: User, db: State) -> List<ListedViewing> {
     id,
     viewed_at: viewing.viewed_at,
     warden: db.name_on(viewing),
+    renamed_to: renamed_to(db, viewing),
     address: viewing.address,
     readings: shown_readings(db, viewing),
     is_code_in_use: codes_in_use.has(viewing.code),
   })
+}
+
+// Without this, a coordinator could take another warden's name, look, and then change it back.
+fn renamed_to(db: State, viewing: Viewing) -> Text? {
+  name = db.name_of(viewing.warden_id)
+  if name == db.name_on(viewing) { none } else { name }
 }
 
 fn shown_readings(db: State, viewing: Viewing) -> ShownReadings {

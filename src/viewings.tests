@@ -195,6 +195,20 @@ test "renaming a warden doesn't change who looked, even if two swap names" {
   })
 }
 
+test "a coordinator can't hide a look by borrowing another warden's name for it" with test_tabs {
+  play(() => {
+    (Village { ann, tom, mill, .. }, admin) = (village(), signed_in("admin"))
+    change_home(ann, mill, home => home.warden_ids.push(people.id_of(admin, "admin")))
+    read_gauge(tom, [2.10])
+    _ = ask_for_code(tom, mill)
+    wait(1m)
+    rename("admin", "Coordinator", "tom")
+    _ = ask_for_code(admin, mill)
+    rename("admin", "tom", "Coordinator")
+    expect column(ann.open_tab("/homes"), 1) == ["tom (now called Coordinator)", "tom"]
+  })
+}
+
 test "a viewing that was saved without a name keeps the one that it showed" {
   play_on(earlier_data, () => {
     rename("tom", "tom", "una")

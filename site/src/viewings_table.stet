@@ -6,7 +6,7 @@ import ../../src/viewings { ListedViewing, ShownReading, ShownReadings }
 
 pub view ViewingsTable(viewings: List<ListedViewing>) {
   live columns = [
-    column("warden", "Warden"),
+    column("warden", "Warden", cell_class: "wrap"),
     column("viewed_at", "When"),
     column("address", "Home", cell_class: "wrap"),
     column("readings", "Readings", cell_class: "wrap", has_data: false),
@@ -17,7 +17,10 @@ pub view ViewingsTable(viewings: List<ListedViewing>) {
   <data_table.Table table={@table} label="Who has looked" empty="Nobody has seen your code.">
     view cell(viewing, field) {
       match field {
-        "warden" => "{viewing.warden}"
+        "warden" => {
+          "{viewing.warden}"
+          if viewing.renamed_to is some(name) { <span class="muted">" (now called {name})"</span> }
+        }
         "viewed_at" => "{date_and_time(viewing.viewed_at)}"
         "address" => "{viewing.address}"
         "readings" => <Readings readings={viewing.readings}/>
