@@ -17,6 +17,16 @@ pub data ListedHome { home: OwnHome, danger: Danger, reports: List<ListedReport>
 const most_homes = 5
 
 export query mine(user: User, db: State) -> List<ListedHome> {
+  // The list has each of the caller's homes and no others, and each reminds them exactly while its
+  // code is one that was viewed.
+  claim succeeds and every id: Text {
+    (db.homes.row(id)?.owner_id == user.id) == result.any(listed => listed.home.id == id)
+  }
+
+  claim succeeds and every listed in result {
+    listed.home.needs_new_code == db.has_viewed_code(listed.home.id)
+  }
+
   access.reader(user).own_homes(db).map(((id, home)) => ListedHome {
     home: shown(db, id, home),
     danger: db.danger(home.details.level),
@@ -25,6 +35,9 @@ export query mine(user: User, db: State) -> List<ListedHome> {
 }
 
 export query one(user: User, db: State, id: Text) -> OwnHome {
+  claim succeeds == (db.homes.row(id)?.owner_id == user.id)
+  claim if succeeds { result.needs_new_code == db.has_viewed_code(id) }
+
   shown(db, id, access.reader(user).own_home(db, id))
 }
 
@@ -38,6 +51,11 @@ fn shown(db: State, id: Str, home: Home) -> OwnHome {
 }
 
 export mutation add(edit db: State, edit tx: Tx, details: HomeDetails, code: Code) -> Text {
+  claim if succeeds {
+    db.homes.row(result) == Home { owner_id: old tx.user_id, details }
+      and db.key_boxes.row(result)?.code == key_box.sealed(old tx.user_id, code)
+  }
+
   if access.writer(tx).own_homes(db).size >= most_homes {
     fail calls.invalid("One account can have up to {most_homes} homes.")
   }
@@ -78,6 +96,19 @@ fn check_choice(tx: Tx, chosen: [Text], chosen_before: [Text]) {
 pub type CodeOutcome = saved | seen_before | unchanged
 
 export mutation set_code(edit db: State, edit tx: Tx, id: Text, code: Code) -> CodeOutcome {
+  // An owner can always save a new code, and is only told that it's a fresh one if the reminder
+  // has gone.
+  claim succeeds
+    == ((old db).homes.row(id)?.owner_id == old tx.user_id
+      and key_box.sealed(old tx.user_id, code) returns _)
+  claim if succeeds {
+    db.key_boxes.row(id)?.code == key_box.sealed(old tx.user_id, code)
+  }
+
+  claim if succeeds and result is not :unchanged {
+    db.has_viewed_code(id) == (result is :seen_before)
+  }
+
   _ = access.writer(tx).own_home(db, id)
   (box, new_code) = (db.key_box(id), key_box.sealed(tx.user_id, code))
   if new_code == box.code { return :unchanged }

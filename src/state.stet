@@ -125,6 +125,15 @@ pub fn State.has_been_seen(self, owner_id: Str, code: Private<PlainCode>) -> Boo
   @viewings.all().under(owner_id).to_list().any(((_, viewing)) => viewing.code == code)
 }
 
+// Rule 5 in the notes' words: the code that's saved for this home is one that was viewed.
+pub spec fn State.has_viewed_code(self, home_id: Str) -> Bool {
+  @homes.row(home_id) is some(home)
+    and @key_boxes.row(home_id) is some(box)
+    and any key: (Text, Text) {
+      key.0 == home.owner_id and @viewings.row(key)?.code == box.code
+    }
+}
+
 pub fn State.needs_new_code(self, home_id: Str, home: Home) -> Bool {
   @has_been_seen(home.owner_id, @key_box(home_id).code)
 }

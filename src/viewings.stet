@@ -24,8 +24,35 @@ pub data ShownReading { level: Level, taken_at: Moment, is_their_own: Bool, is_s
 
 // Includes those of homes that have since been removed.
 export query mine(user: User, db: State) -> List<ListedViewing> {
+  // The list has each of this owner's viewings, just once, and nobody else's.
+  claim succeeds and every id: Text {
+    (db.viewings.row((user.id, id)) is not none) == result.any(listed => listed.id == id)
+  }
+
+  claim succeeds and every i in 0..result.size {
+    every j in 0..i { result[i].id != result[j].id }
+  }
+
+  claim succeeds and every listed in result {
+    db.viewings.row((user.id, listed.id)) is some(viewing) and tells_of(db, viewing, listed)
+  }
+
+  // "Still in use" means that one of the owner's key boxes has the code that was seen.
+  claim succeeds and every listed in result {
+    listed.is_code_in_use == any home_id: Text {
+      db.homes.row(home_id)?.owner_id == user.id
+        and db.key_boxes.row(home_id)?.code == db.viewings.row((user.id, listed.id))?.code
+    }
+  }
+
   caller = access.reader(user)
   codes_in_use = caller.own_homes(db).map(((id, _)) => db.key_box(id).code)
+  prove every id: Text {
+    if db.homes.row(id)?.owner_id == user.id {
+      db.key_boxes.row(id) is some(box) and codes_in_use.has(box.code)
+    }
+  }
+
   caller.own_viewings(db).map((((_, id), viewing)) => ListedViewing {
     id,
     viewed_at: viewing.viewed_at,
@@ -35,6 +62,14 @@ export query mine(user: User, db: State) -> List<ListedViewing> {
     readings: shown_readings(db, viewing),
     is_code_in_use: codes_in_use.has(viewing.code),
   })
+}
+
+spec fn tells_of(db: State, viewing: Viewing, listed: ListedViewing) -> Bool {
+  (listed.viewed_at, listed.address) == (viewing.viewed_at, viewing.address)
+    and listed.warden == db.name_on(viewing)
+    and (if viewing.warden_name is some(name) { listed.warden == name })
+    and (listed.renamed_to else listed.warden) == db.name_of(viewing.warden_id)
+    and listed.readings == shown_readings(db, viewing)
 }
 
 // Without this, a coordinator could take another warden's name, look, and then change it back.

@@ -17,6 +17,12 @@ pub data WatchedHome {
 
 // Gives the lowest first.
 export query homes(user: User, db: State) -> List<WatchedHome> {
+  // Every screen reminds an owner of each of their homes whose code was viewed, and of no other.
+  claim succeeds and every id: Text {
+    (db.homes.row(id)?.owner_id == user.id and db.has_viewed_code(id))
+      == result.any(home => home.id == id and home.needs_new_code)
+  }
+
   caller = access.reader(user)
   entrusted = caller.entrusted_homes(db).map(((id, home)) => watched(db, id, home))
   own = caller.own_homes(db).map(((id, home)) => WatchedHome {
@@ -24,6 +30,12 @@ export query homes(user: User, db: State) -> List<WatchedHome> {
     is_own: true,
     needs_new_code: db.needs_new_code(id, home),
   })
+
+  prove every id: Text {
+    if db.homes.row(id)?.owner_id == user.id and db.has_viewed_code(id) {
+      own.any(home => home.id == id and home.needs_new_code)
+    }
+  }
 
   (own + entrusted).sorted_by(home => home.level)
 }
