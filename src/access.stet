@@ -42,7 +42,10 @@ pub fn Caller.reading_to_strike_out(self, db: State, taken_at: Moment, id: Str) 
 // ## An owner's homes
 
 pub fn Caller.own_homes(self, db: State) -> List<(Text, Home)> {
-  claim every (id, home) in result { home.owner_id == @id and identical(db.homes.row(id), some(home)) }
+  claim every (id, home) in result {
+    home.owner_id == @id and identical(db.homes.row(id), some(home))
+  }
+
   claim every id: Text {
     if db.homes.row(id)?.owner_id == @id { result.any(((found, _)) => found == id) }
   }
@@ -57,7 +60,10 @@ pub fn Caller.own_home(self, db: State, id: Str) -> Home {
 }
 
 pub fn Caller.own_viewings(self, db: State) -> List<((Text, Text), Viewing)> {
-  claim every (key, viewing) in result { key.0 == @id and identical(db.viewings.row(key), some(viewing)) }
+  claim every (key, viewing) in result {
+    key.0 == @id and identical(db.viewings.row(key), some(viewing))
+  }
+
   claim every id: Text {
     if db.viewings.row((@id, id)) is not none { result.any(((key, _)) => key.1 == id) }
   }

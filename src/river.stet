@@ -6,7 +6,9 @@ import ../share/levels { Height, Level, metres }
 import ../share/spans { Span }
 import ../share/village_time
 import ./access
+import ./roles
 import ./state { GaugeName, Reading, State, StruckReading }
+import ./threat
 
 pub data ListedReading {
   key id: Text,
@@ -48,21 +50,55 @@ export query latest(_: User, db: State) -> Latest? {
 
 // Gives them in the order that they were taken, including those that have been struck out.
 export query readings(user: User, db: State, now: Now, span: Span) -> List<ListedReading> {
+  // Each reading in the span is listed with its own time and level, and a struck one says by whom.
+  claim succeeds and every (taken_at, reading) in db.readings.entries() {
+    if taken_at >= now - span.length {
+      result.any(it => lists(it, taken_at, reading) and it.struck_by is none)
+    }
+  }
+
+  claim succeeds and every (_, struck) in db.struck_readings.entries() {
+    if struck.taken_at >= now - span.length { result.any(it => lists_as_struck(db, it, struck)) }
+  }
+
+  // The chart draws only those that stand, and in the order that they were taken.
+  claim succeeds and every it in result {
+    if it.struck_by is none { db.readings.row(it.taken_at)?.level == it.level }
+  }
+
+  claim succeeds and every i in 1..result.size { result[i - 1].taken_at <= result[i].taken_at }
+
   (caller, start) = (access.reader(user), now - span.length)
   standing = db.readings.all().from(start).to_list().map(((taken_at, reading)) => ListedReading {
     ..listed(db, taken_at, reading),
     may_strike_out: caller.may_strike_out(reading),
   })
 
-  struck = db.struck_readings.all()
-    .values()
-    .filter(it => it.taken_at >= start)
-    .map(it => ListedReading {
+  (struck_since(db, start) + standing).sorted_by(reading => reading.taken_at)
+}
+
+fn struck_since(db: State, start: Moment) -> List<ListedReading> {
+  claim every (_, struck) in db.struck_readings.entries() {
+    if struck.taken_at >= start { result.any(it => lists_as_struck(db, it, struck)) }
+  }
+
+  claim every it in result { it.struck_by is not none }
+
+  db.struck_readings.all()
+    .to_list()
+    .filter(((_, it)) => it.taken_at >= start)
+    .map(((_, it)) => ListedReading {
       ..listed(db, it.taken_at, it.reading),
       struck_by: db.name_of(it.struck_by),
     })
+}
 
-  (struck + standing).sorted_by(reading => reading.taken_at)
+spec fn lists_as_struck(db: State, it: ListedReading, struck: StruckReading) -> Bool {
+  lists(it, struck.taken_at, struck.reading) and it.struck_by == db.name_of(struck.struck_by)
+}
+
+spec fn lists(it: ListedReading, taken_at: Moment, reading: Reading) -> Bool {
+  (it.id, it.taken_at, it.level) == (reading.id, taken_at, reading.level)
 }
 
 fn listed(db: State, taken_at: Moment, reading: Reading) -> ListedReading {
@@ -76,6 +112,23 @@ fn listed(db: State, taken_at: Moment, reading: Reading) -> ListedReading {
 
 // With no `taken_at` it was taken just now, by the server's clock, since a phone's may be wrong.
 export mutation record(edit db: State, edit tx: Tx, level: Level, taken_at: Moment?) {
+  spec given = taken_at else old tx.now
+  spec its_minute = given.round_down(1m)
+
+  // A warden's reading is accepted for any free minute of the last 30 days.
+  claim succeeds
+    == (roles.is_warden(old tx.role)
+      and old tx.now - 720h <= its_minute <= old tx.now
+      and (old db).readings.row(its_minute) is none)
+
+  // It's saved with the level given, under the minute when it was taken, and nothing else changes.
+  claim if succeeds {
+    its_minute <= given < its_minute + 1m
+      and db.readings.row(its_minute)?.level == level
+      and db.readings.differs_only_at((old db).readings, its_minute)
+      and identical(db, State { ..old db, readings: db.readings })
+  }
+
   access.writer(tx).check_warden()
   minute = (taken_at else tx.now).round_down(1m)
   check_time(db, minute, tx.now)
@@ -85,6 +138,24 @@ export mutation record(edit db: State, edit tx: Tx, level: Level, taken_at: Mome
 
 // A reading never changes, so its id is enough to say what the warden saw.
 export mutation strike_out(edit db: State, edit tx: Tx, taken_at: Moment, id: Text) {
+  spec target = (old db).readings.row(taken_at)
+
+  // Its warden or a coordinator can always strike out a reading that stands.
+  claim succeeds
+    == (target is some(it)
+      and it.id == id
+      and (old db).struck_readings.row(id) is none
+      and (roles.is_coordinator(old tx.role)
+        or (roles.is_warden(old tx.role) and it.recorded_by == old tx.user_id)))
+
+  // Access is then worked out from all the other readings, as if it had never been taken.
+  claim if succeeds {
+    every level: Level {
+      others = (old db).readings.entries().filter(((at, _)) => at != taken_at)
+      db.threatens(level) == threat.follows_rule(others.map(((_, it)) => it.level), level)
+    }
+  }
+
   reading = access.writer(tx).reading_to_strike_out(db, taken_at, id)
   db.readings.remove(taken_at)
   db.struck_readings.insert(id, StruckReading { taken_at, reading, struck_by: tx.user_id })

@@ -114,6 +114,12 @@ fn readings_are_by_wardens(before: State, after: State, tx: saved_state.Tx) -> B
 
 fn readings_are_kept(before: State, after: State, tx: saved_state.Tx) -> Bool {
   after.struck_readings.all_old_rows(before.struck_readings, _ => false)
+    and after.struck_readings.all_changes(before.struck_readings, (id, _, new_struck) => {
+      struck = new_struck else return true
+      struck.reading.id == id
+        and before.readings.get(struck.taken_at) == struck.reading
+        and not after.readings.has(struck.taken_at)
+    })
     and after.readings.all_changes(before.readings, (taken_at, old_reading, new_reading) => {
       reading = old_reading else return true
       is_theirs = roles.is_warden(tx.role) and reading.recorded_by == tx.user_id

@@ -97,6 +97,17 @@ test "a reading is never altered or lost, but its warden or a coordinator can st
   expect not is_allowed("cat", db => db.struck_readings.remove("mistake"))
 }
 
+test "a reading that's listed as struck out did stand, and no longer does" {
+  made_up = StruckReading { taken_at: now, reading: reading_by("una", 9.50), struck_by: "cat" }
+  standing = StruckReading { taken_at: eleven, reading: reading_by("tom", 2.00), struck_by: "cat" }
+  expect not is_allowed("cat", db => db.struck_readings.put(made_up.reading.id, made_up))
+  expect not is_allowed("cat", db => db.struck_readings.put(standing.reading.id, standing))
+  expect not is_allowed("cat", db => {
+    strike_out(edit db, "cat")
+    db.struck_readings.put("again", StruckReading { ..standing, struck_by: "una" })
+  })
+}
+
 fn set_code(edit db: State, code: key_box.Code) {
   _ = db.key_boxes.update("mill", box => { box.code = key_box.sealed("ann", code) })
 }
