@@ -62,8 +62,8 @@ There are none.
 - A revealed code leaves the warden's screen after 15 minutes, or as soon as the page learns that
   they've lost access or that the code has changed. Each reveal is another viewing, even if its
   reply is lost.
-- Reports are made only while a home is threatened. Its owner sees the latest six, and its wardens
-  see those of them that were made since this threat began.
+- Reports are made only while a home is threatened, and can't be changed. Its owner sees the latest
+  six, and its wardens see those of them that were made since this threat began.
 - Wardens are emailed when homes open to them, with no addresses. One owner's own edits email a
   warden at most once an hour.
 - Owners are emailed when the river opens or locks their home, at each viewing, and when barriers

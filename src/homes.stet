@@ -121,5 +121,5 @@ export mutation remove(edit db: State, edit tx: Tx, seen: Seen<OwnHome>) {
   seen.check_unchanged(shown(db, id, access.writer(tx).own_home(db, id)))
   db.homes.remove(id)
   db.key_boxes.remove(id)
-  for key in db.reports.all().under(id).keys() { db.reports.remove(key) }
+  _ = db.reports.remove_range(:under(id))
 }

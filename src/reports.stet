@@ -3,11 +3,25 @@ import server/backend { Tx }
 import ./access
 import ./emails
 import ./outbox
+import ./roles
 import ./state { News, Report, State }
 
 pub data ListedReport { key id: Text, warden: Text, made_at: Moment, news: News }
 
 export mutation add(edit db: State, edit tx: Tx, home_id: Text, news: News) {
+  // The rules would be kept by refusing every report, so this says when one is taken.
+  claim succeeds
+    == (roles.is_warden(old tx.role)
+      and (old db).homes.row(home_id) is some(it)
+      and it.details.warden_ids.has(old tx.user_id)
+      and not (old db).has_left(it.owner_id)
+      and (old db).threatens(it.details.level))
+  claim if succeeds {
+    any id: Text {
+      (old db).reports.row((home_id, id)) is none and db.reports.row((home_id, id))?.news == news
+    }
+  }
+
   home = access.writer(tx).threatened_home(db, home_id)
   db.reports.insert((home_id, tx.new_id()), Report { warden_id: tx.user_id, made_at: tx.now, news })
   if emails.reported(home, db.name_of(tx.user_id), news) is some(email) {

@@ -76,10 +76,16 @@ pub State is saved_state.Stored {
     }
 
     kept_reports = tx.keeps_rule(
-      "only a chosen warden reports on a home, in their own name",
+      "only a chosen warden reports on a home, in their own name, while it's threatened",
       reports_are_by_wardens(before, after, tx),
     )
     proved require kept_reports
+
+    kept_news = tx.keeps_rule(
+      "a report is never changed, and is only removed with its home",
+      reports_are_kept(before, after),
+    )
+    proved require kept_news
   }
 
   fn invariants(before: State, after: State, edit checks: saved_state.Checks) {
@@ -139,14 +145,19 @@ fn homes_are_their_owners(before: State, after: State, tx: saved_state.Tx) -> Bo
     })
 }
 
+// This doesn't ask access.stet, or a mistake there would change the rules along with the code.
+fn may_go_in(db: State, tx: saved_state.Tx, home: Home) -> Bool {
+  roles.is_warden(tx.role)
+    and home.details.warden_ids.has(tx.user_id)
+    and not db.has_left(home.owner_id)
+    and db.threatens(home.details.level)
+}
+
 fn viewings_are_allowed(before: State, after: State, tx: saved_state.Tx) -> Bool {
   after.viewings.all_changes(before.viewings, ((owner_id, _), _, new_viewing) => {
     viewing = new_viewing else return true
     home = before.homes.get(viewing.home_id) else return false
-    roles.is_warden(tx.role)
-      and home.details.warden_ids.has(tx.user_id)
-      and not before.has_left(home.owner_id)
-      and before.threatens(home.details.level)
+    may_go_in(before, tx, home)
       and (owner_id, viewing.warden_id, viewing.viewed_at) == (home.owner_id, tx.user_id, tx.now)
       and (viewing.warden_name, viewing.address)
         == (before.name_of(tx.user_id), home.details.address)
@@ -188,8 +199,12 @@ fn reports_are_by_wardens(before: State, after: State, tx: saved_state.Tx) -> Bo
   after.reports.all_changes(before.reports, ((home_id, _), _, new_report) => {
     report = new_report else return true
     home = before.homes.get(home_id) else return false
-    roles.is_warden(tx.role)
-      and home.details.warden_ids.has(tx.user_id)
-      and report.warden_id == tx.user_id
+    may_go_in(before, tx, home) and (report.warden_id, report.made_at) == (tx.user_id, tx.now)
+  })
+}
+
+fn reports_are_kept(before: State, after: State) -> Bool {
+  after.reports.all_changes(before.reports, ((home_id, _), old_report, new_report) => {
+    old_report is none or (new_report is none and not after.homes.has(home_id))
   })
 }

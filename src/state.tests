@@ -202,6 +202,32 @@ test "only a chosen warden reports on a home, in their own name" {
   expect is_allowed("tom", db => db.reports.put(("mill", "1"), own)) == (who == "tom")
 }
 
+test "a report is only made while its home is open, and says truly when" {
+  report = Report { warden_id: "tom", made_at: now, news: :fitted }
+  expect not is_allowed("tom", db => db.reports.put((each("hill", "sold", "gone"), "1"), report))
+  expect not is_allowed("tom", db => db.reports.put(("mill", "1"), Report {
+    ..report,
+    made_at: eleven,
+  }))
+}
+
+test "a report is never changed, and is only removed with its home" {
+  report = Report { warden_id: "una", made_at: eleven, news: :problem("I broke a window.") }
+  var before = village()
+  before.reports.insert(("mill", "1"), report)
+  rewritten = Report { warden_id: "tom", made_at: now, news: :fitted }
+  expect not is_allowed_in(before, "tom", db => db.reports.put(("mill", "1"), rewritten))
+  expect not is_allowed_in(
+    before,
+    each("ann", "tom", "cat"),
+    db => db.reports.remove(("mill", "1")),
+  )
+  expect is_allowed_in(before, "ann", db => {
+    remove_mill(edit db)
+    db.reports.remove(("mill", "1"))
+  })
+}
+
 test "a reading that's typed in late counts from when it was taken" {
   var db = village()
   db.readings.insert(march(1, "11:40"), reading_by("tom", 1.50))
