@@ -4,6 +4,7 @@ import ../share/levels { Level }
 import ./access
 import ./opening
 import ./reports { ListedReport }
+import ./roles
 import ./state { Home, State }
 import ./threat { Danger }
 
@@ -26,11 +27,29 @@ pub data Entry {
 
 // Gives them in the order that the river would reach them.
 export query list(user: User, db: State) -> List<CallOut> {
+  // privacy.stet would be satisfied by an empty list, so this says what a warden is told.
+  claim succeeds == roles.is_warden(user.role)
+  claim if succeeds {
+    every (id, home) in db.homes.entries() {
+      if home.details.warden_ids.has(user.id) and not db.has_left(home.owner_id) {
+        result.any(listed => listed.id == id and tells_of(db, home, listed))
+      }
+    }
+  }
+
   caller = access.reader(user)
   caller.check_warden()
-  caller.entrusted_homes(db)
-    .map(((id, home)) => call_out(db, id, home))
-    .sorted_by(it => (it.level, it.address[..]))
+  call_outs_for(caller, db).sorted_by(it => (it.level, it.address[..]))
+}
+
+spec fn tells_of(db: State, home: Home, listed: CallOut) -> Bool {
+  (listed.address, listed.level) == (home.details.address, home.details.level)
+    and (listed.entry is not none) == db.threatens(home.details.level)
+    and if listed.entry is some(it) { it.directions == home.details.directions }
+}
+
+pub fn call_outs_for(caller: access.Caller, db: State) -> List<CallOut> {
+  caller.entrusted_homes(db).map(((id, home)) => call_out(db, id, home))
 }
 
 fn call_out(db: State, id: Str, home: Home) -> CallOut {

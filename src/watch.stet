@@ -15,7 +15,6 @@ pub data WatchedHome {
   needs_new_code: Bool = false,
 }
 
-// Gives the lowest first.
 export query homes(user: User, db: State) -> List<WatchedHome> {
   // Every screen reminds an owner of each of their homes whose code was viewed, and of no other.
   claim succeeds and every id: Text {
@@ -24,20 +23,28 @@ export query homes(user: User, db: State) -> List<WatchedHome> {
   }
 
   caller = access.reader(user)
-  entrusted = caller.entrusted_homes(db).map(((id, home)) => watched(db, id, home))
-  own = caller.own_homes(db).map(((id, home)) => WatchedHome {
+  lowest_first(own(caller, db) + entrusted(caller, db))
+}
+
+fn lowest_first(unsorted: [WatchedHome]) -> List<WatchedHome> {
+  unsorted.sorted_by(home => home.level)
+}
+
+pub fn own(caller: access.Caller, db: State) -> List<WatchedHome> {
+  claim every id: Text {
+    (db.homes.row(id)?.owner_id == caller.id and db.has_viewed_code(id))
+      == result.any(home => home.id == id and home.needs_new_code)
+  }
+
+  caller.own_homes(db).map(((id, home)) => WatchedHome {
     ..watched(db, id, home),
     is_own: true,
     needs_new_code: db.needs_new_code(id, home),
   })
+}
 
-  prove every id: Text {
-    if db.homes.row(id)?.owner_id == user.id and db.has_viewed_code(id) {
-      own.any(home => home.id == id and home.needs_new_code)
-    }
-  }
-
-  (own + entrusted).sorted_by(home => home.level)
+pub fn entrusted(caller: access.Caller, db: State) -> List<WatchedHome> {
+  caller.entrusted_homes(db).map(((id, home)) => watched(db, id, home))
 }
 
 fn watched(db: State, id: Str, home: Home) -> WatchedHome {
