@@ -21,6 +21,9 @@ import ./state { database }
 // No other code can look inside a saved code, so no query, email or log line can show one.
 claim never uses private_rows.read_as except [opening.open_key_box]
 
+// Nor can it put one in an index, which any query could search.
+claim never uses private_rows.Private.read_for_index
+
 fn main() {
   system.private_file_modes()  // so that this machine's other users can't read what it saves
   host = settings.host("HOST") else "127.0.0.1"

@@ -49,6 +49,13 @@ pub fn open_key_box(edit db: State, edit tx: Tx, home_id: Str) -> Text {
 }
 
 fn viewing_of(db: State, tx: Tx, home_id: Str, home: Home) -> Viewing {
+  // A false reading that held the home open is on the record, even once it's struck out.
+  claim db.readings.row(result.latest_high_taken_at) == result.latest_high
+    and result.latest_high.level >= home.details.level
+    and every (taken_at, reading) in db.readings.entries() {
+      taken_at <= result.latest_high_taken_at or reading.level < home.details.level
+    }
+
   high_readings = db.last_two_readings().filter(((_, it)) => it.level >= home.details.level)
   (taken_at, latest_high) = high_readings.first() else panic("the home is threatened")
   began = db.threatened_since(home.details.level) else panic("the home is threatened")

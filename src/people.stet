@@ -99,6 +99,9 @@ export mutation set_disabled(
   id: Text,
   is_disabled: Bool,
 ) {
+  // The rules keep a home shut by `has_left`, and can't see whether the account is disabled.
+  claim if succeeds and db.people.has(id) { db.has_left(id) == is_disabled }
+
   _ = db.people.update(id, person => { person.has_left = is_disabled })
   if is_disabled {
     members.disable(edit tx, id, members.as_staff(staff), database)
