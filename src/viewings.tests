@@ -1,4 +1,5 @@
 import calls { Edit, Seen }
+import sim
 import tasks
 import test_tabs { BrowserTab, css }
 import server/scenarios { TestClient, kill, start, wait }
@@ -127,15 +128,38 @@ test "if wardens look while the owner changes the code, she's reminded just if o
   })
 }
 
-test "a code never gets out unrecorded, even if the server crashes or its disk fails" {
+// One simulation has too many faults for a run to try them all, so three tests share them out.
+fn reveal_despite(faults: [sim.FaultKind] = sim.FaultKind.all, except: [sim.FaultKind] = []) {
   play(() => {
     Village { ann, tom, mill, .. } = village()
     read_gauge(tom, [2.10])
-    reply = simulate(() => tom.post_call(Server.call_outs.reveal_code(mill)))
-    if reply.body.contains(`"4821"`) {
-      expect who_looked(ann) == ["tom"] and reminders(ann) == [true]
-    }
+    since = scenarios.checkpoint()
+    reply = simulate(
+      only: faults,
+      except: except,
+      () => tom.post_call(Server.call_outs.reveal_code(mill)),
+    )
+    is_recorded = who_looked(ann) == ["tom"]
+    expect is_recorded or (who_looked(ann).is_empty() and not reply.body.contains(`"4821"`))
+
+    // The reminder and the email go with the record, whether or not the code arrived.
+    expect reminders(ann) == [is_recorded]
+    wait(15m)
+    mail = since.outgoing_calls("MAIL ann@example.com")
+    expect mail.any(call => call.body.contains("tom saw the code")) == is_recorded
   })
+}
+
+test "a code never gets out unrecorded, even if the server crashes or loses power" {
+  reveal_despite(faults: [:crash, :power_loss])
+}
+
+test "a code never gets out unrecorded, even if the disk fails or is slow" {
+  reveal_despite(faults: [:error, :slow])
+}
+
+test "a code never gets out unrecorded, whatever else goes wrong" {
+  reveal_despite(except: [:crash, :power_loss, :error, :slow])
 }
 
 test "an owner sees who looked and why it was open, and clears the reminder" with test_tabs {
