@@ -1,3 +1,4 @@
+import calls { Edit }
 import server/access_test { Customer }
 import server/scenarios { Reply, TestClient, anonymous }
 import server/two_worlds
@@ -41,6 +42,8 @@ test "only a coordinator can tell what someone's email address is" with scenario
       () => admin.post_call(Server.people.invite("Ann", "ann@example.com", :householder)),
       () => admin.post_call(Server.people.invite("Ann", "amy@example.com", :householder)),
     )
+
+    for caller in [admin, bo, anonymous()] { name_gauge(caller) }
   })
 }
 
@@ -57,7 +60,10 @@ test "nobody else can tell where a home is or what its level is, even in a flood
       () => ann.post_call(Server.homes.add(details("The Old Barn", 2.10, [tom_id]), "7350")),
     )
 
-    for outsider in outsiders { guess_code(outsider, added) }
+    for outsider in outsiders {
+      guess_code(outsider, added)
+      name_gauge(outsider)
+    }
   })
 }
 
@@ -82,6 +88,11 @@ test "until the river rises, a chosen warden can't tell a home's code or directi
 // An owner is told if they type the code that's saved, so nobody else must get that far.
 fn guess_code(outsider: TestClient, added: Reply) {
   _ = outsider.post_call(Server.homes.set_code(added.text_at(""), "4821"))
+}
+
+// two_worlds can't make up this call by itself.
+fn name_gauge(caller: TestClient) {
+  _ = caller.post_call(Server.river.name_gauge(Edit.of("", "Mill Bridge")))
 }
 
 const only_for_wardens =

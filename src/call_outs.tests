@@ -94,6 +94,17 @@ test "a warden loses the code as soon as they're unticked or stood down, or the 
   })
 }
 
+test "a warden whose account is disabled loses the code and the list at once" {
+  play(() => {
+    Village { tom, tom_id, mill, .. } = village()
+    read_gauge(tom, [2.20])
+    expect ask_for_code(tom, mill) == "4821"
+    signed_in("admin").send(Server.people.set_disabled(tom_id, true))
+    expect tom.send(Server.call_outs.reveal_code(mill)) fails e and e.kind is :signed_out
+    expect tom.send(Server.call_outs.list()) fails e and e.kind is :signed_out
+  })
+}
+
 test "the home of someone who has left is off the wardens' lists, and stays shut" {
   play(() => {
     (Village { tom, mill, .. }, admin) = (village(), signed_in("admin"))
