@@ -61,15 +61,18 @@ spec fn is_kept(point: Int) -> Bool {
 
 // Otherwise a seen code could pass for a new one.
 pub proof fn spaces_make_no_difference(
-  spaced: Str,
-  joined: Str,
+  owner_id: Str,
+  spaced: Code,
+  joined: Code,
   start: Str,
   space: Char,
   end: Str,
 ) {
   require space.is_space() and spaced == "{start}{space}{end}" and joined == "{start}{end}"
 
-  claim plain(spaced) == plain(joined)
+  claim if sealed(owner_id, spaced) returns one and sealed(owner_id, joined) returns other {
+    one == other
+  }
 
   utf8_push(start, Int(space))
   utf8_chars_join(start, end)
