@@ -1,7 +1,8 @@
 # Notes
 
 ## Open questions about the spec
-There are none.
+- Should two wardens be allowed the same name? Today a coordinator can give anyone any name, since a
+  village may have two John Smiths. An owner can't tell their viewings apart while they share it.
 
 ## Rules that must always hold
 1. A code opens only to a warden whom its owner has chosen, and who is still a warden.
@@ -56,7 +57,8 @@ There are none.
   open. If they're the same reading, it's shown once, as "Opened by". Each has its level and time,
   and says whether it was that warden's own and whether it was struck out later.
 - A viewing that was saved without "Opened by" shows only its "Latest high reading".
-- If a warden has been renamed since a viewing, it also says what they're "now called".
+- If a warden has been renamed since a viewing, it also says what they're "now called". Readings and
+  reports give just their present name.
 - A viewing that was saved without the warden's name shows the one that they had when the board
   began to save names, however they're renamed after that.
 - A revealed code leaves the warden's screen after 15 minutes, or as soon as the page learns that

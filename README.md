@@ -11,26 +11,42 @@ Open http://127.0.0.1:8081, and sign in with those as the coordinator. Under Peo
 Any coordinator can demote or disable another. None can see a code unless its owner chose them, but they do decide who is a warden and under what name.
 
 ## What's proved, and what's tested
-`stet prove` shows these for every input. The proofs are about calls that don't panic, and take Stet's store and sign-in on trust.
-- A home counts as threatened exactly from when a reading reaches its level until two in a row fall below, going by the times that the readings are saved under. Saving each under the time that it was taken, and leaving out one that's struck out, are only tested.
-- Only one function can take a code out of its key box, which the compiler checks. It gives the code exactly when the caller is a warden whom the owner chose, the home is threatened and the owner hasn't left. It also adds a viewing of that code in that warden's name, and the code then counts as seen.
-- Each new viewing is saved with the reading that began the threat, going by the home's level and the readings that stood at that moment. By those, the home was locked before that reading and has been open ever since. Picking the latest high reading is only tested.
-- No change alters or removes a viewing, and the function that lists a viewing's readings takes their levels and times from that viewing alone. The marks "their own" and "Later struck out" are only tested.
-- Only its owner can change or remove a home, or change its code.
-- Only a warden records a reading, in their own name and not for the future. No change alters or loses one, and only its warden or a coordinator strikes it out.
-- Only a chosen warden reports on a home, and only a coordinator changes a name.
+`stet prove` shows these for every input. The proofs are about calls that don't panic, and take Stet's store and sign-in on trust. They end at the server's reply, so they say nothing of the page or of emails.
+
+**The river**
+- A home counts as threatened exactly from when a reading reaches its level until two in a row fall below, in the order that they were taken.
+- A warden's reading is accepted exactly when its minute is free, in the last 30 days and not still to come. It's saved with the level given, under that minute and in their name. Nobody else can record one.
+- No change alters or loses a reading. Its warden or a coordinator can strike it out, and nobody else can. Whether a home is threatened is then worked out from all the other readings.
+- The list for a period has each of its readings, in order and with its own level and time, and a struck one says who struck it out.
+
+**Codes and viewings**
+- Only one function can take a code out of its key box, which the compiler checks. It gives the code exactly when the caller is a warden whom the owner chose, the home is threatened and the owner isn't marked as having left. Disabling an account sets that mark. The function also adds a viewing of that code, with the time, the address, and that warden's account and name.
+- Each new viewing is saved with the reading that began the threat and the latest to reach the home's level, going by the readings that stood at that moment. By those, the home was locked before the first and has been open ever since.
+- No change alters or removes a viewing, or changes the name that it gives for a warden who has an account. That includes viewings that were saved without a name.
+- An owner's list has each of their viewings once, and nobody else's. Each gives that name, the warden's present one if it differs, and the viewing's own time, address and readings. It says "Still in use" exactly while one of the owner's boxes has that code. The marks "their own" and "Later struck out" are only tested.
+- A home is marked as needing a new code, for its owner's screen and for the notice on the others, exactly while its saved code is one that a viewing of theirs has.
+- Putting a space of any kind in a code doesn't make it a different one. It's only tested that capitals, wide characters and invisible marks don't either, that every key of a keypad is kept, and that codes which were saved earlier are converted.
+
+**Homes**
+- Only its owner can change or remove a home, or change its code. Only a coordinator changes a name.
+- A report is taken exactly when it's from a warden who could reveal the code, so only while the home is threatened. It's in their name, never changes, and goes only with its home.
+- A warden's list has every home that trusts them, unless its owner has left, with the directions exactly while it's threatened.
+- To someone who neither owns a home nor is a warden whom it trusts, its address, level and directions make no difference to the lists of homes, call-outs, viewings and readings. Nor do they to the refusal of a try to reveal, report on, read, change or remove that home. While a home is locked, the same goes for its directions and its own wardens. This covers the exports that src/privacy.stet names, and says nothing of how long a reply takes.
 
 That each minute has at most one reading, and each home a key box, is checked on every change.
 
-The rest is only tested, by `stet test --scripts`, mostly in scenes that run the real page against the real server. That includes:
-- that the viewing is on disk before the code is sent, even through a crash, and that a repeated request doesn't fetch the code again
-- that no reply gives a home's address, level, directions or code to the wrong person, even by a refusal
-- showing owners their viewings and reminders, and every email
-- that a viewing which was saved without "Opened by" is still shown, from the data in test/earlier_data
+The rest is only tested, by `stet test --thorough --scripts`, mostly in scenes that run the real page against the real server. That includes:
+- that the viewing, its reminder and its email are saved before the code is sent, with each single fault that the simulation has, such as a crash or a full disk
+- that a repeated request doesn't fetch the code again
+- a few orders of two reveals and a change of code at once. `stet test --for 1m` tries more
+- that the other exports give away nothing about a home, and that a disabled warden is signed out
+- that an owner's edit to a home is saved, and which reports are shown
+- every email, including the reminders
+- that viewings and codes which earlier releases saved are still read, from test/earlier_data and test/spaced_code_data
 - everything on the page, including the chart, and turning a typed date and time into a moment
 
 ## Finding your way
-NOTES.md has the rules. In src/, start with threat.stet (when a home is threatened), opening.stet (revealing a code), access.stet (who may see what) and rules.stet (what every change has to keep). The page starts in site/src/app.stet.
+NOTES.md has the rules. In src/, start with threat.stet (when a home is threatened), opening.stet (revealing a code), access.stet (who may see what), rules.stet (what every change has to keep) and privacy.stet (the proofs that replies keep secrets). The page starts in site/src/app.stet.
 
 The page uses Stet's look, data tables, dialogs, menus, toasts, tooltips and icons. It leaves out three parts that might have fitted:
 - MultiSelect, since a village has few wardens, and tick boxes show them all at once to people who seldom use the form
