@@ -43,6 +43,9 @@
 ## Other rules
 - A level is from 0 to 20 metres, to the centimetre. A reading can be up to 30 days old, and the
   page asks before recording one that's half a metre or more from the latest.
+- A reading that can't be sent leaves the form, and waits on that device until its warden sends it
+  again, discards it or signs out. It counts from when they first tried. If they already have one of
+  that level within two minutes of then, it's taken to have arrived, and isn't saved twice.
 - Every time is shown and typed by the UK's clocks, wherever the person is.
 - An account can have five homes. A home may have no wardens, and then its owner is warned.
 - Nobody is their own warden. A coordinator is a warden too, and can be chosen like any other.

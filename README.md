@@ -37,6 +37,7 @@ That each minute has at most one reading, and each home a key box, is checked on
 
 The rest is only tested, by `stet test --thorough --scripts`, mostly in scenes that run the real page against the real server. That includes:
 - that the viewing, its reminder and its email are saved before the code is sent, with each single fault that the simulation has, such as a crash or a full disk
+- that a reading which is sent again after a lost signal counts once, from when it was first tried
 - that a repeated request doesn't fetch the code again
 - a few orders of two reveals and a change of code at once. `stet test --for 1m` tries more
 - that the other exports give away nothing about a home, and that a disabled warden is signed out

@@ -4,7 +4,7 @@ import server/scenarios { Reply, TestClient, anonymous }
 import server/two_worlds
 import ./account { joined, signed_in }
 import ./homes { details }
-import ./main { play }
+import ./main { march, play }
 import ./people { invited, warden }
 import ./river { read_gauge }
 import ./state { HomeDetails }
@@ -23,10 +23,10 @@ test "each route keeps users apart" with scenarios {
     :shared("/_calls/river/gauge"),
     :shared("/_calls/river/latest"),
     :shared("/_calls/river/readings"),
-    :shared_reply("/_calls/river/record"),  // A refusal names the warden who has that minute.
+    :shared_reply(recording),  // A refusal names the warden who has that minute.
 
     // The same request can't work twice for these, so river.tests tries who may send them.
-    :untested("/_calls/river/record /_calls/river/strike_out"),
+    :untested("/_calls/river/record /_calls/river/record_now /_calls/river/strike_out"),
   ])
 }
 
@@ -63,6 +63,7 @@ test "nobody else can tell where a home is or what its level is, even in a flood
     for outsider in outsiders {
       guess_code(outsider, added)
       name_gauge(outsider)
+      record_readings(outsider)
     }
   })
 }
@@ -82,6 +83,7 @@ test "until the river rises, a chosen warden can't tell a home's code or directi
     )
 
     guess_code(tom, added)
+    record_readings(tom)
   })
 }
 
@@ -95,8 +97,17 @@ fn name_gauge(caller: TestClient) {
   _ = caller.post_call(Server.river.name_gauge(Edit.of("", "Mill Bridge")))
 }
 
+// It can't make up these either.
+fn record_readings(caller: TestClient) {
+  scenarios.wait(1m)
+  _ = caller.post_call(Server.river.record_now(1.50, march(1, "09:00")))
+  _ = caller.post_call(Server.river.send_again(1.50, 1h))
+}
+
+const recording = "/_calls/river/record /_calls/river/record_now /_calls/river/send_again"
+
 const only_for_wardens =
-  "/_calls/call_outs/* /_calls/reports/* /_calls/river/record /_calls/river/strike_out"
+  "/_calls/call_outs/* /_calls/reports/* /_calls/river/strike_out {recording}"
 
 // This is called for each of two users, on one server. If the test can't make an export work, it
 // prints a line to add here, and a release waits for that.

@@ -1,6 +1,7 @@
 // The gauge readings, which wardens type in and everyone who is signed in can see.
 import calls { Edit }
 import fields
+import time
 import server/backend { Now, Staff, Tx, User }
 import ../share/levels { Height, Level, metres }
 import ../share/spans { Span }
@@ -134,6 +135,28 @@ export mutation record(edit db: State, edit tx: Tx, level: Level, taken_at: Mome
   check_time(db, minute, tx.now)
   reading = Reading { id: tx.new_id(), level, recorded_by: tx.user_id, recorded_at: tx.now }
   db.readings.insert(minute, reading)
+}
+
+// The time of the press only tells one reading from the next. The page takes a call that's the same
+// as an unanswered one for another try at it, and a steady river gives the same level twice.
+export mutation record_now(edit db: State, edit tx: Tx, level: Level, _pressed_at: Moment) {
+  record(edit db, edit tx, level, none)
+}
+
+// For a reading that may not have arrived when it was taken. The phone only says how long ago that
+// was, so it doesn't matter if its clock is wrong.
+export mutation send_again(edit db: State, edit tx: Tx, level: Level, age: time.Milliseconds) {
+  access.writer(tx).check_warden()
+  taken_at = tx.now - age
+  if not has_arrived(db, tx.user_id, level, taken_at) { record(edit db, edit tx, level, taken_at) }
+}
+
+// Two tries at sending one reading can put it this far apart, since each takes time to arrive.
+const leeway = 2m
+
+fn has_arrived(db: State, warden_id: Str, level: Level, taken_at: Moment) -> Bool {
+  nearby = db.readings.all().from(taken_at - leeway).through(taken_at + leeway).values()
+  nearby.any(reading => reading.recorded_by == warden_id and reading.level == level)
 }
 
 // A reading never changes, so its id is enough to say what the warden saw.

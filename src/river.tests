@@ -31,7 +31,12 @@ test "readings are listed by when they were taken, and not by when they were typ
 
 test "only a warden can record a reading" {
   play(() => {
-    recording = Server.river.record(1.20, none)
+    recording = each(
+      Server.river.record(1.20, none),
+      Server.river.record_now(1.20, march(1, "09:00")),
+      Server.river.send_again(1.20, 5m),
+    )
+
     expect joined("ann").send(recording) fails e and e.message == "Only a flood warden can do that."
     expect anonymous().send(recording) fails e and e.kind is :signed_out
   })

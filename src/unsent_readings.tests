@@ -1,5 +1,5 @@
 // There's often no signal at the gauge, so a reading may be sent long after it was taken.
-import test_tabs { BrowserTab }
+import test_tabs { BrowserTab, css }
 import server/scenarios { wait }
 import ./account { sign_in_by_form, signed_in }
 import ./call_outs { Village, ask_for_code, village }
@@ -15,7 +15,7 @@ fn record(tab: BrowserTab, level: Str) {
 }
 
 fn send_again(tab: BrowserTab) {
-  tab.click("Record reading")
+  tab.click(css("button", text: "Send again"))
   wait(15s)
 }
 
@@ -35,7 +35,7 @@ test "a low reading from before the river rose doesn't lock a home by being sent
   })
 }
 
-type Fault = no_signal | requests_are_lost | replies_are_lost | session_has_ended
+type Fault = no_signal | signal_fades | requests_are_lost | replies_are_lost | session_has_ended
 type Meanwhile = stays | reloads | looks_elsewhere
 
 // A warden reads the gauge, and only gets through some minutes later. Returns when they read it.
@@ -43,15 +43,17 @@ fn record_late(tab: BrowserTab, fault: Fault, meanwhile: Meanwhile, delay: Durat
   taken_at = Clock.now()
   match fault {
     :no_signal => tab.set_network(:offline)
-    :requests_are_lost => tab.set_network(:lost_request(99), only: "/_calls/river/record")
-    :replies_are_lost => tab.set_network(:lost_reply(99), only: "/_calls/river/record")
-    :session_has_ended => tab.set_network(:late_request(5s), only: "/_calls/river/record")
+    :signal_fades => tab.set_network(:lost_request(9_999), only: "/_calls/")
+    :requests_are_lost => tab.set_network(:lost_request(99), only: "/_calls/river/record_now")
+    :replies_are_lost => tab.set_network(:lost_reply(99), only: "/_calls/river/record_now")
+    :session_has_ended => tab.set_network(:late_request(5s), only: "/_calls/river/record_now")
   }
 
   record(tab, "1.90")
   if fault is :session_has_ended { end_session("tom") }
   wait(delay)
   tab.set_network(:ok)
+  wait(15s)
   if fault is :session_has_ended { sign_in_by_form(tab, "tom", "a-password") }
   match meanwhile {
     :stays => {}
@@ -82,7 +84,50 @@ test "a reading counts once, from when it was taken, however it's held up" {
     // The river is steady, so the next reading looks like a repeat, though it isn't one.
     second = Clock.now()
     record(tab, "1.90")
+
+    // After a try that was saved but never answered, Stet's forms stop the next press, and say why.
+    if fault is :replies_are_lost and tab.has_text(css("form"), "so this one wasn't sent") {
+      tab.click("Record reading")
+    }
+
     expect signed_in("admin").send(Server.river.readings(:week)).map(it => it.taken_at)
       == [first.round_down(1m), second.round_down(1m)]
+  })
+}
+
+test "each reading that's taken with no signal is kept, until it's sent or discarded" {
+  play(() => {
+    tom = warden("tom")
+    tab = tom.open_tab("/")
+    tab.set_network(:offline)
+    for level in ["1.90", "9.10", "1.90"] {
+      record(tab, level)
+      wait(5m)
+    }
+
+    tab.set_network(:ok)
+    expect tab.is_visible("Your reading of 9.10 m on Mon 1 Mar, 09:05 may not have been saved.")
+    tab.click("Discard 9.10 m on Mon 1 Mar, 09:05")
+    tab.click("Send again: 1.90 m on Mon 1 Mar, 09:10")
+    tab.click("Send again: 1.90 m on Mon 1 Mar, 09:00")
+    expect tab.texts(css("tbody td:first-child")) == ["Mon 1 Mar, 09:10", "Mon 1 Mar, 09:00"]
+    expect tab.count(css("form .alert")) == 0
+  })
+}
+
+test "only the same warden's reading of the same level is taken for an earlier try" {
+  play(() => {
+    (tom, una) = (warden("tom"), warden("una"))
+    read_gauge(tom, [1.90])
+    wait(10m)
+    tom.send(Server.river.send_again(1.90, 9m))
+    una.send(Server.river.send_again(1.90, 9m))
+    tom.send(Server.river.send_again(1.91, 8m))
+    tom.send(Server.river.send_again(1.90, 7m))
+    expect tom.send(Server.river.readings(:week)).map(it => "{it.recorded_by} {it.level}")
+      == ["tom 1.90", "una 1.90", "tom 1.91", "tom 1.90"]
+    for age in [-5m, 721h, Duration.from_ms(1 << 52)] {
+      expect tom.send(Server.river.send_again(1.90, age)) fails e and e.kind is :invalid
+    }
   })
 }

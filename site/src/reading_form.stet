@@ -1,5 +1,6 @@
 // Where a warden types in what the gauge says.
 import calls
+import storage
 import time
 import zone { LocalTime }
 import widgets/dialog
@@ -9,6 +10,7 @@ import ../../share/village_time
 import ../../src/river
 import ./clock
 import ./layout { Field }
+import ./unsent_readings { Unsent, UnsentReadings }
 
 // A slip of the finger can open every key box, so a step this large is asked about first.
 const surprising_step: Height = 0.50
@@ -16,6 +18,7 @@ const surprising_step: Height = 0.50
 pub view ReadingForm(last_level: Level?) {
   var is_earlier = false
   var is_repeated_hour = false
+  live unsent = storage.slot("unsent readings", List<Unsent>())
 
   // Returns false if the warden thought better of it.
   fn record(level: Level, day: time.Date?, at: time.TimeOfDay?, pass: Pass?) -> Bool {
@@ -26,7 +29,19 @@ pub view ReadingForm(last_level: Level?) {
     }
 
     if not await is_meant(level, last_level) { return false }
-    await Server.river.record(level, taken_at)
+    if taken_at is some(moment) {
+      await Server.river.record(level, moment)
+    } else {
+      reading = Unsent { level, tried_at: Clock.now() }
+      await Server.river.record_now(level, reading.tried_at) catch error {
+        if error.kind is :invalid | :forbidden { fail error }
+
+        // If it stayed in the form, it would count as taken whenever the warden tried again.
+        @unsent.change(all => all.push(copy reading))
+        return true
+      }
+    }
+
     toasts.show("Recorded {metres(level)}.", kind: :success)
     true
   }
@@ -54,6 +69,10 @@ pub view ReadingForm(last_level: Level?) {
     }
   >
     <h2>"Record a reading"</h2>
+    <UnsentReadings
+      readings={@unsent.value}
+      on.settle={@unsent.change(all => all.retain(it => it != value))}
+    />
     <Field label="Level in metres" name="level" inputmode="decimal" autocomplete="off" required/>
     <label><input type="checkbox" checked={edit @is_earlier}/> "I took it earlier"</label>
     if @is_earlier {
