@@ -3,9 +3,10 @@ import ./account { joined, signed_in }
 import ./call_outs { Village, ask_for_code, village }
 import ./homes { change_home, details }
 import ./main { play }
-import ./people { invited, warden }
+import ./people { id_of, invited, warden }
 import ./river { read_gauge }
 import ./reports
+import ./roles { Role }
 
 with scenarios
 
@@ -95,6 +96,49 @@ test "a warden who is chosen during a flood is called, but only once an hour by 
       change_home(ann, mill, home => home.warden_ids.push(una_id))
       expect inbox("una", since).size == emails_so_far
     }
+  })
+}
+
+const one_home = "The river has begun to threaten 1 home that trusts you."
+
+test "when an owner is enabled during a flood, they and their warden are told that the home is open" {
+  play(() => {
+    (Village { tom, .. }, admin) = (village(), signed_in("admin"))
+    admin.send(Server.people.set_disabled(id_of(admin, "ann"), true))
+    read_gauge(tom, [2.10])
+    wait(1m)
+    since = checkpoint()
+    admin.send(Server.people.set_disabled(id_of(admin, "ann"), false))
+    expect inbox("tom", since) == [one_home]
+    expect inbox("ann", since).size == 1
+  })
+}
+
+test "a warden who is appointed again during a flood is called, but not for being promoted" {
+  play(() => {
+    (Village { tom_id, .. }, admin) = (village(), signed_in("admin"))
+    admin.send(Server.people.set_role(tom_id, :householder))
+    read_gauge(admin, [2.10])
+    since = checkpoint()
+    for role in [Role.warden, :coordinator, :warden] {
+      admin.send(Server.people.set_role(tom_id, role))
+      expect inbox("tom", since) == [one_home]
+    }
+  })
+}
+
+test "a call-out that's held back by the limit of one an hour is sent when the hour is up" {
+  play(() => {
+    Village { ann, tom, tom_id, mill } = village()
+    read_gauge(tom, [1.90])
+    change_home(ann, mill, home => { home.level = 1.80 })
+    wait(40m)
+    since = checkpoint()
+    _ = ann.send(Server.homes.add(details("The Barn", 1.70, [tom_id]), "7350"))
+    wait(19m)
+    expect inbox("tom", since).is_empty()
+    wait(1m)
+    expect inbox("tom", since).size == 1
   })
 }
 
