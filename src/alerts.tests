@@ -142,6 +142,49 @@ test "a call-out that's held back by the limit of one an hour is sent when the h
   })
 }
 
+// Each of these keeps Mill Cottage shut to Tom.
+type Bar = low_river | high_level | unticked | stood_down | warden_disabled | owner_disabled
+
+fn set_bar(village: Village, bar: Bar, is_set: Bool) {
+  (admin, tom_id) = (signed_in("admin"), village.tom_id)
+  match bar {
+    :low_river => read_gauge(admin, if is_set { [1.00, 1.00] } else { [2.10, 2.10] })
+    :high_level => change_home(signed_in("ann"), village.mill, it => {
+      it.level = if is_set { 3 } else { 2 }
+    })
+    :unticked => change_home(signed_in("ann"), village.mill, it => {
+      it.warden_ids = if is_set { [] } else { [tom_id] }
+    })
+    :stood_down =>
+      admin.send(Server.people.set_role(tom_id, if is_set { :householder } else { :warden }))
+    :warden_disabled => admin.send(Server.people.set_disabled(tom_id, is_set))
+    :owner_disabled => admin.send(Server.people.set_disabled(id_of(admin, "ann"), is_set))
+  }
+}
+
+test "a warden is called once each time that a home opens to them, whatever opens it" {
+  bars = [each(Bar.all), each(Bar.all)]
+  play(() => {
+    it = village()
+    set_bar(it, :low_river, false)
+    wait(1m)
+    for i, bar in bars {
+      since = checkpoint()
+      set_bar(it, bar, true)
+      expect inbox("tom", since).is_empty()
+      set_bar(it, bar, false)
+
+      // Only an owner's second edit may have to wait.
+      if i == 1 and bars.all(other => other is :high_level | :unticked) { wait(1h) }
+      expect inbox("tom", since) == [one_home]
+    }
+
+    since = checkpoint()
+    wait(2h)
+    expect inbox("tom", since).is_empty()
+  })
+}
+
 test "an owner is still told of a viewing if mail is down, and the server then restarts" {
   play(() => {
     Village { tom, mill, .. } = village()
