@@ -69,8 +69,8 @@
   reply is lost.
 - Reports are made only while a home is threatened, and can't be changed. Its owner sees the latest
   six, and its wardens see those of them that were made since this threat began.
-- Wardens are emailed when homes open to them, with no addresses. One owner's own edits email a
-  warden at most once an hour.
-- Owners are emailed when the river opens or locks their home, at each viewing, and when barriers
-  are fitted or there's a problem. While a seen code is still saved and the home is locked, they're
-  reminded at 09:00 each Saturday. No email has a code.
+- Wardens are emailed when homes open to them, whatever the cause, with no addresses. One owner's
+  own edits email a warden at most once an hour, so a further call-out waits until the hour is up.
+- Owners are emailed when the river opens or locks their home, if it's open when their account is
+  enabled, at each viewing, and when barriers are fitted or there's a problem. While a seen code is
+  still saved and the home is locked, they're reminded at 09:00 each Saturday. No email has a code.

@@ -6,29 +6,43 @@ import ./outbox
 import ./state { Home, State }
 import ./wardens
 
-// This follows every change, since a reading, a correction or an owner's edit can each open a home.
+// This follows every change, since a reading, a correction, an owner's edit or enabling an account
+// can each open a home.
 pub fn after_change(before: State, edit after: State, edit tx: Tx) {
   has_river_changed = not after.readings.all_changes(before.readings, (_, _, _) => false)
   has_home_changed = not after.homes.all_changes(before.homes, (_, _, _) => false)
-  if not has_river_changed and not has_home_changed { return }
-  if has_river_changed { tell_owners(before, after, edit tx) }
+  has_person_changed = not after.people.all_changes(before.people, (_, _, _) => false)
+  if not has_river_changed and not has_home_changed and not has_person_changed { return }
+  tell_owners(before, after, edit tx)
   for warden_id, count in new_call_outs(before, after) {
-    if not (tx.members.get(warden_id) is some(member) and wardens.is_serving(member)) { continue }
-    if has_river_changed or may_call(edit after, tx, warden_id) {
-      outbox.add(edit tx, emails.call_out(warden_id, count))
+    if has_home_changed {
+      call_or_hold(edit after, edit tx, (copy tx.user_id, copy warden_id), count)
+    } else {
+      call(edit tx, warden_id, count)
     }
   }
 }
 
+// Roles aren't in the State, so `after_change` can't see when someone becomes a warden again.
+pub fn after_appointing(db: State, edit tx: Tx, warden_id: Str) {
+  count = db.homes.all().keys().count(id => wardens_called(db, id).has(warden_id))
+  call(edit tx, warden_id, count)
+}
+
 fn tell_owners(before: State, after: State, edit tx: Tx) {
   for (id, home) in after.homes.all().to_list() {
-    match (before.threatens(home.details.level), after.threatens(home.details.level)) {
+    if after.has_left(home.owner_id) { continue }
+    match (is_open(before, home), is_open(after, home)) {
       (false, true) => outbox.add(edit tx, emails.threatened(home))
       (true, false) if after.needs_new_code(id, home) => outbox.add(edit tx, emails.reminder(home))
       (true, false) => outbox.add(edit tx, emails.locked(home))
       else => {}
     }
   }
+}
+
+fn is_open(db: State, home: Home) -> Bool {
+  db.threatens(home.details.level) and not db.has_left(home.owner_id)
 }
 
 // How many homes have just opened to each warden.
@@ -46,17 +60,34 @@ fn new_call_outs(before: State, after: State) -> Map<Text, Int> {
 
 fn wardens_called(db: State, home_id: Str) -> List<Text> {
   home = db.homes.get(home_id) else return []
-  is_open = db.threatens(home.details.level) and not db.has_left(home.owner_id)
-  if is_open { home.details.warden_ids } else { [] }
+  if is_open(db, home) { home.details.warden_ids.filter(id => not db.has_left(id)) } else { [] }
+}
+
+fn call(edit tx: Tx, warden_id: Str, homes: Int) {
+  if homes > 0 and wardens.is_serving_in(tx, warden_id) {
+    outbox.add(edit tx, emails.call_out(warden_id, homes))
+  }
 }
 
 // Anyone can join, so without this they could fill a warden's inbox by editing a home over and
-// over.
-fn may_call(edit db: State, tx: Tx, warden_id: Str) -> Bool {
-  key = (copy tx.user_id, Text(warden_id))
-  if db.last_calls.get(key) is some(last) and tx.now - last < 1h { return false }
-  db.last_calls.put(key, tx.now)
-  true
+// over. The key is the owner and the warden.
+fn call_or_hold(edit db: State, edit tx: Tx, key: (Text, Text), homes: Int) {
+  if db.last_calls.get(key) is some(last) and tx.now - last < 1h {
+    db.held_calls.put(key, last + 1h)
+  } else {
+    db.held_calls.remove(key)
+    db.last_calls.put(key, tx.now)
+    call(edit tx, key.1, homes)
+  }
+}
+
+// This runs when the hour is up, and counts that owner's homes which are open to the warden then.
+pub fn make_held_call(edit db: State, edit tx: Tx, key: (Text, Text)) {
+  db.held_calls.remove(key)
+  count = db.homes.all()
+    .to_list()
+    .count(((id, home)) => home.owner_id == key.0 and wardens_called(db, id).has(key.1))
+  if count > 0 { call_or_hold(edit db, edit tx, key, count) }
 }
 
 // This runs each morning, and reminds people on Saturdays, when they may have time to see to it.

@@ -1,4 +1,5 @@
 import server/scenarios { Checkpoint, checkpoint, kill, start, wait }
+import ../share/levels { Level }
 import ./account { joined, signed_in }
 import ./call_outs { Village, ask_for_code, village }
 import ./homes { change_home, details }
@@ -139,6 +140,26 @@ test "a call-out that's held back by the limit of one an hour is sent when the h
     expect inbox("tom", since).is_empty()
     wait(1m)
     expect inbox("tom", since).size == 1
+  })
+}
+
+test "a held call-out outlasts a restart, and isn't sent if the home has locked by then" {
+  is_still_open = each(true, false)
+  play(() => {
+    Village { ann, tom, mill, .. } = village()
+    read_gauge(tom, [1.90])
+    changes: List<Level> = [1.80, 2.00, 1.80]
+    for level in changes {
+      change_home(ann, mill, home => { home.level = level })
+    }
+
+    if not is_still_open { read_gauge(tom, [1.70, 1.70]) }
+    wait(1m)
+    since = checkpoint()
+    kill()
+    start([])
+    wait(3h)
+    expect inbox("tom", since).size == (if is_still_open { 1 } else { 0 })
   })
 }
 

@@ -85,8 +85,7 @@ fn check_choice(tx: Tx, chosen: [Text], chosen_before: [Text]) {
   if Set.of(chosen).size != chosen.size { fail calls.invalid("Choose each warden only once.") }
   for id in chosen {
     if id == tx.user_id { fail calls.invalid("Choose wardens other than yourself.") }
-    is_serving = tx.members.get(id) is some(member) and wardens.is_serving(member)
-    if not is_serving and not chosen_before.has(id) {
+    if not wardens.is_serving_in(tx, id) and not chosen_before.has(id) {
       fail calls.invalid("Someone you chose is no longer a warden. Untick them, and save again.")
     }
   }

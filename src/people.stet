@@ -10,9 +10,11 @@ import server/members
 import server/password_reset
 import ./account { UserName }
 import ./account_mail
+import ./alerts
 import ./roles
 import ./roles { Role }
 import ./state { database, State }
+import ./wardens
 
 // If the role went to whoever joined first, a stranger could take over a new server. If no
 // coordinator can sign in, a new ADMIN_EMAIL adds another, who can then disable the old ones.
@@ -86,8 +88,10 @@ export mutation withdraw(staff: Staff, edit db: State, edit tx: Tx, id: Text) {
   db.people.remove(id)
 }
 
-export mutation set_role(staff: Staff, edit _db: State, edit tx: Tx, id: Text, role: Role) {
+export mutation set_role(staff: Staff, edit db: State, edit tx: Tx, id: Text, role: Role) {
+  was_serving = wardens.is_serving_in(tx, id)
   members.set_role(edit tx, id, role.rank(), members.as_staff(staff), database)
+  if not was_serving { alerts.after_appointing(db, edit tx, id) }
 }
 
 // For someone who has left. They're signed out and can't sign in. Their homes stay, but open to

@@ -41,6 +41,9 @@ pub fn add(edit router: backend.Router) {
   router.background(() => account_mail.send_links(database))
   router.background(() => outbox.send_all())
   router.background(
+    () => jobs.when_due(database, db => db.held_calls.times(it => it.due), alerts.make_held_call)
+  )
+  router.background(
     () => jobs.daily(database, "reminders", village_time.clocks, alerts.remind_owners, hour: 9)
   )
 }

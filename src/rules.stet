@@ -24,6 +24,7 @@ pub State is saved_state.Stored {
       viewings,
       reports: _,
       last_calls: _,
+      held_calls: _,
     } = after
 
     kept_names = tx.keeps_rule(

@@ -95,9 +95,19 @@ pub type State {
 
   // When an owner's own change last sent a warden a call-out, by the owner and the warden.
   pub last_calls: store.Table<(Text, Text), Moment> = store.Table(),
+
+  // When the next is due, if a change of theirs has opened a home too soon after that.
+  pub held_calls: store.Table<(Text, Text), Moment, store.InMemory, HeldCallIndexes> =
+    store.Table(),
 }
 
 pub State is store.Tables
+
+pub data HeldCallIndexes { due: store.Due }
+
+pub HeldCallIndexes is store.Indexes<(Text, Text), Moment> {
+  fn add_keys(edit self, _key: (Text, Text), due_at: Moment) { @due.add(due_at) }
+}
 
 pub const database = saved_state.Database<State>.new()
 

@@ -1,5 +1,5 @@
 // The wardens whom a householder can choose from.
-import server/backend { User }
+import server/backend { Tx, User }
 import server/members { Member }
 import ./roles
 import ./state { database }
@@ -9,6 +9,10 @@ pub data Warden { key id: Text, name: Text, phone: Text }
 // Someone who hasn't accepted their invitation couldn't come yet.
 pub fn is_serving(member: Member) -> Bool {
   roles.is_warden(member.role) and not member.disabled and not member.invited
+}
+
+pub fn is_serving_in(tx: Tx, person_id: Str) -> Bool {
+  tx.members.get(person_id) is some(member) and is_serving(member)
 }
 
 // Leaves out the caller, who can't be their own warden.
