@@ -222,3 +222,20 @@ test "an owner is still told of a viewing if mail is down, and the server then r
     expect inbox("ann", since) == ["tom saw the code for Mill Cottage on Mon 1 Mar, 09:02"]
   })
 }
+
+test "after mail has been down, an owner isn't told that an open home's seen code is locked and unseen" {
+  play(() => {
+    Village { tom, mill, .. } = village()
+    scenarios.set_peer("smtp", :down)
+    read_gauge(tom, [2.10])
+    wait(20m)
+    read_gauge(tom, [1.90, 1.80])
+    wait(27m)
+    read_gauge(tom, [2.20])
+    _ = ask_for_code(tom, mill)
+    since = checkpoint()
+    scenarios.set_peer("smtp", :ok)
+    wait(1h)
+    expect inbox("ann", since).last() != "The river no longer threatens Mill Cottage"
+  })
+}
