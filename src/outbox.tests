@@ -1,0 +1,78 @@
+// What's sent once mail has been down for a while.
+import calls { Seen }
+import server/scenarios { Checkpoint, checkpoint, wait }
+import ./call_outs { Village, ask_for_code, village }
+import ./key_box
+import ./main { play }
+import ./river { read_gauge }
+import ./homes
+
+with scenarios
+
+fn count_sent(name: Str, since: Checkpoint, words: Str) -> Int {
+  since.outgoing_calls("MAIL {name}@example.com").count(call => call.body.contains(words))
+}
+
+type Event = rises | falls | is_viewed | gets_new_code | is_removed
+type Events = List<Event> where it.size <= 8
+
+// Mill Cottage, as it really is.
+type Truth {
+  is_there: Bool = true,
+  is_open: Bool = false,
+  is_seen: Bool = false,
+  viewings: Int = 0,
+}
+
+fn Truth.follow(edit self, village: Village, event: Event, new_code: key_box.Code) {
+  Village { ann, tom, mill, .. } = village
+  match event {
+    :rises | :falls => {
+      read_gauge(tom, if event is :rises { [2.10] } else { [1.90, 1.80] })
+      @is_open = event is :rises
+    }
+    :is_viewed if @is_open and @is_there => {
+      _ = ask_for_code(tom, mill)
+      (@is_seen, @viewings) = (true, @viewings + 1)
+    }
+    :gets_new_code if @is_there => {
+      _ = ann.send(Server.homes.set_code(mill, new_code))
+      @is_seen = false
+    }
+    :is_removed if @is_there => {
+      ann.send(Server.homes.remove(Seen.of(ann.send(Server.homes.one(mill)))))
+      @is_there = false
+    }
+    else => {}
+  }
+}
+
+test "an email says only what's still true when it's sent, and each viewing gets one" (
+  events: Events,
+) {
+  play(() => {
+    it = village()
+    scenarios.set_peer("smtp", :down, optional: true)
+    var truth = Truth {}
+    for i, event in [Event.rises] + events { truth.follow(it, event, "code {i}") }
+    since = checkpoint()
+    scenarios.set_peer("smtp", :ok, optional: true)
+    wait(1h)
+
+    Truth { is_there, is_open, is_seen, viewings } = truth
+    expect (count_sent("tom", since, "has begun to threaten") > 0) == (is_there and is_open)
+    expect (count_sent("ann", since, "can now see its code") > 0) == (is_there and is_open)
+    expect count_sent("ann", since, "saw the code") == viewings
+
+    unseen = count_sent("ann", since, "No warden has seen")
+    seen = count_sent("ann", since, "a warden has seen")
+    expect (if is_seen { unseen } else { seen }) == 0
+
+    // An owner is told that it has locked, unless they've been on the board since.
+    if not is_there or is_open {
+      expect unseen + seen == 0
+    } else if not events.has(:gets_new_code) {
+      expect unseen + seen > 0
+    }
+  })
+}
