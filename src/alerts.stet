@@ -2,7 +2,7 @@
 import server/saved_state { Tx }
 import ../share/village_time
 import ./emails
-import ./outbox
+import ./outbox { Premise, Standing }
 import ./state { Home, State }
 import ./wardens
 
@@ -25,20 +25,33 @@ pub fn after_change(before: State, edit after: State, edit tx: Tx) {
 
 // Roles aren't in the State, so `after_change` can't see when someone becomes a warden again.
 pub fn after_appointing(db: State, edit tx: Tx, warden_id: Str) {
-  count = db.homes.all().keys().count(id => wardens_called(db, id).has(warden_id))
-  call(edit tx, warden_id, count)
+  call(edit tx, warden_id, count_call_outs(db, warden_id))
 }
 
 fn tell_owners(before: State, after: State, edit tx: Tx) {
   for (id, home) in after.homes.all().to_list() {
-    if after.has_left(home.owner_id) { continue }
-    match (is_open(before, home), is_open(after, home)) {
-      (false, true) => outbox.add(edit tx, emails.threatened(home))
-      (true, false) if after.needs_new_code(id, home) => outbox.add(edit tx, emails.reminder(home))
-      (true, false) => outbox.add(edit tx, emails.locked(home))
-      else => {}
+    if is_open(before, home) != is_open(after, home) and not after.has_left(home.owner_id) {
+      outbox.add(edit tx, emails.standing(id, home, standing_of(after, id, home)))
     }
   }
+}
+
+// The outbox asks this just before it sends an email.
+pub fn is_true(db: State, to_id: Str, premise: Premise) -> Bool {
+  match premise {
+    :has_call_outs => count_call_outs(db, to_id) > 0
+    :home_is(id, standing) =>
+      db.homes.get(id) is some(home) and standing_of(db, id, home) == standing
+  }
+}
+
+fn standing_of(db: State, id: Str, home: Home) -> Standing {
+  if is_open(db, home) { return :open }
+  if db.needs_new_code(id, home) { :locked_but_seen } else { :locked_and_unseen }
+}
+
+fn count_call_outs(db: State, warden_id: Str) -> Int {
+  db.homes.all().keys().count(id => wardens_called(db, id).has(warden_id))
 }
 
 fn is_open(db: State, home: Home) -> Bool {
@@ -95,7 +108,7 @@ pub fn remind_owners(edit db: State, edit tx: Tx) {
   if village_time.date(tx.now).weekday() != 6 { return }
   for (id, home) in db.homes.all().to_list() {
     if db.needs_new_code(id, home) and not db.threatens(home.details.level) {
-      outbox.add(edit tx, emails.reminder(home))
+      outbox.add(edit tx, emails.standing(id, home, :locked_but_seen))
     }
   }
 }

@@ -2,7 +2,7 @@
 // address, since it would say which houses may be empty.
 import ../share/levels { metres }
 import ../share/village_time { day_and_time }
-import ./outbox { Email }
+import ./outbox { Email, Standing }
 import ./state { Home, News }
 
 pub fn call_out(warden_id: Str, homes: Int) -> Email {
@@ -11,6 +11,7 @@ pub fn call_out(warden_id: Str, homes: Int) -> Email {
     subject: "Flood call-out",
     text: "The river has begun to threaten {homes.with_noun("home that trusts", "homes that trust")} you.",
     screen: :call_outs,
+    only_while: :has_call_outs,
   }
 }
 
@@ -18,7 +19,17 @@ fn to_owner(home: Home, subject: Str, text: Str) -> Email {
   Email { to_id: home.owner_id, subject, text, screen: :homes }
 }
 
-pub fn threatened(home: Home) -> Email {
+pub fn standing(home_id: Str, home: Home, now: Standing) -> Email {
+  email = match now {
+    :open => threatened(home)
+    :locked_and_unseen => locked(home)
+    :locked_but_seen => reminder(home)
+  }
+
+  Email { ..email, only_while: :home_is(home_id, now) }
+}
+
+fn threatened(home: Home) -> Email {
   (address, level) = (home.details.address, metres(home.details.level))
   to_owner(
     home,
@@ -45,7 +56,7 @@ pub fn reported(home: Home, warden: Str, news: News) -> Email? {
   }
 }
 
-pub fn locked(home: Home) -> Email {
+fn locked(home: Home) -> Email {
   to_owner(
     home,
     "Your key box code is locked again",
@@ -53,7 +64,7 @@ pub fn locked(home: Home) -> Email {
   )
 }
 
-pub fn reminder(home: Home) -> Email {
+fn reminder(home: Home) -> Email {
   to_owner(
     home,
     "Time to change your key box code",

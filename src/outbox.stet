@@ -5,6 +5,7 @@ import smtp
 import server/jobs
 import server/mail
 import server/saved_state { Tx }
+import ./alerts
 import ./mail_settings { Mailer }
 import ./state { database }
 
@@ -12,7 +13,21 @@ import ./state { database }
 pub type Screen = homes | call_outs
 pub Screen is Json
 
-pub data Email { to_id: Text, subject: Text, text: Text, screen: Screen }
+pub type Standing = open | locked_and_unseen | locked_but_seen
+pub Standing is Json
+
+// What an email says of how things stand. It may wait for hours, and be overtaken by a later one.
+pub type Premise = has_call_outs | home_is(home_id: Text, standing: Standing)
+pub Premise is Json
+
+pub data Email {
+  to_id: Text,
+  subject: Text,
+  text: Text,
+  screen: Screen,
+  only_while: Premise? = none,
+}
+
 pub Email is Json { is_saved = true }
 
 data Outbox {}
@@ -27,11 +42,15 @@ pub fn add(edit tx: Tx, email: Email) { Outbox {}.add(edit tx, email.to_id, emai
 // Runs until the server stops. account_mail logs what's wrong with the settings, if anything is.
 pub fn send_all() {
   (mailer, site_url) = (mail_settings.mailer(), mail_settings.site_url()) catch _ { return }
-  Outbox {}.run_calls(database, :one_peer, job => send(mailer, site_url, job))
+
+  // One at a time for each person, so that a slow email isn't overtaken after it's been checked.
+  options = jobs.Options { max_concurrent_per_owner: 1 }
+  Outbox {}.run_calls(database, :one_peer, job => send(mailer, site_url, job), options: options)
 }
 
 fn send(mailer: Mailer, site_url: Href, job: jobs.Job<Email>) {
-  Email { to_id, subject, text, screen } = job.value
+  Email { to_id, subject, text, screen, only_while } = job.value
+  if only_while is some(premise) and not alerts.is_true(database.state(), to_id, premise) { return }
   member = database.members().get(to_id) else return
   if member.disabled { return }
   address =
