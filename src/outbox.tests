@@ -76,3 +76,18 @@ test "an email says only what's still true when it's sent, and each viewing gets
     }
   })
 }
+
+test "a call-out and a viewing are still sent after the relay has refused mail for a minute" {
+  play(() => {
+    Village { tom, mill, .. } = village()
+    scenarios.set_peer("smtp", :status(550))
+    read_gauge(tom, [2.10])
+    _ = ask_for_code(tom, mill)
+    wait(1m)
+    since = checkpoint()
+    scenarios.set_peer("smtp", :ok)
+    wait(15m)
+    expect count_sent("tom", since, "has begun to threaten") == 1
+    expect count_sent("ann", since, "saw the code") == 1
+  })
+}
