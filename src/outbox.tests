@@ -91,3 +91,20 @@ test "a call-out and a viewing are still sent after the relay has refused mail f
     expect count_sent("ann", since, "saw the code") == 1
   })
 }
+
+test "an email outlasts any trouble with the relay for a fortnight, and is then given up" {
+  trouble = each(scenarios.PeerResponse.down, :drop, :status(452), :status(550), :status(553))
+  (length, is_sent) = each((1h, true), (330h, true), (340h, false))
+  play(() => {
+    Village { tom, mill, .. } = village()
+    read_gauge(tom, [2.10])
+    wait(1m)
+    scenarios.set_peer("smtp", trouble)
+    _ = ask_for_code(tom, mill)
+    wait(length)
+    since = checkpoint()
+    scenarios.set_peer("smtp", :ok, optional: true)
+    wait(1h)
+    expect count_sent("ann", since, "saw the code") == (if is_sent { 1 } else { 0 })
+  })
+}
