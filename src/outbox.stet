@@ -43,10 +43,15 @@ pub fn add(edit tx: Tx, email: Email) { Outbox {}.add(edit tx, email.to_id, emai
 pub fn send_all() {
   (mailer, site_url) = (mail_settings.mailer(), mail_settings.site_url()) catch _ { return }
 
-  // One at a time for each person, so that a slow email isn't overtaken after it's been checked.
-  options = jobs.Options { max_concurrent_per_owner: 1 }
+  options = jobs.Options {
+    max_concurrent_per_owner: 1,  // so that a slow email isn't overtaken after it's been checked
+    give_up: :not_ever,  // A refusal may only mean a full mailbox, so `send` says when to give up.
+  }
+
   Outbox {}.run_calls(database, :one_peer, job => send(mailer, site_url, job), options: options)
 }
+
+const keep_trying_for = 336h
 
 fn send(mailer: Mailer, site_url: Href, job: jobs.Job<Email>) {
   Email { to_id, subject, text, screen, only_while } = job.value
@@ -68,5 +73,8 @@ fn send(mailer: Mailer, site_url: Href, job: jobs.Job<Email>) {
     text: "{text}\n\n{link}\n",
   }
 
-  jobs.require_sent(mail.try_send_smtp(mailer.relay, job.idempotency_key, message))
+  jobs.require_sent(mail.try_send_smtp(mailer.relay, job.idempotency_key, message)) catch e {
+    if Clock.now() - job.added_at > keep_trying_for { fail jobs.give_up(e) }
+    fail e
+  }
 }

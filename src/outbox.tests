@@ -108,3 +108,20 @@ test "an email outlasts any trouble with the relay for a fortnight, and is then 
     expect count_sent("ann", since, "saw the code") == (if is_sent { 1 } else { 0 })
   })
 }
+
+test "emails to an address that's always refused don't hold up a call-out" {
+  play(() => {
+    Village { tom, mill, .. } = village()
+    refusal = scenarios.Behavior { response: :status(550), path: "ann@example.com" }
+    scenarios.set_peer_behavior("smtp", refusal)
+    read_gauge(tom, [2.10])
+    for _ in 0..20 { _ = ask_for_code(tom, mill) }
+    read_gauge(tom, [1.90, 1.80])
+    wait(2h)
+    since = checkpoint()
+    read_gauge(tom, [2.10])
+    wait(10s)
+    expect count_sent("tom", since, "has begun to threaten") == 1
+    expect count_sent("ann", since, "can now see its code") == 0
+  })
+}
