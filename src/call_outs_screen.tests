@@ -76,6 +76,25 @@ test "a code stays on the screen while the warden walks to a house with no signa
   })
 }
 
+test "a code is gone when a phone wakes after three hours in a pocket" {
+  play(() => {
+    Village { tom, .. } = village()
+    read_gauge(tom, [2.10])
+    tab = tom.open_tab("/call-outs")
+    reveal_mill(tab)
+    doze(tab, 3h)
+    expect tab.count(css("output")) == 0
+  })
+}
+
+// While a phone sleeps, its clock goes on but a page's timers don't.
+fn doze(tab: BrowserTab, length: Duration) {
+  tab.hide()
+  scenarios.move_clock(length)
+  tab.show()
+  wait(1s)
+}
+
 type Ending = hidden | left_open | river_falls | code_changes | unticked
 
 test "a code doesn't stay on the screen" {
