@@ -87,6 +87,34 @@ test "a code is gone when a phone wakes after three hours in a pocket" {
   })
 }
 
+test "a code is shown for 15 minutes, however many of them the phone is asleep for" {
+  (asleep, is_asleep_first) = (each(1m, 7m, 14m), each(true, false))
+  play(() => {
+    Village { tom, .. } = village()
+    read_gauge(tom, [2.10])
+    tab = tom.open_tab("/call-outs")
+    reveal_mill(tab)
+    if is_asleep_first { doze(tab, asleep) }
+    wait(15m - asleep - 10s)
+    if not is_asleep_first { doze(tab, asleep) }
+    expect tab.texts(css("output")) == ["4821"]
+    wait(11s)
+    expect tab.count(css("output")) == 0
+  })
+}
+
+test "setting the phone's clock back doesn't keep a code on the screen" {
+  play(() => {
+    Village { tom, .. } = village()
+    read_gauge(tom, [2.10])
+    tab = tom.open_tab("/call-outs")
+    reveal_mill(tab)
+    scenarios.move_clock(-1h)
+    wait(15m + 1s)
+    expect tab.count(css("output")) == 0
+  })
+}
+
 // While a phone sleeps, its clock goes on but a page's timers don't.
 fn doze(tab: BrowserTab, length: Duration) {
   tab.hide()
