@@ -14,7 +14,10 @@ pub view CodeReveal(home: CallOut) {
   task hide_later {
     run while @code is not none
 
-    await sleep(shown_for)
+    // A phone's timers stop while it sleeps, and its clock can be set back, so this goes by both.
+    (shown_at, timer_start) = (Clock.now(), Clock.monotonic())
+    while max(Clock.now() - shown_at, Clock.monotonic() - timer_start) < shown_for { await sleep(1s) }
+
     @code = none
   }
 
