@@ -95,3 +95,14 @@ test "an owner is warned of a level that the river has reached, and their device
     expect tab.value(css("[name=code]")) == "" and not tab.screen().contains("4821")
   })
 }
+
+const at_once = "your wardens would be able to see your code at once"
+
+test "an owner is warned of a level that only the reading before the latest reached" {
+  play(() => {
+    read_gauge(warden("tom"), [2.10, 1.90])
+    tab = joined("ann").open_tab("/homes/new")
+    tab.type(css("[inputmode=decimal]"), "2.00")
+    expect tab.has_text(css("form"), at_once)
+  })
+}
