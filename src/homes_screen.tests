@@ -2,7 +2,7 @@ import test_tabs { css }
 import server/scenarios { wait }
 import ../share/levels
 import ./account { joined, signed_in }
-import ./homes { add_mill_cottage }
+import ./homes { add_mill_cottage, change_home }
 import ./main { play }
 import ./people { invited, warden }
 import ./river { read_gauge }
@@ -104,5 +104,29 @@ test "an owner is warned of a level that only the reading before the latest reac
     tab = joined("ann").open_tab("/homes/new")
     tab.type(css("[inputmode=decimal]"), "2.00")
     expect tab.has_text(css("form"), at_once)
+  })
+}
+
+test "the form warns exactly when saving it would open the home" {
+  histories: List<List<levels.Level>> = [
+    [],
+    [2.00],
+    [1.90, 2.00],
+    [2.00, 1.90],
+    [2.10, 1.90, 2.00],
+    [2.10, 2.00, 1.90],
+  ]
+  readings = histories[each(0..histories.size)]
+  play(() => {
+    read_gauge(warden("tom"), readings)
+    ann = joined("ann")
+    (id, tab) = (add_mill_cottage(ann, []), ann.open_tab("/homes/new"))
+    tried: List<levels.Level> = [0.00, 1.90, 1.91, 2.00, 2.01, 2.10, 2.11]
+    for level in tried {
+      tab.type(css("[inputmode=decimal]"), "{level}")
+      change_home(ann, id, home => { home.level = level })
+      is_open = ann.send(Server.homes.mine())[0].danger is not :clear
+      expect tab.has_text(css("form"), at_once) == is_open
+    }
   })
 }
