@@ -22,7 +22,13 @@ pub data ListedReading {
 
 pub ListedReading is fields.Fields
 
-pub data Latest { taken_at: Moment, level: Level, recorded_by: Text, change: Change? }
+pub data Latest {
+  taken_at: Moment,
+  level: Level,
+  recorded_by: Text,
+  change: Change?,
+  threatens_up_to: Level,
+}
 
 // How the river has moved since the reading before. A fall is a negative rise.
 pub data Change { rise: Height, since: Moment }
@@ -38,6 +44,11 @@ export mutation name_gauge(_: Staff, edit db: State, change: Edit<GaugeName>) ->
 }
 
 export query latest(_: User, db: State) -> Latest? {
+  // The page goes by this, and has no copy of the rule.
+  claim succeeds and every level: Level {
+    db.threatens(level) == (result is some(it) and level <= it.threatens_up_to)
+  }
+
   last_two = db.last_two_readings()
   (taken_at, reading) = try last_two.first()
   Latest {
@@ -46,6 +57,7 @@ export query latest(_: User, db: State) -> Latest? {
     recorded_by: db.name_of(reading.recorded_by),
     change: last_two.get(1)
       .map(((since, earlier)) => Change { rise: reading.level - earlier.level, since }),
+    threatens_up_to: max(reading.level, last_two.get(1)?.1.level else reading.level),
   }
 }
 

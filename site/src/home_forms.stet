@@ -72,9 +72,10 @@ view HomeFields(edit home: Draft<HomeDetails>, serving: List<Warden>, latest: La
     inputmode="decimal"
     required
   />
-  if @home.level.value() is some(level) and latest is some(it) and level <= it.level {
+  if @home.level.value() is some(level) and latest is some(it) and level <= it.threatens_up_to {
+    why = if level <= it.level { "The river is already" } else { "The reading before the latest was" }
     <p class="alert warning" role="status">
-      "The river is already that high, so your wardens would be able to see your code at once."
+      "{why} that high, so your wardens would be able to see your code at once."
     </p>
   }
   <WardenChoice chosen={edit @home.warden_ids} serving={serving}/>
