@@ -2,8 +2,9 @@
 import test_tabs { BrowserTab, css, open_blank_tab }
 import server/scenarios
 import ./account { sign_in_by_form }
-import ./call_outs { Village, village }
+import ./call_outs { Village, ask_for_code, village }
 import ./main { play }
+import ./reports
 import ./river { read_gauge }
 
 with scenarios, test_tabs
@@ -20,5 +21,27 @@ test "the latest reading's tooltip goes by the village's clocks" {
   play(() => {
     read_gauge(village().tom, [2.10])
     expect tab_in("Pacific/Honolulu", "ann").attribute(css("time"), "title") == "1 Mar 2027, 09:01"
+  })
+}
+
+fn all_that_shows(tab: BrowserTab, address: Str) -> (Text, Text?) {
+  tab.visit(address)
+  tooltip = css("[title]")
+  (tab.screen(), if tab.count(tooltip) == 0 { none } else { tab.attribute(tooltip, "title") })
+}
+
+test "each screen that has times reads the same from anywhere" {
+  zone = each("Pacific/Honolulu", "Pacific/Kiritimati")
+  play(() => {
+    Village { tom, mill, .. } = village()
+    read_gauge(tom, [1.90, 2.10])
+    _ = ask_for_code(tom, mill)
+    tom.send(Server.reports.add(mill, :fitted))
+    for (name, own_screen) in [("ann", "/homes"), ("tom", "/call-outs")] {
+      (abroad, at_home) = (tab_in(zone, name), tab_in("Europe/London", name))
+      for address in ["/", own_screen] {
+        expect all_that_shows(abroad, address) == all_that_shows(at_home, address)
+      }
+    }
   })
 }
