@@ -49,7 +49,8 @@ The rest is only tested, by `stet test --thorough --scripts`, mostly in scenes t
 ## Finding your way
 NOTES.md has the rules. In src/, start with threat.stet (when a home is threatened), opening.stet (revealing a code), access.stet (who may see what), rules.stet (what every change has to keep) and privacy.stet (the proofs that replies keep secrets). The page starts in site/src/app.stet.
 
-The page uses Stet's look, data tables, dialogs, menus, toasts, tooltips and icons. It leaves out three parts that might have fitted:
+The page uses Stet's look, data tables, dialogs, menus, toasts, tooltips and icons. It leaves out four parts that might have fitted:
+- RelativeTime, since its tooltip goes by the device's time zone, and can't be replaced
 - MultiSelect, since a village has few wardens, and tick boxes show them all at once to people who seldom use the form
 - tabs, since the chart's periods filter both the chart and the table, and aren't separate panels
 - zoomable, since it would enlarge the chart as a picture, where the periods redraw its axes

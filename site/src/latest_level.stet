@@ -1,8 +1,8 @@
 // The latest reading, in large figures, and which way the river is going.
 import icons { Icon }
-import widgets/relative_time { RelativeTime }
+import locale
 import ../../share/levels { metres }
-import ../../share/village_time { day_and_time }
+import ../../share/village_time { date_and_time, day_and_time }
 import ../../src/river { Change, Latest }
 import ./clock
 
@@ -15,9 +15,7 @@ pub view LatestLevel(latest: Latest?) {
     if latest is some(reading) {
       <p class="level">{metres(reading.level)}</p>
       if reading.change is some(change) { <Trend change={change}/> }
-      <p class="taken">
-        "Taken " <RelativeTime at={reading.taken_at} is_past={true}/> " by {reading.recorded_by}"
-      </p>
+      <p class="taken">"Taken " <TimeAgo at={reading.taken_at}/> " by {reading.recorded_by}"</p>
       if clock.now - reading.taken_at > stale_after {
         <p class="badge warning">"The river may have changed since"</p>
       }
@@ -26,6 +24,11 @@ pub view LatestLevel(latest: Latest?) {
       <p>"No warden has read the gauge yet."</p>
     }
   </div>
+}
+
+// This device's clock may be behind the server's.
+view TimeAgo(at: Moment) {
+  <time datetime="{at}" title={date_and_time(at)}>{locale.relative_time(at, max(at, clock.now))}</time>
 }
 
 view Trend(change: Change) {
