@@ -3,7 +3,7 @@ import ../share/levels { Level }
 import ./account { joined, signed_in }
 import ./call_outs { Village, ask_for_code, village }
 import ./homes { change_home, details }
-import ./main { play }
+import ./main { march, play }
 import ./people { id_of, invited, warden }
 import ./river { read_gauge }
 import ./reports
@@ -83,6 +83,29 @@ test "an owner is reminded each Saturday after the flood, until they change the 
     _ = signed_in("ann").send(Server.homes.set_code(mill, "7350"))
     wait(168h)
     expect inbox("ann", since).size == 2
+  })
+}
+
+// Returns the hours when Ann is reminded, up to Monday, if the server is stopped between those
+// times.
+fn reminders_with_stop(stops_at: Moment, starts_at: Moment) -> List<Moment> {
+  Village { tom, mill, .. } = village()
+  read_gauge(tom, [2.10])
+  _ = ask_for_code(tom, mill)
+  read_gauge(tom, [1.90, 1.80])
+  wait(stops_at - Clock.now())
+  since = checkpoint()
+  kill()
+  wait(starts_at - Clock.now())
+  start([])
+  wait(march(8, "00:00") - Clock.now())
+  since.outgoing_calls("MAIL ann@example.com")
+    .map(call => (march(1, "09:00") + Duration.from_ms(call.at)).round_down(1h))
+}
+
+test "a server that was stopped on Friday doesn't remind an owner twice on Saturday" {
+  play(() => {
+    expect reminders_with_stop(march(5, "03:00"), march(6, "01:30")) == [march(6, "09:00")]
   })
 }
 
