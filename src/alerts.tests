@@ -109,6 +109,16 @@ test "a server that was stopped on Friday doesn't remind an owner twice on Satur
   })
 }
 
+test "a reminder comes once, as soon after 09:00 on Saturday as the server is up that day" {
+  stops_at = each(march(4, "03:00"), march(5, "12:00"))
+  starts_at = march(6, "00:30") + each(0h, 8h, 9h, 23h, 24h)
+  play(() => {
+    due = max(starts_at.round_down(1h), march(6, "09:00"))
+    expected: List<Moment> = if due < march(7, "00:00") { [due] } else { [] }
+    expect reminders_with_stop(stops_at, starts_at) == expected
+  })
+}
+
 test "a warden who is chosen during a flood is called, but only once an hour by one owner" {
   play(() => {
     (Village { ann, tom, mill, .. }, (_, una_id)) = (village(), invited("una", :warden))
