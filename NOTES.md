@@ -73,7 +73,8 @@
   own edits email a warden at most once an hour, so a further call-out waits until the hour is up.
 - Owners are emailed when the river opens or locks their home, if it's open when their account is
   enabled, at each viewing, and when barriers are fitted or there's a problem. While a seen code is
-  still saved and the home is locked, they're reminded at 09:00 each Saturday. No email has a code.
+  still saved and the home is locked, they're reminded at 09:00 each Saturday, or later that day if
+  the server was stopped. No email has a code.
 - A call-out, a reminder or an email that says a home is open or locked is dropped if that's no
   longer so when it can be sent. One about a viewing or a report is sent late instead.
 - An email that fails or is refused is tried again for a fortnight.

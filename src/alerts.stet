@@ -103,9 +103,13 @@ pub fn make_held_call(edit db: State, edit tx: Tx, key: (Text, Text)) {
   if count > 0 { call_or_hold(edit db, edit tx, key, count) }
 }
 
-// This runs each morning, and reminds people on Saturdays, when they may have time to see to it.
+pub const reminder_hour = 9
+
+// This runs each morning, and reminds people on Saturdays, when they may have time to see to it. A
+// run that was missed is made when the server starts, so an early one on Saturday is Friday's.
 pub fn remind_owners(edit db: State, edit tx: Tx) {
-  if village_time.date(tx.now).weekday() != 6 { return }
+  now = village_time.clocks.to_local(tx.now)
+  if now.date.weekday() != 6 or now.time.hour < reminder_hour { return }
   for (id, home) in db.homes.all().to_list() {
     if db.needs_new_code(id, home) and not db.threatens(home.details.level) {
       outbox.add(edit tx, emails.standing(id, home, :locked_but_seen))
