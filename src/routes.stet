@@ -44,7 +44,13 @@ pub fn add(edit router: backend.Router) {
     () => jobs.when_due(database, db => db.held_calls.times(it => it.due), alerts.make_held_call)
   )
   router.background(
-    () => jobs.daily(database, "reminders", village_time.clocks, alerts.remind_owners, hour: alerts.reminder_hour)
+    () => jobs.daily(
+      database,
+      "reminders",
+      village_time.clocks,
+      alerts.remind_owners,
+      hour: alerts.reminder_hour,
+    )
   )
 }
 

@@ -16,7 +16,9 @@ pub view CodeReveal(home: CallOut) {
 
     // A phone's timers stop while it sleeps, and its clock can be set back, so this goes by both.
     (shown_at, timer_start) = (Clock.now(), Clock.monotonic())
-    while max(Clock.now() - shown_at, Clock.monotonic() - timer_start) < shown_for { await sleep(1s) }
+    while max(Clock.now() - shown_at, Clock.monotonic() - timer_start) < shown_for {
+      await sleep(1s)
+    }
 
     @code = none
   }

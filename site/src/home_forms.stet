@@ -73,7 +73,11 @@ view HomeFields(edit home: Draft<HomeDetails>, serving: List<Warden>, latest: La
     required
   />
   if @home.level.value() is some(level) and latest is some(it) and level <= it.threatens_up_to {
-    why = if level <= it.level { "The river is already" } else { "The reading before the latest was" }
+    why = if level <= it.level {
+      "The river is already"
+    } else {
+      "The reading before the latest was"
+    }
     <p class="alert warning" role="status">
       "{why} that high, so your wardens would be able to see your code at once."
     </p>

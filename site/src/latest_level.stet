@@ -28,7 +28,9 @@ pub view LatestLevel(latest: Latest?) {
 
 // This device's clock may be behind the server's.
 view TimeAgo(at: Moment) {
-  <time datetime="{at}" title={date_and_time(at)}>{locale.relative_time(at, max(at, clock.now))}</time>
+  <time datetime="{at}" title={date_and_time(at)}>
+    {locale.relative_time(at, max(at, clock.now))}
+  </time>
 }
 
 view Trend(change: Change) {
