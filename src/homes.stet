@@ -73,6 +73,14 @@ export mutation update(
   id: Text,
   change: Edit<HomeDetails>,
 ) -> HomeDetails {
+  // Every other claim trusts the saved level and wardens, so an untick that was lost would keep
+  // them all true.
+  claim if succeeds {
+    (old db).homes.row(id) is some(it)
+      and change.over(it.details) returns typed
+      and db.homes.row(id) == Home { owner_id: old tx.user_id, details: typed }
+  }
+
   home = access.writer(tx).own_home(db, id)
   details = change.over(home.details)
   check_choice(tx, details.warden_ids, home.details.warden_ids)
