@@ -1,8 +1,27 @@
 # Notes
 
 ## Open questions about the spec
+Each of these can hurt someone today, so the owner should decide them before the next release.
+- Should striking out a low reading be able to open a home unnoticed? After 2.10, 1.90 and his own
+  1.50, a warden can strike out the 1.50 days later, look, and type it in again. The owner is emailed,
+  but the viewing blames only the honest 2.10. A coordinator can do it with anyone's readings. The
+  viewing could name such a striking out, or an old reading could need a second person to strike it.
+- Should access end if the readings stop (rule 16)? After one high and one low, a code still opens
+  100 days later, and no reminder is emailed. A time limit could lock wardens out of a long flood.
+  The wardens could instead be emailed for another reading.
+- Should an owner see more than the latest six reports? Six presses of "On my way" hide "The door
+  won't lock" for good, since no email has its words. Problems could always stay listed.
+- Should "fitted the barriers" from an earlier flood ever show on a call-out? It does, with its date,
+  if the readings stopped, or if the owner lowers their level to one that the river has stayed above.
+  A warden may then not go. Reports could leave a call-out after a few days.
+- Should anyone be able to join and call out wardens? A stranger can add someone else's address at
+  0.00 m, and its call-out looks like any other. A coordinator could approve each household.
 - Should two wardens be allowed the same name? Today a coordinator can give anyone any name, since a
-  village may have two John Smiths. An owner can't tell their viewings apart while they share it.
+  village may have two John Smiths. An owner can't tell them apart when choosing, or their viewings.
+- Is "48-21" or "1248" a new code once "4821" has been seen? Today each clears the reminder, as does
+  a blank Braille character, though many boxes have no dash and take their digits in any order.
+- Should codes be encrypted on disk? Today anyone with the data folder or a backup can read them,
+  unrecorded. A key kept elsewhere would stop that, but losing it would lose every code.
 
 ## Rules that must always hold
 1. A code opens only to a warden whom its owner has chosen, and who is still a warden.

@@ -20,7 +20,7 @@ Any coordinator can demote or disable another. None can see a code unless its ow
 - The list for a period has each of its readings, in order and with its own level and time, and a struck one says who struck it out.
 
 **Codes and viewings**
-- Only one function can take a code out of its key box, which the compiler checks. It gives the code exactly when the caller is a warden whom the owner chose, the home is threatened and the owner isn't marked as having left. Disabling an account sets that mark. The function also adds a viewing of that code, with the time, the address, and that warden's account and name.
+- Only one function can take a code out of its key box, which the compiler checks. It gives the code exactly when the caller is a warden whom the owner chose, the home is threatened and the owner isn't marked as having left. Disabling an account sets that mark. The function also adds a viewing of that code, with the time, the address, and that warden's account and name. The proofs wouldn't stop a new export from testing guesses at a code, or from calling that function and then undoing the viewing.
 - Each new viewing is saved with the reading that began the threat and the latest to reach the home's level, going by the readings that stood at that moment. By those, the home was locked before the first and has been open ever since.
 - No change alters or removes a viewing, or changes the name that it gives for a warden who has an account. That includes viewings that were saved without a name.
 - An owner's list has each of their viewings once, and nobody else's. Each gives that name, the warden's present one if it differs, and the viewing's own time, address and readings. It says "Still in use" exactly while one of the owner's boxes has that code. The marks "their own" and "Later struck out" are only tested.
@@ -28,7 +28,7 @@ Any coordinator can demote or disable another. None can see a code unless its ow
 - Putting a space of any kind in a code doesn't make it a different one. It's only tested that capitals, wide characters and invisible marks don't either, that every key of a keypad is kept, and that codes which were saved earlier are converted.
 
 **Homes**
-- Only its owner can change or remove a home, or change its code. Only a coordinator changes a name.
+- Only its owner can change or remove a home, or change its code. An edit that's accepted is saved as they made it. Only a coordinator changes a name.
 - A report is taken exactly when it's from a warden who could reveal the code, so only while the home is threatened. It's in their name, never changes, and goes only with its home.
 - A warden's list has every home that trusts them, unless its owner has left, with the directions exactly while it's threatened.
 - To someone who neither owns a home nor is a warden whom it trusts, its address, level and directions make no difference to the lists of homes, call-outs, viewings and readings. Nor do they to the refusal of a try to reveal, report on, read, change or remove that home. While a home is locked, the same goes for its directions and its own wardens. This covers the exports that src/privacy.stet names, and says nothing of how long a reply takes.
@@ -41,8 +41,8 @@ The rest is only tested, by `stet test --thorough --scripts`, mostly in scenes t
 - that a repeated request doesn't fetch the code again
 - a few orders of two reveals and a change of code at once. `stet test --for 1m` tries more
 - that the other exports give away nothing about a home, and that a disabled warden is signed out
-- that an owner's edit to a home is saved, and which reports are shown
-- every email, including the reminders
+- that an owner's edit to a home is accepted, which reports are shown, and who gets an owner's phone number
+- every email, including the reminders, and what's sent after mail has been down
 - that viewings and codes which earlier releases saved are still read, from test/earlier_data and test/spaced_code_data
 - everything on the page, including the chart, and turning a typed date and time into a moment
 

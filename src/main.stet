@@ -18,7 +18,7 @@ import ./privacy
 import ./routes
 import ./state { database }
 
-// No other code can look inside a saved code, so no query, email or log line can show one.
+// No other code can look inside a saved code, though any can ask whether two are the same.
 claim never uses private_rows.read_as except [opening.open_key_box]
 
 // Nor can it put one in an index, which any query could search.
