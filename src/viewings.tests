@@ -139,15 +139,25 @@ fn reveal_despite(faults: [sim.FaultKind] = sim.FaultKind.all, except: [sim.Faul
       except: except,
       () => tom.post_call(Server.call_outs.reveal_code(mill)),
     )
-    is_recorded = who_looked(ann) == ["tom"]
-    expect is_recorded or (who_looked(ann).is_empty() and not reply.body.contains(`"4821"`))
-
-    // The reminder and the email go with the record, whether or not the code arrived.
-    expect reminders(ann) == [is_recorded]
-    wait(15m)
-    mail = since.outgoing_calls("MAIL ann@example.com")
-    expect mail.any(call => call.body.contains("tom saw the code")) == is_recorded
+    check_reveal(ann, reply, since)
   })
+}
+
+fn check_reveal(ann: scenarios.TestClient, reply: scenarios.Reply, since: scenarios.Checkpoint) {
+  at_once = who_looked(ann)
+  expect at_once == ["tom"] or (at_once.is_empty() and not reply.body.contains(`"4821"`))
+  if not at_once.is_empty() { expect reminders(ann) == [true] }
+
+  // A request that died may still have its change on the way to the disk.
+  wait(15m)
+  in_the_end = who_looked(ann)
+  is_recorded = in_the_end == ["tom"]
+  expect is_recorded or (in_the_end.is_empty() and at_once.is_empty())
+
+  // The reminder and the email go with the record, whether or not the code arrived.
+  expect reminders(ann) == [is_recorded]
+  mail = since.outgoing_calls("MAIL ann@example.com")
+  expect mail.any(call => call.body.contains("tom saw the code")) == is_recorded
 }
 
 test "a code never gets out unrecorded, even if the server crashes or loses power" {
@@ -160,6 +170,20 @@ test "a code never gets out unrecorded, even if the disk fails or is slow" {
 
 test "a code never gets out unrecorded, whatever else goes wrong" {
   reveal_despite(except: [:crash, :power_loss, :error, :slow])
+}
+
+test "a viewing that's saved after its request has died still brings its reminder and email" {
+  play(() => {
+    Village { ann, tom, mill, .. } = village()
+    read_gauge(tom, [2.10])
+    since = scenarios.checkpoint()
+    reply = simulate(
+      replay: "task_panic(Disk.sync_yielding, 1), cancel(Disk.sync_yielding, 2), order(3458788348)",
+      () => tom.post_call(Server.call_outs.reveal_code(mill)),
+    )
+    check_reveal(ann, reply, since)
+    expect reply.status() == 500 and who_looked(ann) == ["tom"]
+  })
 }
 
 test "an owner sees who looked and why it was open, and clears the reminder" with test_tabs {
