@@ -1,4 +1,5 @@
 // There's often no signal at the gauge, so a reading may be sent long after it was taken.
+import test_server
 import test_tabs { BrowserTab, css }
 import server/scenarios { wait }
 import ./account { sign_in_by_form, signed_in }
@@ -92,6 +93,25 @@ test "a reading counts once, from when it was taken, however it's held up" {
 
     expect signed_in("admin").send(Server.river.readings(:week)).map(it => it.taken_at)
       == [first.round_down(1m), second.round_down(1m)]
+  })
+}
+
+test "a reading keeps its time even if its tab is closed while it's being sent" {
+  fault = each(test_server.NetworkMode.lost_request(9_999), :lost_reply(9_999))
+  play(() => {
+    tom = warden("tom")
+    (first_tab, taken_at) = (tom.open_tab("/"), Clock.now())
+    first_tab.set_network(fault, only: "/_calls/")
+    record(first_tab, "1.90")
+    wait(5s)
+    first_tab.close()
+    wait(9m)
+    test_tabs.open_blank_tab(browser: "tom").set_network(:ok)
+    tab = tom.open_tab("/")
+    expect tab.value("Level in metres") == ""
+    send_again(tab)
+    expect tom.send(Server.river.readings(:week)).map(it => it.taken_at)
+      == [taken_at.round_down(1m)]
   })
 }
 
