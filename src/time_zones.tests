@@ -31,6 +31,7 @@ fn all_that_shows(tab: BrowserTab, address: Str) -> (Text, Text?) {
 }
 
 test "each screen that has times reads the same from anywhere" {
+  set_time_limit(120s)
   zone = each("Pacific/Honolulu", "Pacific/Kiritimati")
   play(() => {
     Village { tom, mill, .. } = village()

@@ -135,6 +135,17 @@ test "each reading that's taken with no signal is kept, until it's sent or disca
   })
 }
 
+test "a reading that's saved or refused isn't kept to send again" {
+  play(() => {
+    tab = warden("tom").open_tab("/")
+    for level in ["1.90", "1.91"] { record(tab, level) }
+    expect tab.has_text(css("form"), "tom has already recorded 1.90 m")
+    expect tab.value("Level in metres") == "1.91"
+    tab.reload()
+    expect tab.count(css("button", text: "Send again")) == 0
+  })
+}
+
 test "only the same warden's reading of the same level is taken for an earlier try" {
   play(() => {
     (tom, una) = (warden("tom"), warden("una"))

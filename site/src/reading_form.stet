@@ -4,13 +4,12 @@ import storage
 import time
 import zone { LocalTime }
 import widgets/dialog
-import widgets/toasts
 import ../../share/levels { Height, Level, metres }
 import ../../share/village_time
 import ../../src/river
 import ./clock
 import ./layout { Field }
-import ./unsent_readings { Unsent, UnsentReadings }
+import ./unsent_readings { Unsent, UnsentReadings, say_recorded }
 
 // A slip of the finger can open every key box, so a step this large is asked about first.
 const surprising_step: Height = 0.50
@@ -18,6 +17,7 @@ const surprising_step: Height = 0.50
 pub view ReadingForm(last_level: Level?) {
   var is_earlier = false
   var is_repeated_hour = false
+  var sending: Unsent? = none
   live unsent = storage.slot("unsent readings", List<Unsent>())
 
   // Returns false if the warden thought better of it.
@@ -29,22 +29,34 @@ pub view ReadingForm(last_level: Level?) {
     }
 
     if not await is_meant(level, last_level) { return false }
-    if taken_at is some(moment) {
-      await Server.river.record(level, moment)
+    if taken_at is none {
+      await record_now(level)
     } else {
-      reading = Unsent { level, tried_at: Clock.now() }
-      await Server.river.record_now(level, reading.tried_at) catch error {
-        if error.kind is :invalid | :forbidden { fail error }
-
-        // If it stayed in the form, it would count as taken whenever the warden tried again.
-        @unsent.change(all => all.push(copy reading))
-        return true
-      }
+      await Server.river.record(level, taken_at)
+      say_recorded(level)
     }
 
-    toasts.show("Recorded {metres(level)}.", kind: :success)
     true
   }
+
+  // A reading that doesn't get through leaves the form too, or it would count as taken whenever the
+  // warden tried again. It's kept before it's sent, since a phone may close the tab meanwhile.
+  fn record_now(level: Level) {
+    reading = Unsent { level, tried_at: Clock.now() }
+    @sending = copy reading
+    @unsent.change(all => all.push(copy reading))
+    await Server.river.record_now(level, reading.tried_at) catch error {
+      @sending = none
+      if error.kind is not (:invalid | :forbidden) { return }
+      settle(reading)
+      fail error
+    }
+
+    settle(reading)
+    say_recorded(level)
+  }
+
+  fn settle(reading: Unsent) { @unsent.change(all => all.retain(it => it != reading)) }
 
   fn moment_of(wall: LocalTime, pass: Pass?) -> Moment {
     found = village_time.clocks.to_moment(wall)
@@ -70,8 +82,8 @@ pub view ReadingForm(last_level: Level?) {
   >
     <h2>"Record a reading"</h2>
     <UnsentReadings
-      readings={@unsent.value}
-      on.settle={@unsent.change(all => all.retain(it => it != value))}
+      readings={@unsent.value.filter(it => it != @sending)}
+      on.settle={settle(value)}
     />
     <Field label="Level in metres" name="level" inputmode="decimal" autocomplete="off" required/>
     <label><input type="checkbox" checked={edit @is_earlier}/> "I took it earlier"</label>

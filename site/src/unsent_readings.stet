@@ -13,7 +13,7 @@ pub Unsent is Json
 pub view UnsentReadings(readings: List<Unsent>, on.settle: Unsent) {
   fn send(reading: Unsent) {
     await Server.river.send_again(reading.level, Clock.now() - reading.tried_at)
-    toasts.show("Recorded {metres(reading.level)}.", kind: :success)
+    say_recorded(reading.level)
     await on.settle(reading)
   }
 
@@ -30,3 +30,5 @@ pub view UnsentReadings(readings: List<Unsent>, on.settle: Unsent) {
     </div>
   }
 }
+
+pub fn say_recorded(level: Level) { toasts.show("Recorded {metres(level)}.", kind: :success) }
