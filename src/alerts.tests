@@ -12,7 +12,7 @@ import ./roles { Role }
 with scenarios
 
 // The first sentence of each email that they've been sent.
-fn inbox(name: Str, since: Checkpoint) -> List<Text> {
+pub fn inbox(name: Str, since: Checkpoint) -> List<Text> {
   wait(10s)
   since.outgoing_calls("MAIL {name}@example.com")
     .map(call => Text(call.body.lines()[0].cut_text(". ").0))
@@ -133,7 +133,7 @@ test "a warden who is chosen during a flood is called, but only once an hour by 
   })
 }
 
-const one_home = "The river has begun to threaten 1 home that trusts you."
+pub const one_home = "The river has begun to threaten 1 home that trusts you."
 
 test "when an owner is enabled during a flood, they and their warden are told that the home is open" {
   play(() => {

@@ -17,6 +17,13 @@ pub fn village() -> Village {
   Village { ann, tom, tom_id, mill }
 }
 
+// Ann's Mill Cottage trusts Una as well as Tom.
+pub fn village_with_una() -> (Village, TestClient) {
+  (it, (una, una_id)) = (village(), invited("una", :warden))
+  change_home(it.ann, it.mill, home => home.warden_ids.push(una_id))
+  (it, una)
+}
+
 // Returns the code, or else the refusal.
 pub fn ask_for_code(caller: TestClient, home_id: Str) -> Text {
   caller.send(Server.call_outs.reveal_code(home_id)) catch refusal { refusal.message }

@@ -23,3 +23,5 @@ pub fn play_on(files: [(Str, [u8])], scene: fn()) {
 pub fn march(day: Int, clock: Str) -> Moment {
   time.parse("2027-03-{day.zero_pad(2)}T{clock}:00Z") else panic("that isn't a time")
 }
+
+pub fn wait_until(moment: Moment) { scenarios.wait(moment - Clock.now()) }

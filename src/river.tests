@@ -2,7 +2,7 @@ import tasks
 import time
 import server/scenarios { TestClient, anonymous, kill, start, wait }
 import ./account { joined, signed_in }
-import ./main { march, play }
+import ./main { march, play, wait_until }
 import ./people { warden }
 
 with scenarios
@@ -13,6 +13,12 @@ pub fn read_gauge(reader: TestClient, taken: [Level]) {
     wait(1m)
     reader.send(Server.river.record(level, none))
   }
+}
+
+// Waits until that time, and has them sign in and record the level.
+pub fn read_gauge_at(name: Str, level: Level, taken_at: Moment) {
+  wait_until(taken_at)
+  signed_in(name).send(Server.river.record(level, none))
 }
 
 fn levels_listed(client: TestClient) -> List<Text> {

@@ -4,20 +4,13 @@ import tasks
 import test_tabs { BrowserTab, css }
 import server/scenarios { TestClient, kill, start, wait }
 import ./account { joined, signed_in }
-import ./call_outs { Village, ask_for_code, village }
+import ./call_outs { Village, ask_for_code, village, village_with_una }
 import ./homes { add_mill_cottage, change_home, details }
 import ./main { march, play, play_on }
 import ./people { invited, warden }
 import ./river { read_gauge, strike_out_latest }
 
 with scenarios
-
-// Ann's Mill Cottage trusts Una as well as Tom.
-fn village_with_una() -> (Village, TestClient) {
-  (it, (una, una_id)) = (village(), invited("una", :warden))
-  change_home(it.ann, it.mill, home => home.warden_ids.push(una_id))
-  (it, una)
-}
 
 fn who_looked(owner: TestClient) -> List<Text> {
   owner.send(Server.viewings.mine()).map(viewing => viewing.warden)
