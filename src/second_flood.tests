@@ -1,9 +1,9 @@
 // A home stays open if the readings stop, so the river may come back to one that never locked.
-import server/scenarios { Checkpoint, checkpoint, wait }
+import server/scenarios { Checkpoint, TestClient, checkpoint, wait }
 import ../share/levels { Level }
 import ./account { joined, signed_in }
 import ./alerts { inbox, one_home }
-import ./call_outs { Village, ask_for_code, village_with_una }
+import ./call_outs { Village, ask_for_code, village, village_with_una }
 import ./homes { details }
 import ./main { march, play, wait_until }
 import ./people { warden }
@@ -11,6 +11,8 @@ import ./river { read_gauge_at }
 import ./viewings
 
 with scenarios
+
+const two_homes = "The river has begun to threaten 2 homes that trust you."
 
 fn threat_to(address: Str, level: Str) -> Text {
   "The river has reached {level}, so the wardens you chose for {address} can now see its code."
@@ -53,9 +55,87 @@ test "a second flood is over seven days after the last, and counts with homes th
     expect after_reading(1.90, march(20, "10:00")).outgoing_calls("MAIL").is_empty()
 
     since = after_reading(2.30, march(20, "11:00"))
-    expect inbox("tom", since) == ["The river has begun to threaten 2 homes that trust you."]
+    expect inbox("tom", since) == [two_homes]
     expect inbox("una", since) == [one_home]
     expect inbox("ann", since) == [threat_to("Mill Cottage", "2.00 m")]
     expect inbox("bo", since) == [threat_to("The Forge", "2.30 m")]
   })
+}
+
+// ## A plain model of who is told
+// Slots are three and a half days apart, so readings often come late, and are often just seven
+// days apart or a minute more.
+type Slot = Int where 0 <= it <= 6
+
+table Mark | level: Level {
+  low      | 1.99
+  at_mill  | 2.00
+  at_forge | 2.30
+}
+
+type Step = record(Slot, is_minute_late: Bool, Mark) | strike_out_latest
+type Steps = List<Step> where it.size <= 10
+
+// The readings that stand, in the order that they were taken.
+type Readings = List<(Moment, Level)>
+
+fn is_open(readings: Readings, home_level: Level) -> Bool {
+  readings[max(0, readings.size - 2)..].any(((_, level)) => level >= home_level)
+}
+
+fn is_news(before: Readings, after: Readings, home_level: Level) -> Bool {
+  if not is_open(after, home_level) { return false }
+  if not is_open(before, home_level) { return true }
+  highs = before.filter(((_, level)) => level >= home_level)
+  after.any(((taken_at, level)) => {
+    not before.has((taken_at, level))
+      and level >= home_level
+      and highs.all(((earlier, _)) => taken_at > earlier + 24h * 7)
+  })
+}
+
+fn take_step(coordinator: TestClient, edit readings: Readings, step: Step) {
+  match step {
+    :record(slot, is_minute_late, mark) => {
+      taken_at = march(1, "08:00") - 84h * slot + (if is_minute_late { 1m } else { 0m })
+      if readings.any(((other, _)) => other == taken_at) { return }
+      coordinator.send(Server.river.record(mark.level, taken_at))
+      readings.push((taken_at, mark.level))
+      readings.sort_by(((at, _)) => at)
+    }
+    :strike_out_latest => {
+      (taken_at, _) = readings.pop() else return
+      listed = coordinator.send(Server.river.readings(:month))
+      it = listed.last_where(it => it.struck_by is none) else panic("a reading stands")
+      coordinator.send(Server.river.strike_out(taken_at, it.id))
+    }
+  }
+}
+
+test "each flood is told once, in whatever order readings are typed in or struck out" (
+  steps: Steps,
+) {
+  play(() => {
+    (Village { tom_id, .. }, admin) = (village(), signed_in("admin"))
+    _ = joined("bo").send(Server.homes.add(details("The Forge", 2.30, [tom_id]), "7350"))
+    var readings: Readings = []
+    for step in [Step.record(6, false, :at_mill)] + steps {
+      (before, since) = (copy readings, checkpoint())
+      take_step(admin, edit readings, step)
+      (at_mill, at_forge) = (is_news(before, readings, 2.00), is_news(before, readings, 2.30))
+      expect times_told("ann", since) == (if at_mill { 1 } else { 0 })
+      expect times_told("bo", since) == (if at_forge { 1 } else { 0 })
+      call_outs: List<Text> = match (at_mill, at_forge) {
+        (true, true) => [two_homes]
+        (false, false) => []
+        else => [one_home]
+      }
+
+      expect inbox("tom", since) == call_outs
+    }
+  })
+}
+
+fn times_told(owner: Str, since: Checkpoint) -> Int {
+  inbox(owner, since).count(line => line.starts_with("The river has reached"))
 }
