@@ -90,6 +90,10 @@ Each of these can hurt someone today, so the owner should decide them before the
   six, and its wardens see those of them that were made since this threat began.
 - Wardens are emailed when homes open to them, whatever the cause, with no addresses. One owner's
   own edits email a warden at most once an hour, so a further call-out waits until the hour is up.
+- If a home stays open and a new reading reaches its level over seven days after the latest that
+  had, its wardens and owner are emailed as if it had just opened. That goes by when each was taken,
+  so one that's typed in late, behind a later high reading, emails nobody. A warden gets one
+  call-out for all the homes that a reading opens or floods again.
 - Owners are emailed when the river opens or locks their home, if it's open when their account is
   enabled, at each viewing, and when barriers are fitted or there's a problem. While a seen code is
   still saved and the home is locked, they're reminded at 09:00 each Saturday, or later that day if

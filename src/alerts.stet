@@ -30,7 +30,8 @@ pub fn after_appointing(db: State, edit tx: Tx, warden_id: Str) {
 
 fn tell_owners(before: State, after: State, edit tx: Tx) {
   for (id, home) in after.homes.all().to_list() {
-    if is_open(before, home) != is_open(after, home) and not after.has_left(home.owner_id) {
+    is_news = is_open(before, home) != is_open(after, home) or floods_again(before, after, home)
+    if is_news and not after.has_left(home.owner_id) {
       outbox.add(edit tx, emails.standing(id, home, standing_of(after, id, home)))
     }
   }
@@ -58,11 +59,20 @@ fn is_open(db: State, home: Home) -> Bool {
   db.threatens(home.details.level) and not db.has_left(home.owner_id)
 }
 
-// How many homes have just opened to each warden.
+const longest_lull = 168h
+
+// A home stays open if the readings stop, so the river may come back to one that never locked.
+fn floods_again(before: State, after: State, home: Home) -> Bool {
+  (last_at, _) = before.latest_high(home.details.level) else return false
+  (latest_at, _) = after.latest_high(home.details.level) else return false
+  latest_at - last_at > longest_lull
+}
+
+// How many homes have just opened to each warden, or have flooded again.
 fn new_call_outs(before: State, after: State) -> Map<Text, Int> {
   var counts = Map<Text, Int>()
-  for id in after.homes.all().keys() {
-    called_before = wardens_called(before, id)
+  for (id, home) in after.homes.all().to_list() {
+    called_before = if floods_again(before, after, home) { [] } else { wardens_called(before, id) }
     for warden_id in wardens_called(after, id) {
       if not called_before.has(warden_id) { counts.get_or_insert(warden_id, 0) += 1 }
     }

@@ -13,6 +13,20 @@ pub fn State.danger(self, home_level: Level) -> Danger {
   if is_up { :threatened } else { :easing }
 }
 
+// The latest reading to reach the home's level, while that's threatened.
+pub fn State.latest_high(self, home_level: Level) -> (Moment, Reading)? {
+  claim (result is not none) == @threatens(home_level)
+  claim if result is some((high_at, high)) {
+    @readings.row(high_at) == high
+      and high.level >= home_level
+      and every (taken_at, reading) in @readings.entries() {
+        taken_at <= high_at or reading.level < home_level
+      }
+  }
+
+  @last_two_readings().first_where(((_, it)) => it.level >= home_level)
+}
+
 // When the reading was taken that began the present threat, if there is one.
 pub fn State.threatened_since(self, home_level: Level) -> Moment? {
   spec all = @readings.entries()

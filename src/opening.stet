@@ -56,8 +56,7 @@ fn viewing_of(db: State, tx: Tx, home_id: Str, home: Home) -> Viewing {
       taken_at <= result.latest_high_taken_at or reading.level < home.details.level
     }
 
-  high_readings = db.last_two_readings().filter(((_, it)) => it.level >= home.details.level)
-  (taken_at, latest_high) = high_readings.first() else panic("the home is threatened")
+  (taken_at, latest_high) = db.latest_high(home.details.level) else panic("the home is threatened")
   began = db.threatened_since(home.details.level) else panic("the home is threatened")
 
   Viewing {
