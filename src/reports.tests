@@ -2,11 +2,11 @@ import calls { Seen }
 import test_tabs { BrowserTab, css }
 import server/scenarios { wait }
 import ./account { signed_in }
-import ./call_outs { Village, village }
+import ./call_outs { Village, village, village_with_una }
 import ./homes { change_home }
-import ./main { play }
+import ./main { march, play, wait_until }
 import ./people { invited, warden }
-import ./river { read_gauge }
+import ./river { read_gauge, read_gauge_at }
 
 with scenarios, test_tabs
 
@@ -49,6 +49,27 @@ test "barriers that were fitted in the last flood aren't taken to be up in this 
     read_gauge(tom, [1.80, 2.30])
     expect reports_shown(tab).is_empty() and tab.is_visible("Nobody has reported going yet.")
     expect reports_shown(ann.open_tab("/homes")) == ["tom fitted the barriers"]
+  })
+}
+
+test "a report leaves the call-out when it's seven days old, but its owner still sees it" {
+  play(() => {
+    (Village { tom, mill, .. }, una) = village_with_una()
+    una.send(Server.river.record(2.10, march(1, "08:00")))
+    wait_until(march(1, "10:00"))
+    tom.send(Server.reports.add(mill, :fitted))
+    read_gauge_at("una", 1.90, march(1, "20:00"))
+
+    wait_until(march(8, "09:59"))
+    tab = signed_in("una").open_tab("/call-outs")
+    expect reports_shown(tab) == ["tom fitted the barriers"]
+    wait_until(march(8, "10:00"))
+    expect reports_shown(tab).is_empty()
+    tab.close()
+
+    read_gauge_at("una", 2.40, march(20, "10:00"))
+    expect signed_in("tom").open_tab("/call-outs").is_visible("Nobody has reported going yet.")
+    expect reports_shown(signed_in("ann").open_tab("/homes")) == ["tom fitted the barriers"]
   })
 }
 
