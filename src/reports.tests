@@ -73,6 +73,28 @@ test "a report leaves the call-out when it's seven days old, but its owner still
   })
 }
 
+test "a call-out has no report that's a week old, whatever it says and however the home is open" {
+  news = each(News.on_my_way, :fitted, :problem("No barrier."))
+  (age, is_shown) = each((167h + 59m, true), (168h, false), (2400h, false))
+  is_level_lowered = each(false, true)
+  play(() => {
+    Village { ann, tom, mill, .. } = village()
+    read_gauge(tom, [2.10])
+    tom.send(Server.reports.add(mill, news))
+    made_at = Clock.now()
+
+    // The home locks, and is then opened at a level that the river has stayed above.
+    if is_level_lowered {
+      read_gauge(tom, [1.50, 1.40])
+      change_home(ann, mill, home => { home.level = 1.00 })
+    }
+
+    wait_until(made_at + age)
+    entry = signed_in("tom").send(Server.call_outs.list())[0].entry else panic("the home is open")
+    expect entry.reports.any(report => report.news == news) == is_shown
+  })
+}
+
 test "only a chosen warden can report, and only while the home is threatened" {
   play(() => {
     Village { ann, tom, mill, .. } = village()
