@@ -11,9 +11,6 @@ Each of these can hurt someone today, so the owner should decide them before the
   The wardens could instead be emailed for another reading.
 - Should an owner see more than the latest six reports? Six presses of "On my way" hide "The door
   won't lock" for good, since no email has its words. Problems could always stay listed.
-- Should "fitted the barriers" from an earlier flood ever show on a call-out? It does, with its date,
-  if the readings stopped, or if the owner lowers their level to one that the river has stayed above.
-  A warden may then not go. Reports could leave a call-out after a few days.
 - Should anyone be able to join and call out wardens? A stranger can add someone else's address at
   0.00 m, and its call-out looks like any other. A coordinator could approve each household.
 - Should two wardens be allowed the same name? Today a coordinator can give anyone any name, since a
@@ -87,7 +84,8 @@ Each of these can hurt someone today, so the owner should decide them before the
   they've lost access or that the code has changed. Each reveal is another viewing, even if its
   reply is lost.
 - Reports are made only while a home is threatened, and can't be changed. Its owner sees the latest
-  six, and its wardens see those of them that were made since this threat began.
+  six, and its wardens see those of them that were made since this threat began and are under
+  seven days old.
 - Wardens are emailed when homes open to them, whatever the cause, with no addresses. One owner's
   own edits email a warden at most once an hour, so a further call-out waits until the hour is up.
 - If a home stays open and a new reading reaches its level over seven days after the latest that

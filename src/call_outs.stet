@@ -1,5 +1,5 @@
 // What a warden does for the homes that trust them.
-import server/backend { Tx, User }
+import server/backend { Now, Tx, User }
 import ../share/levels { Level }
 import ./access
 import ./opening
@@ -26,7 +26,7 @@ pub data Entry {
 }
 
 // Gives them in the order that the river would reach them.
-export query list(user: User, db: State) -> List<CallOut> {
+export query list(user: User, db: State, now: Now) -> List<CallOut> {
   // privacy.stet would be satisfied by an empty list, so this says what a warden is told.
   claim succeeds == roles.is_warden(user.role)
   claim if succeeds {
@@ -39,7 +39,7 @@ export query list(user: User, db: State) -> List<CallOut> {
 
   caller = access.reader(user)
   caller.check_warden()
-  call_outs_for(caller, db).sorted_by(it => (it.level, it.address[..]))
+  call_outs_for(caller, db, now).sorted_by(it => (it.level, it.address[..]))
 }
 
 spec fn tells_of(db: State, home: Home, listed: CallOut) -> Bool {
@@ -48,11 +48,11 @@ spec fn tells_of(db: State, home: Home, listed: CallOut) -> Bool {
     and if listed.entry is some(it) { it.directions == home.details.directions }
 }
 
-pub fn call_outs_for(caller: access.Caller, db: State) -> List<CallOut> {
-  caller.entrusted_homes(db).map(((id, home)) => call_out(db, id, home))
+pub fn call_outs_for(caller: access.Caller, db: State, now: Moment) -> List<CallOut> {
+  caller.entrusted_homes(db).map(((id, home)) => call_out(db, id, home, now))
 }
 
-fn call_out(db: State, id: Str, home: Home) -> CallOut {
+fn call_out(db: State, id: Str, home: Home, now: Moment) -> CallOut {
   claim if succeeds {
     (result.entry is not none) == db.threatens(home.details.level)
   }
@@ -64,18 +64,21 @@ fn call_out(db: State, id: Str, home: Home) -> CallOut {
     owner: db.name_of(home.owner_id),
     level: home.details.level,
     danger,
-    entry: if danger is :clear { none } else { entry(db, id, home) },
+    entry: if danger is :clear { none } else { entry(db, id, home, now) },
   }
 }
 
-fn entry(db: State, id: Str, home: Home) -> Entry {
-  // Barriers that were fitted for an earlier flood will have been taken down.
+const reports_last_for = 168h
+
+fn entry(db: State, id: Str, home: Home, now: Moment) -> Entry {
+  // Barriers that were fitted for an earlier flood will have been taken down. If the readings
+  // stopped, only a report's age tells one flood from the next.
   began = db.threatened_since(home.details.level) else panic("the home is threatened")
   Entry {
     directions: home.details.directions,
     owner_phone: db.phone_of(home.owner_id),
     code_saved_at: db.key_box(id).saved_at,
-    reports: reports.latest(db, id).filter(report => report.made_at >= began),
+    reports: reports.latest(db, id).filter(it => it.made_at >= began and now - it.made_at < reports_last_for),
   }
 }
 

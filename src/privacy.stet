@@ -96,18 +96,18 @@ pub fn own_lists_keep_secrets(
   )
 }
 
-pub fn call_outs_keep_secrets(one: State, other: State, user: User, id: Text) -> ProofOnly<Bool>
+pub fn call_outs_keep_secrets(one: State, other: State, user: User, now: Now, id: Text) -> ProofOnly<Bool>
     fails nothing {
   proved require differ_in_secret(one, other, user.id, user.role, id)
   claim result
 
   proof same_entrusted_homes(one, other, user, id)
   caller = access.reader(user)
-  unsorted = (call_outs.call_outs_for(caller, one), call_outs.call_outs_for(caller, other))
+  unsorted = (call_outs.call_outs_for(caller, one, now), call_outs.call_outs_for(caller, other, now))
   prove identical(unsorted.0, unsorted.1)
 
-  first = outcome(() => call_outs.list(user, one))
-  second = outcome(() => call_outs.list(user, other))
+  first = outcome(() => call_outs.list(user, one, now))
+  second = outcome(() => call_outs.list(user, other, now))
   proof_only(identical(first, second))
 }
 
