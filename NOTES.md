@@ -6,9 +6,6 @@ Each of these can hurt someone today, so the owner should decide them before the
   1.50, a warden can strike out the 1.50 days later, look, and type it in again. The owner is emailed,
   but the viewing blames only the honest 2.10. A coordinator can do it with anyone's readings. The
   viewing could name such a striking out, or an old reading could need a second person to strike it.
-- Should access end if the readings stop (rule 16)? After one high and one low, a code still opens
-  100 days later, and no reminder is emailed. A time limit could lock wardens out of a long flood.
-  The wardens could instead be emailed for another reading.
 - Should an owner see more than the latest six reports? Six presses of "On my way" hide "The door
   won't lock" for good, since no email has its words. Problems could always stay listed.
 - Should anyone be able to join and call out wardens? A stranger can add someone else's address at
@@ -96,6 +93,10 @@ Each of these can hurt someone today, so the owner should decide them before the
   enabled, at each viewing, and when barriers are fitted or there's a problem. While a seen code is
   still saved and the home is locked, they're reminded at 09:00 each Saturday, or later that day if
   the server was stopped. No email has a code.
-- A call-out, a reminder or an email that says a home is open or locked is dropped if that's no
-  longer so when it can be sent. One about a viewing or a report is sent late instead.
+- At 09:00 each day, or later that day if the server was stopped, each warden to whom a home is open
+  gets one email asking for a reading, if the latest was taken over 24 hours before, to the minute.
+  It has no addresses.
+- A call-out, a reminder, a request for a reading or an email that says a home is open or locked is
+  dropped if that's no longer so when it can be sent. One about a viewing or a report is sent late
+  instead.
 - An email that fails or is refused is tried again for a fortnight.

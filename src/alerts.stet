@@ -1,4 +1,5 @@
 // Who is emailed as homes open and lock.
+import server/members { Member }
 import server/saved_state { Tx }
 import ../share/village_time
 import ./emails
@@ -38,9 +39,10 @@ fn tell_owners(before: State, after: State, edit tx: Tx) {
 }
 
 // The outbox asks this just before it sends an email.
-pub fn is_true(db: State, to_id: Str, premise: Premise) -> Bool {
+pub fn is_true(db: State, to: Member, premise: Premise, now: Moment) -> Bool {
   match premise {
-    :has_call_outs => count_call_outs(db, to_id) > 0
+    :has_call_outs => count_call_outs(db, to.id) > 0
+    :needs_reading => is_asked_for_reading(db, to, now)
     :home_is(id, standing) =>
       db.homes.get(id) is some(home) and standing_of(db, id, home) == standing
   }
@@ -115,11 +117,34 @@ pub fn make_held_call(edit db: State, edit tx: Tx, key: (Text, Text)) {
 
 pub const reminder_hour = 9
 
-// This runs each morning, and reminds people on Saturdays, when they may have time to see to it. A
-// run that was missed is made when the server starts, so an early one on Saturday is Friday's.
-pub fn remind_owners(edit db: State, edit tx: Tx) {
+// This runs each morning. A run that was missed is made when the server starts, so an early one is
+// the day before's.
+pub fn send_reminders(edit db: State, edit tx: Tx) {
   now = village_time.clocks.to_local(tx.now)
-  if now.date.weekday() != 6 or now.time.hour < reminder_hour { return }
+  if now.time.hour < reminder_hour { return }
+  ask_for_reading(db, edit tx)
+
+  // Owners may have time to see to it on a Saturday.
+  if now.date.weekday() == 6 { remind_owners(db, edit tx) }
+}
+
+fn ask_for_reading(db: State, edit tx: Tx) {
+  for member in tx.members.list().items {
+    if is_asked_for_reading(db, member, tx.now) {
+      outbox.add(edit tx, emails.reading_wanted(member.id))
+    }
+  }
+}
+
+// Only readings can lock a home. They're timed to the minute, so their age is too.
+fn is_asked_for_reading(db: State, member: Member, now: Moment) -> Bool {
+  wardens.is_serving(member)
+    and db.last_two_readings().first() is some((taken_at, _))
+    and now.round_down(1m) - taken_at > 24h
+    and count_call_outs(db, member.id) > 0
+}
+
+fn remind_owners(db: State, edit tx: Tx) {
   for (id, home) in db.homes.all().to_list() {
     if db.needs_new_code(id, home) and not db.threatens(home.details.level) {
       outbox.add(edit tx, emails.standing(id, home, :locked_but_seen))

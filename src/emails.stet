@@ -15,6 +15,16 @@ pub fn call_out(warden_id: Str, homes: Int) -> Email {
   }
 }
 
+pub fn reading_wanted(warden_id: Str) -> Email {
+  Email {
+    to_id: warden_id,
+    subject: "Please read the river gauge",
+    text: "Please read the gauge, and record the level. The latest reading is over 24 hours old, and a home that trusts you stays open until two in a row are below its level.",
+    screen: :river,
+    only_while: :needs_reading,
+  }
+}
+
 fn to_owner(home: Home, subject: Str, text: Str) -> Email {
   Email { to_id: home.owner_id, subject, text, screen: :homes }
 }

@@ -10,14 +10,14 @@ import ./mail_settings { Mailer }
 import ./state { database }
 
 // The screen that an email links to.
-pub type Screen = homes | call_outs
+pub type Screen = homes | call_outs | river
 pub Screen is Json
 
 pub type Standing = open | locked_and_unseen | locked_but_seen
 pub Standing is Json
 
 // What an email says of how things stand. It may wait for hours, and be overtaken by a later one.
-pub type Premise = has_call_outs | home_is(home_id: Text, standing: Standing)
+pub type Premise = has_call_outs | home_is(home_id: Text, standing: Standing) | needs_reading
 pub Premise is Json
 
 pub data Email {
@@ -55,15 +55,19 @@ const keep_trying_for = 336h
 
 fn send(mailer: Mailer, site_url: Href, job: jobs.Job<Email>) {
   Email { to_id, subject, text, screen, only_while } = job.value
-  if only_while is some(premise) and not alerts.is_true(database.state(), to_id, premise) { return }
   member = database.members().get(to_id) else return
   if member.disabled { return }
+  if only_while is some(it) and not alerts.is_true(database.state(), member, it, Clock.now()) {
+    return
+  }
+
   address =
     smtp.Address.parse_international(member.name) else fail jobs.give_up(error.other("bad address"))
 
   link: Href = match screen {
     :homes => "{site_url}/homes"
     :call_outs => "{site_url}/call-outs"
+    :river => "{site_url}/"
   }
 
   message = smtp.Mail {

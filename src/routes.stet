@@ -48,7 +48,7 @@ pub fn add(edit router: backend.Router) {
       database,
       "reminders",
       village_time.clocks,
-      alerts.remind_owners,
+      alerts.send_reminders,
       hour: alerts.reminder_hour,
     )
   )

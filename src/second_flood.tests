@@ -1,13 +1,13 @@
 // A home stays open if the readings stop, so the river may come back to one that never locked.
-import server/scenarios { Checkpoint, TestClient, checkpoint, wait }
+import server/scenarios { Checkpoint, TestClient, checkpoint, kill, start, wait }
 import ../share/levels { Level }
 import ./account { joined, signed_in }
 import ./alerts { inbox, one_home }
 import ./call_outs { Village, ask_for_code, village, village_with_una }
 import ./homes { details }
 import ./main { march, play, wait_until }
-import ./people { warden }
-import ./river { read_gauge_at }
+import ./people { id_of, warden }
+import ./river { read_gauge, read_gauge_at }
 import ./viewings
 
 with scenarios
@@ -39,6 +39,10 @@ test "a second flood calls the wardens and tells the owner, though the home neve
     expect inbox("vic", since).is_empty()
     expect after_reading(2.45, march(20, "11:00")).outgoing_calls("MAIL").is_empty()
 
+    later = checkpoint()
+    wait_until(march(21, "23:59"))
+    expect later.outgoing_calls("MAIL").is_empty()
+
     // It's still the same threat.
     expect ask_for_code(signed_in("tom"), mill) == "4821"
     opened_by = signed_in("ann").send(Server.viewings.mine())[0].readings.opened_by
@@ -59,6 +63,93 @@ test "a second flood is over seven days after the last, and counts with homes th
     expect inbox("una", since) == [one_home]
     expect inbox("ann", since) == [threat_to("Mill Cottage", "2.00 m")]
     expect inbox("bo", since) == [threat_to("The Forge", "2.30 m")]
+  })
+}
+
+// ## Asking for a reading
+
+// The minutes when they've been asked.
+fn times_asked(name: Str, since: Checkpoint) -> List<Moment> {
+  since.outgoing_calls("MAIL {name}@example.com")
+    .filter(call => call.body.starts_with("Please read the gauge"))
+    .map(call => (march(1, "09:00") + Duration.from_ms(call.at)).round_down(1m))
+}
+
+test "once the readings stop, the wardens of an open home are asked for one each morning" {
+  play(() => {
+    ((Village { ann, tom_id, .. }, una), _) = (village_with_una(), warden("vic"))
+    _ = ann.send(Server.homes.add(details("The Barn", 1.95, [tom_id]), "7350"))
+    una.send(Server.river.record(2.10, march(1, "08:00")))
+    since = after_reading(1.90, march(1, "20:00"))
+    wait_until(march(7, "08:00"))
+    mornings = [3, 4, 5, 6].map(day => march(day, "09:00"))
+    expect times_asked("tom", since) == mornings and times_asked("una", since) == mornings
+    expect inbox("vic", since).is_empty() and inbox("ann", since).is_empty()
+    for mail in since.outgoing_calls("MAIL") {
+      expect mail.body.lines().last() == "https://app.example/"
+      expect not mail.contains("Mill") and not mail.contains("Barn")
+    }
+
+    later = after_reading(1.80, march(7, "08:30"))
+    wait(72h)
+    expect times_asked("tom", later).is_empty()
+  })
+}
+
+test "a reading is asked for only if the latest was taken over 24 hours before" {
+  (clock, is_asked) = each(("08:59", true), ("09:00", false))
+  play(() => {
+    village().tom.send(Server.river.record(2.10, march(1, clock)))
+    since = checkpoint()
+    wait(25h)
+    expect times_asked("tom", since).size == (if is_asked { 1 } else { 0 })
+  })
+}
+
+test "a reading is asked for once a day, as soon after 09:00 as the server is up" {
+  stops_at = each(march(2, "03:00"), march(3, "12:00"))
+  starts_at = march(4, "00:30") + each(0h, 8h, 9h, 23h)
+  play(() => {
+    read_gauge(village().tom, [2.10])
+    wait_until(stops_at)
+    since = checkpoint()
+    kill()
+    wait_until(starts_at)
+    start([])
+
+    // Another restart doesn't repeat it.
+    wait_until(march(4, "23:45"))
+    kill()
+    start([])
+    wait_until(march(5, "12:00"))
+    expect times_asked("tom", since) == [max(starts_at, march(4, "09:00")), march(5, "09:00")]
+  })
+}
+
+type Change = nothing | gauge_is_read | stood_down | warden_disabled | owner_disabled
+
+test "a warden isn't asked once there's no need, even by an email that was held up" {
+  (change, changes_at) = (each(Change.all), each(march(3, "08:50"), march(3, "09:10")))
+  play(() => {
+    Village { tom, tom_id, .. } = village()
+    read_gauge(tom, [2.10])
+    wait_until(march(3, "08:00"))
+    scenarios.set_peer("smtp", :down, optional: true)
+    wait_until(changes_at)
+    admin = signed_in("admin")
+    match change {
+      :nothing => {}
+      :gauge_is_read => read_gauge(admin, [2.10])
+      :stood_down => admin.send(Server.people.set_role(tom_id, :householder))
+      :warden_disabled => admin.send(Server.people.set_disabled(tom_id, true))
+      :owner_disabled => admin.send(Server.people.set_disabled(id_of(admin, "ann"), true))
+    }
+
+    wait_until(march(3, "09:20"))
+    since = checkpoint()
+    scenarios.set_peer("smtp", :ok, optional: true)
+    wait(1h)
+    expect times_asked("tom", since).size == (if change is :nothing { 1 } else { 0 })
   })
 }
 
