@@ -95,6 +95,41 @@ test "a call-out has no report that's a week old, whatever it says and however t
   })
 }
 
+const stuck_door = "tom had a problem: The door won't lock"
+
+// Tom reports a problem, and Una then presses "On my way" seven times.
+fn bury_problem() -> Village {
+  (it, una) = village_with_una()
+  read_gauge(una, [2.10])
+  it.tom.send(Server.reports.add(it.mill, :problem("The door won't lock")))
+  for _ in 0..7 {
+    wait(1m)
+    una.send(Server.reports.add(it.mill, :on_my_way))
+  }
+
+  it
+}
+
+test "a problem is still shown after the latest six reports, and to its owner for 30 days" {
+  play(() => {
+    _ = bury_problem()
+    latest_six = List.filled(6, Text("una set off"))
+    for (name, screen) in [("ann", "/homes"), ("tom", "/call-outs"), ("una", "/call-outs")] {
+      tab = signed_in(name).open_tab(screen)
+      expect reports_shown(tab) == latest_six + [stuck_door]
+      expect tab.texts(css(".reports small"))
+        == [8, 7, 6, 5, 4, 3, 1].map(minute => Text("1 Mar 2027, 09:0{minute}"))
+      tab.close()
+    }
+
+    wait_until(march(31, "09:00"))
+    tab = signed_in("ann").open_tab("/homes")
+    expect reports_shown(tab) == latest_six + [stuck_door]
+    wait(1m)
+    expect reports_shown(tab) == latest_six
+  })
+}
+
 test "only a chosen warden can report, and only while the home is threatened" {
   play(() => {
     Village { ann, tom, mill, .. } = village()
