@@ -37,6 +37,11 @@ export query list(user: User, db: State, now: Now) -> List<CallOut> {
     }
   }
 
+  // Later reports never hide a problem, and nothing on a call-out is a week old.
+  claim if succeeds {
+    every listed in result { shows_what_is_current(db, now, listed) }
+  }
+
   caller = access.reader(user)
   caller.check_warden()
   call_outs_for(caller, db, now).sorted_by(it => (it.level, it.address[..]))
@@ -46,6 +51,14 @@ spec fn tells_of(db: State, home: Home, listed: CallOut) -> Bool {
   (listed.address, listed.level) == (home.details.address, home.details.level)
     and (listed.entry is not none) == db.threatens(home.details.level)
     and if listed.entry is some(it) { it.directions == home.details.directions }
+}
+
+spec fn shows_what_is_current(db: State, now: Moment, listed: CallOut) -> Bool {
+  if listed.entry is some(it) {
+    db.threatened_since(listed.level) is some(began)
+      and reports.has_problems(it.reports, db, listed.id, at => at >= began and now - at < 168h)
+      and it.reports.all(report => report.made_at >= began and now - report.made_at < 168h)
+  }
 }
 
 pub fn call_outs_for(caller: access.Caller, db: State, now: Moment) -> List<CallOut> {

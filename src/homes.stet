@@ -1,6 +1,6 @@
 // A householder's own homes. Nothing here sends a code to anyone, even to its owner.
 import calls { Edit, Seen }
-import server/backend { Tx, User }
+import server/backend { Now, Tx, User }
 import ./access
 import ./key_box { Code, KeyBox }
 import ./reports { ListedReport }
@@ -16,7 +16,7 @@ pub data ListedHome { home: OwnHome, danger: Danger, reports: List<ListedReport>
 // This keeps one account from flooding the wardens' lists.
 const most_homes = 5
 
-export query mine(user: User, db: State) -> List<ListedHome> {
+export query mine(user: User, db: State, now: Now) -> List<ListedHome> {
   // The list has each of the caller's homes and no others, and each reminds them exactly while its
   // code is one that was viewed.
   claim succeeds and every id: Text {
@@ -25,6 +25,11 @@ export query mine(user: User, db: State) -> List<ListedHome> {
 
   claim succeeds and every listed in result {
     listed.home.needs_new_code == db.has_viewed_code(listed.home.id)
+  }
+
+  // Later reports never hide a problem of the last 30 days.
+  claim succeeds and every listed in result {
+    reports.has_problems(listed.reports, db, listed.home.id, made_at => now - made_at < 720h)
   }
 
   access.reader(user).own_homes(db).map(((id, home)) => ListedHome {

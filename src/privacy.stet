@@ -80,6 +80,7 @@ pub fn own_lists_keep_secrets(
   one: State,
   other: State,
   user: User,
+  now: Now,
   id: Text,
   asked_id: Text,
 ) -> ProofOnly<Bool> fails nothing {
@@ -87,7 +88,7 @@ pub fn own_lists_keep_secrets(
   claim result
 
   proof same_own_homes(one, other, user, id)
-  lists = (outcome(() => homes.mine(user, one)), outcome(() => homes.mine(user, other)))
+  lists = (outcome(() => homes.mine(user, one, now)), outcome(() => homes.mine(user, other, now)))
   forms =
     (outcome(() => homes.one(user, one, asked_id)), outcome(() => homes.one(user, other, asked_id)))
   looks = (outcome(() => viewings.mine(user, one)), outcome(() => viewings.mine(user, other)))

@@ -29,6 +29,26 @@ export mutation add(edit db: State, edit tx: Tx, home_id: Text, news: News) {
   }
 }
 
+// Whether the list has each of that home's problems that was reported at a time that counts.
+pub spec fn has_problems(
+  listed: [ListedReport],
+  db: State,
+  home_id: Str,
+  counts: fn(Moment) -> Bool,
+) -> Bool {
+  every id: Text {
+    if db.reports.row((home_id, id)) is some(it) and it.news is :problem(_) and counts(it.made_at) {
+      listed.any(shown => tells_of(db, id, it, shown))
+    }
+  }
+}
+
+spec fn tells_of(db: State, id: Str, report: Report, listed: ListedReport) -> Bool {
+  listed.id == id
+    and (listed.made_at, listed.news) == (report.made_at, report.news)
+    and listed.warden == db.name_of(report.warden_id)
+}
+
 const most_listed = 6
 
 // Gives the latest first. Check that the caller may see this home before calling it.

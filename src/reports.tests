@@ -1,12 +1,16 @@
 import calls { Seen }
 import test_tabs { BrowserTab, css }
+import server/backend
+import server/saved_state
 import server/scenarios { wait }
 import ./account { signed_in }
 import ./call_outs { Village, village, village_with_una }
-import ./homes { change_home }
+import ./homes { change_home, details }
+import ./key_box { KeyBox }
 import ./main { march, play, wait_until }
 import ./people { invited, warden }
 import ./river { read_gauge, read_gauge_at }
+import ./state { Home, Reading }
 
 with scenarios, test_tabs
 
@@ -146,4 +150,47 @@ test "only a chosen warden can report, and only while the home is threatened" {
     expect tom.send(fitted) fails e and e.kind is :not_found
     expect scenarios.stored_rows("reports").is_empty()
   })
+}
+
+// ## A plain model of which reports are shown
+// This needs no server. Each step goes back by whole days, so reports often tie with a limit, and a
+// neighbour has a problem beside each of them.
+type Days = Int where 0 <= it <= 7
+
+fn flooded_village(began: Moment) -> State {
+  var db = State {}
+  db.readings.insert(began, Reading {
+    id: "1",
+    level: 2.10,
+    recorded_by: "tom",
+    recorded_at: began,
+  })
+
+  db.homes.insert("mill", Home { owner_id: "ann", details: details("Mill Cottage", 2.00, ["tom"]) })
+  db.key_boxes.insert("mill", KeyBox { code: key_box.sealed("ann", "4821"), saved_at: began })
+  db
+}
+
+test "the latest six reports and each recent problem are shown once, with the latest first" (
+  steps: List<(News, Days)>,
+  threat_age: Days,
+) {
+  tom = saved_state.fake_tx("tom", march(1, "09:00"), roles.Role.warden.rank())
+  now = tom.now
+  began = now - 24h * threat_age * 2
+  var db = flooded_village(began), made_at: Moment = now
+  var for_owner = List<Text>(), for_warden = List<Text>()
+  for i, (news, days_earlier) in steps {
+    made_at -= 24h * (if days_earlier > 3 { days_earlier } else { 0 })
+    (id, age) = ((steps.size - i).zero_pad(4), now - made_at)
+    db.reports.insert(("mill", id), Report { warden_id: "tom", made_at, news })
+    db.reports.insert(("mills", id), Report { warden_id: "tom", made_at, news: :problem("Theirs") })
+    is_problem = news is :problem(_)
+    if i < 6 or (is_problem and age < 24h * 30) { for_owner.push(id) }
+    if (i < 6 or is_problem) and age < 24h * 7 and made_at >= began { for_warden.push(id) }
+  }
+
+  expect homes.mine(backend.fake_user("ann"), db, now)[0].reports.map(it => it.id) == for_owner
+  call_out = copy call_outs.call_outs_for(access.writer(tom), db, now)[0]
+  expect call_out.entry?.reports.map(it => it.id) == for_warden
 }
