@@ -6,8 +6,6 @@ Each of these can hurt someone today, so the owner should decide them before the
   1.50, a warden can strike out the 1.50 days later, look, and type it in again. The owner is emailed,
   but the viewing blames only the honest 2.10. A coordinator can do it with anyone's readings. The
   viewing could name such a striking out, or an old reading could need a second person to strike it.
-- Should an owner see more than the latest six reports? Six presses of "On my way" hide "The door
-  won't lock" for good, since no email has its words. Problems could always stay listed.
 - Should anyone be able to join and call out wardens? A stranger can add someone else's address at
   0.00 m, and its call-out looks like any other. A coordinator could approve each household.
 - Should two wardens be allowed the same name? Today a coordinator can give anyone any name, since a
@@ -45,6 +43,8 @@ Each of these can hurt someone today, so the owner should decide them before the
     since they could no longer see who looked or take back their trust.
 16. Access has no time limit, so if the readings stop, a home stays open until two low ones are
     recorded. The river's screen warns when the latest is over 12 hours old.
+17. Later reports never hide a problem. Only its age, or the end of its threat, takes it off a
+    call-out.
 
 | Who | May see | May do |
 |-|-|-|
@@ -81,8 +81,8 @@ Each of these can hurt someone today, so the owner should decide them before the
   they've lost access or that the code has changed. Each reveal is another viewing, even if its
   reply is lost.
 - Reports are made only while a home is threatened, and can't be changed. Its owner sees the latest
-  six, and its wardens see those of them that were made since this threat began and are under
-  seven days old.
+  six and every problem under 30 days old, with the latest first. Its wardens see those of them that
+  were made since this threat began and are under seven days old.
 - Wardens are emailed when homes open to them, whatever the cause, with no addresses. One owner's
   own edits email a warden at most once an hour, so a further call-out waits until the hour is up.
 - If a home stays open and a new reading reaches its level over seven days after the latest that

@@ -35,7 +35,7 @@ export query mine(user: User, db: State, now: Now) -> List<ListedHome> {
   access.reader(user).own_homes(db).map(((id, home)) => ListedHome {
     home: shown(db, id, home),
     danger: db.danger(home.details.level),
-    reports: reports.latest(db, id),
+    reports: reports.latest(db, id, now),
   })
 }
 

@@ -49,11 +49,31 @@ spec fn tells_of(db: State, id: Str, report: Report, listed: ListedReport) -> Bo
     and listed.warden == db.name_of(report.warden_id)
 }
 
-const most_listed = 6
+const always_listed = 6
+const problems_last_for = 720h
 
-// Gives the latest first. Check that the caller may see this home before calling it.
-pub fn latest(db: State, home_id: Str) -> List<ListedReport> {
-  rows = db.reports.all().under(home_id).reversed().limit(most_listed).to_list()
+// The latest few reports, and any other recent problem, with the latest first. Check that the
+// caller may see this home before calling it.
+pub fn latest(db: State, home_id: Str, now: Moment) -> List<ListedReport> {
+  claim has_problems(result, db, home_id, made_at => now - made_at < 720h)
+
+  every_report = all(db, home_id)
+  newest = every_report[..min(always_listed, every_report.size)]
+  every_report.filter(report => newest.has(report) or is_recent_problem(report, now))
+}
+
+fn is_recent_problem(report: ListedReport, now: Moment) -> Bool {
+  report.news is :problem(_) and now - report.made_at < problems_last_for
+}
+
+fn all(db: State, home_id: Str) -> List<ListedReport> {
+  claim every id: Text {
+    if db.reports.row((home_id, id)) is some(it) {
+      result.any(shown => tells_of(db, id, it, shown))
+    }
+  }
+
+  rows = db.reports.all().under(home_id).reversed().to_list()
   rows.map((((_, id), report)) => ListedReport {
     id,
     warden: db.name_of(report.warden_id),
