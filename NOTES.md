@@ -44,12 +44,12 @@ Each of these can hurt someone today, so the owner should decide them before the
 16. Access has no time limit, so if the readings stop, a home stays open until two low ones are
     recorded. The river's screen warns when the latest is over 12 hours old.
 17. Later reports never hide a problem. Only its age, or the end of its threat, takes it off a
-    call-out.
+    call-out, and its owner can always open all of that home's reports.
 
 | Who | May see | May do |
 |-|-|-|
 | A visitor | What the board is for | Join, or sign in |
-| A householder | The river. The wardens' names and phone numbers. Their own homes, with who looked and what the wardens reported | Add, change and remove their own homes. Set their own phone number |
+| A householder | The river. The wardens' names and phone numbers. Their own homes, with who looked and all that the wardens reported | Add, change and remove their own homes. Set their own phone number |
 | A warden | Also the address, owner and level of each home that trusts them. While one is threatened, its directions, its owner's phone number and the wardens' reports too | Also record readings, and strike out their own. Reveal the code of a threatened home that trusts them, and report on it |
 | A coordinator | Also everyone's name, email address and role. No more of any home than a warden would | Also appoint wardens, invite, rename and disable people, name the gauge, and strike out anyone's reading |
 

@@ -9,6 +9,7 @@ import ./people { invited, warden }
 import ./river { read_gauge }
 import ./state { HomeDetails }
 import ./call_outs
+import ./reports
 
 // This fails if a user can see or change what's another's, or use what's only for staff. It finds
 // each export by itself. What the app is meant to share is listed here.
@@ -107,7 +108,7 @@ fn record_readings(caller: TestClient) {
 const recording = "/_calls/river/record /_calls/river/record_now /_calls/river/send_again"
 
 const only_for_wardens =
-  "/_calls/call_outs/* /_calls/reports/* /_calls/river/strike_out {recording}"
+  "/_calls/call_outs/* /_calls/reports/add /_calls/river/strike_out {recording}"
 
 // This is called for each of two users, on one server. If the test can't make an export work, it
 // prints a line to add here, and a release waits for that.
@@ -120,6 +121,7 @@ fn set_up_users(name: Str) -> Customer {
   home_id = user.send(Server.homes.add(trusting, "{name}-4821"))
   read_gauge(tom, [2.20])
   _ = tom.send(Server.call_outs.reveal_code(home_id))
+  tom.send(Server.reports.add(home_id, :problem("{name}'s door won't lock")))
   Customer {
     people: [copy user, tom],
     staff: [copy admin],

@@ -91,7 +91,8 @@ fn entry(db: State, id: Str, home: Home, now: Moment) -> Entry {
     directions: home.details.directions,
     owner_phone: db.phone_of(home.owner_id),
     code_saved_at: db.key_box(id).saved_at,
-    reports: reports.latest(db, id, now).filter(it => it.made_at >= began and now - it.made_at < reports_last_for),
+    reports: reports.latest(db, id, now)
+      .filter(it => it.made_at >= began and now - it.made_at < reports_last_for),
   }
 }
 

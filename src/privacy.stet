@@ -97,14 +97,35 @@ pub fn own_lists_keep_secrets(
   )
 }
 
-pub fn call_outs_keep_secrets(one: State, other: State, user: User, now: Now, id: Text) -> ProofOnly<Bool>
-    fails nothing {
+pub fn reports_keep_secrets(
+  one: State,
+  other: State,
+  user: User,
+  id: Text,
+  asked_id: Text,
+) -> ProofOnly<Bool> fails nothing {
+  proved require differ_in_secret(one, other, user.id, user.role, id)
+  claim result
+
+  first = outcome(() => reports.of_home(user, one, asked_id))
+  second = outcome(() => reports.of_home(user, other, asked_id))
+  proof_only(identical(first, second))
+}
+
+pub fn call_outs_keep_secrets(
+  one: State,
+  other: State,
+  user: User,
+  now: Now,
+  id: Text,
+) -> ProofOnly<Bool> fails nothing {
   proved require differ_in_secret(one, other, user.id, user.role, id)
   claim result
 
   proof same_entrusted_homes(one, other, user, id)
   caller = access.reader(user)
-  unsorted = (call_outs.call_outs_for(caller, one, now), call_outs.call_outs_for(caller, other, now))
+  unsorted =
+    (call_outs.call_outs_for(caller, one, now), call_outs.call_outs_for(caller, other, now))
   prove identical(unsorted.0, unsorted.1)
 
   first = outcome(() => call_outs.list(user, one, now))

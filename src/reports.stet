@@ -1,5 +1,5 @@
 // What wardens report from a threatened home, for its owner and for each other.
-import server/backend { Tx }
+import server/backend { Tx, User }
 import ./access
 import ./emails
 import ./outbox
@@ -26,6 +26,27 @@ export mutation add(edit db: State, edit tx: Tx, home_id: Text, news: News) {
   db.reports.insert((home_id, tx.new_id()), Report { warden_id: tx.user_id, made_at: tx.now, news })
   if emails.reported(home, db.name_of(tx.user_id), news) is some(email) {
     outbox.add(edit tx, email)
+  }
+}
+
+// Gives the latest first.
+export query of_home(user: User, db: State, home_id: Text) -> List<ListedReport> {
+  // Only its owner gets the list, which has each of that home's reports and no others.
+  claim succeeds == (db.homes.row(home_id)?.owner_id == user.id)
+  claim if succeeds { has_all(result, db, home_id) }
+  claim if succeeds {
+    result.all(shown => db.reports.row((home_id, shown.id)) is not none)
+  }
+
+  _ = access.reader(user).own_home(db, home_id)
+  all(db, home_id)
+}
+
+spec fn has_all(listed: [ListedReport], db: State, home_id: Str) -> Bool {
+  every id: Text {
+    if db.reports.row((home_id, id)) is some(it) {
+      listed.any(shown => tells_of(db, id, it, shown))
+    }
   }
 }
 
@@ -67,11 +88,7 @@ fn is_recent_problem(report: ListedReport, now: Moment) -> Bool {
 }
 
 fn all(db: State, home_id: Str) -> List<ListedReport> {
-  claim every id: Text {
-    if db.reports.row((home_id, id)) is some(it) {
-      result.any(shown => tells_of(db, id, it, shown))
-    }
-  }
+  claim has_all(result, db, home_id)
 
   rows = db.reports.all().under(home_id).reversed().to_list()
   rows.map((((_, id), report)) => ListedReport {

@@ -2,8 +2,8 @@ import calls { Seen }
 import test_tabs { BrowserTab, css }
 import server/backend
 import server/saved_state
-import server/scenarios { wait }
-import ./account { signed_in }
+import server/scenarios { anonymous, wait }
+import ./account { joined, signed_in }
 import ./call_outs { Village, village, village_with_una }
 import ./homes { change_home, details }
 import ./key_box { KeyBox }
@@ -131,6 +131,27 @@ test "a problem is still shown after the latest six reports, and to its owner fo
     expect reports_shown(tab) == latest_six + [stuck_door]
     wait(1m)
     expect reports_shown(tab) == latest_six
+  })
+}
+
+test "an owner can open all of a home's reports, however old, and nobody else can" {
+  play(() => {
+    Village { ann, tom, tom_id, mill } = bury_problem()
+    barn = ann.send(Server.homes.add(details("The Barn", 2.00, [tom_id]), "7350"))
+    empty = ann.open_tab("/homes/{barn}/reports")
+    expect empty.is_visible("No warden has reported on this home.")
+    empty.close()
+    tom.send(Server.reports.add(barn, :fitted))
+    for other in [tom, joined("bo"), warden("vic"), signed_in("admin")] {
+      expect other.send(Server.reports.of_home(mill)) fails e and e.kind is :not_found
+    }
+
+    expect anonymous().send(Server.reports.of_home(mill)) fails e and e.kind is :signed_out
+    wait(721h)
+    tab = signed_in("ann").open_tab("/homes")
+    expect not reports_shown(tab).has(stuck_door)
+    tab.click("All reports on Mill Cottage")
+    expect reports_shown(tab) == List.filled(7, Text("una set off")) + [stuck_door]
   })
 }
 

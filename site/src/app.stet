@@ -8,6 +8,7 @@ import ./call_outs_screen
 import ./home_forms
 import ./homes_screen
 import ./people_screen
+import ./reports_screen
 import ./reset_screens
 import ./river_screen
 import ./welcome { Welcome }

@@ -60,6 +60,11 @@ view HomeCard(listed: ListedHome, serving: List<Warden>) {
       <div class="progress stack">
         <h3>"Latest from your wardens"</h3>
         <ReportList reports={listed.reports}/>
+        <p>
+          <a href="/homes/{@home.id}/reports" aria-label="All reports on {@home.details.address}">
+            "All reports"
+          </a>
+        </p>
       </div>
     }
   </article>
