@@ -269,7 +269,10 @@ fn record(reader: TestClient, taken: [(Level, Str)]) {
 
 // Each reading on the owner's page, beginning with those of the latest viewing.
 fn readings_shown(owner: TestClient) -> List<Text> {
-  owner.open_tab("/homes").texts(css("tbody dl > div"))
+  tab = owner.open_tab("/homes")
+  shown = tab.texts(css("tbody dl > div"))
+  tab.close()
+  shown
 }
 
 test "a warden's own later reading isn't named as the one that opened the home" with test_tabs {
@@ -358,6 +361,61 @@ test "the opening reading stays, though it's struck out and the level is raised"
       "Opened by 4.10 m (Mon 1 Mar, 06:00, their own) Later struck out",
       "Latest high reading 2.05 m (Mon 1 Mar, 07:00)",
     ]
+  })
+}
+
+fn strike_out(caller: TestClient, level: Level) {
+  listed = caller.send(Server.river.readings(:week))
+  it = listed.first_where(it => it.level == level and it.struck_by is none) else panic("not listed")
+  caller.send(Server.river.strike_out(it.taken_at, it.id))
+}
+
+test "a warden who strikes out a low reading to get in is named, for good" with test_tabs {
+  play(() => {
+    (Village { tom, mill, .. }, una) = village_with_una()
+    record(una, [(2.10, "06:00"), (1.90, "07:00")])
+    record(tom, [(1.50, "08:00")])
+    wait(72h)
+    strike_out(tom, 1.50)
+    expect ask_for_code(tom, mill) == "4821"
+    record(tom, [(1.50, "08:00")])
+    shown: List<Text> = [
+      "Opened by 2.10 m (Mon 1 Mar, 06:00)",
+      "Struck out beforehand 1.50 m (Mon 1 Mar, 08:00), struck out by tom",
+    ]
+    expect readings_shown(signed_in("ann")) == shown
+
+    rename("tom", "tom", "Thomas")
+    strike_out(signed_in("admin"), 1.90)
+    kill()
+    start([])
+    expect readings_shown(signed_in("ann")) == shown
+  })
+}
+
+test "a viewing lists only the low readings struck out since its latest high one, as taken"
+    with test_tabs {
+  play(() => {
+    ((Village { ann, tom, mill, .. }, una), (cat, _)) =
+      (village_with_una(), invited("cat", :coordinator))
+    record(una, [(2.10, "06:00"), (0.21, "07:00")])
+    strike_out(una, 0.21)
+    record(una, [(2.15, "07:00"), (4.10, "08:00")])
+    strike_out(una, 4.10)
+    _ = ask_for_code(tom, mill)
+    highs: List<Text> = [
+      "Opened by 2.10 m (Mon 1 Mar, 06:00)",
+      "Latest high reading 2.15 m (Mon 1 Mar, 07:00)",
+    ]
+    expect readings_shown(ann) == highs
+
+    wait(1h)
+    record(una, [(1.80, "09:00"), (1.70, "10:00")])
+    strike_out(cat, 1.70)
+    strike_out(cat, 1.80)
+    _ = ask_for_code(tom, mill)
+    struck: Text = "Struck out beforehand 1.80 m (Mon 1 Mar, 09:00), struck out by cat 1.70 m (Mon 1 Mar, 10:00), struck out by cat"
+    expect readings_shown(ann) == highs + [struck] + highs
   })
 }
 
