@@ -63,6 +63,12 @@ pub State is saved_state.Stored {
     )
     proved require kept_causes
 
+    kept_strikes = tx.keeps_rule(
+      "a viewing names whoever had struck out a low reading since the latest high one",
+      viewings_name_their_strikes(before, after),
+    )
+    proved require kept_strikes
+
     kept_viewings = tx.keeps_rule(
       "a viewing is never changed or removed",
       viewings.all_old_rows(before.viewings, _ => false),
@@ -173,6 +179,26 @@ fn viewings_name_their_readings(before: State, after: State) -> Bool {
     (began, reading) = viewing.opened_by else return false
     before.threatened_since(home.details.level) == began and before.readings.get(began) == reading
   })
+}
+
+fn viewings_name_their_strikes(before: State, after: State) -> Bool {
+  after.viewings.all_changes(before.viewings, (_, _, new_viewing) => {
+    viewing = new_viewing else return true
+    level = before.homes.get(viewing.home_id)?.details.level else return false
+    (high_at, _) = before.latest_high(level) else return false
+    viewing.latest_high_taken_at == high_at
+      and before.lists_strikes(viewing.struck_beforehand, level, high_at)
+  })
+}
+
+// Whether these are just the struck readings below that level since then, in the order taken.
+fn State.lists_strikes(self, listed: [NamedStrike], level: Level, since: Moment) -> Bool {
+  due = @struck_readings.all()
+    .values()
+    .filter(it => it.reading.level < level and it.taken_at > since)
+  listed.size == due.size
+    and due.all(struck => listed.has(NamedStrike { struck, name: @name_of(struck.struck_by) }))
+    and listed.is_sorted_by(it => it.struck.taken_at)
 }
 
 // Only someone who is joining has no row in `people`.

@@ -54,7 +54,8 @@ pub data Home { owner_id: Text, details: HomeDetails }
 // warden's name, so that renaming them can't blame someone else. It keeps the code, so that its
 // owner can be reminded for as long as they use that. And it keeps the reading that began the
 // threat and the latest to reach the home's level, so that a warden can't cover a look by striking
-// out one that opened the home or held it open.
+// out one that opened the home or held it open. Striking out a low one can open a home too, so it
+// keeps those that had been taken since the latest high one.
 pub data Viewing {
   home_id: Text,
   address: Address,
@@ -67,7 +68,11 @@ pub data Viewing {
   // The earliest viewings were saved without these.
   opened_by: (Moment, Reading)? = none,
   warden_name: Text? = none,
+  struck_beforehand: List<NamedStrike> = [],
 }
+
+// A striking out, with the name that whoever did it had at the time of a viewing.
+pub data NamedStrike { struck: StruckReading, name: Text }
 
 pub Viewing is store.Row {
   latest_high as "reading"

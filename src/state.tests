@@ -170,6 +170,36 @@ test "a viewing names the reading that began the threat" {
     == (opened_by == (ten, earlier))
 }
 
+fn strike_at(clock: Str, level: Level) -> NamedStrike {
+  reading = Reading { ..reading_by("tom", level), id: "struck at {clock}" }
+  struck = StruckReading { taken_at: march(1, clock), reading, struck_by: "tom" }
+  NamedStrike { struck, name: "Tom" }
+}
+
+test "a viewing names whoever had struck out a low reading since the latest high one" {
+  (first, second) = (strike_at("11:10", 1.99), strike_at("11:20", 1.50))
+  (too_early, too_high) = (strike_at("11:00", 1.00), strike_at("11:30", 2.00))
+  var before = village()
+  for it in [first, second, too_early, too_high] {
+    before.struck_readings.insert(it.struck.reading.id, it.struck)
+  }
+
+  true_one = Viewing { ..viewing_by("tom", "mill"), struck_beforehand: [first, second] }
+  viewing = each(
+    true_one,
+    Viewing { ..true_one, struck_beforehand: [] },
+    Viewing { ..true_one, struck_beforehand: [first, first] },
+    Viewing { ..true_one, struck_beforehand: [second, first] },
+    Viewing { ..true_one, struck_beforehand: [too_early, first, second] },
+    Viewing { ..true_one, struck_beforehand: [first, second, too_high] },
+    Viewing { ..true_one, struck_beforehand: [first, NamedStrike { ..second, name: "Una" }] },
+    Viewing { ..true_one, struck_beforehand: [], latest_high_taken_at: now },
+  )
+
+  expect is_allowed_in(before, "tom", db => db.viewings.insert(("ann", "new"), viewing))
+    == (viewing == true_one)
+}
+
 test "a viewing is never changed or removed" {
   who = each("ann", "tom", "cat")
   edited = Viewing { ..viewing_by("tom", "mill"), address: "Elsewhere" }
