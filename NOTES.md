@@ -2,10 +2,6 @@
 
 ## Open questions about the spec
 Each of these can hurt someone today, so the owner should decide them before the next release.
-- Should striking out a low reading be able to open a home unnoticed? After 2.10, 1.90 and his own
-  1.50, a warden can strike out the 1.50 days later, look, and type it in again. The owner is emailed,
-  but the viewing blames only the honest 2.10. A coordinator can do it with anyone's readings. The
-  viewing could name such a striking out, or an old reading could need a second person to strike it.
 - Should anyone be able to join and call out wardens? A stranger can add someone else's address at
   0.00 m, and its call-out looks like any other. A coordinator could approve each household.
 - Should two wardens be allowed the same name? Today a coordinator can give anyone any name, since a
@@ -45,6 +41,8 @@ Each of these can hurt someone today, so the owner should decide them before the
     recorded. The river's screen warns when the latest is over 12 hours old.
 17. Later reports never hide a problem. Only its age, or the end of its threat, takes it off a
     call-out, and its owner can always open all of that home's reports.
+18. A viewing names whoever had struck out a low reading taken since the latest high one, and that
+    never changes.
 
 | Who | May see | May do |
 |-|-|-|
@@ -72,7 +70,11 @@ Each of these can hurt someone today, so the owner should decide them before the
 - A viewing shows "Opened by" and also "Latest high reading", since a false one can hold a home
   open. If they're the same reading, it's shown once, as "Opened by". Each has its level and time,
   and says whether it was that warden's own and whether it was struck out later.
-- A viewing that was saved without "Opened by" shows only its "Latest high reading".
+- Under "Struck out beforehand", a viewing lists each reading that was already struck out, was below
+  the home's level and was taken after the latest high one. They're in the order taken, each with its
+  level, its time and who struck it out, by just the name that they had at the viewing.
+- A viewing that was saved without "Opened by" shows only its "Latest high reading", and one that
+  was saved without "Struck out beforehand" lists none.
 - If a warden has been renamed since a viewing, it also says what they're "now called". Readings and
   reports give just their present name.
 - A viewing that was saved without the warden's name shows the one that they had when the board

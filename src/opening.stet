@@ -1,11 +1,12 @@
 // The one place where a code is taken out of its key box. A claim in main.stet keeps it so.
 import server/backend { Tx }
 import server/private_rows
+import ../share/levels { Level }
 import ./access
 import ./emails
 import ./outbox
 import ./roles
-import ./state { Home, State, Viewing }
+import ./state { Home, NamedStrike, State, Viewing }
 import ./threat
 
 // Returns a home's code, and in the same change records the viewing and tells its owner.
@@ -69,5 +70,15 @@ fn viewing_of(db: State, tx: Tx, home_id: Str, home: Home) -> Viewing {
     latest_high,
     latest_high_taken_at: taken_at,
     opened_by: (began, db.readings.get(began) else panic("a reading began the threat")),
+    struck_beforehand: low_strikes(db, home.details.level, taken_at),
   }
+}
+
+// The struck readings that would have counted towards locking the home, in the order taken.
+fn low_strikes(db: State, home_level: Level, latest_high_at: Moment) -> List<NamedStrike> {
+  db.struck_readings.all()
+    .values()
+    .filter(it => it.reading.level < home_level and it.taken_at > latest_high_at)
+    .map(struck => NamedStrike { struck, name: db.name_of(struck.struck_by) })
+    .sorted_by(it => it.struck.taken_at)
 }

@@ -10,7 +10,7 @@ import ./main { march }
 import ./river
 import ./roles { Role }
 import ./state { HomeDetails }
-import ./viewings { ShownReading, ShownReadings }
+import ./viewings { ShownReading, ShownReadings, ShownStrike }
 
 // With so few hours and heights, readings often come late, tie with the level or replace another.
 type Hour = Int where 1 <= it <= 8
@@ -22,10 +22,16 @@ table Mark | level: Level {
 }
 
 type Warden = tom | una
-type Step = record(Warden, Hour, Mark) | strike_out(Hour) | set_level(Mark)
+type Step = record(Warden, Hour, Mark) | strike_out(Hour) | set_level(Mark) | rename_cat
 
-// The model has the readings that stand, in the order that they were taken, and Tom's viewings.
-type Model { standing: List<ShownReading> = [], viewings: List<ShownReadings> = [], level: Level }
+// The model has the readings that stand and the struck ones, each in the order that they were
+// taken, and Tom's viewings.
+type Model {
+  standing: List<ShownReading> = [],
+  struck: List<ShownStrike> = [],
+  viewings: List<ShownReadings> = [],
+  level: Level,
+}
 
 // The first to reach the level since the last two in a row below it, or else the first ever.
 fn Model.opened_by(self) -> ShownReading? {
@@ -58,6 +64,13 @@ fn take_step(edit db: State, edit model: Model, step: Step, now: Moment) {
       reading = db.readings.get(taken_at) else return
       var tx = tx_of("cat", :coordinator, now)
       river.strike_out(edit db, edit tx, taken_at, reading.id)
+      model.struck.push(ShownStrike {
+        level: reading.level,
+        taken_at,
+        struck_by: db.name_of("cat"),
+      })
+
+      model.struck.sort_by(it => it.taken_at)
       model.standing.retain(it => it.taken_at != taken_at)
       for edit viewing in model.viewings {
         mark_if_struck_out(edit viewing.opened_by, taken_at)
@@ -69,6 +82,10 @@ fn take_step(edit db: State, edit model: Model, step: Step, now: Moment) {
       _ = homes.update(edit db, edit tx, "mill", Edit.of(mill(model.level), mill(mark.level)))
       model.level = mark.level
     }
+    :rename_cat => {
+      db.people.put("cat", state.Person { name: "Cat at {now}" })
+      for edit it in model.struck { it.struck_by = "Cat at {now}" }
+    }
   }
 }
 
@@ -79,7 +96,7 @@ fn mark_if_struck_out(edit reading: ShownReading?, struck_at: Moment) {
 fn mill(level: Level) -> HomeDetails { homes.details("Mill Cottage", level, ["tom"]) }
 
 // Tom tries for the code after every step, and each time Ann reads back all of her viewings.
-test "each viewing keeps its threat's first and latest high readings, whatever happens next" (
+test "each viewing keeps its threat's high readings and its struck low ones, whatever happens next" (
   steps: List<Step>,
 ) {
   var db = State {}, model = Model { level: 2.00 }, now = march(1, "09:00")
@@ -93,7 +110,10 @@ test "each viewing keeps its threat's first and latest high readings, whatever h
       expect open_key_box(edit db, edit tx, "mill") == "4821"
       latest = model.standing.last_where(it => it.level >= model.level)
       latest_high = if latest == opened_by { none } else { copy latest }
-      model.viewings.push(ShownReadings { opened_by, latest_high })
+      struck_beforehand = model.struck.filter(
+        it => it.level < model.level and latest is some(high) and it.taken_at > high.taken_at
+      )
+      model.viewings.push(ShownReadings { opened_by, latest_high, struck_beforehand })
     } else {
       expect open_key_box(edit db, edit tx, "mill") fails e and e.kind is :forbidden
     }

@@ -18,9 +18,15 @@ pub data ListedViewing {
 pub ListedViewing is fields.Fields
 
 // If one reading was both, it's only given as `opened_by`.
-pub data ShownReadings { opened_by: ShownReading?, latest_high: ShownReading? }
+pub data ShownReadings {
+  opened_by: ShownReading?,
+  latest_high: ShownReading?,
+  struck_beforehand: List<ShownStrike>,
+}
 
 pub data ShownReading { level: Level, taken_at: Moment, is_their_own: Bool, is_struck_out: Bool }
+
+pub data ShownStrike { level: Level, taken_at: Moment, struck_by: Text }
 
 // Includes those of homes that have since been removed.
 export query mine(user: User, db: State) -> List<ListedViewing> {
@@ -87,10 +93,21 @@ fn shown_readings(db: State, viewing: Viewing) -> ShownReadings {
     (it.taken_at, it.level) == (viewing.latest_high_taken_at, viewing.latest_high.level)
   }
 
+  claim result.struck_beforehand.map(it => (it.level, it.taken_at, it.struck_by))
+    == viewing.struck_beforehand.map(it => (it.struck.reading.level, it.struck.taken_at, it.name))
+
   latest_high = shown(db, viewing, viewing.latest_high_taken_at, viewing.latest_high)
   opened_by = viewing.opened_by.map(((taken_at, reading)) => shown(db, viewing, taken_at, reading))
   is_same = opened_by?.taken_at == latest_high.taken_at
-  ShownReadings { opened_by, latest_high: if is_same { none } else { latest_high } }
+  ShownReadings {
+    opened_by,
+    latest_high: if is_same { none } else { latest_high },
+    struck_beforehand: viewing.struck_beforehand.map(it => ShownStrike {
+      level: it.struck.reading.level,
+      taken_at: it.struck.taken_at,
+      struck_by: it.name,
+    }),
+  }
 }
 
 fn shown(db: State, viewing: Viewing, taken_at: Moment, reading: Reading) -> ShownReading {

@@ -452,11 +452,14 @@ test "on a small phone, a viewing's readings have the card's whole width" with t
   set_time_limit(2m)
   play(() => {
     Village { ann, tom, mill, .. } = village()
-    read_gauge(tom, [2.10, 14.10])
-    _ = ask_for_code(tom, mill)
+    read_gauge(tom, [2.10, 14.10, 1.50])
     strike_out_latest(tom)
+    rename("tom", "tom", "Featherstonehaugh".repeat(5))
+    _ = ask_for_code(tom, mill)
+    strike_out(tom, 14.10)
     tab = ann.open_tab("/homes")
     tab.resize(320, 700)
+    expect tab.is_visible("Later struck out") and tab.is_visible("Struck out beforehand")
     expect tab.bounding_box(css("tbody dl")).width >= 280.0
     expect not tab.overflows_horizontally(css("html"))
   })

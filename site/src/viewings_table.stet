@@ -2,7 +2,7 @@
 import extra/data_table { column }
 import ../../share/levels { metres }
 import ../../share/village_time { date_and_time, day_and_time }
-import ../../src/viewings { ListedViewing, ShownReading, ShownReadings }
+import ../../src/viewings { ListedViewing, ShownReading, ShownReadings, ShownStrike }
 
 pub view ViewingsTable(viewings: List<ListedViewing>) {
   live columns = [
@@ -39,7 +39,20 @@ view Readings(readings: ShownReadings) {
   <dl class="viewing-readings">
     if readings.opened_by is some(it) { <Reading label="Opened by" reading={it}/> }
     if readings.latest_high is some(it) { <Reading label="Latest high reading" reading={it}/> }
+    if not readings.struck_beforehand.is_empty() { <Strikes strikes={readings.struck_beforehand}/> }
   </dl>
+}
+
+view Strikes(strikes: List<ShownStrike>) {
+  <div>
+    <dt class="danger">"Struck out beforehand"</dt>
+    for i, it in strikes key i {
+      <dd>
+        <b>{metres(it.level)}</b>
+        " ({day_and_time(it.taken_at)}), struck out by {it.struck_by}"
+      </dd>
+    }
+  </div>
 }
 
 view Reading(label: Str, reading: ShownReading) {
