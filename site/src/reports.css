@@ -1,5 +1,6 @@
 .reports { display: grid; gap: .5rem; margin: 0; padding: 0; list-style: none }
 .reports li { display: flex; gap: .6rem; overflow-wrap: anywhere }
 .reports li > :global(svg) { flex: none; margin-top: .15rem }
+.reports p { margin: 0 }
 .report-buttons { display: flex; flex-wrap: wrap; gap: .5rem }
 .report-buttons button { flex: 1 1 auto; min-height: 2.75rem; padding-inline: .5rem }
