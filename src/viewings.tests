@@ -215,7 +215,7 @@ test "an owner sees who looked and why it was open, and clears the reminder" wit
 // ## The name that a viewing shows
 
 // The key keeps this from repeating a request of the scene that wrote test/earlier_data.
-fn rename(name: Str, from: Str, to: Str) {
+pub fn rename(name: Str, from: Str, to: Str) {
   admin = signed_in("admin").with_header("idempotency-key", "{from}-{to}")
   _ = admin.send(Server.people.rename(people.id_of(admin, name), Edit.of(from, to)))
 }
