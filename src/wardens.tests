@@ -1,10 +1,11 @@
 // Owners choose and check wardens by name, so no two may be given the same one.
-import calls
+import calls { Edit }
 import test_tabs
-import server/scenarios { anonymous, checkpoint, wait }
+import server/scenarios { TestClient, anonymous, checkpoint, wait }
 import ./account { mailed_code, signed_in }
-import ./main { play }
-import ./people { invited, warden }
+import ./main { play, play_on }
+import ./people { Person, invited, warden }
+import ./roles { Role }
 import ./viewings { rename }
 
 with scenarios
@@ -49,5 +50,103 @@ test "a householder can join under a warden's name, but isn't appointed until it
     office.click("Change bo@example.com")
     office.click("Make warden")
     expect bo.send(Server.account.me()).role is :warden
+  })
+}
+
+// The board wrote these files in a scene, before it compared names. Tom and Una are wardens called
+// Tom, and Vic is invited to be a third. Una recorded 2.10 m and 1.90 m, and Tom recorded 1.50 m,
+// struck it out and revealed Ann's code.
+const shared_name_data: [(Str, [u8])] = embed "../test/shared_name_data/"
+
+// ## A plain model of which changes are refused
+
+// Names with the same number differ only in capitals and spaces.
+table Name    | typed: Str          | number: Int {
+  tom         | "Tom"               | 1
+  spaced_tom  | " t  OM"            | 1
+  hidden_tom  | "T\u{a0}o\u{200b}m" | 1
+  tom_of_mill | "Tom (Mill Lane)"   | 2
+  zoe         | "Zoë"               | 3
+  capital_zoe | "ZO\u{cb}"          | 3
+  ann         | "ann"               | 4
+  coordinator | "Coordinator"       | 5
+}
+
+fn number_of(name: Str) -> Int {
+  Name.all.first_where(it => it.typed == name)?.number else panic("that name isn't in the table")
+}
+
+type Account = ann | tom | una | vic | wes
+type Change = invite(Name, Role) | rename(Name) | set_role(Role) | set_disabled(Bool)
+type Changes = List<(Account, Change)> where it.size <= 30
+
+// Each pair of wardens or coordinators who have one name, with that name's number.
+fn namesakes(everyone: [Person]) -> List<(Text, Text, Int)> {
+  wardens = everyone.filter(it => it.role is not :householder)
+  wardens.flat_map(
+    one => wardens
+      .filter(other => other.email != one.email and number_of(other.name) == number_of(one.name))
+      .map(other => (copy one.email, copy other.email, number_of(one.name)))
+  )
+}
+
+fn make_change(admin: TestClient, person: Person, change: Change) {
+  match change {
+    :invite(name, role) => admin.send(Server.people.invite(name.typed, person.email, role))
+    :rename(name) =>
+      _ = admin.send(Server.people.rename(person.id, Edit.of(person.name, name.typed)))
+    :set_role(role) => admin.send(Server.people.set_role(person.id, role))
+    :set_disabled(is_disabled) => admin.send(Server.people.set_disabled(person.id, is_disabled))
+  }
+}
+
+// What they'd be after the change, or none if it makes no sense for them.
+fn changed(person: Person, change: Change) -> Person? {
+  match change {
+    :invite(name, role) if person.is_invited and not person.is_disabled => Person {
+      ..person,
+      name: name.typed,
+      role,
+    }
+    :rename(name) if not person.id.is_empty() => Person { ..person, name: name.typed }
+    :set_role(role) if not person.id.is_empty() => Person { ..person, role }
+    :set_disabled(is_disabled) if not person.id.is_empty() => Person { ..person, is_disabled }
+    else => none
+  }
+}
+
+fn not_yet_invited(email: Str) -> Person {
+  Person {
+    id: "",
+    name: "ann",
+    email,
+    role: :householder,
+    is_invited: true,
+    is_disabled: false,
+    may_change: true,
+  }
+}
+
+test "a change is refused exactly when it would make two wardens share a name anew" (
+  changes: Changes,
+) {
+  play_on(shared_name_data, () => {
+    admin = signed_in("admin")
+    for i, (account, change) in changes {
+      (everyone, email) = (admin.send(Server.people.list()), "{account.name}@example.com")
+      person = everyone.first_where(it => it.email == email) else not_yet_invited(email)
+      wanted = changed(person, change) else continue
+      afterwards = everyone.filter(it => it.email != email) + [wanted]
+      is_clash = namesakes(afterwards).any(pair => not namesakes(everyone).has(pair))
+
+      // The key keeps this from repeating a request of the scene that wrote the files.
+      caller = admin.with_header("idempotency-key", "change-{i}")
+      if is_clash {
+        expect make_change(caller, person, change) fails e and is_about_name(e)
+        expect admin.send(Server.people.list()) == everyone
+      } else {
+        make_change(caller, person, change)
+      }
+    }
   })
 }

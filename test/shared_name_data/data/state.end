@@ -1,0 +1,2 @@
+
+1627376811 27328 46 2 5757
