@@ -4,8 +4,6 @@
 Each of these can hurt someone today, so the owner should decide them before the next release.
 - Should anyone be able to join and call out wardens? A stranger can add someone else's address at
   0.00 m, and its call-out looks like any other. A coordinator could approve each household.
-- Should two wardens be allowed the same name? Today a coordinator can give anyone any name, since a
-  village may have two John Smiths. An owner can't tell them apart when choosing, or their viewings.
 - Is "48-21" or "1248" a new code once "4821" has been seen? Today each clears the reminder, as does
   a blank Braille character, though many boxes have no dash and take their digits in any order.
 - Should codes be encrypted on disk? Today anyone with the data folder or a backup can read them,
@@ -60,6 +58,12 @@ Each of these can hurt someone today, so the owner should decide them before the
 - Every time is shown and typed by the UK's clocks, wherever the person is.
 - An account can have five homes. A home may have no wardens, and then its owner is warned.
 - Nobody is their own warden. A coordinator is a warden too, and can be chosen like any other.
+- An invitation, renaming or appointment is refused if it would give a warden or coordinator the
+  name of another, even one who is only invited or is disabled. Capitals, spaces of any kind and marks
+  that can't be seen make no difference, and the refusal suggests adding their street. Householders
+  may share any name, and a coordinator who's added at start-up is never refused.
+- Wardens who already share a name keep it, and can be promoted, enabled or invited again. One who
+  stands down needs another name to be appointed again.
 - A warden who stands down loses access at once. If they're appointed again, the owners who hadn't
   unticked them still trust them.
 - Spaces of any kind, capitals, wide characters and marks that can't be seen make no difference to a

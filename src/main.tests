@@ -7,9 +7,9 @@ import ./account { joined }  // so that stet eval has it
 pub fn play(scene: fn()) { play_on([], scene) }
 
 // The same, on a disk that already has these files.
-pub fn play_on(files: [(Str, [u8])], scene: fn()) {
+pub fn play_on(files: [(Str, [u8])], admin: Str = "admin", scene: fn()) {
   settings: [Str] = [
-    "ADMIN_EMAIL=admin@example.com",
+    "ADMIN_EMAIL={admin}@example.com",
     "ADMIN_PASSWORD=a-password",
     "SMTP={scenarios.mail_relay_address("smtp")}",
     "MAIL_FROM=app@example.com",

@@ -67,17 +67,27 @@ data Invitation { name: UserName, email: Text, role: Role }
 Invitation is backend.Change {
   fn save(self, staff: Staff, edit db: State, edit tx: Tx) {
     member = password_reset.invite(edit tx, @email, members.as_staff(staff), database)
+    earlier_key = wardens.name_key(db, tx, member.id)
     members.set_role(edit tx, member.id, @role.rank(), members.as_staff(staff), database)
     db.keep_name_on_viewings(member.id)
     db.people.put(member.id, state.Person { name: @name })
+    wardens.check_name(db, tx, member.id, earlier_key)
   }
 }
 
-export mutation rename(_: Staff, edit db: State, id: Text, change: Edit<UserName>) -> UserName {
+export mutation rename(
+  _: Staff,
+  edit db: State,
+  edit tx: Tx,
+  id: Text,
+  change: Edit<UserName>,
+) -> UserName {
   var person = db.people.get(id) else fail calls.not_found("That person has been removed.")
+  earlier_key = wardens.name_key(db, tx, id)
   person.name = change.over(person.name)
   db.keep_name_on_viewings(id)
   db.people.put(id, person)
+  wardens.check_name(db, tx, id, earlier_key)
   person.name
 }
 
@@ -89,8 +99,9 @@ export mutation withdraw(staff: Staff, edit db: State, edit tx: Tx, id: Text) {
 }
 
 export mutation set_role(staff: Staff, edit db: State, edit tx: Tx, id: Text, role: Role) {
-  was_serving = wardens.is_serving_in(tx, id)
+  (was_serving, earlier_key) = (wardens.is_serving_in(tx, id), wardens.name_key(db, tx, id))
   members.set_role(edit tx, id, role.rank(), members.as_staff(staff), database)
+  wardens.check_name(db, tx, id, earlier_key)
   if not was_serving { alerts.after_appointing(db, edit tx, id) }
 }
 

@@ -225,8 +225,9 @@ test "renaming a warden doesn't change who looked, even if two swap names" {
     (Village { ann, tom, mill, .. }, una) = village_with_una()
     read_gauge(tom, [2.10])
     _ = (ask_for_code(tom, mill), ask_for_code(una, mill))
+    rename("una", "una", "nobody")
     rename("tom", "tom", "una")
-    rename("una", "una", "tom")
+    rename("una", "nobody", "tom")
     expect who_looked(ann) == ["tom", "una"]
     rename("tom", "una", "Thomas")
     _ = ask_for_code(tom, mill)
@@ -243,15 +244,18 @@ test "a coordinator can't hide a look by borrowing another warden's name for it"
     read_gauge(tom, [2.10])
     _ = ask_for_code(tom, mill)
     wait(1m)
+    rename("tom", "tom", "nobody")
     rename("admin", "Coordinator", "tom")
     _ = ask_for_code(admin, mill)
     rename("admin", "tom", "Coordinator")
+    rename("tom", "nobody", "tom")
     expect column(ann.open_tab("/homes"), 1) == ["tom (now called Coordinator)", "tom"]
   })
 }
 
 test "a viewing that was saved without a name keeps the one that it showed" {
   play_on(earlier_data, () => {
+    rename("una", "una", "nobody")
     rename("tom", "tom", "una")
     rename("tom", "una", "Thomas")
     kill()
@@ -268,7 +272,7 @@ fn record(reader: TestClient, taken: [(Level, Str)]) {
 }
 
 // Each reading on the owner's page, beginning with those of the latest viewing.
-fn readings_shown(owner: TestClient) -> List<Text> {
+pub fn readings_shown(owner: TestClient) -> List<Text> {
   tab = owner.open_tab("/homes")
   shown = tab.texts(css("tbody dl > div"))
   tab.close()

@@ -1,8 +1,10 @@
 // The wardens whom a householder can choose from.
+import calls
+import unicode
 import server/backend { Tx, User }
 import server/members { Member }
 import ./roles
-import ./state { database }
+import ./state { database, State }
 
 pub data Warden { key id: Text, name: Text, phone: Text }
 
@@ -26,4 +28,32 @@ export query others(user: User) -> List<Warden> {
       phone: db.phone_of(member.id),
     })
     .sorted_by(warden => warden.name.lower_ascii())
+}
+
+// What their name is compared by, or none for a householder. Someone who is only invited or is
+// disabled has one too, since they may come to serve.
+pub fn name_key(db: State, tx: Tx, person_id: Str) -> Text? {
+  member = try tx.members.get(person_id)
+  if not roles.is_warden(member.role) { return none }
+  var joined = ""
+  for c in db.name_of(person_id).chars {
+    if not c.is_space() and not unicode.is_default_ignorable(c) { joined.push_char(c) }
+  }
+
+  unicode.name_key(joined)
+}
+
+// Owners choose and check wardens by name. So call this after changing someone's name or role, with
+// their `name_key` from before. A name that they already shared may stay.
+pub fn check_name(db: State, tx: Tx, person_id: Str, earlier_key: Text?) {
+  key = name_key(db, tx, person_id) else return
+  if key == earlier_key { return }
+  for other_id in db.people.all().keys() {
+    if other_id != person_id and name_key(db, tx, other_id) == key {
+      advice = "Add their street to this person's name, so that owners can tell the two apart."
+      fail calls.invalid(
+        "A warden or coordinator is already called {db.name_of(other_id)}. {advice}"
+      )
+    }
+  }
 }

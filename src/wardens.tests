@@ -1,12 +1,15 @@
 // Owners choose and check wardens by name, so no two may be given the same one.
 import calls { Edit }
+import tasks
 import test_tabs
 import server/scenarios { TestClient, anonymous, checkpoint, wait }
 import ./account { mailed_code, signed_in }
+import ./call_outs { ask_for_code }
 import ./main { play, play_on }
-import ./people { Person, invited, warden }
+import ./people { Person, id_of, invited, warden }
 import ./roles { Role }
-import ./viewings { rename }
+import ./viewings { readings_shown, rename }
+import ./homes
 
 with scenarios
 
@@ -53,10 +56,51 @@ test "a householder can join under a warden's name, but isn't appointed until it
   })
 }
 
+test "when coordinators give one name to three people at once, only one of them gets it" {
+  play(() => {
+    ((_, una_id), (_, bo_id)) = (invited("una", :warden), invited("bo"))
+    (admin, (cat, _)) = (signed_in("admin"), invited("cat", :coordinator))
+    rename("bo", "bo", "Tom")
+    replies = simulate(only: [], () => tasks.map_index(3, i => match i {
+      0 => admin.post_call(Server.people.rename(una_id, Edit.of("una", "Tom")))
+      1 => cat.post_call(Server.people.set_role(bo_id, :warden))
+      else => cat.post_call(Server.people.invite("Tom", "vic@example.com", :warden))
+    }))
+
+    expect replies.count(reply => reply.contains("their street")) == 2
+    everyone = admin.send(Server.people.list())
+    expect everyone.count(it => it.name == "Tom" and it.role is :warden) == 1
+  })
+}
+
 // The board wrote these files in a scene, before it compared names. Tom and Una are wardens called
 // Tom, and Vic is invited to be a third. Una recorded 2.10 m and 1.90 m, and Tom recorded 1.50 m,
 // struck it out and revealed Ann's code.
 const shared_name_data: [(Str, [u8])] = embed "../test/shared_name_data/"
+
+test "wardens who already share a name carry on, and their viewing reads as it did" with test_tabs {
+  play_on(shared_name_data, () => {
+    (ann, admin) = (signed_in("ann"), signed_in("admin"))
+    expect readings_shown(ann) == ["Opened by 2.10 m (Mon 1 Mar, 06:00)"]
+    expect ann.send(Server.viewings.mine()).map(it => it.warden) == ["Tom"]
+    mill = copy ann.send(Server.homes.mine())[0].home.id
+    for name in ["tom", "una"] {
+      expect ask_for_code(signed_in(name).with_header("idempotency-key", "k1"), mill) == "4821"
+      promotion = Server.people.set_role(id_of(admin, name), :coordinator)
+      admin.with_header("idempotency-key", name).send(promotion)
+    }
+
+    again = Server.people.invite("Tom", "vic@example.com", :warden)
+    admin.with_header("idempotency-key", "vic").send(again)
+  })
+}
+
+test "a coordinator who is added at start-up may have another's name" {
+  play_on(shared_name_data, admin: "peg", () => {
+    everyone = signed_in("peg").send(Server.people.list())
+    expect everyone.count(it => it.name == "Coordinator" and it.role is :coordinator) == 2
+  })
+}
 
 // ## A plain model of which changes are refused
 
