@@ -4,6 +4,7 @@ import server/scenarios { Reply, TestClient, anonymous }
 import server/two_worlds
 import ./account { joined, signed_in }
 import ./homes { details }
+import ./key_box { Code }
 import ./main { march, play }
 import ./people { invited, warden }
 import ./river { read_gauge }
@@ -86,6 +87,30 @@ test "until the river rises, a chosen warden can't tell a home's code or directi
     guess_code(tom, added)
     record_readings(tom)
   })
+}
+
+test "in a flood, a chosen warden can't tell a home's code except by revealing it" with scenarios {
+  set_time_limit(5m)
+  two_worlds.run(play, except: ["POST /_calls/call_outs/reveal_code"], worlds => {
+    (ann, (tom, tom_id)) = (joined("ann"), invited("tom", :warden))
+    read_gauge(tom, [2.10])
+    added = worlds.secretly_either(
+      owner: ann,
+      outsiders: [tom],
+      () => add_with_code(ann, tom_id, "4821"),
+      () => add_with_code(ann, tom_id, "7350"),
+    )
+
+    guess_code(tom, added)
+    record_readings(tom)
+  })
+}
+
+// An owner has to be able to tell the two worlds apart, and can't see their own code. So this also
+// adds a home that has it as its address.
+fn add_with_code(owner: TestClient, warden_id: Text, code: Code) -> Reply {
+  _ = owner.send(Server.homes.add(details("{code} Mill Lane", 9.00, []), code))
+  owner.post_call(Server.homes.add(details("Mill Cottage", 2.00, [warden_id]), code))
 }
 
 // An owner is told if they type the code that's saved, so nobody else must get that far.
