@@ -9,6 +9,8 @@ limits src/main.stet
   may edit ($DATA or data) including $MORE_DATA
   // A change that called this wouldn't be proved to keep the rules.
   nobody may use saved_state.Tx.skip_proof
+  // Only its route may call this. Another export could take the code and then undo the viewing.
+  nobody may use src/call_outs.reveal_code
 
 // The sites that the page may load from or send to. It checks each address against this as it runs (stet doc NEEDS, Pages).
 limits site

@@ -1,5 +1,7 @@
 // What a warden does for the homes that trust them.
+import calls
 import server/backend { Now, Tx, User }
+import server/private_rows
 import ../share/levels { Level }
 import ./access
 import ./opening
@@ -97,6 +99,18 @@ fn entry(db: State, id: Str, home: Home, now: Moment) -> Entry {
 }
 
 export mutation reveal_code(edit db: State, edit tx: Tx, home_id: Text) -> Text {
+  // It's refused only when the key box won't open, and in the same words.
+  claim if fails { opening.open_key_box(home_id: home_id) failed }
+  claim every opening.open_key_box failed refusal { fails calls.CallError(e) and e == refusal }
+
+  // A refusal can't have the code, and a reply that has it leaves its viewing to be saved.
+  claim if fails { private_rows.read_as never called }
+  claim if succeeds {
+    opening.adds_viewing(old db, db, home_id, old tx.user_id, result)
+  }
+
+  claim if tx.saves_nothing() { (old tx).saves_nothing() }
+
   // Otherwise the reply would be stored, and a repeat of the request could fetch the code again
   // with no record, even after the river had fallen.
   tx.mark_response_secret()

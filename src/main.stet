@@ -12,6 +12,7 @@ import server/earlier_pages
 import server/http
 import server/private_rows
 import server/saved_state
+import ./call_outs
 import ./opening
 import ./people
 import ./privacy
@@ -21,7 +22,11 @@ import ./state { database }
 // No other code can look inside a saved code, though any can ask whether two are the same.
 claim never uses private_rows.read_as except [opening.open_key_box]
 
-// Nor can it put one in an index, which any query could search.
+// A caller that went on to fail would have the code and save no viewing. reveal_code is proved not
+// to, and package.stet keeps anything but its route from calling that.
+claim never uses opening.open_key_box except [call_outs.reveal_code]
+
+// Nothing can put a code in an index, which any query could search.
 claim never uses private_rows.Private.read_for_index
 
 fn main() {

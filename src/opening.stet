@@ -24,14 +24,7 @@ pub fn open_key_box(edit db: State, edit tx: Tx, home_id: Str) -> Text {
       and threat.follows_rule(levels, it.details.level))
 
   // Whoever gets a code is on its owner's list of viewings, with that very code.
-  claim if succeeds {
-    home is some(it) and any id: Text {
-      (old db).viewings.row((it.owner_id, id)) is none
-        and db.viewings.row((it.owner_id, id)) is some(viewing)
-        and (viewing.home_id, viewing.warden_id) == (home_id, old tx.user_id)
-        and viewing.code.read(private_rows.read_as(viewing.code.owner))?.text == result
-    }
-  }
+  claim if succeeds { adds_viewing(old db, db, home_id, old tx.user_id, result) }
 
   // And its owner is then reminded to change it.
   claim if succeeds {
@@ -47,6 +40,21 @@ pub fn open_key_box(edit db: State, edit tx: Tx, home_id: Str) -> Text {
   db.viewings.insert((threatened.owner_id, tx.new_id()), viewing)
   outbox.add(edit tx, emails.viewed(threatened, db.name_of(tx.user_id), tx.now))
   code
+}
+
+pub spec fn adds_viewing(
+  before: State,
+  after: State,
+  home_id: Str,
+  warden_id: Str,
+  code: Str,
+) -> Bool {
+  before.homes.row(home_id) is some(home) and any id: Text {
+    before.viewings.row((home.owner_id, id)) is none
+      and after.viewings.row((home.owner_id, id)) is some(viewing)
+      and (viewing.home_id, viewing.warden_id) == (home_id, warden_id)
+      and viewing.code.read(private_rows.read_as(viewing.code.owner))?.text == code
+  }
 }
 
 fn viewing_of(db: State, tx: Tx, home_id: Str, home: Home) -> Viewing {

@@ -9,6 +9,7 @@ import ./access
 import ./call_outs
 import ./homes { OwnHome }
 import ./key_box { Code }
+import ./opening
 import ./reports
 import ./river
 import ./roles
@@ -179,7 +180,8 @@ pub type Attempt =
 
 fn attempt_on(edit db: State, edit tx: Tx, id: Text, attempt: Attempt) {
   match attempt {
-    :reveal_code => _ = call_outs.reveal_code(edit db, edit tx, id)
+    // Nothing may call reveal_code, which is proved to refuse just as this does.
+    :reveal_code => _ = opening.open_key_box(edit db, edit tx, id)
     :report(news) => reports.add(edit db, edit tx, id, news)
     :update(change) => _ = homes.update(edit db, edit tx, id, change)
     :set_code(code) => _ = homes.set_code(edit db, edit tx, id, code)

@@ -20,11 +20,11 @@ export mutation peek(edit db: State, edit tx: Tx, home_id: Text) {
 END
   if stet check src/main.stet > report 2>&1 || ! grep -q "^src/call_outs.stet:.*error: $2" report; then
     cat report
-    echo "An export can call $1 and then fail with the code."
+    echo "Expected the error $2 for an export that calls $1 and then fails with the code."
     exit 1
   fi
 }
 
-{ echo 'import calls'; cat src/call_outs.stet; } > call_outs.original
+cp src/call_outs.stet call_outs.original
 is_refused opening.open_key_box other-route
 is_refused reveal_code over-limits
