@@ -27,6 +27,9 @@ test "a householder adds a home, changes its wardens and its code, and removes i
     tab.click("una")
     tab.click("Save")
     tab.click("Change code for Mill Cottage")
+    expect tab.is_visible(
+      "Many boxes take their digits in any order, so a new code needs different digits."
+    )
     tab.type(css("[name=code]"), "4821")
     tab.click("Save code")
     expect tab.is_visible("That's the code that's already saved.")

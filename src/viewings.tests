@@ -66,6 +66,17 @@ test "a seen code isn't passed off as a new one by an odd space, or by what can'
   })
 }
 
+test "a dash or another order of digits makes a different code" {
+  play(() => {
+    Village { ann, tom, mill, .. } = village()
+    read_gauge(tom, [2.10])
+    _ = ask_for_code(tom, mill)
+    for other in ["48-21", "1248"] {
+      expect ann.send(Server.homes.set_code(mill, other)) is :saved and reminders(ann) == [false]
+    }
+  })
+}
+
 // The board wrote these files in a scene, when only an ordinary space was left out of a code. Tom
 // saw 7350 with a non-breaking space in it, and Ann cleared the reminder with a narrow one.
 const spaced_code_data: [(Str, [u8])] = embed "../test/spaced_code_data/"

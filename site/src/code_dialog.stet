@@ -21,6 +21,9 @@ pub view CodeDialog(home: OwnHome, on.close) {
     <form on.submit={await save(form)}>
       <h2>"Change the code for {home.details.address}"</h2>
       <p>"Set the new code on the key box first, and then save it here, so that the two match."</p>
+      <p class="alert warning">
+        "Many boxes take their digits in any order, so a new code needs different digits."
+      </p>
       <CodeField label="New code"/>
       <footer>
         <button class="primary">"Save code"</button>
