@@ -1,13 +1,10 @@
 # Notes
 
 ## Open questions about the spec
-Each of these can hurt someone today, so the owner should decide them before the next release.
-- Should anyone be able to join and call out wardens? A stranger can add someone else's address at
-  0.00 m, and its call-out looks like any other. A coordinator could approve each household.
-- Is "48-21" or "1248" a new code once "4821" has been seen? Today each clears the reminder, as does
-  a blank Braille character, though many boxes have no dash and take their digits in any order.
-- Should codes be encrypted on disk? Today anyone with the data folder or a backup can read them,
-  unrecorded. A key kept elsewhere would stop that, but losing it would lose every code.
+- Should "Struck out beforehand" also say what someone is "now called", as a viewing does for its
+  warden? Today it has only the name that they had at the viewing. So a coordinator can free a
+  warden's name, borrow it until someone has looked, and change it back. The river's list of readings
+  still gives their present name.
 
 ## Rules that must always hold
 1. A code opens only to a warden whom its owner has chosen, and who is still a warden.
@@ -67,7 +64,8 @@ Each of these can hurt someone today, so the owner should decide them before the
 - A warden who stands down loses access at once. If they're appointed again, the owners who hadn't
   unticked them still trust them.
 - Spaces of any kind, capitals, wide characters and marks that can't be seen make no difference to a
-  code. One that has nothing else in it is refused.
+  code. One that has nothing else in it is refused. The form for changing a code warns that many
+  boxes take their digits in any order, so a new code needs different ones.
 - A code that was seen stays seen, on any of that owner's homes, even if they go back to it later.
 - Removing a home removes its code and reports. Its viewings stay, each with a sealed copy of the
   code that was seen.

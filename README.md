@@ -10,6 +10,12 @@ Open http://127.0.0.1:8081, and sign in with those as the coordinator. Under Peo
 
 Any coordinator can demote or disable another. None can see a code unless its owner chose them, but they do decide who is a warden and under what name.
 
+## Limits
+- **Anyone may join, without approval.** So a stranger can add any address, and its call-out looks like any other. A coordinator can disable them, which takes their homes off the wardens' lists.
+- **"48-21" and "1248" are different codes from "4821",** and either clears the reminder to change it. Many boxes take their digits in any order, so the form warns that a new code needs different ones.
+- **Codes are saved unencrypted.** Whoever can read the data folder or a backup can read them, and that isn't recorded.
+- **Access has no time limit.** If the readings stop, a home stays open, and its wardens are asked for a reading each morning.
+
 ## What's proved, and what's tested
 `stet prove` shows these for every input. The proofs are about calls that don't panic, and take Stet's store and sign-in on trust. They end at the server's reply, so they say nothing of the page or of emails.
 
@@ -20,18 +26,21 @@ Any coordinator can demote or disable another. None can see a code unless its ow
 - The list for a period has each of its readings, in order and with its own level and time, and a struck one says who struck it out.
 
 **Codes and viewings**
-- Only one function can take a code out of its key box, which the compiler checks. It gives the code exactly when the caller is a warden whom the owner chose, the home is threatened and the owner isn't marked as having left. Disabling an account sets that mark. The function also adds a viewing of that code, with the time, the address, and that warden's account and name. The proofs wouldn't stop a new export from testing guesses at a code, or from calling that function and then undoing the viewing.
+- Only one function can take a code out of its key box, which the compiler checks. It gives the code exactly when the caller is a warden whom the owner chose, the home is threatened and the owner isn't marked as having left. Disabling an account sets that mark. The function also adds a viewing of that code, with the time, the address, and that warden's account and name.
+- Only the route that reveals a code can reach that function, which the compiler checks too. It never refuses once it has read the code, and it doesn't undo the viewing. The proofs wouldn't stop a new export from testing guesses at a code.
 - Each new viewing is saved with the reading that began the threat and the latest to reach the home's level, going by the readings that stood at that moment. By those, the home was locked before the first and has been open ever since.
+- Each new viewing is also saved with just the readings that were already struck out, were below the home's level and were taken after that latest high one. They're in the order taken, each with the name that whoever struck it out then had.
 - No change alters or removes a viewing, or changes the name that it gives for a warden who has an account. That includes viewings that were saved without a name.
-- An owner's list has each of their viewings once, and nobody else's. Each gives that name, the warden's present one if it differs, and the viewing's own time, address and readings. It says "Still in use" exactly while one of the owner's boxes has that code. The marks "their own" and "Later struck out" are only tested.
+- An owner's list has each of their viewings once, and nobody else's. Each gives that name, the warden's present one if it differs, and the viewing's own time, address and readings, including those struck out beforehand. It says "Still in use" exactly while one of the owner's boxes has that code. The marks "their own" and "Later struck out" are only tested.
 - A home is marked as needing a new code, for its owner's screen and for the notice on the others, exactly while its saved code is one that a viewing of theirs has.
 - Putting a space of any kind in a code doesn't make it a different one. It's only tested that capitals, wide characters and invisible marks don't either, that every key of a keypad is kept, and that codes which were saved earlier are converted.
 
 **Homes**
 - Only its owner can change or remove a home, or change its code. An edit that's accepted is saved as they made it. Only a coordinator changes a name.
 - A report is taken exactly when it's from a warden who could reveal the code, so only while the home is threatened. It's in their name, never changes, and goes only with its home.
+- Later reports never hide a problem. An owner's list of homes has each problem that's under 30 days old. A call-out has each one of this threat that's under seven days old, and no report that's older or from before the threat. Only its owner gets a home's full list, which has every report on it.
 - A warden's list has every home that trusts them, unless its owner has left, with the directions exactly while it's threatened.
-- To someone who neither owns a home nor is a warden whom it trusts, its address, level and directions make no difference to the lists of homes, call-outs, viewings and readings. Nor do they to the refusal of a try to reveal, report on, read, change or remove that home. While a home is locked, the same goes for its directions and its own wardens. This covers the exports that src/privacy.stet names, and says nothing of how long a reply takes.
+- To someone who neither owns a home nor is a warden whom it trusts, its address, level and directions make no difference to the lists of homes, call-outs, reports, viewings and readings. Nor do they to the refusal of a try to reveal, report on, read, change or remove that home. While a home is locked, the same goes for its directions and its own wardens. This covers the exports that src/privacy.stet names, and says nothing of how long a reply takes.
 
 That each minute has at most one reading, and each home a key box, is checked on every change.
 
@@ -40,10 +49,12 @@ The rest is only tested, by `stet test --thorough --scripts`, mostly in scenes t
 - that a reading which is sent again after a lost signal counts once, from when it was first tried
 - that a repeated request doesn't fetch the code again
 - a few orders of two reveals and a change of code at once. `stet test --for 1m` tries more
-- that the other exports give away nothing about a home, and that a disabled warden is signed out
-- that an owner's edit to a home is accepted, which reports are shown, and who gets an owner's phone number
-- every email, including the reminders, and what's sent after mail has been down
-- that viewings and codes which earlier releases saved are still read, from test/earlier_data and test/spaced_code_data
+- that the other exports give away nothing about a home, or of its code to a chosen warden in a flood, and that a disabled warden is signed out
+- that an owner's edit to a home is accepted, that the latest six reports are shown and in what order, and who gets an owner's phone number
+- that a change is refused exactly when it would give a warden or coordinator another's name
+- every email, including the reminders, the call-out for a second flood, the request for a reading and what's sent after mail has been down
+- that viewings, codes and shared names which earlier releases saved are still read, from the data in test/
+- that the compiler refuses an export which takes a code and then fails with it, by test/unrecorded_reveal.sh
 - everything on the page, including the chart, and turning a typed date and time into a moment
 
 ## Finding your way
@@ -56,7 +67,7 @@ The page uses Stet's look, data tables, dialogs, menus, toasts, tooltips and ico
 - zoomable, since it would enlarge the chart as a picture, where the periods redraw its axes
 
 ## Putting it online
-Stet's pages are experimental. The codes are saved unencrypted, so whoever can read the data folder or a backup can read them, and that isn't recorded. Guard both as you would the keys, and serve the board over TLS.
+Stet's pages are experimental. The codes are saved unencrypted, so guard the data folder and its backups as you would the keys, and serve the board over TLS.
 
 For a hosting service, run `stet release --verify --target x86_64-linux-gnu` and then `stet deploy docker`, which adds a Dockerfile and out/backup. Ship everything in out/, and give it these settings. `stet doc DEPLOY BACKUPS` has the rest.
 - HOST=0.0.0.0 serves other machines, and PORT is 8080 by default. HOSTS lists the names that people call it by, separated by commas, such as notes.example.com or a router's nas.lan or nas.fritz.box. The server refuses any other, apart from an address or a local name such as localhost.
