@@ -1,10 +1,9 @@
 # Notes
 
 ## Open questions about the spec
-- Should "Struck out beforehand" also say what someone is "now called", as a viewing does for its
-  warden? Today it has only the name that they had at the viewing. So a coordinator can free a
-  warden's name, borrow it until someone has looked, and change it back. The river's list of readings
-  still gives their present name.
+- If a home stops needing help and needs it again during one wait, is that another "time"? Today it
+  is, so everyone is told again. The Forge has no warden at 10:00, gets one at 10:05 and has waited
+  30 minutes at 10:30, so its owner and the coordinators get two help emails.
 
 ## Rules that must always hold
 1. A code opens only to a warden whom its owner has chosen, and who is still a warden.
@@ -38,13 +37,19 @@
     call-out, and its owner can always open all of that home's reports.
 18. A viewing names whoever had struck out a low reading taken since the latest high one, and that
     never changes.
+19. A coordinator whom its owner didn't choose learns of a home only while the owner allows that and
+    it needs help, and never learns its code or directions.
+20. An open home that has waited 30 minutes always shows as needing help, and a locked one never does.
+21. Being off duty, seeing to a home and needing help never change who can reveal a code, or when.
+22. Only a warden takes themselves off duty or comes back early, and nobody else is told the date.
+23. Only its owner can say that they'll see to a home, or take that back, and only while it's open.
 
 | Who | May see | May do |
 |-|-|-|
 | A visitor | What the board is for | Join, or sign in |
-| A householder | The river. The wardens' names and phone numbers. Their own homes, with who looked and all that the wardens reported | Add, change and remove their own homes. Set their own phone number |
-| A warden | Also the address, owner and level of each home that trusts them. While one is threatened, its directions, its owner's phone number and the wardens' reports too | Also record readings, and strike out their own. Reveal the code of a threatened home that trusts them, and report on it |
-| A coordinator | Also everyone's name, email address and role. No more of any home than a warden would | Also appoint wardens, invite, rename and disable people, name the gauge, and strike out anyone's reading |
+| A householder | The river. The wardens' names and phone numbers, and who is off duty. Their own homes, with who looked and all that the wardens reported | Add, change and remove their own homes, and say that they'll see to one. Set their own phone number |
+| A warden | Also the address, owner and level of each home that trusts them. While one is threatened, its directions, its owner's phone number, the wardens' reports, and whether it needs help or its owner is seeing to it | Also go off duty, record readings, and strike out their own. Reveal the code of a threatened home that trusts them, and report on it |
+| A coordinator | Also everyone's name, email address and role. While a ticked home needs help, its address, when its wait began, and its owner's and wardens' names and phone numbers. Otherwise no more of any home than a warden would | Also appoint wardens, invite, rename and disable people, name the gauge, and strike out anyone's reading |
 
 ## Other rules
 - A level is from 0 to 20 metres, to the centimetre. A reading can be up to 30 days old, and the
@@ -74,11 +79,11 @@
   and says whether it was that warden's own and whether it was struck out later.
 - Under "Struck out beforehand", a viewing lists each reading that was already struck out, was below
   the home's level and was taken after the latest high one. They're in the order taken, each with its
-  level, its time and who struck it out, by just the name that they had at the viewing.
+  level, its time and who struck it out, by the name that they had at the viewing.
 - A viewing that was saved without "Opened by" shows only its "Latest high reading", and one that
   was saved without "Struck out beforehand" lists none.
-- If a warden has been renamed since a viewing, it also says what they're "now called". Readings and
-  reports give just their present name.
+- If its warden, or someone who struck out a reading beforehand, has been renamed since a viewing, it
+  also says what they're "now called". Readings and reports give just their present name.
 - A viewing that was saved without the warden's name shows the one that they had when the board
   began to save names, however they're renamed after that.
 - A revealed code leaves the warden's screen after 15 minutes, or as soon as the page learns that
@@ -100,6 +105,25 @@
 - At 09:00 each day, or later that day if the server was stopped, each warden to whom a home is open
   gets one email asking for a reading, if the latest was taken over 24 hours before, to the minute.
   It has no addresses.
+- A warden can be off duty until the end of any day from today to 90 days ahead, and keeps their
+  access and their other emails. One who's disabled or has stood down isn't on duty either. An owner
+  is warned of a home with no warden on duty, on their screen and in the email that the river
+  threatens it, which goes by who is on duty when it's sent.
+- An open home is waiting unless its barriers were fitted with no problem reported since, its latest
+  report is "On my way" and under an hour old, or its owner is seeing to it. That counts only what was
+  said since the reading was taken that began this threat, or that brought its latest second flood.
+  Which reading that is goes by those that stand, in the order taken.
+- A home needs help once it has waited 30 minutes without a break, or at once if it's waiting with no
+  warden on duty. A wait is never backdated to when a reading was taken, and runs on while the server
+  is stopped. A second flood restarts it. One that an earlier release didn't time begins at start-up.
+- "If nobody goes, tell the coordinators" starts unticked. Their screen has the ticked homes that need
+  help, longest waiting first, and leaves out any warden who is disabled or has stood down.
+- Each time that a home comes to need help, its owner, its wardens who are on duty and, if it's
+  ticked, every coordinator are each emailed once, as is anyone who qualifies part-way through. That
+  includes a coordinator who is off duty. A second flood is a new time.
+- A person's help emails are at least 30 minutes apart, counting from when the relay took the last.
+  Each is written as it's sent, and covers the homes that they're still to be told of and that still
+  need help and concern them. It names their own homes, and only counts the others.
 - A call-out, a reminder, a request for a reading or an email that says a home is open or locked is
   dropped if that's no longer so when it can be sent. One about a viewing or a report is sent late
   instead.
