@@ -68,6 +68,7 @@ fn take_step(edit db: State, edit model: Model, step: Step, now: Moment) {
         level: reading.level,
         taken_at,
         struck_by: db.name_of("cat"),
+        renamed_to: none,
       })
 
       model.struck.sort_by(it => it.taken_at)
@@ -85,6 +86,9 @@ fn take_step(edit db: State, edit model: Model, step: Step, now: Moment) {
     :rename_cat => {
       db.people.put("cat", state.Person { name: "Cat at {now}" })
       for edit it in model.struck { it.struck_by = "Cat at {now}" }
+      for edit viewing in model.viewings {
+        for edit it in viewing.struck_beforehand { it.renamed_to = "Cat at {now}" }
+      }
     }
   }
 }

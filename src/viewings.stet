@@ -26,7 +26,7 @@ pub data ShownReadings {
 
 pub data ShownReading { level: Level, taken_at: Moment, is_their_own: Bool, is_struck_out: Bool }
 
-pub data ShownStrike { level: Level, taken_at: Moment, struck_by: Text }
+pub data ShownStrike { level: Level, taken_at: Moment, struck_by: Text, renamed_to: Text? }
 
 // Includes those of homes that have since been removed.
 export query mine(user: User, db: State) -> List<ListedViewing> {
@@ -63,7 +63,7 @@ export query mine(user: User, db: State) -> List<ListedViewing> {
     id,
     viewed_at: viewing.viewed_at,
     warden: db.name_on(viewing),
-    renamed_to: renamed_to(db, viewing),
+    renamed_to: renamed_to(db, viewing.warden_id, db.name_on(viewing)),
     address: viewing.address,
     readings: shown_readings(db, viewing),
     is_code_in_use: codes_in_use.has(viewing.code),
@@ -78,10 +78,13 @@ spec fn tells_of(db: State, viewing: Viewing, listed: ListedViewing) -> Bool {
     and listed.readings == shown_readings(db, viewing)
 }
 
-// Without this, a coordinator could take another warden's name, look, and then change it back.
-fn renamed_to(db: State, viewing: Viewing) -> Text? {
-  name = db.name_of(viewing.warden_id)
-  if name == db.name_on(viewing) { none } else { name }
+// Without this, a coordinator could take another warden's name for a viewing, and then change it
+// back.
+fn renamed_to(db: State, person_id: Str, name_then: Str) -> Text? {
+  claim (result is none) == (db.name_of(person_id) == name_then)
+
+  name = db.name_of(person_id)
+  if name == name_then { none } else { name }
 }
 
 fn shown_readings(db: State, viewing: Viewing) -> ShownReadings {
@@ -96,6 +99,10 @@ fn shown_readings(db: State, viewing: Viewing) -> ShownReadings {
   claim result.struck_beforehand.map(it => (it.level, it.taken_at, it.struck_by))
     == viewing.struck_beforehand.map(it => (it.struck.reading.level, it.struck.taken_at, it.name))
 
+  // An owner can always tell what whoever struck one out is called now.
+  claim result.struck_beforehand.map(it => it.renamed_to else it.struck_by)
+    == viewing.struck_beforehand.map(it => db.name_of(it.struck.struck_by))
+
   latest_high = shown(db, viewing, viewing.latest_high_taken_at, viewing.latest_high)
   opened_by = viewing.opened_by.map(((taken_at, reading)) => shown(db, viewing, taken_at, reading))
   is_same = opened_by?.taken_at == latest_high.taken_at
@@ -106,6 +113,7 @@ fn shown_readings(db: State, viewing: Viewing) -> ShownReadings {
       level: it.struck.reading.level,
       taken_at: it.struck.taken_at,
       struck_by: it.name,
+      renamed_to: renamed_to(db, it.struck.struck_by, it.name),
     }),
   }
 }

@@ -404,7 +404,22 @@ test "a warden who strikes out a low reading to get in is named, for good" with 
     strike_out(signed_in("admin"), 1.90)
     kill()
     start([])
-    expect readings_shown(signed_in("ann")) == shown
+    expect readings_shown(signed_in("ann")) == [shown[0], "{shown[1]} (now called Thomas)"]
+  })
+}
+
+test "a coordinator can't hide a striking out by borrowing a warden's name" with test_tabs {
+  play(() => {
+    (Village { ann, tom, mill, .. }, una) = village_with_una()
+    record(una, [(2.10, "06:00"), (1.50, "07:00")])
+    strike_out(signed_in("admin"), 1.50)
+    rename("una", "una", "nobody")
+    rename("admin", "Coordinator", "una")
+    _ = ask_for_code(tom, mill)
+    rename("admin", "una", "Coordinator")
+    rename("una", "nobody", "una")
+    expect readings_shown(ann)[1]
+      == "Struck out beforehand 1.50 m (Mon 1 Mar, 07:00), struck out by una (now called Coordinator)"
   })
 }
 

@@ -19,7 +19,7 @@ pub view ViewingsTable(viewings: List<ListedViewing>) {
       match field {
         "warden" => {
           "{viewing.warden}"
-          if viewing.renamed_to is some(name) { <span class="muted">" (now called {name})"</span> }
+          <NowCalled name={viewing.renamed_to}/>
         }
         "viewed_at" => "{date_and_time(viewing.viewed_at)}"
         "address" => "{viewing.address}"
@@ -33,6 +33,10 @@ pub view ViewingsTable(viewings: List<ListedViewing>) {
     }
   </data_table.Table>
   if @table.page_count > 1 { <data_table.Footer table={@table}/> }
+}
+
+view NowCalled(name: Text?) {
+  if name is some(it) { <span class="muted">" (now called {it})"</span> }
 }
 
 view Readings(readings: ShownReadings) {
@@ -50,6 +54,7 @@ view Strikes(strikes: List<ShownStrike>) {
       <dd>
         <b>{metres(it.level)}</b>
         " ({day_and_time(it.taken_at)}), struck out by {it.struck_by}"
+        <NowCalled name={it.renamed_to}/>
       </dd>
     }
   </div>
