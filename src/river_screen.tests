@@ -5,6 +5,7 @@ import ./account { joined, sign_in_by_form, signed_in }
 import ./main { march, play }
 import ./people { warden }
 import ./river
+import ./homes
 
 with scenarios, test_tabs
 
@@ -143,11 +144,35 @@ test "the chart joins the readings in the order that they were taken" {
     tab = tom.open_tab("/")
     expect tab.texts(css(".level-tick")) == ["1.00", "1.50", "2.00", "2.50", "3.00"]
     expect tab.texts(css(".time-tick")) == ["Sun 28 Feb", "Mon 1 Mar"]
+    expect tab.texts(css(".hour-tick:not(.minor)")) == ["12:00", "00:00", "12:00", "00:00"]
     expect drawn_points(tab) == [(25, 95), (75, 10), (100, 50)]
     peak = css(`circle[data-tip="2.80 m on Sun 28 Feb, 21:00"]`)
     expect tab.attribute(peak, "cx") == "75%" and tab.attribute(peak, "cy") == "10%"
     expect tab.attribute(css(".chart > svg"), "aria-label")
       == "Chart of the river, whose highest reading was 2.80 m on Sun 28 Feb, 21:00"
+  })
+}
+
+test "every label on the two-day chart is clear of a small phone's edges" {
+  set_time_limit(2m)
+
+  // Just after midnight a date is at the axis's right end, and just before it one is at the left.
+  now = each(march(10, "00:01"), march(10, "23:59"))
+  play(() => {
+    _ = warden("tom")
+    main.wait_until(now)
+    tom = account.signed_in("tom")
+    address = "Flat 2, The Old Maltings, Lower Riverside Lane, Much Wenlock"
+    _ = tom.send(Server.homes.add(homes.details(address, 12.00, []), "4821"))
+    tab = tom.open_tab("/")
+    tab.resize(320, 700)
+    expect tab.texts(css(".hour-tick")).size == 4
+    for kind in [".hour-tick:not(.minor)", ".time-tick", ".level-tick", ".home-label > span"] {
+      for i in 1..=tab.count(css(kind)) {
+        box = tab.bounding_box(css(".chart :nth-child({i} of {kind})"))
+        expect box.x >= 8.0 and box.x + box.width <= 312.0
+      }
+    }
   })
 }
 

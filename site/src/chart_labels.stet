@@ -26,8 +26,10 @@ pub fn labels_for(homes: [WatchedHome], scale: Scale) -> List<Label> {
   labels
 }
 
-pub fn Label.text(self) -> Text {
-  others = if @others == 0 { "" } else { " and {@others} more" }
+// Its words, in two parts, of which only the first may be cut short.
+pub fn Label.parts(self) -> (Text, Text) {
   from = if @lowest.level == @highest.level { "" } else { "{@lowest.level} to " }
-  "{@lowest.address}{others}, {from}{metres(@highest.level)}"
+  levels = "{from}{metres(@highest.level)}"
+  if @others == 0 { return ("{@lowest.address},", " {levels}") }
+  (@lowest.address, " and {@others} more, {levels}")
 }

@@ -9,6 +9,9 @@ pub type Scale { span: Span, end: Moment, low: Int, high: Int, step: Int }
 
 pub data Tick { key label: Text, position: F64 }
 
+// A minor one is left without its label where there's no room for it.
+pub data HourTick { key at: Moment, label: Text, position: F64, is_minor: Bool }
+
 const steps = [10, 20, 50, 100, 200, 500]
 const most_gaps = 6
 
@@ -49,6 +52,24 @@ pub fn Scale.time_ticks(self) -> List<Tick> {
       label: clocks.format(tick_pattern(@span), midnight),
       position: @x(midnight),
     })
+}
+
+// Only the two-day chart has these, at every sixth hour by the village's clocks.
+pub fn Scale.hour_ticks(self) -> List<HourTick> {
+  var ticks = List<HourTick>()
+  if @span is not :two_days { return ticks }
+  var at = @end.round_down(1h) - @span.length
+  while at <= @end {
+    hour = clocks.to_local(at).time.hour
+    if at >= @start() and hour % 6 == 0 {
+      label = clocks.format("%H:%M", at)
+      ticks.push(HourTick { at, label, position: @x(at), is_minor: hour % 12 != 0 })
+    }
+
+    at += 1h
+  }
+
+  ticks
 }
 
 fn has_tick(span: Span, day: time.Date) -> Bool {

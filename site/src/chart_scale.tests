@@ -27,3 +27,11 @@ test "a month is marked by its Mondays, and a year by its quarters" {
   expect labels(Scale(:year, end, []).time_ticks())
     == ["Apr 2026", "Jul 2026", "Oct 2026", "Jan 2027"]
 }
+
+test "two days are marked every six hours by the village's clocks, even as those change" {
+  ticks = Scale(:two_days, noon("2027-03-28") + 30m, []).hour_ticks()
+  expect ticks.map(it => it.label)
+    == ["18:00", "00:00", "06:00", "12:00", "18:00", "00:00", "06:00", "12:00"]
+  expect ticks.map(it => it.position) == [11.46, 23.96, 36.46, 48.96, 61.46, 73.96, 84.38, 96.88]
+  expect Scale(each(Span.week, :month, :year), noon("2027-03-01"), []).hour_ticks().is_empty()
+}

@@ -1,17 +1,29 @@
-.chart { --water: light-dark(#1f77a3, #6db9dc); padding: .75rem 1.25rem 1.75rem 2.75rem }
+.chart { --water: light-dark(#1f77a3, #6db9dc); padding: .75rem 1.25rem 1.75rem 2.75rem; font-size: .8rem }
 .chart > svg { display: block; width: 100%; height: 19rem; overflow: visible }
 svg svg { overflow: visible }
 
-text { font-size: .8rem; fill: var(--muted-foreground) }
+/* This leaves room for the dates below the hours, even for one at the very end of the axis. */
+.chart.with-hours { padding-right: 1.5rem; padding-bottom: 2.75rem }
+
+text { fill: var(--muted-foreground) }
 .grid { stroke: var(--border) }
+.grid.hour { stroke-dasharray: 2 4 }
 .level-tick { text-anchor: end; dominant-baseline: central }
-.time-tick, .nothing { text-anchor: middle }
+.hour-tick, .time-tick, .nothing { text-anchor: middle }
+.with-hours .time-tick { translate: 0 1rem }
 .nothing { font-size: 1rem }
 
 .home-level { stroke: var(--muted-foreground); stroke-dasharray: 5 4 }
 .home-level.threatened { stroke: var(--destructive); stroke-width: 1.5 }
-.home-label { fill: var(--foreground); stroke: var(--background); stroke-width: 3; paint-order: stroke }
-.home-label.threatened { fill: var(--destructive); font-weight: 600 }
+.home-label {
+  display: flex;
+  margin-left: 6px;
+  line-height: 20px;
+  white-space: pre;
+  text-shadow: 0 0 2px var(--background), 0 0 2px var(--background), 0 0 2px var(--background);
+}
+.home-label .address { overflow: hidden; text-overflow: ellipsis }
+.home-label.threatened { color: var(--destructive); font-weight: 600 }
 
 polygon { fill: var(--water); opacity: .2 }
 polyline {
@@ -26,7 +38,7 @@ polyline {
 circle { fill: var(--water); stroke: transparent; stroke-width: 14 }
 
 @media (max-width: 40rem) {
-  .chart { padding-inline: 2.25rem .5rem }
+  .chart { padding-inline: 2.25rem .5rem; font-size: .7rem }
   .chart > svg { height: 15rem }
-  text { font-size: .7rem }
+  .minor { display: none }
 }

@@ -16,7 +16,7 @@ pub view RiverChart(readings: List<ListedReading>, homes: List<WatchedHome>, spa
   live shown = readings.filter(reading => reading.taken_at >= @end - span.length)
   live scale = Scale(span, @end, @shown.map(it => it.level) + homes.map(it => it.level))
 
-  <div class="chart">
+  <div class="chart" class.with-hours={span is :two_days}>
     <svg role="img" aria-label={description(@shown)}>
       <Grid scale={@scale}/>
       <Water readings={@shown} scale={@scale}/>
@@ -37,6 +37,10 @@ view Grid(scale: Scale) {
   for tick in scale.level_ticks() {
     <line class="grid" x1="0" x2="100%" y1="{tick.position}%" y2="{tick.position}%"/>
     <text class="level-tick" x="-8" y="{tick.position}%">{tick.label}</text>
+  }
+  for tick in scale.hour_ticks() {
+    <line class="grid hour" x1="{tick.position}%" x2="{tick.position}%" y1="0" y2="100%"/>
+    <text class="hour-tick" class.minor={tick.is_minor} x="{tick.position}%" y="100%" dy="20">{tick.label}</text>
   }
   for tick in scale.time_ticks() {
     <line class="grid" x1="{tick.position}%" x2="{tick.position}%" y1="0" y2="100%"/>
@@ -70,15 +74,15 @@ view HomeLevels(homes: List<WatchedHome>, scale: Scale) {
     />
   }
   for label in labels_for(homes, scale) key label.lowest.id {
-    <text
-      class="home-label"
-      class.threatened={label.lowest.danger is not :clear}
-      x="6"
-      y="{scale.y(label.highest.level)}%"
-      dy="-5"
-    >
-      {label.text()}
-    </text>
+    (start, end) = label.parts()
+
+    // Unlike SVG's own text, this can cut a long address short at the chart's edge.
+    <foreignObject y="{scale.y(label.highest.level)}%" width="100%" height="20" transform="translate(0 -20)">
+      <div class="home-label" class.threatened={label.lowest.danger is not :clear}>
+        <span class="address">{start}</span>
+        <span>{end}</span>
+      </div>
+    </foreignObject>
   }
 }
 
