@@ -11,6 +11,7 @@ import ./river { read_gauge }
 import ./state { HomeDetails }
 import ./call_outs
 import ./reports
+import ./duty
 
 // This fails if a user can see or change what's another's, or use what's only for staff. It finds
 // each export by itself. What the app is meant to share is listed here.
@@ -29,6 +30,9 @@ test "each route keeps users apart" with scenarios {
 
     // The same request can't work twice for these, so river.tests tries who may send them.
     :untested("/_calls/river/record /_calls/river/record_now /_calls/river/strike_out"),
+
+    // A date can't have a user's name in it, so a test below shows that nobody else learns it.
+    :untested("/_calls/duty/last_day_off"),
   ])
 }
 
@@ -106,6 +110,27 @@ test "in a flood, a chosen warden can't tell a home's code except by revealing i
   })
 }
 
+test "nobody else can tell when a warden's time off ends" with scenarios {
+  set_time_limit(5m)
+  two_worlds.run(play, worlds => {
+    (ann, (tom, tom_id)) = (joined("ann"), invited("tom", :warden))
+    _ = ann.send(Server.homes.add(details("Mill Cottage", 2.00, [tom_id]), "4821"))
+    read_gauge(tom, [2.10])
+    outsiders = [ann, warden("una"), signed_in("admin")]
+    _ = worlds.secretly_either(
+      owner: tom,
+      outsiders: outsiders,
+      () => tom.post_call(Server.duty.go_off(duty.day("03-03"))),
+      () => tom.post_call(Server.duty.go_off(duty.day("05-30"))),
+    )
+
+    for outsider in outsiders {
+      name_gauge(outsider)
+      record_readings(outsider)
+    }
+  })
+}
+
 // An owner has to be able to tell the two worlds apart, and can't see their own code. So this also
 // adds a home that has it as its address.
 fn add_with_code(owner: TestClient, warden_id: Text, code: Code) -> Reply {
@@ -132,8 +157,7 @@ fn record_readings(caller: TestClient) {
 
 const recording = "/_calls/river/record /_calls/river/record_now /_calls/river/send_again"
 
-const only_for_wardens =
-  "/_calls/call_outs/* /_calls/reports/add /_calls/river/strike_out {recording}"
+const only_for_wardens = "/_calls/call_outs/* /_calls/reports/add /_calls/river/strike_out /_calls/duty/go_off /_calls/duty/come_back {recording}"
 
 // This is called for each of two users, on one server. If the test can't make an export work, it
 // prints a line to add here, and a release waits for that.

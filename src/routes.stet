@@ -7,6 +7,7 @@ import ./account
 import ./account_mail
 import ./alerts
 import ./call_outs
+import ./duty
 import ./homes
 import ./outbox
 import ./people
@@ -28,6 +29,7 @@ pub fn config() -> http.Config {
 pub fn add(edit router: backend.Router) {
   account.add_routes(edit router)
   call_outs.add_routes(edit router)
+  duty.add_routes(edit router)
   homes.add_routes(edit router)
   people.add_routes(edit router)
   reports.add_routes(edit router)

@@ -17,6 +17,7 @@ pub State is saved_state.Stored {
       gauge: _,
       people: _,
       earlier_names: _,
+      off_duty_until,
       readings: _,
       struck_readings: _,
       homes: _,
@@ -93,6 +94,12 @@ pub State is saved_state.Stored {
       reports_are_kept(before, after),
     )
     proved require kept_news
+
+    kept_duty = tx.keeps_rule(
+      "nobody takes someone else off duty, or puts them back on",
+      off_duty_until.all_changes(before.off_duty_until, (id, _, _) => id == tx.user_id),
+    )
+    proved require kept_duty
   }
 
   fn invariants(before: State, after: State, edit checks: saved_state.Checks) {

@@ -89,6 +89,9 @@ pub type State {
   // The name on a warden's viewings that were saved without one, once they've been renamed.
   pub earlier_names: store.Table<Text, Text> = store.Table(),  // by account id
 
+  // When a warden is back on duty, which may have passed. Nobody else may be told.
+  pub off_duty_until: store.Table<Text, Moment> = store.Table(),  // by account id
+
   // By the minute when each was taken. So they're always in that order, and two can't tie.
   pub readings: store.Table<Moment, Reading> = store.Table(),
   pub struck_readings: store.Table<Text, StruckReading> = store.Table(),  // by the reading's id
@@ -128,6 +131,10 @@ pub const store_options: saved_state.Options = saved_state.Options {
 pub fn State.phone_of(self, person_id: Str) -> Phone { @people.get(person_id)?.phone else "" }
 
 pub fn State.has_left(self, person_id: Str) -> Bool { @people.get(person_id)?.has_left else false }
+
+pub fn State.is_off_duty(self, person_id: Str, now: Moment) -> Bool {
+  @off_duty_until.get(person_id) is some(back_at) and now < back_at
+}
 
 pub fn State.key_box(self, home_id: Str) -> KeyBox {
   @key_boxes.get(home_id) else panic("every home has a key box")

@@ -279,3 +279,11 @@ test "a threat dates from the first high reading after two low ones" (are_high: 
     expect db.threatened_since(2.00) == began
   }
 }
+
+test "nobody takes someone else off duty, or puts them back on" {
+  var before = village()
+  before.off_duty_until.put("tom", now + 12h)
+  expect is_allowed_in(before, "tom", db => db.off_duty_until.put("tom", now + 36h))
+  expect not is_allowed_in(before, each("una", "cat"), db => db.off_duty_until.remove("tom"))
+  expect not is_allowed_in(before, "cat", db => db.off_duty_until.put("una", now + 12h))
+}

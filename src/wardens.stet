@@ -1,12 +1,12 @@
 // The wardens whom a householder can choose from.
 import calls
 import unicode
-import server/backend { Tx, User }
+import server/backend { Now, Tx, User }
 import server/members { Member }
 import ./roles
 import ./state { database, State }
 
-pub data Warden { key id: Text, name: Text, phone: Text }
+pub data Warden { key id: Text, name: Text, phone: Text, is_off_duty: Bool }
 
 // Someone who hasn't accepted their invitation couldn't come yet.
 pub fn is_serving(member: Member) -> Bool {
@@ -18,7 +18,7 @@ pub fn is_serving_in(tx: Tx, person_id: Str) -> Bool {
 }
 
 // Leaves out the caller, who can't be their own warden.
-export query others(user: User) -> List<Warden> {
+export query others(user: User, now: Now) -> List<Warden> {
   (everyone, db) = (database.members().list().items, database.state())
   everyone
     .filter(member => is_serving(member) and member.id != user.id)
@@ -26,6 +26,7 @@ export query others(user: User) -> List<Warden> {
       id: member.id,
       name: db.name_of(member.id),
       phone: db.phone_of(member.id),
+      is_off_duty: db.is_off_duty(member.id, now),
     })
     .sorted_by(warden => warden.name.lower_ascii())
 }

@@ -2,10 +2,13 @@
 import editing { Draft }
 import widgets/toasts
 import ../../src/account { Me }
+import ../../src/duty
 import ./layout { Field, Shell }
+import ./off_duty { DutyForm }
 
 view AccountScreen() at "/account" in Shell {
   live me = await Server.account.me()
+  live last_day_off = await Server.duty.last_day_off()
 
   <title>"Your account"</title>
   <header>
@@ -17,7 +20,11 @@ view AccountScreen() at "/account" in Shell {
     // This waits for unfinished saves itself, and holds even if the tab is closed meanwhile.
     <button on.click={Server.sign_out("/")}>"Sign out"</button>
   </header>
-  <div class="side-by-side"><PhoneForm me={@me}/> <PasswordForm/></div>
+  <div class="side-by-side">
+    if @me.role is not :householder { <DutyForm last_day_off={@last_day_off}/> }
+    <PhoneForm me={@me}/>
+    <PasswordForm/>
+  </div>
 }
 
 view PhoneForm(me: Me) {

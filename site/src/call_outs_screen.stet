@@ -3,6 +3,7 @@ import icons { Icon }
 import ../../share/levels { Height, metres }
 import ../../share/village_time { day_and_time }
 import ../../src/call_outs { CallOut, Entry }
+import ../../src/duty
 import ../../src/river { Latest }
 import ./code_reveal { CodeReveal }
 import ./danger { DangerBadge }
@@ -13,6 +14,7 @@ import ./reports { ReportButtons, ReportList }
 view CallOutsScreen() at "/call-outs" in Shell {
   live homes = await Server.call_outs.list()
   live latest = await Server.river.latest()
+  live last_day_off = await Server.duty.last_day_off()
   live locked = @homes.filter(home => home.entry is none)
 
   <title>"Call-outs"</title>
@@ -23,6 +25,9 @@ view CallOutsScreen() at "/call-outs" in Shell {
         <p>"The gauge read {metres(it.level)} on {day_and_time(it.taken_at)}."</p>
       }
     </hgroup>
+    <a href="/account">
+      if @last_day_off is none { "Go off duty" } else { "You're off duty" }
+    </a>
   </header>
   if @homes.is_empty() {
     <p class="empty">

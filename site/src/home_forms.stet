@@ -9,6 +9,7 @@ import ../../src/homes { OwnHome }
 import ../../src/river { Latest }
 import ../../src/state { HomeDetails }
 import ../../src/wardens { Warden }
+import ./off_duty { DutyBadge }
 import ./layout { Field, Shell }
 
 view NewHome() at "/homes/new" in Shell {
@@ -105,7 +106,10 @@ view WardenChoice(edit chosen: Draft<List<Text>>, serving: List<Warden>) {
   <fieldset>
     <legend>"Wardens you trust"</legend>
     for warden in serving {
-      <label><input type="checkbox" value={warden.id} checked={edit @chosen}/> {warden.name}</label>
+      <label>
+        <input type="checkbox" value={warden.id} checked={edit @chosen}/>
+        <span>{warden.name} <DutyBadge is_off_duty={warden.is_off_duty}/></span>
+      </label>
     }
     for id in @gone {
       <label><input type="checkbox" value={id} checked={edit @chosen}/> "A former warden"</label>

@@ -7,6 +7,7 @@ import ../../src/viewings
 import ../../src/wardens { Warden }
 import ./code_dialog { CodeDialog }
 import ./danger { DangerBadge }
+import ./off_duty { DutyBadge }
 import ./layout { Shell }
 import ./phone_link { PhoneLink }
 import ./reports { ReportList }
@@ -51,9 +52,7 @@ view HomeCard(listed: ListedHome, serving: List<Warden>) {
     <div class="row"><h2>{@home.details.address}</h2> <DangerBadge danger={listed.danger}/></div>
     <p>{standing(listed)}</p>
     if @home.needs_new_code { <Reminder is_threatened={@is_threatened}/> }
-    if @chosen.is_empty() {
-      <p class="alert warning">"Nobody could get in during a flood. Choose a warden you trust."</p>
-    }
+    if @chosen.all(warden => warden.is_off_duty) { <NobodyOnDuty has_wardens={not @chosen.is_empty()}/> }
     <Facts home={@home} chosen={@chosen}/>
     <HomeButtons home={@home} is_change_due={@home.needs_new_code and not @is_threatened}/>
     if not listed.reports.is_empty() {
@@ -70,13 +69,27 @@ view HomeCard(listed: ListedHome, serving: List<Warden>) {
   </article>
 }
 
+view NobodyOnDuty(has_wardens: Bool) {
+  <p class="alert warning">
+    <span>
+      <b>"This home has no warden on duty."</b>
+      " "
+      if has_wardens {
+        <span>"You may want to choose another as well."</span>
+      } else {
+        <span>"Nobody could get in during a flood. Choose a warden you trust."</span>
+      }
+    </span>
+  </p>
+}
+
 view Facts(home: OwnHome, chosen: List<Warden>) {
   <dl class="facts">
     <div><dt>"Opens at"</dt><dd>{metres(home.details.level)}</dd></div>
     <div>
       <dt>"Your wardens"</dt>
       for warden in chosen {
-        <dd>"{warden.name} " <PhoneLink phone={warden.phone}/></dd>
+        <dd>{warden.name} <DutyBadge is_off_duty={warden.is_off_duty}/> " " <PhoneLink phone={warden.phone}/></dd>
       }
       if chosen.is_empty() { <dd>"None"</dd> }
     </div>

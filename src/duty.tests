@@ -1,0 +1,90 @@
+import test_tabs { css }
+import server/scenarios { TestClient, wait }
+import ./account { joined, signed_in }
+import ./call_outs { Village, village, village_with_una }
+import ./main { march, play, wait_until }
+import ./people { warden }
+import ./wardens
+
+with scenarios
+
+pub fn day(written: Str) -> time.Date { time.Date.parse("2027-{written}") else panic("not a day") }
+
+fn who_is_off(asker: TestClient) -> List<Text> {
+  asker.send(Server.wardens.others()).filter(it => it.is_off_duty).map(it => it.name)
+}
+
+test "a warden can be off duty until a day from today to 90 days ahead, and nobody else can" {
+  play(() => {
+    tom = warden("tom")
+    for last_day in [day("02-28"), day("05-31"), time.Date.parse("9999-12-31") else panic("no")] {
+      expect tom.send(Server.duty.go_off(last_day)) fails e and e.field == "last_day"
+      expect tom.send(Server.duty.last_day_off()) is none
+    }
+
+    for last_day in [day("05-30"), day("03-03"), day("03-01")] {
+      tom.send(Server.duty.go_off(last_day))
+      expect tom.send(Server.duty.last_day_off()) == last_day
+    }
+
+    expect joined("ann").send(Server.duty.go_off(day("03-03"))) fails e and e.kind is :forbidden
+  })
+}
+
+test "time off ends at the village's midnight, which is 23:00 UTC in summer" {
+  (last_day, back_at) = each((day("03-01"), march(2, "00:00")), (day("03-28"), march(28, "23:00")))
+  play(() => {
+    warden("tom").send(Server.duty.go_off(last_day))
+    wait_until(back_at - 1m)
+    (tom, admin) = (signed_in("tom"), signed_in("admin"))
+    expect who_is_off(admin) == ["tom"] and tom.send(Server.duty.last_day_off()) == last_day
+    wait_until(back_at)
+    expect who_is_off(admin).is_empty() and tom.send(Server.duty.last_day_off()) is none
+    expect tom.send(Server.duty.go_off(last_day)) fails e and e.field == "last_day"
+  })
+}
+
+const nobody_on_duty = "This home has no warden on duty."
+
+test "an owner sees who is off duty, and is warned once all their wardens are" with test_tabs {
+  play(() => {
+    (Village { ann, tom, .. }, una) = village_with_una()
+    (toms, anns) = (tom.open_tab("/call-outs"), ann.open_tab("/homes"))
+    toms.click("Go off duty")
+    toms.type("Your last day off", "2027-05-31")
+    toms.click("Go off duty")
+    expect toms.is_visible("Choose a day from today to 90 days ahead.")
+    toms.type("Your last day off", "2027-03-03")
+    toms.click("Go off duty")
+    expect toms.is_visible("You're off duty until the end of 3 March 2027.")
+    wait(5s)
+    expect anns.texts(css(".facts dd"))[1..3] == ["tom Off duty", "una"]
+    expect not anns.is_visible(nobody_on_duty)
+
+    una.send(Server.duty.go_off(day("03-02")))
+    wait(5s)
+    expect anns.is_visible(nobody_on_duty)
+
+    toms.click("Come back now")
+    wait(5s)
+    expect toms.is_visible("You're on duty.") and not anns.is_visible(nobody_on_duty)
+    anns.click("Edit Mill Cottage")
+    expect anns.texts(css("fieldset label")) == ["Coordinator", "tom", "una Off duty"]
+    anns.visit("/account")
+    expect not anns.is_visible("Duty")
+  })
+}
+
+test "an owner is warned when their only warden is disabled or stands down" with test_tabs {
+  is_disabled = each(true, false)
+  play(() => {
+    (Village { ann, tom_id, .. }, admin) = (village(), signed_in("admin"))
+    if is_disabled {
+      admin.send(Server.people.set_disabled(tom_id, true))
+    } else {
+      admin.send(Server.people.set_role(tom_id, :householder))
+    }
+
+    expect ann.open_tab("/homes").is_visible(nobody_on_duty)
+  })
+}
