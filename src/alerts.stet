@@ -3,7 +3,7 @@ import server/members { Member }
 import server/saved_state { Tx }
 import ../share/village_time
 import ./emails
-import ./outbox { Premise, Standing }
+import ./outbox { Email, Premise, Standing }
 import ./state { Home, State }
 import ./wardens
 
@@ -46,6 +46,17 @@ pub fn is_true(db: State, to: Member, premise: Premise, now: Moment) -> Bool {
     :home_is(id, standing) =>
       db.homes.get(id) is some(home) and standing_of(db, id, home) == standing
   }
+}
+
+// It asks this too, since wardens may have come or gone while the email waited.
+pub fn text_to_send(db: State, email: Email, now: Moment) -> Text {
+  if email.only_while is some(:home_is(id, :open))
+      and db.homes.get(id) is some(home)
+      and not db.has_warden_on_duty(home, now) {
+    return emails.threatened_with_nobody_on_duty(home)
+  }
+
+  email.text
 }
 
 fn standing_of(db: State, id: Str, home: Home) -> Standing {

@@ -5,6 +5,9 @@ import ./call_outs { Village, village, village_with_una }
 import ./main { march, play, wait_until }
 import ./people { warden }
 import ./wardens
+import ./homes
+import ./river
+import ./alerts
 
 with scenarios
 
@@ -86,5 +89,55 @@ test "an owner is warned when their only warden is disabled or stands down" with
     }
 
     expect ann.open_tab("/homes").is_visible(nobody_on_duty)
+  })
+}
+
+const can_see_code =
+  "The river has reached 2.00 m, so the wardens you chose for Mill Cottage can now see its code."
+
+const has_nobody =
+  "The river has reached 2.00 m and threatens Mill Cottage, which has no warden on duty."
+
+type Absence = off_duty | stood_down | disabled | unticked
+
+fn set_absent(village: Village, absence: Absence, is_absent: Bool) {
+  (Village { ann, tom, tom_id, mill }, admin) = (village, signed_in("admin"))
+  match absence {
+    :off_duty if is_absent => tom.send(Server.duty.go_off(day("03-03")))
+    :off_duty => tom.send(Server.duty.come_back())
+    :stood_down =>
+      admin.send(Server.people.set_role(tom_id, if is_absent { :householder } else { :warden }))
+    :disabled => admin.send(Server.people.set_disabled(tom_id, is_absent))
+    :unticked => homes.change_home(ann, mill, it => {
+      it.warden_ids = if is_absent { [] } else { [tom_id] }
+    })
+  }
+}
+
+test "the email that a home is threatened says whether a warden is on duty as it's sent" {
+  (absence, is_absent_when_sent) = (each(Absence.all), each(true, false))
+  play(() => {
+    it = village()
+    if not is_absent_when_sent { set_absent(it, absence, true) }
+    scenarios.set_peer("smtp", :down)
+    river.read_gauge(signed_in("admin"), [2.10])
+    wait(1m)
+    set_absent(it, absence, is_absent_when_sent)
+    since = scenarios.checkpoint()
+    scenarios.set_peer("smtp", :ok)
+    wait(15m)
+    expect alerts.inbox("ann", since).filter(line => line.starts_with("The river"))
+      == [if is_absent_when_sent { has_nobody } else { can_see_code }]
+  })
+}
+
+test "a warden who is off duty is still called out, and can reveal the code" {
+  play(() => {
+    Village { tom, mill, .. } = village()
+    tom.send(Server.duty.go_off(day("03-03")))
+    since = scenarios.checkpoint()
+    river.read_gauge(tom, [2.10])
+    expect alerts.inbox("tom", since) == [alerts.one_home]
+    expect call_outs.ask_for_code(tom, mill) == "4821"
   })
 }

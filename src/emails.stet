@@ -48,6 +48,12 @@ fn threatened(home: Home) -> Email {
   )
 }
 
+// This takes the place of that text if no warden is on duty when it's sent.
+pub fn threatened_with_nobody_on_duty(home: Home) -> Text {
+  (address, level) = (home.details.address, metres(home.details.level))
+  "The river has reached {level} and threatens {address}, which has no warden on duty."
+}
+
 pub fn viewed(home: Home, warden: Str, at: Moment) -> Email {
   to_owner(
     home,

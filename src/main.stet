@@ -11,6 +11,7 @@ import server/config
 import server/earlier_pages
 import server/http
 import server/private_rows
+import server/rules
 import server/saved_state
 import ./call_outs
 import ./opening
@@ -18,6 +19,7 @@ import ./people
 import ./privacy
 import ./routes
 import ./state { database }
+import ./wardens
 
 // No other code can look inside a saved code, though any can ask whether two are the same.
 claim never uses private_rows.read_as except [opening.open_key_box]
@@ -39,6 +41,7 @@ fn main() {
     // After a deploy, a returning visitor then downloads only what has changed in the scripts.
     earlier_pages.remember(edit page, database.upload_folder().path)
     people.add_first_coordinator()
+    catch_up()
 
     // Up to four cores serve requests. They share what's provided above, and each has its own
     // copy of anything that's created inside this call (stet doc SERVICE.cores).
@@ -60,4 +63,11 @@ fn main() {
       )
     })
   }
+}
+
+// Earlier releases didn't note who is serving, and a coordinator may have just been added.
+fn catch_up() {
+  database.change(rules.no_caller(), (db, tx) => {
+    for member in tx.members.list().items { wardens.note_role(edit db, tx, member.id) }
+  })
 }

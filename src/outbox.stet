@@ -54,12 +54,12 @@ pub fn send_all() {
 const keep_trying_for = 336h
 
 fn send(mailer: Mailer, site_url: Href, job: jobs.Job<Email>) {
-  Email { to_id, subject, text, screen, only_while } = job.value
+  Email { to_id, subject, screen, only_while, .. } = job.value
   member = database.members().get(to_id) else return
   if member.disabled { return }
-  if only_while is some(it) and not alerts.is_true(database.state(), member, it, Clock.now()) {
-    return
-  }
+  (db, now) = (database.state(), Clock.now())
+  if only_while is some(it) and not alerts.is_true(db, member, it, now) { return }
+  text = alerts.text_to_send(db, job.value, now)
 
   address =
     smtp.Address.parse_international(member.name) else fail jobs.give_up(error.other("bad address"))

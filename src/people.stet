@@ -102,6 +102,7 @@ export mutation set_role(staff: Staff, edit db: State, edit tx: Tx, id: Text, ro
   (was_serving, earlier_key) = (wardens.is_serving_in(tx, id), wardens.name_key(db, tx, id))
   members.set_role(edit tx, id, role.rank(), members.as_staff(staff), database)
   wardens.check_name(db, tx, id, earlier_key)
+  wardens.note_role(edit db, tx, id)
   if not was_serving { alerts.after_appointing(db, edit tx, id) }
 }
 
@@ -123,4 +124,6 @@ export mutation set_disabled(
   } else {
     members.enable(edit tx, id, members.as_staff(staff), database)
   }
+
+  wardens.note_role(edit db, tx, id)
 }

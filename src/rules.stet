@@ -17,6 +17,7 @@ pub State is saved_state.Stored {
       gauge: _,
       people: _,
       earlier_names: _,
+      serving: _,
       off_duty_until,
       readings: _,
       struck_readings: _,

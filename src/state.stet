@@ -89,6 +89,10 @@ pub type State {
   // The name on a warden's viewings that were saved without one, once they've been renamed.
   pub earlier_names: store.Table<Text, Text> = store.Table(),  // by account id
 
+  // The wardens and coordinators who could come. Queries and rules can't see the accounts, so
+  // `wardens.note_role` copies this from them.
+  pub serving: store.Table<Text, Role> = store.Table(),  // by account id
+
   // When a warden is back on duty, which may have passed. Nobody else may be told.
   pub off_duty_until: store.Table<Text, Moment> = store.Table(),  // by account id
 
@@ -134,6 +138,14 @@ pub fn State.has_left(self, person_id: Str) -> Bool { @people.get(person_id)?.ha
 
 pub fn State.is_off_duty(self, person_id: Str, now: Moment) -> Bool {
   @off_duty_until.get(person_id) is some(back_at) and now < back_at
+}
+
+pub fn State.is_on_duty(self, person_id: Str, now: Moment) -> Bool {
+  @serving.has(person_id) and not @is_off_duty(person_id, now)
+}
+
+pub fn State.has_warden_on_duty(self, home: Home, now: Moment) -> Bool {
+  home.details.warden_ids.any(id => @is_on_duty(id, now))
 }
 
 pub fn State.key_box(self, home_id: Str) -> KeyBox {

@@ -17,6 +17,17 @@ pub fn is_serving_in(tx: Tx, person_id: Str) -> Bool {
   tx.members.get(person_id) is some(member) and is_serving(member)
 }
 
+// Call this after changing someone's role, disabling or enabling them, or taking their first
+// password.
+pub fn note_role(edit db: State, tx: Tx, person_id: Str) {
+  if tx.members.get(person_id) is some(member) and is_serving(member) {
+    role = roles.with_rank(member.role)
+    if db.serving.get(person_id) != role { db.serving.put(person_id, role) }
+  } else {
+    db.serving.remove(person_id)
+  }
+}
+
 // Leaves out the caller, who can't be their own warden.
 export query others(user: User, now: Now) -> List<Warden> {
   (everyone, db) = (database.members().list().items, database.state())
