@@ -5,6 +5,7 @@ import ../share/village_time
 import ./emails
 import ./outbox { Email, Premise, Standing }
 import ./state { Home, State }
+import ./threat
 import ./wardens
 
 // This follows every change, since a reading, a correction, an owner's edit or enabling an account
@@ -31,7 +32,7 @@ pub fn after_appointing(db: State, edit tx: Tx, warden_id: Str) {
 
 fn tell_owners(before: State, after: State, edit tx: Tx) {
   for (id, home) in after.homes.all().to_list() {
-    is_news = is_open(before, home) != is_open(after, home) or floods_again(before, after, home)
+    is_news = before.is_open(home) != after.is_open(home) or floods_again(before, after, home)
     if is_news and not after.has_left(home.owner_id) {
       outbox.add(edit tx, emails.standing(id, home, standing_of(after, id, home)))
     }
@@ -60,7 +61,7 @@ pub fn text_to_send(db: State, email: Email, now: Moment) -> Text {
 }
 
 fn standing_of(db: State, id: Str, home: Home) -> Standing {
-  if is_open(db, home) { return :open }
+  if db.is_open(home) { return :open }
   if db.needs_new_code(id, home) { :locked_but_seen } else { :locked_and_unseen }
 }
 
@@ -68,17 +69,11 @@ fn count_call_outs(db: State, warden_id: Str) -> Int {
   db.homes.all().keys().count(id => wardens_called(db, id).has(warden_id))
 }
 
-fn is_open(db: State, home: Home) -> Bool {
-  db.threatens(home.details.level) and not db.has_left(home.owner_id)
-}
-
-const longest_lull = 168h
-
-// A home stays open if the readings stop, so the river may come back to one that never locked.
-fn floods_again(before: State, after: State, home: Home) -> Bool {
+// Whether this change has brought a second flood.
+pub fn floods_again(before: State, after: State, home: Home) -> Bool {
   (last_at, _) = before.latest_high(home.details.level) else return false
   (latest_at, _) = after.latest_high(home.details.level) else return false
-  latest_at - last_at > longest_lull
+  latest_at - last_at > threat.longest_lull
 }
 
 // How many homes have just opened to each warden, or have flooded again.
@@ -96,7 +91,7 @@ fn new_call_outs(before: State, after: State) -> Map<Text, Int> {
 
 fn wardens_called(db: State, home_id: Str) -> List<Text> {
   home = db.homes.get(home_id) else return []
-  if is_open(db, home) { home.details.warden_ids.filter(id => not db.has_left(id)) } else { [] }
+  if db.is_open(home) { home.details.warden_ids.filter(id => not db.has_left(id)) } else { [] }
 }
 
 fn call(edit tx: Tx, warden_id: Str, homes: Int) {

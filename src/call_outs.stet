@@ -24,6 +24,7 @@ pub data Entry {
   directions: Text,
   owner_phone: Text,
   code_saved_at: Moment,
+  needs_help: Bool,
   reports: List<ListedReport>,
 }
 
@@ -93,6 +94,7 @@ fn entry(db: State, id: Str, home: Home, now: Moment) -> Entry {
     directions: home.details.directions,
     owner_phone: db.phone_of(home.owner_id),
     code_saved_at: db.key_box(id).saved_at,
+    needs_help: db.needs_help(id, home, now),
     reports: reports.latest(db, id, now)
       .filter(it => it.made_at >= began and now - it.made_at < reports_last_for),
   }

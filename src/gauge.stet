@@ -62,6 +62,14 @@ pub fn State.threatened_since(self, home_level: Level) -> Moment? {
   began
 }
 
+// When the reading was taken that began the present threat, or that brought its latest second
+// flood.
+pub fn State.flood_began(self, home_level: Level) -> Moment? {
+  began = try @threatened_since(home_level)
+  since = @readings.all().from(began).to_list()
+  threat.latest_flood(since.filter(((_, it)) => it.level >= home_level).map(((at, _)) => at))
+}
+
 // The latest comes first.
 pub fn State.last_two_readings(self) -> List<(Moment, Reading)> {
   spec all = @readings.entries()

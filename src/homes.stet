@@ -11,7 +11,7 @@ import ./wardens
 pub data OwnHome { key id: Text, details: HomeDetails, code_saved_at: Moment, needs_new_code: Bool }
 
 // A home, with what can change harmlessly while its owner is deciding to remove it.
-pub data ListedHome { home: OwnHome, danger: Danger, reports: List<ListedReport> }
+pub data ListedHome { home: OwnHome, danger: Danger, needs_help: Bool, reports: List<ListedReport> }
 
 // This keeps one account from flooding the wardens' lists.
 const most_homes = 5
@@ -35,6 +35,7 @@ export query mine(user: User, db: State, now: Now) -> List<ListedHome> {
   access.reader(user).own_homes(db).map(((id, home)) => ListedHome {
     home: shown(db, id, home),
     danger: db.danger(home.details.level),
+    needs_help: db.needs_help(id, home, now),
     reports: reports.latest(db, id, now),
   })
 }
@@ -133,5 +134,6 @@ export mutation remove(edit db: State, edit tx: Tx, seen: Seen<OwnHome>) {
   seen.check_unchanged(shown(db, id, access.writer(tx).own_home(db, id)))
   db.homes.remove(id)
   db.key_boxes.remove(id)
+  db.waits.remove(id)
   _ = db.reports.remove_range(:under(id))
 }

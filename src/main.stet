@@ -14,6 +14,7 @@ import server/private_rows
 import server/rules
 import server/saved_state
 import ./call_outs
+import ./help
 import ./opening
 import ./people
 import ./privacy
@@ -65,9 +66,10 @@ fn main() {
   }
 }
 
-// Earlier releases didn't note who is serving, and a coordinator may have just been added.
+// Earlier releases didn't note who is serving or time any waits, and a coordinator may have just been added.
 fn catch_up() {
   database.change(rules.no_caller(), (db, tx) => {
     for member in tx.members.list().items { wardens.note_role(edit db, tx, member.id) }
+    help.catch_up(edit db, edit tx)
   })
 }

@@ -7,7 +7,7 @@ import ./account { joined }  // so that stet eval has it
 pub fn play(scene: fn()) { play_on([], scene) }
 
 // The same, on a disk that already has these files.
-pub fn play_on(files: [(Str, [u8])], admin: Str = "admin", scene: fn()) {
+pub fn play_on(files: [(Str, [u8])], admin: Str = "admin", autostart: Bool = true, scene: fn()) {
   settings: [Str] = [
     "ADMIN_EMAIL={admin}@example.com",
     "ADMIN_PASSWORD=a-password",
@@ -16,7 +16,7 @@ pub fn play_on(files: [(Str, [u8])], admin: Str = "admin", scene: fn()) {
     "SITE_URL=https://app.example",
   ]
 
-  scenarios.run(main, settings: settings, files: files, scene)
+  scenarios.run(main, autostart: autostart, settings: settings, files: files, scene)
 }
 
 // A time in the month when scenes are set. The village's clocks show UTC until the 28th.

@@ -9,6 +9,7 @@ pub State is saved_state.Stored {
 
   fn add_to_change(before: State, edit after: State, edit tx: saved_state.Tx) {
     alerts.after_change(before, edit after, edit tx)
+    help.after_change(before, edit after, edit tx)
   }
 
   fn rules(before: State, after: State, edit tx: saved_state.Tx) {
@@ -25,6 +26,7 @@ pub State is saved_state.Stored {
       key_boxes: _,
       viewings,
       reports: _,
+      waits,
       last_calls: _,
       held_calls: _,
     } = after
@@ -101,6 +103,12 @@ pub State is saved_state.Stored {
       off_duty_until.all_changes(before.off_duty_until, (id, _, _) => id == tx.user_id),
     )
     proved require kept_duty
+
+    kept_waits = tx.keeps_rule(
+      "a wait is never backdated",
+      waits.all_new_values(before.waits, since => since, since => since >= tx.now),
+    )
+    proved require kept_waits
   }
 
   fn invariants(before: State, after: State, edit checks: saved_state.Checks) {

@@ -3,6 +3,7 @@
 part gauge
 part names
 part rules
+part waits
 
 import server/members
 import server/private_rows { Private }
@@ -10,10 +11,12 @@ import server/saved_state
 import server/store
 import ../share/levels { Level }
 import ./alerts
+import ./help
 import ./key_box { KeyBox, PlainCode }
 import ./roles
 import ./roles { Role }
 import ./threat { Danger }
+import ./waiting
 
 // A form shows the message that follows each `where`.
 pub type UserName = Text
@@ -104,6 +107,10 @@ pub type State {
   pub key_boxes: store.Table<Text, KeyBox> = store.Table(),          // by the home's id
   pub viewings: store.Table<(Text, Text), Viewing> = store.Table(),  // by the home's owner, and id
   pub reports: store.Table<(Text, Text), Report> = store.Table(),    // by the home's id, and id
+
+  // When each waiting home's wait began, by its id. While a warden is on their way this is when it
+  // will begin, so that it's right even if the server is stopped then.
+  pub waits: store.Table<Text, Moment> = store.Table(),
 
   // When an owner's own change last sent a warden a call-out, by the owner and the warden.
   pub last_calls: store.Table<(Text, Text), Moment> = store.Table(),

@@ -287,3 +287,9 @@ test "nobody takes someone else off duty, or puts them back on" {
   expect not is_allowed_in(before, each("una", "cat"), db => db.off_duty_until.remove("tom"))
   expect not is_allowed_in(before, "cat", db => db.off_duty_until.put("una", now + 12h))
 }
+
+test "a wait is never backdated" {
+  since = each(now, now + 1h)
+  expect is_allowed("tom", db => db.waits.put("mill", since))
+  expect not is_allowed("tom", db => db.waits.put("mill", eleven))
+}

@@ -66,3 +66,25 @@ pub proof fn blames_the_right_reading(levels: [Level], home_level: Level, began:
   // No other reading could be named in its place.
   claim if began_threat(levels, home_level, other) { other == began }
 }
+
+// A home stays open if the readings stop, so the river may come back to one that never locked.
+pub const longest_lull = 168h
+
+// Of the times of a threat's high readings, this gives the one that brought its latest second flood,
+// or else the first.
+pub fn latest_flood(highs: [Moment]) -> Moment? {
+  claim (result is none) == highs.is_empty()
+  claim if result is some(began) {
+    any at in 0..highs.size {
+      highs[at] == began
+        and (at == 0 or highs[at] - highs[at - 1] > 168h)
+        and every i in at + 1..highs.size { highs[i] - highs[i - 1] <= 168h }
+    }
+  }
+
+  for at in reverse 1..highs.size {
+    if highs[at] - highs[at - 1] > longest_lull { return highs[at] }
+  }
+
+  highs.first()
+}

@@ -6,7 +6,7 @@ import ../../src/call_outs { CallOut, Entry }
 import ../../src/duty
 import ../../src/river { Latest }
 import ./code_reveal { CodeReveal }
-import ./danger { DangerBadge }
+import ./danger { DangerBadge, NeedsHelp }
 import ./layout { Shell }
 import ./phone_link { PhoneLink }
 import ./reports { ReportButtons, ReportList }
@@ -68,6 +68,7 @@ view ThreatenedHome(home: CallOut, entry: Entry) {
         "{home.owner} " <PhoneLink phone={entry.owner_phone}/>
       </p>
     </div>
+    if entry.needs_help { <NeedsHelp/> }
     if not entry.directions.is_blank() { <p class="directions">{entry.directions}</p> }
     <div class="progress">
       if entry.reports.is_empty() {

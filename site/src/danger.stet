@@ -9,3 +9,10 @@ pub view DangerBadge(danger: Danger) {
     :easing => <span class="badge warning"><Icon name={icons.lock_open}/>"Easing"</span>
   }
 }
+
+pub view NeedsHelp() {
+  <p class="alert danger">
+    <Icon name={icons.siren}/>
+    <span><b>"Needs help"</b> <br/> "Nobody is seeing to this home."</span>
+  </p>
+}

@@ -6,7 +6,7 @@ import ../../src/homes { ListedHome, OwnHome }
 import ../../src/viewings
 import ../../src/wardens { Warden }
 import ./code_dialog { CodeDialog }
-import ./danger { DangerBadge }
+import ./danger { DangerBadge, NeedsHelp }
 import ./off_duty { DutyBadge }
 import ./layout { Shell }
 import ./phone_link { PhoneLink }
@@ -50,6 +50,7 @@ view HomeCard(listed: ListedHome, serving: List<Warden>) {
 
   <article class="card stack home" data-danger={listed.danger.name}>
     <div class="row"><h2>{@home.details.address}</h2> <DangerBadge danger={listed.danger}/></div>
+    if listed.needs_help { <NeedsHelp/> }
     <p>{standing(listed)}</p>
     if @home.needs_new_code { <Reminder is_threatened={@is_threatened}/> }
     if @chosen.all(warden => warden.is_off_duty) { <NobodyOnDuty has_wardens={not @chosen.is_empty()}/> }

@@ -1,0 +1,124 @@
+// When a home needs help.
+import test_tabs
+import server/scenarios { TestClient, kill, start, wait }
+import ./account { joined, signed_in }
+import ./call_outs { Village, village, village_with_una }
+import ./duty { day }
+import ./homes { change_home }
+import ./main { march, play, play_on, wait_until }
+import ./people { id_of }
+import ./reports
+import ./river { read_gauge_at }
+import ./state { News }
+import ./viewings { readings_shown, rename }
+import ./wardens
+
+with scenarios
+
+// A time on 1 March.
+pub fn at(clock: Str) -> Moment { march(1, clock) }
+
+pub fn report_at(name: Str, home_id: Text, news: News, made_at: Moment) {
+  wait_until(made_at)
+  signed_in(name).send(Server.reports.add(home_id, news))
+}
+
+// Waits until just after that time, and gives the addresses of their homes that need help.
+pub fn needing_help(owner: Str, time: Moment) -> List<Text> {
+  wait_until(time + 5s)
+  listed = signed_in(owner).send(Server.homes.mine())
+  listed.filter(it => it.needs_help).map(it => it.home.details.address)
+}
+
+// Ann's Mill Cottage needs help from that time, and didn't a minute before.
+pub fn expect_need_from(time: Moment) {
+  expect needing_help("ann", time - 1m).is_empty()
+  expect needing_help("ann", time) == ["Mill Cottage"]
+}
+
+test "a home needs help 30 minutes after its reading was typed in, on both screens" with test_tabs {
+  play(() => {
+    (Village { ann, tom, .. }, una) = village_with_una()
+    wait_until(at("10:00"))
+    una.send(Server.river.record(2.10, at("08:00")))
+    wait_until(at("10:29"))
+    tabs = [ann.open_tab("/homes"), tom.open_tab("/call-outs")]
+    expect tabs.all(tab => not tab.is_visible("Needs help"))
+    wait_until(at("10:30") + 5s)
+    expect tabs.all(tab => tab.is_visible("Needs help"))
+
+    river.read_gauge(una, [1.90])
+    wait(5s)
+    expect tabs.all(tab => tab.is_visible("Needs help"))
+    river.read_gauge(una, [1.80])
+    wait(5s)
+    expect tabs.all(tab => not tab.is_visible("Needs help"))
+  })
+}
+
+test "a wait begins an hour after a warden set off, even if the server is stopped then" {
+  play(() => {
+    Village { mill, .. } = village()
+    read_gauge_at("tom", 2.10, at("10:00"))
+    report_at("tom", mill, :on_my_way, at("10:20"))
+    kill()
+    wait_until(at("11:45"))
+    start([])
+    expect_need_from(at("11:50"))
+  })
+}
+
+test "barriers that were fitted count however old they are, until a second flood" {
+  play(() => {
+    (Village { mill, .. }, _) = village_with_una()
+    read_gauge_at("una", 2.10, at("10:00"))
+    report_at("tom", mill, :fitted, at("10:15"))
+    read_gauge_at("una", 1.90, at("20:00"))
+    expect needing_help("ann", march(9, "12:00")).is_empty()
+    expect signed_in("tom").send(Server.call_outs.list())[0].entry?.reports.size == 0
+    read_gauge_at("una", 2.40, march(20, "10:00"))
+    expect_need_from(march(20, "10:30"))
+  })
+}
+
+test "a second flood restarts a wait, and a reading just seven days on doesn't" {
+  play(() => {
+    _ = village()
+    read_gauge_at("tom", 2.10, at("10:00"))
+    read_gauge_at("tom", 2.10, march(8, "10:00"))
+    expect needing_help("ann", march(8, "10:00")) == ["Mill Cottage"]
+    read_gauge_at("tom", 2.10, march(15, "10:01"))
+    expect_need_from(march(15, "10:31"))
+  })
+}
+
+// The board wrote these files in a scene that ended at 09:22, before it timed waits. Una recorded
+// 2.10 m for 06:00, and revealed Mill Cottage's code after Tom had struck out his 1.50 m. Bo's
+// Forge trusts only Wes, who has stood down. Vic fitted the barriers at Bo's Barn, and set off for
+// Bo's Weir House at 09:20.
+const waiting_data: [(Str, [u8])] = embed "../test/waiting_data/"
+
+pub fn play_upgrade(scene: fn()) {
+  play_on(waiting_data, autostart: false, () => {
+    wait_until(at("10:00"))
+    start([])
+    scene()
+  })
+}
+
+test "homes that were already waiting start at the upgrade, and only at that start" with test_tabs {
+  play_upgrade(() => {
+    expect needing_help("bo", at("10:00")) == ["The Forge"]
+    expect signed_in("ann").send(Server.wardens.others()).all(it => not it.is_off_duty)
+    wait_until(at("10:10"))
+    kill()
+    start([])
+    expect_need_from(at("10:30"))
+    expect needing_help("bo", at("10:49")) == ["The Forge"]
+    expect needing_help("bo", at("10:50")) == ["The Forge", "Weir House"]
+
+    rename("tom", "tom", "Thomas")
+    expect readings_shown(signed_in("ann")).last()
+      == "Struck out beforehand 1.50 m (Mon 1 Mar, 07:00), struck out by tom (now called Thomas)"
+  })
+}
