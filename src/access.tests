@@ -138,9 +138,11 @@ fn add_with_code(owner: TestClient, warden_id: Text, code: Code) -> Reply {
   owner.post_call(Server.homes.add(details("Mill Cottage", 2.00, [warden_id]), code))
 }
 
-// An owner is told if they type the code that's saved, so nobody else must get that far.
+// An owner is told if they type the code that's saved, or offer to see to a home that's locked, so
+// nobody else must get that far.
 fn guess_code(outsider: TestClient, added: Reply) {
   _ = outsider.post_call(Server.homes.set_code(added.text_at(""), "4821"))
+  _ = outsider.post_call(Server.homes.see_to(added.text_at(""), true))
 }
 
 // two_worlds can't make up this call by itself.

@@ -25,6 +25,7 @@ pub data Entry {
   owner_phone: Text,
   code_saved_at: Moment,
   needs_help: Bool,
+  is_owner_seeing_to_it: Bool,
   reports: List<ListedReport>,
 }
 
@@ -95,6 +96,7 @@ fn entry(db: State, id: Str, home: Home, now: Moment) -> Entry {
     owner_phone: db.phone_of(home.owner_id),
     code_saved_at: db.key_box(id).saved_at,
     needs_help: db.needs_help(id, home, now),
+    is_owner_seeing_to_it: db.is_owner_seeing_to(id, home),
     reports: reports.latest(db, id, now)
       .filter(it => it.made_at >= began and now - it.made_at < reports_last_for),
   }

@@ -9,6 +9,7 @@ pub fn after_change(before: State, edit after: State, edit tx: Tx) {
     and after.homes.all_changes(before.homes, (_, _, _) => false)
     and after.people.all_changes(before.people, (_, _, _) => false)
     and after.reports.all_changes(before.reports, (_, _, _) => false)
+    and after.owner_promises.all_changes(before.owner_promises, (_, _, _) => false)
   if not is_all_the_same { update(before, edit after, edit tx) }
 }
 

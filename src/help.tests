@@ -92,6 +92,54 @@ test "a second flood restarts a wait, and a reading just seven days on doesn't" 
   })
 }
 
+// An open tab asks the server again every two seconds, so these don't leave one open for hours.
+pub fn press_at(owner: Str, button: Str, time: Moment) {
+  wait_until(time)
+  tab = signed_in(owner).open_tab("/homes")
+  tab.click(button)
+  tab.close()
+}
+
+fn shows(name: Str, address: Str, words: Str) -> Bool {
+  tab = signed_in(name).open_tab(address)
+  is_shown = tab.is_visible(words)
+  tab.close()
+  is_shown
+}
+
+const anns_promise = "ann is seeing to it themselves."
+
+test "an owner can see to an open home themselves, for that flood, and take it back"
+    with test_tabs {
+  play(() => {
+    (Village { ann, tom, mill, .. }, _) = village_with_una()
+    expect not shows("ann", "/homes", "I'll see to it myself")
+    expect ann.send(Server.homes.see_to(mill, true)) fails e
+      and e.message == "The river doesn't threaten that home now."
+
+    read_gauge_at("una", 2.10, at("10:00"))
+    for other in [copy tom, signed_in("admin"), joined("bo")] {
+      expect other.send(Server.homes.see_to(mill, true)) fails e and e.kind is :not_found
+    }
+
+    press_at("ann", "I'll see to it myself", at("10:10"))
+    expect shows("tom", "/call-outs", anns_promise) and call_outs.ask_for_code(tom, mill) == "4821"
+    expect needing_help("ann", at("11:59")).is_empty()
+    press_at("ann", "Take that back", at("12:00"))
+    expect not shows("tom", "/call-outs", anns_promise)
+    expect_need_from(at("12:30"))
+
+    press_at("ann", "I'll see to it myself", at("13:00"))
+    expect shows("tom", "/call-outs", anns_promise) and not shows("tom", "/call-outs", "Needs help")
+    read_gauge_at("una", 1.80, at("14:00"))
+    read_gauge_at("una", 1.70, at("15:00"))
+    read_gauge_at("una", 2.20, at("16:00"))
+    expect not shows("tom", "/call-outs", anns_promise)
+    expect shows("ann", "/homes", "I'll see to it myself")
+    expect_need_from(at("16:30"))
+  })
+}
+
 // The board wrote these files in a scene that ended at 09:22, before it timed waits. Una recorded
 // 2.10 m for 06:00, and revealed Mill Cottage's code after Tom had struck out his 1.50 m. Bo's
 // Forge trusts only Wes, who has stood down. Vic fitted the barriers at Bo's Barn, and set off for

@@ -11,7 +11,13 @@ import ./wardens
 pub data OwnHome { key id: Text, details: HomeDetails, code_saved_at: Moment, needs_new_code: Bool }
 
 // A home, with what can change harmlessly while its owner is deciding to remove it.
-pub data ListedHome { home: OwnHome, danger: Danger, needs_help: Bool, reports: List<ListedReport> }
+pub data ListedHome {
+  home: OwnHome,
+  danger: Danger,
+  needs_help: Bool,
+  is_seeing_to_it: Bool,
+  reports: List<ListedReport>,
+}
 
 // This keeps one account from flooding the wardens' lists.
 const most_homes = 5
@@ -36,6 +42,7 @@ export query mine(user: User, db: State, now: Now) -> List<ListedHome> {
     home: shown(db, id, home),
     danger: db.danger(home.details.level),
     needs_help: db.needs_help(id, home, now),
+    is_seeing_to_it: db.is_owner_seeing_to(id, home),
     reports: reports.latest(db, id, now),
   })
 }
@@ -129,11 +136,25 @@ export mutation set_code(edit db: State, edit tx: Tx, id: Text, code: Code) -> C
   if db.has_been_seen(tx.user_id, new_code) { :seen_before } else { :saved }
 }
 
+// Says "I'll see to it myself", or takes that back.
+export mutation see_to(edit db: State, edit tx: Tx, id: Text, is_seeing_to_it: Bool) {
+  claim succeeds
+    == ((old db).homes.row(id) is some(it) and it.owner_id == old tx.user_id and (old db).is_open(it))
+  claim if succeeds { db.owner_promises.row(id) == (if is_seeing_to_it { some(old tx.now) } else { none }) }
+
+  if not db.is_open(access.writer(tx).own_home(db, id)) {
+    fail calls.invalid("The river doesn't threaten that home now.")
+  }
+
+  if is_seeing_to_it { db.owner_promises.put(id, tx.now) } else { db.owner_promises.remove(id) }
+}
+
 export mutation remove(edit db: State, edit tx: Tx, seen: Seen<OwnHome>) {
   id = seen.value.id
   seen.check_unchanged(shown(db, id, access.writer(tx).own_home(db, id)))
   db.homes.remove(id)
   db.key_boxes.remove(id)
+  db.owner_promises.remove(id)
   db.waits.remove(id)
   _ = db.reports.remove_range(:under(id))
 }

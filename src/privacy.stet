@@ -176,6 +176,7 @@ pub type Attempt =
   | report(News)
   | update(Edit<HomeDetails>)
   | set_code(Code)
+  | see_to(Bool)
   | remove(Seen<OwnHome>)
 
 fn attempt_on(edit db: State, edit tx: Tx, id: Text, attempt: Attempt) {
@@ -185,6 +186,7 @@ fn attempt_on(edit db: State, edit tx: Tx, id: Text, attempt: Attempt) {
     :report(news) => reports.add(edit db, edit tx, id, news)
     :update(change) => _ = homes.update(edit db, edit tx, id, change)
     :set_code(code) => _ = homes.set_code(edit db, edit tx, id, code)
+    :see_to(is_seeing_to_it) => homes.see_to(edit db, edit tx, id, is_seeing_to_it)
     :remove(seen) => homes.remove(edit db, edit tx, seen)
   }
 }

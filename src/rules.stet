@@ -26,6 +26,7 @@ pub State is saved_state.Stored {
       key_boxes: _,
       viewings,
       reports: _,
+      owner_promises: _,
       waits,
       last_calls: _,
       held_calls: _,
@@ -103,6 +104,12 @@ pub State is saved_state.Stored {
       off_duty_until.all_changes(before.off_duty_until, (id, _, _) => id == tx.user_id),
     )
     proved require kept_duty
+
+    kept_promises = tx.keeps_rule(
+      "only its owner says that they'll see to a home, or takes that back, while it's open",
+      promises_are_by_owners(before, after, tx),
+    )
+    proved require kept_promises
 
     kept_waits = tx.keeps_rule(
       "a wait is never backdated",
@@ -249,5 +256,14 @@ fn reports_are_by_wardens(before: State, after: State, tx: saved_state.Tx) -> Bo
 fn reports_are_kept(before: State, after: State) -> Bool {
   after.reports.all_changes(before.reports, ((home_id, _), old_report, new_report) => {
     old_report is none or (new_report is none and not after.homes.has(home_id))
+  })
+}
+
+fn promises_are_by_owners(before: State, after: State, tx: saved_state.Tx) -> Bool {
+  after.owner_promises.all_changes(before.owner_promises, (id, _, said_at) => {
+    home = before.homes.get(id) else return false
+    if home.owner_id != tx.user_id { return false }
+    if said_at is none and not after.homes.has(id) { return true }
+    before.threatens(home.details.level) and (said_at else tx.now) == tx.now
   })
 }

@@ -108,6 +108,9 @@ pub type State {
   pub viewings: store.Table<(Text, Text), Viewing> = store.Table(),  // by the home's owner, and id
   pub reports: store.Table<(Text, Text), Report> = store.Table(),    // by the home's id, and id
 
+  // When its owner last said "I'll see to it myself", unless they've taken that back.
+  pub owner_promises: store.Table<Text, Moment> = store.Table(),  // by the home's id
+
   // When each waiting home's wait began, by its id. While a warden is on their way this is when it
   // will begin, so that it's right even if the server is stopped then.
   pub waits: store.Table<Text, Moment> = store.Table(),

@@ -293,3 +293,15 @@ test "a wait is never backdated" {
   expect is_allowed("tom", db => db.waits.put("mill", since))
   expect not is_allowed("tom", db => db.waits.put("mill", eleven))
 }
+
+test "only its owner says that they'll see to a home, or takes that back, while it's open" {
+  expect is_allowed("ann", db => db.owner_promises.put("mill", now))
+  expect not is_allowed(each("tom", "cat"), db => db.owner_promises.put("mill", now))
+  expect not is_allowed("ann", db => db.owner_promises.put("hill", now))
+  expect not is_allowed("ann", db => db.owner_promises.put("mill", now + 1h))
+
+  var before = village()
+  before.owner_promises.put("mill", eleven)
+  expect is_allowed_in(before, "ann", db => db.owner_promises.remove("mill"))
+  expect not is_allowed_in(before, "tom", db => db.owner_promises.remove("mill"))
+}

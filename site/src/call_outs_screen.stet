@@ -69,6 +69,9 @@ view ThreatenedHome(home: CallOut, entry: Entry) {
       </p>
     </div>
     if entry.needs_help { <NeedsHelp/> }
+    if entry.is_owner_seeing_to_it {
+      <p class="alert success">"{home.owner} is seeing to it themselves."</p>
+    }
     if not entry.directions.is_blank() { <p class="directions">{entry.directions}</p> }
     <div class="progress">
       if entry.reports.is_empty() {

@@ -52,6 +52,7 @@ view HomeCard(listed: ListedHome, serving: List<Warden>) {
     <div class="row"><h2>{@home.details.address}</h2> <DangerBadge danger={listed.danger}/></div>
     if listed.needs_help { <NeedsHelp/> }
     <p>{standing(listed)}</p>
+    if @is_threatened { <SeeingToIt home={@home} is_seeing_to_it={listed.is_seeing_to_it}/> }
     if @home.needs_new_code { <Reminder is_threatened={@is_threatened}/> }
     if @chosen.all(warden => warden.is_off_duty) { <NobodyOnDuty has_wardens={not @chosen.is_empty()}/> }
     <Facts home={@home} chosen={@chosen}/>
@@ -68,6 +69,15 @@ view HomeCard(listed: ListedHome, serving: List<Warden>) {
       </div>
     }
   </article>
+}
+
+view SeeingToIt(home: OwnHome, is_seeing_to_it: Bool) {
+  live words = if is_seeing_to_it { "Take that back" } else { "I'll see to it myself" }
+
+  <div class="row" role="group" aria-label="Seeing to {home.details.address}">
+    if is_seeing_to_it { <p><b>"You're seeing to it yourself."</b></p> }
+    <button on.click={await Server.homes.see_to(home.id, not is_seeing_to_it)}>{@words}</button>
+  </div>
 }
 
 view NobodyOnDuty(has_wardens: Bool) {
