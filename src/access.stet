@@ -95,3 +95,13 @@ pub fn Caller.threatened_home(self, db: State, id: Str) -> Home {
 
   home
 }
+
+// ## The homes that a coordinator is told of
+
+// This may have homes that don't trust them, so don't pass on the directions or the reports.
+pub fn Caller.homes_to_ring_round(self, db: State, now: Moment) -> List<(Text, Home)> {
+  if not roles.is_coordinator(@rank) { fail calls.forbidden("Only a coordinator can see that.") }
+  db.homes.all()
+    .to_list()
+    .filter(((id, home)) => home.details.tells_coordinators and db.needs_help(id, home, now))
+}

@@ -3,10 +3,11 @@ import server/access_test { Customer }
 import server/scenarios { Reply, TestClient, anonymous }
 import server/two_worlds
 import ./account { joined, signed_in }
-import ./homes { details }
+import ./homes { details, ticked }
 import ./key_box { Code }
 import ./main { march, play }
 import ./people { invited, warden }
+import ./ring_round
 import ./river { read_gauge }
 import ./state { HomeDetails }
 import ./call_outs
@@ -110,11 +111,33 @@ test "in a flood, a chosen warden can't tell a home's code except by revealing i
   })
 }
 
+test "a coordinator can't tell the code or directions of a ticked home that needs help"
+    with scenarios {
+  set_time_limit(5m)
+  two_worlds.run(play, worlds => {
+    (ann, admin, tom) = (joined("ann"), signed_in("admin"), warden("tom"))
+    read_gauge(tom, [2.10])
+    mill = ticked("Mill Cottage", 2.00, [])
+    added = worlds.secretly_either(
+      owner: ann,
+      outsiders: [admin],
+      () => ann.post_call(Server.homes.add(HomeDetails { ..mill, directions: "Porch" }, "4821")),
+      () => ann.post_call(Server.homes.add(HomeDetails { ..mill, directions: "Shed" }, "7350")),
+    )
+
+    expect admin.send(Server.ring_round.list()).size == 1
+    _ = admin.post_call(Server.people.withdraw(people.id_of(admin, "ann")))
+    guess_code(admin, added)
+    name_gauge(admin)
+    record_readings(admin)
+  })
+}
+
 test "nobody else can tell when a warden's time off ends" with scenarios {
   set_time_limit(5m)
   two_worlds.run(play, worlds => {
     (ann, (tom, tom_id)) = (joined("ann"), invited("tom", :warden))
-    _ = ann.send(Server.homes.add(details("Mill Cottage", 2.00, [tom_id]), "4821"))
+    _ = ann.send(Server.homes.add(ticked("Mill Cottage", 2.00, [tom_id]), "4821"))
     read_gauge(tom, [2.10])
     outsiders = [ann, warden("una"), signed_in("admin")]
     _ = worlds.secretly_either(
@@ -168,15 +191,18 @@ fn set_up_users(name: Str) -> Customer {
   expect signed_out.post("/_calls/sign_out", "").status() == 204
   ((tom, tom_id), (leaver, leaver_id)) =
     (invited("warden-{name}", :warden), invited("left-{name}", :warden))
-  trusting = details("{name} cottage", 2.00, [tom_id, leaver_id])
+  trusting = ticked("{name} cottage", 2.00, [tom_id, leaver_id])
   home_id = user.send(Server.homes.add(trusting, "{name}-4821"))
+
+  // With both of its wardens off duty, the home needs help at once.
+  for it in [copy tom, copy leaver] { it.send(Server.duty.go_off(duty.day("03-03"))) }
   read_gauge(tom, [2.20])
   _ = tom.send(Server.call_outs.reveal_code(home_id))
   tom.send(Server.reports.add(home_id, :problem("{name}'s door won't lock")))
   Customer {
     people: [copy user, tom],
     staff: [copy admin],
-    staff_only: ["/_calls/people/*", "/_calls/river/name_gauge"],
+    staff_only: ["/_calls/people/*", "/_calls/ring_round/*", "/_calls/river/name_gauge"],
     refused: [(signed_out, "/_calls/account/me"), (user, only_for_wardens)],
     leavers: [(leaver, admin.new_call(Server.people.set_disabled(leaver_id, true)))],
   }

@@ -8,6 +8,7 @@ import ./homes { change_home }
 import ./main { march, play, play_on, wait_until }
 import ./people { id_of }
 import ./reports
+import ./ring_round
 import ./river { read_gauge_at }
 import ./state { News }
 import ./viewings { readings_shown, rename }
@@ -157,6 +158,8 @@ pub fn play_upgrade(scene: fn()) {
 test "homes that were already waiting start at the upgrade, and only at that start" with test_tabs {
   play_upgrade(() => {
     expect needing_help("bo", at("10:00")) == ["The Forge"]
+    expect signed_in("cat").send(Server.ring_round.list()).is_empty()
+    expect not signed_in("ann").send(Server.homes.mine())[0].home.details.tells_coordinators
     expect signed_in("ann").send(Server.wardens.others()).all(it => not it.is_off_duty)
     wait_until(at("10:10"))
     kill()

@@ -11,6 +11,11 @@ pub fn details(address: Address, level: Level, warden_ids: List<Text>) -> HomeDe
   HomeDetails { address, level, directions: "The box is behind the water butt.", warden_ids }
 }
 
+// The same, with "If nobody goes, tell the coordinators" ticked.
+pub fn ticked(address: Address, level: Level, warden_ids: List<Text>) -> HomeDetails {
+  HomeDetails { ..details(address, level, warden_ids), tells_coordinators: true }
+}
+
 // Adds a home whose level is 2.00 m and whose code is 4821, and returns its id.
 pub fn add_mill_cottage(owner: TestClient, warden_ids: List<Text>) -> Text {
   owner.send(Server.homes.add(details("Mill Cottage", 2.00, warden_ids), "4821"))

@@ -13,6 +13,7 @@ import ./outbox
 import ./people
 import ./reports
 import ./reset
+import ./ring_round
 import ./river
 import ./state { database }
 import ./viewings
@@ -34,6 +35,7 @@ pub fn add(edit router: backend.Router) {
   people.add_routes(edit router)
   reports.add_routes(edit router)
   reset.add_routes(edit router)
+  ring_round.add_routes(edit router)
   river.add_routes(edit router)
   viewings.add_routes(edit router)
   wardens.add_routes(edit router)

@@ -49,6 +49,7 @@ pub data HomeDetails {
   level: Level,
   directions: Directions = "",
   warden_ids: List<Text> = [],
+  tells_coordinators: Bool = false,  // while it needs help
 }
 
 pub data Home { owner_id: Text, details: HomeDetails }

@@ -43,7 +43,7 @@ view PhoneForm(me: Me) {
     <Field label="Your number" type="tel" autocomplete="tel" value={edit @draft}/>
     <p class="muted">
       if me.role is :householder {
-        "Your wardens see it only while your home is threatened."
+        "Your wardens see it only while your home is threatened. If you allow it, so do the coordinators while it needs help."
       } else {
         "Anyone who has an account can see a warden's number."
       }

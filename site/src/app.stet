@@ -10,6 +10,7 @@ import ./homes_screen
 import ./people_screen
 import ./reports_screen
 import ./reset_screens
+import ./ring_round_screen
 import ./river_screen
 import ./welcome { Welcome }
 

@@ -86,6 +86,15 @@ view HomeFields(edit home: Draft<HomeDetails>, serving: List<Warden>, latest: La
   <WardenChoice chosen={edit @home.warden_ids} serving={serving}/>
   <div>
     <label>
+      <input type="checkbox" aria-describedby="coordinators-see" checked={edit @home.tells_coordinators}/>
+      "If nobody goes, tell the coordinators"
+    </label>
+    <small id="coordinators-see" class="muted">
+      "Only while your home needs help, they'd see its address, when its wait began, and your and your wardens' names and phone numbers, so that they can ring round. This never shows them your code, your directions or the reports."
+    </small>
+  </div>
+  <div>
+    <label>
       "Directions for your wardens"
       <textarea rows="3" value={edit @home.directions}></textarea>
       <small>

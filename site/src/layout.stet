@@ -46,6 +46,11 @@ pub view Shell(children: view()) in Layout {
             <Icon name={icons.siren}/>"Call-outs"
           </a>
         }
+        if @me.role is :coordinator {
+          <a href="/ring-round" aria-current={current("ring-round")}>
+            <Icon name={icons.phone}/>"Ring round"
+          </a>
+        }
         <a href="/homes" aria-current={current("homes")}><Icon name={icons.house}/>"My home"</a>
         if @me.role is :coordinator {
           <a href="/people" aria-current={current("people")}><Icon name={icons.users}/>"People"</a>
