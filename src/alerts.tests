@@ -18,6 +18,11 @@ pub fn inbox(name: Str, since: Checkpoint) -> List<Text> {
     .map(call => Text(call.body.lines()[0].cut_text(". ").0))
 }
 
+// The same, for a scene that leaves a home waiting. help_emails.tests has the rest.
+pub fn inbox_without_help(name: Str, since: Checkpoint) -> List<Text> {
+  inbox(name, since).filter(line => not line.starts_with("Help is needed"))
+}
+
 test "each chosen warden gets one email when a reading opens homes, and nobody else does" {
   play(() => {
     (Village { ann, tom, tom_id, .. }, _) = (village(), warden("una"))
@@ -76,13 +81,13 @@ test "an owner is reminded each Saturday after the flood, until they change the 
     wait(1m)
     since = checkpoint()
     wait(168h)
-    expect inbox("ann", since).is_empty()
+    expect inbox_without_help("ann", since).is_empty()
     read_gauge(signed_in("tom"), [1.90, 1.80])
     wait(168h)
-    expect inbox("ann", since).size == 2
+    expect inbox_without_help("ann", since).size == 2
     _ = signed_in("ann").send(Server.homes.set_code(mill, "7350"))
     wait(168h)
-    expect inbox("ann", since).size == 2
+    expect inbox_without_help("ann", since).size == 2
   })
 }
 
@@ -128,7 +133,7 @@ test "a warden who is chosen during a flood is called, but only once an hour by 
       wait(pause)
       change_home(ann, mill, home => home.warden_ids.clear())
       change_home(ann, mill, home => home.warden_ids.push(una_id))
-      expect inbox("una", since).size == emails_so_far
+      expect inbox_without_help("una", since).size == emails_so_far
     }
   })
 }
@@ -192,7 +197,7 @@ test "a held call-out outlasts a restart, and isn't sent if the home has locked 
     kill()
     start([])
     wait(3h)
-    expect inbox("tom", since).size == (if is_still_open { 1 } else { 0 })
+    expect inbox_without_help("tom", since).size == (if is_still_open { 1 } else { 0 })
   })
 }
 
@@ -225,17 +230,17 @@ test "a warden is called once each time that a home opens to them, whatever open
     for i, bar in bars {
       since = checkpoint()
       set_bar(it, bar, true)
-      expect inbox("tom", since).is_empty()
+      expect inbox_without_help("tom", since).is_empty()
       set_bar(it, bar, false)
 
       // Only an owner's second edit may have to wait.
       if i == 1 and bars.all(other => other is :high_level | :unticked) { wait(1h) }
-      expect inbox("tom", since) == [one_home]
+      expect inbox_without_help("tom", since) == [one_home]
     }
 
     since = checkpoint()
     wait(2h)
-    expect inbox("tom", since).is_empty()
+    expect inbox_without_help("tom", since).is_empty()
   })
 }
 

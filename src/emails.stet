@@ -25,6 +25,15 @@ pub fn reading_wanted(warden_id: Str) -> Email {
   }
 }
 
+// It names the reader's own homes, and only counts the others.
+pub fn help_needed(own_addresses: [Text], others: Int) -> Text {
+  var places = own_addresses.list()
+  noun = if places.is_empty() { "home" } else { "other home" }
+  if others > 0 { places.push(others.with_noun(noun, "{noun}s")) }
+  them = if own_addresses.size + others == 1 { "it" } else { "them" }
+  "Help is needed at {places.join(" and at ")}. The river threatens {them}, and nobody is seeing to {them}."
+}
+
 fn to_owner(home: Home, subject: Str, text: Str) -> Email {
   Email { to_id: home.owner_id, subject, text, screen: :homes }
 }

@@ -1,23 +1,57 @@
 // Keeps track of the open homes that nobody is seeing to.
 import server/saved_state { Tx }
 import ./alerts
-import ./state { State }
+import ./help_emails
+import ./state { Home, Need, State }
 
-// This follows every change, since so many can begin or end a wait.
+// This follows every change, since so many can begin or end a wait, or change whom it concerns.
 pub fn after_change(before: State, edit after: State, edit tx: Tx) {
   is_all_the_same = after.readings.all_changes(before.readings, (_, _, _) => false)
     and after.homes.all_changes(before.homes, (_, _, _) => false)
     and after.people.all_changes(before.people, (_, _, _) => false)
     and after.reports.all_changes(before.reports, (_, _, _) => false)
     and after.owner_promises.all_changes(before.owner_promises, (_, _, _) => false)
+    and after.serving.all_changes(before.serving, (_, _, _) => false)
+    and after.off_duty_until.all_changes(before.off_duty_until, (_, _, _) => false)
   if not is_all_the_same { update(before, edit after, edit tx) }
 }
 
 // For when nothing has changed but the time, or the release.
-pub fn catch_up(edit db: State, edit tx: Tx) { update(copy db, edit db, edit tx) }
+pub fn catch_up(edit db: State, edit tx: Tx) {
+  // A warden's return may have ended a need while the server was stopped, and then another began.
+  for (id, due_at) in db.reviews.all().to_list().filter(((_, it)) => it <= tx.now) {
+    if db.homes.get(id) is some(home) and not db.needs_help(id, home, due_at) {
+      db.needs.remove(id)
+    }
+  }
+
+  update(copy db, edit db, edit tx)
+}
+
+// This sees to every home, so that those which are due together share an email.
+pub fn review(edit db: State, edit tx: Tx, _home_id: Str) { catch_up(edit db, edit tx) }
 
 fn update(before: State, edit db: State, edit tx: Tx) {
   for (id, home) in db.homes.all().to_list() {
-    db.time_wait(id, home, alerts.floods_again(before, db, home), tx.now)
+    is_second_flood = alerts.floods_again(before, db, home)
+    db.time_wait(id, home, is_second_flood, tx.now)
+    if not db.needs_help(id, home, tx.now) {
+      db.needs.remove(id)
+    } else if is_second_flood or not db.needs.has(id) {
+      db.needs.put(id, Need { began: tx.now })
+    }
+
+    match next_review(db, id, home, tx.now) {
+      some(due_at) => if db.reviews.get(id) != due_at { db.reviews.put(id, due_at) }
+      none => db.reviews.remove(id)
+    }
   }
+
+  help_emails.queue(db, edit tx)
+}
+
+fn next_review(db: State, id: Str, home: Home, now: Moment) -> Moment? {
+  since = try db.waits.get(id)
+  returns = home.details.warden_ids.filter_map(warden_id => db.off_duty_until.get(warden_id))
+  ([since, since + state.longest_wait] + returns).filter(it => it > now).min()
 }

@@ -3,10 +3,8 @@ import test_tabs
 import server/scenarios { TestClient, kill, start, wait }
 import ./account { joined, signed_in }
 import ./call_outs { Village, village, village_with_una }
-import ./duty { day }
 import ./homes { change_home }
-import ./main { march, play, play_on, wait_until }
-import ./people { id_of }
+import ./main { march, play, play_on, run_until, wait_until }
 import ./reports
 import ./ring_round
 import ./river { read_gauge_at }
@@ -20,7 +18,7 @@ with scenarios
 pub fn at(clock: Str) -> Moment { march(1, clock) }
 
 pub fn report_at(name: Str, home_id: Text, news: News, made_at: Moment) {
-  wait_until(made_at)
+  run_until(made_at)
   signed_in(name).send(Server.reports.add(home_id, news))
 }
 

@@ -139,8 +139,12 @@ export mutation set_code(edit db: State, edit tx: Tx, id: Text, code: Code) -> C
 // Says "I'll see to it myself", or takes that back.
 export mutation see_to(edit db: State, edit tx: Tx, id: Text, is_seeing_to_it: Bool) {
   claim succeeds
-    == ((old db).homes.row(id) is some(it) and it.owner_id == old tx.user_id and (old db).is_open(it))
-  claim if succeeds { db.owner_promises.row(id) == (if is_seeing_to_it { some(old tx.now) } else { none }) }
+    == ((old db).homes.row(id) is some(it)
+      and it.owner_id == old tx.user_id
+      and (old db).is_open(it))
+  claim if succeeds {
+    db.owner_promises.row(id) == (if is_seeing_to_it { some(old tx.now) } else { none })
+  }
 
   if not db.is_open(access.writer(tx).own_home(db, id)) {
     fail calls.invalid("The river doesn't threaten that home now.")
@@ -156,5 +160,7 @@ export mutation remove(edit db: State, edit tx: Tx, seen: Seen<OwnHome>) {
   db.key_boxes.remove(id)
   db.owner_promises.remove(id)
   db.waits.remove(id)
+  db.needs.remove(id)
+  db.reviews.remove(id)
   _ = db.reports.remove_range(:under(id))
 }

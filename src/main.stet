@@ -66,7 +66,8 @@ fn main() {
   }
 }
 
-// Earlier releases didn't note who is serving or time any waits, and a coordinator may have just been added.
+// Earlier releases didn't note who is serving or time any waits, and a coordinator may have just
+// been added.
 fn catch_up() {
   database.change(rules.no_caller(), (db, tx) => {
     for member in tx.members.list().items { wardens.note_role(edit db, tx, member.id) }

@@ -25,3 +25,8 @@ pub fn march(day: Int, clock: Str) -> Moment {
 }
 
 pub fn wait_until(moment: Moment) { scenarios.wait(moment - Clock.now()) }
+
+// A longer wait moves the clock in jumps, so an email that's due in one could seem minutes late.
+pub fn run_until(moment: Moment) {
+  while Clock.now() < moment { scenarios.wait(min(10m, moment - Clock.now())) }
+}

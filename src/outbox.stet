@@ -4,13 +4,14 @@ import json { Json }
 import smtp
 import server/jobs
 import server/mail
+import server/members { Member }
 import server/saved_state { Tx }
 import ./alerts
 import ./mail_settings { Mailer }
 import ./state { database }
 
 // The screen that an email links to.
-pub type Screen = homes | call_outs | river
+pub type Screen = homes | call_outs | river | ring_round
 pub Screen is Json
 
 pub type Standing = open | locked_and_unseen | locked_but_seen
@@ -39,19 +40,16 @@ Outbox is jobs.Queue {
 
 pub fn add(edit tx: Tx, email: Email) { Outbox {}.add(edit tx, email.to_id, email) }
 
+pub const options: jobs.Options = jobs.Options {
+  max_concurrent_per_owner: 1,  // so that a slow email isn't overtaken after it's been checked
+  give_up: :not_ever,  // A refusal may only mean a full mailbox, so `deliver` says when to give up.
+}
+
 // Runs until the server stops. account_mail logs what's wrong with the settings, if anything is.
 pub fn send_all() {
   (mailer, site_url) = (mail_settings.mailer(), mail_settings.site_url()) catch _ { return }
-
-  options = jobs.Options {
-    max_concurrent_per_owner: 1,  // so that a slow email isn't overtaken after it's been checked
-    give_up: :not_ever,  // A refusal may only mean a full mailbox, so `send` says when to give up.
-  }
-
   Outbox {}.run_calls(database, :one_peer, job => send(mailer, site_url, job), options: options)
 }
-
-const keep_trying_for = 336h
 
 fn send(mailer: Mailer, site_url: Href, job: jobs.Job<Email>) {
   Email { to_id, subject, screen, only_while, .. } = job.value
@@ -60,25 +58,38 @@ fn send(mailer: Mailer, site_url: Href, job: jobs.Job<Email>) {
   (db, now) = (database.state(), Clock.now())
   if only_while is some(it) and not alerts.is_true(db, member, it, now) { return }
   text = alerts.text_to_send(db, job.value, now)
+  letter = Letter { subject, text, screens: [screen], key: job.idempotency_key }
+  deliver(mailer, site_url, member, letter, job.added_at)
+}
 
+// An email as it's about to be sent. It ends with a link to each of the screens.
+pub data Letter { subject: Text, text: Text, screens: List<Screen>, key: Text }
+
+const keep_trying_for = 336h
+
+pub fn deliver(mailer: Mailer, site_url: Href, to: Member, letter: Letter, queued_at: Moment) {
   address =
-    smtp.Address.parse_international(member.name) else fail jobs.give_up(error.other("bad address"))
+    smtp.Address.parse_international(to.name) else fail jobs.give_up(error.other("bad address"))
 
-  link: Href = match screen {
-    :homes => "{site_url}/homes"
-    :call_outs => "{site_url}/call-outs"
-    :river => "{site_url}/"
-  }
-
+  links = letter.screens.map(screen => "{link_to(site_url, screen)}\n").join("")
   message = smtp.Mail {
     sender: smtp.Mailbox { name: "Flood board", address: mailer.sender },
     to: [smtp.Mailbox { name: "", address }],
-    subject,
-    text: "{text}\n\n{link}\n",
+    subject: letter.subject,
+    text: "{letter.text}\n\n{links}",
   }
 
-  jobs.require_sent(mail.try_send_smtp(mailer.relay, job.idempotency_key, message)) catch e {
-    if Clock.now() - job.added_at > keep_trying_for { fail jobs.give_up(e) }
+  jobs.require_sent(mail.try_send_smtp(mailer.relay, letter.key, message)) catch e {
+    if Clock.now() - queued_at > keep_trying_for { fail jobs.give_up(e) }
     fail e
+  }
+}
+
+fn link_to(site_url: Href, screen: Screen) -> Href {
+  match screen {
+    :homes => "{site_url}/homes"
+    :call_outs => "{site_url}/call-outs"
+    :river => "{site_url}/"
+    :ring_round => "{site_url}/ring-round"
   }
 }

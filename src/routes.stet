@@ -8,6 +8,8 @@ import ./account_mail
 import ./alerts
 import ./call_outs
 import ./duty
+import ./help
+import ./help_emails
 import ./homes
 import ./outbox
 import ./people
@@ -44,6 +46,10 @@ pub fn add(edit router: backend.Router) {
   router.background(() => account_mail.send_codes(database))
   router.background(() => account_mail.send_links(database))
   router.background(() => outbox.send_all())
+  router.background(() => help_emails.send_all())
+  router.background(
+    () => jobs.when_due(database, db => db.reviews.times(it => it.due), help.review)
+  )
   router.background(
     () => jobs.when_due(database, db => db.held_calls.times(it => it.due), alerts.make_held_call)
   )

@@ -28,6 +28,9 @@ pub State is saved_state.Stored {
       reports: _,
       owner_promises: _,
       waits,
+      needs: _,
+      reviews: _,
+      last_help_emails: _,
       last_calls: _,
       held_calls: _,
     } = after

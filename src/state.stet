@@ -86,6 +86,9 @@ pub Viewing is store.Row {
 pub type News = on_my_way | fitted | problem(Problem)
 pub data Report { warden_id: Text, made_at: Moment, news: News }
 
+// One time that a home needs help, with those who have been emailed about it.
+pub data Need { began: Moment, told_ids: List<Text> = [] }
+
 pub type State {
   pub gauge: GaugeName = "",
   pub people: store.Table<Text, Person> = store.Table(),  // by account id
@@ -116,6 +119,12 @@ pub type State {
   // will begin, so that it's right even if the server is stopped then.
   pub waits: store.Table<Text, Moment> = store.Table(),
 
+  pub needs: store.Table<Text, Need> = store.Table(),  // by the home's id
+
+  // When time alone may next change whether a home needs help, or whom that concerns, by its id.
+  pub reviews: store.Table<Text, Moment, store.InMemory, ReviewIndexes> = store.Table(),
+  pub last_help_emails: store.Table<Text, Moment> = store.Table(),  // by account id
+
   // When an owner's own change last sent a warden a call-out, by the owner and the warden.
   pub last_calls: store.Table<(Text, Text), Moment> = store.Table(),
 
@@ -130,6 +139,12 @@ pub data HeldCallIndexes { due: store.Due }
 
 pub HeldCallIndexes is store.Indexes<(Text, Text), Moment> {
   fn add_keys(edit self, _key: (Text, Text), due_at: Moment) { @due.add(due_at) }
+}
+
+pub data ReviewIndexes { due: store.Due }
+
+pub ReviewIndexes is store.Indexes<Text, Moment> {
+  fn add_keys(edit self, _home_id: Text, due_at: Moment) { @due.add(due_at) }
 }
 
 pub const database = saved_state.Database<State>.new()

@@ -70,8 +70,8 @@ pub proof fn blames_the_right_reading(levels: [Level], home_level: Level, began:
 // A home stays open if the readings stop, so the river may come back to one that never locked.
 pub const longest_lull = 168h
 
-// Of the times of a threat's high readings, this gives the one that brought its latest second flood,
-// or else the first.
+// Of the times of a threat's high readings, this gives the one that brought its latest second
+// flood, or else the first.
 pub fn latest_flood(highs: [Moment]) -> Moment? {
   claim (result is none) == highs.is_empty()
   claim if result is some(began) {

@@ -5,9 +5,8 @@ import ./state { Report }
 // The rule in the ticket's words.
 pub spec fn is_waiting(reports: [Report], is_owner_seeing_to_it: Bool, now: Moment) -> Bool {
   is_fitted = any i in 0..reports.size {
-    reports[i].news is :fitted and every later in i + 1..reports.size {
-      reports[later].news is not :problem(_)
-    }
+    reports[i].news is :fitted
+      and every later in i + 1..reports.size { reports[later].news is not :problem(_) }
   }
 
   is_someone_coming = reports.last() is some(it) and it.news is :on_my_way and now < it.made_at + 1h

@@ -86,7 +86,11 @@ view HomeFields(edit home: Draft<HomeDetails>, serving: List<Warden>, latest: La
   <WardenChoice chosen={edit @home.warden_ids} serving={serving}/>
   <div>
     <label>
-      <input type="checkbox" aria-describedby="coordinators-see" checked={edit @home.tells_coordinators}/>
+      <input
+        type="checkbox"
+        aria-describedby="coordinators-see"
+        checked={edit @home.tells_coordinators}
+      />
       "If nobody goes, tell the coordinators"
     </label>
     <small id="coordinators-see" class="muted">

@@ -52,9 +52,13 @@ view HomeCard(listed: ListedHome, serving: List<Warden>) {
     <div class="row"><h2>{@home.details.address}</h2> <DangerBadge danger={listed.danger}/></div>
     if listed.needs_help { <NeedsHelp/> }
     <p>{standing(listed)}</p>
-    if @is_threatened { <SeeingToIt home={@home} is_seeing_to_it={listed.is_seeing_to_it}/> }
+    if @is_threatened {
+      <SeeingToIt home={@home} is_seeing_to_it={listed.is_seeing_to_it}/>
+    }
     if @home.needs_new_code { <Reminder is_threatened={@is_threatened}/> }
-    if @chosen.all(warden => warden.is_off_duty) { <NobodyOnDuty has_wardens={not @chosen.is_empty()}/> }
+    if @chosen.all(warden => warden.is_off_duty) {
+      <NobodyOnDuty has_wardens={not @chosen.is_empty()}/>
+    }
     <Facts home={@home} chosen={@chosen}/>
     <HomeButtons home={@home} is_change_due={@home.needs_new_code and not @is_threatened}/>
     if not listed.reports.is_empty() {
@@ -100,7 +104,10 @@ view Facts(home: OwnHome, chosen: List<Warden>) {
     <div>
       <dt>"Your wardens"</dt>
       for warden in chosen {
-        <dd>{warden.name} <DutyBadge is_off_duty={warden.is_off_duty}/> " " <PhoneLink phone={warden.phone}/></dd>
+        <dd>
+          {warden.name} <DutyBadge is_off_duty={warden.is_off_duty}/> " "
+          <PhoneLink phone={warden.phone}/>
+        </dd>
       }
       if chosen.is_empty() { <dd>"None"</dd> }
     </div>

@@ -35,7 +35,9 @@ pub view DutyForm(last_day_off: time.Date?) {
   </form>
 }
 
-fn long_date(day: time.Date) -> Text { village_time.long_date(village_time.clocks.start_of_day(day)) }
+fn long_date(day: time.Date) -> Text {
+  village_time.long_date(village_time.clocks.start_of_day(day))
+}
 
 // Goes after a warden's name.
 pub view DutyBadge(is_off_duty: Bool) {

@@ -13,7 +13,9 @@ view RingRoundScreen() at "/ring-round" in Shell {
   <header>
     <hgroup>
       <h1>"Ring round"</h1>
-      <p>"Homes that need help, longest waiting first. Each is here only if its owner allows it."</p>
+      <p>
+        "Homes that need help, longest waiting first. Each is here only if its owner allows it."
+      </p>
     </hgroup>
   </header>
   if @homes.is_empty() {

@@ -40,7 +40,9 @@ view Grid(scale: Scale) {
   }
   for tick in scale.hour_ticks() {
     <line class="grid hour" x1="{tick.position}%" x2="{tick.position}%" y1="0" y2="100%"/>
-    <text class="hour-tick" class.minor={tick.is_minor} x="{tick.position}%" y="100%" dy="20">{tick.label}</text>
+    <text class="hour-tick" class.minor={tick.is_minor} x="{tick.position}%" y="100%" dy="20">
+      {tick.label}
+    </text>
   }
   for tick in scale.time_ticks() {
     <line class="grid" x1="{tick.position}%" x2="{tick.position}%" y1="0" y2="100%"/>
@@ -77,7 +79,12 @@ view HomeLevels(homes: List<WatchedHome>, scale: Scale) {
     (start, end) = label.parts()
 
     // Unlike SVG's own text, this can cut a long address short at the chart's edge.
-    <foreignObject y="{scale.y(label.highest.level)}%" width="100%" height="20" transform="translate(0 -20)">
+    <foreignObject
+      y="{scale.y(label.highest.level)}%"
+      width="100%"
+      height="20"
+      transform="translate(0 -20)"
+    >
       <div class="home-label" class.threatened={label.lowest.danger is not :clear}>
         <span class="address">{start}</span>
         <span>{end}</span>
