@@ -1,3 +1,4 @@
+import tasks
 import server/scenarios { Checkpoint, checkpoint, kill, start, wait }
 import ./account { joined, signed_in }
 import ./alerts { inbox, one_home }
@@ -10,6 +11,8 @@ import ./people { invited, warden }
 import ./river { read_gauge_at }
 import ../share/village_time { clocks }
 import ./ring_round
+import ./reset
+import ./reports
 
 with scenarios
 
@@ -158,4 +161,145 @@ test "after the upgrade, each home that was waiting is chased" {
     expect help_sent("bo", since).last() == "1 Mar 10:50 Weir House"
     expect help_sent("cat", since).is_empty() and help_sent("wes", since).is_empty()
   })
+}
+
+type Newcomer = is_ticked | is_promoted | is_enabled | accepts | is_chosen | comes_back
+
+test "anyone who qualifies part-way through is told at once, and nobody is told twice" {
+  newcomer = each(Newcomer.all)
+  play(() => {
+    (Village { ann, tom, mill, .. }, admin, invitations) =
+      (village(), signed_in("admin"), checkpoint())
+    if newcomer is :accepts {
+      admin.send(Server.people.invite("cat", "cat@example.com", :coordinator))
+    } else {
+      _ = invited("cat", if newcomer is :is_ticked | :is_enabled { :coordinator } else { :warden })
+    }
+
+    cat_id = people.id_of(admin, "cat")
+    change_home(ann, mill, it => { it.tells_coordinators = newcomer is not :is_ticked })
+    if newcomer is :is_enabled { admin.send(Server.people.set_disabled(cat_id, true)) }
+    if newcomer is :comes_back {
+      change_home(ann, mill, it => it.warden_ids.push(cat_id))
+      signed_in("cat").send(Server.duty.go_off(day("03-03")))
+    }
+
+    code = account.mailed_code("cat", invitations)
+    since = checkpoint()
+    read_gauge_at("tom", 2.10, at("10:00"))
+    run_until(at("10:45"))
+    match newcomer {
+      :is_ticked => change_home(ann, mill, it => { it.tells_coordinators = true })
+      :is_promoted => admin.send(Server.people.set_role(cat_id, :coordinator))
+      :is_enabled => admin.send(Server.people.set_disabled(cat_id, false))
+      :accepts => scenarios.anonymous().send(Server.reset.set_password(code, "a-password"))
+      :is_chosen => change_home(ann, mill, it => it.warden_ids.push(cat_id))
+      :comes_back => signed_in("cat").send(Server.duty.come_back())
+    }
+
+    tom.send(Server.duty.go_off(day("03-03")))
+    tom.send(Server.duty.come_back())
+    run_until(at("10:50"))
+    wait(2h)
+    expect help_sent("cat", since) == ["1 Mar 10:45 1 home"]
+    expect help_sent("tom", since) == ["1 Mar 10:30 1 home"]
+  })
+}
+
+test "one email covers homes that are due together, and names only the reader's own" {
+  play(() => {
+    (Village { ann, tom_id, .. }, (cat, cat_id)) = (village(), invited("cat", :coordinator))
+    _ = cat.send(Server.homes.add(ticked("The Rectory", 2.00, [tom_id]), "1111"))
+    _ = ann.send(Server.homes.add(ticked("The Barn", 2.00, [tom_id]), "2222"))
+    _ = ann.send(Server.homes.add(ticked("The Dairy", 2.00, [cat_id]), "3333"))
+    since = checkpoint()
+    read_gauge_at("tom", 2.10, at("10:00"))
+    run_until(at("11:10"))
+    expect help_sent("ann", since) == ["1 Mar 10:30 Mill Cottage and at The Barn and at The Dairy"]
+    expect help_sent("tom", since) == ["1 Mar 10:30 3 homes"]
+    expect help_sent("cat", since) == ["1 Mar 10:30 The Rectory and at 2 other homes"]
+    expect since.outgoing_calls("MAIL cat@example.com").last()?.body.lines()[2..].join(" ")
+      == "https://app.example/homes https://app.example/call-outs https://app.example/ring-round"
+  })
+}
+
+test "after mail has been down, an email has only what's still so, and the next waits 30 minutes" {
+  play(() => {
+    (Village { ann, tom_id, mill, .. }, _) = (village(), invited("cat", :coordinator))
+    change_home(ann, mill, it => { it.tells_coordinators = true })
+    _ = ann.send(Server.homes.add(details("The Barn", 2.30, [tom_id]), "7350"))
+    read_gauge_at("tom", 2.10, at("10:00"))
+    wait_until(at("10:20"))
+    scenarios.set_peer("smtp", :down)
+    read_gauge_at("tom", 2.30, at("11:00"))
+    change_home(ann, mill, it => { it.tells_coordinators = false })
+    run_until(at("11:10"))
+    since = checkpoint()
+    scenarios.set_peer("smtp", :ok)
+    run_until(at("12:10"))
+    expect help_sent("cat", since).is_empty()
+    sent = since.outgoing_calls("MAIL ann@example.com").filter(it => it.contains("Help is needed"))
+    expect sent.size == 2
+      and sent[0].contains("at Mill Cottage.")
+      and sent[1].contains("at The Barn.")
+    expect 30m <= Duration.from_ms(sent[1].at - sent[0].at) < 31m
+  })
+}
+
+test "a home that comes to need help while an email is being sent isn't missed" {
+  play(() => {
+    (_, bo) = (village(), joined("bo"))
+    read_gauge_at("tom", 2.10, at("10:00"))
+    wait(1m)
+    since = checkpoint()
+    scenarios.set_peer("smtp", :slow(10s))
+    _ = bo.send(Server.homes.add(details("The Forge", 1.90, []), "7350"))
+    wait(2s)
+    _ = bo.send(Server.homes.add(details("Weir House", 1.90, []), "7351"))
+    run_until(at("10:40"))
+    expect help_sent("bo", since) == ["1 Mar 10:01 The Forge", "1 Mar 10:31 Weir House"]
+  })
+}
+
+test "a home that needs help is chased, even if the server crashes or loses power as it opens" {
+  set_time_limit(2m)
+  play(() => {
+    (bo, tom) = (joined("bo"), warden("tom"))
+    _ = bo.send(Server.homes.add(details("The Forge", 1.90, []), "7350"))
+    since = checkpoint()
+    simulate(only: [:crash, :power_loss], () => {
+      _ = tom.post_call(Server.river.record(1.95, none))
+      wait(1s)
+    })
+
+    wait(5m)
+    is_open = bo.send(Server.homes.mine())[0].danger is not :clear
+    expect help_sent("bo", since).is_empty() == not is_open
+  })
+}
+
+test "if a report, a promise and time off come at once, nobody is chased for a home that's seen to" {
+  play(() => {
+    Village { ann, tom, mill, .. } = village()
+    river.read_gauge(tom, [2.10])
+    _ = simulate(only: [], () => tasks.map_index(3, i => match i {
+      0 => tom.send(Server.reports.add(mill, :problem("It leaks")))
+      1 => ann.send(Server.homes.see_to(mill, true))
+      else => tom.send(Server.duty.go_off(day("03-03")))
+    }))
+
+    wait(1m)
+    since = checkpoint()
+    wait(1h)
+    expect since.outgoing_calls("MAIL").is_empty()
+      and not ann.send(Server.homes.mine())[0].needs_help
+  })
+}
+
+// Gives the ids of the homes that this person is emailed about, if the change gave them a job.
+pub fn send_any_queued(edit db: State, edit tx: Tx, person_id: Text) -> List<Text> {
+  if HelpEmails {}.count_for(tx, person_id) == 0 { return [] }
+  homes = untold(db, person_id, tx.now)
+  note_sent(edit db, edit tx, person_id, homes)
+  homes.map(it => it.home_id)
 }
