@@ -66,8 +66,8 @@ pub fn State.threatened_since(self, home_level: Level) -> Moment? {
 // flood.
 pub fn State.flood_began(self, home_level: Level) -> Moment? {
   began = try @threatened_since(home_level)
-  since = @readings.all().from(began).to_list()
-  threat.latest_flood(since.filter(((_, it)) => it.level >= home_level).map(((at, _)) => at))
+  since = @readings.all().from(began).map(row => (row.key(), row.value().level))
+  threat.latest_flood(since.filter(((_, level)) => level >= home_level).map(((at, _)) => at))
 }
 
 // The latest comes first.

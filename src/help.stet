@@ -13,11 +13,34 @@ pub fn after_change(before: State, edit after: State, edit tx: Tx) {
     and after.owner_promises.all_changes(before.owner_promises, (_, _, _) => false)
     and after.serving.all_changes(before.serving, (_, _, _) => false)
     and after.off_duty_until.all_changes(before.off_duty_until, (_, _, _) => false)
-  if not is_all_the_same { update(before, edit after, edit tx) }
+  if is_all_the_same { return }
+
+  for (id, home) in after.homes.all().to_list() {
+    is_second_flood = alerts.floods_again(before, after, home)
+    if is_second_flood { after.needs.remove(id) }
+    if is_second_flood or may_change_wait(before, after, id, home) {
+      after.time_wait(id, home, is_second_flood, tx.now)
+    }
+  }
+
+  chase(edit after, edit tx)
 }
 
-// For when nothing has changed but the time, or the release.
-pub fn catch_up(edit db: State, edit tx: Tx) {
+// Timing a wait reads back through the whole threat, so it's only done when it could matter. A
+// reading that comes after all the others can't move the start of a threat that goes on.
+fn may_change_wait(before: State, after: State, id: Str, home: Home) -> Bool {
+  last_at = before.last_two_readings().first()?.0 else return true
+  before.is_open(home) != after.is_open(home)
+    or not after.readings.all_changes(before.readings, (taken_at, _, _) => taken_at > last_at)
+    or not after.reports.all_changes(before.reports, ((home_id, _), _, _) => home_id != id)
+    or before.homes.get(id)?.details.level != home.details.level
+    or before.owner_promises.get(id) != after.owner_promises.get(id)
+}
+
+// An earlier release may have left homes waiting, without timing them.
+pub fn at_start(edit db: State, edit tx: Tx) {
+  for (id, home) in db.homes.all().to_list() { db.time_wait(id, home, false, tx.now) }
+
   // A warden's return may have ended a need while the server was stopped, and then another began.
   for (id, due_at) in db.reviews.all().to_list().filter(((_, it)) => it <= tx.now) {
     if db.homes.get(id) is some(home) and not db.needs_help(id, home, due_at) {
@@ -25,19 +48,17 @@ pub fn catch_up(edit db: State, edit tx: Tx) {
     }
   }
 
-  update(copy db, edit db, edit tx)
+  chase(edit db, edit tx)
 }
 
 // This sees to every home, so that those which are due together share an email.
-pub fn review(edit db: State, edit tx: Tx, _home_id: Str) { catch_up(edit db, edit tx) }
+pub fn review(edit db: State, edit tx: Tx, _home_id: Str) { chase(edit db, edit tx) }
 
-fn update(before: State, edit db: State, edit tx: Tx) {
+fn chase(edit db: State, edit tx: Tx) {
   for (id, home) in db.homes.all().to_list() {
-    is_second_flood = alerts.floods_again(before, db, home)
-    db.time_wait(id, home, is_second_flood, tx.now)
     if not db.needs_help(id, home, tx.now) {
       db.needs.remove(id)
-    } else if is_second_flood or not db.needs.has(id) {
+    } else if not db.needs.has(id) {
       db.needs.put(id, Need { began: tx.now })
     }
 

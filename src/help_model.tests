@@ -179,8 +179,9 @@ fn compare(edit db: State, edit tx: Tx, edit model: Model) {
   }
 }
 
-fn pass_minute(edit db: State, edit model: Model, now: Moment) {
+fn pass_minute(edit db: State, edit model: Model, now: Moment, is_starting: Bool = false) {
   var tx = saved_state.fake_tx("", now)
+  if is_starting { help.at_start(edit db, edit tx) }
   if db.reviews.all().values().any(due_at => due_at <= now) { help.review(edit db, edit tx, "") }
   compare(edit db, edit tx, edit model)
 }
@@ -209,7 +210,7 @@ fn play_steps(steps: [Step]) {
     }
 
     now += if step is :lull { 168h } else { 1m }
-    pass_minute(edit db, edit model, now)
+    pass_minute(edit db, edit model, now, is_starting: is_stopped)
   }
 }
 

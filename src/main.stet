@@ -71,6 +71,6 @@ fn main() {
 fn catch_up() {
   database.change(rules.no_caller(), (db, tx) => {
     for member in tx.members.list().items { wardens.note_role(edit db, tx, member.id) }
-    help.catch_up(edit db, edit tx)
+    help.at_start(edit db, edit tx)
   })
 }
