@@ -73,6 +73,7 @@ fn chase(edit db: State, edit tx: Tx) {
 
 fn next_review(db: State, id: Str, home: Home, now: Moment) -> Moment? {
   since = try db.waits.get(id)
-  returns = home.details.warden_ids.filter_map(warden_id => db.off_duty_until.get(warden_id))
+  serving_ids = home.details.warden_ids.filter(warden_id => db.serving.has(warden_id))
+  returns = serving_ids.filter_map(warden_id => db.off_duty_until.get(warden_id))
   ([since, since + state.longest_wait] + returns).filter(it => it > now).min()
 }

@@ -224,6 +224,16 @@ test "a need that ends and begins again while the server is stopped is a new one
   play_steps([:go_off(:tom, :short), :pause(:hour, true)])
 }
 
+test "that's so even if a former warden's time off ends first" {
+  play_steps([
+    :go_off(:cat, :short),
+    :set_serving(:cat, false),
+    :edit_home(:mill, :at_mill, true, false),
+    :go_off(:tom, :short),
+    :pause(:half, true),
+  ])
+}
+
 test "a second flood is a new need, even at a home that never stopped needing help" {
   play_steps([:set_serving(:tom, false), :lull, :record(:at_mill, false)])
 }
