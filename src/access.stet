@@ -17,6 +17,10 @@ pub fn Caller.check_warden(self) {
   if not roles.is_warden(@rank) { fail calls.forbidden("Only a flood warden can do that.") }
 }
 
+pub fn Caller.check_coordinator(self) {
+  if not roles.is_coordinator(@rank) { fail calls.forbidden("Only a coordinator can do that.") }
+}
+
 // ## Readings
 // Everyone who is signed in may see them all.
 
@@ -100,8 +104,7 @@ pub fn Caller.threatened_home(self, db: State, id: Str) -> Home {
 
 // This may have homes that don't trust them, so don't pass on the directions or the reports.
 pub fn Caller.homes_to_ring_round(self, db: State, now: Moment) -> List<(Text, Home)> {
-  if not roles.is_coordinator(@rank) { fail calls.forbidden("Only a coordinator can see that.") }
-  db.homes.all()
-    .to_list()
-    .filter(((id, home)) => home.details.tells_coordinators and db.needs_help(id, home, now))
+  db.homes.all().to_list().filter(((id, home)) => {
+    roles.is_coordinator(@rank) and home.details.tells_coordinators and db.needs_help(id, home, now)
+  })
 }

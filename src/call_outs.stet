@@ -46,6 +46,13 @@ export query list(user: User, db: State, now: Now) -> List<CallOut> {
     every listed in result { shows_what_is_current(db, now, listed) }
   }
 
+  claim if succeeds {
+    every listed in result {
+      db.homes.row(listed.id) is some(home)
+        and (listed.entry?.needs_help else false) == db.needs_help(listed.id, home, now)
+    }
+  }
+
   caller = access.reader(user)
   caller.check_warden()
   call_outs_for(caller, db, now).sorted_by(it => (it.level, it.address[..]))

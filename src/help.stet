@@ -6,6 +6,8 @@ import ./state { Home, Need, State }
 
 // This follows every change, since so many can begin or end a wait, or change whom it concerns.
 pub fn after_change(before: State, edit after: State, edit tx: Tx) {
+  claim backdates_nothing(old after, after, old tx.now)
+
   is_all_the_same = after.readings.all_changes(before.readings, (_, _, _) => false)
     and after.homes.all_changes(before.homes, (_, _, _) => false)
     and after.people.all_changes(before.people, (_, _, _) => false)
@@ -16,6 +18,8 @@ pub fn after_change(before: State, edit after: State, edit tx: Tx) {
   if is_all_the_same { return }
 
   for (id, home) in after.homes.all().to_list() {
+    invariant backdates_nothing(old after, after, tx.now)
+
     is_second_flood = alerts.floods_again(before, after, home)
     if is_second_flood { after.needs.remove(id) }
     if is_second_flood or may_change_wait(before, after, id, home) {
@@ -24,6 +28,12 @@ pub fn after_change(before: State, edit after: State, edit tx: Tx) {
   }
 
   chase(edit after, edit tx)
+}
+
+spec fn backdates_nothing(before: State, after: State, now: Moment) -> Bool {
+  every id: Text {
+    if after.waits.row(id) is some(since) { since >= now or before.waits.row(id) == since }
+  }
 }
 
 // Timing a wait reads back through the whole threat, so it's only done when it could matter. A
@@ -39,7 +49,13 @@ fn may_change_wait(before: State, after: State, id: Str, home: Home) -> Bool {
 
 // An earlier release may have left homes waiting, without timing them.
 pub fn at_start(edit db: State, edit tx: Tx) {
-  for (id, home) in db.homes.all().to_list() { db.time_wait(id, home, false, tx.now) }
+  claim backdates_nothing(old db, db, old tx.now)
+
+  for (id, home) in db.homes.all().to_list() {
+    invariant backdates_nothing(old db, db, tx.now)
+
+    db.time_wait(id, home, false, tx.now)
+  }
 
   // A warden's return may have ended a need while the server was stopped, and then another began.
   for (id, due_at) in db.reviews.all().to_list().filter(((_, it)) => it <= tx.now) {

@@ -16,6 +16,17 @@ const least_gap = 30m
 data Untold { home_id: Text, need_began: Moment, address: Text?, screen: Screen }
 
 fn untold(db: State, person_id: Str, now: Moment) -> List<Untold> {
+  // Someone whom its owner didn't choose hears of a home only as a coordinator, while that's
+  // allowed.
+  claim every it in result {
+    db.homes.row(it.home_id) is some(home)
+      and db.needs_help(it.home_id, home, now)
+      and (it.address is not none) == (home.owner_id == person_id)
+      and (home.owner_id == person_id
+        or home.details.warden_ids.has(person_id)
+        or (home.details.tells_coordinators and db.serving.row(person_id) is some(:coordinator)))
+  }
+
   db.needs.all().to_list().filter_map(((id, need)) => {
     home = try db.homes.get(id)
     if need.told_ids.has(person_id) or not db.needs_help(id, home, now) { return none }

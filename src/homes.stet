@@ -38,6 +38,11 @@ export query mine(user: User, db: State, now: Now) -> List<ListedHome> {
     reports.has_problems(listed.reports, db, listed.home.id, made_at => now - made_at < 720h)
   }
 
+  claim succeeds and every listed in result {
+    db.homes.row(listed.home.id) is some(home)
+      and listed.needs_help == db.needs_help(listed.home.id, home, now)
+  }
+
   access.reader(user).own_homes(db).map(((id, home)) => ListedHome {
     home: shown(db, id, home),
     danger: db.danger(home.details.level),

@@ -11,6 +11,7 @@ import ./homes { OwnHome }
 import ./key_box { Code }
 import ./opening
 import ./reports
+import ./ring_round
 import ./river
 import ./roles
 import ./state { Home, HomeDetails, News, State }
@@ -51,8 +52,7 @@ spec fn differ_in_strange_home(
     and is_stranger(other, person_id, rank, id)
 }
 
-// Only the directions differ, of someone else's home that the river doesn't threaten.
-spec fn differ_in_directions(one: State, other: State, person_id: Text, id: Text) -> Bool {
+spec fn differ_only_in_directions(one: State, other: State, id: Text) -> Bool {
   differ_in_home(one, other, id)
     and one.homes.row(id) is some(home)
     and other.homes.row(id) is some(twin)
@@ -60,6 +60,12 @@ spec fn differ_in_directions(one: State, other: State, person_id: Text, id: Text
       ..home,
       details: HomeDetails { ..home.details, directions: twin.details.directions },
     })
+}
+
+// Only the directions differ, of someone else's home that the river doesn't threaten.
+spec fn differ_in_directions(one: State, other: State, person_id: Text, id: Text) -> Bool {
+  differ_only_in_directions(one, other, id)
+    and one.homes.row(id) is some(home)
     and home.owner_id != person_id
     and not one.threatens(home.details.level)
 }
@@ -67,6 +73,25 @@ spec fn differ_in_directions(one: State, other: State, person_id: Text, id: Text
 spec fn differ_in_secret(one: State, other: State, person_id: Text, rank: Int, id: Text) -> Bool {
   differ_in_strange_home(one, other, person_id, rank, id)
     or differ_in_directions(one, other, person_id, id)
+}
+
+// A coordinator is told of such a home even if it doesn't trust them.
+spec fn asks_for_help(db: State, id: Text, home: Home, now: Moment) -> Bool {
+  home.details.tells_coordinators and db.needs_help(id, home, now)
+}
+
+// Anything may differ about a home that isn't asking for help, and the directions of one that is.
+spec fn differ_in_secret_from_coordinators(
+  one: State,
+  other: State,
+  id: Text,
+  now: Moment,
+) -> Bool {
+  differ_in_home(one, other, id)
+    and one.homes.row(id) is some(home)
+    and other.homes.row(id) is some(twin)
+    and (differ_only_in_directions(one, other, id)
+      or not (asks_for_help(one, id, home, now) or asks_for_help(other, id, twin, now)))
 }
 
 type Outcome<T, E> = replied(T) | refused(E)
@@ -149,6 +174,46 @@ pub fn watched_homes_keep_secrets(one: State, other: State, user: User, id: Text
 
   first = outcome(() => watch.homes(user, one))
   second = outcome(() => watch.homes(user, other))
+  proof_only(identical(first, second))
+}
+
+pub fn ringing_round_keeps_secrets(
+  one: State,
+  other: State,
+  user: User,
+  now: Now,
+  id: Text,
+) -> ProofOnly<Bool> fails nothing {
+  proved require differ_in_secret_from_coordinators(one, other, id, now)
+  claim result
+
+  proof same_homes_to_ring_round(one, other, user, now, id)
+  caller = access.reader(user)
+  unsorted =
+    (ring_round.waiting_homes(caller, one, now), ring_round.waiting_homes(caller, other, now))
+  prove identical(unsorted.0, unsorted.1)
+
+  first = outcome(() => ring_round.list(user, one, now))
+  second = outcome(() => ring_round.list(user, other, now))
+  proof_only(identical(first, second))
+}
+
+pub fn ringing_round_has_no_codes_or_reports(
+  one: State,
+  other: State,
+  user: User,
+  now: Now,
+) -> ProofOnly<Bool> fails nothing {
+  proved require identical(other, State {
+    ..one,
+    key_boxes: other.key_boxes,
+    reports: other.reports,
+  })
+
+  claim result
+
+  first = outcome(() => ring_round.list(user, one, now))
+  second = outcome(() => ring_round.list(user, other, now))
   proof_only(identical(first, second))
 }
 
@@ -238,6 +303,11 @@ proof fn filter_keeps_places(one: Homes, other: Homes, id: Text, keep: fn((Text,
     one.entries().filter(keep).map(it => it.0),
     other.entries().filter(keep).map(it => it.0),
   )
+
+  (ones, others) = (one.entries(), other.entries())
+  prove ones.size == others.size
+  prove every i in 0..ones.size { ones[i].0 == others[i].0 }
+  prove every i in 0..ones.size { keep(ones[i]) == keep(others[i]) }
 }
 
 proof fn same_entrusted_homes(one: State, other: State, user: User, id: Text) {
@@ -253,5 +323,21 @@ proof fn same_entrusted_homes(one: State, other: State, user: User, id: Text) {
     other.homes,
     id,
     ((_, home)) => is_trusted(one, user.id, user.role, home),
+  )
+}
+
+proof fn same_homes_to_ring_round(one: State, other: State, user: User, now: Moment, id: Text) {
+  require differ_in_secret_from_coordinators(one, other, id, now)
+
+  claim identical(
+    access.reader(user).homes_to_ring_round(one, now).map(it => it.0),
+    access.reader(user).homes_to_ring_round(other, now).map(it => it.0),
+  )
+
+  filter_keeps_places(
+    one.homes,
+    other.homes,
+    id,
+    ((key, home)) => roles.is_coordinator(user.role) and asks_for_help(one, key, home, now),
   )
 }

@@ -38,7 +38,9 @@ export query list(user: User, db: State, now: Now) -> List<WaitingHome> {
 
   claim if succeeds { result.is_sorted_by(it => it.waiting_since) }
 
-  waiting_homes(access.reader(user), db, now).sorted_by(it => it.waiting_since)
+  caller = access.reader(user)
+  caller.check_coordinator()
+  waiting_homes(caller, db, now).sorted_by(it => it.waiting_since)
 }
 
 pub fn waiting_homes(caller: access.Caller, db: State, now: Moment) -> List<WaitingHome> {

@@ -8,12 +8,18 @@ pub fn State.is_open(self, home: Home) -> Bool {
 }
 
 pub fn State.needs_help(self, home_id: Str, home: Home, now: Moment) -> Bool {
-  claim if not @threatens(home.details.level) or @has_left(home.owner_id) { not result }
+  spec is_open = @threatens(home.details.level) and not @has_left(home.owner_id)
+  spec since = @waits.row(home_id)
+  spec has_nobody = home.details.warden_ids.all(id => {
+    @serving.row(id) is none or (@off_duty_until.row(id) is some(back_at) and now < back_at)
+  })
+
+  claim result == (is_open and since is some(it) and it <= now and (now - it >= 30m or has_nobody))
 
   @is_open(home)
-    and @waits.get(home_id) is some(since)
-    and since <= now
-    and (now - since >= longest_wait or not @has_warden_on_duty(home, now))
+    and @waits.get(home_id) is some(began)
+    and began <= now
+    and (now - began >= longest_wait or not @has_warden_on_duty(home, now))
 }
 
 pub fn State.is_owner_seeing_to(self, home_id: Str, home: Home) -> Bool {
@@ -28,6 +34,28 @@ fn State.has_promise_since(self, home_id: Str, began: Moment) -> Bool {
 
 // Brings a home's row in `waits` up to date.
 pub fn State.time_wait(edit self, home_id: Str, home: Home, is_second_flood: Bool, now: Moment) {
+  spec was = (old self).waits.row(home_id)
+  claim identical(self, State { ..old self, waits: @waits })
+  claim @waits.differs_only_at((old self).waits, home_id)
+
+  // Until the next change, the row says that the home is waiting exactly when it is.
+  claim every later: Moment {
+    if later >= now {
+      (@waits.row(home_id) is some(it) and it <= later)
+        == (old self).is_waiting(home_id, home, later)
+    }
+  }
+
+  // A wait that goes on keeps its start, unless there's a second flood. No other is backdated.
+  claim if was is some(it)
+      and it <= now
+      and (old self).is_waiting(home_id, home, now)
+      and not is_second_flood {
+    @waits.row(home_id) == was
+  } else {
+    (@waits.row(home_id) else now) >= now
+  }
+
   from = @waits_from(home_id, home, now) else {
     @waits.remove(home_id)
     return
@@ -36,6 +64,16 @@ pub fn State.time_wait(edit self, home_id: Str, home: Home, is_second_flood: Boo
   earlier = @waits.get(home_id)
   is_unbroken = earlier is some(since) and since <= now and from == now and not is_second_flood
   if not is_unbroken and earlier != from { @waits.put(home_id, from) }
+}
+
+spec fn State.is_waiting(self, home_id: Str, home: Home, now: Moment) -> Bool {
+  @is_open(home)
+    and @flood_began(home.details.level) is some(began)
+    and waiting.is_waiting(
+      @reports.all().under(home_id).values().filter(it => it.made_at >= began),
+      @owner_promises.row(home_id) is some(said_at) and said_at >= began,
+      now,
+    )
 }
 
 fn State.waits_from(self, home_id: Str, home: Home, now: Moment) -> Moment? {
