@@ -86,6 +86,21 @@ test "a home with no wardens is listed at once, and leaves when it gets one or i
   })
 }
 
+test "a new home's box starts unticked, and says what the coordinators would see" {
+  is_ticked = each(false, true)
+  play(() => {
+    ann = joined("ann")
+    tab = ann.open_tab("/homes/new")
+    expect tab.has_text(css("form"), "they'd see its address, when its wait began")
+    tab.type("Address", "Mill Cottage")
+    tab.type(css("[inputmode=decimal]"), "2.00")
+    tab.type(css("[name=code]"), "4821")
+    if is_ticked { tab.click("If nobody goes, tell the coordinators") }
+    tab.click("Add home")
+    expect ann.send(Server.homes.mine())[0].home.details.tells_coordinators == is_ticked
+  })
+}
+
 test "the longest waiting comes first, and a former warden's number isn't given" {
   play(() => {
     (Village { tom, tom_id, .. }, (cat, _), (_, wes_id), bo) =
