@@ -115,7 +115,8 @@
   Which reading that is goes by those that stand, in the order taken.
 - A home needs help once it has waited 30 minutes without a break, or at once if it's waiting with no
   warden on duty. A wait is never backdated to when a reading was taken, and runs on while the server
-  is stopped. A second flood restarts it. One that an earlier release didn't time begins at start-up.
+  is stopped. A second flood restarts it, even if that reading is later struck out. One that an
+  earlier release didn't time begins at start-up.
 - "If nobody goes, tell the coordinators" starts unticked. Their screen has the ticked homes that need
   help, longest waiting first, and leaves out any warden who is disabled or has stood down.
 - Each time that a home comes to need help, its owner, its wardens who are on duty and, if it's

@@ -2,6 +2,8 @@
 
 A village flood board. Householders save their key box code, the river level that threatens their home and the wardens they trust. Wardens type in gauge readings and watch the chart. When the river reaches a home's level, its wardens are emailed, and can reveal the code, fit the barriers and report back. The owner sees who looked, and is reminded until they change the code.
 
+If nobody sees to an open home for 30 minutes, or it's waiting with no warden on duty, it needs help. Its owner and its wardens who are on duty are emailed. If the owner allows it, so are the coordinators, who see whom to phone under "Ring round". Wardens go off duty on their account's screen.
+
 ## Starting it
 
     ADMIN_EMAIL=you@example.com ADMIN_PASSWORD=a-long-password stet run --watch
@@ -11,13 +13,13 @@ Open http://127.0.0.1:8081, and sign in with those as the coordinator. Under Peo
 Any coordinator can demote or disable another. None can see a code unless its owner chose them, but they do decide who is a warden and under what name.
 
 ## Limits
-- **Anyone may join, without approval.** So a stranger can add any address, and its call-out looks like any other. A coordinator can disable them, which takes their homes off the wardens' lists.
+- **Anyone may join, without approval.** So a stranger can add any address, and its call-out looks like any other, as does its place under "Ring round". A coordinator can disable them, which takes their homes off the wardens' lists.
 - **"48-21" and "1248" are different codes from "4821",** and either clears the reminder to change it. Many boxes take their digits in any order, so the form warns that a new code needs different ones.
 - **Codes are saved unencrypted.** Whoever can read the data folder or a backup can read them, and that isn't recorded.
 - **Access has no time limit.** If the readings stop, a home stays open, and its wardens are asked for a reading each morning.
 
 ## What's proved, and what's tested
-`stet prove` shows these for every input. The proofs are about calls that don't panic, and take Stet's store and sign-in on trust. They end at the server's reply, so they say nothing of the page or of emails.
+`stet prove` shows these for every input. The proofs are about calls that don't panic, and take Stet's store and sign-in on trust. They end at the server's reply, so they say nothing of the page or of sending emails.
 
 **The river**
 - A home counts as threatened exactly from when a reading reaches its level until two in a row fall below, in the order that they were taken.
@@ -31,7 +33,7 @@ Any coordinator can demote or disable another. None can see a code unless its ow
 - Each new viewing is saved with the reading that began the threat and the latest to reach the home's level, going by the readings that stood at that moment. By those, the home was locked before the first and has been open ever since.
 - Each new viewing is also saved with just the readings that were already struck out, were below the home's level and were taken after that latest high one. They're in the order taken, each with the name that whoever struck it out then had.
 - No change alters or removes a viewing, or changes the name that it gives for a warden who has an account. That includes viewings that were saved without a name.
-- An owner's list has each of their viewings once, and nobody else's. Each gives that name, the warden's present one if it differs, and the viewing's own time, address and readings, including those struck out beforehand. It says "Still in use" exactly while one of the owner's boxes has that code. The marks "their own" and "Later struck out" are only tested.
+- An owner's list has each of their viewings once, and nobody else's. Each gives that name, the warden's present one if it differs, and the viewing's own time, address and readings, including those struck out beforehand, each with the present name of whoever struck it out. It says "Still in use" exactly while one of the owner's boxes has that code. The marks "their own" and "Later struck out" are only tested.
 - A home is marked as needing a new code, for its owner's screen and for the notice on the others, exactly while its saved code is one that a viewing of theirs has.
 - Putting a space of any kind in a code doesn't make it a different one. It's only tested that capitals, wide characters and invisible marks don't either, that every key of a keypad is kept, and that codes which were saved earlier are converted.
 
@@ -41,6 +43,13 @@ Any coordinator can demote or disable another. None can see a code unless its ow
 - Later reports never hide a problem. An owner's list of homes has each problem that's under 30 days old. A call-out has each one of this threat that's under seven days old, and no report that's older or from before the threat. Only its owner gets a home's full list, which has every report on it.
 - A warden's list has every home that trusts them, unless its owner has left, with the directions exactly while it's threatened.
 - To someone who neither owns a home nor is a warden whom it trusts, its address, level and directions make no difference to the lists of homes, call-outs, reports, viewings and readings. Nor do they to the refusal of a try to reveal, report on, read, change or remove that home. While a home is locked, the same goes for its directions and its own wardens. This covers the exports that src/privacy.stet names, and says nothing of how long a reply takes.
+
+**Chasing a home**
+- When a home's wait is timed, it's saved as waiting from just when it's open, isn't fitted, has nobody on their way and isn't being seen to by its owner. A wait that goes on keeps its start, unless there's a second flood, and no change backdates one. It's only tested that a wait is timed again after each change that could alter it, that second floods are noticed, and that the right reading is found to count reports from.
+- An owner's list and a call-out say "Needs help" exactly while the home is open and its saved wait is 30 minutes old, or has begun and none of its wardens is on duty. So a locked home never does. That a warden who's disabled or has stood down is noted as not serving is only tested.
+- Only a coordinator gets the "Ring round" list. It has each ticked home that needs help and no others, longest waiting first, with its address and when its wait began. No other home's address, level or wardens make any difference to it, and nor do any directions, codes or reports, beyond whether a home is waiting.
+- A help email's homes are chosen only from those that need help and that its reader owns, is trusted with or may be told of as a coordinator. Only the reader's own come with an address.
+- Only its owner can say that they'll see to a home or take that back, which they can exactly while it's open. Nobody changes someone else's time off. None of this changes who gets a code, which is exactly as above.
 
 That each minute has at most one reading, and each home a key box, is checked on every change.
 
@@ -52,15 +61,18 @@ The rest is only tested, by `stet test --thorough --scripts`, mostly in scenes t
 - that the other exports give away nothing about a home, or of its code to a chosen warden in a flood, and that a disabled warden is signed out
 - that an owner's edit to a home is accepted, that the latest six reports are shown and in what order, and who gets an owner's phone number
 - that a change is refused exactly when it would give a warden or coordinator another's name
-- every email, including the reminders, the call-out for a second flood, the request for a reading and what's sent after mail has been down
-- that viewings, codes and shared names which earlier releases saved are still read, from the data in test/
+- waits, and who is told of them, against a minute-by-minute model, with late and struck readings and with the server stopped
+- which days a warden can be off duty until, that nobody else learns the date, and whose phone numbers a coordinator gets
+- every email, including the help emails and the 30 minutes between them, the reminders, the call-out for a second flood, the request for a reading and what's sent after mail has been down
+- that viewings, codes, shared names and open homes which earlier releases saved are still read, from the data in test/
 - that the compiler refuses an export which takes a code and then fails with it, by test/unrecorded_reveal.sh
 - everything on the page, including the chart, and turning a typed date and time into a moment
 
 ## Finding your way
-NOTES.md has the rules. In src/, start with threat.stet (when a home is threatened), opening.stet (revealing a code), access.stet (who may see what), rules.stet (what every change has to keep) and privacy.stet (the proofs that replies keep secrets). The page starts in site/src/app.stet.
+NOTES.md has the rules. In src/, start with threat.stet (when a home is threatened), opening.stet (revealing a code), waiting.stet and help.stet (when a home is chased), access.stet (who may see what), rules.stet (what every change has to keep) and privacy.stet (the proofs that replies keep secrets). The page starts in site/src/app.stet.
 
-The page uses Stet's look, data tables, dialogs, menus, toasts, tooltips and icons. It leaves out four parts that might have fitted:
+The page uses Stet's look, data tables, dialogs, menus, toasts, tooltips and icons. It leaves out five parts that might have fitted:
+- a data table for "Ring round", since its order is fixed and each home has its own list of people, as a call-out has
 - RelativeTime, since its tooltip goes by the device's time zone, and can't be replaced
 - MultiSelect, since a village has few wardens, and tick boxes show them all at once to people who seldom use the form
 - tabs, since the chart's periods filter both the chart and the table, and aren't separate panels
