@@ -245,6 +245,10 @@ pub type Attempt =
   | remove(Seen<OwnHome>)
 
 fn attempt_on(edit db: State, edit tx: Tx, id: Text, attempt: Attempt) {
+  proved require is_shut_out(db, tx.user_id, tx.role, id)
+  proved require if attempt is :remove(seen) { seen.value.id == id }
+  claim fails
+
   match attempt {
     // Nothing may call reveal_code, which is proved to refuse just as this does.
     :reveal_code => _ = opening.open_key_box(edit db, edit tx, id)
@@ -254,6 +258,12 @@ fn attempt_on(edit db: State, edit tx: Tx, id: Text, attempt: Attempt) {
     :see_to(is_seeing_to_it) => homes.see_to(edit db, edit tx, id, is_seeing_to_it)
     :remove(seen) => homes.remove(edit db, edit tx, seen)
   }
+}
+
+spec fn is_shut_out(db: State, person_id: Text, rank: Int, id: Text) -> Bool {
+  db.homes.row(id) is some(home)
+    and home.owner_id != person_id
+    and not (is_trusted(db, person_id, rank, home) and db.threatens(home.details.level))
 }
 
 // Whatever they try on that home is refused, and in the same words.
@@ -268,6 +278,8 @@ pub fn refusals_keep_secrets(
   proved require if attempt is :remove(seen) { seen.value.id == id }
   claim result
 
+  prove is_shut_out(one, tx.user_id, tx.role, id)
+  prove is_shut_out(other, tx.user_id, tx.role, id)
   first = outcome(() => attempt_on(edit one, edit tx, id, attempt))
   second = outcome(() => attempt_on(edit other, edit tx, id, attempt))
   proof_only(first is :refused(_) and identical(first, second))
