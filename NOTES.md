@@ -1,9 +1,10 @@
 # Notes
 
 ## Open questions about the spec
-- If a home stops needing help and needs it again during one wait, is that another "time"? Today it
-  is, so everyone is told again. The Forge has no warden at 10:00, gets one at 10:05 and has waited
-  30 minutes at 10:30, so its owner and the coordinators get two help emails.
+- Should a "Problem" that's taken back leave the call-out? The ticket says that a slip should go, but
+  rule 17 says that only its age or the end of its threat takes a problem off. Today rule 17 wins, so
+  it stays there, crossed out and marked "Taken back". It counts for nothing, and does leave its
+  owner's list of homes.
 
 ## Rules that must always hold
 1. A code opens only to a warden whom its owner has chosen, and who is still a warden.
@@ -43,12 +44,16 @@
 21. Being off duty, seeing to a home and needing help never change who can reveal a code, or when.
 22. Only a warden takes themselves off duty or comes back early, and nobody else is told the date.
 23. Only its owner can say that they'll see to a home, or take that back, and only while it's open.
+24. Nobody can take back someone else's report.
+25. A report that's been taken back never keeps a home from being chased, and is never shown as if it
+    still stood.
+26. Taking back a report changes nobody's access to a code.
 
 | Who | May see | May do |
 |-|-|-|
 | A visitor | What the board is for | Join, or sign in |
 | A householder | The river. The wardens' names and phone numbers, and who is off duty. Their own homes, with who looked and all that the wardens reported | Add, change and remove their own homes, and say that they'll see to one. Set their own phone number |
-| A warden | Also the address, owner and level of each home that trusts them. While one is threatened, its directions, its owner's phone number, the wardens' reports, and whether it needs help or its owner is seeing to it | Also go off duty, record readings, and strike out their own. Reveal the code of a threatened home that trusts them, and report on it |
+| A warden | Also the address, owner and level of each home that trusts them. While one is threatened, its directions, its owner's phone number, the wardens' reports, and whether it needs help or its owner is seeing to it | Also go off duty, record readings, and strike out their own. Reveal the code of a threatened home that trusts them, report on it, and take back their own report |
 | A coordinator | Also everyone's name, email address and role. While a ticked home needs help, its address, when its wait began, and its owner's and wardens' names and phone numbers. Otherwise no more of any home than a warden would | Also appoint wardens, invite, rename and disable people, name the gauge, and strike out anyone's reading |
 
 ## Other rules
@@ -89,9 +94,14 @@
 - A revealed code leaves the warden's screen after 15 minutes, or as soon as the page learns that
   they've lost access or that the code has changed. Each reveal is another viewing, even if its
   reply is lost.
-- Reports are made only while a home is threatened, and can't be changed. Its owner sees the latest
-  six and every problem under 30 days old, with the latest first. Its wardens see those of them that
-  were made since this threat began and are under seven days old.
+- Reports are made only while a home is threatened, and can't be changed. Of those that stand, its
+  owner sees the latest six and every problem under 30 days old, with the latest first. Its wardens
+  see those of them that were made since this threat began and are under seven days old.
+- A warden can take back their own report, once and for good, while it's under an hour old and they
+  could still report on that home. They confirm first, and are shown the address. If the call-out
+  doesn't list it, as behind six later ones, it's offered under "Your earlier reports".
+- A report that's taken back leaves its owner's list of homes and, unless it's a problem, the
+  call-out. "All reports" keeps it, crossed out and marked "Taken back".
 - Wardens are emailed when homes open to them, whatever the cause, with no addresses. One owner's
   own edits email a warden at most once an hour, so a further call-out waits until the hour is up.
 - If a home stays open and a new reading reaches its level over seven days after the latest that
@@ -113,6 +123,9 @@
   report is "On my way" and under an hour old, or its owner is seeing to it. That counts only what was
   said since the reading was taken that began this threat, or that brought its latest second flood.
   Which reading that is goes by those that stand, in the order taken.
+- A report that's taken back doesn't count. If that leaves a home waiting when it wasn't, its wait
+  begins then, and one that's running carries on. Taking back a problem ends the wait, if that leaves
+  the barriers fitted or someone on their way.
 - A home needs help once it has waited 30 minutes without a break, or at once if it's waiting with no
   warden on duty. A wait is never backdated to when a reading was taken, and runs on while the server
   is stopped. A second flood restarts it, even if that reading is later struck out. One that an
@@ -121,11 +134,15 @@
   help, longest waiting first, and leaves out any warden who is disabled or has stood down.
 - Each time that a home comes to need help, its owner, its wardens who are on duty and, if it's
   ticked, every coordinator are each emailed once, as is anyone who qualifies part-way through. That
-  includes a coordinator who is off duty. A second flood is a new time.
+  includes a coordinator who is off duty. A second flood is a new time, and so is needing help again
+  during one wait.
 - A person's help emails are at least 30 minutes apart, counting from when the relay took the last.
   Each is written as it's sent, and covers the homes that they're still to be told of and that still
   need help and concern them. It names their own homes, and only counts the others.
 - A call-out, a reminder, a request for a reading or an email that says a home is open or locked is
   dropped if that's no longer so when it can be sent. One about a viewing or a report is sent late
-  instead.
+  instead, unless that report has been taken back.
+- An owner is emailed when "Barriers fitted" or a problem is taken back, with the warden's name, the
+  address, the kind of report and when it was made. That's so even if the report's own email was never
+  sent.
 - An email that fails or is refused is tried again for a fortnight.
