@@ -3,7 +3,7 @@
 import calls
 import server/backend { Tx, User }
 import ./roles
-import ./state { Home, Reading, State, Viewing }
+import ./state { Home, Reading, Report, State, Viewing }
 
 // Who is asking. Only this module can make one, so an export can't ask as someone else.
 pub check Caller { pub readonly id: Text, pub readonly rank: Int }
@@ -98,6 +98,28 @@ pub fn Caller.threatened_home(self, db: State, id: Str) -> Home {
   }
 
   home
+}
+
+// ## A warden's own reports
+// Get the home from `threatened_home` first, since they have to be able to report on it still.
+
+const time_to_take_back = 1h
+
+pub fn Caller.report_to_take_back(self, db: State, home_id: Str, id: Str, now: Moment) -> Report {
+  report = db.reports.get((home_id, id)) else fail calls.not_found("There's no such report.")
+  if report.warden_id != @id {
+    fail calls.forbidden("Only the warden who made a report can take it back.")
+  }
+
+  if db.taken_back.has((home_id, id)) {
+    fail calls.invalid("That report has already been taken back.")
+  }
+
+  if now - report.made_at >= time_to_take_back {
+    fail calls.invalid("A report can only be taken back within an hour. Make a new one instead.")
+  }
+
+  report
 }
 
 // ## The homes that a coordinator is told of

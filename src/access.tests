@@ -182,7 +182,7 @@ fn record_readings(caller: TestClient) {
 
 const recording = "/_calls/river/record /_calls/river/record_now /_calls/river/send_again"
 
-const only_for_wardens = "/_calls/call_outs/* /_calls/reports/add /_calls/river/strike_out /_calls/duty/go_off /_calls/duty/come_back {recording}"
+const only_for_wardens = "/_calls/call_outs/* /_calls/reports/add /_calls/reports/take_back /_calls/river/strike_out /_calls/duty/go_off /_calls/duty/come_back {recording}"
 
 // This is called for each of two users, on one server. If the test can't make an export work, it
 // prints a line to add here, and a release waits for that.

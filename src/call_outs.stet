@@ -67,7 +67,12 @@ spec fn tells_of(db: State, home: Home, listed: CallOut) -> Bool {
 spec fn shows_what_is_current(db: State, now: Moment, listed: CallOut) -> Bool {
   if listed.entry is some(it) {
     db.threatened_since(listed.level) is some(began)
-      and reports.has_problems(it.reports, db, listed.id, at => at >= began and now - at < 168h)
+      and reports.has_problems(
+        it.reports,
+        db,
+        listed.id,
+        (at, _) => at >= began and now - at < 168h,
+      )
       and it.reports.all(report => report.made_at >= began and now - report.made_at < 168h)
   }
 }

@@ -12,6 +12,7 @@ pub fn after_change(before: State, edit after: State, edit tx: Tx) {
     and after.homes.all_changes(before.homes, (_, _, _) => false)
     and after.people.all_changes(before.people, (_, _, _) => false)
     and after.reports.all_changes(before.reports, (_, _, _) => false)
+    and after.taken_back.all_changes(before.taken_back, (_, _, _) => false)
     and after.owner_promises.all_changes(before.owner_promises, (_, _, _) => false)
     and after.serving.all_changes(before.serving, (_, _, _) => false)
     and after.off_duty_until.all_changes(before.off_duty_until, (_, _, _) => false)
@@ -43,6 +44,7 @@ fn may_change_wait(before: State, after: State, id: Str, home: Home) -> Bool {
   before.is_open(home) != after.is_open(home)
     or not after.readings.all_changes(before.readings, (taken_at, _, _) => taken_at > last_at)
     or not after.reports.all_changes(before.reports, ((home_id, _), _, _) => home_id != id)
+    or not after.taken_back.all_changes(before.taken_back, ((home_id, _), _, _) => home_id != id)
     or before.homes.get(id)?.details.level != home.details.level
     or before.owner_promises.get(id) != after.owner_promises.get(id)
 }

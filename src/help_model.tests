@@ -8,7 +8,7 @@ import ./help_emails { send_any_queued }
 import ./homes
 import ./main { march }
 import ./ring_round
-import ./state { Home, HomeDetails, News, Person, Reading, Report, State }
+import ./state { Home, HomeDetails, News, Person, Reading, Report, Retraction, State }
 import ./key_box
 import ./access
 
@@ -33,6 +33,7 @@ type Step =
   | record(Mark, is_late: Bool)
   | strike_out_latest
   | report(Place, Said)
+  | take_back(Place, is_latest: Bool)
   | see_to(Place, Bool)
   | go_off(Warden, Pause)
   | come_back(Warden)
@@ -66,8 +67,8 @@ fn is_waiting(db: State, id: Text, home: Home, now: Moment) -> Bool {
   from = counts_from(db, home.details.level) else return false
   if db.people.get("ann")?.has_left == true { return false }
   var is_fitted = false, is_coming = false
-  for report in db.reports.all().under(id).values() {
-    if report.made_at < from { continue }
+  for (key, report) in db.reports.all().under(id).to_list() {
+    if report.made_at < from or db.taken_back.has(key) { continue }
     is_coming = report.news is :on_my_way and now - report.made_at < 60m
     if report.news is not :on_my_way { is_fitted = report.news is :fitted }
   }
@@ -146,6 +147,14 @@ fn apply(edit db: State, edit model: Model, step: Step, now: Moment) {
 
       db.reports.insert((place.name, "{now}"), Report { warden_id: "tom", made_at: now, news })
     }
+    :take_back(place, is_latest) => {
+      standing = db.reports.all()
+        .under(place.name)
+        .to_list()
+        .filter(((key, it)) => now - it.made_at < 60m and not db.taken_back.has(key))
+      (key, report) = (if is_latest { standing.last() } else { standing.first() }) else return
+      db.taken_back.insert(key, Retraction { owner_id: "ann", made_at: report.made_at })
+    }
     :see_to(place, true) => db.owner_promises.put(place.name, now)
     :see_to(place, false) => db.owner_promises.remove(place.name)
     :go_off(warden, pause) => db.off_duty_until.put(warden.name, now + 1m * pause.minutes)
@@ -218,6 +227,19 @@ test "homes need help, and people are told, just as a minute-by-minute model say
   steps: List<Step>,
 ) {
   play_steps(steps)
+}
+
+test "the same goes for any two reports, of which either is taken back" {
+  (first, second) =
+    (each(Said.on_my_way, :fitted, :problem), each(Said.on_my_way, :fitted, :problem))
+  play_steps([
+    :report(:mill, first),
+    :report(:mill, second),
+    :pause(each(Pause.short, :half), false),
+    :take_back(:mill, each(false, true)),
+    :pause(:hour, false),
+    :pause(:half, false),
+  ])
 }
 
 test "a need that ends and begins again while the server is stopped is a new one" {

@@ -17,6 +17,7 @@ pub data ListedHome {
   needs_help: Bool,
   is_seeing_to_it: Bool,
   reports: List<ListedReport>,
+  has_reports: Bool,  // even if they've all been taken back
 }
 
 // This keeps one account from flooding the wardens' lists.
@@ -33,9 +34,14 @@ export query mine(user: User, db: State, now: Now) -> List<ListedHome> {
     listed.home.needs_new_code == db.has_viewed_code(listed.home.id)
   }
 
-  // Later reports never hide a problem of the last 30 days.
+  // Later reports never hide a problem of the last 30 days, unless its warden has taken it back.
   claim succeeds and every listed in result {
-    reports.has_problems(listed.reports, db, listed.home.id, made_at => now - made_at < 720h)
+    reports.has_problems(
+      listed.reports,
+      db,
+      listed.home.id,
+      (made_at, is_taken_back) => now - made_at < 720h and not is_taken_back,
+    )
   }
 
   claim succeeds and every listed in result {
@@ -48,7 +54,8 @@ export query mine(user: User, db: State, now: Now) -> List<ListedHome> {
     danger: db.danger(home.details.level),
     needs_help: db.needs_help(id, home, now),
     is_seeing_to_it: db.is_owner_seeing_to(id, home),
-    reports: reports.latest(db, id, now),
+    reports: reports.latest(db, id, now).filter(it => not it.is_taken_back),
+    has_reports: db.reports.all().under(id).limit(1).count() > 0,
   })
 }
 

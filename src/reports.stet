@@ -4,9 +4,15 @@ import ./access
 import ./emails
 import ./outbox
 import ./roles
-import ./state { News, Report, State }
+import ./state { News, Report, Retraction, State }
 
-pub data ListedReport { key id: Text, warden: Text, made_at: Moment, news: News }
+pub data ListedReport {
+  key id: Text,
+  warden: Text,
+  made_at: Moment,
+  news: News,
+  is_taken_back: Bool,
+}
 
 export mutation add(edit db: State, edit tx: Tx, home_id: Text, news: News) {
   // The rules would be kept by refusing every report, so this says when one is taken.
@@ -29,6 +35,15 @@ export mutation add(edit db: State, edit tx: Tx, home_id: Text, news: News) {
   }
 }
 
+export mutation take_back(edit db: State, edit tx: Tx, home_id: Text, id: Text) {
+  home = access.writer(tx).threatened_home(db, home_id)
+  report = access.writer(tx).report_to_take_back(db, home_id, id, tx.now)
+  db.taken_back.insert((home_id, id), Retraction {
+    owner_id: home.owner_id,
+    made_at: report.made_at,
+  })
+}
+
 // Gives the latest first.
 export query of_home(user: User, db: State, home_id: Text) -> List<ListedReport> {
   // Only its owner gets the list, which has each of that home's reports and no others.
@@ -45,41 +60,46 @@ export query of_home(user: User, db: State, home_id: Text) -> List<ListedReport>
 spec fn has_all(listed: [ListedReport], db: State, home_id: Str) -> Bool {
   every id: Text {
     if db.reports.row((home_id, id)) is some(it) {
-      listed.any(shown => tells_of(db, id, it, shown))
+      listed.any(shown => tells_of(db, home_id, id, it, shown))
     }
   }
 }
 
 // Whether the list has each of that home's problems that was reported at a time that counts.
+// `counts` is also told whether it's been taken back.
 pub spec fn has_problems(
   listed: [ListedReport],
   db: State,
   home_id: Str,
-  counts: fn(Moment) -> Bool,
+  counts: fn(Moment, Bool) -> Bool,
 ) -> Bool {
   every id: Text {
-    if db.reports.row((home_id, id)) is some(it) and it.news is :problem(_) and counts(it.made_at) {
-      listed.any(shown => tells_of(db, id, it, shown))
+    if db.reports.row((home_id, id)) is some(it)
+        and it.news is :problem(_)
+        and counts(it.made_at, db.taken_back.has((home_id, id))) {
+      listed.any(shown => tells_of(db, home_id, id, it, shown))
     }
   }
 }
 
-spec fn tells_of(db: State, id: Str, report: Report, listed: ListedReport) -> Bool {
+spec fn tells_of(db: State, home_id: Str, id: Str, report: Report, listed: ListedReport) -> Bool {
   listed.id == id
     and (listed.made_at, listed.news) == (report.made_at, report.news)
     and listed.warden == db.name_of(report.warden_id)
+    and listed.is_taken_back == db.taken_back.has((home_id, id))
 }
 
 const always_listed = 6
 const problems_last_for = 720h
 
-// The latest few reports, and any other recent problem, with the latest first. Check that the
-// caller may see this home before calling it.
+// The latest few reports that stand, and any other recent problem even if it's been taken back,
+// with the latest first. Check that the caller may see this home before calling it.
 pub fn latest(db: State, home_id: Str, now: Moment) -> List<ListedReport> {
-  claim has_problems(result, db, home_id, made_at => now - made_at < 720h)
+  claim has_problems(result, db, home_id, (made_at, _) => now - made_at < 720h)
 
   every_report = all(db, home_id)
-  newest = every_report[..min(always_listed, every_report.size)]
+  standing = every_report.filter(report => not report.is_taken_back)
+  newest = standing[..min(always_listed, standing.size)]
   every_report.filter(report => newest.has(report) or is_recent_problem(report, now))
 }
 
@@ -96,5 +116,6 @@ fn all(db: State, home_id: Str) -> List<ListedReport> {
     warden: db.name_of(report.warden_id),
     made_at: report.made_at,
     news: report.news,
+    is_taken_back: db.taken_back.has((home_id, id)),
   })
 }

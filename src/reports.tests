@@ -14,7 +14,7 @@ import ./state { Home, Reading }
 
 with scenarios, test_tabs
 
-fn reports_shown(tab: BrowserTab) -> List<Text> {
+pub fn reports_shown(tab: BrowserTab) -> List<Text> {
   wait(15s)
   tab.texts(css(".reports p"))
 }
@@ -175,7 +175,7 @@ test "only a chosen warden can report, and only while the home is threatened" {
 
 // ## A plain model of which reports are shown
 // This needs no server. Each step goes back by whole days, so reports often tie with a limit, and a
-// neighbour has a problem beside each of them.
+// neighbour has a problem beside each of them. One of each pair is taken back.
 type Days = Int where 0 <= it <= 7
 
 fn flooded_village(began: Moment) -> State {
@@ -193,22 +193,28 @@ fn flooded_village(began: Moment) -> State {
 }
 
 test "the latest six reports and each recent problem are shown once, with the latest first" (
-  steps: List<(News, Days)>,
+  steps: List<(News, Days, Bool)>,
   threat_age: Days,
 ) {
   tom = saved_state.fake_tx("tom", march(1, "09:00"), roles.Role.warden.rank())
   now = tom.now
   began = now - 24h * threat_age * 2
   var db = flooded_village(began), made_at: Moment = now
-  var for_owner = List<Text>(), for_warden = List<Text>()
-  for i, (news, days_earlier) in steps {
+  var for_owner = List<Text>(), for_warden = List<Text>(), standing = 0
+  for i, (news, days_earlier, is_taken_back) in steps {
     made_at -= 24h * (if days_earlier > 3 { days_earlier } else { 0 })
     (id, age) = ((steps.size - i).zero_pad(4), now - made_at)
     db.reports.insert(("mill", id), Report { warden_id: "tom", made_at, news })
     db.reports.insert(("mills", id), Report { warden_id: "tom", made_at, news: :problem("Theirs") })
-    is_problem = news is :problem(_)
-    if i < 6 or (is_problem and age < 24h * 30) { for_owner.push(id) }
-    if (i < 6 or is_problem) and age < 24h * 7 and made_at >= began { for_warden.push(id) }
+    db.taken_back.insert((if is_taken_back { "mill" } else { "mills" }, id), Retraction {
+      owner_id: "ann",
+      made_at,
+    })
+
+    if not is_taken_back { standing += 1 }
+    (is_problem, is_latest) = (news is :problem(_), not is_taken_back and standing <= 6)
+    if is_latest or (is_problem and age < 24h * 30 and not is_taken_back) { for_owner.push(id) }
+    if (is_latest or is_problem) and age < 24h * 7 and made_at >= began { for_warden.push(id) }
   }
 
   expect homes.mine(backend.fake_user("ann"), db, now)[0].reports.map(it => it.id) == for_owner

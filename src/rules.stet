@@ -26,6 +26,7 @@ pub State is saved_state.Stored {
       key_boxes: _,
       viewings,
       reports: _,
+      taken_back: _,
       owner_promises: _,
       waits,
       needs: _,
@@ -101,6 +102,12 @@ pub State is saved_state.Stored {
       reports_are_kept(before, after),
     )
     proved require kept_news
+
+    kept_retractions = tx.keeps_rule(
+      "only its warden takes back a report, for good, within the hour and while they could report",
+      retractions_are_by_reporters(before, after, tx),
+    )
+    proved require kept_retractions
 
     kept_duty = tx.keeps_rule(
       "nobody takes someone else off duty, or puts them back on",
@@ -260,6 +267,18 @@ fn reports_are_kept(before: State, after: State) -> Bool {
   after.reports.all_changes(before.reports, ((home_id, _), old_report, new_report) => {
     old_report is none or (new_report is none and not after.homes.has(home_id))
   })
+}
+
+fn retractions_are_by_reporters(before: State, after: State, tx: saved_state.Tx) -> Bool {
+  after.taken_back.all_old_rows(before.taken_back, _ => false)
+    and after.taken_back.all_changes(before.taken_back, (key, _, retraction) => {
+      report = before.reports.get(key) else return false
+      home = before.homes.get(key.0) else return false
+      may_go_in(before, tx, home)
+        and report.warden_id == tx.user_id
+        and tx.now - report.made_at < 1h
+        and retraction == Retraction { owner_id: home.owner_id, made_at: report.made_at }
+    })
 }
 
 fn promises_are_by_owners(before: State, after: State, tx: saved_state.Tx) -> Bool {

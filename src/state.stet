@@ -86,6 +86,10 @@ pub Viewing is store.Row {
 pub type News = on_my_way | fitted | problem(Problem)
 pub data Report { warden_id: Text, made_at: Moment, news: News }
 
+// A report that's been taken back, with its home's owner and when it was made. This outlasts the
+// home, since the email about that report may still be waiting to go.
+pub data Retraction { owner_id: Text, made_at: Moment }
+
 // One time that a home needs help, with those who have been emailed about it.
 pub data Need { began: Moment, told_ids: List<Text> = [] }
 
@@ -107,10 +111,11 @@ pub type State {
   pub readings: store.Table<Moment, Reading> = store.Table(),
   pub struck_readings: store.Table<Text, StruckReading> = store.Table(),  // by the reading's id
 
-  pub homes: store.Table<Text, Home> = store.Table(),                // by id
-  pub key_boxes: store.Table<Text, KeyBox> = store.Table(),          // by the home's id
+  pub homes: store.Table<Text, Home> = store.Table(),  // by id
+  pub key_boxes: store.Table<Text, KeyBox> = store.Table(),  // by the home's id
   pub viewings: store.Table<(Text, Text), Viewing> = store.Table(),  // by the home's owner, and id
-  pub reports: store.Table<(Text, Text), Report> = store.Table(),    // by the home's id, and id
+  pub reports: store.Table<(Text, Text), Report> = store.Table(),  // by the home's id, and id
+  pub taken_back: store.Table<(Text, Text), Retraction> = store.Table(),  // by the report's key
 
   // When its owner last said "I'll see to it myself", unless they've taken that back.
   pub owner_promises: store.Table<Text, Moment> = store.Table(),  // by the home's id

@@ -258,6 +258,31 @@ test "a report is never changed, and is only removed with its home" {
   })
 }
 
+fn may_take_back(before: State, person_id: Str, home_id: Str, retraction: Retraction) -> Bool {
+  is_allowed_in(before, person_id, db => db.taken_back.put((home_id, "1"), retraction))
+}
+
+test "only its warden takes back a report, within the hour and while they could report" {
+  (who, reporter) = (each("ann", "bo", "tom", "una", "cat"), each("bo", "tom", "una"))
+  (home_id, owner_id) = each(("mill", "ann"), ("hill", "ann"), ("sold", "di"))
+  made_at = each(eleven, eleven + 1ms)
+  var before = village()
+  before.reports.insert((home_id, "1"), Report { warden_id: reporter, made_at, news: :fitted })
+  expect may_take_back(before, who, home_id, Retraction { owner_id, made_at })
+    == (who == "tom" and reporter == "tom" and home_id == "mill" and made_at > eleven)
+}
+
+test "what's taken back is a real report, and stays taken back" {
+  var before = village()
+  true_one = Retraction { owner_id: "ann", made_at: now }
+  expect not may_take_back(before, "tom", "mill", true_one)
+  before.reports.insert(("mill", "1"), Report { warden_id: "tom", made_at: now, news: :fitted })
+  expect not may_take_back(before, "tom", "mill", Retraction { ..true_one, owner_id: "di" })
+  expect not may_take_back(before, "tom", "mill", Retraction { ..true_one, made_at: eleven })
+  before.taken_back.insert(("mill", "1"), true_one)
+  expect not is_allowed_in(before, each("ann", "tom"), db => db.taken_back.remove(("mill", "1")))
+}
+
 test "a reading that's typed in late counts from when it was taken" {
   var db = village()
   db.readings.insert(march(1, "11:40"), reading_by("tom", 1.50))

@@ -70,7 +70,11 @@ spec fn State.is_waiting(self, home_id: Str, home: Home, now: Moment) -> Bool {
   @is_open(home)
     and @flood_began(home.details.level) is some(began)
     and waiting.is_waiting(
-      @reports.all().under(home_id).values().filter(it => it.made_at >= began),
+      @reports.all()
+        .under(home_id)
+        .to_list()
+        .filter(((key, it)) => it.made_at >= began and not @taken_back.has(key))
+        .map(((_, it)) => it),
       @owner_promises.row(home_id) is some(said_at) and said_at >= began,
       now,
     )
@@ -79,6 +83,10 @@ spec fn State.is_waiting(self, home_id: Str, home: Home, now: Moment) -> Bool {
 fn State.waits_from(self, home_id: Str, home: Home, now: Moment) -> Moment? {
   if not @is_open(home) { return none }
   began = @flood_began(home.details.level) else panic("the home is threatened")
-  counted = @reports.all().under(home_id).values().filter(it => it.made_at >= began)
+  counted = @reports.all()
+    .under(home_id)
+    .to_list()
+    .filter(((key, it)) => it.made_at >= began and not @taken_back.has(key))
+    .map(((_, it)) => it)
   waiting.waits_from(counted, @has_promise_since(home_id, began), now)
 }

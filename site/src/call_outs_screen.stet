@@ -73,12 +73,11 @@ view ThreatenedHome(home: CallOut, entry: Entry) {
       <p class="alert success">"{home.owner} is seeing to it themselves."</p>
     }
     if not entry.directions.is_blank() { <p class="directions">{entry.directions}</p> }
-    <div class="progress">
-      if entry.reports.is_empty() {
+    <div class="progress stack">
+      if entry.reports.all(report => report.is_taken_back) {
         <p class="muted">"Nobody has reported going yet."</p>
-      } else {
-        <ReportList reports={entry.reports}/>
       }
+      if not entry.reports.is_empty() { <ReportList reports={entry.reports}/> }
     </div>
 
     // The key hides a code that's on the screen if its owner saves another.

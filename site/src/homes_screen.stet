@@ -61,10 +61,12 @@ view HomeCard(listed: ListedHome, serving: List<Warden>) {
     }
     <Facts home={@home} chosen={@chosen}/>
     <HomeButtons home={@home} is_change_due={@home.needs_new_code and not @is_threatened}/>
-    if not listed.reports.is_empty() {
+    if listed.has_reports {
       <div class="progress stack">
-        <h3>"Latest from your wardens"</h3>
-        <ReportList reports={listed.reports}/>
+        if not listed.reports.is_empty() {
+          <h3>"Latest from your wardens"</h3>
+          <ReportList reports={listed.reports}/>
+        }
         <p>
           <a href="/homes/{@home.id}/reports" aria-label="All reports on {@home.details.address}">
             "All reports"

@@ -11,12 +11,18 @@ pub view ReportList(reports: List<ListedReport>) {
     for report in reports {
       <li>
         match report.news {
+          _ if report.is_taken_back => <Icon name={icons.undo_2} class="muted"/>
           :on_my_way => <Icon name={icons.footprints} class="muted"/>
           :fitted => <Icon name={icons.shield_check} class="success"/>
           :problem(_) => <Icon name={icons.triangle_alert} class="danger"/>
         }
         <div>
-          <p>{wording(report)}</p> <small class="muted">{date_and_time(report.made_at)}</small>
+          if report.is_taken_back {
+            <p><b>"Taken back:"</b> " " <s class="muted">{wording(report)}</s></p>
+          } else {
+            <p>{wording(report)}</p>
+          }
+          <small class="muted">{date_and_time(report.made_at)}</small>
         </div>
       </li>
     }

@@ -1,0 +1,209 @@
+// Taking back a report that was tapped by mistake.
+import test_tabs
+import server/scenarios { checkpoint, kill, start, wait }
+import ./account { signed_in }
+import ./call_outs { Village, ask_for_code, village_with_una }
+import ./help { at, expect_need_from, needing_help, report_at }
+import ./help_emails { help_sent }
+import ./homes { change_home }
+import ./main { play, play_on, run_until, wait_until }
+import ./people { invited, warden }
+import ./reports { reports_shown }
+import ./river { read_gauge_at }
+import ./state { News }
+
+with scenarios, test_tabs
+
+// Mill Cottage trusts Tom and Una, who records 2.10 m at 10:00.
+fn flood() -> Village {
+  (it, _) = village_with_una()
+  read_gauge_at("una", 2.10, at("10:00"))
+  it
+}
+
+// Returns the report's id.
+fn report(name: Str, home_id: Text, news: News, clock: Str) -> Text {
+  report_at(name, home_id, news, at(clock))
+  copy signed_in("ann").send(Server.reports.of_home(home_id))[0].id
+}
+
+const done = "Done."
+
+// Returns `done`, or else the refusal.
+fn take_back(name: Str, home_id: Text, id: Text, time: Moment) -> Text {
+  run_until(time)
+
+  // A client's own keys repeat from scene to scene, and the saved data below remembers some.
+  caller = signed_in(name).with_header("idempotency-key", "try-{Clock.now().ms()}")
+  caller.send(Server.reports.take_back(home_id, id)) catch e { return e.message }
+  done
+}
+
+const nobody = "Nobody has reported going yet."
+
+// What a screen says of the reports.
+fn shown(name: Str, address: Str) -> List<Text> {
+  tab = signed_in(name).open_tab(address)
+  lines: List<Text> = if tab.is_visible(nobody) { [nobody] } else { [] }
+  listed = lines + reports_shown(tab)
+  tab.close()
+  listed
+}
+
+test "a report that's taken back leaves the screens, and the home's wait begins then" {
+  is_restarted = each(false, true)
+  play(() => {
+    Village { tom, mill, .. } = flood()
+    id = report("tom", mill, :fitted, "10:10")
+    expect take_back("tom", mill, id, at("10:15")) == done
+    expect shown("tom", "/call-outs") == [nobody] and shown("una", "/call-outs") == [nobody]
+    expect shown("ann", "/homes").is_empty()
+    wait_until(at("10:20"))
+    if is_restarted {
+      kill()
+      start([])
+    }
+
+    expect_need_from(at("10:45"))
+    expect ask_for_code(tom, mill) == "4821"
+  })
+}
+
+test "its owner can still open a home's only report, which says that it was taken back" {
+  play(() => {
+    Village { ann, mill, .. } = flood()
+    tab = ann.open_tab("/homes")
+    expect not tab.is_visible("All reports")
+    expect take_back("tom", mill, report("tom", mill, :fitted, "10:01"), at("10:02")) == done
+    expect reports_shown(tab).is_empty()
+    tab.click("All reports on Mill Cottage")
+    expect reports_shown(tab) == ["Taken back: tom fitted the barriers"]
+  })
+}
+
+const too_late = "A report can only be taken back within an hour. Make a new one instead."
+const not_trusted = "That home isn't on your list. Its owner may have changed their wardens."
+
+test "only its warden can take back a report, and only once" {
+  play(() => {
+    _ = (warden("vic"), invited("cat", :coordinator))
+    Village { mill, .. } = flood()
+    id = report("tom", mill, :fitted, "10:10")
+    expect ["una", "ann", "vic", "cat"].map(name => take_back(name, mill, id, at("10:11"))) == [
+      "Only the warden who made a report can take it back.",
+      "Only a flood warden can do that.",
+      not_trusted,
+      not_trusted,
+    ]
+
+    expect take_back("tom", mill, "no such report", at("10:12")) == "There's no such report."
+    expect take_back("tom", mill, id, at("11:09")) == done
+    wait(10s)
+    since = checkpoint()
+    expect take_back("tom", mill, id, at("11:09")) == "That report has already been taken back."
+    run_until(at("11:30"))
+    expect since.outgoing_calls("MAIL").is_empty()
+    expect_need_from(at("11:39"))
+  })
+}
+
+test "a report that's an hour old can't be taken back" {
+  play(() => {
+    Village { mill, .. } = flood()
+    id = report("tom", mill, :fitted, "10:10")
+    expect take_back("tom", mill, id, at("11:10") + 1s) == too_late
+    expect shown("una", "/call-outs") == ["tom fitted the barriers"]
+  })
+}
+
+test "a warden who was on their way before the slip still has their hour" {
+  play(() => {
+    Village { mill, .. } = flood()
+    _ = report("una", mill, :on_my_way, "10:05")
+    expect take_back("tom", mill, report("tom", mill, :fitted, "10:10"), at("10:20")) == done
+    expect shown("tom", "/call-outs") == ["una set off"]
+    expect_need_from(at("11:35"))
+  })
+}
+
+test "barriers that another warden fitted still count" {
+  play(() => {
+    Village { mill, .. } = flood()
+    since = checkpoint()
+    id = report("tom", mill, :fitted, "10:10")
+    _ = report("una", mill, :fitted, "10:12")
+    expect take_back("tom", mill, id, at("10:20")) == done
+    expect shown("tom", "/call-outs") == ["una fitted the barriers"]
+    wait_until(at("23:59"))
+    expect ["ann", "tom", "una"].all(name => help_sent(name, since).is_empty())
+  })
+}
+
+test "a warden can take back setting off, and set off again, and the owner hears of neither" {
+  play(() => {
+    Village { mill, .. } = flood()
+    wait(10s)
+    since = checkpoint()
+    expect take_back("tom", mill, report("tom", mill, :on_my_way, "10:10"), at("10:20")) == done
+    run_until(at("10:45"))
+    expect since.outgoing_calls("MAIL").is_empty()
+    expect_need_from(at("10:50"))
+    _ = report("tom", mill, :on_my_way, "10:55")
+    expect needing_help("ann", at("10:55")).is_empty()
+  })
+}
+
+test "a warden who's been unticked can't take back their report" {
+  play(() => {
+    Village { ann, tom_id, mill, .. } = flood()
+    id = report("tom", mill, :fitted, "10:10")
+    wait_until(at("10:15"))
+    change_home(ann, mill, home => home.warden_ids.retain(it => it != tom_id))
+    expect take_back("tom", mill, id, at("10:30")) == not_trusted
+  })
+}
+
+test "a report can't be taken back once its home has locked" {
+  play(() => {
+    Village { mill, .. } = flood()
+    id = report("tom", mill, :fitted, "10:10")
+    read_gauge_at("una", 1.80, at("10:20"))
+    read_gauge_at("una", 1.70, at("10:25"))
+    expect take_back("tom", mill, id, at("10:30"))
+      == "The river doesn't threaten that home now, so it's locked."
+  })
+}
+
+test "a problem that's taken back stays on the call-out, marked, and the wait carries on" {
+  play(() => {
+    Village { mill, .. } = flood()
+    id = report("tom", mill, :problem("It leaks"), "10:10")
+    expect take_back("tom", mill, id, at("10:20")) == done
+    expect shown("una", "/call-outs") == [nobody, "Taken back: tom had a problem: It leaks"]
+    expect shown("ann", "/homes").is_empty()
+    expect_need_from(at("10:30"))
+  })
+}
+
+// The board wrote these files before a report could be taken back, in a scene that began as
+// `flood` does. Mail went down at 10:05. Tom then fitted the barriers at Mill Cottage at 10:10, and
+// at Ann's Barn at 10:11, so both of those emails are still to be sent.
+const report_data: [(Str, [u8])] = embed "../test/report_data/"
+
+// Returns the ids of Mill Cottage and its report.
+fn upgrade() -> (Text, Text) {
+  wait_until(at("10:20"))
+  start([])
+  mill = copy signed_in("ann").send(Server.homes.mine())[0]
+  (mill.home.id, mill.reports[0].id)
+}
+
+test "a report that the previous release saved still stands, and can be taken back" {
+  play_on(report_data, autostart: false, () => {
+    (mill, id) = upgrade()
+    expect shown("una", "/call-outs") == ["tom fitted the barriers"]
+    expect scenarios.stored_rows("waits").is_empty()
+    expect take_back("tom", mill, id, at("10:30")) == done
+    expect_need_from(at("11:00"))
+  })
+}
