@@ -4,7 +4,7 @@ import server/saved_state { Tx }
 import ../share/village_time
 import ./emails
 import ./outbox { Email, Premise, Standing }
-import ./state { Home, State }
+import ./state { Home, Retraction, State }
 import ./threat
 import ./wardens
 
@@ -46,7 +46,15 @@ pub fn is_true(db: State, to: Member, premise: Premise, now: Moment) -> Bool {
     :needs_reading => is_asked_for_reading(db, to, now)
     :home_is(id, standing) =>
       db.homes.get(id) is some(home) and standing_of(db, id, home) == standing
+    :report_stands(home_id, id) => not db.taken_back.has((home_id, id))
   }
+}
+
+// An earlier release queued a report's email with no premise, at the moment of that report.
+pub fn is_old_email_taken_back(db: State, email: Email, queued_at: Moment) -> Bool {
+  email.only_while is none
+    and email.subject is "Your barriers are up" | "A warden had a problem"
+    and db.taken_back.all().values().has(Retraction { owner_id: email.to_id, made_at: queued_at })
 }
 
 // It asks this too, since wardens may have come or gone while the email waited.

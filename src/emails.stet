@@ -3,7 +3,7 @@
 import ../share/levels { metres }
 import ../share/village_time { day_and_time }
 import ./outbox { Email, Standing }
-import ./state { Home, News }
+import ./state { Home, News, Report }
 
 pub fn call_out(warden_id: Str, homes: Int) -> Email {
   Email {
@@ -79,6 +79,21 @@ pub fn reported(home: Home, warden: Str, news: News) -> Email? {
     :fitted => to_owner(home, "Your barriers are up", "{warden} fitted the barriers at {address}.")
     :problem(_) => to_owner(home, "A warden had a problem", "{warden} had a problem at {address}.")
   }
+}
+
+// This says when the report was made, since it may arrive after the email about a fresh one.
+pub fn taken_back(home: Home, warden: Str, report: Report) -> Email? {
+  kind = match report.news {
+    :on_my_way => return none
+    :fitted => "Barriers fitted"
+    :problem(_) => "Problem"
+  }
+
+  to_owner(
+    home,
+    "A warden took back a report",
+    "{warden} took back \"{kind}\" at {home.details.address}. That report was made on {day_and_time(report.made_at)}, and no longer counts. The flood board has any that still stand.",
+  )
 }
 
 fn locked(home: Home) -> Email {

@@ -18,7 +18,12 @@ pub type Standing = open | locked_and_unseen | locked_but_seen
 pub Standing is Json
 
 // What an email says of how things stand. It may wait for hours, and be overtaken by a later one.
-pub type Premise = has_call_outs | home_is(home_id: Text, standing: Standing) | needs_reading
+pub type Premise =
+  | has_call_outs
+  | home_is(home_id: Text, standing: Standing)
+  | needs_reading
+  | report_stands(home_id: Text, id: Text)
+
 pub Premise is Json
 
 pub data Email {
@@ -57,6 +62,7 @@ fn send(mailer: Mailer, site_url: Href, job: jobs.Job<Email>) {
   if member.disabled { return }
   (db, now) = (database.state(), Clock.now())
   if only_while is some(it) and not alerts.is_true(db, member, it, now) { return }
+  if alerts.is_old_email_taken_back(db, job.value, job.added_at) { return }
   text = alerts.text_to_send(db, job.value, now)
   letter = Letter { subject, text, screens: [screen], key: job.idempotency_key }
   deliver(mailer, site_url, member, letter, job.added_at)

@@ -2,7 +2,7 @@
 import server/backend { Tx, User }
 import ./access
 import ./emails
-import ./outbox
+import ./outbox { Email }
 import ./roles
 import ./state { News, Report, Retraction, State }
 
@@ -29,9 +29,10 @@ export mutation add(edit db: State, edit tx: Tx, home_id: Text, news: News) {
   }
 
   home = access.writer(tx).threatened_home(db, home_id)
-  db.reports.insert((home_id, tx.new_id()), Report { warden_id: tx.user_id, made_at: tx.now, news })
+  id = tx.new_id()
+  db.reports.insert((home_id, id), Report { warden_id: tx.user_id, made_at: tx.now, news })
   if emails.reported(home, db.name_of(tx.user_id), news) is some(email) {
-    outbox.add(edit tx, email)
+    outbox.add(edit tx, Email { ..email, only_while: :report_stands(home_id, id) })
   }
 }
 
@@ -42,6 +43,10 @@ export mutation take_back(edit db: State, edit tx: Tx, home_id: Text, id: Text) 
     owner_id: home.owner_id,
     made_at: report.made_at,
   })
+
+  if emails.taken_back(home, db.name_of(tx.user_id), report) is some(email) {
+    outbox.add(edit tx, email)
+  }
 }
 
 // Gives the latest first.

@@ -1,7 +1,10 @@
 // Taking back a report that was tapped by mistake.
+import calls { Seen }
+import tasks
 import test_tabs
 import server/scenarios { checkpoint, kill, start, wait }
 import ./account { signed_in }
+import ./alerts { inbox, inbox_without_help }
 import ./call_outs { Village, ask_for_code, village_with_una }
 import ./help { at, expect_need_from, needing_help, report_at }
 import ./help_emails { help_sent }
@@ -185,6 +188,101 @@ test "a problem that's taken back stays on the call-out, marked, and the wait ca
   })
 }
 
+const barriers_up = "tom fitted the barriers at Mill Cottage."
+const took_back = `tom took back "Barriers fitted" at Mill Cottage`
+
+test "an owner who was emailed a report is emailed once that it was taken back" {
+  (news, first, second) = each(
+    (News.fitted, barriers_up, took_back),
+    (
+      News.problem("It leaks"),
+      "tom had a problem at Mill Cottage.",
+      `tom took back "Problem" at Mill Cottage`,
+    ),
+  )
+
+  play(() => {
+    Village { mill, .. } = flood()
+    wait(10s)
+    since = checkpoint()
+    expect take_back("tom", mill, report("tom", mill, news, "10:10"), at("10:15")) == done
+    expect inbox("ann", since) == [first, second] and since.outgoing_calls("MAIL").size == 2
+    expect since.outgoing_calls("MAIL")[1].body.contains("made on Mon 1 Mar, 10:10,")
+  })
+}
+
+test "after mail has been down, only the reports that stand are emailed, even if the home has gone" {
+  (is_made_afresh, is_removed) = (each(false, true), each(false, true))
+  play(() => {
+    Village { ann, mill, .. } = flood()
+    wait_until(at("10:05"))
+    scenarios.set_peer("smtp", :down)
+    since = checkpoint()
+    expect take_back("tom", mill, report("tom", mill, :fitted, "10:10"), at("10:15")) == done
+    if is_made_afresh { _ = report("tom", mill, :fitted, "10:20") }
+    if is_removed {
+      ann.send(Server.homes.remove(Seen.of(ann.send(Server.homes.one(mill)))))
+    }
+
+    run_until(at("10:30"))
+    scenarios.set_peer("smtp", :ok)
+    wait(2h)
+    expected: List<Text> = if is_made_afresh { [barriers_up, took_back] } else { [took_back] }
+    expect inbox_without_help("ann", since).sorted() == expected
+  })
+}
+
+test "a report's email that's being sent slowly isn't overtaken" {
+  play(() => {
+    Village { mill, .. } = flood()
+    wait(10s)
+    scenarios.set_peer("smtp", :slow(20s))
+    since = checkpoint()
+    id = report("tom", mill, :fitted, "10:10")
+    wait(1s)
+    scenarios.set_peer("smtp", :ok)
+    expect take_back("tom", mill, id, Clock.now()) == done
+    wait(5m)
+    expect inbox("ann", since) == [barriers_up, took_back]
+  })
+}
+
+test "two tries at once take a report back once, and leave another warden's alone" {
+  play(() => {
+    Village { tom, mill, .. } = flood()
+    (id, una) = (report("tom", mill, :fitted, "10:10"), signed_in("una"))
+    wait(10s)
+    since = checkpoint()
+    statuses = simulate(only: [], () => tasks.map_index(3, i => match i {
+      0 => una.post_call(Server.reports.add(mill, :on_my_way)).status()
+      else => tom.post_call(Server.reports.take_back(mill, id)).status()
+    }))
+
+    expect statuses[0] == 200 and statuses[1..].sorted() == [200, 400]
+    expect inbox("ann", since) == [took_back]
+    expect_need_from(at("11:40") + 10s)
+  })
+}
+
+test "after a crash, a report either stands, or its owner is told and the home is chased" {
+  set_time_limit(2m)
+  play(() => {
+    Village { ann, tom, mill, .. } = flood()
+    id = report("tom", mill, :fitted, "10:10")
+    wait(10s)
+    since = checkpoint()
+    simulate(only: [:crash, :power_loss], () => {
+      _ = tom.post_call(Server.reports.take_back(mill, id))
+      wait(1s)
+    })
+
+    wait(40m)
+    is_taken_back = ann.send(Server.reports.of_home(mill))[0].is_taken_back
+    expect inbox("ann", since).has(took_back) == is_taken_back
+    expect ann.send(Server.homes.mine())[0].needs_help == is_taken_back
+  })
+}
+
 // The board wrote these files before a report could be taken back, in a scene that began as
 // `flood` does. Mail went down at 10:05. Tom then fitted the barriers at Mill Cottage at 10:10, and
 // at Ann's Barn at 10:11, so both of those emails are still to be sent.
@@ -205,5 +303,18 @@ test "a report that the previous release saved still stands, and can be taken ba
     expect scenarios.stored_rows("waits").is_empty()
     expect take_back("tom", mill, id, at("10:30")) == done
     expect_need_from(at("11:00"))
+  })
+}
+
+test "an email that the previous release queued is dropped if its report is taken back" {
+  play_on(report_data, autostart: false, () => {
+    scenarios.set_peer("smtp", :down)
+    (mill, id) = upgrade()
+    since = checkpoint()
+    expect take_back("tom", mill, id, at("10:30")) == done
+    scenarios.set_peer("smtp", :ok)
+    wait(2h)
+    expect inbox_without_help("ann", since).sorted()
+      == ["tom fitted the barriers at The Barn.", took_back]
   })
 }
