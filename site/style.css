@@ -24,6 +24,10 @@
 .phone { font-weight: 400; white-space: nowrap }
 .code { font-family: ui-monospace, monospace; letter-spacing: .15em }
 
+/* A dialog may name a long address, and be answered with wet hands. */
+dialog { overflow-wrap: anywhere }
+dialog button { min-height: 2.75rem }
+
 /* The readings stay a table on a phone, so they're packed in tightly there. */
 .struck { text-decoration: line-through; color: var(--muted-foreground) }
 .readings .wrap { min-width: 0 }

@@ -101,9 +101,13 @@ pub fn Caller.threatened_home(self, db: State, id: Str) -> Home {
 }
 
 // ## A warden's own reports
-// Get the home from `threatened_home` first, since they have to be able to report on it still.
+// First check that they could still report on the home.
 
 const time_to_take_back = 1h
+
+pub fn Caller.may_take_back(self, db: State, key: (Text, Text), report: Report, now: Moment) -> Bool {
+  report.warden_id == @id and now - report.made_at < time_to_take_back and not db.taken_back.has(key)
+}
 
 pub fn Caller.report_to_take_back(self, db: State, home_id: Str, id: Str, now: Moment) -> Report {
   report = db.reports.get((home_id, id)) else fail calls.not_found("There's no such report.")

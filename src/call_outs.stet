@@ -27,6 +27,9 @@ pub data Entry {
   needs_help: Bool,
   is_owner_seeing_to_it: Bool,
   reports: List<ListedReport>,
+
+  // The caller's own, which may include some that `reports` leaves out.
+  to_take_back: List<ListedReport>,
 }
 
 // Gives them in the order that the river would reach them.
@@ -78,10 +81,10 @@ spec fn shows_what_is_current(db: State, now: Moment, listed: CallOut) -> Bool {
 }
 
 pub fn call_outs_for(caller: access.Caller, db: State, now: Moment) -> List<CallOut> {
-  caller.entrusted_homes(db).map(((id, home)) => call_out(db, id, home, now))
+  caller.entrusted_homes(db).map(((id, home)) => call_out(caller, db, id, home, now))
 }
 
-fn call_out(db: State, id: Str, home: Home, now: Moment) -> CallOut {
+fn call_out(caller: access.Caller, db: State, id: Str, home: Home, now: Moment) -> CallOut {
   claim if succeeds {
     (result.entry is not none) == db.threatens(home.details.level)
   }
@@ -93,13 +96,13 @@ fn call_out(db: State, id: Str, home: Home, now: Moment) -> CallOut {
     owner: db.name_of(home.owner_id),
     level: home.details.level,
     danger,
-    entry: if danger is :clear { none } else { entry(db, id, home, now) },
+    entry: if danger is :clear { none } else { entry(caller, db, id, home, now) },
   }
 }
 
 const reports_last_for = 168h
 
-fn entry(db: State, id: Str, home: Home, now: Moment) -> Entry {
+fn entry(caller: access.Caller, db: State, id: Str, home: Home, now: Moment) -> Entry {
   // Barriers that were fitted for an earlier flood will have been taken down. If the readings
   // stopped, only a report's age tells one flood from the next.
   began = db.threatened_since(home.details.level) else panic("the home is threatened")
@@ -111,6 +114,7 @@ fn entry(db: State, id: Str, home: Home, now: Moment) -> Entry {
     is_owner_seeing_to_it: db.is_owner_seeing_to(id, home),
     reports: reports.latest(db, id, now)
       .filter(it => it.made_at >= began and now - it.made_at < reports_last_for),
+    to_take_back: reports.to_take_back(caller, db, id, now),
   }
 }
 

@@ -116,11 +116,28 @@ fn all(db: State, home_id: Str) -> List<ListedReport> {
   claim has_all(result, db, home_id)
 
   rows = db.reports.all().under(home_id).reversed().to_list()
-  rows.map((((_, id), report)) => ListedReport {
-    id,
+  rows.map(((key, report)) => as_listed(db, key, report))
+}
+
+// Gives the latest first. Check that the caller could report on this home before calling it.
+pub fn to_take_back(
+  caller: access.Caller,
+  db: State,
+  home_id: Str,
+  now: Moment,
+) -> List<ListedReport> {
+  rows = db.reports.all().under(home_id).reversed().to_list()
+  rows
+    .filter(((key, report)) => caller.may_take_back(db, key, report, now))
+    .map(((key, report)) => as_listed(db, key, report))
+}
+
+fn as_listed(db: State, key: (Text, Text), report: Report) -> ListedReport {
+  ListedReport {
+    id: key.1,
     warden: db.name_of(report.warden_id),
     made_at: report.made_at,
     news: report.news,
-    is_taken_back: db.taken_back.has((home_id, id)),
-  })
+    is_taken_back: db.taken_back.has(key),
+  }
 }

@@ -1,7 +1,7 @@
 // Taking back a report that was tapped by mistake.
 import calls { Seen }
 import tasks
-import test_tabs
+import test_tabs { css }
 import server/scenarios { checkpoint, kill, start, wait }
 import ./account { signed_in }
 import ./alerts { inbox, inbox_without_help }
@@ -185,6 +185,106 @@ test "a problem that's taken back stays on the call-out, marked, and the wait ca
     expect shown("una", "/call-outs") == [nobody, "Taken back: tom had a problem: It leaks"]
     expect shown("ann", "/homes").is_empty()
     expect_need_from(at("10:30"))
+  })
+}
+
+const button = `Take back "Barriers fitted" at Mill Cottage`
+
+fn count_offers(name: Str, address: Str) -> Int {
+  tab = signed_in(name).open_tab(address)
+  count = tab.count(css("button", text: "Take back"))
+  tab.close()
+  count
+}
+
+test "a warden is shown the address and confirms, and only that report is taken back" {
+  play(() => {
+    Village { ann, tom, tom_id, mill } = flood()
+    barn = ann.send(Server.homes.add(homes.details("The Barn", 2.00, [tom_id]), "7350"))
+    _ = (report("tom", mill, :on_my_way, "10:01"), report("tom", barn, :fitted, "10:02"))
+    _ = report("tom", mill, :fitted, "10:03")
+    tab = tom.open_tab("/call-outs")
+    tab.click(button)
+    expect tab.is_visible("{button}?")
+    tab.click("Cancel")
+    expect reports_shown(tab)
+      == ["tom fitted the barriers", "tom set off", "tom fitted the barriers"]
+    tab.click(button)
+    tab.click("Take it back")
+    expect reports_shown(tab) == ["tom set off", "tom fitted the barriers"]
+    expect not tab.is_visible(button)
+  })
+}
+
+test "it's offered only to the warden who made the report, and only until that's an hour old" {
+  play(() => {
+    _ = (warden("vic"), invited("cat", :coordinator))
+    Village { tom, mill, .. } = flood()
+    _ = report("tom", mill, :fitted, "10:10")
+    expect ["tom", "una", "vic", "cat"].map(name => count_offers(name, "/call-outs"))
+      == [1, 0, 0, 0]
+    expect count_offers("ann", "/homes") == 0 and count_offers("ann", "/homes/{mill}/reports") == 0
+    wait_until(at("11:09"))
+    tab = tom.open_tab("/call-outs")
+    tab.click(button)
+    wait_until(at("11:10") + 15s)
+    expect not tab.is_visible("Take it back") and tab.count(css("button", text: "Take back")) == 0
+    expect reports_shown(tab) == ["tom fitted the barriers"]
+  })
+}
+
+test "a warden whose signal comes back after the hour is told why they were too late" {
+  play(() => {
+    Village { tom, mill, .. } = flood()
+    _ = report("tom", mill, :fitted, "10:10")
+    wait_until(at("11:09") + 57s)
+    tab = tom.open_tab("/call-outs")
+    tab.click(button)
+    tab.set_network(:offline)
+    tab.click("Take it back")
+    wait_until(at("11:10") + 5s)
+    tab.set_network(:ok)
+    expect scenarios.becomes_true(15s, () => tab.is_visible(too_late))
+  })
+}
+
+test "a slip can be taken back from behind six later reports, or once the home has opened again" {
+  is_buried = each(false, true)
+  play(() => {
+    Village { ann, tom, mill, .. } = flood()
+    id = report("tom", mill, :fitted, "10:10")
+    if is_buried {
+      for minute in 1..=6 { _ = report("una", mill, :on_my_way, "10:1{minute}") }
+    } else {
+      river.read_gauge(tom, [1.80, 1.70, 2.10])
+    }
+
+    tab = tom.open_tab("/call-outs")
+    expect not tab.is_visible("tom fitted the barriers")
+    tab.click("Your earlier reports")
+    tab.click(button)
+    tab.click("Take it back")
+    expect ann.send(Server.reports.of_home(mill)).filter(it => it.is_taken_back).map(it => it.id)
+      == [id]
+    expect not tab.is_visible("Your earlier reports")
+  })
+}
+
+test "on a small phone, nothing overflows, and each button is tall enough to tap" {
+  set_time_limit(2m)
+  play(() => {
+    Village { ann, tom, mill, .. } = village_with_una().0
+    change_home(ann, mill, home => { home.address = "Llanfairpwllgwyngyll".repeat(4) })
+    river.read_gauge(tom, [2.10])
+    tom.send(Server.reports.add(mill, :problem("Leaking".repeat(20))))
+    tab = tom.open_tab("/call-outs")
+    tab.resize(320, 700)
+    expect tab.bounding_box(css(".take-back")).height >= 44.0
+    expect not tab.overflows_horizontally(css("html"))
+      and not tab.overflows_horizontally(css(".home"))
+    tab.click(css(".take-back"))
+    expect not tab.overflows_horizontally(css("dialog"))
+    expect tab.bounding_box("Take it back").height >= 44.0
   })
 }
 

@@ -9,7 +9,7 @@ import ./code_reveal { CodeReveal }
 import ./danger { DangerBadge, NeedsHelp }
 import ./layout { Shell }
 import ./phone_link { PhoneLink }
-import ./reports { ReportButtons, ReportList }
+import ./reports { CallOutReports, ReportButtons }
 
 view CallOutsScreen() at "/call-outs" in Shell {
   live homes = await Server.call_outs.list()
@@ -73,12 +73,7 @@ view ThreatenedHome(home: CallOut, entry: Entry) {
       <p class="alert success">"{home.owner} is seeing to it themselves."</p>
     }
     if not entry.directions.is_blank() { <p class="directions">{entry.directions}</p> }
-    <div class="progress stack">
-      if entry.reports.all(report => report.is_taken_back) {
-        <p class="muted">"Nobody has reported going yet."</p>
-      }
-      if not entry.reports.is_empty() { <ReportList reports={entry.reports}/> }
-    </div>
+    <div class="progress stack"><CallOutReports home={home} entry={entry}/></div>
 
     // The key hides a code that's on the screen if its owner saves another.
     <CodeReveal home={home} key={entry.code_saved_at}/>
