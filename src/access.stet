@@ -105,8 +105,16 @@ pub fn Caller.threatened_home(self, db: State, id: Str) -> Home {
 
 const time_to_take_back = 1h
 
-pub fn Caller.may_take_back(self, db: State, key: (Text, Text), report: Report, now: Moment) -> Bool {
-  report.warden_id == @id and now - report.made_at < time_to_take_back and not db.taken_back.has(key)
+pub fn Caller.may_take_back(
+  self,
+  db: State,
+  key: (Text, Text),
+  report: Report,
+  now: Moment,
+) -> Bool {
+  report.warden_id == @id
+    and now - report.made_at < time_to_take_back
+    and not db.taken_back.has(key)
 }
 
 pub fn Caller.report_to_take_back(self, db: State, home_id: Str, id: Str, now: Moment) -> Report {

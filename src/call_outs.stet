@@ -49,6 +49,27 @@ export query list(user: User, db: State, now: Now) -> List<CallOut> {
     every listed in result { shows_what_is_current(db, now, listed) }
   }
 
+  // A report that's been taken back is only there if it's a problem, and is marked.
+  claim if succeeds {
+    every listed in result {
+      if listed.entry is some(it) {
+        reports.marks_taken_back(it.reports, db, listed.id)
+          and it.reports.all(shown => not shown.is_taken_back or shown.news is :problem(_))
+      }
+    }
+  }
+
+  claim if succeeds {
+    every listed in result {
+      if listed.entry is some(it) {
+        every id: Text {
+          it.to_take_back.any(shown => shown.id == id)
+            == reports.is_theirs_to_take_back(db, user.id, listed.id, id, now)
+        }
+      }
+    }
+  }
+
   claim if succeeds {
     every listed in result {
       db.homes.row(listed.id) is some(home)

@@ -45,6 +45,10 @@ export query mine(user: User, db: State, now: Now) -> List<ListedHome> {
   }
 
   claim succeeds and every listed in result {
+    listed.reports.all(shown => not db.taken_back.has((listed.home.id, shown.id)))
+  }
+
+  claim succeeds and every listed in result {
     db.homes.row(listed.home.id) is some(home)
       and listed.needs_help == db.needs_help(listed.home.id, home, now)
   }

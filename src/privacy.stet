@@ -208,6 +208,7 @@ pub fn ringing_round_has_no_codes_or_reports(
     ..one,
     key_boxes: other.key_boxes,
     reports: other.reports,
+    taken_back: other.taken_back,
   })
 
   claim result
@@ -239,6 +240,7 @@ pub fn the_river_says_nothing_of_homes(
 pub type Attempt =
   | reveal_code
   | report(News)
+  | take_back(Text)
   | update(Edit<HomeDetails>)
   | set_code(Code)
   | see_to(Bool)
@@ -253,6 +255,7 @@ fn attempt_on(edit db: State, edit tx: Tx, id: Text, attempt: Attempt) {
     // Nothing may call reveal_code, which is proved to refuse just as this does.
     :reveal_code => _ = opening.open_key_box(edit db, edit tx, id)
     :report(news) => reports.add(edit db, edit tx, id, news)
+    :take_back(report_id) => reports.take_back(edit db, edit tx, id, report_id)
     :update(change) => _ = homes.update(edit db, edit tx, id, change)
     :set_code(code) => _ = homes.set_code(edit db, edit tx, id, code)
     :see_to(is_seeing_to_it) => homes.see_to(edit db, edit tx, id, is_seeing_to_it)

@@ -37,6 +37,20 @@ export mutation add(edit db: State, edit tx: Tx, home_id: Text, news: News) {
 }
 
 export mutation take_back(edit db: State, edit tx: Tx, home_id: Text, id: Text) {
+  // The rules would be kept by refusing every try, so this says when one works.
+  claim succeeds
+    == (roles.is_warden(old tx.role)
+      and (old db).homes.row(home_id) is some(it)
+      and it.details.warden_ids.has(old tx.user_id)
+      and not (old db).has_left(it.owner_id)
+      and (old db).threatens(it.details.level)
+      and is_theirs_to_take_back(old db, old tx.user_id, home_id, id, old tx.now))
+  claim if succeeds { db.taken_back.has((home_id, id)) }
+
+  // It touches no other report, and nothing that decides who gets a code.
+  claim db.taken_back.differs_only_at((old db).taken_back, (home_id, id))
+  claim identical(db, State { ..old db, taken_back: db.taken_back })
+
   home = access.writer(tx).threatened_home(db, home_id)
   report = access.writer(tx).report_to_take_back(db, home_id, id, tx.now)
   db.taken_back.insert((home_id, id), Retraction {
@@ -49,6 +63,19 @@ export mutation take_back(edit db: State, edit tx: Tx, home_id: Text, id: Text) 
   }
 }
 
+pub spec fn is_theirs_to_take_back(
+  db: State,
+  person_id: Str,
+  home_id: Str,
+  id: Str,
+  now: Moment,
+) -> Bool {
+  db.reports.row((home_id, id)) is some(it)
+    and it.warden_id == person_id
+    and now - it.made_at < 1h
+    and not db.taken_back.has((home_id, id))
+}
+
 // Gives the latest first.
 export query of_home(user: User, db: State, home_id: Text) -> List<ListedReport> {
   // Only its owner gets the list, which has each of that home's reports and no others.
@@ -57,6 +84,8 @@ export query of_home(user: User, db: State, home_id: Text) -> List<ListedReport>
   claim if succeeds {
     result.all(shown => db.reports.row((home_id, shown.id)) is not none)
   }
+
+  claim if succeeds { marks_taken_back(result, db, home_id) }
 
   _ = access.reader(user).own_home(db, home_id)
   all(db, home_id)
@@ -87,6 +116,10 @@ pub spec fn has_problems(
   }
 }
 
+pub spec fn marks_taken_back(listed: [ListedReport], db: State, home_id: Str) -> Bool {
+  listed.all(shown => shown.is_taken_back == db.taken_back.has((home_id, shown.id)))
+}
+
 spec fn tells_of(db: State, home_id: Str, id: Str, report: Report, listed: ListedReport) -> Bool {
   listed.id == id
     and (listed.made_at, listed.news) == (report.made_at, report.news)
@@ -101,6 +134,8 @@ const problems_last_for = 720h
 // with the latest first. Check that the caller may see this home before calling it.
 pub fn latest(db: State, home_id: Str, now: Moment) -> List<ListedReport> {
   claim has_problems(result, db, home_id, (made_at, _) => now - made_at < 720h)
+  claim marks_taken_back(result, db, home_id)
+  claim result.all(shown => not shown.is_taken_back or shown.news is :problem(_))
 
   every_report = all(db, home_id)
   standing = every_report.filter(report => not report.is_taken_back)
@@ -114,6 +149,7 @@ fn is_recent_problem(report: ListedReport, now: Moment) -> Bool {
 
 fn all(db: State, home_id: Str) -> List<ListedReport> {
   claim has_all(result, db, home_id)
+  claim marks_taken_back(result, db, home_id)
 
   rows = db.reports.all().under(home_id).reversed().to_list()
   rows.map(((key, report)) => as_listed(db, key, report))
@@ -126,6 +162,13 @@ pub fn to_take_back(
   home_id: Str,
   now: Moment,
 ) -> List<ListedReport> {
+  claim result.all(shown => is_theirs_to_take_back(db, caller.id, home_id, shown.id, now))
+  claim every id: Text {
+    if is_theirs_to_take_back(db, caller.id, home_id, id, now) {
+      result.any(shown => shown.id == id)
+    }
+  }
+
   rows = db.reports.all().under(home_id).reversed().to_list()
   rows
     .filter(((key, report)) => caller.may_take_back(db, key, report, now))

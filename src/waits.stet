@@ -56,6 +56,11 @@ pub fn State.time_wait(edit self, home_id: Str, home: Home, is_second_flood: Boo
     (@waits.row(home_id) else now) >= now
   }
 
+  // Reports that have been taken back can't keep a home from waiting.
+  claim if (old self).is_open(home) and (old self).has_no_cover(home_id) {
+    @waits.row(home_id) is some(it) and it <= now
+  }
+
   from = @waits_from(home_id, home, now) else {
     @waits.remove(home_id)
     return
@@ -64,6 +69,15 @@ pub fn State.time_wait(edit self, home_id: Str, home: Home, is_second_flood: Boo
   earlier = @waits.get(home_id)
   is_unbroken = earlier is some(since) and since <= now and from == now and not is_second_flood
   if not is_unbroken and earlier != from { @waits.put(home_id, from) }
+}
+
+// Its owner has promised nothing, and any report but a problem has been taken back.
+spec fn State.has_no_cover(self, home_id: Str) -> Bool {
+  not @owner_promises.has(home_id) and every id: Text {
+    if @reports.row((home_id, id)) is some(it) {
+      it.news is :problem(_) or @taken_back.has((home_id, id))
+    }
+  }
 }
 
 spec fn State.is_waiting(self, home_id: Str, home: Home, now: Moment) -> Bool {
@@ -81,12 +95,18 @@ spec fn State.is_waiting(self, home_id: Str, home: Home, now: Moment) -> Bool {
 }
 
 fn State.waits_from(self, home_id: Str, home: Home, now: Moment) -> Moment? {
+  claim if @is_open(home) and @has_no_cover(home_id) { result == now }
+
   if not @is_open(home) { return none }
   began = @flood_began(home.details.level) else panic("the home is threatened")
-  counted = @reports.all()
-    .under(home_id)
-    .to_list()
-    .filter(((key, it)) => it.made_at >= began and not @taken_back.has(key))
-    .map(((_, it)) => it)
+  rows = @reports.all().under(home_id).to_list()
+  standing = rows.filter(((key, it)) => it.made_at >= began and not @taken_back.has(key))
+  counted = standing.map(((_, it)) => it)
+
+  // With no cover, only problems are left to count.
+  prove every (key, it) in rows { key.0 == home_id and @reports.row((home_id, key.1)) == it }
+  prove if @has_no_cover(home_id) { standing.all(((_, it)) => it.news is :problem(_)) }
+  prove if @has_no_cover(home_id) { counted.all(it => it.news is :problem(_)) }
+
   waiting.waits_from(counted, @has_promise_since(home_id, began), now)
 }

@@ -22,7 +22,7 @@ pub view CallOutReports(home: CallOut, entry: Entry) {
   }
 }
 
-pub view ReportList(reports: List<ListedReport>, call_out: CallOut? = none) {
+pub view ReportList(reports: List<ListedReport>, call_out: read CallOut? = none) {
   <ul class="reports">
     for report in reports {
       <li>
@@ -62,6 +62,7 @@ view TakeBackButton(home: CallOut, report: ListedReport) {
     :fitted => "Barriers fitted"
     :problem(_) => "Problem"
   }
+
   live label = "Take back \"{@kind}\" at {home.address}"
 
   fn take_back() {
