@@ -78,7 +78,7 @@
   boxes take their digits in any order, so a new code needs different ones.
 - A code that was seen stays seen, on any of that owner's homes, even if they go back to it later.
 - Removing a home removes its code and reports. Its viewings stay, each with a sealed copy of the
-  code that was seen.
+  code that was seen. So does the time of each report that was taken back, so that it's never emailed.
 - A viewing shows "Opened by" and also "Latest high reading", since a false one can hold a home
   open. If they're the same reading, it's shown once, as "Opened by". Each has its level and time,
   and says whether it was that warden's own and whether it was struck out later.

@@ -1,6 +1,6 @@
 # Keys When the River Rises
 
-A village flood board. Householders save their key box code, the river level that threatens their home and the wardens they trust. Wardens type in gauge readings and watch the chart. When the river reaches a home's level, its wardens are emailed, and can reveal the code, fit the barriers and report back. The owner sees who looked, and is reminded until they change the code.
+A village flood board. Householders save their key box code, the river level that threatens their home and the wardens they trust. Wardens type in gauge readings and watch the chart. When the river reaches a home's level, its wardens are emailed, and can reveal the code, fit the barriers and report back. A warden has an hour to take back a report that was a slip. The owner sees who looked, and is reminded until they change the code.
 
 If nobody sees to an open home for 30 minutes, or it's waiting with no warden on duty, it needs help. Its owner and its wardens who are on duty are emailed. If the owner allows it, so are the coordinators, who see whom to phone under "Ring round". Wardens go off duty on their account's screen.
 
@@ -40,12 +40,14 @@ Any coordinator can demote or disable another. None can see a code unless its ow
 **Homes**
 - Only its owner can change or remove a home, or change its code. An edit that's accepted is saved as they made it. Only a coordinator changes a name.
 - A report is taken exactly when it's from a warden who could reveal the code, so only while the home is threatened. It's in their name, never changes, and goes only with its home.
-- Later reports never hide a problem. An owner's list of homes has each problem that's under 30 days old. A call-out has each one of this threat that's under seven days old, and no report that's older or from before the threat. Only its owner gets a home's full list, which has every report on it.
+- Later reports never hide a problem. An owner's list of homes has each problem that's under 30 days old and hasn't been taken back. A call-out lists each one of this threat that's under seven days old, even if it has, and no report that's older or from before the threat. Only its owner gets a home's full list, which has every report on it.
+- A report can be taken back exactly by the warden who made it, while it's under an hour old, still stands and is on a home that they could report on. Their call-out offers just those, apart from its list, so it may offer one from before the threat. Nothing undoes it, and it changes nothing that decides who gets a code.
+- A report that's been taken back is never on an owner's list of homes, and is on a call-out only if it's a problem. There and in the full list, just those reports are marked as taken back.
 - A warden's list has every home that trusts them, unless its owner has left, with the directions exactly while it's threatened.
-- To someone who neither owns a home nor is a warden whom it trusts, its address, level and directions make no difference to the lists of homes, call-outs, reports, viewings and readings. Nor do they to the refusal of a try to reveal, report on, read, change or remove that home. While a home is locked, the same goes for its directions and its own wardens. This covers the exports that src/privacy.stet names, and says nothing of how long a reply takes.
+- To someone who neither owns a home nor is a warden whom it trusts, its address, level and directions make no difference to the lists of homes, call-outs, reports, viewings and readings. Nor do they to the refusal of a try to reveal, report on, read, change or remove that home, or to take back a report on it. While a home is locked, the same goes for its directions and its own wardens. This covers the exports that src/privacy.stet names, and says nothing of how long a reply takes.
 
 **Chasing a home**
-- When a home's wait is timed, it's saved as waiting from just when it's open, isn't fitted, has nobody on their way and isn't being seen to by its owner. A wait that goes on keeps its start, unless there's a second flood, and no change backdates one. It's only tested that a wait is timed again after each change that could alter it, that second floods are noticed, and that the right reading is found to count reports from.
+- When a home's wait is timed, it's saved as waiting from just when it's open, isn't fitted, has nobody on their way and isn't being seen to by its owner. Reports that were taken back don't count, so an open home with no others, and no promise from its owner, is saved as waiting already. A wait that goes on keeps its start, unless there's a second flood, and no change backdates one. It's only tested that a wait is timed again after each change that could alter it, such as taking back a report, that second floods are noticed, and that the right reading is found to count reports from.
 - An owner's list and a call-out say "Needs help" exactly while the home is open and its saved wait is 30 minutes old, or has begun and none of its wardens is on duty. So a locked home never does. That a warden who's disabled or has stood down is noted as not serving is only tested.
 - Only a coordinator gets the "Ring round" list. It has each ticked home that needs help and no others, longest waiting first, with its address and when its wait began. No other home's address, level or wardens make any difference to it, and nor do any directions, codes or reports, beyond whether a home is waiting.
 - A help email's homes are chosen only from those that need help and that its reader owns, is trusted with or may be told of as a coordinator. Only the reader's own come with an address.
@@ -61,10 +63,11 @@ The rest is only tested, by `stet test --thorough --scripts`, mostly in scenes t
 - that the other exports give away nothing about a home, or of its code to a chosen warden in a flood, and that a disabled warden is signed out
 - that an owner's edit to a home is accepted, that the latest six reports are shown and in what order, and who gets an owner's phone number
 - that a change is refused exactly when it would give a warden or coordinator another's name
-- waits, and who is told of them, against a minute-by-minute model, with late and struck readings and with the server stopped
+- waits, and who is told of them, against a minute-by-minute model, with late and struck readings, with reports that are taken back and with the server stopped
 - which days a warden can be off duty until, that nobody else learns the date, and whose phone numbers a coordinator gets
 - every email, including the help emails and the 30 minutes between them, the reminders, the call-out for a second flood, the request for a reading and what's sent after mail has been down
-- that viewings, codes, shared names and open homes which earlier releases saved are still read, from the data in test/
+- that a report's email is never sent after the one that takes it back, even if an earlier release queued it or the home has been removed
+- that viewings, codes, shared names, open homes and reports which earlier releases saved are still read, from the data in test/
 - that the compiler refuses an export which takes a code and then fails with it, by test/unrecorded_reveal.sh
 - everything on the page, including the chart, and turning a typed date and time into a moment
 
