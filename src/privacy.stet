@@ -283,6 +283,17 @@ pub fn refusals_keep_secrets(
 
   prove is_shut_out(one, tx.user_id, tx.role, id)
   prove is_shut_out(other, tx.user_id, tx.role, id)
+
+  // Each attempt begins with one of these, and gets no further.
+  caller = access.writer(tx)
+  as_warden = (
+    outcome(() => caller.threatened_home(one, id)),
+    outcome(() => caller.threatened_home(other, id)),
+  )
+  as_owner = (outcome(() => caller.own_home(one, id)), outcome(() => caller.own_home(other, id)))
+  prove as_warden.0 is :refused(_) and identical(as_warden.0, as_warden.1)
+  prove as_owner.0 is :refused(_) and identical(as_owner.0, as_owner.1)
+
   first = outcome(() => attempt_on(edit one, edit tx, id, attempt))
   second = outcome(() => attempt_on(edit other, edit tx, id, attempt))
   proof_only(first is :refused(_) and identical(first, second))
