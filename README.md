@@ -19,45 +19,58 @@ Any coordinator can demote or disable another. None can see a code unless its ow
 - **Access has no time limit.** If the readings stop, a home stays open, and its wardens are asked for a reading each morning.
 
 ## What's proved, and what's tested
-`stet prove` shows these for every input. The proofs are about calls that don't panic, and take Stet's store and sign-in on trust. They end at the server's reply, so they say nothing of the page or of sending emails.
+`stet prove` shows the rules below for every input, apart from what's marked as only tested. The proofs are about calls that don't panic, and take Stet's store and sign-in on trust. They end at the server's reply, so they say nothing of the page or of sending emails. REVIEWS.md has the known bugs.
+
+A reading or report *stands* until it's struck out or taken back. A home is *open* while it's threatened and its owner's account isn't disabled, and otherwise it's *locked*. A threat is always worked out afresh, from the readings that stand and the home's present level. So a late reading, a striking out or a new level can move its start, and change which reports belong to it.
 
 **The river**
-- A home counts as threatened exactly from when a reading reaches its level until two in a row fall below, in the order that they were taken.
-- A warden's reading is accepted exactly when its minute is free, in the last 30 days and not still to come. It's saved with the level given, under that minute and in their name. Nobody else can record one.
+- A home is threatened exactly from when a reading reaches its level until two in a row fall below, in the order that they were taken. That its "Locked", "Threatened" or "Easing" badge agrees is only tested.
+- Only a warden can record a reading, and only in their own name. One that's typed in with its time is accepted exactly when that minute is free, in the last 30 days and not still to come, and is saved as given. It's only tested that one which was taken just now, or is sent again, is saved with the right level and time.
 - No change alters or loses a reading. Its warden or a coordinator can strike it out, and nobody else can. Whether a home is threatened is then worked out from all the other readings.
 - The list for a period has each of its readings, in order and with its own level and time, and a struck one says who struck it out.
 
 **Codes and viewings**
-- Only one function can take a code out of its key box, which the compiler checks. It gives the code exactly when the caller is a warden whom the owner chose, the home is threatened and the owner isn't marked as having left. Disabling an account sets that mark. The function also adds a viewing of that code, with the time, the address, and that warden's account and name.
-- Only the route that reveals a code can reach that function, which the compiler checks too. It never refuses once it has read the code, and it doesn't undo the viewing. The proofs wouldn't stop a new export from testing guesses at a code.
-- Each new viewing is saved with the reading that began the threat and the latest to reach the home's level, going by the readings that stood at that moment. By those, the home was locked before the first and has been open ever since.
-- Each new viewing is also saved with just the readings that were already struck out, were below the home's level and were taken after that latest high one. They're in the order taken, each with the name that whoever struck it out then had.
-- No change alters or removes a viewing, or changes the name that it gives for a warden who has an account. That includes viewings that were saved without a name.
-- An owner's list has each of their viewings once, and nobody else's. Each gives that name, the warden's present one if it differs, and the viewing's own time, address and readings, including those struck out beforehand, each with the present name of whoever struck it out. It says "Still in use" exactly while one of the owner's boxes has that code. The marks "their own" and "Later struck out" are only tested.
-- A home is marked as needing a new code, for its owner's screen and for the notice on the others, exactly while its saved code is one that a viewing of theirs has.
+- A code is revealed exactly when its home is open and the caller is a warden whom the owner chose. Each time, a viewing is added, with that code, the time, the address and the warden's name.
+- The board has no other way to read a code, which the compiler checks, and a refusal never has one. The proofs wouldn't stop a new feature from testing guesses at a code.
+- Each new viewing is saved with the reading that began the threat and the latest to reach the home's level, going by the readings that stood at that moment.
+- It's also saved with just the low readings that were taken after that latest high one and had been struck out. They're in the order taken, each with the name that whoever struck it out then had.
+- No change alters or removes a viewing. It keeps the warden's name, however they're renamed.
+- An owner's list has each of their viewings once, as it was saved, and nobody else's. It also gives the present name of anyone who's been renamed, and says "Still in use" exactly while one of the owner's boxes has that code. The marks "their own" and "Later struck out" are only tested.
+- An owner's screens remind them to change a home's code exactly while the saved one has been viewed, at any of their homes.
 - Putting a space of any kind in a code doesn't make it a different one. It's only tested that capitals, wide characters and invisible marks don't either, that every key of a keypad is kept, and that codes which were saved earlier are converted.
 
 **Homes**
-- Only its owner can change or remove a home, or change its code. An edit that's accepted is saved as they made it. Only a coordinator changes a name.
-- A report is taken exactly when it's from a warden who could reveal the code, so only while the home is threatened. It's in their name, never changes, and goes only with its home.
-- Later reports never hide a problem. An owner's list of homes has each problem that's under 30 days old and hasn't been taken back. A call-out lists each one of this threat that's under seven days old, even if it has, and no report that's older or from before the threat. Only its owner gets a home's full list, which has every report on it.
-- A report can be taken back exactly by the warden who made it, while it's under an hour old, still stands and is on a home that they could report on. Their call-out offers just those, apart from its list, so it may offer one from before the threat. Nothing undoes it, and it changes nothing that decides who gets a code.
-- A report that's been taken back is never on an owner's list of homes, and is on a call-out only if it's a problem. There and in the full list, just those reports are marked as taken back.
-- A warden's list has every home that trusts them, unless its owner has left, with the directions exactly while it's threatened.
-- To someone who neither owns a home nor is a warden whom it trusts, its address, level and directions make no difference to the lists of homes, call-outs, reports, viewings and readings. Nor do they to the refusal of a try to reveal, report on, read, change or remove that home, or to take back a report on it. While a home is locked, the same goes for its directions and its own wardens. This covers the exports that src/privacy.stet names, and says nothing of how long a reply takes.
+- Only its owner can change or remove a home, or change its code. An edit that's accepted is saved as they made it. Only a coordinator changes a person's name.
+- A warden's list has every home that trusts them, unless its owner is disabled, with the directions exactly while it's open.
+- Only its owner and chosen wardens can learn a home's address, level or directions from the lists of homes, call-outs, reports, viewings and readings, or from a refusal. While it's locked, only its owner can learn the directions. "Ring round" has its own rule, below. It's only tested that other replies keep these secret, and that a call-out shows nothing else to the wrong warden, such as reports or a phone number. Nothing is proved about how long a reply takes.
+
+**Reports**
+- A report is accepted exactly when it's from a warden who could reveal the code. It's in their name, never changes, and is removed only with its home.
+- Later reports never hide a problem. An owner's list of homes has each problem that stands and is under 30 days old. Only its owner gets a home's "All reports", which has every one.
+- A call-out has each problem of this threat that's under seven days old, and no report that's older or from before the threat. So a problem can leave it while the home stays open, if the threat's start moves.
+- Only the warden who made a report can take it back. They can exactly while it stands, is under an hour old and is on a home that they could still report on. Their call-out offers just those, even one from before this threat. Nothing undoes it, and it changes nobody's access to a code.
+- A report that's been taken back is never on an owner's list of homes, and is on a call-out only if it's a problem. There and in "All reports", just those reports are marked as taken back.
 
 **Chasing a home**
-- When a home's wait is timed, it's saved as waiting from just when it's open, isn't fitted, has nobody on their way and isn't being seen to by its owner. Reports that were taken back don't count, so an open home with no others, and no promise from its owner, is saved as waiting already. A wait that goes on keeps its start, unless there's a second flood, and no change backdates one. It's only tested that a wait is timed again after each change that could alter it, such as taking back a report, that second floods are noticed, and that the right reading is found to count reports from.
-- An owner's list and a call-out say "Needs help" exactly while the home is open and its saved wait is 30 minutes old, or has begun and none of its wardens is on duty. So a locked home never does. That a warden who's disabled or has stood down is noted as not serving is only tested.
-- Only a coordinator gets the "Ring round" list. It has each ticked home that needs help and no others, longest waiting first, with its address and when its wait began. No other home's address, level or wardens make any difference to it, and nor do any directions, codes or reports, beyond whether a home is waiting.
-- A help email's homes are chosen only from those that need help and that its reader owns, is trusted with or may be told of as a coordinator. Only the reader's own come with an address.
-- Only its owner can say that they'll see to a home or take that back, which they can exactly while it's open. Nobody changes someone else's time off. None of this changes who gets a code, which is exactly as above.
+
+The server saves when each home's wait began, and these rules go by what it saved. Three things that they depend on are only tested:
+- that a wait is worked out again after each change that could alter it, such as taking back a report
+- finding when this flood began, which includes noticing a second flood, so that an earlier flood's reports and promise don't count
+- keeping track of who is still a warden or coordinator, to decide who is on duty and who is emailed
+
+Given those, this is proved:
+- When its wait is worked out, a home is waiting exactly if it's open and none of these is so: its barriers were fitted with no problem since, its latest report is "On my way" and under an hour old, or its owner is seeing to it. Reports that were taken back don't count.
+- Working it out again keeps the start of a wait that goes on, unless there's a second flood. No change backdates a wait.
+- An owner's list and a call-out say "Needs help" exactly while the home is open and has waited 30 minutes, or is waiting with no warden on duty. So a locked home never does.
+- Only a coordinator gets the "Ring round" list. It has each ticked home that needs help and no others, longest waiting first, with its address and when its wait began. It gives away no other home's address, level or wardens, and no directions, codes or reports, beyond whether a home is waiting.
+- The homes that are picked for a help email all need help. Each is the reader's own, has chosen them, or is ticked and they're a coordinator. Only the reader's own come with an address. That everyone who should be told gets an email is only tested.
+- Only its owner can say that they'll see to a home or take that back, which they can exactly while it's open. Nobody changes someone else's time off. None of this changes who gets a code.
 
 That each minute has at most one reading, and each home a key box, is checked on every change.
 
-The rest is only tested, by `stet test --thorough --scripts`, mostly in scenes that run the real page against the real server. That includes:
+Everything else is only tested, by `stet test --thorough --scripts`, mostly in scenes that run the real page against the real server. That includes:
 - that the viewing, its reminder and its email are saved before the code is sent, with each single fault that the simulation has, such as a crash or a full disk
-- that a reading which is sent again after a lost signal counts once, from when it was first tried
+- that a reading which is sent again after a lost signal counts once, from when it was first tried. It can still be saved twice if the first try arrives minutes late, or has been struck out
 - that a repeated request doesn't fetch the code again
 - a few orders of two reveals and a change of code at once. `stet test --for 1m` tries more
 - that the other exports give away nothing about a home, or of its code to a chosen warden in a flood, and that a disabled warden is signed out
