@@ -79,3 +79,70 @@ These follow README.md and NOTES.md, but could hurt someone. The worst come firs
 
 README.md's settled limits are as it says: "48-21" clears the reminder for "4821", the data folder has the
 code in plain text, and a home is still open 30 days after its last reading.
+
+## 9 January 2027, a second review, of d94fc73
+
+The code hasn't changed since the review above, so I looked elsewhere. In scenes I tried the reading form
+left open or asleep, the order of late emails, one mailbox that's refused, invitations, a home edited in
+two places, levels with commas, the tables' pages, summer time and random presses in each role. I ran the
+built server with a local mail relay, odd text in emails, missing mail settings, a second server on its
+data and a data file cut short. With 200 homes and 1,400 readings it stayed fast, and its page worked in
+Chromium. I didn't try a release or a backup. I too found no way to get a code that should stay shut.
+
+Each case below was seen in a scene, and starts afresh on 1 March. Ann's Mill Cottage is at 2.00 m and
+trusts Tom and Una. Bugs 1 to 3 each save a reading for the wrong time, and so keep the wardens out.
+
+### Bugs, worst first
+1. **On a phone that has just woken, a reading is saved for yesterday.** Una records 1.70 (12:00) and 1.80
+   (18:00). Tom opens the river's screen at 21:00, and his phone sleeps until 08:00 on 2 March (as `doze`
+   in src/call_outs_screen.tests has it). Within 20 seconds he types 2.10, ticks "I took it earlier", types
+   07:45, leaves the Day alone, and records it.
+   - Right: the Day starts as today, so it's saved for 2 March, the home opens and Una is called out. Until
+     then, the screen warns that the latest reading is over 12 hours old (rule 16).
+   - Seen: the screen says "Taken 3 hours ago", with no warning, and the Day is 1 March. It says "Recorded
+     2.10 m.", but that's saved before the two low readings. Tom is refused the code, and Una isn't
+     emailed. If he takes a minute over the form, it's saved for the right day.
+2. **The Day of a reading that's waiting to be sent changes by itself.** At 09:30, with no signal, Tom
+   records 1.90 with "I took it earlier" and 09:15, leaving the Day as 1 March. The form keeps it, and
+   says "Please try again". Una records 2.10 (20:00) and 1.95 (09:00 on 2 March). At 09:20 Tom comes back
+   to that tab, and presses "Record reading" again.
+   - Right: it's saved for 1 March, as he first sent it, and the home stays open (rules 2 and 3).
+   - Seen: the Day has become 2 March, with no notice. It's saved as a second low reading in a row, and
+     Tom is refused the code. It didn't happen when he had entered the Day himself.
+3. **A reading is timed from the answer to "Is 1.90 m right?"** Una records 1.30 (09:30). At 10:00 Tom
+   types 1.90, presses "Record reading", and leaves the tab without answering that question. Una records
+   2.10 (10:20) and 1.95 (10:40). At 10:45 he comes back, and presses "Yes, record it".
+   - Right: it counts from 10:00, or he's asked when he took it. SPEC.md orders readings by when they were
+     taken, so the home stays open.
+   - Seen: it's saved for 10:45, and Tom is refused the code.
+4. **"Your barriers are up" arrives after the problem that followed it.** Una records 2.10 (10:00), and mail
+   is down from 10:05 to 10:22. Tom taps "Barriers fitted" (10:10), and then reports the problem "Barrier
+   has burst" (10:20).
+   - Right: Ann can tell that the problem came last, from the emails' order or from their words.
+   - Seen: she's sent "Tom had a problem" at 10:22, and "Tom fitted the barriers" at 10:27. Neither has a
+     time, and her next email is the help email at 10:50.
+5. **A phone link keeps a "(0)" that mustn't be dialled.** Tom saves his number as "0044 (0)7700 900123"
+   or "(+44) (0)7700 900123", and Ann opens "My home".
+   - Right: the link leaves out that 0, as it does for "+44 (0)7700 900123".
+   - Seen: the first links to `tel:0044%280%297700900123`, and the second keeps its 0 too.
+
+### For the owner to decide
+These follow README.md and NOTES.md, but could hurt someone. The worst come first.
+1. **Should a coordinator's invitations end when they're removed?** Cat invites a second address as a
+   coordinator, and is then disabled or made a householder. The link still works, and makes a coordinator,
+   who may disable the others.
+2. **Should an owner be asked about an unlikely level?** With the river at 2.10, Ann types 19 for 1.9. It's
+   saved with no warning, her home locks, and neither she nor Tom is emailed. A warden is asked about a
+   step of half a metre.
+3. **Should a problem end "I'll see to it myself"?** Ann says that at 10:00, and at 12:00 Tom reports "No
+   barriers, Ann isn't here". Ann is emailed that he had a problem, but by 20:00 the home hasn't been chased.
+4. **Should "Your barriers are up" be sent during a later flood?** Mail is down while Tom fits them and the
+   home locks. It comes back three days later, as the home opens again. Ann is told that the river
+   threatens it, and six minutes later that Tom fitted the barriers, with no date.
+5. **Should an unsent reading be harder to lose?** Tom's 2.10 isn't sent, for lack of a signal. Once that's
+   back, "Call-outs" says that none of his homes is threatened, and only the river's screen offers "Send
+   again". Signing out erases the reading without asking.
+6. **Should a call-out say "Nobody has reported going yet" when someone has?** In a flood with a high reading
+   each day, it says that on the eighth day after Tom's "Barriers fitted". A warden may go in for nothing.
+7. **Should inviting someone again keep their role?** The form starts at "householder", so sending an
+   invited warden a new link makes them a householder, unless that's noticed and changed.
