@@ -116,7 +116,7 @@ test "setting the phone's clock back doesn't keep a code on the screen" {
 }
 
 // While a phone sleeps, its clock goes on but a page's timers don't.
-fn doze(tab: BrowserTab, length: Duration) {
+pub fn doze(tab: BrowserTab, length: Duration) {
   tab.hide()
   scenarios.move_clock(length)
   tab.show()
