@@ -1,11 +1,14 @@
 // A reading counts from when it was taken, however long the page was left open or asleep.
-import test_tabs { BrowserTab }
+import test_tabs { BrowserTab, css }
+import time
 import server/scenarios { checkpoint, wait }
+import ../share/village_time
 import ./account { signed_in }
 import ./alerts { inbox, one_home }
 import ./call_outs { Village, ask_for_code, village_with_una }
 import ./call_outs_screen { doze }
 import ./main { march, play, wait_until }
+import ./people { warden }
 import ./river { read_gauge_at }
 
 with scenarios, test_tabs
@@ -68,5 +71,103 @@ test "an earlier reading that couldn't be sent keeps its day overnight" {
     expect tab.value("Day") == "2027-03-01"
     tab.click("Record reading")
     expect toms_times() == [march(1, "09:15")] and ask_for_code(tom, mill) == "4821"
+  })
+}
+
+// ## Time passing at any point
+
+// A laptop's tab isn't always hidden when it sleeps.
+type Gap = left_open | phone_sleeps | laptop_sleeps
+
+// The scenes below begin at 23:58, so the first of these always brings a new day.
+fn let_time_pass(tab: BrowserTab, gap: Gap) {
+  match gap {
+    :left_open => wait(3m)
+    :phone_sleeps => doze(tab, 13h)
+    :laptop_sleeps => scenarios.move_clock(13h)
+  }
+
+  wait(1s)
+}
+
+fn open_before_midnight() -> BrowserTab {
+  _ = warden("tom")
+  read_gauge_at("admin", 1.30, march(1, "23:55"))
+  wait_until(march(1, "23:58"))
+  signed_in("tom").open_tab("/")
+}
+
+test "however time has passed, the river's screen reads as one that's just been opened" {
+  gaps = [each(Gap.all), each(Gap.all)]
+  play(() => {
+    tab = open_before_midnight()
+    for gap in gaps {
+      let_time_pass(tab, gap)
+      fresh = signed_in("tom").open_tab("/")
+      expect tab.screen() == fresh.screen()
+      fresh.close()
+    }
+  })
+}
+
+type Step = time_passes(Gap) | type_time | clear_time | type_day | start_again
+type Steps = List<Step> where it.size <= 6
+
+test "the Day is today until it or a Time is typed, and then only the warden changes it" (
+  steps: Steps,
+) {
+  play(() => {
+    tab = open_before_midnight()
+    tab.click("I took it earlier")
+    var kept_day: time.Date? = none
+    for step in steps + [Step.type_time, :time_passes(:phone_sleeps)] {
+      match step {
+        :time_passes(gap) => let_time_pass(tab, gap)
+        :type_time => {
+          tab.type("Time", "00:00")
+          kept_day = kept_day else village_time.date(Clock.now())
+        }
+        :clear_time => tab.type("Time", "")
+        :type_day => {
+          tab.type("Day", "2027-02-27")
+          kept_day = time.Date.parse("2027-02-27")
+        }
+        :start_again => {
+          for _ in 0..2 { tab.click("I took it earlier") }
+          kept_day = none
+        }
+      }
+
+      expect tab.value("Day") == "{kept_day else village_time.date(Clock.now())}"
+    }
+
+    tab.type("Level in metres", "1.40")
+    tab.click("Record reading")
+    expect toms_times().map(it => some(village_time.date(it))) == [kept_day]
+
+    // The next reading starts from today again.
+    tab.click("I took it earlier")
+    expect tab.value("Day") == "{village_time.date(Clock.now())}"
+  })
+}
+
+// The page puts back what was typed, if it can. Otherwise the form is empty.
+test "a Time never comes back with another Day, after a reload or a look at another screen" {
+  (gap, is_reloaded) = (each(Gap.all), each(false, true))
+  play(() => {
+    _ = warden("tom")
+    wait_until(march(1, "23:58"))
+
+    // Nothing else on this screen changes overnight, so the typing isn't taken to be out of date.
+    tab = signed_in("tom").open_tab("/?span=year")
+    tab.type("Level in metres", "1.40")
+    tab.click("I took it earlier")
+    tab.type("Time", "23:45")
+    wait(5s)
+    if not is_reloaded { tab.click("Call-outs") }
+    let_time_pass(tab, gap)
+    if is_reloaded { tab.reload() } else { tab.back() }
+    wait(2s)
+    expect tab.count(css("[name=at]")) == 0 or tab.value("Day") == "2027-03-01"
   })
 }
