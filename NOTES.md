@@ -48,6 +48,7 @@
 25. A report that's been taken back never keeps a home from being chased, and is never shown as if it
     still stood.
 26. Taking back a report changes nobody's access to a code.
+27. A reading counts from when it was taken, however long the page was left open or asleep.
 
 | Who | May see | May do |
 |-|-|-|
@@ -59,6 +60,8 @@
 ## Other rules
 - A level is from 0 to 20 metres, to the centimetre. A reading can be up to 30 days old, and the
   page asks before recording one that's half a metre or more from the latest.
+- Under "I took it earlier", the Day is today until it or a Time is typed, and from then on never
+  changes by itself. The river's screen is up to date within two seconds of a device waking.
 - A reading that can't be sent leaves the form, and waits on that device until its warden sends it
   again, discards it or signs out. It counts from when they first tried. If they already have one of
   that level within two minutes of then, it's taken to have arrived, and isn't saved twice.

@@ -1,7 +1,8 @@
 // A reading counts from when it was taken, however long the page was left open or asleep.
-import test_tabs { BrowserTab, css }
+import test_tabs { BrowserTab }
 import time
 import server/scenarios { checkpoint, wait }
+import ../share/levels { Level }
 import ../share/village_time
 import ./account { signed_in }
 import ./alerts { inbox, one_home }
@@ -19,10 +20,12 @@ fn toms_times() -> List<Moment> {
   listed.filter(it => it.recorded_by == "tom").map(it => it.taken_at)
 }
 
-// An open tab asks the server again every two seconds, so a long wait is slow unless it's hidden.
-fn put_away_until(tab: BrowserTab, time: Moment) {
-  tab.hide()
-  wait_until(time)
+// No page's timers run meanwhile, as on a phone that's asleep.
+fn skip_to(time: Moment) { scenarios.move_clock(time - Clock.now()) }
+
+fn una_records_at(level: Level, time: Moment) {
+  skip_to(time)
+  signed_in("una").send(Server.river.record(level, none))
 }
 
 test "a phone that slept overnight is up to date on waking, and records for today" {
@@ -60,13 +63,12 @@ test "an earlier reading that couldn't be sent keeps its day overnight" {
     tab.type("Time", "09:15")
     tab.click("Record reading")
     wait(1m)
-    put_away_until(tab, march(1, "20:00"))
-    read_gauge_at("una", 2.10, march(1, "20:00"))
-    read_gauge_at("una", 1.95, march(2, "09:00"))
+    tab.hide()
+    una_records_at(2.10, march(1, "20:00"))
+    una_records_at(1.95, march(2, "09:00"))
 
-    wait_until(march(2, "09:20"))
     tab.set_network(:ok)
-    tab.show()
+    doze(tab, 20m)
     wait(2m)
     expect tab.value("Day") == "2027-03-01"
     tab.click("Record reading")
@@ -79,22 +81,23 @@ test "an earlier reading that couldn't be sent keeps its day overnight" {
 // A laptop's tab isn't always hidden when it sleeps.
 type Gap = left_open | phone_sleeps | laptop_sleeps
 
-// The scenes below begin at 23:58, so the first of these always brings a new day.
+// The scenes below begin just before midnight, so the first of these always brings a new day.
 fn let_time_pass(tab: BrowserTab, gap: Gap) {
   match gap {
-    :left_open => wait(3m)
+    :left_open => wait(1m)
     :phone_sleeps => doze(tab, 13h)
-    :laptop_sleeps => scenarios.move_clock(13h)
+    :laptop_sleeps => {
+      scenarios.move_clock(13h)
+      wait(2s)
+    }
   }
-
-  wait(1s)
 }
 
 fn open_before_midnight() -> BrowserTab {
-  _ = warden("tom")
-  read_gauge_at("admin", 1.30, march(1, "23:55"))
-  wait_until(march(1, "23:58"))
-  signed_in("tom").open_tab("/")
+  tom = warden("tom")
+  skip_to(march(1, "23:59") + 10s)
+  signed_in("admin").send(Server.river.record(1.30, march(1, "23:55")))
+  tom.open_tab("/")
 }
 
 test "however time has passed, the river's screen reads as one that's just been opened" {
@@ -151,23 +154,24 @@ test "the Day is today until it or a Time is typed, and then only the warden cha
   })
 }
 
-// The page puts back what was typed, if it can. Otherwise the form is empty.
-test "a Time never comes back with another Day, after a reload or a look at another screen" {
-  (gap, is_reloaded) = (each(Gap.all), each(false, true))
+test "a Time comes back with its own Day, after a reload or a look at another screen" {
+  (gap, is_reloaded, day) = (each(Gap.all), each(false, true), each("2027-03-01", "2027-02-27"))
   play(() => {
     _ = warden("tom")
-    wait_until(march(1, "23:58"))
+    skip_to(march(1, "23:59") + 10s)
 
     // Nothing else on this screen changes overnight, so the typing isn't taken to be out of date.
     tab = signed_in("tom").open_tab("/?span=year")
     tab.type("Level in metres", "1.40")
     tab.click("I took it earlier")
     tab.type("Time", "23:45")
+    expect tab.is_focused("Time")
+    if tab.value("Day") != day { tab.type("Day", day) }
     wait(5s)
     if not is_reloaded { tab.click("Call-outs") }
     let_time_pass(tab, gap)
     if is_reloaded { tab.reload() } else { tab.back() }
     wait(2s)
-    expect tab.count(css("[name=at]")) == 0 or tab.value("Day") == "2027-03-01"
+    expect tab.value("Day") == day and tab.value("Time") == "23:45"
   })
 }

@@ -1,5 +1,6 @@
 // Where a warden types in what the gauge says.
 import calls
+import form_state
 import storage
 import time
 import zone { LocalTime }
@@ -13,6 +14,8 @@ import ./unsent_readings { Unsent, UnsentReadings, say_recorded }
 
 // A slip of the finger can open every key box, so a step this large is asked about first.
 const surprising_step: Height = 0.50
+
+const form_id = "reading"
 
 pub view ReadingForm(last_level: Level?) {
   var is_earlier = false
@@ -72,6 +75,7 @@ pub view ReadingForm(last_level: Level?) {
 
   // allow(unchecked-edit): The form only adds a reading, and suggests today's date for it.
   <form
+    id={form_id}
     class="card"
     on.submit={
       if await record(form) {
@@ -88,14 +92,36 @@ pub view ReadingForm(last_level: Level?) {
     <Field label="Level in metres" name="level" inputmode="decimal" autocomplete="off" required/>
     <label><input type="checkbox" checked={edit @is_earlier}/> "I took it earlier"</label>
     if @is_earlier {
-      <div class="pair">
-        <Field label="Day" name="day" type="date" value={village_time.date(clock.now)} required/>
-        <Field label="Time" name="at" type="time" required/>
-      </div>
+      <DayAndTime/>
       if @is_repeated_hour { <PassChoice/> }
     }
     <button class="primary">"Record reading"</button>
   </form>
+}
+
+// The Day is today until it or a Time is typed, and from then on only the warden changes it.
+view DayAndTime() {
+  var is_day_entered = false
+  live default_day = if @is_day_entered { none } else { some(village_time.date(clock.now)) }
+
+  // The page puts back entries after a reload, but not defaults, so the Day has to become one.
+  fn keep_day() {
+    if @is_day_entered { return }
+    @is_day_entered = true
+    await form_state.enter(form_id, "day", "{village_time.date(Clock.now())}")
+  }
+
+  <div class="pair">
+    <Field
+      label="Day"
+      name="day"
+      type="date"
+      value={@default_day}
+      on.input={@is_day_entered = true}
+      required
+    />
+    <Field label="Time" name="at" type="time" on.input={await keep_day()} required/>
+  </div>
 }
 
 // Which time round the hour it was, on the night when the clocks go back.
