@@ -42,10 +42,10 @@ fn take_back(name: Str, home_id: Text, id: Text, time: Moment) -> Text {
   done
 }
 
-const nobody = "Nobody has reported going yet."
+pub const nobody = "Nobody has reported going yet."
 
 // What a screen says of the reports.
-fn shown(name: Str, address: Str) -> List<Text> {
+pub fn shown(name: Str, address: Str) -> List<Text> {
   tab = signed_in(name).open_tab(address)
   lines: List<Text> = if tab.is_visible(nobody) { [nobody] } else { [] }
   listed = lines + reports_shown(tab)
