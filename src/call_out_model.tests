@@ -1,0 +1,116 @@
+// Compares a call-out after each change with a model that remembers what the board has shown.
+import server/saved_state
+import ../share/levels { Level }
+import ./access
+import ./call_outs { Entry }
+import ./homes { details }
+import ./key_box { KeyBox }
+import ./main { march }
+import ./roles { Role }
+import ./state { Home, News, Person, Reading, Report, State }
+
+table Mark | level: Level {
+  low      | 1.90
+  middle   | 2.00
+  high     | 2.30
+}
+
+// How many readings to count back from the latest.
+type Back = Int where 0 <= it <= 3
+
+type Step =
+  | record(Mark)
+  | record_late(Mark, Back)
+  | strike_out(Back)
+  | set_level(Mark)
+  | report_problem
+  | disable_or_enable_owner
+  | three_days_pass
+
+fn set_level(edit db: State, level: Level) {
+  db.homes.put("mill", Home { owner_id: "ann", details: details("Mill Cottage", level, ["tom"]) })
+}
+
+fn record(edit db: State, mark: Mark, taken_at: Moment, now: Moment) {
+  if db.readings.has(taken_at) { return }
+  reading = Reading { id: "{now}", level: mark.level, recorded_by: "tom", recorded_at: now }
+  db.readings.insert(taken_at, reading)
+}
+
+fn report(edit db: State, news: News, now: Moment) {
+  if entry_of(db, now) is none { return }
+  db.reports.insert(("mill", "{now}"), Report { warden_id: "tom", made_at: now, news })
+}
+
+fn apply(edit db: State, step: Step, now: Moment) {
+  times = db.readings.all().reversed().keys()
+  match step {
+    :record(mark) => record(edit db, mark, now, now)
+    :record_late(mark, back) => record(edit db, mark, (times.get(back) else now) - 1m, now)
+    :strike_out(back) => if times.get(back) is some(it) { db.readings.remove(it) }
+    :set_level(mark) => set_level(edit db, mark.level)
+    :report_problem => report(edit db, :problem("It leaks"), now)
+    :disable_or_enable_owner =>
+      db.people.put("ann", Person { name: "Ann", has_left: not db.has_left("ann") })
+    :three_days_pass => {}
+  }
+}
+
+fn entry_of(db: State, now: Moment) -> Entry? {
+  tom = access.writer(saved_state.fake_tx("tom", now, Role.warden.rank()))
+  (try call_outs.call_outs_for(tom, db, now).first()).entry
+}
+
+// When the reading was taken that began the threat, going by those that stand.
+fn threat_began(db: State) -> Moment? {
+  level = (try db.homes.get("mill")).details.level
+  var began: Moment? = none, lows = 0
+  for (taken_at, reading) in db.readings.all().to_list() {
+    lows = if reading.level < level { lows + 1 } else { 0 }
+    if lows == 0 and began is none { began = taken_at }
+    if lows == 2 { began = none }
+  }
+
+  began
+}
+
+// Each report is known by when it was made.
+type Model { problems: Set<Moment> = Set() }
+
+fn Model.look(edit self, db: State) {
+  began = threat_began(db) else {
+    @problems = Set()
+    return
+  }
+
+  for report in db.reports.all().values() {
+    if report.news is :problem(_) and report.made_at >= began { @problems.add(report.made_at) }
+  }
+}
+
+fn compare(db: State, model: Model, now: Moment) {
+  expect (entry_of(db, now) is not none)
+    == (threat_began(db) is not none and not db.has_left("ann"))
+  entry = entry_of(db, now) else return
+  problems = db.reports.all().reversed().values().map(it => it.made_at)
+  expect entry.reports.filter(it => it.news is :problem(_)).map(it => it.made_at)
+    == problems.filter(it => model.problems.has(it) and now - it < 24h * 7)
+}
+
+fn play_steps(steps: [Step]) {
+  var db = State {}, model = Model {}, now = march(1, "10:00")
+  set_level(edit db, 2.00)
+  db.key_boxes.put("mill", KeyBox { code: key_box.sealed("ann", "4821"), saved_at: now })
+  for step in steps {
+    now += if step is :three_days_pass { 72h } else { 10m }
+    apply(edit db, step, now)
+    model.look(db)
+    compare(db, model, now)
+  }
+}
+
+test "while a home stays threatened, only its age takes a problem off its call-out" (
+  steps: List<Step>,
+) {
+  play_steps([Step.record(:middle), :report_problem] + steps)
+}
