@@ -34,8 +34,8 @@
     since they could no longer see who looked or take back their trust.
 16. Access has no time limit, so if the readings stop, a home stays open until two low ones are
     recorded. The river's screen warns when the latest is over 12 hours old.
-17. Later reports never hide a problem. Only its age, or the end of its threat, takes it off a
-    call-out, and its owner can always open all of that home's reports.
+17. No later report, correction or edit hides a problem. While a home stays threatened, only its age
+    takes one off the call-out, and its owner can always open all of that home's reports.
 18. A viewing names whoever had struck out a low reading taken since the latest high one, and that
     never changes.
 19. A coordinator whom its owner didn't choose learns of a home only while the owner allows that and
@@ -99,7 +99,8 @@
   reply is lost.
 - Reports are made only while a home is threatened, and can't be changed. Of those that stand, its
   owner sees the latest six and every problem under 30 days old, with the latest first. Its wardens
-  see those of them that were made since this threat began and are under seven days old.
+  see those of them that were made since this threat began and are under seven days old. A problem
+  that has been among those stays, even if the threat's start moves past it.
 - A warden can take back their own report, once and for good, while it's under an hour old and they
   could still report on that home. They confirm first, and are shown the address. If the call-out
   doesn't list it, as behind six later ones, it's offered under "Your earlier reports".

@@ -103,7 +103,9 @@ fn play_steps(steps: [Step]) {
   db.key_boxes.put("mill", KeyBox { code: key_box.sealed("ann", "4821"), saved_at: now })
   for step in steps {
     now += if step is :three_days_pass { 72h } else { 10m }
+    before = copy db
     apply(edit db, step, now)
+    db.follow_spells(before, now)
     model.look(db)
     compare(db, model, now)
   }

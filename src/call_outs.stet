@@ -91,14 +91,22 @@ spec fn tells_of(db: State, home: Home, listed: CallOut) -> Bool {
 spec fn shows_what_is_current(db: State, now: Moment, listed: CallOut) -> Bool {
   if listed.entry is some(it) {
     db.threatened_since(listed.level) is some(began)
-      and reports.has_problems(
-        it.reports,
-        db,
-        listed.id,
-        (at, _) => at >= began and now - at < 168h,
-      )
-      and it.reports.all(report => report.made_at >= began and now - report.made_at < 168h)
+      and reports.has_problems(it.reports, db, listed.id, (at, _) => {
+        keeps_problem(db, listed.id, began, at) and now - at < 168h
+      })
+      and it.reports.all(report => {
+        now - report.made_at < 168h and if report.news is :problem(_) {
+          keeps_problem(db, listed.id, began, report.made_at)
+        } else {
+          report.made_at >= began
+        }
+      })
   }
+}
+
+// It belongs to this threat, or did at some point in this spell.
+spec fn keeps_problem(db: State, home_id: Str, threat_began: Moment, made_at: Moment) -> Bool {
+  made_at >= threat_began or (db.spells.row(home_id) is some(it) and made_at >= it.problems_from)
 }
 
 pub fn call_outs_for(caller: access.Caller, db: State, now: Moment) -> List<CallOut> {
@@ -127,14 +135,17 @@ fn entry(caller: access.Caller, db: State, id: Str, home: Home, now: Moment) -> 
   // Barriers that were fitted for an earlier flood will have been taken down. If the readings
   // stopped, only a report's age tells one flood from the next.
   began = db.threatened_since(home.details.level) else panic("the home is threatened")
+  spell = db.spell(id, began)
   Entry {
     directions: home.details.directions,
     owner_phone: db.phone_of(home.owner_id),
     code_saved_at: db.key_box(id).saved_at,
     needs_help: db.needs_help(id, home, now),
     is_owner_seeing_to_it: db.is_owner_seeing_to(id, home),
-    reports: reports.latest(db, id, now)
-      .filter(it => it.made_at >= began and now - it.made_at < reports_last_for),
+    reports: reports.latest(db, id, now).filter(it => {
+      from = if it.news is :problem(_) { spell.problems_from } else { began }
+      it.made_at >= from and now - it.made_at < reports_last_for
+    }),
     to_take_back: reports.to_take_back(caller, db, id, now),
   }
 }

@@ -37,15 +37,12 @@ spec fn backdates_nothing(before: State, after: State, now: Moment) -> Bool {
   }
 }
 
-// Timing a wait reads back through the whole threat, so it's only done when it could matter. A
-// reading that comes after all the others can't move the start of a threat that goes on.
+// Timing a wait reads back through the whole threat, so it's only done when it could matter.
 fn may_change_wait(before: State, after: State, id: Str, home: Home) -> Bool {
-  last_at = before.last_two_readings().first()?.0 else return true
-  before.is_open(home) != after.is_open(home)
-    or not after.readings.all_changes(before.readings, (taken_at, _, _) => taken_at > last_at)
+  after.may_move_threat(before, id, home)
+    or before.is_open(home) != after.is_open(home)
     or not after.reports.all_changes(before.reports, ((home_id, _), _, _) => home_id != id)
     or not after.taken_back.all_changes(before.taken_back, ((home_id, _), _, _) => home_id != id)
-    or before.homes.get(id)?.details.level != home.details.level
     or before.owner_promises.get(id) != after.owner_promises.get(id)
 }
 

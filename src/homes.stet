@@ -174,6 +174,7 @@ export mutation remove(edit db: State, edit tx: Tx, seen: Seen<OwnHome>) {
   seen.check_unchanged(shown(db, id, access.writer(tx).own_home(db, id)))
   db.homes.remove(id)
   db.key_boxes.remove(id)
+  db.spells.remove(id)
   db.owner_promises.remove(id)
   db.waits.remove(id)
   db.needs.remove(id)

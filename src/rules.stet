@@ -8,6 +8,7 @@ pub State is saved_state.Stored {
   staff_role = Role.coordinator.rank()
 
   fn add_to_change(before: State, edit after: State, edit tx: saved_state.Tx) {
+    after.follow_spells(before, tx.now)
     alerts.after_change(before, edit after, edit tx)
     help.after_change(before, edit after, edit tx)
   }
@@ -27,6 +28,7 @@ pub State is saved_state.Stored {
       viewings,
       reports: _,
       taken_back: _,
+      spells: _,
       owner_promises: _,
       waits,
       needs: _,

@@ -3,6 +3,7 @@
 part gauge
 part names
 part rules
+part spells
 part waits
 
 import server/members
@@ -90,6 +91,10 @@ pub data Report { warden_id: Text, made_at: Moment, news: News }
 // home, since the email about that report may still be waiting to go.
 pub data Retraction { owner_id: Text, made_at: Moment }
 
+// What the board remembers while a home stays threatened. `problems_from` is the earliest that the
+// threat's start has been in that time.
+pub data Spell { problems_from: Moment }
+
 // One time that a home needs help, with those who have been emailed about it.
 pub data Need { began: Moment, told_ids: List<Text> = [] }
 
@@ -116,6 +121,9 @@ pub type State {
   pub viewings: store.Table<(Text, Text), Viewing> = store.Table(),  // by the home's owner, and id
   pub reports: store.Table<(Text, Text), Report> = store.Table(),  // by the home's id, and id
   pub taken_back: store.Table<(Text, Text), Retraction> = store.Table(),  // by the report's key
+
+  // By the home's id. `State.spell` brings a row up to date.
+  pub spells: store.Table<Text, Spell> = store.Table(),
 
   // When its owner last said "I'll see to it myself", unless they've taken that back.
   pub owner_promises: store.Table<Text, Moment> = store.Table(),  // by the home's id

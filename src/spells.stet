@@ -1,0 +1,44 @@
+// A spell is one unbroken time that the board has had a home as threatened. A late reading, a
+// striking out or a new level can move the start of a threat, but can't rewrite a spell.
+part of state
+
+// Pass the present threat's start. A spell that an earlier release didn't save is taken from that.
+pub fn State.spell(self, home_id: Str, threat_began: Moment) -> Spell {
+  saved = @spells.get(home_id) else Spell { problems_from: threat_began }
+  Spell { problems_from: min(saved.problems_from, threat_began) }
+}
+
+fn State.present_spell(self, home_id: Str) -> Spell? {
+  home = try @homes.get(home_id)
+  @spell(home_id, try @threatened_since(home.details.level))
+}
+
+// This follows every change, before any wait is timed.
+pub fn State.follow_spells(edit self, before: State, now: Moment) {
+  is_all_the_same = @readings.all_changes(before.readings, (_, _, _) => false)
+    and @homes.all_changes(before.homes, (_, _, _) => false)
+  if is_all_the_same { return }
+
+  for (id, home) in @homes.all().to_list() {
+    if @may_move_threat(before, id, home) { @carry_spell(before, id, home, now) }
+  }
+}
+
+// Finding a threat's start reads back through all of it, so that's only done when it could matter.
+// A reading that comes after all the others can't move the start of a threat that goes on.
+pub fn State.may_move_threat(self, before: State, home_id: Str, home: Home) -> Bool {
+  last_at = before.last_two_readings().first()?.0 else return true
+  before.homes.get(home_id)?.details.level != home.details.level
+    or before.threatens(home.details.level) != @threatens(home.details.level)
+    or not @readings.all_changes(before.readings, (taken_at, _, _) => taken_at > last_at)
+}
+
+fn State.carry_spell(edit self, before: State, home_id: Str, home: Home, now: Moment) {
+  if not @threatens(home.details.level) {
+    @spells.remove(home_id)
+    return
+  }
+
+  spell = before.present_spell(home_id) else Spell { problems_from: now }
+  if @spells.get(home_id) != spell { @spells.put(home_id, spell) }
+}
