@@ -1,12 +1,13 @@
-// What a correction or an edit does to the reports on a call-out.
+// What a correction or an edit does to the reports on a call-out, and to whether a home is chased.
 import test_tabs
-import server/scenarios { kill, start, wait }
+import server/scenarios { checkpoint, kill, start }
 import ../share/levels { Level }
 import ./account { signed_in }
 import ./call_outs { village_with_una }
-import ./help { at, report_at }
+import ./help { anns_promise, at, expect_need_from, needing_help, press_at, report_at, shows }
+import ./help_emails { help_sent }
 import ./homes { change_home }
-import ./main { play, play_on, wait_until }
+import ./main { march, play, play_on, run_until, wait_until }
 import ./river { read_gauge_at }
 import ./taking_back { nobody, shown }
 
@@ -75,4 +76,89 @@ test "a problem stays on the call-out when the threat's start moves, until the h
       expect shown("una", "/call-outs") == [nobody]
     },
   )
+}
+
+const next_flood_data: [(Str, [u8])] = embed "../test/next_flood_data/"
+
+// In the saved data, Tom fitted the barriers and Ann promised too.
+test "what was said in a flood that has ended doesn't come back when the two floods become one" {
+  correction = each(Correction.ann_sets_level(1.90), :una_strikes_out(1.85))
+  (kind, is_promised) = each(
+    (Break.no_break, false),
+    (Break.no_break, true),
+    (Break.restart, false),
+    (Break.restart, true),
+    (Break.upgrade, true),
+  )
+
+  play_across(
+    kind,
+    march(6, "10:05"),
+    next_flood_data,
+    mill => {
+      read_gauge_at("una", 2.10, at("10:00"))
+      if is_promised {
+        press_at("ann", "I'll see to it myself", at("10:10"))
+      } else {
+        report_at("tom", mill, :fitted, at("10:10"))
+      }
+
+      read_gauge_at("una", 1.90, march(3, "10:00"))
+      read_gauge_at("una", 1.85, march(3, "11:00"))
+      read_gauge_at("una", 2.40, march(6, "10:00"))
+    },
+    () => {
+      since = checkpoint()
+      correct(correction, march(6, "10:10"))
+      expect shown("una", "/call-outs") == [nobody]
+      expect not shows("una", "/call-outs", anns_promise)
+      expect shows("ann", "/homes", "I'll see to it myself")
+      run_until(march(6, "10:29"))
+      expect ["ann", "tom", "una"].all(name => help_sent(name, since).is_empty())
+      expect_need_from(march(6, "10:30"))
+      expect ["ann", "tom", "una"].all(name => help_sent(name, since).size == 1)
+    },
+  )
+}
+
+const stiff_lid = "tom had a problem: Stiff lid"
+const fitted = "tom fitted the barriers"
+
+test "after a home has locked by mistake, its problem comes back but its barriers don't" {
+  is_tapped_again = each(false, true)
+  play(() => {
+    mill = village_with_una().0.mill
+    read_gauge_at("una", 2.10, at("10:00"))
+    report_at("tom", mill, :problem("Stiff lid"), at("10:05"))
+    report_at("tom", mill, :fitted, at("10:10"))
+    read_gauge_at("una", 1.80, at("10:20"))
+    read_gauge_at("una", 1.70, at("10:25"))
+    correct(:una_strikes_out(1.70), at("10:40"))
+    expect shown("una", "/call-outs") == [stiff_lid]
+    expect shown("ann", "/homes/{mill}/reports") == [fitted, stiff_lid]
+    expect shows("tom", "/call-outs", "Your earlier reports")
+    if is_tapped_again {
+      report_at("tom", mill, :fitted, at("10:50"))
+      expect shown("una", "/call-outs") == [fitted, stiff_lid]
+      expect needing_help("ann", at("12:00")).is_empty()
+    } else {
+      expect_need_from(at("11:10"))
+    }
+  })
+}
+
+// This is the scene above, up to 10:10.
+const fitted_data: [(Str, [u8])] = embed "../test/fitted_data/"
+
+test "barriers that were fitted before an upgrade still count, through a later edit too" {
+  play_on(fitted_data, autostart: false, () => {
+    wait_until(at("10:20"))
+    since = checkpoint()
+    start([])
+    expect shown("una", "/call-outs") == [fitted, stiff_lid]
+    correct(:ann_sets_level(1.90), at("11:00"))
+    expect shown("una", "/call-outs") == [fitted, stiff_lid]
+    expect needing_help("ann", at("12:00")).is_empty()
+    expect ["ann", "tom", "una"].all(name => help_sent(name, since).is_empty())
+  })
 }

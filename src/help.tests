@@ -99,14 +99,14 @@ pub fn press_at(owner: Str, button: Str, time: Moment) {
   tab.close()
 }
 
-fn shows(name: Str, address: Str, words: Str) -> Bool {
+pub fn shows(name: Str, address: Str, words: Str) -> Bool {
   tab = signed_in(name).open_tab(address)
   is_shown = tab.is_visible(words)
   tab.close()
   is_shown
 }
 
-const anns_promise = "ann is seeing to it themselves."
+pub const anns_promise = "ann is seeing to it themselves."
 
 test "an owner can see to an open home themselves, for that flood, and take it back"
     with test_tabs {
