@@ -18,12 +18,15 @@ table Mark | level: Level {
 // How many readings to count back from the latest.
 type Back = Int where 0 <= it <= 3
 
+type Said = on_my_way | fitted | problem
+
 type Step =
   | record(Mark)
   | record_late(Mark, Back)
   | strike_out(Back)
   | set_level(Mark)
-  | report_problem
+  | report(Said)
+  | promise
   | disable_or_enable_owner
   | three_days_pass
 
@@ -49,7 +52,10 @@ fn apply(edit db: State, step: Step, now: Moment) {
     :record_late(mark, back) => record(edit db, mark, (times.get(back) else now) - 1m, now)
     :strike_out(back) => if times.get(back) is some(it) { db.readings.remove(it) }
     :set_level(mark) => set_level(edit db, mark.level)
-    :report_problem => report(edit db, :problem("It leaks"), now)
+    :report(:on_my_way) => report(edit db, :on_my_way, now)
+    :report(:fitted) => report(edit db, :fitted, now)
+    :report(:problem) => report(edit db, :problem("It leaks"), now)
+    :promise => if entry_of(db, now) is not none { db.owner_promises.put("mill", now) }
     :disable_or_enable_owner =>
       db.people.put("ann", Person { name: "Ann", has_left: not db.has_left("ann") })
     :three_days_pass => {}
@@ -75,11 +81,11 @@ fn threat_began(db: State) -> Moment? {
 }
 
 // Each report is known by when it was made.
-type Model { problems: Set<Moment> = Set() }
+type Model { problems: Set<Moment> = Set(), unthreatened_at: Moment = Moment.epoch() }
 
-fn Model.look(edit self, db: State) {
+fn Model.look(edit self, db: State, now: Moment) {
   began = threat_began(db) else {
-    @problems = Set()
+    (@problems, @unthreatened_at) = (Set(), now)
     return
   }
 
@@ -92,9 +98,24 @@ fn compare(db: State, model: Model, now: Moment) {
   expect (entry_of(db, now) is not none)
     == (threat_began(db) is not none and not db.has_left("ann"))
   entry = entry_of(db, now) else return
-  problems = db.reports.all().reversed().values().map(it => it.made_at)
-  expect entry.reports.filter(it => it.news is :problem(_)).map(it => it.made_at)
-    == problems.filter(it => model.problems.has(it) and now - it < 24h * 7)
+  began = threat_began(db) else panic("the home is threatened")
+  from = max(began, model.unthreatened_at + 1ms)
+  var expected = List<Moment>()
+  for i, it in db.reports.all().reversed().values() {
+    is_current = if it.news is :problem(_) {
+      model.problems.has(it.made_at)
+    } else {
+      i < 6 and it.made_at >= from
+    }
+
+    if is_current and now - it.made_at < 24h * 7 { expected.push(it.made_at) }
+  }
+
+  expect entry.reports.map(it => it.made_at) == expected
+
+  // help_model.tests has second floods, which end a promise too.
+  is_promised = db.owner_promises.get("mill") is some(said_at) and said_at >= from
+  if not is_promised or now - began <= 24h * 7 { expect entry.is_owner_seeing_to_it == is_promised }
 }
 
 fn play_steps(steps: [Step]) {
@@ -106,7 +127,7 @@ fn play_steps(steps: [Step]) {
     before = copy db
     apply(edit db, step, now)
     db.follow_spells(before, now)
-    model.look(db)
+    model.look(db, now)
     compare(db, model, now)
   }
 }
@@ -114,5 +135,11 @@ fn play_steps(steps: [Step]) {
 test "while a home stays threatened, only its age takes a problem off its call-out" (
   steps: List<Step>,
 ) {
-  play_steps([Step.record(:middle), :report_problem] + steps)
+  play_steps([Step.record(:middle), :report(:problem)] + steps)
+}
+
+test "nothing else that was said comes back once the home has stopped being threatened" (
+  steps: List<Step>,
+) {
+  play_steps([Step.record(:middle), :report(:fitted), :promise, :record(:low)] + steps)
 }

@@ -45,7 +45,7 @@ type Step =
 
 // The model reads what people typed from the State, but none of what the board worked out.
 data Tracked { waiting_since: Moment? = none, needs_help: Bool = false, told: List<Text> = [] }
-type Model { homes: Map<Text, Tracked> = Map() }
+type Model { homes: Map<Text, Tracked> = Map(), unthreatened_at: Map<Text, Moment> = Map() }
 
 // When the reading was taken that began this threat, or brought its latest second flood.
 fn counts_from(db: State, level: Level) -> Moment? {
@@ -63,8 +63,9 @@ fn counts_from(db: State, level: Level) -> Moment? {
   from
 }
 
-fn is_waiting(db: State, id: Text, home: Home, now: Moment) -> Bool {
-  from = counts_from(db, home.details.level) else return false
+fn is_waiting(db: State, id: Text, home: Home, unthreatened_at: Moment?, now: Moment) -> Bool {
+  var from = counts_from(db, home.details.level) else return false
+  if unthreatened_at is some(it) { from = max(from, it + 1ms) }
   if db.people.get("ann")?.has_left == true { return false }
   var is_fitted = false, is_coming = false
   for (key, report) in db.reports.all().under(id).to_list() {
@@ -84,8 +85,10 @@ fn on_duty(db: State, home: Home, now: Moment) -> List<Text> {
 
 fn Model.look(edit self, db: State, now: Moment) {
   for (id, home) in db.homes.all().to_list() {
+    if counts_from(db, home.details.level) is none { @unthreatened_at[id] = now }
+    waits = is_waiting(db, id, home, @unthreatened_at.get(id), now)
     edit it = @homes.get_or_insert(id, Tracked {})
-    it.waiting_since = if is_waiting(db, id, home, now) { it.waiting_since else now } else { none }
+    it.waiting_since = if waits { it.waiting_since else now } else { none }
     it.needs_help =
       it.waiting_since is some(since) and (now >= since + 30m or on_duty(db, home, now).is_empty())
     if not it.needs_help { it.told.clear() }
@@ -204,6 +207,7 @@ fn play_steps(steps: [Step]) {
     before = copy db
     var tx = saved_state.fake_tx("", now)
     apply(edit db, edit model, step, now)
+    db.follow_spells(before, now)
     help.after_change(before, edit db, edit tx)
     compare(edit db, edit tx, edit model)
 
@@ -240,6 +244,13 @@ test "the same goes for any two reports, of which either is taken back" {
     :pause(:hour, false),
     :pause(:half, false),
   ])
+}
+
+test "the same goes for whatever was said before a home locked, however it opens again" {
+  said = each(Step.report(:mill, :on_my_way), :report(:mill, :fitted), :see_to(:mill, true))
+  locking: List<Step> = [:record(:low, false), :record(:low, false)]
+  opening = each(Step.strike_out_latest, :edit_home(:mill, :low, false, true))
+  play_steps([said] + locking + [opening, :pause(:hour, false)])
 }
 
 test "a need that ends and begins again while the server is stopped is a new one" {
