@@ -49,6 +49,9 @@
     still stood.
 26. Taking back a report changes nobody's access to a code.
 27. A reading counts from when it was taken, however long the page was left open or asleep.
+28. Once a home has stopped being threatened, no earlier "Barriers fitted", "On my way" or "I'll see
+    to it myself" ever counts again, or is on its call-out except to be taken back. That's so even if
+    it locked by mistake.
 
 | Who | May see | May do |
 |-|-|-|
@@ -126,7 +129,10 @@
 - An open home is waiting unless its barriers were fitted with no problem reported since, its latest
   report is "On my way" and under an hour old, or its owner is seeing to it. That counts only what was
   said since the reading was taken that began this threat, or that brought its latest second flood.
-  Which reading that is goes by those that stand, in the order taken.
+  Which reading that is goes by those that stand, in the order taken, and rule 28 applies too.
+- For rules 17 and 28, a home stops being threatened when a change leaves it unthreatened. Two low
+  readings that are typed in late, behind a high one, don't do that, and nor does disabling its owner.
+  If a home is threatened when the board is upgraded, it's taken to have been so since that threat began.
 - A report that's taken back doesn't count. If that leaves a home waiting when it wasn't, its wait
   begins then, and one that's running carries on. Taking back a problem ends the wait, if that leaves
   the barriers fitted or someone on their way.

@@ -95,11 +95,12 @@ spec fn shows_what_is_current(db: State, now: Moment, listed: CallOut) -> Bool {
         keeps_problem(db, listed.id, began, at) and now - at < 168h
       })
       and it.reports.all(report => {
-        now - report.made_at < 168h and if report.news is :problem(_) {
-          keeps_problem(db, listed.id, began, report.made_at)
-        } else {
-          report.made_at >= began
-        }
+        now - report.made_at < 168h
+          and if report.news is :problem(_) {
+            keeps_problem(db, listed.id, began, report.made_at)
+          } else {
+            report.made_at >= began and db.is_in_spell(listed.id, report.made_at)
+          }
       })
   }
 }
@@ -143,7 +144,7 @@ fn entry(caller: access.Caller, db: State, id: Str, home: Home, now: Moment) -> 
     needs_help: db.needs_help(id, home, now),
     is_owner_seeing_to_it: db.is_owner_seeing_to(id, home),
     reports: reports.latest(db, id, now).filter(it => {
-      from = if it.news is :problem(_) { spell.problems_from } else { began }
+      from = if it.news is :problem(_) { spell.problems_from } else { max(began, spell.began) }
       it.made_at >= from and now - it.made_at < reports_last_for
     }),
     to_take_back: reports.to_take_back(caller, db, id, now),

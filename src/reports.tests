@@ -87,7 +87,8 @@ test "a call-out has no report that's a week old, whatever it says and however t
     tom.send(Server.reports.add(mill, news))
     made_at = Clock.now()
 
-    // The home locks, and is then opened at a level that the river has stayed above.
+    // The home locks, and is then opened at a level that the river has stayed above. Only a
+    // problem comes back then.
     if is_level_lowered {
       read_gauge(tom, [1.50, 1.40])
       change_home(ann, mill, home => { home.level = 1.00 })
@@ -95,7 +96,8 @@ test "a call-out has no report that's a week old, whatever it says and however t
 
     wait_until(made_at + age)
     entry = signed_in("tom").send(Server.call_outs.list())[0].entry else panic("the home is open")
-    expect entry.reports.any(report => report.news == news) == is_shown
+    expect entry.reports.any(report => report.news == news)
+      == (is_shown and (news is :problem(_) or not is_level_lowered))
   })
 }
 

@@ -4,8 +4,12 @@ part of state
 
 // Pass the present threat's start. A spell that an earlier release didn't save is taken from that.
 pub fn State.spell(self, home_id: Str, threat_began: Moment) -> Spell {
-  saved = @spells.get(home_id) else Spell { problems_from: threat_began }
-  Spell { problems_from: min(saved.problems_from, threat_began) }
+  saved = @spells.get(home_id) else Spell { began: threat_began, problems_from: threat_began }
+  Spell { ..saved, problems_from: min(saved.problems_from, threat_began) }
+}
+
+pub spec fn State.is_in_spell(self, home_id: Str, said_at: Moment) -> Bool {
+  if @spells.row(home_id) is some(it) { said_at >= it.began }
 }
 
 fn State.present_spell(self, home_id: Str) -> Spell? {
@@ -39,6 +43,6 @@ fn State.carry_spell(edit self, before: State, home_id: Str, home: Home, now: Mo
     return
   }
 
-  spell = before.present_spell(home_id) else Spell { problems_from: now }
+  spell = before.present_spell(home_id) else Spell { began: now, problems_from: now }
   if @spells.get(home_id) != spell { @spells.put(home_id, spell) }
 }

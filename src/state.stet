@@ -91,9 +91,9 @@ pub data Report { warden_id: Text, made_at: Moment, news: News }
 // home, since the email about that report may still be waiting to go.
 pub data Retraction { owner_id: Text, made_at: Moment }
 
-// What the board remembers while a home stays threatened. `problems_from` is the earliest that the
-// threat's start has been in that time.
-pub data Spell { problems_from: Moment }
+// What the board remembers while a home stays threatened. `began` is when the change was made that
+// threatened it, and `problems_from` is the earliest that the threat's start has been since.
+pub data Spell { began: Moment, problems_from: Moment }
 
 // One time that a home needs help, with those who have been emailed about it.
 pub data Need { began: Moment, told_ids: List<Text> = [] }

@@ -24,8 +24,14 @@ pub fn State.needs_help(self, home_id: Str, home: Home, now: Moment) -> Bool {
 
 pub fn State.is_owner_seeing_to(self, home_id: Str, home: Home) -> Bool {
   @owner_promises.has(home_id)
-    and @flood_began(home.details.level) is some(began)
+    and @counts_from(home_id, home) is some(began)
     and @has_promise_since(home_id, began)
+}
+
+// Nothing counts that was said before this flood, or before the home last became threatened.
+fn State.counts_from(self, home_id: Str, home: Home) -> Moment? {
+  began = try @flood_began(home.details.level)
+  max(began, @spell(home_id, began).began)
 }
 
 fn State.has_promise_since(self, home_id: Str, began: Moment) -> Bool {
@@ -56,7 +62,7 @@ pub fn State.time_wait(edit self, home_id: Str, home: Home, is_second_flood: Boo
     (@waits.row(home_id) else now) >= now
   }
 
-  // Reports that have been taken back can't keep a home from waiting.
+  // Nothing that's been taken back, or is from an earlier spell, can keep a home from waiting.
   claim if (old self).is_open(home) and (old self).has_no_cover(home_id) {
     @waits.row(home_id) is some(it) and it <= now
   }
@@ -71,13 +77,14 @@ pub fn State.time_wait(edit self, home_id: Str, home: Home, is_second_flood: Boo
   if not is_unbroken and earlier != from { @waits.put(home_id, from) }
 }
 
-// Its owner has promised nothing, and any report but a problem has been taken back.
+// In this spell its owner has promised nothing, and any report but a problem has been taken back.
 spec fn State.has_no_cover(self, home_id: Str) -> Bool {
-  not @owner_promises.has(home_id) and every id: Text {
-    if @reports.row((home_id, id)) is some(it) {
-      it.news is :problem(_) or @taken_back.has((home_id, id))
+  not (@owner_promises.row(home_id) is some(said_at) and @is_in_spell(home_id, said_at))
+    and every id: Text {
+      if @reports.row((home_id, id)) is some(it) and @is_in_spell(home_id, it.made_at) {
+        it.news is :problem(_) or @taken_back.has((home_id, id))
+      }
     }
-  }
 }
 
 spec fn State.is_waiting(self, home_id: Str, home: Home, now: Moment) -> Bool {
@@ -87,9 +94,13 @@ spec fn State.is_waiting(self, home_id: Str, home: Home, now: Moment) -> Bool {
       @reports.all()
         .under(home_id)
         .to_list()
-        .filter(((key, it)) => it.made_at >= began and not @taken_back.has(key))
+        .filter(((key, it)) => {
+          it.made_at >= began and @is_in_spell(home_id, it.made_at) and not @taken_back.has(key)
+        })
         .map(((_, it)) => it),
-      @owner_promises.row(home_id) is some(said_at) and said_at >= began,
+      @owner_promises.row(home_id) is some(said_at)
+        and said_at >= began
+        and @is_in_spell(home_id, said_at),
       now,
     )
 }
@@ -98,7 +109,7 @@ fn State.waits_from(self, home_id: Str, home: Home, now: Moment) -> Moment? {
   claim if @is_open(home) and @has_no_cover(home_id) { result == now }
 
   if not @is_open(home) { return none }
-  began = @flood_began(home.details.level) else panic("the home is threatened")
+  began = @counts_from(home_id, home) else panic("the home is threatened")
   rows = @reports.all().under(home_id).to_list()
   standing = rows.filter(((key, it)) => it.made_at >= began and not @taken_back.has(key))
   counted = standing.map(((_, it)) => it)
