@@ -105,7 +105,9 @@ view DayAndTime() {
   live default_day = if @is_day_entered { none } else { some(village_time.date(clock.now)) }
 
   // The page puts back entries after a reload, but not defaults, so the Day has to become one.
-  fn keep_day() {
+  action keep_day() {
+    skip if running
+
     if @is_day_entered { return }
     @is_day_entered = true
     await form_state.enter(form_id, "day", "{village_time.date(Clock.now())}")
@@ -120,7 +122,7 @@ view DayAndTime() {
       on.input={@is_day_entered = true}
       required
     />
-    <Field label="Time" name="at" type="time" on.input={await keep_day()} required/>
+    <Field label="Time" name="at" type="time" on.input={keep_day()} required/>
   </div>
 }
 
