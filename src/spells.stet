@@ -13,6 +13,8 @@ pub spec fn State.is_in_spell(self, home_id: Str, said_at: Moment) -> Bool {
 }
 
 fn State.present_spell(self, home_id: Str) -> Spell? {
+  claim (result is not none) == (@homes.row(home_id) is some(it) and @threatens(it.details.level))
+
   home = try @homes.get(home_id)
   @spell(home_id, try @threatened_since(home.details.level))
 }
@@ -38,6 +40,17 @@ pub fn State.may_move_threat(self, before: State, home_id: Str, home: Home) -> B
 }
 
 fn State.carry_spell(edit self, before: State, home_id: Str, home: Home, now: Moment) {
+  claim identical(self, State { ..old self, spells: @spells })
+  claim @spells.differs_only_at((old self).spells, home_id)
+
+  // A spell that goes on keeps its start and all of its problems, and any other begins now.
+  claim if @homes.row(home_id) == home and @present_spell(home_id) is some(it) {
+    match before.present_spell(home_id) {
+      some(earlier) => it.began == earlier.began and it.problems_from <= earlier.problems_from
+      none => @spells.row(home_id)?.began == now
+    }
+  }
+
   if not @threatens(home.details.level) {
     @spells.remove(home_id)
     return
