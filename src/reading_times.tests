@@ -1,5 +1,5 @@
 // A reading counts from when it was taken, however long the page was left open or asleep.
-import test_tabs { BrowserTab }
+import test_tabs { BrowserTab, css }
 import time
 import server/scenarios { checkpoint, wait }
 import ../share/levels { Level }
@@ -173,5 +173,34 @@ test "a Time comes back with its own Day, after a reload or a look at another sc
     if is_reloaded { tab.reload() } else { tab.back() }
     wait(2s)
     expect tab.value("Day") == day and tab.value("Time") == "23:45"
+  })
+}
+
+// ## The question about a large step
+
+test "a reading counts from the press, however much later its question is answered" {
+  (is_asleep, answer) = (each(false, true), each("Yes, record it", "Go back"))
+  play(() => {
+    (Village { tom, mill, .. }, _) = village_with_una()
+    read_gauge_at("una", 1.30, march(1, "09:30"))
+    wait_until(march(1, "10:00"))
+    tab = tom.open_tab("/")
+    tab.type("Level in metres", "1.90")
+    tab.click("Record reading")
+    if is_asleep { tab.hide() }
+    for (level, clock) in [(Level(2.10), "10:20"), (1.95, "10:40")] {
+      if is_asleep {
+        una_records_at(level, march(1, clock))
+      } else {
+        read_gauge_at("una", level, march(1, clock))
+      }
+    }
+
+    if is_asleep { doze(tab, 5m) } else { wait(5m) }
+    tab.click(answer)
+    expected: List<Moment> = if answer == "Go back" { [] } else { [march(1, "10:00")] }
+    expect toms_times() == expected and ask_for_code(tom, mill) == "4821"
+    tab.reload()
+    expect tab.count(css("button", text: "Send again")) == 0
   })
 }
