@@ -204,3 +204,32 @@ test "a reading counts from the press, however much later its question is answer
     expect tab.count(css("button", text: "Send again")) == 0
   })
 }
+
+// Where a reading waits if there's no signal.
+type Outage = no_outage | while_sending | before_sending_again
+
+test "a reading is saved once, for the minute of the press, wherever it's left waiting" {
+  (is_asked, outage, gap) = (each(false, true), each(Outage.all), each(Gap.all))
+  play(() => {
+    tab = open_before_midnight()
+    let_time_pass(tab, gap)
+    tab.type("Level in metres", if is_asked { "1.90" } else { "1.40" })
+    if outage is not :no_outage { tab.set_network(:offline) }
+    pressed_at = Clock.now()
+    tab.click("Record reading")
+    if is_asked {
+      let_time_pass(tab, gap)
+      tab.click("Yes, record it")
+    }
+
+    if outage is not :no_outage {
+      if outage is :before_sending_again { wait(1m) }
+      let_time_pass(tab, gap)
+      tab.set_network(:ok)
+      wait(15s)
+      tab.click(css("button", text: "Send again"))
+    }
+
+    expect toms_times() == [pressed_at.round_down(1m)]
+  })
+}
