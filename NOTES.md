@@ -62,7 +62,8 @@
 
 ## Other rules
 - A level is from 0 to 20 metres, to the centimetre. A reading can be up to 30 days old, and the
-  page asks before recording one that's half a metre or more from the latest.
+  page asks before recording one that's half a metre or more from the latest. It still counts from
+  when "Record reading" was pressed.
 - Under "I took it earlier", the Day is today until it or a Time is typed, and from then on never
   changes by itself. The river's screen is up to date within two seconds of a device waking.
 - A reading that can't be sent leaves the form, and waits on that device until its warden sends it

@@ -151,8 +151,15 @@ export mutation record(edit db: State, edit tx: Tx, level: Level, taken_at: Mome
 
 // The time of the press only tells one reading from the next. The page takes a call that's the same
 // as an unanswered one for another try at it, and a steady river gives the same level twice.
-export mutation record_now(edit db: State, edit tx: Tx, level: Level, _pressed_at: Moment) {
-  record(edit db, edit tx, level, none)
+// `age` is how long ago the press was, since the page may have stopped to ask a question.
+export mutation record_now(
+  edit db: State,
+  edit tx: Tx,
+  level: Level,
+  _pressed_at: Moment,
+  age: time.Milliseconds = 0ms,
+) {
+  record(edit db, edit tx, level, tx.now - age)
 }
 
 // For a reading that may not have arrived when it was taken. The phone only says how long ago that

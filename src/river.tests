@@ -59,6 +59,18 @@ test "a reading can't be for the future, or for over 30 days ago" {
   })
 }
 
+test "a reading counts from its press by the server's clock, whatever the phone's says" {
+  play(() => {
+    tom = warden("tom")
+    tom.send(Server.river.record_now(1.20, march(20, "12:00"), age: 45m))
+    expect tom.send(Server.river.latest())?.taken_at == march(1, "08:15")
+    for age in [-5m, 721h, Duration.from_ms(1 << 52)] {
+      expect tom.send(Server.river.record_now(1.20, Clock.now(), age: age)) fails e
+        and e.kind is :invalid
+    }
+  })
+}
+
 test "when three wardens record the same minute at once, it counts as one reading" {
   play(() => {
     wardens = ["tom", "una", "val"].map(name => warden(name))

@@ -25,6 +25,7 @@ pub view ReadingForm(last_level: Level?) {
 
   // Returns false if the warden thought better of it.
   fn record(level: Level, day: time.Date?, at: time.TimeOfDay?, pass: Pass?) -> Bool {
+    pressed_at = Clock.now()
     taken_at = if day is some(date) and at is some(time) {
       some(moment_of(LocalTime { date, time }, pass))
     } else {
@@ -33,7 +34,7 @@ pub view ReadingForm(last_level: Level?) {
 
     if not await is_meant(level, last_level) { return false }
     if taken_at is none {
-      await record_now(level)
+      await record_now(level, pressed_at)
     } else {
       await Server.river.record(level, taken_at)
       say_recorded(level)
@@ -44,11 +45,11 @@ pub view ReadingForm(last_level: Level?) {
 
   // A reading that doesn't get through leaves the form too, or it would count as taken whenever the
   // warden tried again. It's kept before it's sent, since a phone may close the tab meanwhile.
-  fn record_now(level: Level) {
-    reading = Unsent { level, tried_at: Clock.now() }
+  fn record_now(level: Level, pressed_at: Moment) {
+    reading = Unsent { level, tried_at: pressed_at }
     @sending = copy reading
     @unsent.change(all => all.push(copy reading))
-    await Server.river.record_now(level, reading.tried_at) catch error {
+    await Server.river.record_now(level, pressed_at, age: Clock.now() - pressed_at) catch error {
       @sending = none
       if error.kind is not (:invalid | :forbidden) { return }
       settle(reading)
