@@ -1,12 +1,13 @@
 // There's often no signal at the gauge, so a reading may be sent long after it was taken.
 import test_server
 import test_tabs { BrowserTab, css }
-import server/scenarios { wait }
+import server/scenarios { checkpoint, wait }
 import ./account { sign_in_by_form, signed_in }
-import ./call_outs { Village, ask_for_code, village }
-import ./main { play }
-import ./people { id_of, warden }
-import ./river { read_gauge }
+import ./alerts { inbox }
+import ./call_outs { Village, ask_for_code, village, village_with_una }
+import ./main { march, play, wait_until }
+import ./people { id_of, invited, warden }
+import ./river { read_gauge, strike_out_latest }
 
 with scenarios, test_tabs
 
@@ -160,5 +161,38 @@ test "only the same warden's reading of the same level is taken for an earlier t
     for age in [-5m, 721h, Duration.from_ms(1 << 52)] {
       expect tom.send(Server.river.send_again(1.90, age)) fails e and e.kind is :invalid
     }
+  })
+}
+
+test "a reading that arrived and was struck out isn't saved again, unless it's typed in afresh" {
+  play(() => {
+    ((Village { tom, mill, .. }, _), (cat, _)) = (village_with_una(), invited("cat", :coordinator))
+    wait_until(march(1, "10:00"))
+    first_tab = tom.open_tab("/")
+    first_tab.set_network(:lost_reply(9_999), only: "/_calls/")
+    record(first_tab, "9.10")
+    wait(5s)
+    first_tab.close()
+    wait_until(march(1, "10:05"))
+    strike_out_latest(cat)
+
+    test_tabs.open_blank_tab(browser: "tom").set_network(:ok)
+    (tab, since) = (tom.open_tab("/"), checkpoint())
+    send_again(tab)
+    expect tom.send(Server.river.readings(:week)).map(it => it.struck_by) == [some("cat")]
+    expect tab.is_visible(
+      "Your reading of 9.10 m on Mon 1 Mar, 10:00 arrived, but cat struck it out. If it was right, type it in afresh."
+    )
+    expect not tab.is_visible("Recorded 9.10 m.")
+    expect inbox("tom", since).is_empty() and inbox("una", since).is_empty()
+    expect ask_for_code(tom, mill) == "The river doesn't threaten that home now, so it's locked."
+    tab.reload()
+    expect tab.count(css("button", text: "Send again")) == 0
+
+    tab.click("I took it earlier")
+    tab.type("Time", "10:00")
+    record(tab, "9.10")
+    expect tom.send(Server.river.latest())?.taken_at == march(1, "10:00")
+    expect ask_for_code(tom, mill) == "4821"
   })
 }
