@@ -165,9 +165,34 @@ export mutation record_now(
 // For a reading that may not have arrived when it was taken. The phone only says how long ago that
 // was, so it doesn't matter if its clock is wrong.
 export mutation send_again(edit db: State, edit tx: Tx, level: Level, age: time.Milliseconds) {
+  spec given = old tx.now - age
+  spec is_repeat = was_ever_saved(old db, old tx.user_id, level, given)
+
+  // One that arrived is never saved again, whatever has become of it since.
+  claim if is_repeat { identical(db, old db) }
+
+  // Any other is accepted just as if it had been typed in with its time.
+  claim if not is_repeat {
+    succeeds
+      == (roles.is_warden(old tx.role)
+        and old tx.now - 720h <= given.round_down(1m) <= old tx.now
+        and (old db).readings.row(given.round_down(1m)) is none)
+  }
+
+  claim if not is_repeat and succeeds { db.readings.row(given.round_down(1m))?.level == level }
+
   access.writer(tx).check_warden()
   taken_at = tx.now - age
   if not has_arrived(db, tx.user_id, level, taken_at) { record(edit db, edit tx, level, taken_at) }
+}
+
+// Whether that warden has a reading of that level within two minutes, even one that's struck out.
+spec fn was_ever_saved(db: State, warden_id: Str, level: Level, taken_at: Moment) -> Bool {
+  every_reading =
+    db.readings.entries() + db.struck_readings.entries().map(((_, it)) => (it.taken_at, it.reading))
+  every_reading.any(((at, it)) => {
+    (it.recorded_by, it.level) == (warden_id, level) and taken_at - 2m <= at <= taken_at + 2m
+  })
 }
 
 // Two tries at sending one reading can put it this far apart, since each takes time to arrive.
