@@ -68,7 +68,8 @@
   changes by itself. The river's screen is up to date within two seconds of a device waking.
 - A reading that can't be sent leaves the form, and waits on that device until its warden sends it
   again, discards it or signs out. It counts from when they first tried. If they already have one of
-  that level within two minutes of then, it's taken to have arrived, and isn't saved twice.
+  that level within two minutes of then, it's taken to have arrived, and isn't saved twice. If that
+  one has been struck out, they're told so, and it's no longer offered.
 - Every time is shown and typed by the UK's clocks, wherever the person is.
 - An account can have five homes. A home may have no wardens, and then its owner is warned.
 - Nobody is their own warden. A coordinator is a warden too, and can be chosen like any other.

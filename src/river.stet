@@ -183,7 +183,9 @@ export mutation send_again(edit db: State, edit tx: Tx, level: Level, age: time.
 
   access.writer(tx).check_warden()
   taken_at = tx.now - age
-  if not has_arrived(db, tx.user_id, level, taken_at) { record(edit db, edit tx, level, taken_at) }
+  if has_arrived(db, tx.user_id, level, taken_at) { return }
+  check_not_struck_out(db, tx.user_id, level, taken_at)
+  record(edit db, edit tx, level, taken_at)
 }
 
 // Whether that warden has a reading of that level within two minutes, even one that's struck out.
@@ -201,6 +203,18 @@ const leeway = 2m
 fn has_arrived(db: State, warden_id: Str, level: Level, taken_at: Moment) -> Bool {
   nearby = db.readings.all().from(taken_at - leeway).through(taken_at + leeway).values()
   nearby.any(reading => reading.recorded_by == warden_id and reading.level == level)
+}
+
+// The page goes by the refusal's code, and stops offering that reading.
+fn check_not_struck_out(db: State, warden_id: Str, level: Level, taken_at: Moment) {
+  for (_, it) in db.struck_readings.all().to_list() {
+    is_near = taken_at - leeway <= it.taken_at <= taken_at + leeway
+    if is_near and it.reading.recorded_by == warden_id and it.reading.level == level {
+      (name, when) = (db.name_of(it.struck_by), village_time.day_and_time(it.taken_at))
+      news = "Your reading of {metres(level)} on {when} arrived, but was struck out by {name}."
+      fail calls.invalid("{news} If it was right, type it in afresh.").with_code("struck_out")
+    }
+  }
 }
 
 // A reading never changes, so its id is enough to say what the warden saw.

@@ -2,6 +2,7 @@
 import test_server
 import test_tabs { BrowserTab, css }
 import server/scenarios { checkpoint, wait }
+import ../share/levels { Level }
 import ./account { sign_in_by_form, signed_in }
 import ./alerts { inbox }
 import ./call_outs { Village, ask_for_code, village, village_with_una }
@@ -164,6 +165,25 @@ test "only the same warden's reading of the same level is taken for an earlier t
   })
 }
 
+test "the same goes for one that's been struck out" {
+  (name, level, age, is_repeat) = each(
+    ("tom", Level(1.90), 9m, true),
+    ("una", Level(1.90), 9m, false),
+    ("tom", Level(1.91), 9m, false),
+    ("tom", Level(1.90), 7m, false),
+  )
+
+  play(() => {
+    (tom, _) = (warden("tom"), warden("una"))
+    read_gauge(tom, [1.90])
+    strike_out_latest(tom)
+    wait(10m)
+    sending = Server.river.send_again(level, age)
+    expect (signed_in(name).send(sending) fails e and e.code == "struck_out") == is_repeat
+    expect (tom.send(Server.river.latest()) is none) == is_repeat
+  })
+}
+
 test "a reading that arrived and was struck out isn't saved again, unless it's typed in afresh" {
   play(() => {
     ((Village { tom, mill, .. }, _), (cat, _)) = (village_with_una(), invited("cat", :coordinator))
@@ -181,7 +201,7 @@ test "a reading that arrived and was struck out isn't saved again, unless it's t
     send_again(tab)
     expect tom.send(Server.river.readings(:week)).map(it => it.struck_by) == [some("cat")]
     expect tab.is_visible(
-      "Your reading of 9.10 m on Mon 1 Mar, 10:00 arrived, but cat struck it out. If it was right, type it in afresh."
+      "Your reading of 9.10 m on Mon 1 Mar, 10:00 arrived, but was struck out by cat. If it was right, type it in afresh."
     )
     expect not tab.is_visible("Recorded 9.10 m.")
     expect inbox("tom", since).is_empty() and inbox("una", since).is_empty()

@@ -9,10 +9,14 @@ import ../../src/river
 pub data Unsent { level: Level, tried_at: Moment }
 pub Unsent is Json
 
-// One is settled when it has been saved or discarded.
+// One is settled when it has been saved, struck out or discarded.
 pub view UnsentReadings(readings: List<Unsent>, on.settle: Unsent) {
   fn send(reading: Unsent) {
-    await Server.river.send_again(reading.level, Clock.now() - reading.tried_at)
+    await Server.river.send_again(reading.level, Clock.now() - reading.tried_at) catch error {
+      if error.code == "struck_out" { await on.settle(reading) }
+      fail error
+    }
+
     say_recorded(reading.level)
     await on.settle(reading)
   }
