@@ -2,6 +2,7 @@ import test_tabs { css }
 import server/scenarios { wait }
 import ../share/levels
 import ./account { joined, signed_in }
+import ./call_outs { Village, village_with_una }
 import ./homes { add_mill_cottage, change_home }
 import ./main { play }
 import ./people { invited, warden }
@@ -65,6 +66,15 @@ test "an owner watches their home open and lock as the readings come in" {
       wait(15s)
       expect tab.texts(css(".home .badge")) == [badge] and tab.is_visible(explanation(badge))
     }
+  })
+}
+
+test "a threatened home with no wardens doesn't say that they can see its code" {
+  play(() => {
+    (Village { ann, mill, .. }, una) = village_with_una()
+    read_gauge(una, [2.10])
+    change_home(ann, mill, home => home.warden_ids.clear())
+    expect ann.open_tab("/homes").is_visible("The river has reached 2.00 m.")
   })
 }
 
