@@ -2,10 +2,11 @@ import test_tabs { css }
 import server/scenarios { wait }
 import ../share/levels
 import ./account { joined, signed_in }
-import ./call_outs { Village, village_with_una }
+import ./call_outs { Village, ask_for_code, village_with_una }
+import ./duty
 import ./homes { add_mill_cottage, change_home }
 import ./main { play }
-import ./people { invited, warden }
+import ./people { id_of, invited, warden }
 import ./river { read_gauge }
 
 with scenarios, test_tabs
@@ -75,6 +76,32 @@ test "a threatened home with no wardens doesn't say that they can see its code" 
     read_gauge(una, [2.10])
     change_home(ann, mill, home => home.warden_ids.clear())
     expect ann.open_tab("/homes").is_visible("The river has reached 2.00 m.")
+  })
+}
+
+type Absence = here | off_duty | unticked | stood_down | disabled
+
+test "an owner is told that their wardens can see the code exactly if one of them gets it" {
+  absences = [each(Absence.all), each(Absence.all)]
+  play(() => {
+    ((Village { ann, tom, mill, .. }, una), admin) = (village_with_una(), signed_in("admin"))
+    read_gauge(una, [2.10])
+    wardens = [("tom", tom), ("una", una)]
+    for i, (name, client) in wardens {
+      id = id_of(admin, name)
+      match absences[i] {
+        :here => {}
+        :off_duty => client.send(Server.duty.go_off(duty.day("03-03")))
+        :unticked => change_home(ann, mill, home => home.warden_ids.retain(it => it != id))
+        :stood_down => admin.send(Server.people.set_role(id, :householder))
+        :disabled => admin.send(Server.people.set_disabled(id, true))
+      }
+    }
+
+    could_see = wardens.any(((_, client)) => ask_for_code(client, mill) == "4821")
+    tab = ann.open_tab("/homes")
+    expect tab.is_visible(explanation("Threatened")) == could_see
+    expect tab.is_visible("The river has reached 2.00 m.") != could_see
   })
 }
 
