@@ -71,7 +71,8 @@
   that level within two minutes of then, it's taken to have arrived, and isn't saved twice. If that
   one has been struck out, they're told so, and it's no longer offered.
 - Every time is shown and typed by the UK's clocks, wherever the person is.
-- An account can have five homes. A home may have no wardens, and then its owner is warned.
+- An account can have five homes. A home may have no wardens, and then its owner is warned. Their
+  screen says that their wardens can see the code only if one could, even one who is off duty.
 - Nobody is their own warden. A coordinator is a warden too, and can be chosen like any other.
 - An invitation, renaming or appointment is refused if it would give a warden or coordinator the
   name of another, even one who is only invited or is disabled. Capitals, spaces of any kind and marks
