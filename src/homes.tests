@@ -105,6 +105,20 @@ test "a code that has nothing to see in it is refused" {
   })
 }
 
+test "a blank Braille character is no code, and an accent by itself is refused" {
+  (code, refusal) = each(
+    (Code("\u{2800}"), "Enter a code of up to 20 characters."),
+    (Code("12´34"), "Use just the digits, letters and signs that are on the box."),
+  )
+
+  play(() => {
+    ann = joined("ann")
+    id = add_mill_cottage(ann, [])
+    expect ann.send(Server.homes.set_code(id, code)) fails e and e.message == refusal
+    expect ann.send(Server.homes.set_code(id, "4821")) is :unchanged
+  })
+}
+
 test "an account can have five homes, and no more" {
   play(() => {
     ann = joined("ann")
