@@ -16,3 +16,21 @@ test "each key of a keypad is kept" {
     expect plain("1{key}2") == "1{key.upper_ascii()}2"
   }
 }
+
+test "whatever character is typed, a code that's accepted has no space and nothing unseen in it" {
+  for point in u32(0)..0x11_0000 {
+    c = Char.of(point) else continue
+    if not unicode.is_printable(c) { continue }
+    typed = "1{c}2"
+    if sealed("ann", Code(typed)) fails _ { continue }
+    expect plain(typed).chars.all(it => not it.is_space() and not unicode.is_default_ignorable(it))
+  }
+}
+
+// Unicode counts these as letters, marks or symbols, though they draw nothing.
+test "a character that's drawn as a blank makes no difference" {
+  blank =
+    each("\u{2800}", "\u{3164}", "\u{ffa0}", "\u{13441}", "\u{13442}", "\u{16fe4}", "\u{1d159}")
+  expect plain("48{blank}21") == "4821"
+  expect sealed("ann", Code(blank)) fails _
+}

@@ -109,6 +109,7 @@ table Name    | typed: Str          | number: Int {
   tom         | "Tom"               | 1
   spaced_tom  | " t  OM"            | 1
   hidden_tom  | "T\u{a0}o\u{200b}m" | 1
+  blank_tom   | "Tom\u{2800}"       | 1
   tom_of_mill | "Tom (Mill Lane)"   | 2
   zoe         | "Zoë"               | 3
   capital_zoe | "ZO\u{cb}"          | 3
