@@ -83,7 +83,8 @@
 - A warden who stands down loses access at once. If they're appointed again, the owners who hadn't
   unticked them still trust them.
 - Spaces of any kind, capitals, wide characters and marks that can't be seen make no difference to a
-  code. One that has nothing else in it is refused. The form for changing a code warns that many
+  code. One that has nothing else in it is refused, and so is one with a character that would be
+  revealed with a space, such as an accent by itself. The form for changing a code warns that many
   boxes take their digits in any order, so a new code needs different ones.
 - A code that was seen stays seen, on any of that owner's homes, even if they go back to it later.
 - Removing a home removes its code and reports. Its viewings stay, each with a sealed copy of the

@@ -3,6 +3,7 @@ import calls
 import unicode
 import server/private_rows { Private }
 import server/store
+import ./blanks { is_blank }
 
 pub type Code = Text
   where not unicode.trim(it).is_empty() and it.char_count() <= 20,
@@ -11,10 +12,21 @@ pub type Code = Text
 // Only this module can make one, so a code can't be saved as it was typed.
 pub type PlainCode { pub readonly text: Text }
 
-// Codes were once saved as text, which could have any space but the ordinary one.
+// A saved code could once have a blank that's drawn. Any space in it is part of an accent, so
+// stays.
 pub PlainCode is store.Row {
+  version = 3
+  fn upgrade(take old: PlainCodeV2) -> PlainCode {
+    PlainCode { text: old.text.split(' ').list().map(part => plain(part)).join(" ") }
+  }
+}
+
+// Before that, codes were saved as text, which could have any space but the ordinary one.
+data PlainCodeV2 { text: Text }
+
+pub PlainCodeV2 is store.Row {
   version = 2
-  fn upgrade(take old: Text) -> PlainCode { PlainCode { text: plain(old) } }
+  fn upgrade(take old: Text) -> PlainCodeV2 { PlainCodeV2 { text: plain(old) } }
 }
 
 pub data KeyBox { code: Private<PlainCode>, saved_at: Moment }
@@ -25,6 +37,11 @@ pub fn sealed(owner_id: Str, code: Code) -> Private<PlainCode> {
   // Code's `where` doesn't test this, since the page would need 50 KB of Unicode's tables.
   if text.is_empty() {
     fail calls.invalid("Enter a code of up to 20 characters.", field: "code")
+  }
+
+  // Folding turns an accent by itself, such as "´", into a space with that accent over it.
+  if visible(text) != text {
+    fail calls.invalid("Use just the digits, letters and signs that are on the box.", field: "code")
   }
 
   Private(owner_id, PlainCode { text })
@@ -51,9 +68,7 @@ fn visible(typed: Str) -> Text {
   kept
 }
 
-fn is_visible(c: Char) -> Bool {
-  not c.is_space() and unicode.is_printable(c) and not unicode.is_default_ignorable(c)
-}
+fn is_visible(c: Char) -> Bool { unicode.is_printable(c) and not is_blank(c) }
 
 spec fn is_kept(point: Int) -> Bool {
   0 <= point < 0x11_0000 and Char.of(u32(point)) is some(c) and is_visible(c)

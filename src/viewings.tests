@@ -91,6 +91,22 @@ test "a code that was saved or seen with an odd space in it is the same as one w
   })
 }
 
+// Mill Cottage's code was saved as 48 and 21 with a blank Braille character between, and Tom has
+// seen it. The Barn's was just that character.
+const blank_code_data: [(Str, [u8])] = embed "../test/blank_code_data/"
+
+test "so is one that was saved or seen with a blank Braille character in it" {
+  play_on(blank_code_data, autostart: false, () => {
+    main.wait_until(main.march(1, "10:10"))
+    scenarios.start([])
+    ann = signed_in("ann").with_header("idempotency-key", "k1")
+    mill = copy ann.send(Server.homes.mine())[0].home.id
+    expect ann.send(Server.homes.set_code(mill, "48\u{2800}21")) is :unchanged
+    expect reminders(ann) == [true, false]
+    expect ask_for_code(signed_in("tom").with_header("idempotency-key", "k2"), mill) == "4821"
+  })
+}
+
 test "a seen code needs changing on each of its owner's boxes, but not on a neighbour's" {
   play(() => {
     (Village { ann, tom, mill, .. }, bo) = (village(), joined("bo"))

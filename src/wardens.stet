@@ -3,6 +3,7 @@ import calls
 import unicode
 import server/backend { Now, Tx, User }
 import server/members { Member }
+import ./blanks { is_blank }
 import ./roles
 import ./state { database, State }
 
@@ -49,7 +50,7 @@ pub fn name_key(db: State, tx: Tx, person_id: Str) -> Text? {
   if not roles.is_warden(member.role) { return none }
   var joined = ""
   for c in db.name_of(person_id).chars {
-    if not c.is_space() and not unicode.is_default_ignorable(c) { joined.push_char(c) }
+    if not is_blank(c) { joined.push_char(c) }
   }
 
   unicode.name_key(joined)

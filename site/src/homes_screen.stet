@@ -158,7 +158,8 @@ fn standing(listed: ListedHome, has_wardens: Bool) -> Text {
   level = metres(listed.home.details.level)
   match listed.danger {
     :clear => "Nobody can see your code until a reading reaches {level}."
-    :threatened if has_wardens => "The river has reached {level}, so your wardens can see your code."
+    :threatened if has_wardens =>
+      "The river has reached {level}, so your wardens can see your code."
     :threatened => "The river has reached {level}."
     :easing => "The latest reading was below {level}. One more like it will lock your code again."
   }
