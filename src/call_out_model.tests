@@ -29,6 +29,7 @@ type Step =
   | promise
   | disable_or_enable_owner
   | three_days_pass
+  | upgrade
 
 fn set_level(edit db: State, level: Level) {
   db.homes.put("mill", Home { owner_id: "ann", details: details("Mill Cottage", level, ["tom"]) })
@@ -58,7 +59,7 @@ fn apply(edit db: State, step: Step, now: Moment) {
     :promise => if entry_of(db, now) is not none { db.owner_promises.put("mill", now) }
     :disable_or_enable_owner =>
       db.people.put("ann", Person { name: "Ann", has_left: not db.has_left("ann") })
-    :three_days_pass => {}
+    :three_days_pass | :upgrade => {}
   }
 }
 
@@ -124,6 +125,12 @@ fn play_steps(steps: [Step]) {
   db.key_boxes.put("mill", KeyBox { code: key_box.sealed("ann", "4821"), saved_at: now })
   for step in steps {
     now += if step is :three_days_pass { 72h } else { 10m }
+    if step is :upgrade {
+      // An earlier release saved no spells, so only the readings are left to go by.
+      db.spells.remove("mill")
+      model = Model { unthreatened_at: (threat_began(db) else now) - 1ms }
+    }
+
     before = copy db
     apply(edit db, step, now)
     db.follow_spells(before, now)

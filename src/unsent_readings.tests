@@ -1,4 +1,5 @@
 // There's often no signal at the gauge, so a reading may be sent long after it was taken.
+import tasks
 import test_server
 import test_tabs { BrowserTab, css }
 import server/scenarios { checkpoint, wait }
@@ -181,6 +182,21 @@ test "the same goes for one that's been struck out" {
     sending = Server.river.send_again(level, age)
     expect (signed_in(name).send(sending) fails e and e.code == "struck_out") == is_repeat
     expect (tom.send(Server.river.latest()) is none) == is_repeat
+  })
+}
+
+test "a reading isn't saved again by tries that race with its striking out" {
+  play(() => {
+    (tom, admin) = (warden("tom"), signed_in("admin"))
+    read_gauge(tom, [9.10])
+    mistake = copy tom.send(Server.river.readings(:week))[0]
+    wait(5m)
+    _ = simulate(only: [], () => tasks.map_index(3, i => match i {
+      0 => admin.post_call(Server.river.strike_out(mistake.taken_at, mistake.id)).status()
+      else => tom.post_call(Server.river.send_again(9.10, 5m)).status()
+    }))
+
+    expect tom.send(Server.river.readings(:week)).map(it => it.struck_by) == [some("Coordinator")]
   })
 }
 
