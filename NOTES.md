@@ -1,10 +1,9 @@
 # Notes
 
 ## Open questions about the spec
-- Should a "Problem" that's taken back leave the call-out? The ticket says that a slip should go, but
-  rule 17 says that only its age or the end of its threat takes a problem off. Today rule 17 wins, so
-  it stays there, crossed out and marked "Taken back". It counts for nothing, and does leave its
-  owner's list of homes.
+- Should a second flood end the first for good, as locking does? Rule 28 is about a home that stopped
+  being threatened. If one never did, and a correction or a new level closes the seven days between
+  its two floods, the first one's "Barriers fitted" counts again, as it always has.
 
 ## Rules that must always hold
 1. A code opens only to a warden whom its owner has chosen, and who is still a warden.
@@ -112,7 +111,8 @@
   could still report on that home. They confirm first, and are shown the address. If the call-out
   doesn't list it, as behind six later ones, it's offered under "Your earlier reports".
 - A report that's taken back leaves its owner's list of homes and, unless it's a problem, the
-  call-out. "All reports" keeps it, crossed out and marked "Taken back".
+  call-out. A problem stays there, crossed out and marked "Taken back", and counts for nothing. "All
+  reports" keeps each in the same way.
 - Wardens are emailed when homes open to them, whatever the cause, with no addresses. One owner's
   own edits email a warden at most once an hour, so a further call-out waits until the hour is up.
 - If a home stays open and a new reading reaches its level over seven days after the latest that
@@ -136,7 +136,7 @@
   Which reading that is goes by those that stand, in the order taken, and rule 28 applies too.
 - For rules 17 and 28, a home stops being threatened when a change leaves it unthreatened. Two low
   readings that are typed in late, behind a high one, don't do that, and nor does disabling its owner.
-  If a home is threatened when the board is upgraded, it's taken to have been so since that threat began.
+  One that an earlier release left threatened is taken to have been so since that threat began.
 - A report that's taken back doesn't count. If that leaves a home waiting when it wasn't, its wait
   begins then, and one that's running carries on. Taking back a problem ends the wait, if that leaves
   the barriers fitted or someone on their way.

@@ -16,16 +16,19 @@ Any coordinator can demote or disable another. None can see a code unless its ow
 - **Anyone may join, without approval.** So a stranger can add any address, and its call-out looks like any other, as does its place under "Ring round". A coordinator can disable them, which takes their homes off the wardens' lists.
 - **"48-21" and "1248" are different codes from "4821",** and either clears the reminder to change it. Many boxes take their digits in any order, so the form warns that a new code needs different ones.
 - **Codes are saved unencrypted.** Whoever can read the data folder or a backup can read them, and that isn't recorded.
+- **A home that locks by mistake forgets that anyone was seeing to it.** Once it has stopped being threatened, no earlier "Barriers fitted", "On my way" or "I'll see to it myself" counts again, even if the reading or level that locked it is corrected. It's chased until someone says so again. Its problems do come back.
+- **The board only remembers that from this release on.** A home that's threatened at the upgrade keeps just the reports and promise that it had then, even if an earlier correction had hidden a problem or brought back an old report.
 - **Access has no time limit.** If the readings stop, a home stays open, and its wardens are asked for a reading each morning.
 
 ## What's proved, and what's tested
 `stet prove` shows the rules below for every input, apart from what's marked as only tested. The proofs are about calls that don't panic, and take Stet's store and sign-in on trust. They end at the server's reply, so they say nothing of the page or of sending emails. REVIEWS.md has the known bugs.
 
-A reading or report *stands* until it's struck out or taken back. A home is *open* while it's threatened and its owner's account isn't disabled, and otherwise it's *locked*. A threat is always worked out afresh, from the readings that stand and the home's present level. So a late reading, a striking out or a new level can move its start, and change which reports belong to it.
+A reading or report *stands* until it's struck out or taken back. A home is *open* while it's threatened and its owner's account isn't disabled, and otherwise it's *locked*. A threat is always worked out afresh, from the readings that stand and the home's present level. So a late reading, a striking out or a new level can move its start, and change which reports belong to it. A *spell* is one unbroken time that the board has had a home as threatened. It begins and ends with a change, and no correction moves it.
 
 **The river**
 - A home is threatened exactly from when a reading reaches its level until two in a row fall below, in the order that they were taken. That its "Locked", "Threatened" or "Easing" badge agrees is only tested.
-- Only a warden can record a reading, and only in their own name. One that's typed in with its time is accepted exactly when that minute is free, in the last 30 days and not still to come, and is saved as given. It's only tested that one which was taken just now, or is sent again, is saved with the right level and time.
+- Only a warden can record a reading, and only in their own name. One that's typed in with its time is accepted exactly when that minute is free, in the last 30 days and not still to come, and is saved as given. It's only tested that one which was taken just now is saved with the right level and time.
+- A reading that's sent again changes nothing if that warden has one of that level within two minutes of it, even one that's struck out. Any other is accepted and saved as if it had been typed in with its time. That they're told of the striking out is only tested.
 - No change alters or loses a reading. Its warden or a coordinator can strike it out, and nobody else can. Whether a home is threatened is then worked out from all the other readings.
 - The list for a period has each of its readings, in order and with its own level and time, and a struck one says who struck it out.
 
@@ -37,7 +40,7 @@ A reading or report *stands* until it's struck out or taken back. A home is *ope
 - No change alters or removes a viewing. It keeps the warden's name, however they're renamed.
 - An owner's list has each of their viewings once, as it was saved, and nobody else's. It also gives the present name of anyone who's been renamed, and says "Still in use" exactly while one of the owner's boxes has that code. The marks "their own" and "Later struck out" are only tested.
 - An owner's screens remind them to change a home's code exactly while the saved one has been viewed, at any of their homes.
-- Putting a space of any kind in a code doesn't make it a different one. It's only tested that capitals, wide characters and invisible marks don't either, that every key of a keypad is kept, and that codes which were saved earlier are converted.
+- Putting a space of any kind in a code doesn't make it a different one. It's only tested that capitals, wide characters and invisible marks don't either, that no code is accepted which would be revealed with a space, that every key of a keypad is kept, and that codes which were saved earlier are converted.
 
 **Homes**
 - Only its owner can change or remove a home, or change its code. An edit that's accepted is saved as they made it. Only a coordinator changes a person's name.
@@ -47,7 +50,8 @@ A reading or report *stands* until it's struck out or taken back. A home is *ope
 **Reports**
 - A report is accepted exactly when it's from a warden who could reveal the code. It's in their name, never changes, and is removed only with its home.
 - Later reports never hide a problem. An owner's list of homes has each problem that stands and is under 30 days old. Only its owner gets a home's "All reports", which has every one.
-- A call-out has each problem of this threat that's under seven days old, and no report that's older or from before the threat. So a problem can leave it while the home stays open, if the threat's start moves.
+- A call-out has just those problems under seven days old that were made since the threat began, or since the earliest start that's saved for this spell. Any other report that it lists is under seven days old, and from both this threat and this spell.
+- When a home's spell is brought up to date, one that goes on keeps its start and every problem that it had, and any other begins then. That this is done after each change that could matter is only tested. So it's partly proved and partly tested that no correction or edit hides a problem, or brings back another report from before the home locked.
 - Only the warden who made a report can take it back. They can exactly while it stands, is under an hour old and is on a home that they could still report on. Their call-out offers just those, even one from before this threat. Nothing undoes it, and it changes nobody's access to a code.
 - A report that's been taken back is never on an owner's list of homes, and is on a call-out only if it's a problem. There and in "All reports", just those reports are marked as taken back.
 
@@ -55,11 +59,11 @@ A reading or report *stands* until it's struck out or taken back. A home is *ope
 
 The server saves when each home's wait began, and these rules go by what it saved. Three things that they depend on are only tested:
 - that a wait is worked out again after each change that could alter it, such as taking back a report
-- finding when this flood began, which includes noticing a second flood, so that an earlier flood's reports and promise don't count
+- finding when this flood began, which includes noticing a second flood, and keeping each home's spell up to date
 - keeping track of who is still a warden or coordinator, to decide who is on duty and who is emailed
 
 Given those, this is proved:
-- When its wait is worked out, a home is waiting exactly if it's open and none of these is so: its barriers were fitted with no problem since, its latest report is "On my way" and under an hour old, or its owner is seeing to it. Reports that were taken back don't count.
+- When its wait is worked out, a home is waiting exactly if it's open and none of these is so: its barriers were fitted with no problem since, its latest report is "On my way" and under an hour old, or its owner is seeing to it. Reports that were taken back don't count, and nor does a report or promise from before this flood or this spell.
 - Working it out again keeps the start of a wait that goes on, unless there's a second flood. No change backdates a wait.
 - An owner's list and a call-out say "Needs help" exactly while the home is open and has waited 30 minutes, or is waiting with no warden on duty. So a locked home never does.
 - Only a coordinator gets the "Ring round" list. It has each ticked home that needs help and no others, longest waiting first, with its address and when its wait began. It gives away no other home's address, level or wardens, and no directions, codes or reports, beyond whether a home is waiting.
@@ -70,7 +74,10 @@ That each minute has at most one reading, and each home a key box, is checked on
 
 Everything else is only tested, by `stet test --thorough --scripts`, mostly in scenes that run the real page against the real server. That includes:
 - that the viewing, its reminder and its email are saved before the code is sent, with each single fault that the simulation has, such as a crash or a full disk
-- that a reading which is sent again after a lost signal counts once, from when it was first tried. It can still be saved twice if the first try arrives minutes late, or has been struck out
+- that a reading which is sent again after a lost signal counts once, from when it was first tried. It can still be saved twice if the first try arrives minutes late
+- that a reading counts from the press of "Record reading", that its Day never changes by itself once a Time is typed, and that the river's screen catches up on waking, with the page left open or asleep at each point. The sleep is simulated
+- which reports and promise a call-out has after each change, against a model that remembers what it has shown
+- that an owner is told their wardens can see the code exactly if one could
 - that a repeated request doesn't fetch the code again
 - a few orders of two reveals and a change of code at once. `stet test --for 1m` tries more
 - that the other exports give away nothing about a home, or of its code to a chosen warden in a flood, and that a disabled warden is signed out
@@ -80,12 +87,12 @@ Everything else is only tested, by `stet test --thorough --scripts`, mostly in s
 - which days a warden can be off duty until, that nobody else learns the date, and whose phone numbers a coordinator gets
 - every email, including the help emails and the 30 minutes between them, the reminders, the call-out for a second flood, the request for a reading and what's sent after mail has been down
 - that a report's email is never sent after the one that takes it back, even if an earlier release queued it or the home has been removed
-- that viewings, codes, shared names, open homes and reports which earlier releases saved are still read, from the data in test/
+- that viewings, codes, shared names, open homes, threats and reports which earlier releases saved are still read, from the data in test/
 - that the compiler refuses an export which takes a code and then fails with it, by test/unrecorded_reveal.sh
 - everything on the page, including the chart, and turning a typed date and time into a moment
 
 ## Finding your way
-NOTES.md has the rules. In src/, start with threat.stet (when a home is threatened), opening.stet (revealing a code), waiting.stet and help.stet (when a home is chased), access.stet (who may see what), rules.stet (what every change has to keep) and privacy.stet (the proofs that replies keep secrets). The page starts in site/src/app.stet.
+NOTES.md has the rules. In src/, start with threat.stet (when a home is threatened), spells.stet (what's remembered while it stays so), opening.stet (revealing a code), waiting.stet and help.stet (when a home is chased), access.stet (who may see what), rules.stet (what every change has to keep) and privacy.stet (the proofs that replies keep secrets). The page starts in site/src/app.stet.
 
 The page uses Stet's look, data tables, dialogs, menus, toasts, tooltips and icons. It leaves out five parts that might have fitted:
 - a data table for "Ring round", since its order is fixed and each home has its own list of people, as a call-out has

@@ -2,6 +2,8 @@
 
 ## 9 January 2027, of 4cd17af
 
+Since mended: bugs 1 and 3, and question 1. The owner has said that the other questions stand as they are.
+
 I ran the page and server in scenes, with lost and late requests, a sleeping phone, mail outages,
 restarts, the clocks going forward, odd levels and codes, and screens 320 px wide. I also ran the built
 server with strangers, repeated calls, take-backs and reveals at once, a kill and 3,000 readings. I found
@@ -81,6 +83,8 @@ README.md's settled limits are as it says: "48-21" clears the reminder for "4821
 code in plain text, and a home is still open 30 days after its last reading.
 
 ## 9 January 2027, a second review, of d94fc73
+
+Since mended: bugs 1 to 3. The owner has said that the questions stand as they are.
 
 The code hasn't changed since the review above, so I looked elsewhere. In scenes I tried the reading form
 left open or asleep, the order of late emails, one mailbox that's refused, invitations, a home edited in
