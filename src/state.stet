@@ -122,7 +122,7 @@ pub type State {
   pub reports: store.Table<(Text, Text), Report> = store.Table(),  // by the home's id, and id
   pub taken_back: store.Table<(Text, Text), Retraction> = store.Table(),  // by the report's key
 
-  // By the home's id. `State.spell` brings a row up to date.
+  // By the home's id. A row may be missing or behind, so read it through `State.spell`.
   pub spells: store.Table<Text, Spell> = store.Table(),
 
   // When its owner last said "I'll see to it myself", unless they've taken that back.
