@@ -1,9 +1,7 @@
 # Notes
 
 ## Open questions about the spec
-- Should a second flood end the first for good, as locking does? Rule 28 is about a home that stopped
-  being threatened. If one never did, and a correction or a new level closes the seven days between
-  its two floods, the first one's "Barriers fitted" counts again, as it always has.
+None.
 
 ## Rules that must always hold
 1. A code opens only to a warden whom its owner has chosen, and who is still a warden.

@@ -17,6 +17,7 @@ Any coordinator can demote or disable another. None can see a code unless its ow
 - **"48-21" and "1248" are different codes from "4821",** and either clears the reminder to change it. Many boxes take their digits in any order, so the form warns that a new code needs different ones.
 - **Codes are saved unencrypted.** Whoever can read the data folder or a backup can read them, and that isn't recorded.
 - **A home that locks by mistake forgets that anyone was seeing to it.** Once it has stopped being threatened, no earlier "Barriers fitted", "On my way" or "I'll see to it myself" counts again, even if the reading or level that locked it is corrected. It's chased until someone says so again. Its problems do come back.
+- **A second flood can be undone.** If a home never locked, and a correction or a new level closes the seven days between its two floods, what was said in the first counts again. So an old "Barriers fitted" can stop the home from being chased. If the barriers are down, a warden should report a problem.
 - **Earlier releases didn't save when a home locked.** One that's threatened at the upgrade starts with the reports and promise that it had then, even if a correction had already hidden a problem or brought back an old report.
 - **Access has no time limit.** If the readings stop, a home stays open, and its wardens are asked for a reading each morning.
 
