@@ -2,17 +2,18 @@ import calls { Edit }
 import server/access_test { Customer }
 import server/scenarios { Reply, TestClient, anonymous }
 import server/two_worlds
-import ./account { joined, signed_in }
+import ./call_outs
+import ./duty
 import ./homes { details, ticked }
 import ./key_box { Code }
-import ./main { march, play }
-import ./people { invited, warden }
+import ./main { play }
+import ./people
+import ./reports
 import ./ring_round
 import ./river { read_gauge }
 import ./state { HomeDetails }
-import ./call_outs
-import ./reports
-import ./duty
+import ./helpers/accounts { id_of, invited, joined, signed_in, warden }
+import ./helpers/times { day, march }
 
 // This fails if a user can see or change what's another's, or use what's only for staff. It finds
 // each export by itself. What the app is meant to share is listed here.
@@ -126,7 +127,7 @@ test "a coordinator can't tell the code or directions of a ticked home that need
     )
 
     expect admin.send(Server.ring_round.list()).size == 1
-    _ = admin.post_call(Server.people.withdraw(people.id_of(admin, "ann")))
+    _ = admin.post_call(Server.people.withdraw(id_of(admin, "ann")))
     guess_code(admin, added)
     name_gauge(admin)
     record_readings(admin)
@@ -143,8 +144,8 @@ test "nobody else can tell when a warden's time off ends" with scenarios {
     _ = worlds.secretly_either(
       owner: tom,
       outsiders: outsiders,
-      () => tom.post_call(Server.duty.go_off(duty.day("03-03"))),
-      () => tom.post_call(Server.duty.go_off(duty.day("05-30"))),
+      () => tom.post_call(Server.duty.go_off(day("03-03"))),
+      () => tom.post_call(Server.duty.go_off(day("05-30"))),
     )
 
     for outsider in outsiders {
@@ -195,7 +196,7 @@ fn set_up_users(name: Str) -> Customer {
   home_id = user.send(Server.homes.add(trusting, "{name}-4821"))
 
   // With both of its wardens off duty, the home needs help at once.
-  for it in [copy tom, copy leaver] { it.send(Server.duty.go_off(duty.day("03-03"))) }
+  for it in [copy tom, copy leaver] { it.send(Server.duty.go_off(day("03-03"))) }
   read_gauge(tom, [2.20])
   _ = tom.send(Server.call_outs.reveal_code(home_id))
   tom.send(Server.reports.add(home_id, :problem("{name}'s door won't lock")))

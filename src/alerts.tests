@@ -1,13 +1,14 @@
 import server/scenarios { Checkpoint, checkpoint, kill, start, wait }
 import ../share/levels { Level }
-import ./account { joined, signed_in }
 import ./call_outs { Village, ask_for_code, village }
 import ./homes { change_home, details }
-import ./main { march, play }
-import ./people { id_of, invited, warden }
-import ./river { read_gauge }
+import ./main { play }
+import ./people
 import ./reports
+import ./river { read_gauge }
 import ./roles { Role }
+import ./helpers/accounts { id_of, invited, signed_in, warden }
+import ./helpers/times { march }
 
 with scenarios
 

@@ -5,9 +5,9 @@ import ./access
 import ./call_outs { Entry }
 import ./homes { details }
 import ./key_box { KeyBox }
-import ./main { march }
 import ./roles { Role }
 import ./state { Home, News, Person, Reading, Report, State }
+import ./helpers/times { march }
 
 table Mark | level: Level {
   low      | 1.90

@@ -1,10 +1,11 @@
 import server/scenarios { TestClient, anonymous, kill, start }
 import ../share/levels
-import ./account { joined, signed_in }
 import ./homes { add_mill_cottage, change_home }
-import ./main { march, play }
-import ./people { invited, warden }
+import ./main { play }
+import ./people
 import ./river { read_gauge, strike_out_latest }
+import ./helpers/accounts { id_of, invited, joined, signed_in, warden }
+import ./helpers/times { march }
 
 with scenarios
 
@@ -115,7 +116,7 @@ test "a warden whose account is disabled loses the code and the list at once" {
 test "the home of someone who has left is off the wardens' lists, and stays shut" {
   play(() => {
     (Village { tom, mill, .. }, admin) = (village(), signed_in("admin"))
-    ann_id = people.id_of(admin, "ann")
+    ann_id = id_of(admin, "ann")
     admin.send(Server.people.set_disabled(ann_id, true))
     since = scenarios.checkpoint()
     read_gauge(tom, [2.20, 2.30])

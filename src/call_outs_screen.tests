@@ -1,12 +1,12 @@
 import calls { Edit }
 import test_tabs { BrowserTab, css }
 import server/scenarios { wait }
-import ./account { joined }
+import ./account
 import ./call_outs { Village, village }
 import ./homes { change_home, details }
 import ./main { play }
-import ./people { warden }
 import ./river { read_gauge }
+import ./helpers/accounts { joined, warden }
 
 with scenarios, test_tabs
 

@@ -2,14 +2,15 @@
 import test_tabs
 import server/scenarios { checkpoint, kill, start }
 import ../share/levels { Level }
-import ./account { signed_in }
 import ./call_outs { village_with_una }
-import ./help { anns_promise, at, expect_need_from, needing_help, press_at, report_at, shows }
+import ./help { anns_promise, expect_need_from, needing_help, press_at, report_at, shows }
 import ./help_emails { help_sent }
 import ./homes { change_home }
-import ./main { march, play, play_on, run_until, wait_until }
+import ./main { play, play_on }
 import ./river { read_gauge_at }
 import ./taking_back { nobody, shown }
+import ./helpers/accounts { signed_in }
+import ./helpers/times { at, march, run_until, wait_until }
 
 with scenarios, test_tabs
 

@@ -1,17 +1,16 @@
 import test_tabs { css }
 import server/scenarios { TestClient, wait }
-import ./account { joined, signed_in }
-import ./call_outs { Village, village, village_with_una }
-import ./main { march, play, wait_until }
-import ./people { warden }
-import ./wardens
-import ./homes
-import ./river
 import ./alerts
+import ./call_outs { Village, village, village_with_una }
+import ./homes
+import ./main { play }
+import ./people
+import ./river
+import ./wardens
+import ./helpers/accounts { joined, signed_in, warden }
+import ./helpers/times { day, march, wait_until }
 
 with scenarios
-
-pub fn day(written: Str) -> time.Date { time.Date.parse("2027-{written}") else panic("not a day") }
 
 fn who_is_off(asker: TestClient) -> List<Text> {
   asker.send(Server.wardens.others()).filter(it => it.is_off_duty).map(it => it.name)

@@ -1,21 +1,19 @@
 // When a home needs help.
 import test_tabs
-import server/scenarios { TestClient, kill, start, wait }
-import ./account { joined, signed_in }
+import server/scenarios { kill, start, wait }
 import ./call_outs { Village, village, village_with_una }
-import ./homes { change_home }
-import ./main { march, play, play_on, run_until, wait_until }
+import ./homes
+import ./main { play, play_on }
 import ./reports
 import ./ring_round
 import ./river { read_gauge_at }
 import ./state { News }
 import ./viewings { readings_shown, rename }
 import ./wardens
+import ./helpers/accounts { joined, signed_in }
+import ./helpers/times { at, march, run_until, wait_until }
 
 with scenarios
-
-// A time on 1 March.
-pub fn at(clock: Str) -> Moment { march(1, clock) }
 
 pub fn report_at(name: Str, home_id: Text, news: News, made_at: Moment) {
   run_until(made_at)

@@ -1,18 +1,19 @@
 import tasks
 import server/scenarios { Checkpoint, checkpoint, kill, start, wait }
-import ./account { joined, signed_in }
+import ../share/village_time { clocks }
 import ./alerts { inbox, one_home }
 import ./call_outs { Village, ask_for_code, village, village_with_una }
-import ./duty { day }
-import ./help { at, play_upgrade, report_at }
+import ./duty
+import ./help { play_upgrade, report_at }
 import ./homes { change_home, details, ticked }
-import ./main { march, play, run_until, wait_until }
-import ./people { invited, warden }
-import ./river { read_gauge_at }
-import ../share/village_time { clocks }
-import ./ring_round
-import ./reset
+import ./main { play }
+import ./people
 import ./reports
+import ./reset
+import ./ring_round
+import ./river { read_gauge_at }
+import ./helpers/accounts { id_of, invited, joined, mailed_code, signed_in, warden }
+import ./helpers/times { at, day, march, run_until, wait_until }
 
 with scenarios
 
@@ -176,7 +177,7 @@ test "anyone who qualifies part-way through is told at once, and nobody is told 
       _ = invited("cat", if newcomer is :is_ticked | :is_enabled { :coordinator } else { :warden })
     }
 
-    cat_id = people.id_of(admin, "cat")
+    cat_id = id_of(admin, "cat")
     change_home(ann, mill, it => { it.tells_coordinators = newcomer is not :is_ticked })
     if newcomer is :is_enabled { admin.send(Server.people.set_disabled(cat_id, true)) }
     if newcomer is :comes_back {
@@ -184,7 +185,7 @@ test "anyone who qualifies part-way through is told at once, and nobody is told 
       signed_in("cat").send(Server.duty.go_off(day("03-03")))
     }
 
-    code = account.mailed_code("cat", invitations)
+    code = mailed_code("cat", invitations)
     since = checkpoint()
     read_gauge_at("tom", 2.10, at("10:00"))
     run_until(at("10:45"))

@@ -3,14 +3,14 @@
 import server/backend
 import server/saved_state { Tx }
 import ../share/levels { Level }
+import ./access
 import ./help
 import ./help_emails { send_any_queued }
 import ./homes
-import ./main { march }
+import ./key_box
 import ./ring_round
 import ./state { Home, HomeDetails, News, Person, Reading, Report, Retraction, State }
-import ./key_box
-import ./access
+import ./helpers/times { march }
 
 table Mark | level: Level {
   low      | 1.99

@@ -1,9 +1,10 @@
-import server/scenarios { TestClient, anonymous, wait }
+import server/scenarios { TestClient, anonymous }
 import ../share/levels { Level }
-import ./account { joined, signed_in }
 import ./main { play }
-import ./people { invited }
+import ./people
 import ./state { Address }
+import ./wardens
+import ./helpers/accounts { id_of, invited, joined, signed_in }
 
 with scenarios
 
@@ -54,7 +55,7 @@ test "only other people who are serving as wardens are offered, and only they ca
     admin.send(Server.people.invite("val", "val@example.com", :warden))
     expect tom.send(Server.wardens.others()).map(it => it.name) == ["Coordinator"]
 
-    for id in [una_id, bo_id, people.id_of(admin, "val"), "nobody"] {
+    for id in [una_id, bo_id, id_of(admin, "val"), "nobody"] {
       expect add_mill_cottage(tom, [id]) fails e and e.message.contains("no longer a warden")
     }
 

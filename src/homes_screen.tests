@@ -1,13 +1,14 @@
 import test_tabs { css }
 import server/scenarios { wait }
 import ../share/levels
-import ./account { joined, signed_in }
 import ./call_outs { Village, ask_for_code, village_with_una }
 import ./duty
 import ./homes { add_mill_cottage, change_home }
 import ./main { play }
-import ./people { id_of, invited, warden }
+import ./people
 import ./river { read_gauge }
+import ./helpers/accounts { id_of, invited, joined, signed_in, warden }
+import ./helpers/times { day }
 
 with scenarios, test_tabs
 
@@ -91,7 +92,7 @@ test "an owner is told that their wardens can see the code exactly if one of the
       id = id_of(admin, name)
       match absences[i] {
         :here => {}
-        :off_duty => client.send(Server.duty.go_off(duty.day("03-03")))
+        :off_duty => client.send(Server.duty.go_off(day("03-03")))
         :unticked => change_home(ann, mill, home => home.warden_ids.retain(it => it != id))
         :stood_down => admin.send(Server.people.set_role(id, :householder))
         :disabled => admin.send(Server.people.set_disabled(id, true))

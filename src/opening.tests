@@ -6,11 +6,11 @@ import server/saved_state
 import ../share/levels { Level }
 import ./homes
 import ./key_box { KeyBox }
-import ./main { march }
 import ./river
 import ./roles { Role }
 import ./state { HomeDetails }
 import ./viewings { ShownReading, ShownReadings, ShownStrike }
+import ./helpers/times { march }
 
 // With so few hours and heights, readings often come late, tie with the level or replace another.
 type Hour = Int where 1 <= it <= 8

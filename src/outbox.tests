@@ -2,10 +2,10 @@
 import calls { Seen }
 import server/scenarios { Checkpoint, checkpoint, wait }
 import ./call_outs { Village, ask_for_code, village }
+import ./homes
 import ./key_box
 import ./main { play }
 import ./river { read_gauge }
-import ./homes
 
 with scenarios
 

@@ -1,25 +1,10 @@
-import test_tabs { css, open_tab }
-import server/scenarios { TestClient, anonymous, checkpoint }
-import ./account { mailed_code, signed_in }
+import test_tabs { css }
+import server/scenarios { anonymous, checkpoint }
+import ./account
 import ./main { play }
 import ./people
 import ./reset
-import ./roles { Role }
-
-// Returns someone whom the coordinator has invited, and their account's id.
-pub fn invited(name: Str, role: Role = :householder) -> (TestClient, Text) {
-  (admin, since) = (signed_in("admin"), checkpoint())
-  admin.send(Server.people.invite(name, "{name}@example.com", role))
-  anonymous().send(Server.reset.set_password(mailed_code(name, since), "a-password"))
-  (signed_in(name), id_of(admin, name))
-}
-
-pub fn warden(name: Str) -> TestClient { invited(name, :warden).0 }
-
-pub fn id_of(coordinator: TestClient, name: Str) -> Text {
-  everyone = coordinator.send(Server.people.list())
-  copy (everyone.first_where(it => it.email == "{name}@example.com") else panic("not listed")).id
-}
+import ./helpers/accounts { id_of, invited, mailed_code, signed_in, warden }
 
 test "a coordinator invites a warden, demotes them, and disables them" with scenarios, test_tabs {
   play(() => {

@@ -4,13 +4,13 @@ import time
 import server/scenarios { checkpoint, wait }
 import ../share/levels { Level }
 import ../share/village_time
-import ./account { signed_in }
 import ./alerts { inbox, one_home }
 import ./call_outs { Village, ask_for_code, village_with_una }
 import ./call_outs_screen { doze }
-import ./main { march, play, wait_until }
-import ./people { warden }
+import ./main { play }
 import ./river { read_gauge_at }
+import ./helpers/accounts { signed_in, warden }
+import ./helpers/times { march, skip_to, wait_until }
 
 with scenarios, test_tabs
 
@@ -19,9 +19,6 @@ fn toms_times() -> List<Moment> {
   listed = signed_in("tom").send(Server.river.readings(:month))
   listed.filter(it => it.recorded_by == "tom").map(it => it.taken_at)
 }
-
-// No page's timers run meanwhile, as on a phone that's asleep.
-fn skip_to(time: Moment) { scenarios.move_clock(time - Clock.now()) }
 
 fn una_records_at(level: Level, time: Moment) {
   skip_to(time)

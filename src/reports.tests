@@ -3,14 +3,14 @@ import test_tabs { BrowserTab, css }
 import server/backend
 import server/saved_state
 import server/scenarios { anonymous, wait }
-import ./account { joined, signed_in }
 import ./call_outs { Village, village, village_with_una }
 import ./homes { change_home, details }
 import ./key_box { KeyBox }
-import ./main { march, play, wait_until }
-import ./people { invited, warden }
+import ./main { play }
 import ./river { read_gauge, read_gauge_at }
 import ./state { Home, Reading }
+import ./helpers/accounts { invited, joined, signed_in, warden }
+import ./helpers/times { march, wait_until }
 
 with scenarios, test_tabs
 

@@ -1,15 +1,17 @@
 import calls { Edit }
 import test_tabs { css }
 import server/scenarios { TestClient, wait }
-import ./account { joined, signed_in }
+import ./account
 import ./call_outs { Village, ask_for_code, village, village_with_una }
-import ./duty { day }
-import ./help { at, expect_need_from, needing_help, report_at }
-import ./homes { change_home, details, ticked }
-import ./main { play, wait_until }
-import ./people { invited, warden }
+import ./duty
+import ./help { expect_need_from, needing_help, report_at }
+import ./homes { change_home, ticked }
+import ./main { play }
+import ./people
 import ./river { read_gauge_at }
 import ./viewings
+import ./helpers/accounts { invited, joined, signed_in, warden }
+import ./helpers/times { at, day, wait_until }
 
 with scenarios, test_tabs
 

@@ -1,9 +1,9 @@
 import tasks
 import time
 import server/scenarios { TestClient, anonymous, kill, start, wait }
-import ./account { joined, signed_in }
-import ./main { march, play, wait_until }
-import ./people { warden }
+import ./main { play }
+import ./helpers/accounts { joined, signed_in, warden }
+import ./helpers/times { march, wait_until }
 
 with scenarios
 

@@ -1,11 +1,11 @@
 import calls { Edit }
 import test_tabs { BrowserTab, css, open_blank_tab }
 import server/scenarios { wait }
-import ./account { joined, sign_in_by_form, signed_in }
-import ./main { march, play }
-import ./people { warden }
-import ./river
 import ./homes
+import ./main { play }
+import ./river
+import ./helpers/accounts { joined, sign_in_by_form, signed_in, warden }
+import ./helpers/times { march, wait_until }
 
 with scenarios, test_tabs
 
@@ -160,8 +160,8 @@ test "every label on the two-day chart is clear of a small phone's edges" {
   now = each(march(10, "00:01"), march(10, "23:59"))
   play(() => {
     _ = warden("tom")
-    main.wait_until(now)
-    tom = account.signed_in("tom")
+    wait_until(now)
+    tom = signed_in("tom")
     address = "Flat 2, The Old Maltings, Lower Riverside Lane, Much Wenlock"
     _ = tom.send(Server.homes.add(homes.details(address, 12.00, []), "4821"))
     tab = tom.open_tab("/")

@@ -1,14 +1,15 @@
 // A home stays open if the readings stop, so the river may come back to one that never locked.
 import server/scenarios { Checkpoint, TestClient, checkpoint, kill, start, wait }
 import ../share/levels { Level }
-import ./account { joined, signed_in }
 import ./alerts { inbox, one_home }
 import ./call_outs { Village, ask_for_code, village, village_with_una }
 import ./homes { details }
-import ./main { march, play, wait_until }
-import ./people { id_of, warden }
+import ./main { play }
+import ./people
 import ./river { read_gauge, read_gauge_at }
 import ./viewings
+import ./helpers/accounts { id_of, joined, signed_in, warden }
+import ./helpers/times { march, wait_until }
 
 with scenarios
 

@@ -1,6 +1,6 @@
 // These tests break each rule in rules.stet on purpose. The mutations never do, so nothing else
 // would notice if a rule were weakened or removed.
-import ./main { march }
+import ./helpers/times { march }
 
 const now = march(1, "12:00")
 const eleven = march(1, "11:00")

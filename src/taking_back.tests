@@ -3,17 +3,17 @@ import calls { Seen }
 import tasks
 import test_tabs { css }
 import server/scenarios { checkpoint, kill, start, wait }
-import ./account { signed_in }
 import ./alerts { inbox, inbox_without_help }
 import ./call_outs { Village, ask_for_code, village_with_una }
-import ./help { at, expect_need_from, needing_help, report_at }
+import ./help { expect_need_from, needing_help, report_at }
 import ./help_emails { help_sent }
 import ./homes { change_home }
-import ./main { play, play_on, run_until, wait_until }
-import ./people { invited, warden }
+import ./main { play, play_on }
 import ./reports { reports_shown }
 import ./river { read_gauge_at }
 import ./state { News }
+import ./helpers/accounts { invited, signed_in, warden }
+import ./helpers/times { at, run_until, wait_until }
 
 with scenarios, test_tabs
 

@@ -4,12 +4,13 @@ import test_server
 import test_tabs { BrowserTab, css }
 import server/scenarios { checkpoint, wait }
 import ../share/levels { Level }
-import ./account { sign_in_by_form, signed_in }
 import ./alerts { inbox }
 import ./call_outs { Village, ask_for_code, village, village_with_una }
-import ./main { march, play, wait_until }
-import ./people { id_of, invited, warden }
+import ./main { play }
+import ./people
 import ./river { read_gauge, strike_out_latest }
+import ./helpers/accounts { id_of, invited, sign_in_by_form, signed_in, warden }
+import ./helpers/times { march, wait_until }
 
 with scenarios, test_tabs
 

@@ -3,12 +3,13 @@ import sim
 import tasks
 import test_tabs { BrowserTab, css }
 import server/scenarios { TestClient, kill, start, wait }
-import ./account { joined, signed_in }
 import ./call_outs { Village, ask_for_code, village, village_with_una }
 import ./homes { add_mill_cottage, change_home, details }
-import ./main { march, play, play_on }
-import ./people { invited, warden }
+import ./main { play, play_on }
+import ./people
 import ./river { read_gauge, strike_out_latest }
+import ./helpers/accounts { id_of, invited, joined, signed_in, warden }
+import ./helpers/times { march, wait_until }
 
 with scenarios
 
@@ -97,7 +98,7 @@ const blank_code_data: [(Str, [u8])] = embed "../test/blank_code_data/"
 
 test "so is one that was saved or seen with a blank Braille character in it" {
   play_on(blank_code_data, autostart: false, () => {
-    main.wait_until(main.march(1, "10:10"))
+    wait_until(march(1, "10:10"))
     scenarios.start([])
     ann = signed_in("ann").with_header("idempotency-key", "k1")
     mill = copy ann.send(Server.homes.mine())[0].home.id
@@ -244,7 +245,7 @@ test "an owner sees who looked and why it was open, and clears the reminder" wit
 // The key keeps this from repeating a request of the scene that wrote test/earlier_data.
 pub fn rename(name: Str, from: Str, to: Str) {
   admin = signed_in("admin").with_header("idempotency-key", "{from}-{to}")
-  _ = admin.send(Server.people.rename(people.id_of(admin, name), Edit.of(from, to)))
+  _ = admin.send(Server.people.rename(id_of(admin, name), Edit.of(from, to)))
 }
 
 test "renaming a warden doesn't change who looked, even if two swap names" {
@@ -267,7 +268,7 @@ test "renaming a warden doesn't change who looked, even if two swap names" {
 test "a coordinator can't hide a look by borrowing another warden's name for it" with test_tabs {
   play(() => {
     (Village { ann, tom, mill, .. }, admin) = (village(), signed_in("admin"))
-    change_home(ann, mill, home => home.warden_ids.push(people.id_of(admin, "admin")))
+    change_home(ann, mill, home => home.warden_ids.push(id_of(admin, "admin")))
     read_gauge(tom, [2.10])
     _ = ask_for_code(tom, mill)
     wait(1m)

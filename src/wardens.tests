@@ -3,13 +3,14 @@ import calls { Edit }
 import tasks
 import test_tabs
 import server/scenarios { TestClient, anonymous, checkpoint, wait }
-import ./account { mailed_code, signed_in }
+import ./account
 import ./call_outs { ask_for_code }
+import ./homes
 import ./main { play, play_on }
-import ./people { Person, id_of, invited, warden }
+import ./people { Person }
 import ./roles { Role }
 import ./viewings { readings_shown, rename }
-import ./homes
+import ./helpers/accounts { id_of, invited, mailed_code, signed_in, warden }
 
 with scenarios
 

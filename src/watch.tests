@@ -1,10 +1,10 @@
 import test_tabs { BrowserTab, css }
 import server/scenarios { wait }
-import ./account { joined, signed_in }
 import ./call_outs { Village, ask_for_code, village }
 import ./homes { details }
 import ./main { play }
 import ./river { read_gauge }
+import ./helpers/accounts { joined, signed_in }
 
 with scenarios, test_tabs
 
