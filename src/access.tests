@@ -4,16 +4,18 @@ import server/scenarios { Reply, TestClient, anonymous }
 import server/two_worlds
 import ./call_outs
 import ./duty
-import ./homes { details, ticked }
+import ./homes
 import ./key_box { Code }
 import ./main { play }
 import ./people
 import ./reports
 import ./ring_round
-import ./river { read_gauge }
+import ./river
 import ./state { HomeDetails }
 import ./helpers/accounts { id_of, invited, joined, signed_in, warden }
+import ./helpers/readings { read_gauge }
 import ./helpers/times { day, march }
+import ./helpers/villages { details, ticked }
 
 // This fails if a user can see or change what's another's, or use what's only for staff. It finds
 // each export by itself. What the app is meant to share is listed here.

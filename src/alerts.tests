@@ -1,14 +1,16 @@
 import server/scenarios { Checkpoint, checkpoint, kill, start, wait }
 import ../share/levels { Level }
-import ./call_outs { Village, ask_for_code, village }
-import ./homes { change_home, details }
+import ./homes
 import ./main { play }
 import ./people
 import ./reports
-import ./river { read_gauge }
 import ./roles { Role }
 import ./helpers/accounts { id_of, invited, signed_in, warden }
+import ./helpers/readings { read_gauge }
 import ./helpers/times { march }
+import ./helpers/villages {
+  Absence, Village, ask_for_code, change_home, details, set_absent, village,
+}
 
 with scenarios
 
@@ -203,27 +205,31 @@ test "a held call-out outlasts a restart, and isn't sent if the home has locked 
 }
 
 // Each of these keeps Mill Cottage shut to Tom.
-type Bar = low_river | high_level | unticked | stood_down | warden_disabled | owner_disabled
+type Bar = low_river | high_level | owner_disabled | absent(Absence)
+
+const every_bar: List<Bar> = [
+  :low_river,
+  :high_level,
+  :owner_disabled,
+  :absent(:unticked),
+  :absent(:stood_down),
+  :absent(:disabled),
+]
 
 fn set_bar(village: Village, bar: Bar, is_set: Bool) {
-  (admin, tom_id) = (signed_in("admin"), village.tom_id)
+  admin = signed_in("admin")
   match bar {
     :low_river => read_gauge(admin, if is_set { [1.00, 1.00] } else { [2.10, 2.10] })
     :high_level => change_home(signed_in("ann"), village.mill, it => {
       it.level = if is_set { 3 } else { 2 }
     })
-    :unticked => change_home(signed_in("ann"), village.mill, it => {
-      it.warden_ids = if is_set { [] } else { [tom_id] }
-    })
-    :stood_down =>
-      admin.send(Server.people.set_role(tom_id, if is_set { :householder } else { :warden }))
-    :warden_disabled => admin.send(Server.people.set_disabled(tom_id, is_set))
     :owner_disabled => admin.send(Server.people.set_disabled(id_of(admin, "ann"), is_set))
+    :absent(absence) => set_absent(village, "tom", absence, is_set)
   }
 }
 
 test "a warden is called once each time that a home opens to them, whatever opens it" {
-  bars = [each(Bar.all), each(Bar.all)]
+  bars = [each(every_bar), each(every_bar)]
   play(() => {
     it = village()
     set_bar(it, :low_river, false)
@@ -235,7 +241,7 @@ test "a warden is called once each time that a home opens to them, whatever open
       set_bar(it, bar, false)
 
       // Only an owner's second edit may have to wait.
-      if i == 1 and bars.all(other => other is :high_level | :unticked) { wait(1h) }
+      if i == 1 and bars.all(other => other is :high_level | :absent(:unticked)) { wait(1h) }
       expect inbox_without_help("tom", since) == [one_home]
     }
 

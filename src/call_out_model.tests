@@ -3,11 +3,11 @@ import server/saved_state
 import ../share/levels { Level }
 import ./access
 import ./call_outs { Entry }
-import ./homes { details }
 import ./key_box { KeyBox }
 import ./roles { Role }
 import ./state { Home, News, Person, Reading, Report, State }
 import ./helpers/times { march }
+import ./helpers/villages { details }
 
 table Mark | level: Level {
   low      | 1.90

@@ -1,37 +1,15 @@
-import server/scenarios { TestClient, anonymous, kill, start }
+import server/scenarios { anonymous, kill, start }
 import ../share/levels
-import ./homes { add_mill_cottage, change_home }
+import ./homes
 import ./main { play }
 import ./people
-import ./river { read_gauge, strike_out_latest }
-import ./helpers/accounts { id_of, invited, joined, signed_in, warden }
+import ./river
+import ./helpers/accounts { id_of, joined, signed_in, warden }
+import ./helpers/readings { read_gauge, strike_out_latest }
 import ./helpers/times { march }
+import ./helpers/villages { Village, ask_for_code, change_home, locked, not_trusted, village }
 
 with scenarios
-
-// Ann's Mill Cottage is threatened at 2.00 m, has the code 4821, and trusts Tom.
-pub data Village { ann: TestClient, tom: TestClient, tom_id: Text, mill: Text }
-
-pub fn village() -> Village {
-  (ann, (tom, tom_id)) = (joined("ann"), invited("tom", :warden))
-  mill = add_mill_cottage(ann, [tom_id])
-  Village { ann, tom, tom_id, mill }
-}
-
-// Ann's Mill Cottage trusts Una as well as Tom.
-pub fn village_with_una() -> (Village, TestClient) {
-  (it, (una, una_id)) = (village(), invited("una", :warden))
-  change_home(it.ann, it.mill, home => home.warden_ids.push(una_id))
-  (it, una)
-}
-
-// Returns the code, or else the refusal.
-pub fn ask_for_code(caller: TestClient, home_id: Str) -> Text {
-  caller.send(Server.call_outs.reveal_code(home_id)) catch refusal { refusal.message }
-}
-
-const locked = "The river doesn't threaten that home now, so it's locked."
-const not_trusted = "That home isn't on your list. Its owner may have changed their wardens."
 
 test "a code opens when a reading reaches the level, and locks after two in a row below it" {
   play(() => {

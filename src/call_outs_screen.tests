@@ -2,11 +2,11 @@ import calls { Edit }
 import test_tabs { BrowserTab, css }
 import server/scenarios { wait }
 import ./account
-import ./call_outs { Village, village }
-import ./homes { change_home, details }
+import ./homes
 import ./main { play }
-import ./river { read_gauge }
 import ./helpers/accounts { joined, warden }
+import ./helpers/readings { read_gauge }
+import ./helpers/villages { Village, change_home, details, village }
 
 with scenarios, test_tabs
 

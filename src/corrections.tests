@@ -2,15 +2,17 @@
 import test_tabs
 import server/scenarios { checkpoint, kill, start }
 import ../share/levels { Level }
-import ./call_outs { village_with_una }
-import ./help { anns_promise, expect_need_from, needing_help, press_at, report_at, shows }
+import ./help { anns_promise, press_at, shows }
 import ./help_emails { help_sent }
-import ./homes { change_home }
 import ./main { play, play_on }
-import ./river { read_gauge_at }
+import ./river
 import ./taking_back { nobody, shown }
 import ./helpers/accounts { signed_in }
+import ./helpers/readings { read_gauge_at, strike_out }
 import ./helpers/times { at, march, run_until, wait_until }
+import ./helpers/villages {
+  change_home, expect_need_from, first_home_id, needing_help, report_at, village_with_una,
+}
 
 with scenarios, test_tabs
 
@@ -24,13 +26,9 @@ type Correction = una_strikes_out(Level) | ann_sets_level(Level)
 fn correct(correction: Correction, time: Moment) {
   wait_until(time)
   match correction {
-    :una_strikes_out(level) => {
-      listed = signed_in("una").send(Server.river.readings(:week))
-      it = listed.first_where(it => it.level == level) else panic("there's no such reading")
-      caller("una").send(Server.river.strike_out(it.taken_at, it.id))
-    }
+    :una_strikes_out(level) => strike_out(caller("una"), level)
     :ann_sets_level(level) => {
-      mill = copy signed_in("ann").send(Server.homes.mine())[0].home.id
+      mill = first_home_id(signed_in("ann"))
       change_home(caller("ann"), mill, home => { home.level = level })
     }
   }

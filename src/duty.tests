@@ -1,14 +1,12 @@
 import test_tabs { css }
 import server/scenarios { TestClient, wait }
 import ./alerts
-import ./call_outs { Village, village, village_with_una }
-import ./homes
 import ./main { play }
-import ./people
-import ./river
 import ./wardens
 import ./helpers/accounts { joined, signed_in, warden }
+import ./helpers/readings { read_gauge }
 import ./helpers/times { day, march, wait_until }
+import ./helpers/villages { Absence, Village, ask_for_code, set_absent, village, village_with_una }
 
 with scenarios
 
@@ -78,16 +76,11 @@ test "an owner sees who is off duty, and is warned once all their wardens are" w
 }
 
 test "an owner is warned when their only warden is disabled or stands down" with test_tabs {
-  is_disabled = each(true, false)
+  absence = each(Absence.disabled, :stood_down)
   play(() => {
-    (Village { ann, tom_id, .. }, admin) = (village(), signed_in("admin"))
-    if is_disabled {
-      admin.send(Server.people.set_disabled(tom_id, true))
-    } else {
-      admin.send(Server.people.set_role(tom_id, :householder))
-    }
-
-    expect ann.open_tab("/homes").is_visible(nobody_on_duty)
+    it = village()
+    set_absent(it, "tom", absence, true)
+    expect it.ann.open_tab("/homes").is_visible(nobody_on_duty)
   })
 }
 
@@ -97,31 +90,15 @@ const can_see_code =
 const has_nobody =
   "The river has reached 2.00 m and threatens Mill Cottage, which has no warden on duty."
 
-type Absence = off_duty | stood_down | disabled | unticked
-
-fn set_absent(village: Village, absence: Absence, is_absent: Bool) {
-  (Village { ann, tom, tom_id, mill }, admin) = (village, signed_in("admin"))
-  match absence {
-    :off_duty if is_absent => tom.send(Server.duty.go_off(day("03-03")))
-    :off_duty => tom.send(Server.duty.come_back())
-    :stood_down =>
-      admin.send(Server.people.set_role(tom_id, if is_absent { :householder } else { :warden }))
-    :disabled => admin.send(Server.people.set_disabled(tom_id, is_absent))
-    :unticked => homes.change_home(ann, mill, it => {
-      it.warden_ids = if is_absent { [] } else { [tom_id] }
-    })
-  }
-}
-
 test "the email that a home is threatened says whether a warden is on duty as it's sent" {
   (absence, is_absent_when_sent) = (each(Absence.all), each(true, false))
   play(() => {
     it = village()
-    if not is_absent_when_sent { set_absent(it, absence, true) }
+    if not is_absent_when_sent { set_absent(it, "tom", absence, true) }
     scenarios.set_peer("smtp", :down)
-    river.read_gauge(signed_in("admin"), [2.10])
+    read_gauge(signed_in("admin"), [2.10])
     wait(1m)
-    set_absent(it, absence, is_absent_when_sent)
+    set_absent(it, "tom", absence, is_absent_when_sent)
     since = scenarios.checkpoint()
     scenarios.set_peer("smtp", :ok)
     wait(15m)
@@ -135,8 +112,8 @@ test "a warden who is off duty is still called out, and can reveal the code" {
     Village { tom, mill, .. } = village()
     tom.send(Server.duty.go_off(day("03-03")))
     since = scenarios.checkpoint()
-    river.read_gauge(tom, [2.10])
+    read_gauge(tom, [2.10])
     expect alerts.inbox("tom", since) == [alerts.one_home]
-    expect call_outs.ask_for_code(tom, mill) == "4821"
+    expect ask_for_code(tom, mill) == "4821"
   })
 }

@@ -1,37 +1,21 @@
 // When a home needs help.
 import test_tabs
 import server/scenarios { kill, start, wait }
-import ./call_outs { Village, village, village_with_una }
+import ./call_outs
 import ./homes
 import ./main { play, play_on }
-import ./reports
 import ./ring_round
-import ./river { read_gauge_at }
-import ./state { News }
+import ./river
 import ./viewings { readings_shown, rename }
 import ./wardens
 import ./helpers/accounts { joined, signed_in }
-import ./helpers/times { at, march, run_until, wait_until }
+import ./helpers/readings { read_gauge, read_gauge_at }
+import ./helpers/times { at, march, wait_until }
+import ./helpers/villages {
+  Village, ask_for_code, expect_need_from, needing_help, report_at, village, village_with_una,
+}
 
 with scenarios
-
-pub fn report_at(name: Str, home_id: Text, news: News, made_at: Moment) {
-  run_until(made_at)
-  signed_in(name).send(Server.reports.add(home_id, news))
-}
-
-// Waits until just after that time, and gives the addresses of their homes that need help.
-pub fn needing_help(owner: Str, time: Moment) -> List<Text> {
-  wait_until(time + 5s)
-  listed = signed_in(owner).send(Server.homes.mine())
-  listed.filter(it => it.needs_help).map(it => it.home.details.address)
-}
-
-// Ann's Mill Cottage needs help from that time, and didn't a minute before.
-pub fn expect_need_from(time: Moment) {
-  expect needing_help("ann", time - 1m).is_empty()
-  expect needing_help("ann", time) == ["Mill Cottage"]
-}
 
 test "a home needs help 30 minutes after its reading was typed in, on both screens" with test_tabs {
   play(() => {
@@ -44,10 +28,10 @@ test "a home needs help 30 minutes after its reading was typed in, on both scree
     wait_until(at("10:30") + 5s)
     expect tabs.all(tab => tab.is_visible("Needs help"))
 
-    river.read_gauge(una, [1.90])
+    read_gauge(una, [1.90])
     wait(5s)
     expect tabs.all(tab => tab.is_visible("Needs help"))
-    river.read_gauge(una, [1.80])
+    read_gauge(una, [1.80])
     wait(5s)
     expect tabs.all(tab => not tab.is_visible("Needs help"))
   })
@@ -120,7 +104,7 @@ test "an owner can see to an open home themselves, for that flood, and take it b
     }
 
     press_at("ann", "I'll see to it myself", at("10:10"))
-    expect shows("tom", "/call-outs", anns_promise) and call_outs.ask_for_code(tom, mill) == "4821"
+    expect shows("tom", "/call-outs", anns_promise) and ask_for_code(tom, mill) == "4821"
     expect needing_help("ann", at("11:59")).is_empty()
     press_at("ann", "Take that back", at("12:00"))
     expect not shows("tom", "/call-outs", anns_promise)

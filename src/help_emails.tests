@@ -2,18 +2,21 @@ import tasks
 import server/scenarios { Checkpoint, checkpoint, kill, start, wait }
 import ../share/village_time { clocks }
 import ./alerts { inbox, one_home }
-import ./call_outs { Village, ask_for_code, village, village_with_una }
 import ./duty
-import ./help { play_upgrade, report_at }
-import ./homes { change_home, details, ticked }
+import ./help { play_upgrade }
+import ./homes
 import ./main { play }
 import ./people
 import ./reports
 import ./reset
 import ./ring_round
-import ./river { read_gauge_at }
+import ./river
 import ./helpers/accounts { id_of, invited, joined, mailed_code, signed_in, warden }
+import ./helpers/readings { read_gauge, read_gauge_at }
 import ./helpers/times { at, day, march, run_until, wait_until }
+import ./helpers/villages {
+  Village, ask_for_code, change_home, details, report_at, ticked, village, village_with_una,
+}
 
 with scenarios
 
@@ -282,7 +285,7 @@ test "a home that needs help is chased, even if the server crashes or loses powe
 test "if a report, a promise and time off come at once, nobody is chased for a home that's seen to" {
   play(() => {
     Village { ann, tom, mill, .. } = village()
-    river.read_gauge(tom, [2.10])
+    read_gauge(tom, [2.10])
     _ = simulate(only: [], () => tasks.map_index(3, i => match i {
       0 => tom.send(Server.reports.add(mill, :problem("It leaks")))
       1 => ann.send(Server.homes.see_to(mill, true))

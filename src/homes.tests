@@ -1,33 +1,11 @@
-import server/scenarios { TestClient, anonymous }
-import ../share/levels { Level }
+import server/scenarios { anonymous }
 import ./main { play }
 import ./people
-import ./state { Address }
 import ./wardens
 import ./helpers/accounts { id_of, invited, joined, signed_in }
+import ./helpers/villages { add_mill_cottage, change_home, details }
 
 with scenarios
-
-pub fn details(address: Address, level: Level, warden_ids: List<Text>) -> HomeDetails {
-  HomeDetails { address, level, directions: "The box is behind the water butt.", warden_ids }
-}
-
-// The same, with "If nobody goes, tell the coordinators" ticked.
-pub fn ticked(address: Address, level: Level, warden_ids: List<Text>) -> HomeDetails {
-  HomeDetails { ..details(address, level, warden_ids), tells_coordinators: true }
-}
-
-// Adds a home whose level is 2.00 m and whose code is 4821, and returns its id.
-pub fn add_mill_cottage(owner: TestClient, warden_ids: List<Text>) -> Text {
-  owner.send(Server.homes.add(details("Mill Cottage", 2.00, warden_ids), "4821"))
-}
-
-pub fn change_home(owner: TestClient, id: Str, make_change: fn(edit HomeDetails)) {
-  seen = owner.send(Server.homes.one(id)).details
-  var changed = copy seen
-  make_change(edit changed)
-  _ = owner.send(Server.homes.update(id, Edit.of(seen, changed)))
-}
 
 test "nobody else can open, change or remove a home, even its warden or a coordinator" {
   play(() => {

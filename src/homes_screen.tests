@@ -1,14 +1,14 @@
 import test_tabs { css }
 import server/scenarios { wait }
 import ../share/levels
-import ./call_outs { Village, ask_for_code, village_with_una }
-import ./duty
-import ./homes { add_mill_cottage, change_home }
+import ./homes
 import ./main { play }
 import ./people
-import ./river { read_gauge }
-import ./helpers/accounts { id_of, invited, joined, signed_in, warden }
-import ./helpers/times { day }
+import ./helpers/accounts { invited, joined, signed_in, warden }
+import ./helpers/readings { read_gauge }
+import ./helpers/villages {
+  Absence, Village, add_mill_cottage, ask_for_code, change_home, set_absent, village_with_una,
+}
 
 with scenarios, test_tabs
 
@@ -80,27 +80,18 @@ test "a threatened home with no wardens doesn't say that they can see its code" 
   })
 }
 
-type Absence = here | off_duty | unticked | stood_down | disabled
-
 test "an owner is told that their wardens can see the code exactly if one of them gets it" {
-  absences = [each(Absence.all), each(Absence.all)]
+  choices = [none] + Absence.all.map(it => some(it))
+  absences = [("tom", each(choices)), ("una", each(choices))]
   play(() => {
-    ((Village { ann, tom, mill, .. }, una), admin) = (village_with_una(), signed_in("admin"))
+    (it, una) = village_with_una()
     read_gauge(una, [2.10])
-    wardens = [("tom", tom), ("una", una)]
-    for i, (name, client) in wardens {
-      id = id_of(admin, name)
-      match absences[i] {
-        :here => {}
-        :off_duty => client.send(Server.duty.go_off(day("03-03")))
-        :unticked => change_home(ann, mill, home => home.warden_ids.retain(it => it != id))
-        :stood_down => admin.send(Server.people.set_role(id, :householder))
-        :disabled => admin.send(Server.people.set_disabled(id, true))
-      }
+    for (name, choice) in absences {
+      if choice is some(absence) { set_absent(it, name, absence, true) }
     }
 
-    could_see = wardens.any(((_, client)) => ask_for_code(client, mill) == "4821")
-    tab = ann.open_tab("/homes")
+    could_see = [it.tom, una].any(client => ask_for_code(client, it.mill) == "4821")
+    tab = it.ann.open_tab("/homes")
     expect tab.is_visible(explanation("Threatened")) == could_see
     expect tab.is_visible("The river has reached 2.00 m.") != could_see
   })

@@ -11,6 +11,7 @@ import ./roles { Role }
 import ./state { HomeDetails }
 import ./viewings { ShownReading, ShownReadings, ShownStrike }
 import ./helpers/times { march }
+import ./helpers/villages { details }
 
 // With so few hours and heights, readings often come late, tie with the level or replace another.
 type Hour = Int where 1 <= it <= 8
@@ -97,7 +98,7 @@ fn mark_if_struck_out(edit reading: ShownReading?, struck_at: Moment) {
   if edit reading is some(it) and it.taken_at == struck_at { it.is_struck_out = true }
 }
 
-fn mill(level: Level) -> HomeDetails { homes.details("Mill Cottage", level, ["tom"]) }
+fn mill(level: Level) -> HomeDetails { details("Mill Cottage", level, ["tom"]) }
 
 // Tom tries for the code after every step, and each time Ann reads back all of her viewings.
 test "each viewing keeps its threat's high readings and its struck low ones, whatever happens next" (

@@ -1,11 +1,10 @@
 // What's sent once mail has been down for a while.
-import calls { Seen }
 import server/scenarios { Checkpoint, checkpoint, wait }
-import ./call_outs { Village, ask_for_code, village }
 import ./homes
 import ./key_box
 import ./main { play }
-import ./river { read_gauge }
+import ./helpers/readings { read_gauge }
+import ./helpers/villages { Village, ask_for_code, remove_home, village }
 
 with scenarios
 
@@ -40,7 +39,7 @@ fn Truth.follow(edit self, village: Village, event: Event, new_code: key_box.Cod
       @is_seen = false
     }
     :is_removed if @is_there => {
-      ann.send(Server.homes.remove(Seen.of(ann.send(Server.homes.one(mill)))))
+      remove_home(ann, mill)
       @is_there = false
     }
     else => {}

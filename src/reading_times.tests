@@ -5,12 +5,13 @@ import server/scenarios { checkpoint, wait }
 import ../share/levels { Level }
 import ../share/village_time
 import ./alerts { inbox, one_home }
-import ./call_outs { Village, ask_for_code, village_with_una }
 import ./call_outs_screen { doze }
 import ./main { play }
-import ./river { read_gauge_at }
+import ./river
 import ./helpers/accounts { signed_in, warden }
+import ./helpers/readings { read_gauge_at, read_gauge_now }
 import ./helpers/times { march, skip_to, wait_until }
+import ./helpers/villages { Village, ask_for_code, village_with_una }
 
 with scenarios, test_tabs
 
@@ -18,11 +19,6 @@ with scenarios, test_tabs
 fn toms_times() -> List<Moment> {
   listed = signed_in("tom").send(Server.river.readings(:month))
   listed.filter(it => it.recorded_by == "tom").map(it => it.taken_at)
-}
-
-fn una_records_at(level: Level, time: Moment) {
-  skip_to(time)
-  signed_in("una").send(Server.river.record(level, none))
 }
 
 test "a phone that slept overnight is up to date on waking, and records for today" {
@@ -61,8 +57,10 @@ test "an earlier reading that couldn't be sent keeps its day overnight" {
     tab.click("Record reading")
     wait(1m)
     tab.hide()
-    una_records_at(2.10, march(1, "20:00"))
-    una_records_at(1.95, march(2, "09:00"))
+    skip_to(march(1, "20:00"))
+    read_gauge_now("una", 2.10)
+    skip_to(march(2, "09:00"))
+    read_gauge_now("una", 1.95)
 
     tab.set_network(:ok)
     doze(tab, 20m)
@@ -186,11 +184,8 @@ test "a reading counts from the press, however much later its question is answer
     tab.click("Record reading")
     if is_asleep { tab.hide() }
     for (level, clock) in [(Level(2.10), "10:20"), (1.95, "10:40")] {
-      if is_asleep {
-        una_records_at(level, march(1, clock))
-      } else {
-        read_gauge_at("una", level, march(1, clock))
-      }
+      if is_asleep { skip_to(march(1, clock)) } else { wait_until(march(1, clock)) }
+      read_gauge_now("una", level)
     }
 
     if is_asleep { doze(tab, 5m) } else { wait(5m) }

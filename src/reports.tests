@@ -1,16 +1,17 @@
-import calls { Seen }
 import test_tabs { BrowserTab, css }
 import server/backend
 import server/saved_state
 import server/scenarios { anonymous, wait }
-import ./call_outs { Village, village, village_with_una }
-import ./homes { change_home, details }
+import ./call_outs
+import ./homes
 import ./key_box { KeyBox }
 import ./main { play }
-import ./river { read_gauge, read_gauge_at }
+import ./river
 import ./state { Home, Reading }
 import ./helpers/accounts { invited, joined, signed_in, warden }
+import ./helpers/readings { read_gauge, read_gauge_at }
 import ./helpers/times { march, wait_until }
+import ./helpers/villages { Village, change_home, details, remove_home, village, village_with_una }
 
 with scenarios, test_tabs
 
@@ -169,7 +170,7 @@ test "only a chosen warden can report, and only while the home is threatened" {
     }
 
     tom.send(fitted)
-    ann.send(Server.homes.remove(Seen.of(ann.send(Server.homes.one(mill)))))
+    remove_home(ann, mill)
     expect tom.send(fitted) fails e and e.kind is :not_found
     expect scenarios.stored_rows("reports").is_empty()
   })

@@ -2,16 +2,18 @@ import calls { Edit }
 import test_tabs { css }
 import server/scenarios { TestClient, wait }
 import ./account
-import ./call_outs { Village, ask_for_code, village, village_with_una }
 import ./duty
-import ./help { expect_need_from, needing_help, report_at }
-import ./homes { change_home, ticked }
+import ./homes
 import ./main { play }
 import ./people
-import ./river { read_gauge_at }
 import ./viewings
 import ./helpers/accounts { invited, joined, signed_in, warden }
+import ./helpers/readings { read_gauge, read_gauge_at }
 import ./helpers/times { at, day, wait_until }
+import ./helpers/villages {
+  Village, ask_for_code, change_home, expect_need_from, needing_help, report_at, ticked, village,
+  village_with_una,
+}
 
 with scenarios, test_tabs
 
@@ -128,7 +130,7 @@ test "on a small phone, nothing overflows, and a number is tall enough to tap" {
     set_phone(bo, "+44 (0) 7700 900 001 1234")
     viewings.rename("bo", "bo", "Featherstonehaugh".repeat(5))
     _ = bo.send(Server.homes.add(ticked("Llanfairpwllgwyngyll".repeat(4), 1.90, []), "7350"))
-    river.read_gauge(cat, [1.95])
+    read_gauge(cat, [1.95])
     tab = cat.open_tab("/ring-round")
     tab.resize(320, 700)
     expect tab.bounding_box(css("a.phone")).height >= 44.0

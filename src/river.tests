@@ -3,23 +3,10 @@ import time
 import server/scenarios { TestClient, anonymous, kill, start, wait }
 import ./main { play }
 import ./helpers/accounts { joined, signed_in, warden }
-import ./helpers/times { march, wait_until }
+import ./helpers/readings { strike_out_latest }
+import ./helpers/times { march }
 
 with scenarios
-
-// Records each level in turn, a minute apart.
-pub fn read_gauge(reader: TestClient, taken: [Level]) {
-  for level in taken {
-    wait(1m)
-    reader.send(Server.river.record(level, none))
-  }
-}
-
-// Waits until that time, and has them sign in and record the level.
-pub fn read_gauge_at(name: Str, level: Level, taken_at: Moment) {
-  wait_until(taken_at)
-  signed_in(name).send(Server.river.record(level, none))
-}
 
 fn levels_listed(client: TestClient) -> List<Text> {
   client.send(Server.river.readings(:week)).map(reading => "{reading.level}")
@@ -105,11 +92,6 @@ test "a reading is saved once, even if it's sent again after the server is kille
     same_call.send(Server.river.record(1.20, none))
     expect levels_listed(tom) == ["1.20"]
   })
-}
-
-pub fn strike_out_latest(client: TestClient) {
-  latest = client.send(Server.river.readings(:week)).last() else panic("there are no readings")
-  client.send(Server.river.strike_out(latest.taken_at, latest.id))
 }
 
 test "only its warden or a coordinator is offered to strike out a reading, and only they can" {

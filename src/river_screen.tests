@@ -5,7 +5,9 @@ import ./homes
 import ./main { play }
 import ./river
 import ./helpers/accounts { joined, sign_in_by_form, signed_in, warden }
+import ./helpers/readings { strike_out_latest }
 import ./helpers/times { march, wait_until }
+import ./helpers/villages { details }
 
 with scenarios, test_tabs
 
@@ -73,7 +75,7 @@ test "a longer span brings in older readings" {
   play(() => {
     tom = warden("tom")
     tom.send(Server.river.record(9.10, march(1, "08:00") - 96h))
-    river.strike_out_latest(tom)
+    strike_out_latest(tom)
     tom.send(Server.river.record(1.10, march(1, "08:00") - 72h))
     tom.send(Server.river.record(1.20, march(1, "08:00")))
     tab = tom.open_tab("/")
@@ -163,7 +165,7 @@ test "every label on the two-day chart is clear of a small phone's edges" {
     wait_until(now)
     tom = signed_in("tom")
     address = "Flat 2, The Old Maltings, Lower Riverside Lane, Much Wenlock"
-    _ = tom.send(Server.homes.add(homes.details(address, 12.00, []), "4821"))
+    _ = tom.send(Server.homes.add(details(address, 12.00, []), "4821"))
     tab = tom.open_tab("/")
     tab.resize(320, 700)
     expect tab.texts(css(".hour-tick")).size == 4

@@ -2,14 +2,17 @@
 import server/scenarios { Checkpoint, TestClient, checkpoint, kill, start, wait }
 import ../share/levels { Level }
 import ./alerts { inbox, one_home }
-import ./call_outs { Village, ask_for_code, village, village_with_una }
-import ./homes { details }
+import ./homes
 import ./main { play }
 import ./people
-import ./river { read_gauge, read_gauge_at }
+import ./river
 import ./viewings
 import ./helpers/accounts { id_of, joined, signed_in, warden }
-import ./helpers/times { march, wait_until }
+import ./helpers/readings { read_gauge, read_gauge_at, read_gauge_now }
+import ./helpers/times { checkpoint_at, march, wait_until }
+import ./helpers/villages {
+  Absence, Village, ask_for_code, details, set_absent, village, village_with_una,
+}
 
 with scenarios
 
@@ -19,28 +22,20 @@ fn threat_to(address: Str, level: Str) -> Text {
   "The river has reached {level}, so the wardens you chose for {address} can now see its code."
 }
 
-// Waits until that time for Una to record the level, and returns the point just before she does.
-fn after_reading(level: Level, taken_at: Moment) -> Checkpoint {
-  wait_until(taken_at)
-  since = checkpoint()
-  signed_in("una").send(Server.river.record(level, none))
-  wait(10s)
-  since
-}
-
 test "a second flood calls the wardens and tells the owner, though the home never locked" {
   play(() => {
     ((Village { mill, .. }, una), _) = (village_with_una(), warden("vic"))
     una.send(Server.river.record(2.10, march(1, "08:00")))
     read_gauge_at("una", 1.90, march(1, "20:00"))
 
-    since = after_reading(2.40, march(20, "10:00"))
+    since = checkpoint_at(march(20, "10:00"))
+    read_gauge_now("una", 2.40)
     expect inbox("tom", since) == [one_home] and inbox("una", since) == [one_home]
     expect inbox("ann", since) == [threat_to("Mill Cottage", "2.00 m")]
     expect inbox("vic", since).is_empty()
-    expect after_reading(2.45, march(20, "11:00")).outgoing_calls("MAIL").is_empty()
 
-    later = checkpoint()
+    later = checkpoint_at(march(20, "11:00"))
+    read_gauge_now("una", 2.45)
     wait_until(march(21, "23:59"))
     expect later.outgoing_calls("MAIL").is_empty()
 
@@ -55,11 +50,16 @@ test "a second flood is over seven days after the last, and counts with homes th
   play(() => {
     (Village { tom_id, .. }, _) = village_with_una()
     _ = joined("bo").send(Server.homes.add(details("The Forge", 2.30, [tom_id]), "7350"))
-    _ = after_reading(2.10, march(1, "10:00"))
-    expect after_reading(2.20, march(8, "10:00")).outgoing_calls("MAIL").is_empty()
-    expect after_reading(1.90, march(20, "10:00")).outgoing_calls("MAIL").is_empty()
+    read_gauge_at("una", 2.10, march(1, "10:00"))
+    for (level, taken_at) in [(Level(2.20), march(8, "10:00")), (Level(1.90), march(20, "10:00"))] {
+      quiet = checkpoint_at(taken_at)
+      read_gauge_now("una", level)
+      wait(10s)
+      expect quiet.outgoing_calls("MAIL").is_empty()
+    }
 
-    since = after_reading(2.30, march(20, "11:00"))
+    since = checkpoint_at(march(20, "11:00"))
+    read_gauge_now("una", 2.30)
     expect inbox("tom", since) == [two_homes]
     expect inbox("una", since) == [one_home]
     expect inbox("ann", since) == [threat_to("Mill Cottage", "2.00 m")]
@@ -81,7 +81,8 @@ test "once the readings stop, the wardens of an open home are asked for one each
     ((Village { ann, tom_id, .. }, una), _) = (village_with_una(), warden("vic"))
     _ = ann.send(Server.homes.add(details("The Barn", 1.95, [tom_id]), "7350"))
     una.send(Server.river.record(2.10, march(1, "08:00")))
-    since = after_reading(1.90, march(1, "20:00"))
+    since = checkpoint_at(march(1, "20:00"))
+    read_gauge_now("una", 1.90)
     wait_until(march(7, "08:00"))
     mornings = [3, 4, 5, 6].map(day => march(day, "09:00"))
     expect times_asked("tom", since) == mornings and times_asked("una", since) == mornings
@@ -91,7 +92,8 @@ test "once the readings stop, the wardens of an open home are asked for one each
       expect not mail.contains("Mill") and not mail.contains("Barn")
     }
 
-    later = after_reading(1.80, march(7, "08:30"))
+    later = checkpoint_at(march(7, "08:30"))
+    read_gauge_now("una", 1.80)
     wait(72h)
     expect times_asked("tom", later).is_empty()
   })
@@ -127,13 +129,15 @@ test "a reading is asked for once a day, as soon after 09:00 as the server is up
   })
 }
 
-type Change = nothing | gauge_is_read | stood_down | warden_disabled | owner_disabled
+type Change = nothing | gauge_is_read | absent(Absence) | owner_disabled
 
 test "a warden isn't asked once there's no need, even by an email that was held up" {
-  (change, changes_at) = (each(Change.all), each(march(3, "08:50"), march(3, "09:10")))
+  change =
+    each(Change.nothing, :gauge_is_read, :absent(:stood_down), :absent(:disabled), :owner_disabled)
+  changes_at = each(march(3, "08:50"), march(3, "09:10"))
   play(() => {
-    Village { tom, tom_id, .. } = village()
-    read_gauge(tom, [2.10])
+    it = village()
+    read_gauge(it.tom, [2.10])
     wait_until(march(3, "08:00"))
     scenarios.set_peer("smtp", :down, optional: true)
     wait_until(changes_at)
@@ -141,8 +145,7 @@ test "a warden isn't asked once there's no need, even by an email that was held 
     match change {
       :nothing => {}
       :gauge_is_read => read_gauge(admin, [2.10])
-      :stood_down => admin.send(Server.people.set_role(tom_id, :householder))
-      :warden_disabled => admin.send(Server.people.set_disabled(tom_id, true))
+      :absent(absence) => set_absent(it, "tom", absence, true)
       :owner_disabled => admin.send(Server.people.set_disabled(id_of(admin, "ann"), true))
     }
 

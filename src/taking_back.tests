@@ -1,19 +1,20 @@
 // Taking back a report that was tapped by mistake.
-import calls { Seen }
 import tasks
 import test_tabs { css }
 import server/scenarios { checkpoint, kill, start, wait }
 import ./alerts { inbox, inbox_without_help }
-import ./call_outs { Village, ask_for_code, village_with_una }
-import ./help { expect_need_from, needing_help, report_at }
 import ./help_emails { help_sent }
-import ./homes { change_home }
+import ./homes
 import ./main { play, play_on }
 import ./reports { reports_shown }
-import ./river { read_gauge_at }
 import ./state { News }
 import ./helpers/accounts { invited, signed_in, warden }
+import ./helpers/readings { read_gauge, read_gauge_at }
 import ./helpers/times { at, run_until, wait_until }
+import ./helpers/villages {
+  Village, ask_for_code, change_home, details, expect_need_from, locked, needing_help, not_trusted,
+  remove_home, report_at, village_with_una,
+}
 
 with scenarios, test_tabs
 
@@ -85,7 +86,6 @@ test "its owner can still open a home's only report, which says that it was take
 }
 
 const too_late = "A report can only be taken back within an hour. Make a new one instead."
-const not_trusted = "That home isn't on your list. Its owner may have changed their wardens."
 
 test "only its warden can take back a report, and only once" {
   play(() => {
@@ -172,8 +172,7 @@ test "a report can't be taken back once its home has locked" {
     id = report("tom", mill, :fitted, "10:10")
     read_gauge_at("una", 1.80, at("10:20"))
     read_gauge_at("una", 1.70, at("10:25"))
-    expect take_back("tom", mill, id, at("10:30"))
-      == "The river doesn't threaten that home now, so it's locked."
+    expect take_back("tom", mill, id, at("10:30")) == locked
   })
 }
 
@@ -200,7 +199,7 @@ fn count_offers(name: Str, address: Str) -> Int {
 test "a warden is shown the address and confirms, and only that report is taken back" {
   play(() => {
     Village { ann, tom, tom_id, mill } = flood()
-    barn = ann.send(Server.homes.add(homes.details("The Barn", 2.00, [tom_id]), "7350"))
+    barn = ann.send(Server.homes.add(details("The Barn", 2.00, [tom_id]), "7350"))
     _ = (report("tom", mill, :on_my_way, "10:01"), report("tom", barn, :fitted, "10:02"))
     _ = report("tom", mill, :fitted, "10:03")
     tab = tom.open_tab("/call-outs")
@@ -256,7 +255,7 @@ test "a slip can be taken back from behind six later reports, or once the home h
     if is_buried {
       for minute in 1..=6 { _ = report("una", mill, :on_my_way, "10:1{minute}") }
     } else {
-      river.read_gauge(tom, [1.80, 1.70, 2.10])
+      read_gauge(tom, [1.80, 1.70, 2.10])
     }
 
     tab = tom.open_tab("/call-outs")
@@ -275,7 +274,7 @@ test "on a small phone, nothing overflows, and each button is tall enough to tap
   play(() => {
     Village { ann, tom, mill, .. } = village_with_una().0
     change_home(ann, mill, home => { home.address = "Llanfairpwllgwyngyll".repeat(4) })
-    river.read_gauge(tom, [2.10])
+    read_gauge(tom, [2.10])
     tom.send(Server.reports.add(mill, :problem("Leaking".repeat(20))))
     tab = tom.open_tab("/call-outs")
     tab.resize(320, 700)
@@ -320,9 +319,7 @@ test "after mail has been down, only the reports that stand are emailed, even if
     since = checkpoint()
     expect take_back("tom", mill, report("tom", mill, :fitted, "10:10"), at("10:15")) == done
     if is_made_afresh { _ = report("tom", mill, :fitted, "10:20") }
-    if is_removed {
-      ann.send(Server.homes.remove(Seen.of(ann.send(Server.homes.one(mill)))))
-    }
+    if is_removed { remove_home(ann, mill) }
 
     run_until(at("10:30"))
     scenarios.set_peer("smtp", :ok)

@@ -1,11 +1,11 @@
 // An absent owner may be anywhere, and still has to be shown the village's times.
 import test_tabs { BrowserTab, css, open_blank_tab }
 import server/scenarios
-import ./call_outs { Village, ask_for_code, village }
 import ./main { play }
 import ./reports
-import ./river { read_gauge }
 import ./helpers/accounts { sign_in_by_form }
+import ./helpers/readings { read_gauge }
+import ./helpers/villages { Village, ask_for_code, village }
 
 with scenarios, test_tabs
 

@@ -5,12 +5,13 @@ import test_tabs { BrowserTab, css }
 import server/scenarios { checkpoint, wait }
 import ../share/levels { Level }
 import ./alerts { inbox }
-import ./call_outs { Village, ask_for_code, village, village_with_una }
 import ./main { play }
 import ./people
-import ./river { read_gauge, strike_out_latest }
+import ./river
 import ./helpers/accounts { id_of, invited, sign_in_by_form, signed_in, warden }
+import ./helpers/readings { read_gauge, strike_out_latest }
 import ./helpers/times { march, wait_until }
+import ./helpers/villages { Village, ask_for_code, locked, village, village_with_una }
 
 with scenarios, test_tabs
 
@@ -222,7 +223,7 @@ test "a reading that arrived and was struck out isn't saved again, unless it's t
     )
     expect not tab.is_visible("Recorded 9.10 m.")
     expect inbox("tom", since).is_empty() and inbox("una", since).is_empty()
-    expect ask_for_code(tom, mill) == "The river doesn't threaten that home now, so it's locked."
+    expect ask_for_code(tom, mill) == locked
     tab.reload()
     expect tab.count(css("button", text: "Send again")) == 0
 

@@ -3,13 +3,18 @@ import sim
 import tasks
 import test_tabs { BrowserTab, css }
 import server/scenarios { TestClient, kill, start, wait }
-import ./call_outs { Village, ask_for_code, village, village_with_una }
-import ./homes { add_mill_cottage, change_home, details }
+import ./call_outs
+import ./homes
 import ./main { play, play_on }
 import ./people
-import ./river { read_gauge, strike_out_latest }
+import ./river
 import ./helpers/accounts { id_of, invited, joined, signed_in, warden }
+import ./helpers/readings { read_gauge, strike_out, strike_out_latest }
 import ./helpers/times { march, wait_until }
+import ./helpers/villages {
+  Village, add_mill_cottage, ask_for_code, change_home, details, first_home_id, remove_home,
+  village, village_with_una,
+}
 
 with scenarios
 
@@ -85,7 +90,7 @@ const spaced_code_data: [(Str, [u8])] = embed "../test/spaced_code_data/"
 test "a code that was saved or seen with an odd space in it is the same as one without" {
   play_on(spaced_code_data, () => {
     ann = signed_in("ann").with_header("idempotency-key", "k1")
-    mill = copy ann.send(Server.homes.mine())[0].home.id
+    mill = first_home_id(ann)
     expect reminders(ann) == [true]
     expect ann.send(Server.homes.set_code(mill, "7350")) is :unchanged
     expect ask_for_code(signed_in("tom").with_header("idempotency-key", "k2"), mill) == "7350"
@@ -101,7 +106,7 @@ test "so is one that was saved or seen with a blank Braille character in it" {
     wait_until(march(1, "10:10"))
     scenarios.start([])
     ann = signed_in("ann").with_header("idempotency-key", "k1")
-    mill = copy ann.send(Server.homes.mine())[0].home.id
+    mill = first_home_id(ann)
     expect ann.send(Server.homes.set_code(mill, "48\u{2800}21")) is :unchanged
     expect reminders(ann) == [true, false]
     expect ask_for_code(signed_in("tom").with_header("idempotency-key", "k2"), mill) == "4821"
@@ -127,7 +132,7 @@ test "removing a home hides no viewing, and adding it again brings the reminder 
     read_gauge(tom, [2.10])
     _ = ask_for_code(tom, mill)
     expect ann.send(Server.homes.remove(before_the_look)) fails e and e.code == "changed_elsewhere"
-    ann.send(Server.homes.remove(Seen.of(ann.send(Server.homes.one(mill)))))
+    remove_home(ann, mill)
     expect who_looked(ann) == ["tom"]
     _ = add_mill_cottage(ann, [])
     expect reminders(ann) == [true]
@@ -394,12 +399,6 @@ test "the opening reading stays, though it's struck out and the level is raised"
       "Latest high reading 2.05 m (Mon 1 Mar, 07:00)",
     ]
   })
-}
-
-fn strike_out(caller: TestClient, level: Level) {
-  listed = caller.send(Server.river.readings(:week))
-  it = listed.first_where(it => it.level == level and it.struck_by is none) else panic("not listed")
-  caller.send(Server.river.strike_out(it.taken_at, it.id))
 }
 
 test "a warden who strikes out a low reading to get in is named, for good" with test_tabs {

@@ -4,13 +4,12 @@ import tasks
 import test_tabs
 import server/scenarios { TestClient, anonymous, checkpoint, wait }
 import ./account
-import ./call_outs { ask_for_code }
-import ./homes
 import ./main { play, play_on }
 import ./people { Person }
 import ./roles { Role }
 import ./viewings { readings_shown, rename }
 import ./helpers/accounts { id_of, invited, mailed_code, signed_in, warden }
+import ./helpers/villages { ask_for_code, first_home_id }
 
 with scenarios
 
@@ -84,7 +83,7 @@ test "wardens who already share a name carry on, and their viewing reads as it d
     (ann, admin) = (signed_in("ann"), signed_in("admin"))
     expect readings_shown(ann) == ["Opened by 2.10 m (Mon 1 Mar, 06:00)"]
     expect ann.send(Server.viewings.mine()).map(it => it.warden) == ["Tom"]
-    mill = copy ann.send(Server.homes.mine())[0].home.id
+    mill = first_home_id(ann)
     for name in ["tom", "una"] {
       expect ask_for_code(signed_in(name).with_header("idempotency-key", "k1"), mill) == "4821"
       promotion = Server.people.set_role(id_of(admin, name), :coordinator)

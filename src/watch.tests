@@ -1,10 +1,10 @@
 import test_tabs { BrowserTab, css }
 import server/scenarios { wait }
-import ./call_outs { Village, ask_for_code, village }
-import ./homes { details }
+import ./homes
 import ./main { play }
-import ./river { read_gauge }
 import ./helpers/accounts { joined, signed_in }
+import ./helpers/readings { read_gauge }
+import ./helpers/villages { Village, ask_for_code, details, village }
 
 with scenarios, test_tabs
 

@@ -1,6 +1,6 @@
 // Naming a time in a scene, and getting there.
 import time
-import server/scenarios
+import server/scenarios { Checkpoint, checkpoint }
 
 // A time in the month when scenes are set. The village's clocks show UTC until the 28th.
 pub fn march(day: Int, clock: Str) -> Moment {
@@ -14,6 +14,12 @@ pub fn at(clock: Str) -> Moment { march(1, clock) }
 pub fn day(written: Str) -> time.Date { time.Date.parse("2027-{written}") else panic("not a day") }
 
 pub fn wait_until(moment: Moment) { scenarios.wait(moment - Clock.now()) }
+
+// Leaves out whatever is emailed before that time.
+pub fn checkpoint_at(moment: Moment) -> Checkpoint {
+  wait_until(moment)
+  checkpoint()
+}
 
 // A longer wait moves the clock in jumps, so an email that's due in one could seem minutes late.
 pub fn run_until(moment: Moment) {
