@@ -1,4 +1,4 @@
-import server/scenarios { Checkpoint, checkpoint, kill, start, wait }
+import server/scenarios { checkpoint, kill, start, wait }
 import ../share/levels { Level }
 import ./homes
 import ./main { play }
@@ -6,6 +6,7 @@ import ./people
 import ./reports
 import ./roles { Role }
 import ./helpers/accounts { id_of, invited, signed_in, warden }
+import ./helpers/mailboxes { inbox, inbox_without_help, mail_to, one_home, sent_at }
 import ./helpers/readings { read_gauge }
 import ./helpers/times { march }
 import ./helpers/villages {
@@ -13,18 +14,6 @@ import ./helpers/villages {
 }
 
 with scenarios
-
-// The first sentence of each email that they've been sent.
-pub fn inbox(name: Str, since: Checkpoint) -> List<Text> {
-  wait(10s)
-  since.outgoing_calls("MAIL {name}@example.com")
-    .map(call => Text(call.body.lines()[0].cut_text(". ").0))
-}
-
-// The same, for a scene that leaves a home waiting. help_emails.tests has the rest.
-pub fn inbox_without_help(name: Str, since: Checkpoint) -> List<Text> {
-  inbox(name, since).filter(line => not line.starts_with("Help is needed"))
-}
 
 test "each chosen warden gets one email when a reading opens homes, and nobody else does" {
   play(() => {
@@ -35,10 +24,8 @@ test "each chosen warden gets one email when a reading opens homes, and nobody e
     since = checkpoint()
     read_gauge(tom, [1.50, 2.10, 2.20, 1.80, 2.30])
     expect inbox("tom", since) == ["The river has begun to threaten 2 homes that trust you."]
-    expect since.outgoing_calls("MAIL tom@example.com")[0].body
-      .contains("https://app.example/call-outs")
-    expect since.outgoing_calls("MAIL ann@example.com")[0].body
-      .contains("https://app.example/homes")
+    expect mail_to("tom", since)[0].body.contains("https://app.example/call-outs")
+    expect mail_to("ann", since)[0].body.contains("https://app.example/homes")
     expect inbox("una", since).is_empty() and inbox("val", since).is_empty()
   })
 }
@@ -107,8 +94,7 @@ fn reminders_with_stop(stops_at: Moment, starts_at: Moment) -> List<Moment> {
   wait(starts_at - Clock.now())
   start([])
   wait(march(8, "00:00") - Clock.now())
-  since.outgoing_calls("MAIL ann@example.com")
-    .map(call => (march(1, "09:00") + Duration.from_ms(call.at)).round_down(1h))
+  mail_to("ann", since).map(call => sent_at(call).round_down(1h))
 }
 
 test "a server that was stopped on Friday doesn't remind an owner twice on Saturday" {
@@ -140,8 +126,6 @@ test "a warden who is chosen during a flood is called, but only once an hour by 
     }
   })
 }
-
-pub const one_home = "The river has begun to threaten 1 home that trusts you."
 
 test "when an owner is enabled during a flood, they and their warden are told that the home is open" {
   play(() => {

@@ -1,19 +1,15 @@
 import calls { Edit }
-import test_tabs { BrowserTab, css }
+import test_tabs { css }
 import server/scenarios { wait }
 import ./account
 import ./homes
 import ./main { play }
 import ./helpers/accounts { joined, warden }
 import ./helpers/readings { read_gauge }
+import ./helpers/screens { doze, reveal_mill }
 import ./helpers/villages { Village, change_home, details, village }
 
 with scenarios, test_tabs
-
-pub fn reveal_mill(tab: BrowserTab) {
-  tab.click("Reveal code for Mill Cottage")
-  tab.click("Reveal it")
-}
 
 test "a warden sees the homes that trust them, lowest first, and how far the river has to go" {
   play(() => {
@@ -113,14 +109,6 @@ test "setting the phone's clock back doesn't keep a code on the screen" {
     wait(15m + 1s)
     expect tab.count(css("output")) == 0
   })
-}
-
-// While a phone sleeps, its clock goes on but a page's timers don't.
-pub fn doze(tab: BrowserTab, length: Duration) {
-  tab.hide()
-  scenarios.move_clock(length)
-  tab.show()
-  wait(1s)
 }
 
 type Ending = hidden | left_open | river_falls | code_changes | unticked

@@ -2,13 +2,12 @@
 import test_tabs
 import server/scenarios { checkpoint, kill, start }
 import ../share/levels { Level }
-import ./help { anns_promise, press_at, shows }
-import ./help_emails { help_sent }
 import ./main { play, play_on }
 import ./river
-import ./taking_back { nobody, shown }
 import ./helpers/accounts { signed_in }
+import ./helpers/mailboxes { help_sent }
 import ./helpers/readings { read_gauge_at, strike_out }
+import ./helpers/screens { anns_promise, nobody_going, press_at, reports_on, shows }
 import ./helpers/times { at, march, run_until, wait_until }
 import ./helpers/villages {
   change_home, expect_need_from, first_home_id, needing_help, report_at, village_with_una,
@@ -64,7 +63,7 @@ test "a problem stays on the call-out when the threat's start moves, until the h
     () => {
       correct(correction, at("10:25"))
       for name in ["tom", "una"] {
-        expect shown(name, "/call-outs") == ["tom had a problem: Live wire in the hall"]
+        expect reports_on(name, "/call-outs") == ["tom had a problem: Live wire in the hall"]
       }
 
       for (level, clock) in [(Level(1.80), "11:00"), (1.70, "11:10"), (2.40, "12:00")] {
@@ -72,7 +71,7 @@ test "a problem stays on the call-out when the threat's start moves, until the h
         caller("una").send(Server.river.record(level, none))
       }
 
-      expect shown("una", "/call-outs") == [nobody]
+      expect reports_on("una", "/call-outs") == [nobody_going]
     },
   )
 }
@@ -109,7 +108,7 @@ test "what was said in a flood that has ended doesn't come back when the two flo
     () => {
       since = checkpoint()
       correct(correction, march(6, "10:10"))
-      expect shown("una", "/call-outs") == [nobody]
+      expect reports_on("una", "/call-outs") == [nobody_going]
       expect not shows("una", "/call-outs", anns_promise)
       expect shows("ann", "/homes", "I'll see to it myself")
       run_until(march(6, "10:29"))
@@ -133,12 +132,12 @@ test "after a home has locked by mistake, its problem comes back but its barrier
     read_gauge_at("una", 1.80, at("10:20"))
     read_gauge_at("una", 1.70, at("10:25"))
     correct(:una_strikes_out(1.70), at("10:40"))
-    expect shown("una", "/call-outs") == [stiff_lid]
-    expect shown("ann", "/homes/{mill}/reports") == [fitted, stiff_lid]
+    expect reports_on("una", "/call-outs") == [stiff_lid]
+    expect reports_on("ann", "/homes/{mill}/reports") == [fitted, stiff_lid]
     expect shows("tom", "/call-outs", "Your earlier reports")
     if is_tapped_again {
       report_at("tom", mill, :fitted, at("10:50"))
-      expect shown("una", "/call-outs") == [fitted, stiff_lid]
+      expect reports_on("una", "/call-outs") == [fitted, stiff_lid]
       expect needing_help("ann", at("12:00")).is_empty()
     } else {
       expect_need_from(at("11:10"))
@@ -154,9 +153,9 @@ test "barriers that were fitted before an upgrade still count, through a later e
     wait_until(at("10:20"))
     since = checkpoint()
     start([])
-    expect shown("una", "/call-outs") == [fitted, stiff_lid]
+    expect reports_on("una", "/call-outs") == [fitted, stiff_lid]
     correct(:ann_sets_level(1.90), at("11:00"))
-    expect shown("una", "/call-outs") == [fitted, stiff_lid]
+    expect reports_on("una", "/call-outs") == [fitted, stiff_lid]
     expect needing_help("ann", at("12:00")).is_empty()
     expect ["ann", "tom", "una"].all(name => help_sent(name, since).is_empty())
   })

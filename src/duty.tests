@@ -1,9 +1,9 @@
 import test_tabs { css }
 import server/scenarios { TestClient, wait }
-import ./alerts
 import ./main { play }
 import ./wardens
 import ./helpers/accounts { joined, signed_in, warden }
+import ./helpers/mailboxes { inbox, one_home }
 import ./helpers/readings { read_gauge }
 import ./helpers/times { day, march, wait_until }
 import ./helpers/villages { Absence, Village, ask_for_code, set_absent, village, village_with_una }
@@ -102,7 +102,7 @@ test "the email that a home is threatened says whether a warden is on duty as it
     since = scenarios.checkpoint()
     scenarios.set_peer("smtp", :ok)
     wait(15m)
-    expect alerts.inbox("ann", since).filter(line => line.starts_with("The river"))
+    expect inbox("ann", since).filter(line => line.starts_with("The river"))
       == [if is_absent_when_sent { has_nobody } else { can_see_code }]
   })
 }
@@ -113,7 +113,7 @@ test "a warden who is off duty is still called out, and can reveal the code" {
     tom.send(Server.duty.go_off(day("03-03")))
     since = scenarios.checkpoint()
     read_gauge(tom, [2.10])
-    expect alerts.inbox("tom", since) == [alerts.one_home]
+    expect inbox("tom", since) == [one_home]
     expect ask_for_code(tom, mill) == "4821"
   })
 }

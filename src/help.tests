@@ -6,10 +6,11 @@ import ./homes
 import ./main { play, play_on }
 import ./ring_round
 import ./river
-import ./viewings { readings_shown, rename }
+import ./viewings { rename }
 import ./wardens
 import ./helpers/accounts { joined, signed_in }
 import ./helpers/readings { read_gauge, read_gauge_at }
+import ./helpers/screens { anns_promise, press_at, readings_shown, shows }
 import ./helpers/times { at, march, wait_until }
 import ./helpers/villages {
   Village, ask_for_code, expect_need_from, needing_help, report_at, village, village_with_una,
@@ -72,23 +73,6 @@ test "a second flood restarts a wait, and a reading just seven days on doesn't" 
     expect_need_from(march(15, "10:31"))
   })
 }
-
-// An open tab asks the server again every two seconds, so these don't leave one open for hours.
-pub fn press_at(owner: Str, button: Str, time: Moment) {
-  wait_until(time)
-  tab = signed_in(owner).open_tab("/homes")
-  tab.click(button)
-  tab.close()
-}
-
-pub fn shows(name: Str, address: Str, words: Str) -> Bool {
-  tab = signed_in(name).open_tab(address)
-  is_shown = tab.is_visible(words)
-  tab.close()
-  is_shown
-}
-
-pub const anns_promise = "ann is seeing to it themselves."
 
 test "an owner can see to an open home themselves, for that flood, and take it back"
     with test_tabs {

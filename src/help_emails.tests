@@ -1,7 +1,5 @@
 import tasks
-import server/scenarios { Checkpoint, checkpoint, kill, start, wait }
-import ../share/village_time { clocks }
-import ./alerts { inbox, one_home }
+import server/scenarios { checkpoint, kill, start, wait }
 import ./duty
 import ./help { play_upgrade }
 import ./homes
@@ -12,6 +10,7 @@ import ./reset
 import ./ring_round
 import ./river
 import ./helpers/accounts { id_of, invited, joined, mailed_code, signed_in, warden }
+import ./helpers/mailboxes { help_sent, inbox, mail_to, one_home, sent_at }
 import ./helpers/readings { read_gauge, read_gauge_at }
 import ./helpers/times { at, day, march, run_until, wait_until }
 import ./helpers/villages {
@@ -19,15 +18,6 @@ import ./helpers/villages {
 }
 
 with scenarios
-
-// The day and minute of each help email that they've been sent, and where it says help is needed.
-pub fn help_sent(name: Str, since: Checkpoint) -> List<Text> {
-  since.outgoing_calls("MAIL {name}@example.com").filter_map(mail => {
-    places = (try mail.body.strip_prefix("Help is needed at ")).cut_text(". ").0
-    sent_at = at("09:00") + Duration.from_ms(mail.at)
-    "{clocks.format("%-d %b %H:%M", sent_at)} {places}"
-  })
-}
 
 test "an owner and their wardens are told once, or as soon as the server is up" {
   is_stopped = each(false, true)
@@ -69,8 +59,7 @@ test "a coordinator is told of a ticked home too, each time that it needs help" 
       expect help_sent(name, since) == ["1 Mar 11:50 1 home", "1 Mar 14:30 1 home"]
     }
 
-    expect since.outgoing_calls("MAIL cat@example.com")[0].body.lines().last()
-      == "https://app.example/ring-round"
+    expect mail_to("cat", since)[0].body.lines().last() == "https://app.example/ring-round"
   })
 }
 
@@ -222,7 +211,7 @@ test "one email covers homes that are due together, and names only the reader's 
     expect help_sent("ann", since) == ["1 Mar 10:30 Mill Cottage and at The Barn and at The Dairy"]
     expect help_sent("tom", since) == ["1 Mar 10:30 3 homes"]
     expect help_sent("cat", since) == ["1 Mar 10:30 The Rectory and at 2 other homes"]
-    expect since.outgoing_calls("MAIL cat@example.com").last()?.body.lines()[2..].join(" ")
+    expect mail_to("cat", since).last()?.body.lines()[2..].join(" ")
       == "https://app.example/homes https://app.example/call-outs https://app.example/ring-round"
   })
 }
@@ -242,11 +231,11 @@ test "after mail has been down, an email has only what's still so, and the next 
     scenarios.set_peer("smtp", :ok)
     run_until(at("12:10"))
     expect help_sent("cat", since).is_empty()
-    sent = since.outgoing_calls("MAIL ann@example.com").filter(it => it.contains("Help is needed"))
+    sent = mail_to("ann", since).filter(it => it.contains("Help is needed"))
     expect sent.size == 2
       and sent[0].contains("at Mill Cottage.")
       and sent[1].contains("at The Barn.")
-    expect 30m <= Duration.from_ms(sent[1].at - sent[0].at) < 31m
+    expect 30m <= sent_at(sent[1]) - sent_at(sent[0]) < 31m
   })
 }
 

@@ -3,13 +3,14 @@ import server/scenarios { Checkpoint, checkpoint, wait }
 import ./homes
 import ./key_box
 import ./main { play }
+import ./helpers/mailboxes { mail_to }
 import ./helpers/readings { read_gauge }
 import ./helpers/villages { Village, ask_for_code, remove_home, village }
 
 with scenarios
 
 fn count_sent(name: Str, since: Checkpoint, words: Str) -> Int {
-  since.outgoing_calls("MAIL {name}@example.com").count(call => call.body.contains(words))
+  mail_to(name, since).count(call => call.body.contains(words))
 }
 
 type Event = rises | falls | is_viewed | gets_new_code | is_removed

@@ -4,12 +4,12 @@ import time
 import server/scenarios { checkpoint, wait }
 import ../share/levels { Level }
 import ../share/village_time
-import ./alerts { inbox, one_home }
-import ./call_outs_screen { doze }
 import ./main { play }
 import ./river
 import ./helpers/accounts { signed_in, warden }
+import ./helpers/mailboxes { inbox, one_home }
 import ./helpers/readings { read_gauge_at, read_gauge_now }
+import ./helpers/screens { doze }
 import ./helpers/times { march, skip_to, wait_until }
 import ./helpers/villages { Village, ask_for_code, village_with_una }
 

@@ -1,4 +1,4 @@
-import test_tabs { BrowserTab, css }
+import test_tabs { css }
 import server/backend
 import server/saved_state
 import server/scenarios { anonymous, wait }
@@ -10,15 +10,11 @@ import ./river
 import ./state { Home, Reading }
 import ./helpers/accounts { invited, joined, signed_in, warden }
 import ./helpers/readings { read_gauge, read_gauge_at }
+import ./helpers/screens { reports_shown }
 import ./helpers/times { march, wait_until }
 import ./helpers/villages { Village, change_home, details, remove_home, village, village_with_una }
 
 with scenarios, test_tabs
-
-pub fn reports_shown(tab: BrowserTab) -> List<Text> {
-  wait(15s)
-  tab.texts(css(".reports p"))
-}
 
 test "an owner and their other warden follow what's being done" {
   play(() => {

@@ -9,6 +9,7 @@ import ./people
 import ./viewings
 import ./helpers/accounts { invited, joined, signed_in, warden }
 import ./helpers/readings { read_gauge, read_gauge_at }
+import ./helpers/screens { on_screen }
 import ./helpers/times { at, day, wait_until }
 import ./helpers/villages {
   Village, ask_for_code, change_home, expect_need_from, needing_help, report_at, ticked, village,
@@ -18,13 +19,13 @@ import ./helpers/villages {
 with scenarios, test_tabs
 
 // Waits until just after that time, and gives each home on Cat's screen, and since when.
-pub fn cats_screen(time: Moment) -> List<Text> {
+fn cats_screen(time: Moment) -> List<Text> {
   wait_until(time + 5s)
-  tab = signed_in("cat").open_tab("/ring-round")
-  shown = tab.texts(css(".home > div"))
-  expect tab.is_visible("There's nobody to ring round for.") == shown.is_empty()
-  tab.close()
-  shown
+  on_screen(signed_in("cat"), "/ring-round", tab => {
+    shown = tab.texts(css(".home > div"))
+    expect tab.is_visible("There's nobody to ring round for.") == shown.is_empty()
+    shown
+  })
 }
 
 fn set_phone(person: TestClient, phone: state.Phone) {

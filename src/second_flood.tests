@@ -1,13 +1,13 @@
 // A home stays open if the readings stop, so the river may come back to one that never locked.
 import server/scenarios { Checkpoint, TestClient, checkpoint, kill, start, wait }
 import ../share/levels { Level }
-import ./alerts { inbox, one_home }
 import ./homes
 import ./main { play }
 import ./people
 import ./river
 import ./viewings
 import ./helpers/accounts { id_of, joined, signed_in, warden }
+import ./helpers/mailboxes { inbox, mail_to, one_home, sent_at }
 import ./helpers/readings { read_gauge, read_gauge_at, read_gauge_now }
 import ./helpers/times { checkpoint_at, march, wait_until }
 import ./helpers/villages {
@@ -71,9 +71,9 @@ test "a second flood is over seven days after the last, and counts with homes th
 
 // The minutes when they've been asked.
 fn times_asked(name: Str, since: Checkpoint) -> List<Moment> {
-  since.outgoing_calls("MAIL {name}@example.com")
+  mail_to(name, since)
     .filter(call => call.body.starts_with("Please read the gauge"))
-    .map(call => (march(1, "09:00") + Duration.from_ms(call.at)).round_down(1m))
+    .map(call => sent_at(call).round_down(1m))
 }
 
 test "once the readings stop, the wardens of an open home are asked for one each morning" {

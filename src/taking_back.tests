@@ -1,15 +1,15 @@
 // Taking back a report that was tapped by mistake.
 import tasks
-import test_tabs { css }
+import test_tabs { BrowserTab, css }
 import server/scenarios { checkpoint, kill, start, wait }
-import ./alerts { inbox, inbox_without_help }
-import ./help_emails { help_sent }
 import ./homes
 import ./main { play, play_on }
-import ./reports { reports_shown }
+import ./reports
 import ./state { News }
 import ./helpers/accounts { invited, signed_in, warden }
+import ./helpers/mailboxes { help_sent, inbox, inbox_without_help }
 import ./helpers/readings { read_gauge, read_gauge_at }
+import ./helpers/screens { nobody_going, on_screen, reports_on, reports_shown }
 import ./helpers/times { at, run_until, wait_until }
 import ./helpers/villages {
   Village, ask_for_code, change_home, details, expect_need_from, locked, needing_help, not_trusted,
@@ -43,25 +43,15 @@ fn take_back(name: Str, home_id: Text, id: Text, time: Moment) -> Text {
   done
 }
 
-pub const nobody = "Nobody has reported going yet."
-
-// What a screen says of the reports.
-pub fn shown(name: Str, address: Str) -> List<Text> {
-  tab = signed_in(name).open_tab(address)
-  lines: List<Text> = if tab.is_visible(nobody) { [nobody] } else { [] }
-  listed = lines + reports_shown(tab)
-  tab.close()
-  listed
-}
-
 test "a report that's taken back leaves the screens, and the home's wait begins then" {
   is_restarted = each(false, true)
   play(() => {
     Village { tom, mill, .. } = flood()
     id = report("tom", mill, :fitted, "10:10")
     expect take_back("tom", mill, id, at("10:15")) == done
-    expect shown("tom", "/call-outs") == [nobody] and shown("una", "/call-outs") == [nobody]
-    expect shown("ann", "/homes").is_empty()
+    expect reports_on("tom", "/call-outs") == [nobody_going]
+      and reports_on("una", "/call-outs") == [nobody_going]
+    expect reports_on("ann", "/homes").is_empty()
     wait_until(at("10:20"))
     if is_restarted {
       kill()
@@ -115,7 +105,7 @@ test "a report that's an hour old can't be taken back" {
     Village { mill, .. } = flood()
     id = report("tom", mill, :fitted, "10:10")
     expect take_back("tom", mill, id, at("11:10") + 1s) == too_late
-    expect shown("una", "/call-outs") == ["tom fitted the barriers"]
+    expect reports_on("una", "/call-outs") == ["tom fitted the barriers"]
   })
 }
 
@@ -124,7 +114,7 @@ test "a warden who was on their way before the slip still has their hour" {
     Village { mill, .. } = flood()
     _ = report("una", mill, :on_my_way, "10:05")
     expect take_back("tom", mill, report("tom", mill, :fitted, "10:10"), at("10:20")) == done
-    expect shown("tom", "/call-outs") == ["una set off"]
+    expect reports_on("tom", "/call-outs") == ["una set off"]
     expect_need_from(at("11:35"))
   })
 }
@@ -136,7 +126,7 @@ test "barriers that another warden fitted still count" {
     id = report("tom", mill, :fitted, "10:10")
     _ = report("una", mill, :fitted, "10:12")
     expect take_back("tom", mill, id, at("10:20")) == done
-    expect shown("tom", "/call-outs") == ["una fitted the barriers"]
+    expect reports_on("tom", "/call-outs") == ["una fitted the barriers"]
     wait_until(at("23:59"))
     expect ["ann", "tom", "una"].all(name => help_sent(name, since).is_empty())
   })
@@ -181,20 +171,16 @@ test "a problem that's taken back stays on the call-out, marked, and the wait ca
     Village { mill, .. } = flood()
     id = report("tom", mill, :problem("It leaks"), "10:10")
     expect take_back("tom", mill, id, at("10:20")) == done
-    expect shown("una", "/call-outs") == [nobody, "Taken back: tom had a problem: It leaks"]
-    expect shown("ann", "/homes").is_empty()
+    expect reports_on("una", "/call-outs")
+      == [nobody_going, "Taken back: tom had a problem: It leaks"]
+    expect reports_on("ann", "/homes").is_empty()
     expect_need_from(at("10:30"))
   })
 }
 
 const button = `Take back "Barriers fitted" at Mill Cottage`
 
-fn count_offers(name: Str, address: Str) -> Int {
-  tab = signed_in(name).open_tab(address)
-  count = tab.count(css("button", text: "Take back"))
-  tab.close()
-  count
-}
+fn offers(tab: BrowserTab) -> Int { tab.count(css("button", text: "Take back")) }
 
 test "a warden is shown the address and confirms, and only that report is taken back" {
   play(() => {
@@ -220,14 +206,16 @@ test "it's offered only to the warden who made the report, and only until that's
     _ = (warden("vic"), invited("cat", :coordinator))
     Village { tom, mill, .. } = flood()
     _ = report("tom", mill, :fitted, "10:10")
-    expect ["tom", "una", "vic", "cat"].map(name => count_offers(name, "/call-outs"))
-      == [1, 0, 0, 0]
-    expect count_offers("ann", "/homes") == 0 and count_offers("ann", "/homes/{mill}/reports") == 0
+    expect ["tom", "una", "vic", "cat"].map(
+      name => on_screen(signed_in(name), "/call-outs", offers)
+    ) == [1, 0, 0, 0]
+    expect on_screen(signed_in("ann"), "/homes", offers) == 0
+      and on_screen(signed_in("ann"), "/homes/{mill}/reports", offers) == 0
     wait_until(at("11:09"))
     tab = tom.open_tab("/call-outs")
     tab.click(button)
     wait_until(at("11:10") + 15s)
-    expect not tab.is_visible("Take it back") and tab.count(css("button", text: "Take back")) == 0
+    expect not tab.is_visible("Take it back") and offers(tab) == 0
     expect reports_shown(tab) == ["tom fitted the barriers"]
   })
 }
@@ -396,7 +384,7 @@ fn upgrade() -> (Text, Text) {
 test "a report that the previous release saved still stands, and can be taken back" {
   play_on(report_data, autostart: false, () => {
     (mill, id) = upgrade()
-    expect shown("una", "/call-outs") == ["tom fitted the barriers"]
+    expect reports_on("una", "/call-outs") == ["tom fitted the barriers"]
     expect scenarios.stored_rows("waits").is_empty()
     expect take_back("tom", mill, id, at("10:30")) == done
     expect_need_from(at("11:00"))

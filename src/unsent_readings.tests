@@ -4,11 +4,11 @@ import test_server
 import test_tabs { BrowserTab, css }
 import server/scenarios { checkpoint, wait }
 import ../share/levels { Level }
-import ./alerts { inbox }
 import ./main { play }
 import ./people
 import ./river
 import ./helpers/accounts { id_of, invited, sign_in_by_form, signed_in, warden }
+import ./helpers/mailboxes { inbox }
 import ./helpers/readings { read_gauge, strike_out_latest }
 import ./helpers/times { march, wait_until }
 import ./helpers/villages { Village, ask_for_code, locked, village, village_with_una }

@@ -9,7 +9,9 @@ import ./main { play, play_on }
 import ./people
 import ./river
 import ./helpers/accounts { id_of, invited, joined, signed_in, warden }
+import ./helpers/mailboxes { mail_to }
 import ./helpers/readings { read_gauge, strike_out, strike_out_latest }
+import ./helpers/screens { readings_shown }
 import ./helpers/times { march, wait_until }
 import ./helpers/villages {
   Village, add_mill_cottage, ask_for_code, change_home, details, first_home_id, remove_home,
@@ -182,7 +184,7 @@ fn check_reveal(ann: scenarios.TestClient, reply: scenarios.Reply, since: scenar
 
   // The reminder and the email go with the record, whether or not the code arrived.
   expect reminders(ann) == [is_recorded]
-  mail = since.outgoing_calls("MAIL ann@example.com")
+  mail = mail_to("ann", since)
   expect mail.any(call => call.body.contains("tom saw the code")) == is_recorded
 }
 
@@ -302,14 +304,6 @@ test "a viewing that was saved without a name keeps the one that it showed" {
 // Types in each level, with the time that morning when it was taken.
 fn record(reader: TestClient, taken: [(Level, Str)]) {
   for (level, clock) in taken { reader.send(Server.river.record(level, march(1, clock))) }
-}
-
-// Each reading on the owner's page, beginning with those of the latest viewing.
-pub fn readings_shown(owner: TestClient) -> List<Text> {
-  tab = owner.open_tab("/homes")
-  shown = tab.texts(css("tbody dl > div"))
-  tab.close()
-  shown
 }
 
 test "a warden's own later reading isn't named as the one that opened the home" with test_tabs {

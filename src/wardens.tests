@@ -7,8 +7,9 @@ import ./account
 import ./main { play, play_on }
 import ./people { Person }
 import ./roles { Role }
-import ./viewings { readings_shown, rename }
+import ./viewings { rename }
 import ./helpers/accounts { id_of, invited, mailed_code, signed_in, warden }
+import ./helpers/screens { readings_shown }
 import ./helpers/villages { ask_for_code, first_home_id }
 
 with scenarios
