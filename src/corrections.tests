@@ -2,120 +2,119 @@
 import test_tabs
 import server/scenarios { checkpoint, kill, start }
 import ../share/levels { Level }
-import ./main { play, play_on }
+import ./main { play }
 import ./river
-import ./helpers/accounts { signed_in }
-import ./helpers/mailboxes { help_sent }
+import ./helpers/accounts { signed_in, with_new_key }
+import ./helpers/mailboxes { help_sent, scene_start }
 import ./helpers/readings { read_gauge_at, strike_out }
 import ./helpers/screens { anns_promise, nobody_going, press_at, reports_on, shows }
 import ./helpers/times { at, march, run_until, wait_until }
+import ./helpers/upgrades {
+  barriers_with_no_spell, play_upgrade, problem_with_no_spell, two_floods_with_no_spell,
+}
 import ./helpers/villages {
   change_home, expect_need_from, first_home_id, needing_help, report_at, village_with_una,
 }
 
 with scenarios, test_tabs
 
-// A client's own keys repeat from scene to scene, and the saved data below remembers some.
-fn caller(name: Str) -> scenarios.TestClient {
-  signed_in(name).with_header("idempotency-key", "try-{Clock.now().ms()}")
-}
-
 type Correction = una_strikes_out(Level) | ann_sets_level(Level)
 
 fn correct(correction: Correction, time: Moment) {
   wait_until(time)
   match correction {
-    :una_strikes_out(level) => strike_out(caller("una"), level)
+    :una_strikes_out(level) => strike_out(with_new_key(signed_in("una")), level)
     :ann_sets_level(level) => {
       mill = first_home_id(signed_in("ann"))
-      change_home(caller("ann"), mill, home => { home.level = level })
+      change_home(with_new_key(signed_in("ann")), mill, home => { home.level = level })
     }
   }
 }
 
-// What happens to the server part-way through. For an upgrade, the scene starts there.
-type Break = no_break | restart | upgrade
+fn restart() {
+  kill()
+  start([])
+}
 
-// Plays the first part, or starts at that time on what an earlier release saved in the same part.
-fn play_across(kind: Break, time: Moment, saved: [(Str, [u8])], first: fn(Text), second: fn()) {
-  play_on(if kind is :upgrade { saved } else { [] }, autostart: kind is not :upgrade, () => {
-    if kind is not :upgrade { first(village_with_una().0.mill) }
-    wait_until(time)
-    if kind is :restart { kill() }
-    if kind is not :no_break { start([]) }
-    second()
+const moving_the_start: List<Correction> = [:una_strikes_out(2.10), :ann_sets_level(2.20)]
+
+fn expect_problem_stays_until_locked(correction: Correction) {
+  correct(correction, at("10:25"))
+  for name in ["tom", "una"] {
+    expect reports_on(name, "/call-outs") == ["tom had a problem: Live wire in the hall"]
+  }
+
+  for (level, clock) in [(Level(1.80), "11:00"), (1.70, "11:10"), (2.40, "12:00")] {
+    wait_until(at(clock))
+    with_new_key(signed_in("una")).send(Server.river.record(level, none))
+  }
+
+  expect reports_on("una", "/call-outs") == [nobody_going]
+}
+
+test "a problem stays on the call-out when the threat's start moves, until the home locks" {
+  (correction, is_restarted) = (each(moving_the_start), each(false, true))
+  play(() => {
+    mill = village_with_una().0.mill
+    read_gauge_at("una", 2.10, at("10:00"))
+    report_at("tom", mill, :problem("Live wire in the hall"), at("10:15"))
+    read_gauge_at("una", 2.30, at("10:20"))
+    wait_until(at("10:22"))
+    if is_restarted { restart() }
+    expect_problem_stays_until_locked(correction)
   })
 }
 
-const problem_data: [(Str, [u8])] = embed "../test/problem_data/"
-
-test "a problem stays on the call-out when the threat's start moves, until the home locks" {
-  correction = each(Correction.una_strikes_out(2.10), :ann_sets_level(2.20))
-  play_across(
-    each(Break.all),
+test "a problem from before an upgrade stays on the call-out when the threat's start moves" {
+  correction = each(moving_the_start)
+  play_upgrade(
+    problem_with_no_spell,
     at("10:22"),
-    problem_data,
-    mill => {
-      read_gauge_at("una", 2.10, at("10:00"))
-      report_at("tom", mill, :problem("Live wire in the hall"), at("10:15"))
-      read_gauge_at("una", 2.30, at("10:20"))
-    },
-    () => {
-      correct(correction, at("10:25"))
-      for name in ["tom", "una"] {
-        expect reports_on(name, "/call-outs") == ["tom had a problem: Live wire in the hall"]
-      }
-
-      for (level, clock) in [(Level(1.80), "11:00"), (1.70, "11:10"), (2.40, "12:00")] {
-        wait_until(at(clock))
-        caller("una").send(Server.river.record(level, none))
-      }
-
-      expect reports_on("una", "/call-outs") == [nobody_going]
-    },
+    () => expect_problem_stays_until_locked(correction),
   )
 }
 
-const next_flood_data: [(Str, [u8])] = embed "../test/next_flood_data/"
+const joining_the_floods: List<Correction> = [:ann_sets_level(1.90), :una_strikes_out(1.85)]
 
-// In the saved data, Tom fitted the barriers and Ann promised too.
+fn expect_first_flood_stays_over(correction: Correction) {
+  since = checkpoint()
+  correct(correction, march(6, "10:10"))
+  expect reports_on("una", "/call-outs") == [nobody_going]
+  expect not shows("una", "/call-outs", anns_promise)
+  expect shows("ann", "/homes", "I'll see to it myself")
+  run_until(march(6, "10:29"))
+  expect ["ann", "tom", "una"].all(name => help_sent(name, since).is_empty())
+  expect_need_from(march(6, "10:30"))
+  expect ["ann", "tom", "una"].all(name => help_sent(name, since).size == 1)
+}
+
 test "what was said in a flood that has ended doesn't come back when the two floods become one" {
-  correction = each(Correction.ann_sets_level(1.90), :una_strikes_out(1.85))
-  (kind, is_promised) = each(
-    (Break.no_break, false),
-    (Break.no_break, true),
-    (Break.restart, false),
-    (Break.restart, true),
-    (Break.upgrade, true),
-  )
+  correction = each(joining_the_floods)
+  (is_restarted, is_promised) = (each(false, true), each(false, true))
+  play(() => {
+    mill = village_with_una().0.mill
+    read_gauge_at("una", 2.10, at("10:00"))
+    if is_promised {
+      press_at("ann", "I'll see to it myself", at("10:10"))
+    } else {
+      report_at("tom", mill, :fitted, at("10:10"))
+    }
 
-  play_across(
-    kind,
+    read_gauge_at("una", 1.90, march(3, "10:00"))
+    read_gauge_at("una", 1.85, march(3, "11:00"))
+    read_gauge_at("una", 2.40, march(6, "10:00"))
+    wait_until(march(6, "10:05"))
+    if is_restarted { restart() }
+    expect_first_flood_stays_over(correction)
+  })
+}
+
+test "a flood that ended before an upgrade doesn't come back when the two floods become one" {
+  correction = each(joining_the_floods)
+  play_upgrade(
+    two_floods_with_no_spell,
     march(6, "10:05"),
-    next_flood_data,
-    mill => {
-      read_gauge_at("una", 2.10, at("10:00"))
-      if is_promised {
-        press_at("ann", "I'll see to it myself", at("10:10"))
-      } else {
-        report_at("tom", mill, :fitted, at("10:10"))
-      }
-
-      read_gauge_at("una", 1.90, march(3, "10:00"))
-      read_gauge_at("una", 1.85, march(3, "11:00"))
-      read_gauge_at("una", 2.40, march(6, "10:00"))
-    },
-    () => {
-      since = checkpoint()
-      correct(correction, march(6, "10:10"))
-      expect reports_on("una", "/call-outs") == [nobody_going]
-      expect not shows("una", "/call-outs", anns_promise)
-      expect shows("ann", "/homes", "I'll see to it myself")
-      run_until(march(6, "10:29"))
-      expect ["ann", "tom", "una"].all(name => help_sent(name, since).is_empty())
-      expect_need_from(march(6, "10:30"))
-      expect ["ann", "tom", "una"].all(name => help_sent(name, since).size == 1)
-    },
+    () => expect_first_flood_stays_over(correction),
   )
 }
 
@@ -145,18 +144,12 @@ test "after a home has locked by mistake, its problem comes back but its barrier
   })
 }
 
-// This is the scene above, up to 10:10.
-const fitted_data: [(Str, [u8])] = embed "../test/fitted_data/"
-
 test "barriers that were fitted before an upgrade still count, through a later edit too" {
-  play_on(fitted_data, autostart: false, () => {
-    wait_until(at("10:20"))
-    since = checkpoint()
-    start([])
+  play_upgrade(barriers_with_no_spell, at("10:20"), () => {
     expect reports_on("una", "/call-outs") == [fitted, stiff_lid]
     correct(:ann_sets_level(1.90), at("11:00"))
     expect reports_on("una", "/call-outs") == [fitted, stiff_lid]
     expect needing_help("ann", at("12:00")).is_empty()
-    expect ["ann", "tom", "una"].all(name => help_sent(name, since).is_empty())
+    expect ["ann", "tom", "una"].all(name => help_sent(name, scene_start).is_empty())
   })
 }

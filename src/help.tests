@@ -3,15 +3,15 @@ import test_tabs
 import server/scenarios { kill, start, wait }
 import ./call_outs
 import ./homes
-import ./main { play, play_on }
+import ./main { play }
 import ./ring_round
 import ./river
-import ./viewings { rename }
 import ./wardens
-import ./helpers/accounts { joined, signed_in }
+import ./helpers/accounts { joined, rename, signed_in }
 import ./helpers/readings { read_gauge, read_gauge_at }
 import ./helpers/screens { anns_promise, press_at, readings_shown, shows }
 import ./helpers/times { at, march, wait_until }
+import ./helpers/upgrades { homes_with_untimed_waits, play_upgrade }
 import ./helpers/villages {
   Village, ask_for_code, expect_need_from, needing_help, report_at, village, village_with_una,
 }
@@ -105,22 +105,8 @@ test "an owner can see to an open home themselves, for that flood, and take it b
   })
 }
 
-// The board wrote these files in a scene that ended at 09:22, before it timed waits. Una recorded
-// 2.10 m for 06:00, and revealed Mill Cottage's code after Tom had struck out his 1.50 m. Bo's
-// Forge trusts only Wes, who has stood down. Vic fitted the barriers at Bo's Barn, and set off for
-// Bo's Weir House at 09:20.
-const waiting_data: [(Str, [u8])] = embed "../test/waiting_data/"
-
-pub fn play_upgrade(scene: fn()) {
-  play_on(waiting_data, autostart: false, () => {
-    wait_until(at("10:00"))
-    start([])
-    scene()
-  })
-}
-
 test "homes that were already waiting start at the upgrade, and only at that start" with test_tabs {
-  play_upgrade(() => {
+  play_upgrade(homes_with_untimed_waits, at("10:00"), () => {
     expect needing_help("bo", at("10:00")) == ["The Forge"]
     expect signed_in("cat").send(Server.ring_round.list()).is_empty()
     expect not signed_in("ann").send(Server.homes.mine())[0].home.details.tells_coordinators

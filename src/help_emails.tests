@@ -1,7 +1,6 @@
 import tasks
 import server/scenarios { checkpoint, kill, start, wait }
 import ./duty
-import ./help { play_upgrade }
 import ./homes
 import ./main { play }
 import ./people
@@ -13,6 +12,7 @@ import ./helpers/accounts { id_of, invited, joined, mailed_code, signed_in, ward
 import ./helpers/mailboxes { help_sent, inbox, mail_to, one_home, sent_at }
 import ./helpers/readings { read_gauge, read_gauge_at }
 import ./helpers/times { at, day, march, run_until, wait_until }
+import ./helpers/upgrades { homes_with_untimed_waits, play_upgrade }
 import ./helpers/villages {
   Village, ask_for_code, change_home, details, report_at, ticked, village, village_with_una,
 }
@@ -146,7 +146,7 @@ test "a later email waits 30 minutes and covers the rest, or is dropped if they'
 }
 
 test "after the upgrade, each home that was waiting is chased" {
-  play_upgrade(() => {
+  play_upgrade(homes_with_untimed_waits, at("10:00"), () => {
     since = checkpoint()
     run_until(at("11:00"))
     wait_until(at("23:59"))

@@ -5,7 +5,7 @@ import ./helpers/accounts { joined }  // so that stet eval has it
 // Starts the server and runs a scene. It begins on Monday 1 March 2027, just after 09:00.
 pub fn play(scene: fn()) { play_on([], scene) }
 
-// The same, on a disk that already has these files.
+// Runs a scene on a disk that already has these files.
 pub fn play_on(files: [(Str, [u8])], admin: Str = "admin", autostart: Bool = true, scene: fn()) {
   settings: [Str] = [
     "ADMIN_EMAIL={admin}@example.com",

@@ -6,8 +6,7 @@ import ./duty
 import ./homes
 import ./main { play }
 import ./people
-import ./viewings
-import ./helpers/accounts { invited, joined, signed_in, warden }
+import ./helpers/accounts { invited, joined, rename, signed_in, warden }
 import ./helpers/readings { read_gauge, read_gauge_at }
 import ./helpers/screens { on_screen }
 import ./helpers/times { at, day, wait_until }
@@ -129,7 +128,7 @@ test "on a small phone, nothing overflows, and a number is tall enough to tap" {
   play(() => {
     (cat, bo) = (invited("cat", :coordinator).0, joined("bo"))
     set_phone(bo, "+44 (0) 7700 900 001 1234")
-    viewings.rename("bo", "bo", "Featherstonehaugh".repeat(5))
+    rename("bo", "bo", "Featherstonehaugh".repeat(5))
     _ = bo.send(Server.homes.add(ticked("Llanfairpwllgwyngyll".repeat(4), 1.90, []), "7350"))
     read_gauge(cat, [1.95])
     tab = cat.open_tab("/ring-round")

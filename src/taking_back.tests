@@ -3,14 +3,15 @@ import tasks
 import test_tabs { BrowserTab, css }
 import server/scenarios { checkpoint, kill, start, wait }
 import ./homes
-import ./main { play, play_on }
+import ./main { play }
 import ./reports
 import ./state { News }
-import ./helpers/accounts { invited, signed_in, warden }
+import ./helpers/accounts { invited, signed_in, warden, with_new_key }
 import ./helpers/mailboxes { help_sent, inbox, inbox_without_help }
 import ./helpers/readings { read_gauge, read_gauge_at }
 import ./helpers/screens { nobody_going, on_screen, reports_on, reports_shown }
 import ./helpers/times { at, run_until, wait_until }
+import ./helpers/upgrades { play_upgrade, queued_report_emails }
 import ./helpers/villages {
   Village, ask_for_code, change_home, details, expect_need_from, locked, needing_help, not_trusted,
   remove_home, report_at, village_with_una,
@@ -36,9 +37,7 @@ const done = "Done."
 // Returns `done`, or else the refusal.
 fn take_back(name: Str, home_id: Text, id: Text, time: Moment) -> Text {
   run_until(time)
-
-  // A client's own keys repeat from scene to scene, and the saved data below remembers some.
-  caller = signed_in(name).with_header("idempotency-key", "try-{Clock.now().ms()}")
+  caller = with_new_key(signed_in(name))
   caller.send(Server.reports.take_back(home_id, id)) catch e { return e.message }
   done
 }
@@ -368,22 +367,14 @@ test "after a crash, a report either stands, or its owner is told and the home i
   })
 }
 
-// The board wrote these files before a report could be taken back, in a scene that began as
-// `flood` does. Mail went down at 10:05. Tom then fitted the barriers at Mill Cottage at 10:10, and
-// at Ann's Barn at 10:11, so both of those emails are still to be sent.
-const report_data: [(Str, [u8])] = embed "../test/report_data/"
-
-// Returns the ids of Mill Cottage and its report.
-fn upgrade() -> (Text, Text) {
-  wait_until(at("10:20"))
-  start([])
+fn mill_and_its_report() -> (Text, Text) {
   mill = copy signed_in("ann").send(Server.homes.mine())[0]
   (mill.home.id, mill.reports[0].id)
 }
 
 test "a report that the previous release saved still stands, and can be taken back" {
-  play_on(report_data, autostart: false, () => {
-    (mill, id) = upgrade()
+  play_upgrade(queued_report_emails, at("10:20"), () => {
+    (mill, id) = mill_and_its_report()
     expect reports_on("una", "/call-outs") == ["tom fitted the barriers"]
     expect scenarios.stored_rows("waits").is_empty()
     expect take_back("tom", mill, id, at("10:30")) == done
@@ -392,9 +383,8 @@ test "a report that the previous release saved still stands, and can be taken ba
 }
 
 test "an email that the previous release queued is dropped if its report is taken back" {
-  play_on(report_data, autostart: false, () => {
-    scenarios.set_peer("smtp", :down)
-    (mill, id) = upgrade()
+  play_upgrade(queued_report_emails, at("10:20"), is_mail_down: true, () => {
+    (mill, id) = mill_and_its_report()
     since = checkpoint()
     expect take_back("tom", mill, id, at("10:30")) == done
     scenarios.set_peer("smtp", :ok)

@@ -1,18 +1,20 @@
-import calls { Edit, Seen }
+import calls { Seen }
 import sim
 import tasks
 import test_tabs { BrowserTab, css }
 import server/scenarios { TestClient, kill, start, wait }
 import ./call_outs
 import ./homes
-import ./main { play, play_on }
-import ./people
+import ./main { play }
 import ./river
-import ./helpers/accounts { id_of, invited, joined, signed_in, warden }
+import ./helpers/accounts { id_of, invited, joined, rename, signed_in, warden, with_new_key }
 import ./helpers/mailboxes { mail_to }
 import ./helpers/readings { read_gauge, strike_out, strike_out_latest }
 import ./helpers/screens { readings_shown }
-import ./helpers/times { march, wait_until }
+import ./helpers/times { at, march }
+import ./helpers/upgrades {
+  code_with_blank_braille, code_with_odd_space, play_upgrade, viewing_with_one_reading,
+}
 import ./helpers/villages {
   Village, add_mill_cottage, ask_for_code, change_home, details, first_home_id, remove_home,
   village, village_with_una,
@@ -85,33 +87,23 @@ test "a dash or another order of digits makes a different code" {
   })
 }
 
-// The board wrote these files in a scene, when only an ordinary space was left out of a code. Tom
-// saw 7350 with a non-breaking space in it, and Ann cleared the reminder with a narrow one.
-const spaced_code_data: [(Str, [u8])] = embed "../test/spaced_code_data/"
-
 test "a code that was saved or seen with an odd space in it is the same as one without" {
-  play_on(spaced_code_data, () => {
-    ann = signed_in("ann").with_header("idempotency-key", "k1")
+  play_upgrade(code_with_odd_space, at("09:00"), () => {
+    ann = with_new_key(signed_in("ann"))
     mill = first_home_id(ann)
     expect reminders(ann) == [true]
     expect ann.send(Server.homes.set_code(mill, "7350")) is :unchanged
-    expect ask_for_code(signed_in("tom").with_header("idempotency-key", "k2"), mill) == "7350"
+    expect ask_for_code(with_new_key(signed_in("tom")), mill) == "7350"
   })
 }
 
-// Mill Cottage's code was saved as 48 and 21 with a blank Braille character between, and Tom has
-// seen it. The Barn's was just that character.
-const blank_code_data: [(Str, [u8])] = embed "../test/blank_code_data/"
-
 test "so is one that was saved or seen with a blank Braille character in it" {
-  play_on(blank_code_data, autostart: false, () => {
-    wait_until(march(1, "10:10"))
-    scenarios.start([])
-    ann = signed_in("ann").with_header("idempotency-key", "k1")
+  play_upgrade(code_with_blank_braille, at("10:10"), () => {
+    ann = with_new_key(signed_in("ann"))
     mill = first_home_id(ann)
     expect ann.send(Server.homes.set_code(mill, "48\u{2800}21")) is :unchanged
     expect reminders(ann) == [true, false]
-    expect ask_for_code(signed_in("tom").with_header("idempotency-key", "k2"), mill) == "4821"
+    expect ask_for_code(with_new_key(signed_in("tom")), mill) == "4821"
   })
 }
 
@@ -249,12 +241,6 @@ test "an owner sees who looked and why it was open, and clears the reminder" wit
 
 // ## The name that a viewing shows
 
-// The key keeps this from repeating a request of the scene that wrote test/earlier_data.
-pub fn rename(name: Str, from: Str, to: Str) {
-  admin = signed_in("admin").with_header("idempotency-key", "{from}-{to}")
-  _ = admin.send(Server.people.rename(id_of(admin, name), Edit.of(from, to)))
-}
-
 test "renaming a warden doesn't change who looked, even if two swap names" {
   play(() => {
     (Village { ann, tom, mill, .. }, una) = village_with_una()
@@ -289,7 +275,7 @@ test "a coordinator can't hide a look by borrowing another warden's name for it"
 }
 
 test "a viewing that was saved without a name keeps the one that it showed" {
-  play_on(earlier_data, () => {
+  play_upgrade(viewing_with_one_reading, at("09:00"), () => {
     rename("una", "una", "nobody")
     rename("tom", "tom", "una")
     rename("tom", "una", "Thomas")
@@ -459,12 +445,8 @@ test "a viewing lists only the low readings struck out since its latest high one
   })
 }
 
-// The board wrote these files in a scene, before viewings had `opened_by`. Una recorded 1.80 m and
-// 2.10 m, and then Tom recorded 2.22 m and revealed the code.
-const earlier_data: [(Str, [u8])] = embed "../test/earlier_data/"
-
 test "a viewing that was saved with one reading gives it as the latest high one" with test_tabs {
-  play_on(earlier_data, () => {
+  play_upgrade(viewing_with_one_reading, at("09:00"), () => {
     ann = signed_in("ann")
     tab = ann.open_tab("/homes")
     expect (column(tab, 1), column(tab, 2)) == (["tom"], ["1 Mar 2027, 09:00"])
@@ -472,12 +454,11 @@ test "a viewing that was saved with one reading gives it as the latest high one"
     expect not tab.screen().contains("Opened by")
     expect tab.is_visible("A warden has seen your code.") and reminders(ann) == [true]
 
-    // A new viewing is saved beside it, and both last through a restart. Its request has a key of
-    // its own, since this scene would otherwise repeat one from the scene that wrote the files.
+    // A new viewing is saved beside it, and both last through a restart.
     wait(1m)
     tom = signed_in("tom")
     mill = copy tom.send(Server.call_outs.list())[0].id
-    expect ask_for_code(tom.with_header("idempotency-key", "k1"), mill) == "4821"
+    expect ask_for_code(with_new_key(tom), mill) == "4821"
     kill()
     start([])
     expect readings_shown(ann) == [

@@ -4,12 +4,14 @@ import tasks
 import test_tabs
 import server/scenarios { TestClient, anonymous, checkpoint, wait }
 import ./account
-import ./main { play, play_on }
+import ./main { play }
 import ./people { Person }
 import ./roles { Role }
-import ./viewings { rename }
-import ./helpers/accounts { id_of, invited, mailed_code, signed_in, warden }
+import ./viewings
+import ./helpers/accounts { id_of, invited, mailed_code, rename, signed_in, warden, with_new_key }
 import ./helpers/screens { readings_shown }
+import ./helpers/times { at }
+import ./helpers/upgrades { play_upgrade, wardens_sharing_a_name }
 import ./helpers/villages { ask_for_code, first_home_id }
 
 with scenarios
@@ -74,30 +76,25 @@ test "when coordinators give one name to three people at once, only one of them 
   })
 }
 
-// The board wrote these files in a scene, before it compared names. Tom and Una are wardens called
-// Tom, and Vic is invited to be a third. Una recorded 2.10 m and 1.90 m, and Tom recorded 1.50 m,
-// struck it out and revealed Ann's code.
-const shared_name_data: [(Str, [u8])] = embed "../test/shared_name_data/"
-
 test "wardens who already share a name carry on, and their viewing reads as it did" with test_tabs {
-  play_on(shared_name_data, () => {
+  play_upgrade(wardens_sharing_a_name, at("09:00"), () => {
     (ann, admin) = (signed_in("ann"), signed_in("admin"))
     expect readings_shown(ann) == ["Opened by 2.10 m (Mon 1 Mar, 06:00)"]
     expect ann.send(Server.viewings.mine()).map(it => it.warden) == ["Tom"]
     mill = first_home_id(ann)
     for name in ["tom", "una"] {
-      expect ask_for_code(signed_in(name).with_header("idempotency-key", "k1"), mill) == "4821"
+      expect ask_for_code(with_new_key(signed_in(name)), mill) == "4821"
       promotion = Server.people.set_role(id_of(admin, name), :coordinator)
-      admin.with_header("idempotency-key", name).send(promotion)
+      with_new_key(admin).send(promotion)
     }
 
     again = Server.people.invite("Tom", "vic@example.com", :warden)
-    admin.with_header("idempotency-key", "vic").send(again)
+    with_new_key(admin).send(again)
   })
 }
 
 test "a coordinator who is added at start-up may have another's name" {
-  play_on(shared_name_data, admin: "peg", () => {
+  play_upgrade(wardens_sharing_a_name, at("09:00"), admin: "peg", () => {
     everyone = signed_in("peg").send(Server.people.list())
     expect everyone.count(it => it.name == "Coordinator" and it.role is :coordinator) == 2
   })
@@ -176,17 +173,16 @@ fn not_yet_invited(email: Str) -> Person {
 test "a change is refused exactly when it would make two wardens share a name anew" (
   changes: Changes,
 ) {
-  play_on(shared_name_data, () => {
+  play_upgrade(wardens_sharing_a_name, at("09:00"), () => {
     admin = signed_in("admin")
-    for i, (account, change) in changes {
+    for (account, change) in changes {
       (everyone, email) = (admin.send(Server.people.list()), "{account.name}@example.com")
       person = everyone.first_where(it => it.email == email) else not_yet_invited(email)
       wanted = changed(person, change) else continue
       afterwards = everyone.filter(it => it.email != email) + [wanted]
       is_clash = namesakes(afterwards).any(pair => not namesakes(everyone).has(pair))
 
-      // The key keeps this from repeating a request of the scene that wrote the files.
-      caller = admin.with_header("idempotency-key", "change-{i}")
+      caller = with_new_key(admin)
       if is_clash {
         expect make_change(caller, person, change) fails e and is_about_name(e)
         expect admin.send(Server.people.list()) == everyone

@@ -2,6 +2,7 @@
 //
 // `Server.FILE.NAME(…)` makes the call that the page would. A client's `send` sends it and returns
 // the result, or fails as it would on the page. `post_call` returns the whole reply.
+import calls { Edit }
 import test_tabs { BrowserTab }
 import server/scenarios {
   Checkpoint, Reply, TestClient, anonymous, as_user, becomes_true, checkpoint, last_as_reply,
@@ -73,4 +74,15 @@ pub fn warden(name: Str) -> TestClient { invited(name, :warden).0 }
 pub fn id_of(coordinator: TestClient, name: Str) -> Text {
   everyone = coordinator.send(Server.people.list())
   copy (everyone.first_where(it => it.email == "{name}@example.com") else panic("not listed")).id
+}
+
+pub fn rename(name: Str, from: Str, to: Str) {
+  admin = signed_in("admin")
+  _ = with_new_key(admin).send(Server.people.rename(id_of(admin, name), Edit.of(from, to)))
+}
+
+// For one mutation on old data. Every scene gives its requests the same run of idempotency keys,
+// and the data remembers those of the scene that wrote it, so it would take this for a repeat.
+pub fn with_new_key(client: TestClient) -> TestClient {
+  client.with_header("idempotency-key", "new-{Random.below(1 << 60)}")
 }

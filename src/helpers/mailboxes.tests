@@ -3,6 +3,9 @@ import server/scenarios { Checkpoint, OutgoingCall, wait }
 import ../../share/village_time { clocks }
 import ./times { at }
 
+// For every email of the scene, even one that the server sent as it started.
+pub const scene_start = Checkpoint {}
+
 pub fn mail_to(name: Str, since: Checkpoint) -> List<OutgoingCall> {
   since.outgoing_calls("MAIL {name}@example.com")
 }
