@@ -6,11 +6,12 @@ import ./people
 import ./reports
 import ./roles { Role }
 import ./helpers/accounts { id_of, invited, signed_in, warden }
-import ./helpers/mailboxes { inbox, inbox_without_help, mail_to, one_home, sent_at }
-import ./helpers/readings { read_gauge }
-import ./helpers/times { march }
+import ./helpers/mailboxes { inbox, inbox_without_help, mail_to, one_home, sent_at, subjects }
+import ./helpers/readings { read_gauge, read_gauge_at }
+import ./helpers/times { at, march, run_until }
 import ./helpers/villages {
-  Absence, Village, ask_for_code, change_home, details, set_absent, village,
+  Absence, Village, ask_for_code, change_home, details, locked, report_at, set_absent, village,
+  village_with_una,
 }
 
 with scenarios
@@ -49,6 +50,38 @@ test "an absent owner is told each step of a flood, and no email has the code" {
     ]
 
     expect since.outgoing_calls("MAIL").all(call => not call.body.contains("4821"))
+  })
+}
+
+test "a whole flood's emails have the right subjects, in order" {
+  is_revealed = each(true, false)
+  play(() => {
+    (Village { ann, tom, mill, .. }, _) = village_with_una()
+    since = checkpoint()
+    read_gauge_at("una", 2.10, at("10:00"))
+    run_until(at("10:35"))
+    if is_revealed { expect ask_for_code(tom, mill) == "4821" }
+    report_at("tom", mill, :problem("It leaks"), at("10:40"))
+    run_until(at("10:45"))
+    tom.send(Server.reports.take_back(mill, ann.send(Server.reports.of_home(mill))[0].id))
+    report_at("tom", mill, :fitted, at("10:50"))
+    read_gauge_at("una", 1.80, march(3, "10:00"))
+    read_gauge_at("una", 1.70, march(3, "10:10"))
+
+    var anns: List<Text> = ["The river threatens your home", "A home needs help"]
+    if is_revealed { anns.push("A warden has seen your key box code") }
+    anns += ["A warden had a problem", "A warden took back a report", "Your barriers are up"]
+    anns.push(
+      if is_revealed {
+        "Time to change your key box code"
+      } else {
+        "Your key box code is locked again"
+      }
+    )
+
+    expect subjects("ann", since) == anns
+    expect subjects("tom", since)
+      == ["Flood call-out", "A home needs help", "Please read the river gauge"]
   })
 }
 

@@ -2,18 +2,21 @@
 import test_tabs
 import server/scenarios { checkpoint, kill, start }
 import ../share/levels { Level }
+import ./homes
 import ./main { play }
+import ./people
 import ./river
-import ./helpers/accounts { signed_in, with_new_key }
-import ./helpers/mailboxes { help_sent, scene_start }
+import ./helpers/accounts { id_of, signed_in, with_new_key }
+import ./helpers/mailboxes { help_sent, inbox, one_home, scene_start, subjects }
 import ./helpers/readings { read_gauge_at, strike_out }
 import ./helpers/screens { anns_promise, nobody_going, press_at, reports_on, shows }
-import ./helpers/times { at, march, run_until, wait_until }
+import ./helpers/times { at, checkpoint_at, march, run_until, wait_until }
 import ./helpers/upgrades {
   barriers_with_no_spell, play_upgrade, problem_with_no_spell, two_floods_with_no_spell,
 }
 import ./helpers/villages {
-  change_home, expect_need_from, first_home_id, needing_help, report_at, village_with_una,
+  Village, change_home, expect_need_from, first_home_id, needing_help, remove_home, report_at,
+  village_with_una,
 }
 
 with scenarios, test_tabs
@@ -151,5 +154,71 @@ test "barriers that were fitted before an upgrade still count, through a later e
     expect reports_on("una", "/call-outs") == [fitted, stiff_lid]
     expect needing_help("ann", at("12:00")).is_empty()
     expect ["ann", "tom", "una"].all(name => help_sent(name, scene_start).is_empty())
+  })
+}
+
+test "two low readings that are typed in behind a high one begin a new threat, and lock nothing" {
+  play(() => {
+    (Village { mill, .. }, una) = village_with_una()
+    read_gauge_at("una", 2.10, at("10:00"))
+    report_at("tom", mill, :problem("Stiff lid"), at("10:05"))
+    report_at("tom", mill, :fitted, at("10:10"))
+    read_gauge_at("una", 2.30, at("10:30"))
+    since = checkpoint_at(at("10:40"))
+    una.send(Server.river.record(1.80, at("10:15")))
+    una.send(Server.river.record(1.70, at("10:20")))
+    expect reports_on("una", "/call-outs") == [stiff_lid]
+    run_until(at("11:08"))
+    expect since.outgoing_calls("MAIL").is_empty()
+    expect_need_from(at("11:10"))
+  })
+}
+
+test "barriers that were fitted still count after their owner is disabled and enabled" {
+  play(() => {
+    (mill, admin) = (village_with_una().0.mill, signed_in("admin"))
+    read_gauge_at("una", 2.10, at("10:00"))
+    report_at("tom", mill, :fitted, at("10:10"))
+    since = checkpoint_at(at("10:20"))
+    admin.send(Server.people.set_disabled(id_of(admin, "ann"), true))
+    run_until(at("10:30"))
+    admin.send(Server.people.set_disabled(id_of(admin, "ann"), false))
+    expect reports_on("una", "/call-outs") == [fitted]
+    run_until(at("12:00"))
+    expect subjects("ann", since) == ["The river threatens your home"]
+    expect ["tom", "una"].all(name => subjects(name, since) == ["Flood call-out"])
+  })
+}
+
+test "a home that's removed and added again has none of its reports, and no promise" {
+  play(() => {
+    (Village { ann, mill, .. }, _) = village_with_una()
+    read_gauge_at("una", 2.10, at("10:00"))
+    press_at("ann", "I'll see to it myself", at("10:05"))
+    report_at("tom", mill, :problem("Stiff lid"), at("10:10"))
+    wait_until(at("10:20"))
+    as_it_was = ann.send(Server.homes.one(mill)).details
+    remove_home(ann, mill)
+    since = checkpoint_at(at("11:30"))
+    _ = ann.send(Server.homes.add(as_it_was, "4821"))
+    expect inbox("tom", since) == [one_home]
+    expect reports_on("tom", "/call-outs") == [nobody_going]
+    expect not shows("tom", "/call-outs", anns_promise)
+    expect_need_from(at("12:00"))
+  })
+}
+
+test "if a new level undoes a second flood, the first one's barriers count again but aren't listed" {
+  play(() => {
+    mill = village_with_una().0.mill
+    read_gauge_at("una", 2.10, at("10:00"))
+    report_at("tom", mill, :fitted, at("10:10"))
+    read_gauge_at("una", 1.95, march(5, "10:00"))
+    read_gauge_at("una", 2.40, march(9, "10:00"))
+    expect_need_from(march(9, "10:30"))
+    correct(:ann_sets_level(1.90), march(9, "10:40"))
+    expect needing_help("ann", march(9, "10:41")).is_empty()
+    expect needing_help("ann", march(9, "12:00")).is_empty()
+    expect reports_on("una", "/call-outs") == [nobody_going]
   })
 }

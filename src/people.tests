@@ -29,6 +29,22 @@ test "a coordinator invites a warden, demotes them, and disables them" with scen
   })
 }
 
+test "withdrawing an invitation ends its link, and frees its name" with scenarios, test_tabs {
+  play(() => {
+    (admin, since) = (signed_in("admin"), checkpoint())
+    admin.send(Server.people.invite("Vic", "vic@example.com", :warden))
+    (code, office) = (mailed_code("vic", since), admin.open_tab("/people"))
+    office.click("Change vic@example.com")
+    office.click("Withdraw invitation")
+    expect office.texts(css("tbody td:first-child")) == ["Coordinator"]
+    expect anonymous().send(Server.reset.set_password(code, "a-password")) fails e
+      and e.message == "This link has been used or has expired."
+
+    admin.send(Server.people.invite("Vic", "victor@example.com", :warden))
+    expect admin.send(Server.people.list()).map(it => it.name) == ["Coordinator", "Vic"]
+  })
+}
+
 test "a warden can't see the list of people, give a role or disable anyone" with scenarios {
   play(() => {
     (tom, (_, ann_id)) = (warden("tom"), invited("ann"))

@@ -10,7 +10,7 @@ import ./helpers/accounts { signed_in, warden }
 import ./helpers/mailboxes { inbox, one_home }
 import ./helpers/readings { read_gauge_at, read_gauge_now }
 import ./helpers/screens { doze }
-import ./helpers/times { march, skip_to, wait_until }
+import ./helpers/times { at, march, skip_to, wait_until }
 import ./helpers/villages { Village, ask_for_code, village_with_una }
 
 with scenarios, test_tabs
@@ -68,6 +68,23 @@ test "an earlier reading that couldn't be sent keeps its day overnight" {
     expect tab.value("Day") == "2027-03-01"
     tab.click("Record reading")
     expect toms_times() == [march(1, "09:15")] and ask_for_code(tom, mill) == "4821"
+  })
+}
+
+test "a time that the clocks skipped is refused, and one just after is saved by summer time" {
+  play(() => {
+    _ = warden("tom")
+    skip_to(march(28, "09:00"))
+    tab = signed_in("tom").open_tab("/")
+    tab.type("Level in metres", "1.40")
+    tab.click("I took it earlier")
+    tab.type("Time", "01:30")
+    tab.click("Record reading")
+    expect tab.is_visible("The clocks went forward past that time.") and toms_times().is_empty()
+    tab.type("Time", "02:30")
+    tab.click("Record reading")
+    expect tab.texts(css("tbody td:first-child")) == ["Sun 28 Mar, 02:30"]
+    expect toms_times() == [march(28, "01:30")]
   })
 }
 
@@ -192,6 +209,25 @@ test "a reading counts from the press, however much later its question is answer
     tab.click(answer)
     expected: List<Moment> = if answer == "Go back" { [] } else { [march(1, "10:00")] }
     expect toms_times() == expected and ask_for_code(tom, mill) == "4821"
+    tab.reload()
+    expect tab.count(css("button", text: "Send again")) == 0
+  })
+}
+
+test "a reading is refused if another warden took its minute while the question was open" {
+  play(() => {
+    (Village { tom, .. }, _) = village_with_una()
+    read_gauge_at("una", 1.30, at("09:30"))
+    wait_until(at("10:00"))
+    tab = tom.open_tab("/")
+    tab.type("Level in metres", "1.90")
+    tab.click("Record reading")
+    read_gauge_at("una", 1.35, Clock.now() + 10s)
+    wait_until(at("10:05"))
+    tab.click("Yes, record it")
+    expect tab.has_text(css("form"), "una has already recorded 1.35 m for Mon 1 Mar, 10:00.")
+    expect toms_times().is_empty() and tab.value("Level in metres") == "1.90"
+    expect tab.count(css("button", text: "Send again")) == 0
     tab.reload()
     expect tab.count(css("button", text: "Send again")) == 0
   })

@@ -20,6 +20,11 @@ pub fn inbox(name: Str, since: Checkpoint) -> List<Text> {
   mail_to(name, since).map(mail => Text(mail.body.lines()[0].cut_text(". ").0))
 }
 
+pub fn subjects(name: Str, since: Checkpoint) -> List<Text> {
+  wait(10s)
+  mail_to(name, since).map(mail => mail.header("subject"))
+}
+
 // For a scene that leaves a home waiting, and isn't about the help emails which that brings.
 pub fn inbox_without_help(name: Str, since: Checkpoint) -> List<Text> {
   inbox(name, since).filter(line => not line.starts_with("Help is needed"))
