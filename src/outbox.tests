@@ -1,11 +1,15 @@
 // What's sent once mail has been down for a while.
 import server/scenarios { Checkpoint, checkpoint, wait }
+import ./call_outs
 import ./homes
 import ./key_box
 import ./main { play }
-import ./helpers/mailboxes { mail_to }
-import ./helpers/readings { read_gauge }
-import ./helpers/villages { Village, ask_for_code, remove_home, village }
+import ./helpers/accounts { signed_in, with_new_key }
+import ./helpers/mailboxes { inbox, mail_to, one_home, scene_start, subjects }
+import ./helpers/readings { read_gauge, strike_out }
+import ./helpers/times { at }
+import ./helpers/upgrades { disabled_owner_and_queued_alerts, play_upgrade }
+import ./helpers/villages { Village, ask_for_code, locked, remove_home, village }
 
 with scenarios
 
@@ -123,5 +127,23 @@ test "emails to an address that's always refused don't hold up a call-out" {
     wait(10s)
     expect count_sent("tom", since, "has begun to threaten") == 1
     expect count_sent("ann", since, "can now see its code") == 0
+  })
+}
+
+test "after an upgrade, queued alerts go if they're still true, and a disabled owner's home is shut" {
+  is_still_open = each(true, false)
+  play_upgrade(disabled_owner_and_queued_alerts, at("10:05"), is_mail_down: true, () => {
+    tom = signed_in("tom")
+    expect tom.send(Server.call_outs.list()).map(it => it.address) == ["Mill Cottage"]
+    if not is_still_open { strike_out(with_new_key(tom), 2.10) }
+    scenarios.set_peer("smtp", :ok)
+    wait(20m)
+    if is_still_open {
+      expect subjects("ann", scene_start) == ["The river threatens your home"]
+      expect inbox("tom", scene_start) == [one_home]
+    } else {
+      expect subjects("ann", scene_start) == ["Your key box code is locked again"]
+      expect inbox("tom", scene_start).is_empty()
+    }
   })
 }

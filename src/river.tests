@@ -4,7 +4,7 @@ import server/scenarios { TestClient, anonymous, kill, start, wait }
 import ./main { play }
 import ./helpers/accounts { joined, signed_in, warden }
 import ./helpers/readings { strike_out_latest }
-import ./helpers/times { march }
+import ./helpers/times { at, march }
 
 with scenarios
 
@@ -55,6 +55,15 @@ test "a reading counts from its press by the server's clock, whatever the phone'
       expect tom.send(Server.river.record_now(1.20, Clock.now(), age: age)) fails e
         and e.kind is :invalid
     }
+  })
+}
+
+test "a page from before record_now took an age still records a reading for now" {
+  play(() => {
+    tom = warden("tom")
+    body = `{"level":1.20,"_pressed_at":"2027-03-01T08:00:00Z"}`
+    expect tom.post("/_calls/river/record_now", body).status() == 200
+    expect tom.send(Server.river.latest())?.taken_at == at("09:00")
   })
 }
 

@@ -10,7 +10,7 @@ import ./river
 import ./helpers/accounts { id_of, invited, sign_in_by_form, signed_in, warden }
 import ./helpers/mailboxes { inbox }
 import ./helpers/readings { read_gauge, strike_out_latest }
-import ./helpers/times { march, wait_until }
+import ./helpers/times { at, march, wait_until }
 import ./helpers/villages { Village, ask_for_code, locked, village, village_with_una }
 
 with scenarios, test_tabs
@@ -137,6 +137,44 @@ test "each reading that's taken with no signal is kept, until it's sent or disca
     tab.click("Send again: 1.90 m on Mon 1 Mar, 09:00")
     expect tab.texts(css("tbody td:first-child")) == ["Mon 1 Mar, 09:10", "Mon 1 Mar, 09:00"]
     expect tab.count(css("form .alert")) == 0
+  })
+}
+
+test "a reading that an earlier release left on the device can still be sent" {
+  play(() => {
+    tom = warden("tom")
+    tab = tom.open_tab("/")
+    tab.store(:local, "unsent readings", `[{"level":1.90,"tried_at":"2027-03-01T08:40:00Z"}]`)
+    tab.reload()
+    send_again(tab)
+    expect tom.send(Server.river.readings(:week)).map(it => (it.level, it.taken_at))
+      == [(Level(1.90), at("08:40"))]
+  })
+}
+
+test "a reading isn't offered again if its reply comes while the warden is on another screen" {
+  is_second_try = each(false, true)
+  play(() => {
+    tom = warden("tom")
+    tab = tom.open_tab("/")
+    if is_second_try {
+      tab.set_network(:offline)
+      record(tab, "1.90")
+      wait(1m)
+      tab.set_network(:ok)
+      wait(15s)
+    }
+
+    call = if is_second_try { "send_again" } else { "record_now" }
+    tab.set_network(:late_request(5s), only: "/_calls/river/{call}")
+    if is_second_try { tab.click(css("button", text: "Send again")) } else { record(tab, "1.90") }
+    tab.click("Call-outs")
+    expect tab.address() == "/call-outs" and tom.send(Server.river.latest()) is none
+    wait(6s)
+    expect tab.is_visible("Recorded 1.90 m.")
+    tab.click("River")
+    expect tab.count(css("button", text: "Send again")) == 0
+    expect tom.send(Server.river.readings(:week)).size == 1
   })
 }
 

@@ -62,3 +62,9 @@ pub const two_floods_with_no_spell: Files = embed "../../test/old_data/two_flood
 // A code kept its blank Braille characters. Mill Cottage's was 48 and 21 with one between, and Tom
 // has seen it. The Barn's was just that character.
 pub const code_with_blank_braille: Files = embed "../../test/old_data/code_with_blank_braille/"
+
+// Some saved fields had the names that are now given after `as`. Bo's Forge trusts Tom, but Bo is
+// disabled. Mail was down when Tom recorded 2.10 m at 10:00, so his call-out and Ann's email are
+// still to be sent.
+pub const disabled_owner_and_queued_alerts: Files =
+  embed "../../test/old_data/disabled_owner_and_queued_alerts/"
