@@ -90,7 +90,7 @@ spec fn tells_of(db: State, home: Home, listed: CallOut) -> Bool {
 
 spec fn shows_what_is_current(db: State, now: Moment, listed: CallOut) -> Bool {
   if listed.entry is some(it) {
-    db.threatened_since(listed.level) is some(began)
+    db.threat_began(listed.level) is some(began)
       and reports.has_problems(it.reports, db, listed.id, (at, _) => {
         keeps_problem(db, listed.id, began, at) and now - at < 168h
       })
@@ -135,7 +135,7 @@ const reports_last_for = 168h
 fn entry(caller: access.Caller, db: State, id: Str, home: Home, now: Moment) -> Entry {
   // Barriers that were fitted for an earlier flood will have been taken down. If the readings
   // stopped, only a report's age tells one flood from the next.
-  began = db.threatened_since(home.details.level) else panic("the home is threatened")
+  began = db.threat_began(home.details.level) else panic("the home is threatened")
   spell = db.spell(id, began)
   Entry {
     directions: home.details.directions,

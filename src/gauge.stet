@@ -28,7 +28,7 @@ pub fn State.latest_high(self, home_level: Level) -> (Moment, Reading)? {
 }
 
 // When the reading was taken that began the present threat, if there is one.
-pub fn State.threatened_since(self, home_level: Level) -> Moment? {
+pub fn State.threat_began(self, home_level: Level) -> Moment? {
   spec all = @readings.entries()
   spec levels = all.map(((_, it)) => it.level)
   claim (result is not none) == threat.follows_rule(levels, home_level)
@@ -65,7 +65,7 @@ pub fn State.threatened_since(self, home_level: Level) -> Moment? {
 // When the reading was taken that began the present threat, or that brought its latest second
 // flood.
 pub fn State.flood_began(self, home_level: Level) -> Moment? {
-  began = try @threatened_since(home_level)
+  began = try @threat_began(home_level)
   since = @readings.all().from(began).map(row => (row.key(), row.value().level))
   threat.latest_flood(since.filter(((_, level)) => level >= home_level).map(((at, _)) => at))
 }

@@ -66,7 +66,7 @@ fn viewing_of(db: State, tx: Tx, home_id: Str, home: Home) -> Viewing {
     }
 
   (taken_at, latest_high) = db.latest_high(home.details.level) else panic("the home is threatened")
-  began = db.threatened_since(home.details.level) else panic("the home is threatened")
+  began = db.threat_began(home.details.level) else panic("the home is threatened")
 
   Viewing {
     home_id,

@@ -212,7 +212,7 @@ fn viewings_name_their_readings(before: State, after: State) -> Bool {
     viewing = new_viewing else return true
     home = before.homes.get(viewing.home_id) else return false
     (began, reading) = viewing.opened_by else return false
-    before.threatened_since(home.details.level) == began and before.readings.get(began) == reading
+    before.threat_began(home.details.level) == began and before.readings.get(began) == reading
   })
 }
 

@@ -16,7 +16,7 @@ fn State.present_spell(self, home_id: Str) -> Spell? {
   claim (result is not none) == (@homes.row(home_id) is some(it) and @threatens(it.details.level))
 
   home = try @homes.get(home_id)
-  @spell(home_id, try @threatened_since(home.details.level))
+  @spell(home_id, try @threat_began(home.details.level))
 }
 
 // This follows every change, before any wait is timed.

@@ -12,12 +12,12 @@ import server/saved_state
 import server/store
 import ../share/levels { Level }
 import ./alerts
+import ./cover
 import ./help
 import ./key_box { KeyBox, PlainCode }
 import ./roles
 import ./roles { Role }
 import ./threat { Danger }
-import ./waiting
 
 // A form shows the message that follows each `where`.
 pub type UserName = Text
@@ -174,6 +174,11 @@ pub const store_options: saved_state.Options = saved_state.Options {
 pub fn State.phone_of(self, person_id: Str) -> Phone { @people.get(person_id)?.phone else "" }
 
 pub fn State.has_left(self, person_id: Str) -> Bool { @people.get(person_id)?.has_left else false }
+
+// An open home shows its code to the wardens whom its owner chose. Any other is locked.
+pub fn State.is_open(self, home: Home) -> Bool {
+  @threatens(home.details.level) and not @has_left(home.owner_id)
+}
 
 pub fn State.is_off_duty(self, person_id: Str, now: Moment) -> Bool {
   @off_duty_until.get(person_id) is some(back_at) and now < back_at

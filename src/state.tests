@@ -301,7 +301,7 @@ test "a threat dates from the first high reading after two low ones" (are_high: 
   for i, is_high in are_high {
     db.readings.insert(eleven + 1m * i, reading_by("tom", if is_high { 2.00 } else { 1.99 }))
     began = if db.threatens(2.00) { began else eleven + 1m * i } else { none }
-    expect db.threatened_since(2.00) == began
+    expect db.threat_began(2.00) == began
   }
 }
 

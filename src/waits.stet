@@ -1,11 +1,8 @@
-// How long each home has been waiting, and whether it needs help. waiting.stet has the rule itself.
+// An open home waits while it has no cover, and needs help once it has waited too long. cover.stet
+// says what covers a home, and cut_offs.stet says which reports and promises count.
 part of state
 
 pub const longest_wait = 30m
-
-pub fn State.is_open(self, home: Home) -> Bool {
-  @threatens(home.details.level) and not @has_left(home.owner_id)
-}
 
 pub fn State.needs_help(self, home_id: Str, home: Home, now: Moment) -> Bool {
   spec is_open = @threatens(home.details.level) and not @has_left(home.owner_id)
@@ -63,7 +60,7 @@ pub fn State.time_wait(edit self, home_id: Str, home: Home, is_second_flood: Boo
   }
 
   // Nothing that's been taken back, or is from an earlier spell, can keep a home from waiting.
-  claim if (old self).is_open(home) and (old self).has_no_cover(home_id) {
+  claim if (old self).is_open(home) and (old self).has_only_problems(home_id) {
     @waits.row(home_id) is some(it) and it <= now
   }
 
@@ -78,7 +75,7 @@ pub fn State.time_wait(edit self, home_id: Str, home: Home, is_second_flood: Boo
 }
 
 // In this spell its owner has promised nothing, and any report but a problem has been taken back.
-spec fn State.has_no_cover(self, home_id: Str) -> Bool {
+spec fn State.has_only_problems(self, home_id: Str) -> Bool {
   not (@owner_promises.row(home_id) is some(said_at) and @is_in_spell(home_id, said_at))
     and every id: Text {
       if @reports.row((home_id, id)) is some(it) and @is_in_spell(home_id, it.made_at) {
@@ -90,7 +87,7 @@ spec fn State.has_no_cover(self, home_id: Str) -> Bool {
 spec fn State.is_waiting(self, home_id: Str, home: Home, now: Moment) -> Bool {
   @is_open(home)
     and @flood_began(home.details.level) is some(began)
-    and waiting.is_waiting(
+    and cover.is_lacking(
       @reports.all()
         .under(home_id)
         .to_list()
@@ -106,7 +103,7 @@ spec fn State.is_waiting(self, home_id: Str, home: Home, now: Moment) -> Bool {
 }
 
 fn State.waits_from(self, home_id: Str, home: Home, now: Moment) -> Moment? {
-  claim if @is_open(home) and @has_no_cover(home_id) { result == now }
+  claim if @is_open(home) and @has_only_problems(home_id) { result == now }
 
   if not @is_open(home) { return none }
   began = @counts_from(home_id, home) else panic("the home is threatened")
@@ -114,10 +111,10 @@ fn State.waits_from(self, home_id: Str, home: Home, now: Moment) -> Moment? {
   standing = rows.filter(((key, it)) => it.made_at >= began and not @taken_back.has(key))
   counted = standing.map(((_, it)) => it)
 
-  // With no cover, only problems are left to count.
+  // If the spell has only problems, then so does whatever counts.
   prove every (key, it) in rows { key.0 == home_id and @reports.row((home_id, key.1)) == it }
-  prove if @has_no_cover(home_id) { standing.all(((_, it)) => it.news is :problem(_)) }
-  prove if @has_no_cover(home_id) { counted.all(it => it.news is :problem(_)) }
+  prove if @has_only_problems(home_id) { standing.all(((_, it)) => it.news is :problem(_)) }
+  prove if @has_only_problems(home_id) { counted.all(it => it.news is :problem(_)) }
 
-  waiting.waits_from(counted, @has_promise_since(home_id, began), now)
+  cover.ends_at(counted, @has_promise_since(home_id, began), now)
 }

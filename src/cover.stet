@@ -1,9 +1,9 @@
-// When an open home is waiting. Each list of reports here has just those that count, in the order
-// that they were made.
+// A home is covered while its barriers are up, a warden is on their way or its owner is seeing to
+// it. Each list of reports here has just those that count, in the order that they were made.
 import ./state { Report }
 
-// The rule in the ticket's words.
-pub spec fn is_waiting(reports: [Report], is_owner_seeing_to_it: Bool, now: Moment) -> Bool {
+// The rule itself, which `ends_at` is proved to follow.
+pub spec fn is_lacking(reports: [Report], is_owner_seeing_to_it: Bool, now: Moment) -> Bool {
   is_fitted = any i in 0..reports.size {
     reports[i].news is :fitted
       and every later in i + 1..reports.size { reports[later].news is not :problem(_) }
@@ -13,12 +13,12 @@ pub spec fn is_waiting(reports: [Report], is_owner_seeing_to_it: Bool, now: Mome
   not (is_fitted or is_someone_coming or is_owner_seeing_to_it)
 }
 
-// The first time from now on that it's waiting, if nothing more is said.
-pub fn waits_from(reports: [Report], is_owner_seeing_to_it: Bool, now: Moment) -> Moment? {
+// The first time from now on that it has no cover, if nothing more is said.
+pub fn ends_at(reports: [Report], is_owner_seeing_to_it: Bool, now: Moment) -> Moment? {
   claim if result is some(from) { from >= now }
   claim every later: Moment {
     if later >= now {
-      is_waiting(reports, is_owner_seeing_to_it, later) == (result is some(from) and from <= later)
+      is_lacking(reports, is_owner_seeing_to_it, later) == (result is some(from) and from <= later)
     }
   }
 
@@ -31,8 +31,8 @@ pub fn waits_from(reports: [Report], is_owner_seeing_to_it: Bool, now: Moment) -
 pub proof fn is_never_forgotten(reports: [Report], now: Moment) {
   // Setting off can't put off a wait for ever, and a problem always starts one at once.
   claim if reports.all(it => it.news is not :fitted and it.made_at <= now) {
-    waits_from(reports, false, now) is some(from) and from <= now + 1h
+    ends_at(reports, false, now) is some(from) and from <= now + 1h
   }
 
-  claim if reports.last()?.news is some(:problem(_)) { waits_from(reports, false, now) == now }
+  claim if reports.last()?.news is some(:problem(_)) { ends_at(reports, false, now) == now }
 }
