@@ -130,23 +130,15 @@ fn call_out(caller: access.Caller, db: State, id: Str, home: Home, now: Moment) 
   }
 }
 
-const reports_last_for = 168h
-
 fn entry(caller: access.Caller, db: State, id: Str, home: Home, now: Moment) -> Entry {
-  // Barriers that were fitted for an earlier flood will have been taken down. If the readings
-  // stopped, only a report's age tells one flood from the next.
-  began = db.threat_began(home.details.level) else panic("the home is threatened")
-  spell = db.spell(id, began)
+  cut_offs = db.call_out_cut_offs(id, home) else panic("the home is threatened")
   Entry {
     directions: home.details.directions,
     owner_phone: db.phone_of(home.owner_id),
     code_saved_at: db.key_box(id).saved_at,
     needs_help: db.needs_help(id, home, now),
     is_owner_seeing_to_it: db.is_owner_seeing_to(id, home),
-    reports: reports.latest(db, id, now).filter(it => {
-      from = if it.news is :problem(_) { spell.problems_from } else { max(began, spell.began) }
-      it.made_at >= from and now - it.made_at < reports_last_for
-    }),
+    reports: reports.latest(db, id, now).filter(it => cut_offs.admits(it.news, it.made_at, now)),
     to_take_back: reports.to_take_back(caller, db, id, now),
   }
 }

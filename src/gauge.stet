@@ -62,11 +62,12 @@ pub fn State.threat_began(self, home_level: Level) -> Moment? {
   began
 }
 
-// When the reading was taken that began the present threat, or that brought its latest second
-// flood.
-pub fn State.flood_began(self, home_level: Level) -> Moment? {
-  began = try @threat_began(home_level)
-  since = @readings.all().from(began).map(row => (row.key(), row.value().level))
+// When the reading was taken that brought the present threat's latest second flood, or else that
+// began the threat.
+fn State.flood_began(self, home_level: Level, threat_began: Moment) -> Moment? {
+  claim if result is some(began) { began >= threat_began }
+
+  since = @readings.all().from(threat_began).map(row => (row.key(), row.value().level))
   threat.latest_flood(since.filter(((_, level)) => level >= home_level).map(((at, _)) => at))
 }
 

@@ -2,8 +2,9 @@
 // striking out or a new level can move the start of a threat, but can't rewrite a spell.
 part of state
 
-// Pass the present threat's start. A spell that an earlier release didn't save is taken from that.
-pub fn State.spell(self, home_id: Str, threat_began: Moment) -> Spell {
+// The saved spell, brought up to date with the present threat's start. One that an earlier release
+// didn't save is taken to have begun with the threat.
+fn State.spell(self, home_id: Str, threat_began: Moment) -> Spell {
   saved = @spells.get(home_id) else Spell { began: threat_began, problems_from: threat_began }
   Spell { ..saved, problems_from: min(saved.problems_from, threat_began) }
 }

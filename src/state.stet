@@ -1,5 +1,6 @@
 // What the server saves. Rows are held in memory, and each change is synced to a log on disk before
 // the reply is sent. rules.stet has the rules that every change has to follow.
+part cut_offs
 part gauge
 part names
 part rules
@@ -93,6 +94,7 @@ pub data Retraction { owner_id: Text, made_at: Moment }
 
 // What the board remembers while a home stays threatened. `began` is when the change was made that
 // threatened it, and `problems_from` is the earliest that the threat's start has been since.
+// cut_offs.stet says what each is for.
 pub data Spell { began: Moment, problems_from: Moment }
 
 // One time that a home needs help, with those who have been emailed about it.

@@ -21,18 +21,12 @@ pub fn State.needs_help(self, home_id: Str, home: Home, now: Moment) -> Bool {
 
 pub fn State.is_owner_seeing_to(self, home_id: Str, home: Home) -> Bool {
   @owner_promises.has(home_id)
-    and @counts_from(home_id, home) is some(began)
-    and @has_promise_since(home_id, began)
+    and @cover_counts_from(home_id, home) is some(from)
+    and @has_promise_since(home_id, from)
 }
 
-// Nothing counts that was said before this flood, or before the home last became threatened.
-fn State.counts_from(self, home_id: Str, home: Home) -> Moment? {
-  began = try @flood_began(home.details.level)
-  max(began, @spell(home_id, began).began)
-}
-
-fn State.has_promise_since(self, home_id: Str, began: Moment) -> Bool {
-  @owner_promises.get(home_id) is some(said_at) and said_at >= began
+fn State.has_promise_since(self, home_id: Str, from: Moment) -> Bool {
+  @owner_promises.get(home_id) is some(said_at) and said_at >= from
 }
 
 // Brings a home's row in `waits` up to date.
@@ -86,7 +80,8 @@ spec fn State.has_only_problems(self, home_id: Str) -> Bool {
 
 spec fn State.is_waiting(self, home_id: Str, home: Home, now: Moment) -> Bool {
   @is_open(home)
-    and @flood_began(home.details.level) is some(began)
+    and @threat_began(home.details.level) is some(threat_began)
+    and @flood_began(home.details.level, threat_began) is some(began)
     and cover.is_lacking(
       @reports.all()
         .under(home_id)
@@ -106,9 +101,9 @@ fn State.waits_from(self, home_id: Str, home: Home, now: Moment) -> Moment? {
   claim if @is_open(home) and @has_only_problems(home_id) { result == now }
 
   if not @is_open(home) { return none }
-  began = @counts_from(home_id, home) else panic("the home is threatened")
+  from = @cover_counts_from(home_id, home) else panic("the home is threatened")
   rows = @reports.all().under(home_id).to_list()
-  standing = rows.filter(((key, it)) => it.made_at >= began and not @taken_back.has(key))
+  standing = rows.filter(((key, it)) => it.made_at >= from and not @taken_back.has(key))
   counted = standing.map(((_, it)) => it)
 
   // If the spell has only problems, then so does whatever counts.
@@ -116,5 +111,5 @@ fn State.waits_from(self, home_id: Str, home: Home, now: Moment) -> Moment? {
   prove if @has_only_problems(home_id) { standing.all(((_, it)) => it.news is :problem(_)) }
   prove if @has_only_problems(home_id) { counted.all(it => it.news is :problem(_)) }
 
-  cover.ends_at(counted, @has_promise_since(home_id, began), now)
+  cover.ends_at(counted, @has_promise_since(home_id, from), now)
 }
