@@ -71,6 +71,13 @@ fn State.flood_began(self, home_level: Level, threat_began: Moment) -> Moment? {
   threat.latest_flood(since.filter(((_, level)) => level >= home_level).map(((at, _)) => at))
 }
 
+// Whether the change since `before` has brought a second flood.
+pub fn State.floods_again(self, before: State, home_level: Level) -> Bool {
+  (last_at, _) = before.latest_high(home_level) else return false
+  (latest_at, _) = @latest_high(home_level) else return false
+  latest_at - last_at > threat.longest_lull
+}
+
 // The latest comes first.
 pub fn State.last_two_readings(self) -> List<(Moment, Reading)> {
   spec all = @readings.entries()

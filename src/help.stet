@@ -1,6 +1,5 @@
 // Keeps track of the open homes that nobody is seeing to.
 import server/saved_state { Tx }
-import ./alerts
 import ./help_emails
 import ./state { Home, Need, State }
 
@@ -21,7 +20,7 @@ pub fn after_change(before: State, edit after: State, edit tx: Tx) {
   for (id, home) in after.homes.all().to_list() {
     invariant backdates_nothing(old after, after, tx.now)
 
-    is_second_flood = alerts.floods_again(before, after, home)
+    is_second_flood = after.floods_again(before, home.details.level)
     if is_second_flood { after.needs.remove(id) }
     if is_second_flood or may_change_wait(before, after, id, home) {
       after.time_wait(id, home, is_second_flood, tx.now)

@@ -5,7 +5,7 @@ import server/jobs
 import ../share/village_time
 import ./account
 import ./account_mail
-import ./alerts
+import ./call_out_emails
 import ./call_outs
 import ./duty
 import ./help
@@ -13,6 +13,7 @@ import ./help_emails
 import ./homes
 import ./outbox
 import ./people
+import ./reminders
 import ./reports
 import ./reset
 import ./ring_round
@@ -51,15 +52,19 @@ pub fn add(edit router: backend.Router) {
     () => jobs.when_due(database, db => db.reviews.times(it => it.due), help.review)
   )
   router.background(
-    () => jobs.when_due(database, db => db.held_calls.times(it => it.due), alerts.make_held_call)
+    () => jobs.when_due(
+      database,
+      db => db.held_calls.times(it => it.due),
+      call_out_emails.send_held,
+    )
   )
   router.background(
     () => jobs.daily(
       database,
       "reminders",
       village_time.clocks,
-      alerts.send_reminders,
-      hour: alerts.reminder_hour,
+      reminders.send,
+      hour: reminders.hour,
     )
   )
 }
