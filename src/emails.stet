@@ -2,7 +2,7 @@
 // address, since it would say which houses may be empty.
 import ../share/levels { metres }
 import ../share/village_time { day_and_time }
-import ./outbox { Email, Standing }
+import ./outbox { Email, HomeStatus }
 import ./state { Home, News, Report }
 
 pub fn call_out(warden_id: Str, homes: Int) -> Email {
@@ -38,14 +38,14 @@ fn to_owner(home: Home, subject: Str, text: Str) -> Email {
   Email { to_id: home.owner_id, subject, text, screen: :homes }
 }
 
-pub fn standing(home_id: Str, home: Home, now: Standing) -> Email {
-  email = match now {
+pub fn home_is(home_id: Str, home: Home, status: HomeStatus) -> Email {
+  email = match status {
     :open => threatened(home)
     :locked_and_unseen => locked(home)
     :locked_but_seen => reminder(home)
   }
 
-  Email { ..email, only_while: :home_is(home_id, now) }
+  Email { ..email, only_while: :home_is(home_id, status) }
 }
 
 fn threatened(home: Home) -> Email {

@@ -6,7 +6,7 @@ import server/jobs
 import server/mail
 import server/members { Member }
 import server/saved_state { Tx }
-import ./alerts
+import ./last_check
 import ./mail_settings { Mailer }
 import ./state { database }
 
@@ -14,13 +14,14 @@ import ./state { database }
 pub type Screen = homes | call_outs | river | ring_round
 pub Screen is Json
 
-pub type Standing = open | locked_and_unseen | locked_but_seen
-pub Standing is Json
+// Whether a home is open, and if not, whether a warden has seen the code that's saved for it.
+pub type HomeStatus = open | locked_and_unseen | locked_but_seen
+pub HomeStatus is Json
 
-// What an email says of how things stand. It may wait for hours, and be overtaken by a later one.
+// What an email says of how things are. last_check.stet drops it if that has changed meanwhile.
 pub type Premise =
   | has_call_outs
-  | home_is(home_id: Text, standing: Standing)
+  | home_is(home_id: Text, status: HomeStatus)
   | needs_reading
   | report_stands(home_id: Text, id: Text)
 
@@ -57,13 +58,11 @@ pub fn send_all() {
 }
 
 fn send(mailer: Mailer, site_url: Href, job: jobs.Job<Email>) {
-  Email { to_id, subject, screen, only_while, .. } = job.value
+  Email { to_id, subject, screen, .. } = job.value
   member = database.members().get(to_id) else return
   if member.disabled { return }
-  (db, now) = (database.state(), Clock.now())
-  if only_while is some(it) and not alerts.is_true(db, member, it, now) { return }
-  if alerts.is_old_email_taken_back(db, job.value, job.added_at) { return }
-  text = alerts.text_to_send(db, job.value, now)
+  text = last_check.text_to_send(database.state(), member, job.value, job.added_at, Clock.now())
+    else return
   letter = Letter { subject, text, screens: [screen], key: job.idempotency_key }
   deliver(mailer, site_url, member, letter, job.added_at)
 }

@@ -40,7 +40,7 @@ pub fn is_asked_for_reading(db: State, member: Member, now: Moment) -> Bool {
 fn remind_owners(db: State, edit tx: Tx) {
   for (id, home) in db.homes.all().to_list() {
     if db.needs_new_code(id, home) and not db.threatens(home.details.level) {
-      outbox.add(edit tx, emails.standing(id, home, :locked_but_seen))
+      outbox.add(edit tx, emails.home_is(id, home, :locked_but_seen))
     }
   }
 }

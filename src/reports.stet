@@ -138,8 +138,8 @@ pub fn latest(db: State, home_id: Str, now: Moment) -> List<ListedReport> {
   claim result.all(shown => not shown.is_taken_back or shown.news is :problem(_))
 
   every_report = all(db, home_id)
-  standing = every_report.filter(report => not report.is_taken_back)
-  newest = standing[..min(always_listed, standing.size)]
+  not_taken_back = every_report.filter(report => not report.is_taken_back)
+  newest = not_taken_back[..min(always_listed, not_taken_back.size)]
   every_report.filter(report => newest.has(report) or is_recent_problem(report, now))
 }
 

@@ -82,12 +82,12 @@ export query readings(user: User, db: State, now: Now, span: Span) -> List<Liste
   claim succeeds and every i in 1..result.size { result[i - 1].taken_at <= result[i].taken_at }
 
   (caller, start) = (access.reader(user), now - span.length)
-  standing = db.readings.all().from(start).to_list().map(((taken_at, reading)) => ListedReading {
+  unstruck = db.readings.all().from(start).to_list().map(((taken_at, reading)) => ListedReading {
     ..listed(db, taken_at, reading),
     may_strike_out: caller.may_strike_out(reading),
   })
 
-  (struck_since(db, start) + standing).sorted_by(reading => reading.taken_at)
+  (struck_since(db, start) + unstruck).sorted_by(reading => reading.taken_at)
 }
 
 fn struck_since(db: State, start: Moment) -> List<ListedReading> {

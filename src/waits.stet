@@ -103,12 +103,12 @@ fn State.waits_from(self, home_id: Str, home: Home, now: Moment) -> Moment? {
   if not @is_open(home) { return none }
   from = @cover_counts_from(home_id, home) else panic("the home is threatened")
   rows = @reports.all().under(home_id).to_list()
-  standing = rows.filter(((key, it)) => it.made_at >= from and not @taken_back.has(key))
-  counted = standing.map(((_, it)) => it)
+  counted_rows = rows.filter(((key, it)) => it.made_at >= from and not @taken_back.has(key))
+  counted = counted_rows.map(((_, it)) => it)
 
   // If the spell has only problems, then so does whatever counts.
   prove every (key, it) in rows { key.0 == home_id and @reports.row((home_id, key.1)) == it }
-  prove if @has_only_problems(home_id) { standing.all(((_, it)) => it.news is :problem(_)) }
+  prove if @has_only_problems(home_id) { counted_rows.all(((_, it)) => it.news is :problem(_)) }
   prove if @has_only_problems(home_id) { counted.all(it => it.news is :problem(_)) }
 
   cover.ends_at(counted, @has_promise_since(home_id, from), now)

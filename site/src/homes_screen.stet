@@ -51,7 +51,7 @@ view HomeCard(listed: ListedHome, serving: List<Warden>) {
   <article class="card stack home" data-danger={listed.danger.name}>
     <div class="row"><h2>{@home.details.address}</h2> <DangerBadge danger={listed.danger}/></div>
     if listed.needs_help { <NeedsHelp/> }
-    <p>{standing(listed, has_wardens: not @chosen.is_empty())}</p>
+    <p>{explanation(listed, has_wardens: not @chosen.is_empty())}</p>
     if @is_threatened {
       <SeeingToIt home={@home} is_seeing_to_it={listed.is_seeing_to_it}/>
     }
@@ -154,7 +154,7 @@ view Reminder(is_threatened: Bool) {
   </p>
 }
 
-fn standing(listed: ListedHome, has_wardens: Bool) -> Text {
+fn explanation(listed: ListedHome, has_wardens: Bool) -> Text {
   level = metres(listed.home.details.level)
   match listed.danger {
     :clear => "Nobody can see your code until a reading reaches {level}."

@@ -34,7 +34,7 @@ view PeopleScreen() at "/people" in Shell {
       match field {
         "name" => "{person.name}"
         "email" => "{person.email}"
-        "role" => <Standing person={person}/>
+        "role" => <RoleBadges person={person}/>
         else => <PersonMenu person={person} on.rename={@renaming_id = person.id}/>
       }
     }
@@ -45,7 +45,7 @@ view PeopleScreen() at "/people" in Shell {
   }
 }
 
-view Standing(person: Person) {
+view RoleBadges(person: Person) {
   <span class="row">
     <span class="badge" class.primary={person.role is not :householder}>{person.role.name}</span>
     if person.is_invited { <span class="badge warning">"invited"</span> }
