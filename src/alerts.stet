@@ -1,6 +1,7 @@
 // Who is emailed as homes open and lock.
 import server/saved_state { Tx }
 import ./call_out_emails { count_homes_calling, wardens_called }
+import ./changes { has_changed }
 import ./emails
 import ./outbox { HomeStatus }
 import ./state { Home, State }
@@ -8,13 +9,15 @@ import ./state { Home, State }
 // This follows every change, since a reading, a correction, an owner's edit or enabling an account
 // can each open a home.
 pub fn after_change(before: State, edit after: State, edit tx: Tx) {
-  has_river_changed = not after.readings.all_changes(before.readings, (_, _, _) => false)
-  has_home_changed = not after.homes.all_changes(before.homes, (_, _, _) => false)
-  has_person_changed = not after.people.all_changes(before.people, (_, _, _) => false)
-  if not has_river_changed and not has_home_changed and not has_person_changed { return }
+  is_owners_edit = has_changed(before.homes, after.homes)
+  may_open_or_lock = is_owners_edit
+    or has_changed(before.readings, after.readings)
+    or has_changed(before.people, after.people)
+  if not may_open_or_lock { return }
+
   tell_owners(before, after, edit tx)
   for warden_id, count in new_call_outs(before, after) {
-    if has_home_changed {
+    if is_owners_edit {
       call_out_emails.send_or_hold(edit after, edit tx, (copy tx.user_id, copy warden_id), count)
     } else {
       call_out_emails.send(edit tx, warden_id, count)

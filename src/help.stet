@@ -1,5 +1,6 @@
 // Keeps track of the open homes that nobody is seeing to.
 import server/saved_state { Tx }
+import ./changes { changed_keys, has_changed }
 import ./help_emails
 import ./state { Home, Need, State }
 
@@ -7,22 +8,15 @@ import ./state { Home, Need, State }
 pub fn after_change(before: State, edit after: State, edit tx: Tx) {
   claim backdates_nothing(old after, after, old tx.now)
 
-  is_all_the_same = after.readings.all_changes(before.readings, (_, _, _) => false)
-    and after.homes.all_changes(before.homes, (_, _, _) => false)
-    and after.people.all_changes(before.people, (_, _, _) => false)
-    and after.reports.all_changes(before.reports, (_, _, _) => false)
-    and after.taken_back.all_changes(before.taken_back, (_, _, _) => false)
-    and after.owner_promises.all_changes(before.owner_promises, (_, _, _) => false)
-    and after.serving.all_changes(before.serving, (_, _, _) => false)
-    and after.off_duty_until.all_changes(before.off_duty_until, (_, _, _) => false)
-  if is_all_the_same { return }
+  touched = touched_by(before, after)
+  if touched == Touched {} { return }
 
   for (id, home) in after.homes.all().to_list() {
     invariant backdates_nothing(old after, after, tx.now)
 
     is_second_flood = after.floods_again(before, home.details.level)
     if is_second_flood { after.needs.remove(id) }
-    if is_second_flood or may_change_wait(before, after, id, home) {
+    if is_second_flood or touched.may_change_wait(before, after, id, home) {
       after.time_wait(id, home, is_second_flood, tx.now)
     }
   }
@@ -36,13 +30,33 @@ spec fn backdates_nothing(before: State, after: State, now: Moment) -> Bool {
   }
 }
 
+// What a change has touched, of all that decides whether a home is chased and whom that concerns.
+type Touched {
+  is_river_or_home: Bool = false,  // or an owner, since disabling them locks their homes
+  is_duty: Bool = false,
+  homes_with_news: List<Text> = [],
+}
+
+// This is the only list of those tables.
+fn touched_by(before: State, after: State) -> Touched {
+  reported =
+    changed_keys(before.reports, after.reports) + changed_keys(before.taken_back, after.taken_back)
+  Touched {
+    is_river_or_home: has_changed(before.readings, after.readings)
+      or has_changed(before.homes, after.homes)
+      or has_changed(before.people, after.people),
+    is_duty: has_changed(before.serving, after.serving)
+      or has_changed(before.off_duty_until, after.off_duty_until),
+    homes_with_news: reported.map(((home_id, _)) => home_id)
+      + changed_keys(before.owner_promises, after.owner_promises),
+  }
+}
+
 // Timing a wait reads back through the whole threat, so it's only done when it could matter.
-fn may_change_wait(before: State, after: State, id: Str, home: Home) -> Bool {
-  after.may_move_threat(before, id, home)
-    or before.is_open(home) != after.is_open(home)
-    or not after.reports.all_changes(before.reports, ((home_id, _), _, _) => home_id != id)
-    or not after.taken_back.all_changes(before.taken_back, ((home_id, _), _, _) => home_id != id)
-    or before.owner_promises.get(id) != after.owner_promises.get(id)
+fn Touched.may_change_wait(self, before: State, after: State, id: Str, home: Home) -> Bool {
+  if @homes_with_news.has(id) { return true }
+  @is_river_or_home
+    and (after.may_move_threat(before, id, home) or before.is_open(home) != after.is_open(home))
 }
 
 // An earlier release may have left homes waiting, without timing them.

@@ -22,9 +22,7 @@ fn State.present_spell(self, home_id: Str) -> Spell? {
 
 // This follows every change, before any wait is timed.
 pub fn State.follow_spells(edit self, before: State, now: Moment) {
-  is_all_the_same = @readings.all_changes(before.readings, (_, _, _) => false)
-    and @homes.all_changes(before.homes, (_, _, _) => false)
-  if is_all_the_same { return }
+  if not (has_changed(before.readings, @readings) or has_changed(before.homes, @homes)) { return }
 
   for (id, home) in @homes.all().to_list() {
     if @may_move_threat(before, id, home) { @carry_spell(before, id, home, now) }
@@ -37,7 +35,7 @@ pub fn State.may_move_threat(self, before: State, home_id: Str, home: Home) -> B
   last_at = before.last_two_readings().first()?.0 else return true
   before.homes.get(home_id)?.details.level != home.details.level
     or before.threatens(home.details.level) != @threatens(home.details.level)
-    or not @readings.all_changes(before.readings, (taken_at, _, _) => taken_at > last_at)
+    or changed_keys(before.readings, @readings).any(taken_at => taken_at <= last_at)
 }
 
 fn State.carry_spell(edit self, before: State, home_id: Str, home: Home, now: Moment) {

@@ -13,6 +13,7 @@ import server/saved_state
 import server/store
 import ../share/levels { Level }
 import ./alerts
+import ./changes { changed_keys, has_changed }
 import ./cover
 import ./help
 import ./key_box { KeyBox, PlainCode }
