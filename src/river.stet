@@ -123,7 +123,16 @@ fn listed(db: State, taken_at: Moment, reading: Reading) -> ListedReading {
   }
 }
 
-// With no `taken_at` it was taken just now, by the server's clock, since a phone's may be wrong.
+// ## Recording a reading
+// A reading counts from when it was taken, and there are three ways to say when that was.
+// - `record` is for "I took it earlier", where the warden types the time. The other two end in it.
+// - `record_now` is for a reading that's sent as it's taken. A phone's clock may be wrong, so the
+//   page says how long ago "Record reading" was pressed, and the server counts back by its own.
+// - `send_again` is for one of those that got no answer. It's timed in the same way, but first
+//   looks for the earlier try, since one low reading that was saved twice would lock the wardens
+//   out.
+
+// With no `taken_at`, it was taken at this moment.
 export mutation record(edit db: State, edit tx: Tx, level: Level, taken_at: Moment?) {
   spec given = taken_at else old tx.now
   spec its_minute = given.round_down(1m)
@@ -149,9 +158,27 @@ export mutation record(edit db: State, edit tx: Tx, level: Level, taken_at: Mome
   db.readings.insert(minute, reading)
 }
 
-// The time of the press only tells one reading from the next. The page takes a call that's the same
-// as an unanswered one for another try at it, and a steady river gives the same level twice.
-// `age` is how long ago the press was, since the page may have stopped to ask a question.
+fn check_time(db: State, minute: Moment, now: Moment) {
+  if minute > now {
+    fail calls.invalid("That time hasn't come yet. Check the date and the time.")
+  }
+
+  if minute < now - oldest_reading {
+    fail calls.invalid("That's over 30 days ago. Check the date.")
+  }
+
+  if db.readings.get(minute) is some(other) {
+    (name, when) = (db.name_of(other.recorded_by), village_time.day_and_time(minute))
+    advice = "If yours is a new reading, record it for the next minute."
+    fail calls.invalid("{name} has already recorded {metres(other.level)} for {when}. {advice}")
+  }
+}
+
+// It was taken `age` ago, which may be minutes if the page stopped to ask whether the level was
+// right. A page that an earlier release served sends no `age`, and may still be open.
+//
+// `_pressed_at` is there only to make each call different. A steady river gives the same level
+// twice, and the page takes a call that's the same as an unanswered one for another try at it.
 export mutation record_now(
   edit db: State,
   edit tx: Tx,
@@ -162,8 +189,7 @@ export mutation record_now(
   record(edit db, edit tx, level, tx.now - age)
 }
 
-// For a reading that may not have arrived when it was taken. The phone only says how long ago that
-// was, so it doesn't matter if its clock is wrong.
+// It was taken `age` ago, and may have arrived then.
 export mutation send_again(edit db: State, edit tx: Tx, level: Level, age: time.Milliseconds) {
   spec given = old tx.now - age
   spec is_repeat = was_ever_saved(old db, old tx.user_id, level, given)
@@ -182,10 +208,10 @@ export mutation send_again(edit db: State, edit tx: Tx, level: Level, age: time.
   claim if not is_repeat and succeeds { db.readings.row(given.round_down(1m))?.level == level }
 
   access.writer(tx).check_warden()
-  taken_at = tx.now - age
-  if has_arrived(db, tx.user_id, level, taken_at) { return }
-  check_not_struck_out(db, tx.user_id, level, taken_at)
-  record(edit db, edit tx, level, taken_at)
+  resent = Resent { warden_id: tx.user_id, level, taken_at: tx.now - age }
+  if has_arrived(db, resent) { return }
+  check_not_struck_out(db, resent)
+  record(edit db, edit tx, level, resent.taken_at)
 }
 
 // Whether that warden has a reading of that level within two minutes, even one that's struck out.
@@ -197,25 +223,36 @@ spec fn was_ever_saved(db: State, warden_id: Str, level: Level, taken_at: Moment
   })
 }
 
+// A reading that's being sent again.
+type Resent { warden_id: Text, level: Level, taken_at: Moment }
+
 // Two tries at sending one reading can put it this far apart, since each takes time to arrive.
 const leeway = 2m
 
-fn has_arrived(db: State, warden_id: Str, level: Level, taken_at: Moment) -> Bool {
-  nearby = db.readings.all().from(taken_at - leeway).through(taken_at + leeway).values()
-  nearby.any(reading => reading.recorded_by == warden_id and reading.level == level)
+fn Resent.is_same_as(self, saved_for: Moment, saved: Reading) -> Bool {
+  saved.recorded_by == @warden_id
+    and saved.level == @level
+    and @taken_at - leeway <= saved_for <= @taken_at + leeway
+}
+
+fn has_arrived(db: State, resent: Resent) -> Bool {
+  nearby = db.readings.all().from(resent.taken_at - leeway).through(resent.taken_at + leeway)
+  nearby.to_list().any(((taken_at, reading)) => resent.is_same_as(taken_at, reading))
 }
 
 // The page goes by the refusal's code, and stops offering that reading.
-fn check_not_struck_out(db: State, warden_id: Str, level: Level, taken_at: Moment) {
+fn check_not_struck_out(db: State, resent: Resent) {
   for (_, it) in db.struck_readings.all().to_list() {
-    is_near = taken_at - leeway <= it.taken_at <= taken_at + leeway
-    if is_near and it.reading.recorded_by == warden_id and it.reading.level == level {
+    if resent.is_same_as(it.taken_at, it.reading) {
       (name, when) = (db.name_of(it.struck_by), village_time.day_and_time(it.taken_at))
-      news = "Your reading of {metres(level)} on {when} arrived, but was struck out by {name}."
+      level = metres(resent.level)
+      news = "Your reading of {level} on {when} arrived, but was struck out by {name}."
       fail calls.invalid("{news} If it was right, type it in afresh.").with_code("struck_out")
     }
   }
 }
+
+// ## Striking out a reading
 
 // A reading never changes, so its id is enough to say what the warden saw.
 export mutation strike_out(edit db: State, edit tx: Tx, taken_at: Moment, id: Text) {
@@ -240,20 +277,4 @@ export mutation strike_out(edit db: State, edit tx: Tx, taken_at: Moment, id: Te
   reading = access.writer(tx).reading_to_strike_out(db, taken_at, id)
   db.readings.remove(taken_at)
   db.struck_readings.insert(id, StruckReading { taken_at, reading, struck_by: tx.user_id })
-}
-
-fn check_time(db: State, minute: Moment, now: Moment) {
-  if minute > now {
-    fail calls.invalid("That time hasn't come yet. Check the date and the time.")
-  }
-
-  if minute < now - oldest_reading {
-    fail calls.invalid("That's over 30 days ago. Check the date.")
-  }
-
-  if db.readings.get(minute) is some(other) {
-    (name, when) = (db.name_of(other.recorded_by), village_time.day_and_time(minute))
-    advice = "If yours is a new reading, record it for the next minute."
-    fail calls.invalid("{name} has already recorded {metres(other.level)} for {when}. {advice}")
-  }
 }
