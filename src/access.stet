@@ -78,7 +78,7 @@ pub fn Caller.own_viewings(self, db: State) -> List<((Text, Text), Viewing)> {
 // ## The homes that trust a warden
 
 fn Caller.is_trusted_with(self, db: State, home: Home) -> Bool {
-  roles.is_warden(@rank) and home.details.warden_ids.has(@id) and not db.has_left(home.owner_id)
+  roles.is_warden(@rank) and home.details.warden_ids.has(@id) and not db.is_disabled(home.owner_id)
 }
 
 pub fn Caller.entrusted_homes(self, db: State) -> List<(Text, Home)> {

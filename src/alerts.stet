@@ -34,7 +34,7 @@ fn tell_owners(before: State, after: State, edit tx: Tx) {
   for (id, home) in after.homes.all().to_list() {
     is_news =
       before.is_open(home) != after.is_open(home) or after.floods_again(before, home.details.level)
-    if is_news and not after.has_left(home.owner_id) {
+    if is_news and not after.is_disabled(home.owner_id) {
       outbox.add(edit tx, emails.home_is(id, home, status_of(after, id, home)))
     }
   }

@@ -8,7 +8,7 @@ import ./wardens
 // This may include a warden who has stood down, whom `send` leaves out.
 pub fn wardens_called(db: State, home_id: Str) -> List<Text> {
   home = db.homes.get(home_id) else return []
-  if db.is_open(home) { home.details.warden_ids.filter(id => not db.has_left(id)) } else { [] }
+  if db.is_open(home) { home.details.warden_ids.filter(id => not db.is_disabled(id)) } else { [] }
 }
 
 pub fn count_homes_calling(db: State, warden_id: Str) -> Int {

@@ -58,7 +58,7 @@ fn apply(edit db: State, step: Step, now: Moment) {
     :report(:problem) => report(edit db, :problem("It leaks"), now)
     :promise => if entry_of(db, now) is not none { db.owner_promises.put("mill", now) }
     :disable_or_enable_owner =>
-      db.people.put("ann", Person { name: "Ann", has_left: not db.has_left("ann") })
+      db.people.put("ann", Person { name: "Ann", is_disabled: not db.is_disabled("ann") })
     :three_days_pass | :upgrade => {}
   }
 }
@@ -97,7 +97,7 @@ fn Model.look(edit self, db: State, now: Moment) {
 
 fn compare(db: State, model: Model, now: Moment) {
   expect (entry_of(db, now) is not none)
-    == (threat_began(db) is not none and not db.has_left("ann"))
+    == (threat_began(db) is not none and not db.is_disabled("ann"))
   entry = entry_of(db, now) else return
   began = threat_began(db) else panic("the home is threatened")
   from = max(began, model.unthreatened_at + 1ms)
@@ -145,7 +145,7 @@ test "while a home stays threatened, only its age takes a problem off its call-o
   play_steps([Step.record(:middle), :report(:problem)] + steps)
 }
 
-test "nothing else that was said comes back once the home has stopped being threatened" (
+test "no promise, and no report but a problem, comes back once a home has been unthreatened" (
   steps: List<Step>,
 ) {
   play_steps([Step.record(:middle), :report(:fitted), :promise, :record(:low)] + steps)

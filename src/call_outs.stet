@@ -38,7 +38,7 @@ export query list(user: User, db: State, now: Now) -> List<CallOut> {
   claim succeeds == roles.is_warden(user.role)
   claim if succeeds {
     every (id, home) in db.homes.entries() {
-      if home.details.warden_ids.has(user.id) and not db.has_left(home.owner_id) {
+      if home.details.warden_ids.has(user.id) and not db.is_disabled(home.owner_id) {
         result.any(listed => listed.id == id and tells_of(db, home, listed))
       }
     }

@@ -91,7 +91,7 @@ test "a warden whose account is disabled loses the code and the list at once" {
   })
 }
 
-test "the home of someone who has left is off the wardens' lists, and stays shut" {
+test "the home of someone who is disabled is off the wardens' lists, and stays shut" {
   play(() => {
     (Village { tom, mill, .. }, admin) = (village(), signed_in("admin"))
     ann_id = id_of(admin, "ann")

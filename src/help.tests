@@ -105,7 +105,7 @@ test "an owner can see to an open home themselves, for that flood, and take it b
   })
 }
 
-test "homes that were already waiting start at the upgrade, and only at that start" with test_tabs {
+test "an untimed wait begins at the upgrade, and not again at a later restart" with test_tabs {
   play_upgrade(homes_with_untimed_waits, at("10:00"), () => {
     expect needing_help("bo", at("10:00")) == ["The Forge"]
     expect signed_in("cat").send(Server.ring_round.list()).is_empty()

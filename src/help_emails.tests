@@ -19,7 +19,7 @@ import ./helpers/villages {
 
 with scenarios
 
-test "an owner and their wardens are told once, or as soon as the server is up" {
+test "an owner and their wardens get one help email, when it's due or once the server is up" {
   is_stopped = each(false, true)
   play(() => {
     ((_, una), _) = (village_with_una(), (warden("vic"), invited("cat", :coordinator)))
@@ -102,7 +102,7 @@ test "a home with no wardens is chased at once, and again when its new one has l
   })
 }
 
-test "nobody is told while the owner is seeing to it" {
+test "no help email is sent while an owner is seeing to their home" {
   play(() => {
     (Village { ann, mill, .. }, since) = (village(), checkpoint())
     read_gauge_at("tom", 2.10, at("10:00"))
@@ -118,7 +118,7 @@ test "nobody is told while the owner is seeing to it" {
   })
 }
 
-test "a later email waits 30 minutes and covers the rest, or is dropped if they've been seen to" {
+test "a later help email waits 30 minutes and covers the other homes, unless they've been seen to" {
   are_fitted = each(false, true)
   play(() => {
     ((Village { tom_id, .. }, _), bo) = (village_with_una(), joined("bo"))
@@ -158,7 +158,7 @@ test "after the upgrade, each home that was waiting is chased" {
 
 type Newcomer = is_ticked | is_promoted | is_enabled | accepts | is_chosen | comes_back
 
-test "anyone who qualifies part-way through is told at once, and nobody is told twice" {
+test "anyone who qualifies for a help email part-way through gets it at once, and nobody gets two" {
   newcomer = each(Newcomer.all)
   play(() => {
     (Village { ann, tom, mill, .. }, admin, invitations) =

@@ -1,5 +1,5 @@
-// Compares the waits, and who is told of them, with a model that applies the ticket's words afresh
-// each minute. It leaves out the 30 minutes between emails, which help_emails.tests has.
+// Compares the waits, and who is told of them, with a model that applies the rules in NOTES.md
+// afresh each minute. It leaves out the 30 minutes between emails, which help_emails.tests has.
 import server/backend
 import server/saved_state { Tx }
 import ../share/levels { Level }
@@ -66,7 +66,7 @@ fn counts_from(db: State, level: Level) -> Moment? {
 fn is_waiting(db: State, id: Text, home: Home, unthreatened_at: Moment?, now: Moment) -> Bool {
   var from = counts_from(db, home.details.level) else return false
   if unthreatened_at is some(it) { from = max(from, it + 1ms) }
-  if db.people.get("ann")?.has_left == true { return false }
+  if db.people.get("ann")?.is_disabled == true { return false }
   var is_fitted = false, is_coming = false
   for (key, report) in db.reports.all().under(id).to_list() {
     if report.made_at < from or db.taken_back.has(key) { continue }
@@ -165,7 +165,7 @@ fn apply(edit db: State, edit model: Model, step: Step, now: Moment) {
     :set_serving(:tom, true) => db.serving.put("tom", :warden)
     :set_serving(:cat, true) => db.serving.put("cat", :coordinator)
     :set_serving(warden, false) => db.serving.remove(warden.name)
-    :set_owner_disabled(has_left) => db.people.put("ann", Person { name: "Ann", has_left })
+    :set_owner_disabled(is_disabled) => db.people.put("ann", Person { name: "Ann", is_disabled })
     :edit_home(place, mark, trusts_cat, is_ticked) =>
       set_home(edit db, place, mark.level, trusts_cat, is_ticked)
     :pause(_, _) | :lull => {}
@@ -233,7 +233,7 @@ test "homes need help, and people are told, just as a minute-by-minute model say
   play_steps(steps)
 }
 
-test "the same goes for any two reports, of which either is taken back" {
+test "a home is chased as the model says after any two reports, of which either is taken back" {
   (first, second) =
     (each(Said.on_my_way, :fitted, :problem), each(Said.on_my_way, :fitted, :problem))
   play_steps([
@@ -246,7 +246,7 @@ test "the same goes for any two reports, of which either is taken back" {
   ])
 }
 
-test "the same goes for whatever was said before a home locked, however it opens again" {
+test "nothing said before a home locked keeps it from being chased, however it opens again" {
   said = each(Step.report(:mill, :on_my_way), :report(:mill, :fitted), :see_to(:mill, true))
   locking: List<Step> = [:record(:low, false), :record(:low, false)]
   opening = each(Step.strike_out_latest, :edit_home(:mill, :low, false, true))
@@ -257,7 +257,7 @@ test "a need that ends and begins again while the server is stopped is a new one
   play_steps([:go_off(:tom, :short), :pause(:hour, true)])
 }
 
-test "that's so even if a former warden's time off ends first" {
+test "a former warden's time off doesn't hide a need that restarts while the server is stopped" {
   play_steps([
     :go_off(:cat, :short),
     :set_serving(:cat, false),

@@ -139,7 +139,7 @@ test "an owner is warned of a level that only the reading before the latest reac
   })
 }
 
-test "the form warns exactly when saving it would open the home" {
+test "a home's form warns exactly when saving it would open the home" {
   histories: List<List<levels.Level>> = [
     [],
     [2.00],

@@ -12,8 +12,10 @@ pub type Code = Text
 // Only this module can make one, so a code can't be saved as it was typed.
 pub type PlainCode { pub readonly text: Text }
 
-// A saved code could once have a blank that's drawn. Any space in it is part of an accent, so
-// stays.
+// Version 2 kept the characters that are drawn empty, such as a blank Braille cell, and this drops
+// them. It also accepted an accent by itself, such as "´", and saved that as a space with the
+// accent over it. `plain` would drop that space and put the accent on the character before, which
+// would be another code. So it's only applied between the spaces.
 pub PlainCode is store.Row {
   version = 3
   fn upgrade(take old: PlainCodeV2) -> PlainCode {
@@ -21,9 +23,9 @@ pub PlainCode is store.Row {
   }
 }
 
-// Before that, codes were saved as text, which could have any space but the ordinary one.
 data PlainCodeV2 { text: Text }
 
+// Version 1 was bare text, which could have any kind of space but the ordinary one.
 pub PlainCodeV2 is store.Row {
   version = 2
   fn upgrade(take old: Text) -> PlainCodeV2 { PlainCodeV2 { text: plain(old) } }

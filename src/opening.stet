@@ -20,7 +20,7 @@ pub fn open_key_box(edit db: State, edit tx: Tx, home_id: Str) -> Text {
     == (roles.is_warden(old tx.role)
       and home is some(it)
       and it.details.warden_ids.has(old tx.user_id)
-      and (old db).people.row(it.owner_id)?.has_left != true
+      and (old db).people.row(it.owner_id)?.is_disabled != true
       and threat.follows_rule(levels, it.details.level))
 
   // Whoever gets a code is on its owner's list of viewings, with that very code.

@@ -106,8 +106,8 @@ export mutation set_role(staff: Staff, edit db: State, edit tx: Tx, id: Text, ro
   if not was_serving { alerts.after_appointing(db, edit tx, id) }
 }
 
-// For someone who has left. They're signed out and can't sign in. Their homes stay, but open to
-// nobody, since they could no longer see who looked or take back their trust.
+// Someone who is disabled is signed out and can't sign in. Their homes stay, but open to nobody,
+// since they could no longer see who looked or take back their trust.
 export mutation set_disabled(
   staff: Staff,
   edit db: State,
@@ -115,10 +115,10 @@ export mutation set_disabled(
   id: Text,
   is_disabled: Bool,
 ) {
-  // The rules keep a home shut by `has_left`, and can't see whether the account is disabled.
-  claim if succeeds and db.people.has(id) { db.has_left(id) == is_disabled }
+  // The rules keep a home shut by this copy, since they can't see the account itself.
+  claim if succeeds and db.people.has(id) { db.is_disabled(id) == is_disabled }
 
-  _ = db.people.update(id, person => { person.has_left = is_disabled })
+  _ = db.people.update(id, person => { person.is_disabled = is_disabled })
   if is_disabled {
     members.disable(edit tx, id, members.as_staff(staff), database)
   } else {

@@ -29,7 +29,7 @@ spec fn differ_in_home(one: State, other: State, id: Text) -> Bool {
 spec fn is_trusted(db: State, person_id: Text, rank: Int, home: Home) -> Bool {
   roles.is_warden(rank)
     and home.details.warden_ids.has(person_id)
-    and not db.has_left(home.owner_id)
+    and not db.is_disabled(home.owner_id)
 }
 
 spec fn is_stranger(db: State, person_id: Text, rank: Int, id: Text) -> Bool {

@@ -20,7 +20,7 @@ export mutation add(edit db: State, edit tx: Tx, home_id: Text, news: News) {
     == (roles.is_warden(old tx.role)
       and (old db).homes.row(home_id) is some(it)
       and it.details.warden_ids.has(old tx.user_id)
-      and not (old db).has_left(it.owner_id)
+      and not (old db).is_disabled(it.owner_id)
       and (old db).threatens(it.details.level))
   claim if succeeds {
     any id: Text {
@@ -42,7 +42,7 @@ export mutation take_back(edit db: State, edit tx: Tx, home_id: Text, id: Text) 
     == (roles.is_warden(old tx.role)
       and (old db).homes.row(home_id) is some(it)
       and it.details.warden_ids.has(old tx.user_id)
-      and not (old db).has_left(it.owner_id)
+      and not (old db).is_disabled(it.owner_id)
       and (old db).threatens(it.details.level)
       and is_theirs_to_take_back(old db, old tx.user_id, home_id, id, old tx.now))
   claim if succeeds { db.taken_back.has((home_id, id)) }

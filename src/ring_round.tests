@@ -90,7 +90,7 @@ test "a home with no wardens is listed at once, and leaves when it gets one or i
   })
 }
 
-test "a new home's box starts unticked, and says what the coordinators would see" {
+test "telling the coordinators starts unticked on a new home, and says what they would see" {
   is_ticked = each(false, true)
   play(() => {
     ann = joined("ann")
@@ -105,7 +105,7 @@ test "a new home's box starts unticked, and says what the coordinators would see
   })
 }
 
-test "the longest waiting comes first, and a former warden's number isn't given" {
+test "Ring round lists the longest waiting first, and a former warden's number isn't given" {
   play(() => {
     (Village { tom, tom_id, .. }, (cat, _), (_, wes_id), bo) =
       (village(), invited("cat", :coordinator), invited("wes", :warden), joined("bo"))
@@ -123,7 +123,7 @@ test "the longest waiting comes first, and a former warden's number isn't given"
   })
 }
 
-test "on a small phone, nothing overflows, and a number is tall enough to tap" {
+test "on a small phone, nothing under Ring round overflows, and a number is tall enough to tap" {
   set_time_limit(2m)
   play(() => {
     (cat, bo) = (invited("cat", :coordinator).0, joined("bo"))

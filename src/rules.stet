@@ -191,7 +191,7 @@ fn homes_are_their_owners(before: State, after: State, tx: saved_state.Tx) -> Bo
 fn may_go_in(db: State, tx: saved_state.Tx, home: Home) -> Bool {
   roles.is_warden(tx.role)
     and home.details.warden_ids.has(tx.user_id)
-    and not db.has_left(home.owner_id)
+    and not db.is_disabled(home.owner_id)
     and db.threatens(home.details.level)
 }
 

@@ -131,7 +131,7 @@ test "a reading is asked for once a day, as soon after 09:00 as the server is up
 
 type Change = nothing | gauge_is_read | absent(Absence) | owner_disabled
 
-test "a warden isn't asked once there's no need, even by an email that was held up" {
+test "a warden isn't asked for a reading once there's no need, even by an email that was held up" {
   change =
     each(Change.nothing, :gauge_is_read, :absent(:stood_down), :absent(:disabled), :owner_disabled)
   changes_at = each(march(3, "08:50"), march(3, "09:10"))

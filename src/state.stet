@@ -39,8 +39,9 @@ pub type Directions = Text where it.char_count() <= 1_000, "Keep this to 1,000 c
 pub type Problem = Text
   where not it.is_blank() and it.char_count() <= 500, "Say what happened, in up to 500 characters."
 
-// `has_left` is set while their account is disabled, so that the rules can see that.
-pub data Person { name: UserName, phone: Phone = "", has_left: Bool = false }
+// The rules can't see the accounts, so `people.set_disabled` copies `is_disabled` from theirs.
+pub data Person { name: UserName, phone: Phone = "", is_disabled: Bool = false }
+pub Person is store.Row { is_disabled as "has_left" }
 
 pub data Reading { id: Text, level: Level, recorded_by: Text, recorded_at: Moment }
 
@@ -176,11 +177,13 @@ pub const store_options: saved_state.Options = saved_state.Options {
 
 pub fn State.phone_of(self, person_id: Str) -> Phone { @people.get(person_id)?.phone else "" }
 
-pub fn State.has_left(self, person_id: Str) -> Bool { @people.get(person_id)?.has_left else false }
+pub fn State.is_disabled(self, person_id: Str) -> Bool {
+  @people.get(person_id)?.is_disabled else false
+}
 
 // An open home shows its code to the wardens whom its owner chose. Any other is locked.
 pub fn State.is_open(self, home: Home) -> Bool {
-  @threatens(home.details.level) and not @has_left(home.owner_id)
+  @threatens(home.details.level) and not @is_disabled(home.owner_id)
 }
 
 pub fn State.is_off_duty(self, person_id: Str, now: Moment) -> Bool {
@@ -206,7 +209,8 @@ pub fn State.has_been_seen(self, owner_id: Str, code: Private<PlainCode>) -> Boo
   @viewings.all().under(owner_id).to_list().any(((_, viewing)) => viewing.code == code)
 }
 
-// Rule 5 in the notes' words: the code that's saved for this home is one that was viewed.
+// Whether the code that's saved for this home is one that was viewed, so its owner is due a
+// reminder.
 pub spec fn State.has_viewed_code(self, home_id: Str) -> Bool {
   @homes.row(home_id) is some(home)
     and @key_boxes.row(home_id) is some(box)

@@ -45,7 +45,7 @@ fn village() -> State {
   db.struck_readings.insert("mistake", mistake)
   add_home(edit db, "mill", "ann", 2.00)
   add_home(edit db, "hill", "ann", 2.01)
-  db.people.insert("di", Person { name: "Di", has_left: true })
+  db.people.insert("di", Person { name: "Di", is_disabled: true })
   add_home(edit db, "sold", "di", 2.00)
   db.viewings.insert(("ann", "old"), viewing_by("tom", "mill"))
   db
@@ -145,7 +145,7 @@ test "a code is only viewed by a chosen warden, while its home is threatened" {
   expect not may_add(who, viewing_by(who, "hill"))
 }
 
-test "the code of someone who has left isn't viewed" {
+test "the code of someone who is disabled isn't viewed" {
   viewing = Viewing { ..viewing_by("tom", "sold"), code: key_box.sealed("di", "4821") }
   expect not may_add("tom", viewing, owner_id: "di")
 }

@@ -62,7 +62,7 @@ test "a report that's taken back leaves the screens, and the home's wait begins 
   })
 }
 
-test "its owner can still open a home's only report, which says that it was taken back" {
+test "an owner can still open a home's only report, which says that it was taken back" {
   play(() => {
     Village { ann, mill, .. } = flood()
     tab = ann.open_tab("/homes")
@@ -108,7 +108,7 @@ test "a report that's an hour old can't be taken back" {
   })
 }
 
-test "a warden who was on their way before the slip still has their hour" {
+test "a warden who was on their way still has their hour after another's report is taken back" {
   play(() => {
     Village { mill, .. } = flood()
     _ = report("una", mill, :on_my_way, "10:05")
@@ -118,7 +118,7 @@ test "a warden who was on their way before the slip still has their hour" {
   })
 }
 
-test "barriers that another warden fitted still count" {
+test "barriers that another warden fitted still count after a report is taken back" {
   play(() => {
     Village { mill, .. } = flood()
     since = checkpoint()
@@ -181,7 +181,7 @@ const button = `Take back "Barriers fitted" at Mill Cottage`
 
 fn offers(tab: BrowserTab) -> Int { tab.count(css("button", text: "Take back")) }
 
-test "a warden is shown the address and confirms, and only that report is taken back" {
+test "a warden confirms taking back a report by its address, and only that one is taken back" {
   play(() => {
     Village { ann, tom, tom_id, mill } = flood()
     barn = ann.send(Server.homes.add(details("The Barn", 2.00, [tom_id]), "7350"))
@@ -200,7 +200,7 @@ test "a warden is shown the address and confirms, and only that report is taken 
   })
 }
 
-test "it's offered only to the warden who made the report, and only until that's an hour old" {
+test "taking back is offered only to the warden who made the report, until that's an hour old" {
   play(() => {
     _ = (warden("vic"), invited("cat", :coordinator))
     Village { tom, mill, .. } = flood()
@@ -219,7 +219,7 @@ test "it's offered only to the warden who made the report, and only until that's
   })
 }
 
-test "a warden whose signal comes back after the hour is told why they were too late" {
+test "a warden whose signal returns after the hour is told why a report can't be taken back" {
   play(() => {
     Village { tom, mill, .. } = flood()
     _ = report("tom", mill, :fitted, "10:10")
@@ -256,7 +256,7 @@ test "a slip can be taken back from behind six later reports, or once the home h
   })
 }
 
-test "on a small phone, nothing overflows, and each button is tall enough to tap" {
+test "on a small phone, taking back a report overflows nothing, and its buttons are easy to tap" {
   set_time_limit(2m)
   play(() => {
     Village { ann, tom, mill, .. } = village_with_una().0
@@ -372,7 +372,7 @@ fn mill_and_its_report() -> (Text, Text) {
   (mill.home.id, mill.reports[0].id)
 }
 
-test "a report that the previous release saved still stands, and can be taken back" {
+test "a report that an earlier release saved still stands, and can be taken back" {
   play_upgrade(queued_report_emails, at("10:20"), () => {
     (mill, id) = mill_and_its_report()
     expect reports_on("una", "/call-outs") == ["tom fitted the barriers"]
@@ -382,7 +382,7 @@ test "a report that the previous release saved still stands, and can be taken ba
   })
 }
 
-test "an email that the previous release queued is dropped if its report is taken back" {
+test "an email that an earlier release queued is dropped if its report is taken back" {
   play_upgrade(queued_report_emails, at("10:20"), is_mail_down: true, () => {
     (mill, id) = mill_and_its_report()
     since = checkpoint()

@@ -8,7 +8,9 @@ test "access begins at the level itself, and ends at the second low reading in a
 }
 
 // The model follows the readings one at a time, as a warden with a notebook would.
-test "it agrees with a warden who counts the low readings" (are_high: List<Bool>) {
+test "whether a home is threatened agrees with a warden who counts the low readings" (
+  are_high: List<Bool>,
+) {
   var levels = List<Level>(), is_open = false, lows_in_a_row = 0
   for is_high in are_high {
     levels.push(if is_high { 2.00 } else { 1.99 })

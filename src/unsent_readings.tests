@@ -206,7 +206,7 @@ test "only the same warden's reading of the same level is taken for an earlier t
   })
 }
 
-test "the same goes for one that's been struck out" {
+test "a struck-out reading blocks only that warden's resend of that level, within two minutes" {
   (name, level, age, is_repeat) = each(
     ("tom", Level(1.90), 9m, true),
     ("una", Level(1.90), 9m, false),

@@ -97,7 +97,7 @@ test "a code that was saved or seen with an odd space in it is the same as one w
   })
 }
 
-test "so is one that was saved or seen with a blank Braille character in it" {
+test "a code that was saved or seen with a blank Braille character is the same as one without" {
   play_upgrade(code_with_blank_braille, at("10:10"), () => {
     ann = with_new_key(signed_in("ann"))
     mill = first_home_id(ann)
@@ -188,7 +188,7 @@ test "a code never gets out unrecorded, even if the disk fails or is slow" {
   reveal_despite(faults: [:error, :slow])
 }
 
-test "a code never gets out unrecorded, whatever else goes wrong" {
+test "a code never gets out unrecorded, with any fault but a crash, a power cut or the disk's" {
   reveal_despite(except: [:crash, :power_loss, :error, :slow])
 }
 

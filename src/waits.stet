@@ -5,7 +5,7 @@ part of state
 pub const longest_wait = 30m
 
 pub fn State.needs_help(self, home_id: Str, home: Home, now: Moment) -> Bool {
-  spec is_open = @threatens(home.details.level) and not @has_left(home.owner_id)
+  spec is_open = @threatens(home.details.level) and not @is_disabled(home.owner_id)
   spec since = @waits.row(home_id)
   spec has_nobody = home.details.warden_ids.all(id => {
     @serving.row(id) is none or (@off_duty_until.row(id) is some(back_at) and now < back_at)
