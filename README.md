@@ -13,16 +13,32 @@ Open http://127.0.0.1:8081, and sign in with those as the coordinator. Under Peo
 Any coordinator can demote or disable another. None can see a code unless its owner chose them, but they do decide who is a warden and under what name.
 
 ## Limits
+**People**
 - **Anyone may join, without approval.** So a stranger can add any address, and its call-out looks like any other, as does its place under "Ring round". A coordinator can disable them, which takes their homes off the wardens' lists.
-- **"48-21" and "1248" are different codes from "4821",** and either clears the reminder to change it. Many boxes take their digits in any order, so the form warns that a new code needs different ones.
-- **Codes are saved unencrypted.** Whoever can read the data folder or a backup can read them, and that isn't recorded.
-- **A home that locks by mistake forgets that anyone was seeing to it.** Once it has stopped being threatened, no earlier "Barriers fitted", "On my way" or "I'll see to it myself" counts again, even if the reading or level that locked it is corrected. It's chased until someone says so again. Its problems do come back.
-- **A second flood can be undone.** If a home never locked, and a correction or a new level closes the seven days between its two floods, what was said in the first counts again. So an old "Barriers fitted" can stop the home from being chased. If the barriers are down, a warden should report a problem.
-- **Earlier releases didn't save when a home locked.** One that's threatened at the upgrade starts with the reports and promise that it had then, even if a correction had already hidden a problem or brought back an old report.
+- **An invitation outlives the coordinator who sent it,** even one that makes another coordinator. After disabling or demoting a coordinator, withdraw any invitation under People that you don't recognise.
+
+**Codes**
+- **"48-21" and "1248" are different codes from "4821",** and either clears the reminder to change it. Many boxes take their digits in any order, so choose different ones, as the form warns.
+- **Codes are saved unencrypted.** Whoever can read the data folder or a backup can read them, and that isn't recorded. Guard those as you would the keys.
 - **Access has no time limit.** If the readings stop, a home stays open, and its wardens are asked for a reading each morning.
+- **An owner isn't asked about an unlikely level.** Typing 19 for 1.9 is saved, and keeps the wardens out. Check "Opens at" under "My home" after saving.
+
+**Whether anyone is seeing to a home**
+- **A problem doesn't end "I'll see to it myself".** The owner is emailed about the problem, but the home isn't chased. An owner who can't go after all should press "Take that back".
+- **A home that locks by mistake forgets that anyone was seeing to it,** even once the reading or level that locked it is corrected. It's chased until someone says so again. Its problems do come back.
+- **A second flood can be undone.** If a home never locked, and a correction or a new level closes the seven days between its two floods, what was said in the first counts again. The home may then not be chased, though the call-out says that nobody has gone. A warden who finds the barriers down should report a problem, and an owner should take back an old promise.
+- **Earlier releases didn't save when a home locked.** One that's threatened at the upgrade starts with the reports and promise that it had then, even if a correction had already hidden a problem or brought back an old report.
+
+**Known bugs**
+- **A reading that the network holds up for minutes is saved for when it arrives,** and can be saved twice if it's also sent again. Two low readings can lock the wardens out. After a bad signal, check the list of readings, strike out any that's wrong, and use "I took it earlier" if one is then missing.
+- **A fresh report can be dropped after one is taken back,** if the reply to the first was lost. The page then says "That was the same as your earlier try". Tap the button once more.
+- **After mail has been down, a call-out may arrive that's no longer true,** if the warden has stood down, or if that home has locked while another is open. Look at "Call-outs" before setting off.
+- **The email about a viewing is lost if the owner is disabled while it's waiting to go.** The viewing is still under "Who has looked", so an owner should look there once they're enabled.
+- **After mail has been down, emails about reports can arrive out of order,** such as "Your barriers are up" after the problem that followed it. "My home" has them in order, with their times.
+- **A phone link keeps the "(0)" in a number that begins "0044" or "(+44)",** so it dials wrongly. Save the number as "07700 900123" or "+44 7700 900123".
 
 ## What's proved, and what's tested
-`stet prove` shows the rules below for every input, apart from what's marked as only tested. The proofs are about calls that don't panic, and take Stet's store and sign-in on trust. They end at the server's reply, so they say nothing of the page or of sending emails. REVIEWS.md has the known bugs.
+`stet prove` shows the rules below for every input, apart from what's marked as only tested. The proofs are about calls that don't panic, and take Stet's store and sign-in on trust. They end at the server's reply, so they say nothing of the page or of sending emails.
 
 A reading or report *stands* until it's struck out or taken back. A home is *open* while it's threatened and its owner's account isn't disabled, and otherwise it's *locked*. A threat is always worked out afresh, from the readings that stand and the home's present level. So a late reading, a striking out or a new level can move its start, and change which reports belong to it. A *spell* is one unbroken time that the board has had a home as threatened. It begins and ends with a change, and no correction moves it.
 
