@@ -4,7 +4,7 @@ This is a flood board for a village. It lets a neighbour get into your house and
 
 Each householder saves their key box code, the river level that threatens their home and the flood wardens they trust. Wardens type in readings from the river gauge, and watch the chart. When a reading reaches a home's level, the home *opens*. Its wardens get a *call-out*, by email and on the board, and can reveal the code. They then report "On my way", "Barriers fitted" or a problem, and have an hour to take back a slip. The home *locks* again after two readings in a row below its level. Its owner sees each *viewing* of the code, and is reminded until they change it.
 
-If nobody sees to an open home for 30 minutes, or none of its wardens is on duty to do so, it *needs help*. The board then chases it, by emailing its owner and its wardens who are on duty. If the owner allows it, the coordinators are told too, and see whom to phone under "Ring round". A high reading that comes over seven days after the last, at a home that never locked, is a *second flood*, and starts all this afresh.
+If nobody sees to an open home for 30 minutes, or none of its wardens is on duty to do so, it *needs help*. The board then chases it, by emailing its owner and its wardens who are on duty. If the owner allows it, the coordinators are told too, and see whom to phone under "Ring round". A high reading that comes over seven days after the last, at a home that never locked, is a *second flood*, and starts all this afresh. Wardens go off duty on their account's screen.
 
 Coordinators run the board. They decide who is a warden and under what name, and any of them can demote or disable another. None can see a code unless its owner chose them.
 
